@@ -1,0 +1,2 @@
+# outline
+A collapsible hierarchy, presented as a flat list of visible rows.
