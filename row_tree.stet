@@ -98,6 +98,18 @@ pub fn RowTree.row_of(self, slot: Slot) -> Size? {
   offset
 }
 
+// Returns a node's parent, and how many siblings come before the node.
+pub fn RowTree.position_of(self, slot: Slot) -> (Slot, Size) {
+  var at = slot, index: Size = @siblings(@nodes[slot].left)
+  loop {
+    up = @nodes[at].up
+    holder = @nodes[up]
+    if at == holder.children { return (up, index) }
+    if at == holder.right { index += @siblings(holder.left) + 1 }
+    at = up
+  }
+}
+
 // Makes a node that isn't attached into parent's child at this index.
 pub fn RowTree.attach(edit self, slot: Slot, parent: Slot, index: Size) {
   require index <= @child_count(parent)

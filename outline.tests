@@ -1,0 +1,83 @@
+// Builds an outline from lines that are indented by a space for each level. A line that ends in "+"
+// is a collapsed node, and the others are expanded.
+fn parse(text: Str) -> Outline<Text> {
+  var outline = Outline<Text>.new(), path = List<NodeId>()
+  for line in text.lines() {
+    path.truncate(line.size - line.trim_start().size)
+    place: Place = if path.last() is some(parent) { :last_child_of(parent) } else { :end }
+    path.push(outline.insert(place, line.trim().trim_suffix("+"), not line.ends_with("+")).node)
+  }
+
+  outline
+}
+
+fn sample() -> Outline<Text> {
+  parse("""
+    src
+     net+
+      http
+       client
+      mail+
+       smtp
+     main
+    docs+
+     guide
+    license
+    """)
+}
+
+fn id(outline: Outline<Text>, name: Str) -> NodeId {
+  slot =
+    outline.entries.find_where(entry => entry?.value == name) else panic("no node is called {name}")
+  outline.id_of(Slot(slot))
+}
+
+fn shown(outline: Outline<Text>) -> Text {
+  var names = List<Text>()
+  for row in 0..outline.row_count() {
+    node = outline.node_at(row) else panic("row {row} has no node")
+    expect outline.row_of(node) == row
+    names.push(outline.get(node) else panic("row {row} has no value"))
+  }
+
+  names.join(" ")
+}
+
+fn added(start: Size, count: Size) -> Change { Change { added: RowRange { start, count } } }
+
+test "rows skip collapsed branches" {
+  outline = sample()
+  expect shown(outline) == "src net main docs license" and outline.size == 10
+  expect outline.row_of(id(outline, "client")) is none
+  expect outline.node_at(each(-1, 5, Int.min_value(), Int.max_value())) is none
+}
+
+test "an empty outline has no rows" {
+  outline = Outline<Text>.new()
+  expect outline.row_count() == 0 and outline.size == 0 and outline.node_at(0) is none
+}
+
+test "a node can be inserted at each kind of place" {
+  var outline = sample()
+  src = id(outline, "src")
+  expect outline.insert(:start, "a").change == added(0, 1)
+  expect outline.insert(:end, "b").change == added(6, 1)
+  expect outline.insert(:first_child_of(src), "c").change == added(2, 1)
+  expect outline.insert(:last_child_of(src), "d").change == added(5, 1)
+  expect outline.insert(:before(src), "e").change == added(1, 1)
+  expect outline.insert(:after(src), "f").change == added(7, 1)
+  expect shown(outline) == "a e src c net main d f docs license b"
+}
+
+test "inserting under a collapsed node adds no row" {
+  var outline = sample()
+  expect outline.insert(:first_child_of(id(outline, each("net", "http"))), "a").change == Change {}
+  expect shown(outline) == "src net main docs license" and outline.size == 11
+}
+
+test "a value can be changed in place" {
+  var outline = sample()
+  main = id(outline, "main")
+  if edit outline.get(main) is some(name) { name.add(".stet") }
+  expect shown(outline) == "src net main.stet docs license"
+}
