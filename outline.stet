@@ -78,6 +78,11 @@ pub fn Outline.node_at(self, row: Int) -> NodeId? {
 // Returns a node's row, or none if a collapsed ancestor hides it.
 pub fn Outline.row_of(self, node: NodeId) -> Size? fails Refusal { @tree.row_of(@slot_of(node)) }
 
+// Returns a node's own state, which it keeps while it's hidden or has no children.
+pub fn Outline.is_expanded(self, node: NodeId) -> Bool fails Refusal {
+  @tree.is_open(@slot_of(node))
+}
+
 // Adds a node with no children.
 pub fn Outline.insert(edit self, place: Place, take value: T, is_expanded: Bool = false) -> Inserted
     fails Refusal {
@@ -90,6 +95,24 @@ pub fn Outline.insert(edit self, place: Place, take value: T, is_expanded: Bool 
   @size += 1
   @tree.attach(slot, parent, index)
   Inserted { node, change: Change { added: @rows_taken_by(slot) } }
+}
+
+// Opens a node. Its descendants keep their own states, and so do its ancestors.
+pub fn Outline.expand(edit self, node: NodeId) -> Change fails Refusal {
+  if @is_expanded(node) { return Change {} }
+  @tree.set_open(node.slot, true)
+  Change { added: @rows_under(node.slot) }
+}
+
+// Closes a node. Its descendants keep their own states, for when it's opened again.
+pub fn Outline.collapse(edit self, node: NodeId) -> Change fails Refusal {
+  removed = @rows_under(@slot_of(node))
+  @tree.set_open(node.slot, false)
+  Change { removed }
+}
+
+pub fn Outline.toggle(edit self, node: NodeId) -> Change fails Refusal {
+  if @is_expanded(node) { @collapse(node) } else { @expand(node) }
 }
 
 // Returns the parent that a place is under, and how many of its children come before the place.
@@ -110,6 +133,13 @@ fn Outline.resolve(self, place: Place) -> (Slot, Size) fails Refusal {
 // Returns the rows of a node and its visible descendants, or none if it's hidden.
 fn Outline.rows_taken_by(self, slot: Slot) -> RowRange? {
   RowRange { start: try @tree.row_of(slot), count: @tree.span(slot) }
+}
+
+// Returns the rows of a node's visible descendants, or none if it has none.
+fn Outline.rows_under(self, slot: Slot) -> RowRange? {
+  count = @tree.span(slot) - 1
+  if count == 0 { return none }
+  RowRange { start: (try @tree.row_of(slot)) + 1, count }
 }
 
 fn Outline.slot_of(self, node: NodeId) -> Slot fails Refusal {

@@ -45,6 +45,8 @@ fn shown(outline: Outline<Text>) -> Text {
 
 fn added(start: Size, count: Size) -> Change { Change { added: RowRange { start, count } } }
 
+fn removed(start: Size, count: Size) -> Change { Change { removed: RowRange { start, count } } }
+
 test "rows skip collapsed branches" {
   outline = sample()
   expect shown(outline) == "src net main docs license" and outline.size == 10
@@ -80,4 +82,39 @@ test "a value can be changed in place" {
   main = id(outline, "main")
   if edit outline.get(main) is some(name) { name.add(".stet") }
   expect shown(outline) == "src net main.stet docs license"
+}
+
+test "reopening a node restores its descendants' own states" {
+  var outline = sample()
+  src = id(outline, "src")
+  expect outline.expand(id(outline, "net")) == added(2, 3)
+  expect shown(outline) == "src net http client mail main docs license"
+  expect outline.collapse(src) == removed(1, 5)
+  expect shown(outline) == "src docs license"
+  expect outline.toggle(src) == added(1, 5)
+  expect shown(outline) == "src net http client mail main docs license"
+}
+
+test "a hidden node can be opened or closed, which shows later" {
+  var outline = sample()
+  expect outline.collapse(id(outline, "http")) == Change {}
+  expect outline.expand(id(outline, "mail")) == Change {}
+  expect shown(outline) == "src net main docs license"
+  expect outline.expand(id(outline, "net")) == added(2, 3)
+  expect shown(outline) == "src net http mail smtp main docs license"
+}
+
+test "opening an open node, or closing a closed one, changes no rows" {
+  var outline = sample()
+  expect outline.expand(id(outline, "src")) == Change {}
+  expect outline.collapse(id(outline, "net")) == Change {}
+  expect shown(outline) == "src net main docs license"
+}
+
+test "a node with no children keeps its state for when it has some" {
+  var outline = Outline<Text>.new()
+  folder = outline.insert(:end, "folder").node
+  expect not outline.is_expanded(folder)
+  expect outline.expand(folder) == Change {}
+  expect outline.insert(:last_child_of(folder), "file").change == added(1, 1)
 }

@@ -48,6 +48,8 @@ pub fn RowTree.row_count(self) -> Size { @rows(@nodes[root].children) }
 
 pub fn RowTree.child_count(self, parent: Slot) -> Size { @siblings(@nodes[parent].children) }
 
+pub fn RowTree.is_open(self, slot: Slot) -> Bool { @nodes[slot].is_open }
+
 // The rows that a node takes up when it's visible: its own, and its visible descendants'.
 pub fn RowTree.span(self, slot: Slot) -> Size {
   node = @nodes[slot]
@@ -108,6 +110,11 @@ pub fn RowTree.position_of(self, slot: Slot) -> (Slot, Size) {
     if at == holder.right { index += @siblings(holder.left) + 1 }
     at = up
   }
+}
+
+pub fn RowTree.set_open(edit self, slot: Slot, is_open: Bool) {
+  @nodes[slot].is_open = is_open
+  @repair(slot)
 }
 
 // Makes a node that isn't attached into parent's child at this index.
