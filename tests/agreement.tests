@@ -1,0 +1,127 @@
+// Makes the same calls on an outline and on the plain model, and compares them after each one.
+import outline { Change, NodeId, Outline, Place }
+import random
+import ./model { Model }
+
+// A number in a step picks one of the nodes.
+type Side = start | end | first_child_of | last_child_of | before | after
+
+type Step = insert(Side, u16, Bool) | expand(u16) | collapse(u16) | toggle(u16)
+
+type Pair {
+  outline: Outline<Int> = Outline.new(),
+  model: Model = Model {},
+  // Every id that the outline has returned.
+  issued: List<NodeId> = [],
+}
+
+fn Pair.pick(self, number: u16) -> NodeId { @model.items[Int(number) % @model.items.size].node }
+
+fn Pair.place(self, side: Side, number: u16) -> Place {
+  if @model.items.is_empty() { return :start }
+  match side {
+    :start => :start
+    :end => :end
+    :first_child_of => :first_child_of(@pick(number))
+    :last_child_of => :last_child_of(@pick(number))
+    :before => :before(@pick(number))
+    :after => :after(@pick(number))
+  }
+}
+
+fn Pair.apply(edit self, step: Step) -> Change {
+  if @model.items.is_empty() and step is not :insert(_, _, _) { return Change {} }
+  match step {
+    :insert(side, number, is_expanded) => {
+      place = @place(side, number)
+      inserted = @outline.insert(place, @issued.size, is_expanded)
+      @model.insert(place, inserted.node, @issued.size, is_expanded)
+      expect not @issued.has(inserted.node)
+      @issued.push(inserted.node)
+      inserted.change
+    }
+    :expand(number) => {
+      node = @pick(number)
+      @model.set_expanded(node, true)
+      @outline.expand(node)
+    }
+    :collapse(number) => {
+      node = @pick(number)
+      @model.set_expanded(node, false)
+      @outline.collapse(node)
+    }
+    :toggle(number) => {
+      node = @pick(number)
+      @model.set_expanded(node, not @model.items[@model.at(node)].is_expanded)
+      @outline.toggle(node)
+    }
+  }
+}
+
+// Takes a step, and expects its change to name exactly the rows that came and went.
+fn Pair.take_step(edit self, step: Step) {
+  var screen = @model.visible()
+  change = @apply(step)
+  visible = @model.visible()
+  if change.removed is some(range) {
+    expect range.count > 0
+    screen.remove_range(range.start, range.start + range.count)
+  }
+
+  if change.added is some(range) {
+    expect range.count > 0
+    for row in range.start..range.start + range.count { screen.insert(row, visible[row]) }
+  }
+
+  expect screen == visible
+  expect change.removed is none or change.added is none
+}
+
+fn Pair.expect_agreement(self) {
+  visible = @model.visible()
+  expect @outline.size == @model.items.size and @outline.row_count() == visible.size
+  for row in -1..=visible.size { expect @outline.node_at(row) == visible.get(row) }
+  for item in @model.items {
+    expect @outline.get(item.node) == item.value
+    expect @outline.is_expanded(item.node) == item.is_expanded
+    expect @outline.row_of(item.node) == visible.find(item.node)
+  }
+}
+
+test "an outline agrees with the model after every step" (steps: List<Step>) {
+  var pair = Pair {}
+  for step in steps {
+    pair.take_step(step)
+    pair.expect_agreement()
+  }
+}
+
+// Generated lists of steps are too short to grow deep branches or tall sibling trees.
+type Shape = wide | deep | mixed
+
+fn random_step(shape: Shape, edit rng: random.Rng) -> Step {
+  sides: List<Side> = match shape {
+    :wide => [:before, :after, :before, :after, :before, :after, :last_child_of]
+    :deep => [:first_child_of, :last_child_of]
+    :mixed => Side.all
+  }
+
+  side = sides[rng.below(sides.size)]
+  number = u16(rng.below(1 << 16))
+  match rng.below(10) {
+    0 => :expand(number)
+    1 => :collapse(number)
+    2 => :toggle(number)
+    else => :insert(side, number, rng.chance(0.8))
+  }
+}
+
+test "an outline agrees with the model through a long run" {
+  set_time_limit(120s)
+  shape = each(Shape.all)
+  var pair = Pair {}, rng = random.new(each(1, 2, 3))
+  for count in 1..=400 {
+    pair.take_step(random_step(shape, edit rng))
+    if count % 10 == 0 { pair.expect_agreement() }
+  }
+}

@@ -1,0 +1,53 @@
+// A slow, plain outline, written from the spec. It shares nothing with the package but its types.
+import outline { NodeId, Place }
+
+pub data Item { node: NodeId, value: Int, depth: Size, is_expanded: Bool }
+
+// Every node, hidden or not, in top-down order. A node's descendants are the deeper items after it.
+pub data Model { items: List<Item> = [] }
+
+pub fn Model.find(self, node: NodeId) -> Size? { @items.find_where(item => item.node == node) }
+
+pub fn Model.at(self, node: NodeId) -> Size { @find(node) else panic("the node is in the model") }
+
+// Returns the position just past an item's descendants.
+pub fn Model.end_of(self, at: Size) -> Size {
+  var end = at + 1
+  while end < @items.size and @items[end].depth > @items[at].depth { end += 1 }
+  end
+}
+
+// Walks from the top, skipping collapsed branches, and returns the positions of the items it meets.
+pub fn Model.walk(self) -> List<Size> {
+  var met = List<Size>(), at = 0
+  while at < @items.size {
+    met.push(at)
+    at = if @items[at].is_expanded { at + 1 } else { @end_of(at) }
+  }
+
+  met
+}
+
+pub fn Model.visible(self) -> List<NodeId> { @walk().map(at => @items[at].node) }
+
+// Returns the position and the depth of an item that's put at this place.
+fn Model.locate(self, place: Place) -> (Size, Size) {
+  match place {
+    :start => (0, 0)
+    :end => (@items.size, 0)
+    :first_child_of(node) => (@at(node) + 1, @items[@at(node)].depth + 1)
+    :last_child_of(node) => (@end_of(@at(node)), @items[@at(node)].depth + 1)
+    :before(node) => (@at(node), @items[@at(node)].depth)
+    :after(node) => (@end_of(@at(node)), @items[@at(node)].depth)
+  }
+}
+
+pub fn Model.insert(edit self, place: Place, node: NodeId, value: Int, is_expanded: Bool) {
+  (at, depth) = @locate(place)
+  @items.insert(at, Item { node, value, depth, is_expanded })
+}
+
+pub fn Model.set_expanded(edit self, node: NodeId, is_expanded: Bool) {
+  at = @at(node)
+  @items[at].is_expanded = is_expanded
+}
