@@ -6,7 +6,7 @@
 
 pub module
 
-import ./row_tree { RowTree, Slot }
+import ./row_tree { Line, RowTree, Slot }
 
 // Refers to a node wherever it's moved, until it's removed. Nothing ties it to one outline, so use
 // it only with the one that it came from, or a later copy of that one.
@@ -22,6 +22,17 @@ pub type Place =
   | last_child_of(NodeId)
   | before(NodeId)
   | after(NodeId)
+
+// What a list needs in order to draw one row. Top-level nodes have a depth of 0, and count as each
+// other's siblings for `is_last_child`.
+pub data Row {
+  node: NodeId,
+  number: Size,
+  depth: Size,
+  is_last_child: Bool,
+  has_children: Bool,
+  is_expanded: Bool,
+}
 
 // Consecutive rows. A range in a Change is never empty.
 pub data RowRange { start: Size, count: Size }
@@ -77,6 +88,28 @@ pub fn Outline.node_at(self, row: Int) -> NodeId? {
 
 // Returns a node's row, or none if a collapsed ancestor hides it.
 pub fn Outline.row_of(self, node: NodeId) -> Size? fails Refusal { @tree.row_of(@slot_of(node)) }
+
+// Returns the rows whose numbers are in start..start + count. The window may reach past either end
+// of the list, as it does when a list is short or is scrolled too far.
+pub fn Outline.rows(self, start: Int, count: Int) -> List<Row> {
+  window = existing_rows(start, count, @row_count()) else return []
+  @tree.lines(window.start, window.start + window.count).map(line => @row_for(line))
+}
+
+// Returns the part of a window that's inside a list of this many rows, if any is.
+fn existing_rows(start: Int, count: Int, row_count: Size) -> RowRange? {
+  claim if result is some(range) {
+    range.count > 0
+      and range.start == max(start, 0)
+      and range.start + range.count == min(start + count, row_count)
+  } else {
+    max(start, 0) >= min(start + count, row_count)
+  }
+
+  first = max(start, 0)
+  end = min(i128(start) + count, row_count)
+  if first < end { RowRange { start: first, count: Size(end - first) } } else { none }
+}
 
 // Returns a node's own state, which it keeps while it's hidden or has no children.
 pub fn Outline.is_expanded(self, node: NodeId) -> Bool fails Refusal {
@@ -140,6 +173,17 @@ fn Outline.rows_under(self, slot: Slot) -> RowRange? {
   count = @tree.span(slot) - 1
   if count == 0 { return none }
   RowRange { start: (try @tree.row_of(slot)) + 1, count }
+}
+
+fn Outline.row_for(self, line: Line) -> Row {
+  Row {
+    node: @id_of(line.slot),
+    number: line.row,
+    depth: line.depth,
+    is_last_child: line.is_last_child,
+    has_children: @tree.child_count(line.slot) > 0,
+    is_expanded: @tree.is_open(line.slot),
+  }
 }
 
 fn Outline.slot_of(self, node: NodeId) -> Slot fails Refusal {

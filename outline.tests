@@ -118,3 +118,40 @@ test "a node with no children keeps its state for when it has some" {
   expect outline.expand(folder) == Change {}
   expect outline.insert(:last_child_of(folder), "file").change == added(1, 1)
 }
+
+// Describes each row as its number, its name and its depth, with a "." after a last child.
+fn describe(outline: Outline<Text>, rows: [Row]) -> List<Text> {
+  rows.map(row => {
+    name = outline.get(row.node) else panic("row {row.number} has no value")
+    "{row.number} {name} {row.depth}{if row.is_last_child { "." } else { "" }}"
+  })
+}
+
+test "a window can start inside a branch, and run on past it" {
+  var outline = sample()
+  _ = outline.expand(id(outline, "net"))
+  expect describe(outline, outline.rows(3, 5))
+    == ["3 client 3.", "4 mail 2.", "5 main 1.", "6 docs 0", "7 license 0."]
+  expect describe(outline, outline.rows(1, 2)) == ["1 net 1", "2 http 2"]
+}
+
+test "a row says whether its node has children and is open" {
+  expect sample().rows(0, 3).map(row => (row.has_children, row.is_expanded))
+    == [(true, true), (true, false), (false, true)]
+}
+
+fn window_of_five(start: Int, count: Int) -> List<Size> {
+  sample().rows(start, count).map(row => row.number)
+}
+
+test window_of_five {
+  3, 10                            => [3, 4]
+  -2, 4                            => [0, 1]
+  -2, 2                            => []
+  5, 1                             => []
+  2, 0                             => []
+  2, -1                            => []
+  4, Int.max_value()               => [4]
+  Int.max_value(), Int.max_value() => []
+  Int.min_value(), Int.min_value() => []
+}

@@ -8,6 +8,8 @@
 //
 // Nothing here recurses, since an outline can be deeper than the stack.
 
+part row_tree/reading
+
 // A node's position in the arena.
 pub type Slot = u32
 

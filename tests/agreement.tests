@@ -81,6 +81,13 @@ fn Pair.expect_agreement(self) {
   visible = @model.visible()
   expect @outline.size == @model.items.size and @outline.row_count() == visible.size
   for row in -1..=visible.size { expect @outline.node_at(row) == visible.get(row) }
+
+  rows = @model.rows()
+  expect @outline.rows(0, rows.size) == rows
+  for start in 0..rows.size {
+    expect @outline.rows(start, 7) == rows[start..].first_items(7)
+  }
+
   for item in @model.items {
     expect @outline.get(item.node) == item.value
     expect @outline.is_expanded(item.node) == item.is_expanded

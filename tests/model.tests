@@ -1,5 +1,5 @@
 // A slow, plain outline, written from the spec. It shares nothing with the package but its types.
-import outline { NodeId, Place }
+import outline { NodeId, Place, Row }
 
 pub data Item { node: NodeId, value: Int, depth: Size, is_expanded: Bool }
 
@@ -29,6 +29,24 @@ pub fn Model.walk(self) -> List<Size> {
 }
 
 pub fn Model.visible(self) -> List<NodeId> { @walk().map(at => @items[at].node) }
+
+pub fn Model.rows(self) -> List<Row> {
+  var rows = List<Row>()
+  for number, at in @walk() {
+    item = @items[at]
+    end = @end_of(at)
+    rows.push(Row {
+      node: item.node,
+      number,
+      depth: item.depth,
+      is_last_child: end == @items.size or @items[end].depth < item.depth,
+      has_children: end > at + 1,
+      is_expanded: item.is_expanded,
+    })
+  }
+
+  rows
+}
 
 // Returns the position and the depth of an item that's put at this place.
 fn Model.locate(self, place: Place) -> (Size, Size) {

@@ -1,0 +1,58 @@
+// Reads rows together with what's needed to draw them.
+
+part of row_tree
+
+pub data Line { slot: Slot, row: Size, depth: Size, is_last_child: Bool }
+
+// A node that a walk has yet to visit. After it come its descendants and its right subtree.
+type Pending { slot: Slot, depth: Size }
+
+// Returns the lines of these rows. It finds the first by the counts, and walks on from there.
+pub fn RowTree.lines(self, start: Size, end: Size) -> List<Line> {
+  require start < end <= @row_count()
+
+  var pending = @pending_at(start), lines = List<Line>()
+  lines.reserve(end - start)
+  for row in start..end {
+    Pending { slot, depth } = pending.pop() else panic("the counts say that there's another row")
+    node = @nodes[slot]
+    @push_leftmost(edit pending, node.right, depth)
+
+    // What's pending at one depth is all under one parent.
+    lines.push(Line { slot, row, depth, is_last_child: pending.last()?.depth != depth })
+    if node.is_open { @push_leftmost(edit pending, node.children, depth + 1) }
+  }
+
+  lines
+}
+
+// Returns the stack that a walk from the top would have when it got to this row.
+fn RowTree.pending_at(self, row: Size) -> List<Pending> {
+  var pending = List<Pending>(), at = @nodes[root].children, offset: Int = row, depth: Size = 0
+  loop {
+    node = @nodes[at]
+    before = @rows(node.left)
+    if offset <= before {
+      pending.push(Pending { slot: at, depth })
+      if offset == before { return pending }
+      at = node.left
+    } else if offset < before + @span(at) {
+      @push_leftmost(edit pending, node.right, depth)
+      offset -= before + 1
+      at = node.children
+      depth += 1
+    } else {
+      offset -= before + @span(at)
+      at = node.right
+    }
+  }
+}
+
+// Pushes the path from the top of a subtree to its first sibling.
+fn RowTree.push_leftmost(self, edit pending: List<Pending>, top: Slot, depth: Size) {
+  var at = top
+  while at != nil {
+    pending.push(Pending { slot: at, depth })
+    at = @nodes[at].left
+  }
+}
