@@ -111,6 +111,14 @@ fn existing_rows(start: Int, count: Int, row_count: Size) -> RowRange? {
   if first < end { RowRange { start: first, count: Size(end - first) } } else { none }
 }
 
+// Returns the rows that a row is nested under, outermost first. Those of a window's top row are its
+// sticky headers, and their last-child flags say which guide lines run down into it. A row that
+// doesn't exist has none.
+pub fn Outline.ancestors(self, row: Int) -> List<Row> {
+  if not 0 <= row < @row_count() { return [] }
+  @tree.ancestor_lines(row).map(line => @row_for(line))
+}
+
 // Returns a node's own state, which it keeps while it's hidden or has no children.
 pub fn Outline.is_expanded(self, node: NodeId) -> Bool fails Refusal {
   @tree.is_open(@slot_of(node))

@@ -155,3 +155,11 @@ test window_of_five {
   Int.max_value(), Int.max_value() => []
   Int.min_value(), Int.min_value() => []
 }
+
+test "a row's ancestors come outermost first" {
+  var outline = sample()
+  _ = outline.expand(id(outline, "net"))
+  expect describe(outline, outline.ancestors(3)) == ["0 src 0", "1 net 1", "2 http 2"]
+  expect describe(outline, outline.ancestors(5)) == ["0 src 0"]
+  expect outline.ancestors(each(-1, 0, 7, 8)).is_empty()
+}

@@ -56,3 +56,29 @@ fn RowTree.push_leftmost(self, edit pending: List<Pending>, top: Slot, depth: Si
     at = @nodes[at].left
   }
 }
+
+// Returns the lines of a row's ancestors, outermost first.
+pub fn RowTree.ancestor_lines(self, row: Size) -> List<Line> {
+  require row < @row_count()
+
+  var lines = List<Line>(), at = @nodes[root].children, start: Size = 0, has_later_sibling = false
+  loop {
+    node = @nodes[at]
+    own_row = start + @rows(node.left)
+    if row == own_row { return lines }
+
+    if row < own_row {
+      has_later_sibling = true
+      at = node.left
+    } else if row < own_row + @span(at) {
+      is_last_child = not has_later_sibling and node.right == nil
+      lines.push(Line { slot: at, row: own_row, depth: lines.size, is_last_child })
+      has_later_sibling = false
+      start = own_row + 1
+      at = node.children
+    } else {
+      start = own_row + @span(at)
+      at = node.right
+    }
+  }
+}

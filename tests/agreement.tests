@@ -88,6 +88,11 @@ fn Pair.expect_agreement(self) {
     expect @outline.rows(start, 7) == rows[start..].first_items(7)
   }
 
+  for row in rows {
+    ancestors = @model.ancestors(row.node).map(item => item.node)
+    expect @outline.ancestors(row.number) == rows.filter(other => ancestors.has(other.node))
+  }
+
   for item in @model.items {
     expect @outline.get(item.node) == item.value
     expect @outline.is_expanded(item.node) == item.is_expanded

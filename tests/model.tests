@@ -17,6 +17,20 @@ pub fn Model.end_of(self, at: Size) -> Size {
   end
 }
 
+// Returns the items whose descendants include this one, outermost first.
+pub fn Model.ancestors(self, node: NodeId) -> List<Item> {
+  at = @at(node)
+  var ancestors = List<Item>(), depth = @items[at].depth
+  for item in reverse @items[..at] {
+    if item.depth < depth {
+      ancestors.insert(0, item)
+      depth = item.depth
+    }
+  }
+
+  ancestors
+}
+
 // Walks from the top, skipping collapsed branches, and returns the positions of the items it meets.
 pub fn Model.walk(self) -> List<Size> {
   var met = List<Size>(), at = 0
