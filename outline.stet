@@ -89,6 +89,12 @@ pub fn Outline.node_at(self, row: Int) -> NodeId? {
 // Returns a node's row, or none if a collapsed ancestor hides it.
 pub fn Outline.row_of(self, node: NodeId) -> Size? fails Refusal { @tree.row_of(@slot_of(node)) }
 
+// Returns a node's row, or if it's hidden, the row of its outermost collapsed ancestor.
+pub fn Outline.nearest_row(self, node: NodeId) -> Size fails Refusal {
+  nearest = @tree.nearest_visible(@slot_of(node))
+  @tree.row_of(nearest) else panic("nothing hides an outermost collapsed ancestor")
+}
+
 // Returns the rows whose numbers are in start..start + count. The window may reach past either end
 // of the list, as it does when a list is short or is scrolled too far.
 pub fn Outline.rows(self, start: Int, count: Int) -> List<Row> {
@@ -154,6 +160,15 @@ pub fn Outline.collapse(edit self, node: NodeId) -> Change fails Refusal {
 
 pub fn Outline.toggle(edit self, node: NodeId) -> Change fails Refusal {
   if @is_expanded(node) { @collapse(node) } else { @expand(node) }
+}
+
+// Makes a node visible, by opening those of its ancestors that are closed. No other node's state
+// changes, not even its own. The rows that appear are all under the outermost of those ancestors.
+pub fn Outline.reveal_node(edit self, node: NodeId) -> Change fails Refusal {
+  outermost = @tree.nearest_visible(@slot_of(node))
+  if outermost == node.slot { return Change {} }
+  @tree.open_ancestors(node.slot)
+  Change { added: @rows_under(outermost) }
 }
 
 // Returns the parent that a place is under, and how many of its children come before the place.

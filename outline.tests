@@ -163,3 +163,31 @@ test "a row's ancestors come outermost first" {
   expect describe(outline, outline.ancestors(5)) == ["0 src 0"]
   expect outline.ancestors(each(-1, 0, 7, 8)).is_empty()
 }
+
+test "a hidden node's nearest row is its outermost collapsed ancestor's" {
+  var outline = sample()
+  smtp = id(outline, "smtp")
+  expect outline.nearest_row(smtp) == outline.row_of(id(outline, "net"))
+  _ = outline.expand(id(outline, "net"))
+  expect outline.nearest_row(smtp) == outline.row_of(id(outline, "mail"))
+  _ = outline.expand(id(outline, "mail"))
+  expect outline.nearest_row(smtp) == outline.row_of(smtp)
+}
+
+test "revealing a node opens all of its closed ancestors" {
+  var outline = sample()
+  expect outline.reveal_node(id(outline, "smtp")) == added(2, 4)
+  expect shown(outline) == "src net http client mail smtp main docs license"
+}
+
+test "revealing a node leaves it and its siblings as they were" {
+  var outline = sample()
+  expect outline.reveal_node(id(outline, each("mail", "client"))) == added(2, 3)
+  expect shown(outline) == "src net http client mail main docs license"
+}
+
+test "revealing a visible node changes nothing" {
+  var outline = sample()
+  expect outline.reveal_node(id(outline, each("src", "net"))) == Change {}
+  expect shown(outline) == "src net main docs license"
+}

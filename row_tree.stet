@@ -102,6 +102,23 @@ pub fn RowTree.row_of(self, slot: Slot) -> Size? {
   offset
 }
 
+// Returns a node's outermost collapsed ancestor, or the node itself if it has none.
+pub fn RowTree.nearest_visible(self, slot: Slot) -> Slot {
+  var at = slot, nearest = slot
+  while at != root {
+    if @is_hidden_by_holder(at) { nearest = @nodes[at].up }
+    at = @nodes[at].up
+  }
+
+  nearest
+}
+
+// Whether a node is the top of a collapsed node's sibling tree.
+fn RowTree.is_hidden_by_holder(self, slot: Slot) -> Bool {
+  holder = @nodes[@nodes[slot].up]
+  holder.children == slot and not holder.is_open
+}
+
 // Returns a node's parent, and how many siblings come before the node.
 pub fn RowTree.position_of(self, slot: Slot) -> (Slot, Size) {
   var at = slot, index: Size = @siblings(@nodes[slot].left)
@@ -117,6 +134,17 @@ pub fn RowTree.position_of(self, slot: Slot) -> (Slot, Size) {
 pub fn RowTree.set_open(edit self, slot: Slot, is_open: Bool) {
   @nodes[slot].is_open = is_open
   @repair(slot)
+}
+
+// Opens a node's collapsed ancestors. Going upward, each repair stops at the next one that's still
+// closed, so together they climb the path just once.
+pub fn RowTree.open_ancestors(edit self, slot: Slot) {
+  var at = slot
+  while at != root {
+    up = @nodes[at].up
+    if @is_hidden_by_holder(at) { @set_open(up, true) }
+    at = up
+  }
 }
 
 // Makes a node that isn't attached into parent's child at this index.
@@ -155,8 +183,8 @@ fn RowTree.repair(edit self, changed: Slot) {
   while at != nil {
     @recount(at)
     top = @rebalance(at)
+    if @is_hidden_by_holder(top) { return }
     at = @nodes[top].up
-    if @nodes[at].children == top and not @nodes[at].is_open { return }
   }
 }
 

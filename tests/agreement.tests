@@ -6,7 +6,7 @@ import ./model { Model }
 // A number in a step picks one of the nodes.
 type Side = start | end | first_child_of | last_child_of | before | after
 
-type Step = insert(Side, u16, Bool) | expand(u16) | collapse(u16) | toggle(u16)
+type Step = insert(Side, u16, Bool) | expand(u16) | collapse(u16) | toggle(u16) | reveal_node(u16)
 
 type Pair {
   outline: Outline<Int> = Outline.new(),
@@ -55,6 +55,11 @@ fn Pair.apply(edit self, step: Step) -> Change {
       @model.set_expanded(node, not @model.items[@model.at(node)].is_expanded)
       @outline.toggle(node)
     }
+    :reveal_node(number) => {
+      node = @pick(number)
+      for ancestor in @model.ancestors(node) { @model.set_expanded(ancestor.node, true) }
+      @outline.reveal_node(node)
+    }
   }
 }
 
@@ -97,6 +102,8 @@ fn Pair.expect_agreement(self) {
     expect @outline.get(item.node) == item.value
     expect @outline.is_expanded(item.node) == item.is_expanded
     expect @outline.row_of(item.node) == visible.find(item.node)
+    nearest = @model.ancestors(item.node).first_where(above => not above.is_expanded)?.node
+    expect @outline.nearest_row(item.node) == visible.find(nearest else item.node)
   }
 }
 
@@ -120,10 +127,11 @@ fn random_step(shape: Shape, edit rng: random.Rng) -> Step {
 
   side = sides[rng.below(sides.size)]
   number = u16(rng.below(1 << 16))
-  match rng.below(10) {
+  match rng.below(12) {
     0 => :expand(number)
     1 => :collapse(number)
     2 => :toggle(number)
+    3 => :reveal_node(number)
     else => :insert(side, number, rng.chance(0.8))
   }
 }
