@@ -44,12 +44,13 @@ pub data Change { removed: RowRange? = none, added: RowRange? = none }
 pub data Inserted { node: NodeId, change: Change }
 
 // Why a call was refused. The outline is then as it was.
-pub type Refusal = no_such_node | full
+pub type Refusal = no_such_node | into_itself | full
 
 Refusal is Shown {
   fn text(self) -> Text {
     match self {
       :no_such_node => "that node isn't in the outline"
+      :into_itself => "a node can't be moved into itself or one of its descendants"
       :full => "the outline already has 2^32 - 2 nodes"
     }
   }
@@ -142,6 +143,24 @@ pub fn Outline.insert(edit self, place: Place, take value: T, is_expanded: Bool 
   @size += 1
   @tree.attach(slot, parent, index)
   Inserted { node, change: Change { added: @rows_taken_by(slot) } }
+}
+
+// Moves a node and its descendants, which keep their ids and their open states. Their rows are
+// reported as removed and then added, unless the node is already at that place.
+pub fn Outline.move(edit self, node: NodeId, place: Place) -> Change fails Refusal {
+  slot = @slot_of(node)
+  (parent, gap) = @resolve(place)
+  if @tree.is_within(parent, slot) { fail :into_itself }
+
+  // The gap was counted with the node still in its old position.
+  (old_parent, old_index) = @tree.position_of(slot)
+  index = if parent == old_parent and gap > old_index { gap - 1 } else { gap }
+  if parent == old_parent and index == old_index { return Change {} }
+
+  removed = @rows_taken_by(slot)
+  @tree.detach(slot)
+  @tree.attach(slot, parent, index)
+  Change { removed, added: @rows_taken_by(slot) }
 }
 
 // Opens a node. Its descendants keep their own states, and so do its ancestors.

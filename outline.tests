@@ -191,3 +191,44 @@ test "revealing a visible node changes nothing" {
   expect outline.reveal_node(id(outline, each("src", "net"))) == Change {}
   expect shown(outline) == "src net main docs license"
 }
+
+test "a move reports the rows' old numbers, and then their new ones" {
+  var outline = sample()
+  expect outline.move(id(outline, "src"), :after(id(outline, "docs")))
+    == Change { removed: RowRange { start: 0, count: 3 }, added: RowRange { start: 1, count: 3 } }
+  expect shown(outline) == "docs src net main license"
+}
+
+test "a branch keeps its open states as it moves out of sight and back" {
+  var outline = sample()
+  src = id(outline, "src")
+  expect outline.move(src, :last_child_of(id(outline, "guide"))) == removed(0, 3)
+  expect shown(outline) == "docs license"
+  expect outline.move(src, :end) == added(2, 3)
+  expect shown(outline) == "docs license src net main"
+}
+
+test "a node that only changes its depth is reported, so that it's drawn again" {
+  var outline = sample()
+  range = RowRange { start: 2, count: 1 }
+  expect outline.move(id(outline, "main"), :after(id(outline, "src")))
+    == Change { removed: range, added: range }
+  expect describe(outline, outline.rows(1, 2)) == ["1 net 1.", "2 main 0"]
+}
+
+test "moving a node to where it already is changes nothing" {
+  var outline = sample()
+  src = id(outline, "src")
+  place: Place = each(:start, :before(src), :after(src), :before(id(outline, "docs")))
+  expect outline.move(src, place) == Change {}
+  expect outline == sample()
+}
+
+test "a node can't be moved into itself" {
+  var outline = sample()
+  src = id(outline, "src")
+  smtp = id(outline, "smtp")
+  place: Place = each(:first_child_of(src), :last_child_of(smtp), :before(smtp), :after(smtp))
+  expect outline.move(src, place) fails :into_itself
+  expect outline == sample()
+}

@@ -131,6 +131,13 @@ pub fn RowTree.position_of(self, slot: Slot) -> (Slot, Size) {
   }
 }
 
+// Whether a node is this other one, or one of its descendants.
+pub fn RowTree.is_within(self, slot: Slot, other: Slot) -> Bool {
+  var at = slot
+  while at != other and at != root { at = @position_of(at).0 }
+  at == other
+}
+
 pub fn RowTree.set_open(edit self, slot: Slot, is_open: Bool) {
   @nodes[slot].is_open = is_open
   @repair(slot)
@@ -174,6 +181,41 @@ pub fn RowTree.attach(edit self, slot: Slot, parent: Slot, index: Size) {
 
   @nodes[slot].up = holder
   @repair(holder)
+}
+
+// Takes a node out from among its siblings. It keeps its descendants.
+pub fn RowTree.detach(edit self, slot: Slot) {
+  if @nodes[slot].left == nil or @nodes[slot].right == nil { return @splice_out(slot) }
+
+  // The next sibling has nothing on its left, so it's easy to take out, and it can then stand in.
+  var next = @nodes[slot].right
+  while @nodes[next].left != nil { next = @nodes[next].left }
+  @splice_out(next)
+
+  Node { left, right, up, .. } = @nodes[slot]
+  @nodes[next].left = left
+  @nodes[next].right = right
+  @set_up(left, next)
+  @set_up(right, next)
+  @redirect(up, slot, next)
+  @isolate(slot)
+  @repair(next)
+}
+
+// Detaches a node that has at most one subtree of siblings, which takes its place.
+fn RowTree.splice_out(edit self, slot: Slot) {
+  Node { left, right, up, .. } = @nodes[slot]
+  @redirect(up, slot, if left == nil { right } else { left })
+  @isolate(slot)
+  @repair(up)
+}
+
+// Drops a node's links to its former siblings and parent.
+fn RowTree.isolate(edit self, slot: Slot) {
+  @nodes[slot].left = nil
+  @nodes[slot].right = nil
+  @nodes[slot].up = nil
+  @recount(slot)
 }
 
 // Recounts and rebalances a node that has changed, and then those above it. It stops below a

@@ -3,7 +3,7 @@
 import random
 
 // Checks every node's links, counts and balance.
-pub fn expect_sound(tree: RowTree) {
+fn expect_sound(tree: RowTree) {
   expect tree.nodes[nil] == Node { siblings: 0, rows: 0 }
   for slot, node in tree.nodes {
     if slot == nil { continue }
@@ -69,4 +69,34 @@ test "only an open node's children have rows" {
   expect_sound(tree)
   tree.expect_rows([open, shown, closed, last])
   expect tree.row_of(hidden) is none
+}
+
+test "siblings stay in order and in balance, wherever they're detached" {
+  order = each(Order.all)
+  var tree = RowTree.new(), slots = List<Slot>(), rng = random.new(2)
+  for index in 0..200 { slots.push(tree.insert(root, index)) }
+  while not slots.is_empty() {
+    tree.detach(slots.remove(order.pick(slots.size, edit rng)))
+    expect_sound(tree)
+    tree.expect_rows(slots)
+  }
+}
+
+test "the tree stays sound as branches open, close and move" (seed: u32) {
+  var tree = RowTree.new(), slots = List<Slot>(), rng = random.new(seed)
+  for index in 0..40 { slots.push(tree.insert(root, index, rng.chance(0.5))) }
+  for _ in 0..60 {
+    slot = slots[rng.below(slots.size)]
+    parent = slots[rng.below(5)]
+    match rng.below(4) {
+      0 => tree.set_open(parent, rng.chance(0.5))
+      1 => tree.open_ancestors(slot)
+      else => if not tree.is_within(parent, slot) {
+        tree.detach(slot)
+        tree.attach(slot, parent, rng.below(tree.child_count(parent) + 1))
+      }
+    }
+
+    expect_sound(tree)
+  }
 }

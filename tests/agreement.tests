@@ -6,7 +6,13 @@ import ./model { Model }
 // A number in a step picks one of the nodes.
 type Side = start | end | first_child_of | last_child_of | before | after
 
-type Step = insert(Side, u16, Bool) | expand(u16) | collapse(u16) | toggle(u16) | reveal_node(u16)
+type Step =
+  | insert(Side, u16, Bool)
+  | move(u16, Side, u16)
+  | expand(u16)
+  | collapse(u16)
+  | toggle(u16)
+  | reveal_node(u16)
 
 type Pair {
   outline: Outline<Int> = Outline.new(),
@@ -15,17 +21,17 @@ type Pair {
   issued: List<NodeId> = [],
 }
 
-fn Pair.pick(self, number: u16) -> NodeId { @model.items[Int(number) % @model.items.size].node }
+fn pick(model: Model, number: u16) -> NodeId { model.items[Int(number) % model.items.size].node }
 
 fn Pair.place(self, side: Side, number: u16) -> Place {
   if @model.items.is_empty() { return :start }
   match side {
     :start => :start
     :end => :end
-    :first_child_of => :first_child_of(@pick(number))
-    :last_child_of => :last_child_of(@pick(number))
-    :before => :before(@pick(number))
-    :after => :after(@pick(number))
+    :first_child_of => :first_child_of(pick(@model, number))
+    :last_child_of => :last_child_of(pick(@model, number))
+    :before => :before(pick(@model, number))
+    :after => :after(pick(@model, number))
   }
 }
 
@@ -40,23 +46,34 @@ fn Pair.apply(edit self, step: Step) -> Change {
       @issued.push(inserted.node)
       inserted.change
     }
+    :move(number, side, target) => {
+      node = pick(@model, number)
+      place = @place(side, target)
+      if @model.is_inside(place, node) {
+        expect @outline.move(node, place) fails :into_itself
+        return Change {}
+      }
+
+      @model.move(node, place)
+      @outline.move(node, place)
+    }
     :expand(number) => {
-      node = @pick(number)
+      node = pick(@model, number)
       @model.set_expanded(node, true)
       @outline.expand(node)
     }
     :collapse(number) => {
-      node = @pick(number)
+      node = pick(@model, number)
       @model.set_expanded(node, false)
       @outline.collapse(node)
     }
     :toggle(number) => {
-      node = @pick(number)
+      node = pick(@model, number)
       @model.set_expanded(node, not @model.items[@model.at(node)].is_expanded)
       @outline.toggle(node)
     }
     :reveal_node(number) => {
-      node = @pick(number)
+      node = pick(@model, number)
       for ancestor in @model.ancestors(node) { @model.set_expanded(ancestor.node, true) }
       @outline.reveal_node(node)
     }
@@ -65,9 +82,11 @@ fn Pair.apply(edit self, step: Step) -> Change {
 
 // Takes a step, and expects its change to name exactly the rows that came and went.
 fn Pair.take_step(edit self, step: Step) {
-  var screen = @model.visible()
+  // A row's depth is part of it, so a node that only moves to another level has to be reported.
+  var screen = @model.rows().map(row => (row.node, row.depth))
+  before = copy @model
   change = @apply(step)
-  visible = @model.visible()
+  visible = @model.rows().map(row => (row.node, row.depth))
   if change.removed is some(range) {
     expect range.count > 0
     screen.remove_range(range.start, range.start + range.count)
@@ -79,7 +98,16 @@ fn Pair.take_step(edit self, step: Step) {
   }
 
   expect screen == visible
-  expect change.removed is none or change.added is none
+  if step is :move(number, _, _) and @model != before {
+    // Only the branch that moved is reported, and not the rows that it passed.
+    node = pick(before, number)
+    expect change.removed?.start == before.visible().find(node)
+    expect change.added?.start == @model.visible().find(node)
+    branch = before.branch(node).map(item => item.node)
+    expect (change.removed?.count else 0) == before.visible().count(shown => branch.has(shown))
+  } else {
+    expect change.removed is none or change.added is none
+  }
 }
 
 fn Pair.expect_agreement(self) {
@@ -127,11 +155,12 @@ fn random_step(shape: Shape, edit rng: random.Rng) -> Step {
 
   side = sides[rng.below(sides.size)]
   number = u16(rng.below(1 << 16))
-  match rng.below(12) {
+  match rng.below(16) {
     0 => :expand(number)
     1 => :collapse(number)
     2 => :toggle(number)
     3 => :reveal_node(number)
+    4 | 5 | 6 => :move(u16(rng.below(1 << 16)), side, number)
     else => :insert(side, number, rng.chance(0.8))
   }
 }

@@ -79,6 +79,37 @@ pub fn Model.insert(edit self, place: Place, node: NodeId, value: Int, is_expand
   @items.insert(at, Item { node, value, depth, is_expanded })
 }
 
+// Whether a place is among a node's descendants.
+pub fn Model.is_inside(self, place: Place, node: NodeId) -> Bool {
+  match place {
+    :start | :end => false
+    :first_child_of(parent) | :last_child_of(parent) => parent == node or @is_under(parent, node)
+    :before(sibling) | :after(sibling) => @is_under(sibling, node)
+  }
+}
+
+fn Model.is_under(self, node: NodeId, other: NodeId) -> Bool {
+  @ancestors(node).any(item => item.node == other)
+}
+
+// Returns a node's item, and then its descendants'.
+pub fn Model.branch(self, node: NodeId) -> List<Item> { copy @items[@at(node)..@end_of(@at(node))] }
+
+pub fn Model.remove(edit self, node: NodeId) {
+  at = @at(node)
+  @items.remove_range(at, @end_of(at))
+}
+
+pub fn Model.move(edit self, node: NodeId, place: Place) {
+  if place == :before(node) or place == :after(node) { return }
+  branch = @branch(node)
+  @remove(node)
+  (at, depth) = @locate(place)
+  for offset, item in branch {
+    @items.insert(at + offset, Item { ..item, depth: item.depth - branch[0].depth + depth })
+  }
+}
+
 pub fn Model.set_expanded(edit self, node: NodeId, is_expanded: Bool) {
   at = @at(node)
   @items[at].is_expanded = is_expanded
