@@ -43,6 +43,9 @@ pub data Change { removed: RowRange? = none, added: RowRange? = none }
 
 pub data Inserted { node: NodeId, change: Change }
 
+// The values are the node's own, and then its descendants' in top-down order, hidden or not.
+pub data Removed<T: Owned> { values: List<T>, change: Change }
+
 // Why a call was refused. The outline is then as it was.
 pub type Refusal = no_such_node | into_itself | full
 
@@ -143,6 +146,21 @@ pub fn Outline.insert(edit self, place: Place, take value: T, is_expanded: Bool 
   @size += 1
   @tree.attach(slot, parent, index)
   Inserted { node, change: Change { added: @rows_taken_by(slot) } }
+}
+
+// Removes a node and its descendants. This takes time for each of them, to return its value.
+pub fn Outline.remove(edit self, node: NodeId) -> Removed<T> fails Refusal {
+  removed = @rows_taken_by(@slot_of(node))
+  var values = List<T>()
+  for slot in @tree.branch(node.slot) {
+    entry = @entries[slot].take() else panic("every node in the tree has an entry")
+    values.push(entry.value)
+  }
+
+  @size -= values.size
+  @tree.detach(node.slot)
+  @tree.discard(node.slot)
+  Removed { values, change: Change { removed } }
 }
 
 // Moves a node and its descendants, which keep their ids and their open states. Their rows are

@@ -232,3 +232,49 @@ test "a node can't be moved into itself" {
   expect outline.move(src, place) fails :into_itself
   expect outline == sample()
 }
+
+test "removing a node returns its whole branch, and reports the rows that were visible" {
+  var outline = sample()
+  expect outline.remove(id(outline, "src")) == Removed {
+    values: ["src", "net", "http", "client", "mail", "smtp", "main"],
+    change: removed(0, 3),
+  }
+
+  expect shown(outline) == "docs license" and outline.size == 3
+}
+
+test "a removed node isn't mistaken for the one that takes its slot" {
+  var outline = sample()
+  src = id(outline, "src")
+  gone = id(outline, each("docs", "guide"))
+  _ = outline.remove(id(outline, "docs"))
+  reused = [outline.insert(:end, "a").node.slot, outline.insert(:end, "b").node.slot]
+  expect reused.has(gone.slot)
+
+  before = copy outline
+  expect outline.get(gone) is none and not outline.has(gone)
+  expect outline.row_of(gone) fails :no_such_node
+  expect outline.nearest_row(gone) fails :no_such_node
+  expect outline.is_expanded(gone) fails :no_such_node
+  expect outline.expand(gone) fails :no_such_node
+  expect outline.collapse(gone) fails :no_such_node
+  expect outline.toggle(gone) fails :no_such_node
+  expect outline.reveal_node(gone) fails :no_such_node
+  expect outline.remove(gone) fails :no_such_node
+  expect outline.move(gone, :end) fails :no_such_node
+  place: Place = each(:first_child_of(gone), :last_child_of(gone), :before(gone), :after(gone))
+  expect outline.insert(place, "c") fails :no_such_node
+  expect outline.move(src, place) fails :no_such_node
+  expect outline == before
+}
+
+test "a steady turnover of branches needs no more memory" {
+  var outline = Outline<Int>.new()
+  for _ in 0..50 {
+    folder = outline.insert(:end, 0).node
+    for n in 1..20 { _ = outline.insert(:last_child_of(folder), n) }
+    _ = outline.remove(folder)
+  }
+
+  expect outline.entries.size == 22  // Two slots are reserved.
+}

@@ -33,7 +33,11 @@ type Node {
   is_open: Bool = false,
 }
 
-pub type RowTree { nodes: List<Node> }
+pub type RowTree {
+  nodes: List<Node>,
+  // The tops of discarded subtrees. Each is taken apart a node at a time, as its slots are needed.
+  discarded: List<Slot> = [],
+}
 
 pub fn RowTree.new() -> RowTree {
   RowTree { nodes: [Node { siblings: 0, rows: 0 }, Node { is_open: true }] }
@@ -41,9 +45,25 @@ pub fn RowTree.new() -> RowTree {
 
 // Makes a node that isn't attached to anything yet. Returns none if every slot is in use.
 pub fn RowTree.add(edit self, is_open: Bool) -> Slot? {
+  if @discarded.pop() is some(slot) {
+    Node { left, right, children, .. } = @nodes[slot]
+    @nodes[slot] = Node { is_open }
+    @discard(left)
+    @discard(right)
+    @discard(children)
+    return slot
+  }
+
   slot = try Slot.of(@nodes.size)
   @nodes.push(Node { is_open })
   slot
+}
+
+// Lets `add` reuse a subtree that nothing links to any more.
+pub fn RowTree.discard(edit self, top: Slot) {
+  if top == nil { return }
+  @nodes[top].up = nil
+  @discarded.push(top)
 }
 
 pub fn RowTree.row_count(self) -> Size { @rows(@nodes[root].children) }

@@ -82,15 +82,25 @@ test "siblings stay in order and in balance, wherever they're detached" {
   }
 }
 
-test "the tree stays sound as branches open, close and move" (seed: u32) {
+test "the tree stays sound as branches open, close, move and are replaced" (seed: u32) {
   var tree = RowTree.new(), slots = List<Slot>(), rng = random.new(seed)
   for index in 0..40 { slots.push(tree.insert(root, index, rng.chance(0.5))) }
   for _ in 0..60 {
     slot = slots[rng.below(slots.size)]
     parent = slots[rng.below(5)]
-    match rng.below(4) {
+    match rng.below(6) {
       0 => tree.set_open(parent, rng.chance(0.5))
       1 => tree.open_ancestors(slot)
+      2 => {
+        gone = tree.branch(slot)
+        tree.detach(slot)
+        tree.discard(slot)
+        slots.retain(kept => not gone.has(kept))
+        for _ in gone {
+          expect_sound(tree)
+          slots.push(tree.insert(root, 0, rng.chance(0.5)))
+        }
+      }
       else => if not tree.is_within(parent, slot) {
         tree.detach(slot)
         tree.attach(slot, parent, rng.below(tree.child_count(parent) + 1))

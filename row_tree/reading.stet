@@ -1,4 +1,4 @@
-// Reads rows together with what's needed to draw them.
+// The calls that read many nodes at once.
 
 part of row_tree
 
@@ -81,4 +81,17 @@ pub fn RowTree.ancestor_lines(self, row: Size) -> List<Line> {
       at = node.right
     }
   }
+}
+
+// Returns a node and then all of its descendants, hidden or not, in top-down order.
+pub fn RowTree.branch(self, top: Slot) -> List<Slot> {
+  var slots: List<Slot> = [top], pending = List<Pending>()
+  @push_leftmost(edit pending, @nodes[top].children, 1)
+  while pending.pop() is some(Pending { slot, depth }) {
+    slots.push(slot)
+    @push_leftmost(edit pending, @nodes[slot].right, depth)
+    @push_leftmost(edit pending, @nodes[slot].children, depth + 1)
+  }
+
+  slots
 }

@@ -9,6 +9,7 @@ type Side = start | end | first_child_of | last_child_of | before | after
 type Step =
   | insert(Side, u16, Bool)
   | move(u16, Side, u16)
+  | remove(u16)
   | expand(u16)
   | collapse(u16)
   | toggle(u16)
@@ -56,6 +57,13 @@ fn Pair.apply(edit self, step: Step) -> Change {
 
       @model.move(node, place)
       @outline.move(node, place)
+    }
+    :remove(number) => {
+      node = pick(@model, number)
+      removed = @outline.remove(node)
+      expect removed.values == @model.branch(node).map(item => item.value)
+      @model.remove(node)
+      removed.change
     }
     :expand(number) => {
       node = pick(@model, number)
@@ -126,6 +134,7 @@ fn Pair.expect_agreement(self) {
     expect @outline.ancestors(row.number) == rows.filter(other => ancestors.has(other.node))
   }
 
+  for node in @issued { expect @outline.has(node) == (@model.find(node) is not none) }
   for item in @model.items {
     expect @outline.get(item.node) == item.value
     expect @outline.is_expanded(item.node) == item.is_expanded
@@ -161,6 +170,7 @@ fn random_step(shape: Shape, edit rng: random.Rng) -> Step {
     2 => :toggle(number)
     3 => :reveal_node(number)
     4 | 5 | 6 => :move(u16(rng.below(1 << 16)), side, number)
+    7 => :remove(number)
     else => :insert(side, number, rng.chance(0.8))
   }
 }
