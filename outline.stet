@@ -134,6 +134,28 @@ pub fn Outline.is_expanded(self, node: NodeId) -> Bool fails Refusal {
   @tree.is_open(@slot_of(node))
 }
 
+// Returns none for a node at the top level.
+pub fn Outline.parent(self, node: NodeId) -> NodeId? fails Refusal {
+  (parent, _) = @tree.position_of(@slot_of(node))
+  if parent == row_tree.root { none } else { @id_of(parent) }
+}
+
+// Returns how many siblings come before a node.
+pub fn Outline.index_of(self, node: NodeId) -> Size fails Refusal {
+  @tree.position_of(@slot_of(node)).1
+}
+
+// Counts a node's children, hidden or not. With no parent, it counts the top-level nodes.
+pub fn Outline.child_count(self, parent: NodeId?) -> Size fails Refusal {
+  @tree.child_count(@slot_or_root(parent))
+}
+
+// Returns one of those children, or none if the index is out of range.
+pub fn Outline.child_at(self, parent: NodeId?, index: Int) -> NodeId? fails Refusal {
+  slot = @slot_or_root(parent)
+  if 0 <= index < @tree.child_count(slot) { @id_of(@tree.child_at(slot, index)) } else { none }
+}
+
 // Adds a node with no children.
 pub fn Outline.insert(edit self, place: Place, take value: T, is_expanded: Bool = false) -> Inserted
     fails Refusal {
@@ -249,6 +271,10 @@ fn Outline.row_for(self, line: Line) -> Row {
 fn Outline.slot_of(self, node: NodeId) -> Slot fails Refusal {
   if not @has(node) { fail :no_such_node }
   node.slot
+}
+
+fn Outline.slot_or_root(self, node: NodeId?) -> Slot fails Refusal {
+  @slot_of(node else return row_tree.root)
 }
 
 fn Outline.id_of(self, slot: Slot) -> NodeId {

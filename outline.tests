@@ -256,6 +256,10 @@ test "a removed node isn't mistaken for the one that takes its slot" {
   expect outline.row_of(gone) fails :no_such_node
   expect outline.nearest_row(gone) fails :no_such_node
   expect outline.is_expanded(gone) fails :no_such_node
+  expect outline.parent(gone) fails :no_such_node
+  expect outline.index_of(gone) fails :no_such_node
+  expect outline.child_count(gone) fails :no_such_node
+  expect outline.child_at(gone, 0) fails :no_such_node
   expect outline.expand(gone) fails :no_such_node
   expect outline.collapse(gone) fails :no_such_node
   expect outline.toggle(gone) fails :no_such_node
@@ -277,4 +281,14 @@ test "a steady turnover of branches needs no more memory" {
   }
 
   expect outline.entries.size == 22  // Two slots are reserved.
+}
+
+test "parents and children can be found while they're hidden" {
+  outline = sample()
+  net = id(outline, "net")
+  mail = id(outline, "mail")
+  expect outline.child_count(net) == 2 and outline.child_at(net, 1) == mail
+  expect outline.parent(mail) == net and outline.index_of(mail) == 1
+  expect outline.child_count(none) == 3 and outline.parent(id(outline, "docs")) is none
+  expect outline.child_at(net, each(-1, 2)) is none
 }

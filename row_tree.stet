@@ -72,6 +72,24 @@ pub fn RowTree.child_count(self, parent: Slot) -> Size { @siblings(@nodes[parent
 
 pub fn RowTree.is_open(self, slot: Slot) -> Bool { @nodes[slot].is_open }
 
+pub fn RowTree.child_at(self, parent: Slot, index: Size) -> Slot {
+  require index < @child_count(parent)
+
+  var at = @nodes[parent].children, offset: Int = index
+  loop {
+    node = @nodes[at]
+    before = @siblings(node.left)
+    if offset == before { return at }
+
+    if offset < before {
+      at = node.left
+    } else {
+      offset -= before + 1
+      at = node.right
+    }
+  }
+}
+
 // The rows that a node takes up when it's visible: its own, and its visible descendants'.
 pub fn RowTree.span(self, slot: Slot) -> Size {
   node = @nodes[slot]

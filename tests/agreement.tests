@@ -142,6 +142,27 @@ fn Pair.expect_agreement(self) {
     nearest = @model.ancestors(item.node).first_where(above => not above.is_expanded)?.node
     expect @outline.nearest_row(item.node) == visible.find(nearest else item.node)
   }
+
+  @expect_same_families()
+}
+
+fn Pair.expect_same_families(self) {
+  var families = Map<NodeId?, List<NodeId>>.of_pairs([(none, [])])
+  for item in @model.items {
+    families[item.node] = []
+    families.get_or_insert(@model.ancestors(item.node).last()?.node, []).push(item.node)
+  }
+
+  for parent, children in families {
+    expect @outline.child_count(parent) == children.size
+    for index in -1..=children.size {
+      expect @outline.child_at(parent, index) == children.get(index)
+    }
+
+    for index, child in children {
+      expect @outline.parent(child) == parent and @outline.index_of(child) == index
+    }
+  }
 }
 
 test "an outline agrees with the model after every step" (steps: List<Step>) {
