@@ -69,6 +69,7 @@ pub type Outline<T: Owned> {
   // The number of nodes, hidden ones included.
   pub readonly size: Size,
 }
+  claim @tree.is_sound()
 
 pub fn Outline.new() -> Outline<T> {
   Outline { tree: RowTree.new(), entries: [], next_serial: 0, size: 0 }

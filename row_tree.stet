@@ -8,7 +8,7 @@
 //
 // Nothing here recurses, since an outline can be deeper than the stack.
 
-part row_tree/reading
+part row_tree/reading, row_tree/walk
 
 // A node's position in the arena.
 pub type Slot = u32
@@ -40,17 +40,18 @@ pub type RowTree {
 }
 
 pub fn RowTree.new() -> RowTree {
+  claim result.is_sound()
+
   RowTree { nodes: [Node { siblings: 0, rows: 0 }, Node { is_open: true }] }
 }
 
 // Makes a node that isn't attached to anything yet. Returns none if every slot is in use.
 pub fn RowTree.add(edit self, is_open: Bool) -> Slot? {
+  proved require @is_sound()
+  claim @is_sound()
+
   if @discarded.pop() is some(slot) {
-    Node { left, right, children, .. } = @nodes[slot]
-    @nodes[slot] = Node { is_open }
-    @discard(left)
-    @discard(right)
-    @discard(children)
+    @reuse(slot, is_open)
     return slot
   }
 
@@ -59,14 +60,33 @@ pub fn RowTree.add(edit self, is_open: Bool) -> Slot? {
   slot
 }
 
-// Lets `add` reuse a subtree that nothing links to any more.
-pub fn RowTree.discard(edit self, top: Slot) {
-  if top == nil { return }
-  @nodes[top].up = nil
-  @discarded.push(top)
+// Lets `add` reuse the slots of a detached node and its descendants.
+pub fn RowTree.discard(edit self, slot: Slot) { @discarded.push(slot) }
+
+// Makes a new node out of the top of a discarded subtree, and discards what was below it.
+fn RowTree.reuse(edit self, slot: Slot, is_open: Bool) {
+  require slot != nil, @nodes[slot].up == nil
+  proved require @is_sound()
+  claim @is_sound()
+
+  Node { left, right, children, .. } = @nodes[slot]
+  @nodes[slot] = Node { is_open }
+  @cut_off(left)
+  @cut_off(right)
+  @cut_off(children)
 }
 
-pub fn RowTree.row_count(self) -> Size { @rows(@nodes[root].children) }
+fn RowTree.cut_off(edit self, top: Slot) {
+  if top == nil { return }
+  @nodes[top].up = nil
+  @discard(top)
+}
+
+pub fn RowTree.row_count(self) -> Size {
+  claim if @is_sound() { result == @walk().size }
+
+  @rows(@nodes[root].children)
+}
 
 pub fn RowTree.child_count(self, parent: Slot) -> Size { @siblings(@nodes[parent].children) }
 
@@ -102,9 +122,14 @@ fn RowTree.siblings(self, slot: Slot) -> Size { @nodes[slot].siblings }
 
 pub fn RowTree.slot_at(self, row: Size) -> Slot {
   require row < @row_count()
+  proved require @is_sound()
+  claim result == @walk()[row]
 
   var at = @nodes[root].children, offset: Int = row
   loop {
+    invariant at < @nodes.size and 0 <= offset < @nodes[at].rows
+    invariant walk_from(@nodes, at)[offset] == @walk()[row]
+
     node = @nodes[at]
     before = @rows(node.left)
     if offset == before { return at }
@@ -177,6 +202,10 @@ pub fn RowTree.is_within(self, slot: Slot, other: Slot) -> Bool {
 }
 
 pub fn RowTree.set_open(edit self, slot: Slot, is_open: Bool) {
+  require slot != nil
+  proved require @is_sound()
+  claim @is_sound()
+
   @nodes[slot].is_open = is_open
   @repair(slot)
 }
@@ -184,8 +213,13 @@ pub fn RowTree.set_open(edit self, slot: Slot, is_open: Bool) {
 // Opens a node's collapsed ancestors. Going upward, each repair stops at the next one that's still
 // closed, so together they climb the path just once.
 pub fn RowTree.open_ancestors(edit self, slot: Slot) {
+  proved require @is_sound()
+  claim @is_sound()
+
   var at = slot
   while at != root {
+    invariant @is_sound()
+
     up = @nodes[at].up
     if @is_hidden_by_holder(at) { @set_open(up, true) }
     at = up
@@ -194,41 +228,72 @@ pub fn RowTree.open_ancestors(edit self, slot: Slot) {
 
 // Makes a node that isn't attached into parent's child at this index.
 pub fn RowTree.attach(edit self, slot: Slot, parent: Slot, index: Size) {
-  require index <= @child_count(parent)
+  require @is_detached(slot), parent != nil, index <= @child_count(parent)
+  proved require @is_sound()
+  claim @is_sound()
 
-  var holder = parent, at = @nodes[parent].children, offset: Int = index, is_left = false
-  while at != nil {
-    holder = at
-    node = @nodes[at]
-    is_left = offset <= @siblings(node.left)
-    if is_left {
-      at = node.left
-    } else {
-      offset -= @siblings(node.left) + 1
-      at = node.right
-    }
-  }
-
-  if holder == parent {
-    @nodes[holder].children = slot
-  } else if is_left {
-    @nodes[holder].left = slot
-  } else {
-    @nodes[holder].right = slot
+  (holder, link) = @find_gap(parent, index)
+  match link {
+    :left => @nodes[holder].left = slot
+    :right => @nodes[holder].right = slot
+    :children => @nodes[holder].children = slot
   }
 
   @nodes[slot].up = holder
   @repair(holder)
 }
 
+type Link = left | right | children
+
+// Returns the empty link where parent's child at this index would hang.
+fn RowTree.find_gap(self, parent: Slot, index: Size) -> (Slot, Link) {
+  var at = @nodes[parent].children, offset: Int = index
+  if at == nil { return (parent, :children) }
+  loop {
+    invariant at != nil
+
+    node = @nodes[at]
+    if offset <= @siblings(node.left) {
+      if node.left == nil { return (at, :left) }
+      at = node.left
+    } else {
+      if node.right == nil { return (at, :right) }
+      offset -= @siblings(node.left) + 1
+      at = node.right
+    }
+  }
+}
+
+fn RowTree.is_detached(self, slot: Slot) -> Bool {
+  node = @nodes[slot]
+  slot > root and node.up == nil and node.left == nil and node.right == nil
+}
+
+// The proofs follow each link but don't rule out a cycle, so edits check for the short ones that
+// would upset them.
+fn RowTree.is_attached(self, slot: Slot) -> Bool {
+  @nodes[slot].up != nil and @nodes[slot].up != slot
+}
+
 // Takes a node out from among its siblings. It keeps its descendants.
 pub fn RowTree.detach(edit self, slot: Slot) {
+  proved require @is_sound()
+  claim @is_sound()
+
   if @nodes[slot].left == nil or @nodes[slot].right == nil { return @splice_out(slot) }
 
   // The next sibling has nothing on its left, so it's easy to take out, and it can then stand in.
   var next = @nodes[slot].right
   while @nodes[next].left != nil { next = @nodes[next].left }
   @splice_out(next)
+  @substitute(slot, next)
+}
+
+// Detaches a node, and puts a detached one in its place.
+fn RowTree.substitute(edit self, slot: Slot, next: Slot) {
+  require @is_attached(slot), @is_detached(next), @nodes[slot].up != next
+  proved require @is_sound()
+  claim @is_sound()
 
   Node { left, right, up, .. } = @nodes[slot]
   @nodes[next].left = left
@@ -237,11 +302,37 @@ pub fn RowTree.detach(edit self, slot: Slot) {
   @set_up(right, next)
   @redirect(up, slot, next)
   @isolate(slot)
-  @repair(next)
+  spec before = old @nodes
+  spec touched = [slot, next, up, left, right]
+  prove is_linked(before, slot) and is_linked(before, next) and is_linked(before, up)
+  prove is_linked(@nodes, slot)
+  prove is_linked(@nodes, next)
+  prove is_linked(@nodes, up)
+  prove left == nil or is_linked(@nodes, left)
+  prove right == nil or is_linked(@nodes, right)
+  prove every other: Slot {
+    if other < before.size and not touched.has(other) { @nodes[other] == before[other] }
+  }
+
+  prove every other: Slot {
+    if nil < other < before.size and not touched.has(other) { is_linked(@nodes, other) }
+  }
+
+  prove all_linked(@nodes)
+  prove every other: Slot {
+    if nil < other < before.size and other != next and other != up { is_counted(@nodes, other) }
+  }
+
+  @recount(next)
+  @repair(up)
 }
 
 // Detaches a node that has at most one subtree of siblings, which takes its place.
 fn RowTree.splice_out(edit self, slot: Slot) {
+  require @is_attached(slot), @nodes[slot].left == nil or @nodes[slot].right == nil
+  proved require @is_sound()
+  claim @is_sound()
+
   Node { left, right, up, .. } = @nodes[slot]
   @redirect(up, slot, if left == nil { right } else { left })
   @isolate(slot)
@@ -259,8 +350,13 @@ fn RowTree.isolate(edit self, slot: Slot) {
 // Recounts and rebalances a node that has changed, and then those above it. It stops below a
 // collapsed node, whose counts don't depend on its children.
 fn RowTree.repair(edit self, changed: Slot) {
+  proved require all_linked(@nodes) and all_counted(@nodes, changed)
+  claim @is_sound()
+
   var at = changed
   while at != nil {
+    invariant all_linked(@nodes) and all_counted(@nodes, at)
+
     @recount(at)
     top = @rebalance(at)
     if @is_hidden_by_holder(top) { return }
@@ -269,6 +365,11 @@ fn RowTree.repair(edit self, changed: Slot) {
 }
 
 fn RowTree.recount(edit self, slot: Slot) {
+  require slot != nil
+  claim @nodes.size == old @nodes.size
+  claim if all_linked(old @nodes) { all_linked(@nodes) }
+  claim if is_linked(old @nodes, slot) and @nodes[slot].up != slot { is_counted(@nodes, slot) }
+
   node = @nodes[slot]
   siblings = @siblings(node.left) + 1 + @siblings(node.right)
   rows = @rows(node.left) + @span(slot) + @rows(node.right)
@@ -286,6 +387,10 @@ fn RowTree.weight(self, slot: Slot) -> Int { @siblings(slot) + 1 }
 
 // Restores a subtree's balance after it has gained or lost one sibling, and returns its new top.
 fn RowTree.rebalance(edit self, slot: Slot) -> Slot {
+  require slot != nil
+  proved require all_linked(@nodes) and all_counted(@nodes, dependent(@nodes, slot))
+  claim all_linked(@nodes) and all_counted(@nodes, dependent(@nodes, result))
+
   left = @nodes[slot].left
   right = @nodes[slot].right
   if @weight(left) > max_ratio * @weight(right) {
@@ -298,7 +403,7 @@ fn RowTree.rebalance(edit self, slot: Slot) -> Slot {
 }
 
 // Rotates a subtree that's too heavy, or else its inner half, to the top. Returns the one it chose.
-fn RowTree.lift(edit self, heavy: Slot, inner: Slot, outer: Slot) -> Slot {
+inline fn RowTree.lift(edit self, heavy: Slot, inner: Slot, outer: Slot) -> Slot {
   if @weight(inner) < inner_ratio * @weight(outer) {
     @rotate_up(heavy)
     return heavy
@@ -311,6 +416,19 @@ fn RowTree.lift(edit self, heavy: Slot, inner: Slot, outer: Slot) -> Slot {
 
 // Swaps a node with the sibling above it, and keeps their order.
 fn RowTree.rotate_up(edit self, slot: Slot) {
+  require @is_rotatable(slot)
+  proved require all_linked(@nodes)
+  spec former = old @nodes[slot].up
+  claim all_linked(@nodes) and @nodes.size == old @nodes.size
+  claim @nodes[slot].up == (old @nodes)[former].up
+  claim dependent(@nodes, slot) == dependent(old @nodes, former)
+  claim is_counted(@nodes, slot) and is_counted(@nodes, former)
+  claim every other: Slot {
+    if other != nil and other != dependent(@nodes, slot) and is_counted(old @nodes, other) {
+      is_counted(@nodes, other)
+    }
+  }
+
   above = @nodes[slot].up
   is_left = @nodes[above].left == slot
   middle = if is_left { @nodes[slot].right } else { @nodes[slot].left }
@@ -318,8 +436,46 @@ fn RowTree.rotate_up(edit self, slot: Slot) {
   @redirect(above, slot, middle)
   if is_left { @nodes[slot].right = above } else { @nodes[slot].left = above }
   @nodes[above].up = slot
+  spec before = old @nodes
+  spec holder = before[above].up
+  prove is_linked(before, slot) and is_linked(before, above) and is_linked(before, holder)
+  prove is_linked(@nodes, slot) by { cases is_left }
+  prove is_linked(@nodes, above) by { cases is_left }
+  prove is_linked(@nodes, holder) by { cases is_left }
+  prove middle == nil or is_linked(@nodes, middle) by { cases is_left }
+  prove every other: Slot {
+    if other < before.size
+        and other != slot
+        and other != above
+        and other != holder
+        and other != middle {
+      @nodes[other] == before[other]
+    }
+  }
+
+  prove every other: Slot {
+    if nil < other < before.size
+        and other != slot
+        and other != above
+        and other != holder
+        and other != middle {
+      is_linked(@nodes, other)
+    }
+  } by {
+    cases is_left
+  }
+
+  prove all_linked(@nodes)
   @recount(above)
   @recount(slot)
+}
+
+fn RowTree.is_rotatable(self, slot: Slot) -> Bool {
+  above = @nodes[slot].up
+  @is_attached(slot)
+    and @is_attached(above)
+    and @nodes[above].children != slot
+    and @nodes[above].up != slot
 }
 
 // Makes whichever of holder's links led to one node lead to another, or to nil.
