@@ -84,15 +84,33 @@ pub fn Outline.get(self, node: NodeId) -> edit T? {
 
 pub fn Outline.has(self, node: NodeId) -> Bool { @get(node) is not none }
 
-pub fn Outline.row_count(self) -> Size { @tree.row_count() }
+// Whether a top-down walk that skips collapsed branches meets this node at this row.
+pub spec fn Outline.shows(self, row: Int, node: NodeId) -> Bool {
+  0 <= row < @tree.walk().size and @tree.walk()[row] == node.slot and @has(node)
+}
+
+pub fn Outline.row_count(self) -> Size {
+  claim result == @tree.walk().size
+
+  @tree.row_count()
+}
 
 // Returns the node that a row shows, or none if there's no such row.
 pub fn Outline.node_at(self, row: Int) -> NodeId? {
+  claim if result is some(node) { @shows(row, node) } else { not 0 <= row < @tree.walk().size }
+
   if 0 <= row < @row_count() { @id_of(@tree.slot_at(row)) } else { none }
 }
 
 // Returns a node's row, or none if a collapsed ancestor hides it.
-pub fn Outline.row_of(self, node: NodeId) -> Size? fails Refusal { @tree.row_of(@slot_of(node)) }
+pub fn Outline.row_of(self, node: NodeId) -> Size? fails Refusal {
+  claim fails == not @has(node)
+  claim if succeeds {
+    every row: Int { (result == row) == @shows(row, node) }
+  }
+
+  @tree.row_of(@slot_of(node))
+}
 
 // Returns a node's row, or if it's hidden, the row of its outermost collapsed ancestor.
 pub fn Outline.nearest_row(self, node: NodeId) -> Size fails Refusal {

@@ -148,9 +148,25 @@ pub fn RowTree.slot_at(self, row: Size) -> Slot {
 
 // Returns none if the node is hidden.
 pub fn RowTree.row_of(self, slot: Slot) -> Size? {
+  require slot != nil
+  proved require @is_sound()
+  claim if result is some(row) { row < @walk().size and @walk()[row] == slot }
+  claim every row in 0..@walk().size {
+    if @walk()[row] == slot { result == row }
+  } by {
+    climbing_undoes_the_walk(@nodes, @nodes[root].children, 0, row)
+  }
+
   var at = slot, offset: Size = @rows(@nodes[slot].left)
   while at != @nodes[root].children {
-    up = @nodes[at].up
+    invariant nil < at < @nodes.size and offset < @nodes[at].rows
+    invariant walk_from(@nodes, at)[offset] == slot
+    invariant if start_of(@nodes, slot) is some(start) {
+      start_of(@nodes, at) == start + @rows(@nodes[slot].left) - offset
+    }
+
+    up = @holder_of(at)
+    prove is_linked(@nodes, at) and is_linked(@nodes, up) and is_counted(@nodes, up)
     holder = @nodes[up]
     if at == holder.right {
       offset += @rows(holder.left) + @span(up)
@@ -169,8 +185,8 @@ pub fn RowTree.row_of(self, slot: Slot) -> Size? {
 pub fn RowTree.nearest_visible(self, slot: Slot) -> Slot {
   var at = slot, nearest = slot
   while at != root {
-    if @is_hidden_by_holder(at) { nearest = @nodes[at].up }
-    at = @nodes[at].up
+    if @is_hidden_by_holder(at) { nearest = @holder_of(at) }
+    at = @holder_of(at)
   }
 
   nearest
@@ -186,7 +202,7 @@ fn RowTree.is_hidden_by_holder(self, slot: Slot) -> Bool {
 pub fn RowTree.position_of(self, slot: Slot) -> (Slot, Size) {
   var at = slot, index: Size = @siblings(@nodes[slot].left)
   loop {
-    up = @nodes[at].up
+    up = @holder_of(at)
     holder = @nodes[up]
     if at == holder.children { return (up, index) }
     if at == holder.right { index += @siblings(holder.left) + 1 }
@@ -220,7 +236,7 @@ pub fn RowTree.open_ancestors(edit self, slot: Slot) {
   while at != root {
     invariant @is_sound()
 
-    up = @nodes[at].up
+    up = @holder_of(at)
     if @is_hidden_by_holder(at) { @set_open(up, true) }
     at = up
   }
@@ -267,6 +283,12 @@ fn RowTree.find_gap(self, parent: Slot, index: Size) -> (Slot, Link) {
 fn RowTree.is_detached(self, slot: Slot) -> Bool {
   node = @nodes[slot]
   slot > root and node.up == nil and node.left == nil and node.right == nil
+}
+
+fn RowTree.holder_of(self, slot: Slot) -> Slot {
+  require @nodes[slot].up != nil
+
+  @nodes[slot].up
 }
 
 // The proofs follow each link but don't rule out a cycle, so edits check for the short ones that
@@ -403,13 +425,29 @@ fn RowTree.rebalance(edit self, slot: Slot) -> Slot {
 }
 
 // Rotates a subtree that's too heavy, or else its inner half, to the top. Returns the one it chose.
-inline fn RowTree.lift(edit self, heavy: Slot, inner: Slot, outer: Slot) -> Slot {
+fn RowTree.lift(edit self, heavy: Slot, inner: Slot, outer: Slot) -> Slot {
+  proved require all_linked(@nodes)
+    and nil < heavy < @nodes.size
+    and links_back(@nodes, inner, heavy)
+  spec top = old @nodes[heavy].up
+  spec stale = dependent(old @nodes, top)
+  proved require all_counted(@nodes, dependent(@nodes, @nodes[heavy].up))
+  claim all_linked(@nodes) and all_counted(@nodes, dependent(@nodes, result))
+
   if @weight(inner) < inner_ratio * @weight(outer) {
     @rotate_up(heavy)
     return heavy
   }
 
   @rotate_up(inner)
+  prove @nodes[inner].up == top
+  prove stale == inner or dependent(@nodes, top) == stale
+  prove every other: Slot {
+    if nil < other < @nodes.size and other != top and other != dependent(@nodes, top) {
+      is_counted(@nodes, other)
+    }
+  }
+
   @rotate_up(inner)
   inner
 }

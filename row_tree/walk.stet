@@ -24,9 +24,12 @@ pub spec fn RowTree.is_sound(self) -> Bool { is_sound(@nodes) }
 spec fn is_sound(nodes: [Node]) -> Bool { all_linked(nodes) and all_counted(nodes, nil) }
 
 spec fn all_linked(nodes: [Node]) -> Bool {
-  nodes.size > root and nodes[nil] == Node { siblings: 0, rows: 0 } and every slot: Slot {
-    if nil < slot < nodes.size { is_linked(nodes, slot) }
-  }
+  nodes.size > root
+    and nodes[nil] == Node { siblings: 0, rows: 0 }
+    and nodes[root].up == nil
+    and every slot: Slot {
+      if nil < slot < nodes.size { is_linked(nodes, slot) }
+    }
 }
 
 // A node's links down are to different nodes that link back up to it, and its holder links to it.
@@ -93,5 +96,42 @@ proof fn rows_count_the_walk(nodes: [Node], top: Slot) {
     rows_count_the_walk(nodes, nodes[top].left)
     rows_count_the_walk(nodes, nodes[top].right)
     if nodes[top].is_open { rows_count_the_walk(nodes, nodes[top].children) }
+  }
+}
+
+// The row where a subtree begins, found by climbing from it. It's none if the subtree is hidden.
+spec fn start_of(nodes: [Node], top: Slot) -> Int? {
+  decreases if top < nodes.size { (1 << 32) - Int(nodes[top].rows) } else { 0 }
+
+  if root < nodes.size and top == nodes[root].children { return 0 }
+  up = dependent(nodes, top)
+  if up == nil or not is_counted(nodes, up) or nodes[up].rows <= nodes[top].rows { return none }
+  holder = nodes[up]
+  start = try start_of(nodes, up)
+  if top == holder.left { return start }
+  below = start + nodes[holder.left].rows + 1
+  if top == holder.right { below + rows_under(nodes, holder) } else { below }
+}
+
+// Climbing from any node that the walk meets gives the row where it met it. So it meets none twice.
+proof fn climbing_undoes_the_walk(nodes: [Node], top: Slot, start: Int, offset: Int) {
+  require is_sound(nodes), root < top < nodes.size, 0 <= offset < nodes[top].rows
+  require start_of(nodes, top) == start
+  decreases nodes[top].rows
+
+  spec met = walk_from(nodes, top)[offset]
+  claim met < nodes.size and nodes[met].left < nodes.size
+  claim start_of(nodes, met) == start + offset - nodes[nodes[met].left].rows
+
+  node = nodes[top]
+  before = Int(nodes[node.left].rows)
+  through = before + 1 + rows_under(nodes, node)
+  prove is_counted(nodes, top) and is_linked(nodes, top)
+  if offset < before {
+    climbing_undoes_the_walk(nodes, node.left, start, offset)
+  } else if offset >= through {
+    climbing_undoes_the_walk(nodes, node.right, start + through, offset - through)
+  } else if offset > before {
+    climbing_undoes_the_walk(nodes, node.children, start + before + 1, offset - before - 1)
   }
 }
