@@ -121,6 +121,10 @@ pub fn Outline.nearest_row(self, node: NodeId) -> Size fails Refusal {
 // Returns the rows whose numbers are in start..start + count. The window may reach past either end
 // of the list, as it does when a list is short or is scrolled too far.
 pub fn Outline.rows(self, start: Int, count: Int) -> List<Row> {
+  spec first = max(start, 0)
+  claim result.size == max(min(start + count, @tree.walk().size) - first, 0)
+  claim every at, row in result { row.number == first + at and @shows(row.number, row.node) }
+
   window = existing_rows(start, count, @row_count()) else return []
   @tree.lines(window.start, window.start + window.count).map(line => @row_for(line))
 }

@@ -10,10 +10,16 @@ type Pending { slot: Slot, depth: Size }
 // Returns the lines of these rows. It finds the first by the counts, and walks on from there.
 pub fn RowTree.lines(self, start: Size, end: Size) -> List<Line> {
   require start < end <= @row_count()
+  proved require @is_sound()
+  claim result.size == end - start
+  claim every at, line in result { line.row == start + at and line.slot == @walk()[line.row] }
 
   var pending = @pending_at(start), lines = List<Line>()
   lines.reserve(end - start)
   for row in start..end {
+    invariant rest_of_walk(@nodes, pending) == @walk()[row..] and lines.size == row - start
+    invariant every at, line in lines { line.row == start + at and line.slot == @walk()[line.row] }
+
     Pending { slot, depth } = pending.pop() else panic("the counts say that there's another row")
     node = @nodes[slot]
     @push_leftmost(edit pending, node.right, depth)
@@ -28,8 +34,15 @@ pub fn RowTree.lines(self, start: Size, end: Size) -> List<Line> {
 
 // Returns the stack that a walk from the top would have when it got to this row.
 fn RowTree.pending_at(self, row: Size) -> List<Pending> {
+  require row < @row_count()
+  proved require @is_sound()
+  claim rest_of_walk(@nodes, result) == @walk()[row..]
+
   var pending = List<Pending>(), at = @nodes[root].children, offset: Int = row, depth: Size = 0
   loop {
+    invariant at < @nodes.size and 0 <= offset < @nodes[at].rows
+    invariant walk_from(@nodes, at)[offset..] + rest_of_walk(@nodes, pending) == @walk()[row..]
+
     node = @nodes[at]
     before = @rows(node.left)
     if offset <= before {
@@ -50,8 +63,15 @@ fn RowTree.pending_at(self, row: Size) -> List<Pending> {
 
 // Pushes the path from the top of a subtree to its first sibling.
 fn RowTree.push_leftmost(self, edit pending: List<Pending>, top: Slot, depth: Size) {
+  spec rest = walk_from(@nodes, top) + rest_of_walk(@nodes, old pending)
+  claim if @is_sound() { rest_of_walk(@nodes, pending) == rest }
+
   var at = top
   while at != nil {
+    invariant if @is_sound() {
+      walk_from(@nodes, at) + rest_of_walk(@nodes, pending) == rest
+    }
+
     pending.push(Pending { slot: at, depth })
     at = @nodes[at].left
   }

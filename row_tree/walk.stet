@@ -135,3 +135,15 @@ proof fn climbing_undoes_the_walk(nodes: [Node], top: Slot, start: Int, offset: 
     climbing_undoes_the_walk(nodes, node.children, start + before + 1, offset - before - 1)
   }
 }
+
+// What a walk has yet to meet, when this is its stack.
+spec fn rest_of_walk(nodes: [Node], pending: [Pending]) -> [Slot] {
+  last = pending.last() else return []
+  if last.slot >= nodes.size { return [] }
+  node = nodes[last.slot]
+  descendants = if node.is_open { walk_from(nodes, node.children) } else { [] }
+  [last.slot]
+    + descendants
+    + walk_from(nodes, node.right)
+    + rest_of_walk(nodes, pending[..pending.size - 1])
+}
