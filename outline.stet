@@ -89,6 +89,19 @@ pub spec fn Outline.shows(self, row: Int, node: NodeId) -> Bool {
   0 <= row < @tree.walk().size and @tree.walk()[row] == node.slot and @has(node)
 }
 
+// Whether a node is expanded, or none if it isn't in the outline.
+pub spec fn Outline.state_of(self, node: NodeId) -> Bool? {
+  if @has(node) { @tree.states().get(node.slot) } else { none }
+}
+
+// Whether the same nodes have the same values as before, and all but one have the same states.
+pub spec fn Outline.keeps_states(self, before: Outline<T>, except: NodeId?) -> Bool {
+  every node: NodeId {
+    identical(@get(node), before.get(node))
+      and (node == except or @state_of(node) == before.state_of(node))
+  }
+}
+
 pub fn Outline.row_count(self) -> Size {
   claim result == @tree.walk().size
 
@@ -154,6 +167,8 @@ pub fn Outline.ancestors(self, row: Int) -> List<Row> {
 
 // Returns a node's own state, which it keeps while it's hidden or has no children.
 pub fn Outline.is_expanded(self, node: NodeId) -> Bool fails Refusal {
+  claim if succeeds { @state_of(node) == result } else { not @has(node) }
+
   @tree.is_open(@slot_of(node))
 }
 
@@ -182,6 +197,8 @@ pub fn Outline.child_at(self, parent: NodeId?, index: Int) -> NodeId? fails Refu
 // Adds a node with no children.
 pub fn Outline.insert(edit self, place: Place, take value: T, is_expanded: Bool = false) -> Inserted
     fails Refusal {
+  claim if fails { identical(self, old self) }
+
   (parent, index) = @resolve(place)
   slot = @tree.add(is_expanded) else fail :full
   node = NodeId { slot, serial: @next_serial }
@@ -195,6 +212,8 @@ pub fn Outline.insert(edit self, place: Place, take value: T, is_expanded: Bool 
 
 // Removes a node and its descendants. This takes time for each of them, to return its value.
 pub fn Outline.remove(edit self, node: NodeId) -> Removed<T> fails Refusal {
+  claim if fails { identical(self, old self) }
+
   removed = @rows_taken_by(@slot_of(node))
   var values = List<T>()
   for slot in @tree.branch(node.slot) {
@@ -211,6 +230,9 @@ pub fn Outline.remove(edit self, node: NodeId) -> Removed<T> fails Refusal {
 // Moves a node and its descendants, which keep their ids and their open states. Their rows are
 // reported as removed and then added, unless the node is already at that place.
 pub fn Outline.move(edit self, node: NodeId, place: Place) -> Change fails Refusal {
+  claim if fails { identical(self, old self) }
+  claim @keeps_states(old self, except: none)
+
   slot = @slot_of(node)
   (parent, gap) = @resolve(place)
   if @tree.is_within(parent, slot) { fail :into_itself }
@@ -228,6 +250,10 @@ pub fn Outline.move(edit self, node: NodeId, place: Place) -> Change fails Refus
 
 // Opens a node. Its descendants keep their own states, and so do its ancestors.
 pub fn Outline.expand(edit self, node: NodeId) -> Change fails Refusal {
+  claim fails == not (old self).has(node)
+  claim if fails { identical(self, old self) } else { @state_of(node) == true }
+  claim @keeps_states(old self, except: node)
+
   if @is_expanded(node) { return Change {} }
   @tree.set_open(node.slot, true)
   Change { added: @rows_under(node.slot) }
@@ -235,18 +261,33 @@ pub fn Outline.expand(edit self, node: NodeId) -> Change fails Refusal {
 
 // Closes a node. Its descendants keep their own states, for when it's opened again.
 pub fn Outline.collapse(edit self, node: NodeId) -> Change fails Refusal {
+  claim fails == not (old self).has(node)
+  claim if fails { identical(self, old self) } else { @state_of(node) == false }
+  claim @keeps_states(old self, except: node)
+
   removed = @rows_under(@slot_of(node))
   @tree.set_open(node.slot, false)
   Change { removed }
 }
 
 pub fn Outline.toggle(edit self, node: NodeId) -> Change fails Refusal {
+  claim fails == not (old self).has(node)
+  claim if fails {
+    identical(self, old self)
+  } else {
+    @state_of(node) == ((old self).state_of(node) == false)
+  }
+
+  claim @keeps_states(old self, except: node)
+
   if @is_expanded(node) { @collapse(node) } else { @expand(node) }
 }
 
 // Makes a node visible, by opening those of its ancestors that are closed. No other node's state
 // changes, not even its own. The rows that appear are all under the outermost of those ancestors.
 pub fn Outline.reveal_node(edit self, node: NodeId) -> Change fails Refusal {
+  claim if fails { identical(self, old self) }
+
   outermost = @tree.nearest_visible(@slot_of(node))
   if outermost == node.slot { return Change {} }
   @tree.open_ancestors(node.slot)

@@ -221,6 +221,7 @@ pub fn RowTree.set_open(edit self, slot: Slot, is_open: Bool) {
   require slot != nil
   proved require @is_sound()
   claim @is_sound()
+  claim @states() == (old self).states().with_item_at(slot, is_open)
 
   @nodes[slot].is_open = is_open
   @repair(slot)
@@ -247,6 +248,7 @@ pub fn RowTree.attach(edit self, slot: Slot, parent: Slot, index: Size) {
   require @is_detached(slot), parent != nil, index <= @child_count(parent)
   proved require @is_sound()
   claim @is_sound()
+  claim @states() == (old self).states()
 
   (holder, link) = @find_gap(parent, index)
   match link {
@@ -301,6 +303,7 @@ fn RowTree.is_attached(self, slot: Slot) -> Bool {
 pub fn RowTree.detach(edit self, slot: Slot) {
   proved require @is_sound()
   claim @is_sound()
+  claim @states() == (old self).states()
 
   if @nodes[slot].left == nil or @nodes[slot].right == nil { return @splice_out(slot) }
 
@@ -316,6 +319,7 @@ fn RowTree.substitute(edit self, slot: Slot, next: Slot) {
   require @is_attached(slot), @is_detached(next), @nodes[slot].up != next
   proved require @is_sound()
   claim @is_sound()
+  claim @states() == (old self).states()
 
   Node { left, right, up, .. } = @nodes[slot]
   @nodes[next].left = left
@@ -354,6 +358,7 @@ fn RowTree.splice_out(edit self, slot: Slot) {
   require @is_attached(slot), @nodes[slot].left == nil or @nodes[slot].right == nil
   proved require @is_sound()
   claim @is_sound()
+  claim @states() == (old self).states()
 
   Node { left, right, up, .. } = @nodes[slot]
   @redirect(up, slot, if left == nil { right } else { left })
@@ -374,10 +379,12 @@ fn RowTree.isolate(edit self, slot: Slot) {
 fn RowTree.repair(edit self, changed: Slot) {
   proved require all_linked(@nodes) and all_counted(@nodes, changed)
   claim @is_sound()
+  claim @states() == (old self).states()
 
   var at = changed
   while at != nil {
     invariant all_linked(@nodes) and all_counted(@nodes, at)
+    invariant @states() == (old self).states()
 
     @recount(at)
     top = @rebalance(at)
@@ -391,6 +398,7 @@ fn RowTree.recount(edit self, slot: Slot) {
   claim @nodes.size == old @nodes.size
   claim if all_linked(old @nodes) { all_linked(@nodes) }
   claim if is_linked(old @nodes, slot) and @nodes[slot].up != slot { is_counted(@nodes, slot) }
+  claim @states() == (old self).states()
 
   node = @nodes[slot]
   siblings = @siblings(node.left) + 1 + @siblings(node.right)
@@ -412,6 +420,7 @@ fn RowTree.rebalance(edit self, slot: Slot) -> Slot {
   require slot != nil
   proved require all_linked(@nodes) and all_counted(@nodes, dependent(@nodes, slot))
   claim all_linked(@nodes) and all_counted(@nodes, dependent(@nodes, result))
+  claim @states() == (old self).states()
 
   left = @nodes[slot].left
   right = @nodes[slot].right
@@ -433,6 +442,7 @@ fn RowTree.lift(edit self, heavy: Slot, inner: Slot, outer: Slot) -> Slot {
   spec stale = dependent(old @nodes, top)
   proved require all_counted(@nodes, dependent(@nodes, @nodes[heavy].up))
   claim all_linked(@nodes) and all_counted(@nodes, dependent(@nodes, result))
+  claim @states() == (old self).states()
 
   if @weight(inner) < inner_ratio * @weight(outer) {
     @rotate_up(heavy)
@@ -466,6 +476,8 @@ fn RowTree.rotate_up(edit self, slot: Slot) {
       is_counted(@nodes, other)
     }
   }
+
+  claim @states() == (old self).states()
 
   above = @nodes[slot].up
   is_left = @nodes[above].left == slot

@@ -19,6 +19,9 @@ spec fn walk_from(nodes: [Node], top: Slot) -> [Slot] {
   walk_from(nodes, node.left) + [top] + descendants + walk_from(nodes, node.right)
 }
 
+// Which slots are open.
+pub spec fn RowTree.states(self) -> [Bool] { @nodes.map(node => node.is_open) }
+
 pub spec fn RowTree.is_sound(self) -> Bool { is_sound(@nodes) }
 
 spec fn is_sound(nodes: [Node]) -> Bool { all_linked(nodes) and all_counted(nodes, nil) }
