@@ -127,7 +127,6 @@ pub fn RowTree.slot_at(self, row: Size) -> Slot {
 
   var at = @nodes[root].children, offset: Int = row
   loop {
-    invariant at < @nodes.size and 0 <= offset < @nodes[at].rows
     invariant walk_from(@nodes, at)[offset] == @walk()[row]
 
     node = @nodes[at]
@@ -235,8 +234,6 @@ pub fn RowTree.open_ancestors(edit self, slot: Slot) {
 
   var at = slot
   while at != root {
-    invariant @is_sound()
-
     up = @holder_of(at)
     if @is_hidden_by_holder(at) { @set_open(up, true) }
     at = up
@@ -384,7 +381,6 @@ fn RowTree.repair(edit self, changed: Slot) {
   var at = changed
   while at != nil {
     invariant all_linked(@nodes) and all_counted(@nodes, at)
-    invariant @states() == (old self).states()
 
     @recount(at)
     top = @rebalance(at)

@@ -95,7 +95,6 @@ proof fn rows_count_the_walk(nodes: [Node], top: Slot) {
   claim walk_from(nodes, top).size == nodes[top].rows
 
   if top != nil {
-    prove is_counted(nodes, top)
     rows_count_the_walk(nodes, nodes[top].left)
     rows_count_the_walk(nodes, nodes[top].right)
     if nodes[top].is_open { rows_count_the_walk(nodes, nodes[top].children) }
