@@ -84,24 +84,6 @@ pub fn Outline.get(self, node: NodeId) -> edit T? {
 
 pub fn Outline.has(self, node: NodeId) -> Bool { @get(node) is not none }
 
-// Whether a top-down walk that skips collapsed branches meets this node at this row.
-pub spec fn Outline.shows(self, row: Int, node: NodeId) -> Bool {
-  0 <= row < @tree.walk().size and @tree.walk()[row] == node.slot and @has(node)
-}
-
-// Whether a node is expanded, or none if it isn't in the outline.
-pub spec fn Outline.state_of(self, node: NodeId) -> Bool? {
-  if @has(node) { @tree.states().get(node.slot) } else { none }
-}
-
-// Whether the same nodes have the same values as before, and all but one have the same states.
-pub spec fn Outline.keeps_states(self, before: Outline<T>, except: NodeId?) -> Bool {
-  every node: NodeId {
-    identical(@get(node), before.get(node))
-      and (node == except or @state_of(node) == before.state_of(node))
-  }
-}
-
 pub fn Outline.row_count(self) -> Size {
   claim result == @tree.walk().size
 
@@ -344,4 +326,24 @@ fn Outline.slot_or_root(self, node: NodeId?) -> Slot fails Refusal {
 fn Outline.id_of(self, slot: Slot) -> NodeId {
   entry = @entries[slot] else panic("every node in the tree has an entry")
   NodeId { slot, serial: entry.serial }
+}
+
+// The claims above are written in these terms, which are never compiled.
+
+// Whether a top-down walk that skips collapsed branches meets this node at this row.
+pub spec fn Outline.shows(self, row: Int, node: NodeId) -> Bool {
+  0 <= row < @tree.walk().size and @tree.walk()[row] == node.slot and @has(node)
+}
+
+// Whether a node is expanded, or none if it isn't in the outline.
+pub spec fn Outline.state_of(self, node: NodeId) -> Bool? {
+  if @has(node) { @tree.states().get(node.slot) } else { none }
+}
+
+// Whether the same nodes have the same values as before, and all but one have the same states.
+pub spec fn Outline.keeps_states(self, before: Outline<T>, except: NodeId?) -> Bool {
+  every node: NodeId {
+    identical(@get(node), before.get(node))
+      and (node == except or @state_of(node) == before.state_of(node))
+  }
 }

@@ -8,7 +8,7 @@
 //
 // Nothing here recurses, since an outline can be deeper than the stack.
 
-part row_tree/reading, row_tree/walk
+part row_tree/balance, row_tree/editing, row_tree/reading, row_tree/walk
 
 // A node's position in the arena.
 pub type Slot = u32
@@ -191,6 +191,12 @@ pub fn RowTree.nearest_visible(self, slot: Slot) -> Slot {
   nearest
 }
 
+fn RowTree.holder_of(self, slot: Slot) -> Slot {
+  require @nodes[slot].up != nil
+
+  @nodes[slot].up
+}
+
 // Whether a node is the top of a collapsed node's sibling tree.
 fn RowTree.is_hidden_by_holder(self, slot: Slot) -> Bool {
   holder = @nodes[@nodes[slot].up]
@@ -214,330 +220,4 @@ pub fn RowTree.is_within(self, slot: Slot, other: Slot) -> Bool {
   var at = slot
   while at != other and at != root { at = @position_of(at).0 }
   at == other
-}
-
-pub fn RowTree.set_open(edit self, slot: Slot, is_open: Bool) {
-  require slot != nil
-  proved require @is_sound()
-  claim @is_sound()
-  claim @states() == (old self).states().with_item_at(slot, is_open)
-
-  @nodes[slot].is_open = is_open
-  @repair(slot)
-}
-
-// Opens a node's collapsed ancestors. Going upward, each repair stops at the next one that's still
-// closed, so together they climb the path just once.
-pub fn RowTree.open_ancestors(edit self, slot: Slot) {
-  proved require @is_sound()
-  claim @is_sound()
-
-  var at = slot
-  while at != root {
-    up = @holder_of(at)
-    if @is_hidden_by_holder(at) { @set_open(up, true) }
-    at = up
-  }
-}
-
-// Makes a node that isn't attached into parent's child at this index.
-pub fn RowTree.attach(edit self, slot: Slot, parent: Slot, index: Size) {
-  require @is_detached(slot), parent != nil, index <= @child_count(parent)
-  proved require @is_sound()
-  claim @is_sound()
-  claim @states() == (old self).states()
-
-  (holder, link) = @find_gap(parent, index)
-  match link {
-    :left => @nodes[holder].left = slot
-    :right => @nodes[holder].right = slot
-    :children => @nodes[holder].children = slot
-  }
-
-  @nodes[slot].up = holder
-  @repair(holder)
-}
-
-type Link = left | right | children
-
-// Returns the empty link where parent's child at this index would hang.
-fn RowTree.find_gap(self, parent: Slot, index: Size) -> (Slot, Link) {
-  var at = @nodes[parent].children, offset: Int = index
-  if at == nil { return (parent, :children) }
-  loop {
-    invariant at != nil
-
-    node = @nodes[at]
-    if offset <= @siblings(node.left) {
-      if node.left == nil { return (at, :left) }
-      at = node.left
-    } else {
-      if node.right == nil { return (at, :right) }
-      offset -= @siblings(node.left) + 1
-      at = node.right
-    }
-  }
-}
-
-fn RowTree.is_detached(self, slot: Slot) -> Bool {
-  node = @nodes[slot]
-  slot > root and node.up == nil and node.left == nil and node.right == nil
-}
-
-fn RowTree.holder_of(self, slot: Slot) -> Slot {
-  require @nodes[slot].up != nil
-
-  @nodes[slot].up
-}
-
-// The proofs follow each link but don't rule out a cycle, so edits check for the short ones that
-// would upset them.
-fn RowTree.is_attached(self, slot: Slot) -> Bool {
-  @nodes[slot].up != nil and @nodes[slot].up != slot
-}
-
-// Takes a node out from among its siblings. It keeps its descendants.
-pub fn RowTree.detach(edit self, slot: Slot) {
-  proved require @is_sound()
-  claim @is_sound()
-  claim @states() == (old self).states()
-
-  if @nodes[slot].left == nil or @nodes[slot].right == nil { return @splice_out(slot) }
-
-  // The next sibling has nothing on its left, so it's easy to take out, and it can then stand in.
-  var next = @nodes[slot].right
-  while @nodes[next].left != nil { next = @nodes[next].left }
-  @splice_out(next)
-  @substitute(slot, next)
-}
-
-// Detaches a node, and puts a detached one in its place.
-fn RowTree.substitute(edit self, slot: Slot, next: Slot) {
-  require @is_attached(slot), @is_detached(next), @nodes[slot].up != next
-  proved require @is_sound()
-  claim @is_sound()
-  claim @states() == (old self).states()
-
-  Node { left, right, up, .. } = @nodes[slot]
-  @nodes[next].left = left
-  @nodes[next].right = right
-  @set_up(left, next)
-  @set_up(right, next)
-  @redirect(up, slot, next)
-  @isolate(slot)
-  spec before = old @nodes
-  spec touched = [slot, next, up, left, right]
-  prove is_linked(before, slot) and is_linked(before, next) and is_linked(before, up)
-  prove is_linked(@nodes, slot)
-  prove is_linked(@nodes, next)
-  prove is_linked(@nodes, up)
-  prove left == nil or is_linked(@nodes, left)
-  prove right == nil or is_linked(@nodes, right)
-  prove every other: Slot {
-    if other < before.size and not touched.has(other) { @nodes[other] == before[other] }
-  }
-
-  prove every other: Slot {
-    if nil < other < before.size and not touched.has(other) { is_linked(@nodes, other) }
-  }
-
-  prove all_linked(@nodes)
-  prove every other: Slot {
-    if nil < other < before.size and other != next and other != up { is_counted(@nodes, other) }
-  }
-
-  @recount(next)
-  @repair(up)
-}
-
-// Detaches a node that has at most one subtree of siblings, which takes its place.
-fn RowTree.splice_out(edit self, slot: Slot) {
-  require @is_attached(slot), @nodes[slot].left == nil or @nodes[slot].right == nil
-  proved require @is_sound()
-  claim @is_sound()
-  claim @states() == (old self).states()
-
-  Node { left, right, up, .. } = @nodes[slot]
-  @redirect(up, slot, if left == nil { right } else { left })
-  @isolate(slot)
-  @repair(up)
-}
-
-// Drops a node's links to its former siblings and parent.
-fn RowTree.isolate(edit self, slot: Slot) {
-  @nodes[slot].left = nil
-  @nodes[slot].right = nil
-  @nodes[slot].up = nil
-  @recount(slot)
-}
-
-// Recounts and rebalances a node that has changed, and then those above it. It stops below a
-// collapsed node, whose counts don't depend on its children.
-fn RowTree.repair(edit self, changed: Slot) {
-  proved require all_linked(@nodes) and all_counted(@nodes, changed)
-  claim @is_sound()
-  claim @states() == (old self).states()
-
-  var at = changed
-  while at != nil {
-    invariant all_linked(@nodes) and all_counted(@nodes, at)
-
-    @recount(at)
-    top = @rebalance(at)
-    if @is_hidden_by_holder(top) { return }
-    at = @nodes[top].up
-  }
-}
-
-fn RowTree.recount(edit self, slot: Slot) {
-  require slot != nil
-  claim @nodes.size == old @nodes.size
-  claim if all_linked(old @nodes) { all_linked(@nodes) }
-  claim if is_linked(old @nodes, slot) and @nodes[slot].up != slot { is_counted(@nodes, slot) }
-  claim @states() == (old self).states()
-
-  node = @nodes[slot]
-  siblings = @siblings(node.left) + 1 + @siblings(node.right)
-  rows = @rows(node.left) + @span(slot) + @rows(node.right)
-  @nodes[slot].siblings = u32(siblings)
-  @nodes[slot].rows = u32(rows)
-}
-
-// A subtree may outweigh its sibling this many times. If it's heavier, it's rotated up, but if its
-// inner half is at least inner_ratio times its outer half, that half is rotated up twice. These are
-// the only whole numbers that always restore the balance (Hirai and Yamamoto, 2011).
-const max_ratio = 3
-const inner_ratio = 2
-
-fn RowTree.weight(self, slot: Slot) -> Int { @siblings(slot) + 1 }
-
-// Restores a subtree's balance after it has gained or lost one sibling, and returns its new top.
-fn RowTree.rebalance(edit self, slot: Slot) -> Slot {
-  require slot != nil
-  proved require all_linked(@nodes) and all_counted(@nodes, dependent(@nodes, slot))
-  claim all_linked(@nodes) and all_counted(@nodes, dependent(@nodes, result))
-  claim @states() == (old self).states()
-
-  left = @nodes[slot].left
-  right = @nodes[slot].right
-  if @weight(left) > max_ratio * @weight(right) {
-    @lift(left, @nodes[left].right, @nodes[left].left)
-  } else if @weight(right) > max_ratio * @weight(left) {
-    @lift(right, @nodes[right].left, @nodes[right].right)
-  } else {
-    slot
-  }
-}
-
-// Rotates a subtree that's too heavy, or else its inner half, to the top. Returns the one it chose.
-fn RowTree.lift(edit self, heavy: Slot, inner: Slot, outer: Slot) -> Slot {
-  proved require all_linked(@nodes)
-    and nil < heavy < @nodes.size
-    and links_back(@nodes, inner, heavy)
-  spec top = old @nodes[heavy].up
-  spec stale = dependent(old @nodes, top)
-  proved require all_counted(@nodes, dependent(@nodes, @nodes[heavy].up))
-  claim all_linked(@nodes) and all_counted(@nodes, dependent(@nodes, result))
-  claim @states() == (old self).states()
-
-  if @weight(inner) < inner_ratio * @weight(outer) {
-    @rotate_up(heavy)
-    return heavy
-  }
-
-  @rotate_up(inner)
-  prove @nodes[inner].up == top
-  prove stale == inner or dependent(@nodes, top) == stale
-  prove every other: Slot {
-    if nil < other < @nodes.size and other != top and other != dependent(@nodes, top) {
-      is_counted(@nodes, other)
-    }
-  }
-
-  @rotate_up(inner)
-  inner
-}
-
-// Swaps a node with the sibling above it, and keeps their order.
-fn RowTree.rotate_up(edit self, slot: Slot) {
-  require @is_rotatable(slot)
-  proved require all_linked(@nodes)
-  spec former = old @nodes[slot].up
-  claim all_linked(@nodes) and @nodes.size == old @nodes.size
-  claim @nodes[slot].up == (old @nodes)[former].up
-  claim dependent(@nodes, slot) == dependent(old @nodes, former)
-  claim is_counted(@nodes, slot) and is_counted(@nodes, former)
-  claim every other: Slot {
-    if other != nil and other != dependent(@nodes, slot) and is_counted(old @nodes, other) {
-      is_counted(@nodes, other)
-    }
-  }
-
-  claim @states() == (old self).states()
-
-  above = @nodes[slot].up
-  is_left = @nodes[above].left == slot
-  middle = if is_left { @nodes[slot].right } else { @nodes[slot].left }
-  @redirect(@nodes[above].up, above, slot)
-  @redirect(above, slot, middle)
-  if is_left { @nodes[slot].right = above } else { @nodes[slot].left = above }
-  @nodes[above].up = slot
-  spec before = old @nodes
-  spec holder = before[above].up
-  prove is_linked(before, slot) and is_linked(before, above) and is_linked(before, holder)
-  prove is_linked(@nodes, slot) by { cases is_left }
-  prove is_linked(@nodes, above) by { cases is_left }
-  prove is_linked(@nodes, holder) by { cases is_left }
-  prove middle == nil or is_linked(@nodes, middle) by { cases is_left }
-  prove every other: Slot {
-    if other < before.size
-        and other != slot
-        and other != above
-        and other != holder
-        and other != middle {
-      @nodes[other] == before[other]
-    }
-  }
-
-  prove every other: Slot {
-    if nil < other < before.size
-        and other != slot
-        and other != above
-        and other != holder
-        and other != middle {
-      is_linked(@nodes, other)
-    }
-  } by {
-    cases is_left
-  }
-
-  prove all_linked(@nodes)
-  @recount(above)
-  @recount(slot)
-}
-
-fn RowTree.is_rotatable(self, slot: Slot) -> Bool {
-  above = @nodes[slot].up
-  @is_attached(slot)
-    and @is_attached(above)
-    and @nodes[above].children != slot
-    and @nodes[above].up != slot
-}
-
-// Makes whichever of holder's links led to one node lead to another, or to nil.
-fn RowTree.redirect(edit self, holder: Slot, current: Slot, replacement: Slot) {
-  edit node = @nodes[holder]
-  if node.left == current {
-    node.left = replacement
-  } else if node.right == current {
-    node.right = replacement
-  } else {
-    node.children = replacement
-  }
-
-  @set_up(replacement, holder)
-}
-
-fn RowTree.set_up(edit self, slot: Slot, up: Slot) {
-  if slot != nil { @nodes[slot].up = up }
 }

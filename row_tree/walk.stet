@@ -46,6 +46,18 @@ spec fn is_linked(nodes: [Node], slot: Slot) -> Bool {
     and (nodes[slot].up == nil or holds(nodes[nodes[slot].up], slot))
 }
 
+spec fn is_linked_except(nodes: [Node], touched: [Slot]) -> Bool {
+  every slot: Slot {
+    if nil < slot < nodes.size and not touched.has(slot) { is_linked(nodes, slot) }
+  }
+}
+
+spec fn is_same_except(before: [Node], after: [Node], touched: [Slot]) -> Bool {
+  after.size == before.size and every slot: Slot {
+    if slot < before.size and not touched.has(slot) { after[slot] == before[slot] }
+  }
+}
+
 spec fn links_back(nodes: [Node], below: Slot, holder: Slot) -> Bool {
   below < nodes.size and (below == nil or nodes[below].up == holder)
 }
@@ -63,6 +75,12 @@ spec fn holds(holder: Node, slot: Slot) -> Bool {
 spec fn all_counted(nodes: [Node], stale: Slot) -> Bool {
   every slot: Slot {
     if nil < slot < nodes.size and slot != stale { is_counted(nodes, slot) }
+  }
+}
+
+spec fn stays_counted(before: [Node], after: [Node], except: [Slot]) -> Bool {
+  every slot: Slot {
+    if slot != nil and not except.has(slot) and is_counted(before, slot) { is_counted(after, slot) }
   }
 }
 
