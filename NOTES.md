@@ -13,3 +13,12 @@
 5. A list that applies each change's reported ranges stays the same as the outline.
 6. No node is lost or mistaken for another: a node can't be moved into itself, a refused change changes nothing, and a removed node's id never finds anything again.
 7. Finding a row, and opening or closing a node, never walks the rows before it or the descendants under it.
+
+## Other rules
+- Moving a node to where it already is, which includes before or after itself, reports no change. Any other move of a visible node is reported, even if only its depth or parent changes.
+- A node keeps its open state while it's hidden or has no children, and can be opened or closed then.
+- Inserting or moving a node under a collapsed one doesn't open it.
+- Top-level nodes are siblings at depth 0, and the last of them is a last child.
+- A row that doesn't exist has no ancestors.
+- A range in a change is never empty.
+- A removed node's memory is reused by later inserts, but an outline never shrinks.

@@ -1,2 +1,77 @@
 # outline
-A collapsible hierarchy, presented as a flat list of visible rows.
+A Stet package for a collapsible hierarchy that's drawn as a flat, scrolling list, such as a file browser or a threaded discussion. It finds row 90,000 without walking to it, and opens or closes a node without visiting its descendants.
+
+Add it to your project with `stet add PATH/TO/THIS/FOLDER local/outline`, and then:
+
+```stet
+import local/outline { Outline, RowRange }
+
+fn main() {
+  var files = Outline<Text>.new()
+  src = files.insert(:end, "src", is_expanded: true).node
+  net = files.insert(:last_child_of(src), "net").node  // A node starts collapsed.
+  http = files.insert(:last_child_of(net), "http.stet").node
+  _ = files.insert(:after(src), "README.md")
+
+  Console.print("{files.nearest_row(http)}")  // 1, the row of net, which hides it
+  if files.reveal_node(http).added is some(RowRange { start, count }) {
+    Console.print("{count} new at row {start}")  // 1 new at row 2
+  }
+
+  for row in files.rows(1, 20) {
+    name = files.get(row.node) else panic("a row's node is in the outline")
+    Console.print("{row.number} {"  ".repeat(row.depth)}{name}")
+  }
+}
+```
+
+demo/main.stet is a file browser with guide lines and 100,000 files. Build and run it with `stet build demo/main.stet -o tmp/demo && tmp/demo`.
+
+## Calls
+Rows are numbered from 0. A `NodeId` follows its node through every move, so keep a selection or a scroll anchor as an id and not as a row. Use an id only with the outline that made it, or a later copy.
+
+| To read | |
+|-|-|
+| `row_count()`, `size` | The number of visible rows, and of all nodes. |
+| `node_at(row)`, `row_of(node)` | Convert between the two. None means no such row, or a hidden node. |
+| `nearest_row(node)` | A node's row, or if it's hidden, its outermost collapsed ancestor's. |
+| `rows(start, count)` | Whichever rows of that window exist. Each has `node`, `number`, `depth`, `is_last_child`, `has_children` and `is_expanded`. |
+| `ancestors(row)` | The rows that a row is nested under, outermost first, for sticky headers and guide lines. |
+| `get(node)`, `has(node)` | The value, which you can edit in place, and whether the node is still there. |
+| `is_expanded(node)`, `parent(node)`, `index_of(node)`, `child_count(parent)`, `child_at(parent, index)` | The hierarchy, hidden or not. A parent of none is the top level. |
+
+| To edit | |
+|-|-|
+| `insert(place, value, is_expanded: false)` | Returns the new `node` and the `change`. |
+| `remove(node)` | Removes its descendants too. Returns their `values` and the `change`. |
+| `move(node, place)` | Moves its descendants too. |
+| `expand(node)`, `collapse(node)`, `toggle(node)` | Change only that node's own state. |
+| `reveal_node(node)` | Opens the node's closed ancestors, and nothing else. |
+
+A place is `:start` or `:end` of the top level, `:first_child_of(node)`, `:last_child_of(node)`, `:before(node)` or `:after(node)`.
+
+Each edit gives a `Change`, with an optional `removed` and `added` range of rows. Delete the removed rows from your list first, and then insert the added ones. Only a move has both. A row that stays can still get new flags, as when it stops being the last child, so read the window again after an edit.
+
+A removed node's id makes any call but `get` and `has` fail with `:no_such_node`. A move among the node's own descendants fails with `:into_itself`, and an insert beyond 2^32 - 2 nodes with `:full`.
+
+## Speed
+Each node's children are in a balanced tree that counts visible rows. So a call takes O(log siblings) for each level above its node, plus a step for each row or value that it returns. Depth has no limit, but it does cost: a call on a visible node that's 10,000 levels down takes 10,000 steps.
+
+These are from bench/main.stet, on a million expanded nodes with 2 to 1,000,000 children to a parent:
+
+| Call | Time |
+|-|-|
+| `node_at`, `row_of` or `ancestors`, at random | 0.5 to 1.1 µs |
+| A window of 50 rows, at random | 1.5 to 3 µs |
+| `insert` | 0.2 to 0.7 µs |
+| `move` | 2 to 3.5 µs |
+| Toggling one node over and over, with up to 500,000 descendants | about 0.1 µs or less |
+
+## What's proved
+- After any edits, `row_count`, `node_at`, `row_of` and the nodes and numbers in `rows` match a top-down walk that skips collapsed branches.
+- `expand`, `collapse` and `toggle` set their node's state and no other's, so descendants keep theirs. Those and `move` leave every id and value as it was, and `move` changes no node's state.
+- An edit that's refused changes nothing.
+
+The proofs are checked for outlines of Int, and cover calls that return. That no call panics or runs forever is only tested: indexes are checked at run time, and so is what each edit assumes about the nodes that it relinks.
+
+The rest is only tested, by comparing the package with a plain list over generated edits: that edits put each node in the right place and leave the others in order, depths and flags, ancestors, parents and children, `reveal_node`, `nearest_row`, the ranges in a `Change`, which moves are refused, and that a removed id never finds anything again. Other tests check the trees' balance, and outlines that are a million nodes wide and a million deep. Nothing tests `:full`.
