@@ -80,11 +80,6 @@ fn RowTree.lift(edit self, heavy: Slot, inner: Slot, outer: Slot) -> Slot {
   // Between the two rotations, the old top is out of date too. The second one recounts it.
   spec top = (old @nodes)[heavy].up
   prove @nodes[inner].up == top
-  prove every other: Slot {
-    if nil < other < @nodes.size and other != top and other != dependent(@nodes, top) {
-      is_counted(@nodes, other)
-    }
-  }
 
   @rotate_up(inner)
   inner
@@ -117,15 +112,14 @@ fn RowTree.rotate_up(edit self, slot: Slot) {
   spec before = old @nodes
   spec touched = [slot, above, holder, middle]
   prove is_linked(before, slot) and is_linked(before, above) and is_linked(before, holder)
-  prove is_linked(@nodes, slot) by { cases is_left }
-  prove is_linked(@nodes, above) by { cases is_left }
-  prove is_linked(@nodes, holder) by { cases is_left }
-  prove middle == nil or is_linked(@nodes, middle) by { cases is_left }
+  prove is_linked(@nodes, slot)
+  prove is_linked(@nodes, above)
+  prove is_linked(@nodes, holder)
+  prove middle == nil or is_linked(@nodes, middle)
   prove is_same_except(before, @nodes, touched)
-  prove is_linked_except(@nodes, touched) by { cases is_left }
+  prove is_linked_except(@nodes, touched)
   prove all_linked(@nodes)
-  prove dependent(@nodes, above) == slot
-  prove stays_counted(before, @nodes, [slot, above, dependent(@nodes, slot)]) by { cases is_left }
+  prove stays_counted(before, @nodes, [slot, above, dependent(@nodes, slot)])
 
   @recount(above)
   @recount(slot)
