@@ -69,7 +69,7 @@ pub type Outline<T: Owned> {
   // The number of nodes, hidden ones included.
   pub readonly size: Size,
 }
-  claim @tree.is_sound()
+  tested claim @tree.is_sound()
 
 pub fn Outline.new() -> Outline<T> {
   Outline { tree: RowTree.new(), entries: [], next_serial: 0, size: 0 }
@@ -85,22 +85,26 @@ pub fn Outline.get(self, node: NodeId) -> edit T? {
 pub fn Outline.has(self, node: NodeId) -> Bool { @get(node) is not none }
 
 pub fn Outline.row_count(self) -> Size {
-  claim result == @tree.walk().size
+  tested claim result == @tree.walk().size
 
   @tree.row_count()
 }
 
 // Returns the node that a row shows, or none if there's no such row.
 pub fn Outline.node_at(self, row: Int) -> NodeId? {
-  claim if result is some(node) { @shows(row, node) } else { not 0 <= row < @tree.walk().size }
+  tested claim if result is some(node) {
+    @shows(row, node)
+  } else {
+    not 0 <= row < @tree.walk().size
+  }
 
   if 0 <= row < @row_count() { @id_of(@tree.slot_at(row)) } else { none }
 }
 
 // Returns a node's row, or none if a collapsed ancestor hides it.
 pub fn Outline.row_of(self, node: NodeId) -> Size? fails Refusal {
-  claim fails == not @has(node)
-  claim if succeeds {
+  tested claim fails == not @has(node)
+  tested claim if succeeds {
     every row: Int { (result == row) == @shows(row, node) }
   }
 
@@ -117,8 +121,8 @@ pub fn Outline.nearest_row(self, node: NodeId) -> Size fails Refusal {
 // of the list, as it does when a list is short or is scrolled too far.
 pub fn Outline.rows(self, start: Int, count: Int) -> List<Row> {
   spec first = max(start, 0)
-  claim result.size == max(min(start + count, @tree.walk().size) - first, 0)
-  claim every at, row in result { row.number == first + at and @shows(row.number, row.node) }
+  tested claim result.size == max(min(start + count, @tree.walk().size) - first, 0)
+  tested claim every at, row in result { row.number == first + at and @shows(row.number, row.node) }
 
   window = existing_rows(start, count, @row_count()) else return []
   @tree.lines(window.start, window.start + window.count).map(line => @row_for(line))
@@ -149,7 +153,7 @@ pub fn Outline.ancestors(self, row: Int) -> List<Row> {
 
 // Returns a node's own state, which it keeps while it's hidden or has no children.
 pub fn Outline.is_expanded(self, node: NodeId) -> Bool fails Refusal {
-  claim if succeeds { @state_of(node) == result } else { not @has(node) }
+  tested claim if succeeds { @state_of(node) == result } else { not @has(node) }
 
   @tree.is_open(@slot_of(node))
 }
@@ -179,7 +183,7 @@ pub fn Outline.child_at(self, parent: NodeId?, index: Int) -> NodeId? fails Refu
 // Adds a node with no children.
 pub fn Outline.insert(edit self, place: Place, take value: T, is_expanded: Bool = false) -> Inserted
     fails Refusal {
-  claim if fails { identical(self, old self) }
+  tested claim if fails { identical(self, old self) }
 
   (parent, index) = @resolve(place)
   slot = @tree.add(is_expanded) else fail :full
@@ -194,7 +198,7 @@ pub fn Outline.insert(edit self, place: Place, take value: T, is_expanded: Bool 
 
 // Removes a node and its descendants. This takes time for each of them, to return its value.
 pub fn Outline.remove(edit self, node: NodeId) -> Removed<T> fails Refusal {
-  claim if fails { identical(self, old self) }
+  tested claim if fails { identical(self, old self) }
 
   removed = @rows_taken_by(@slot_of(node))
   var values = List<T>()
@@ -212,8 +216,8 @@ pub fn Outline.remove(edit self, node: NodeId) -> Removed<T> fails Refusal {
 // Moves a node and its descendants, which keep their ids and their open states. Their rows are
 // reported as removed and then added, unless the node is already at that place.
 pub fn Outline.move(edit self, node: NodeId, place: Place) -> Change fails Refusal {
-  claim if fails { identical(self, old self) }
-  claim @keeps_states(old self, except: none)
+  tested claim if fails { identical(self, old self) }
+  tested claim @keeps_states(old self, except: none)
 
   slot = @slot_of(node)
   (parent, gap) = @resolve(place)
@@ -232,9 +236,9 @@ pub fn Outline.move(edit self, node: NodeId, place: Place) -> Change fails Refus
 
 // Opens a node. Its descendants keep their own states, and so do its ancestors.
 pub fn Outline.expand(edit self, node: NodeId) -> Change fails Refusal {
-  claim fails == not (old self).has(node)
-  claim if fails { identical(self, old self) } else { @state_of(node) == true }
-  claim @keeps_states(old self, except: node)
+  tested claim fails == not (old self).has(node)
+  tested claim if fails { identical(self, old self) } else { @state_of(node) == true }
+  tested claim @keeps_states(old self, except: node)
 
   if @is_expanded(node) { return Change {} }
   @tree.set_open(node.slot, true)
@@ -243,9 +247,9 @@ pub fn Outline.expand(edit self, node: NodeId) -> Change fails Refusal {
 
 // Closes a node. Its descendants keep their own states, for when it's opened again.
 pub fn Outline.collapse(edit self, node: NodeId) -> Change fails Refusal {
-  claim fails == not (old self).has(node)
-  claim if fails { identical(self, old self) } else { @state_of(node) == false }
-  claim @keeps_states(old self, except: node)
+  tested claim fails == not (old self).has(node)
+  tested claim if fails { identical(self, old self) } else { @state_of(node) == false }
+  tested claim @keeps_states(old self, except: node)
 
   removed = @rows_under(@slot_of(node))
   @tree.set_open(node.slot, false)
@@ -253,14 +257,14 @@ pub fn Outline.collapse(edit self, node: NodeId) -> Change fails Refusal {
 }
 
 pub fn Outline.toggle(edit self, node: NodeId) -> Change fails Refusal {
-  claim fails == not (old self).has(node)
-  claim if fails {
+  tested claim fails == not (old self).has(node)
+  tested claim if fails {
     identical(self, old self)
   } else {
     @state_of(node) == ((old self).state_of(node) == false)
   }
 
-  claim @keeps_states(old self, except: node)
+  tested claim @keeps_states(old self, except: node)
 
   if @is_expanded(node) { @collapse(node) } else { @expand(node) }
 }
@@ -268,7 +272,7 @@ pub fn Outline.toggle(edit self, node: NodeId) -> Change fails Refusal {
 // Makes a node visible, by opening those of its ancestors that are closed. No other node's state
 // changes, not even its own. The rows that appear are all under the outermost of those ancestors.
 pub fn Outline.reveal_node(edit self, node: NodeId) -> Change fails Refusal {
-  claim if fails { identical(self, old self) }
+  tested claim if fails { identical(self, old self) }
 
   outermost = @tree.nearest_visible(@slot_of(node))
   if outermost == node.slot { return Change {} }
