@@ -10,7 +10,7 @@ import ./row_tree { Line, RowTree, Slot }
 
 // Refers to a node wherever it's moved, until it's removed. Nothing ties it to one outline, so use
 // it only with the one that it came from, or a later copy of that one.
-pub type NodeId { slot: Slot, serial: Size }
+pub type NodeId { slot: Slot, generation: u32 }
 
 pub NodeId is Equal
 
@@ -59,27 +59,30 @@ Refusal is Shown {
   }
 }
 
-// No two nodes ever get the same serial number, even if one reuses the other's slot.
-type Entry<T: Owned> { serial: Size, value: T }
+// A slot's node, with its generation, which is how many nodes had the slot before it. This is a
+// variant and not an optional record, so that the tag and the generation share a word.
+type Entry<T: Owned> = vacant | live(u32, T)
 
 pub type Outline<T: Owned> {
   tree: RowTree,
-  entries: List<Entry<T>?>,  // By slot.
-  next_serial: Size,
+  entries: List<Entry<T>>,  // By slot.
+  // The ids that will reuse the vacant slots. A slot whose generations have run out isn't among
+  // them, so no two nodes ever get the same id.
+  spare_ids: List<NodeId>,
   // The number of nodes, hidden ones included.
   pub readonly size: Size,
 }
   tested claim @tree.is_sound()
 
 pub fn Outline.new() -> Outline<T> {
-  Outline { tree: RowTree.new(), entries: [], next_serial: 0, size: 0 }
+  Outline { tree: RowTree.new(), entries: [:vacant, :vacant], spare_ids: [], size: 0 }
 }
 
 // Returns a node's value itself, so `if edit outline.get(node) is some(value)` can change it in
 // place. Returns none if the node has been removed.
 pub fn Outline.get(self, node: NodeId) -> edit T? {
-  edit entry = try (try @entries.get(node.slot))
-  if entry.serial == node.serial { entry.value } else { none }
+  :live(generation, value) = edit (try @entries.get(node.slot)) else return none
+  if generation == node.generation { value } else { none }
 }
 
 pub fn Outline.has(self, node: NodeId) -> Bool { @get(node) is not none }
@@ -186,14 +189,20 @@ pub fn Outline.insert(edit self, place: Place, take value: T, is_expanded: Bool 
   tested claim if fails { identical(self, old self) }
 
   (parent, index) = @resolve(place)
-  slot = @tree.add(is_expanded) else fail :full
-  node = NodeId { slot, serial: @next_serial }
-  while @entries.size <= slot { @entries.push(none) }
-  @entries[slot] = Entry { serial: node.serial, value }
-  @next_serial += 1
+  node = @new_id()
+  @entries[node.slot] = :live(node.generation, value)
   @size += 1
-  @tree.attach(slot, parent, index)
-  Inserted { node, change: Change { added: @rows_taken_by(slot) } }
+  @tree.add(node.slot, is_expanded)
+  @tree.attach(node.slot, parent, index)
+  Inserted { node, change: Change { added: @rows_taken_by(node.slot) } }
+}
+
+// Returns an id that has never been used, for a vacant slot.
+fn Outline.new_id(edit self) -> NodeId fails Refusal {
+  if @spare_ids.pop() is some(node) { return node }
+  slot = Slot.of(@entries.size) else fail :full
+  @entries.push(:vacant)
+  NodeId { slot, generation: 0 }
 }
 
 // Removes a node and its descendants. This takes time for each of them, to return its value.
@@ -203,8 +212,10 @@ pub fn Outline.remove(edit self, node: NodeId) -> Removed<T> fails Refusal {
   removed = @rows_taken_by(@slot_of(node))
   var values = List<T>()
   for slot in @tree.branch(node.slot) {
-    entry = @entries[slot].take() else panic("every node in the tree has an entry")
-    values.push(entry.value)
+    :live(generation, value) =
+      replace(edit @entries[slot], :vacant) else panic("every node in the tree has an entry")
+    values.push(value)
+    if generation < u32.max_value() { @spare_ids.push(NodeId { slot, generation: generation + 1 }) }
   }
 
   @size -= values.size
@@ -328,8 +339,8 @@ fn Outline.slot_or_root(self, node: NodeId?) -> Slot fails Refusal {
 }
 
 fn Outline.id_of(self, slot: Slot) -> NodeId {
-  entry = @entries[slot] else panic("every node in the tree has an entry")
-  NodeId { slot, serial: entry.serial }
+  :live(generation, _) = @entries[slot] else panic("every node in the tree has an entry")
+  NodeId { slot, generation }
 }
 
 // The claims above are written in these terms, which are never compiled.

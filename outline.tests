@@ -27,8 +27,8 @@ fn sample() -> Outline<Text> {
 }
 
 fn id(outline: Outline<Text>, name: Str) -> NodeId {
-  slot =
-    outline.entries.find_where(entry => entry?.value == name) else panic("no node is called {name}")
+  slot = outline.entries.find_where(entry => entry is :live(_, value) and value == name)
+    else panic("no node is called {name}")
   outline.id_of(Slot(slot))
 }
 
@@ -270,6 +270,17 @@ test "a removed node isn't mistaken for the one that takes its slot" {
   expect outline.insert(place, "c") fails :no_such_node
   expect outline.move(src, place) fails :no_such_node
   expect outline == before
+}
+
+test "a slot whose generations have run out is never used again" {
+  var outline = Outline<Int>.new()
+  first = outline.insert(:end, 0).node
+  _ = outline.remove(first)
+  outline.spare_ids[0].generation = u32.max_value()
+  last = outline.insert(:end, 1).node
+  _ = outline.remove(last)
+  expect last.slot == first.slot and outline.insert(:end, 2).node.slot != first.slot
+  expect not outline.has(first) and not outline.has(last)
 }
 
 test "a steady turnover of branches needs no more memory" {

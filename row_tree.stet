@@ -33,11 +33,7 @@ type Node {
   is_open: Bool = false,
 }
 
-pub type RowTree {
-  nodes: List<Node>,
-  // The tops of discarded subtrees. Each is taken apart a node at a time, as its slots are needed.
-  discarded: List<Slot> = [],
-}
+pub type RowTree { nodes: List<Node> }
 
 pub fn RowTree.new() -> RowTree {
   claim result.is_sound()
@@ -45,41 +41,14 @@ pub fn RowTree.new() -> RowTree {
   RowTree { nodes: [Node { siblings: 0, rows: 0 }, Node { is_open: true }] }
 }
 
-// Makes a node that isn't attached to anything yet. Returns none if every slot is in use.
-pub fn RowTree.add(edit self, is_open: Bool) -> Slot? {
-  proved require @is_sound()
-  claim @is_sound()
-
-  if @discarded.pop() is some(slot) {
-    @reuse(slot, is_open)
-    return slot
-  }
-
-  slot = try Slot.of(@nodes.size)
-  @nodes.push(Node { is_open })
-  slot
+// Makes a node that isn't attached to anything yet, in a discarded slot or the next new one.
+pub fn RowTree.add(edit self, slot: Slot, is_open: Bool) {
+  if slot == @nodes.size { @nodes.push(Node { is_open }) } else { @nodes[slot] = Node { is_open } }
 }
 
 // Lets `add` reuse the slots of a detached node and its descendants.
-pub fn RowTree.discard(edit self, slot: Slot) { @discarded.push(slot) }
-
-// Makes a new node out of the top of a discarded subtree, and discards what was below it.
-fn RowTree.reuse(edit self, slot: Slot, is_open: Bool) {
-  require slot != nil, @nodes[slot].up == nil
-  proved require @is_sound()
-  claim @is_sound()
-
-  Node { left, right, children, .. } = @nodes[slot]
-  @nodes[slot] = Node { is_open }
-  @cut_off(left)
-  @cut_off(right)
-  @cut_off(children)
-}
-
-fn RowTree.cut_off(edit self, top: Slot) {
-  if top == nil { return }
-  @nodes[top].up = nil
-  @discard(top)
+pub fn RowTree.discard(edit self, top: Slot) {
+  for slot in @branch(top) { @nodes[slot] = Node {} }
 }
 
 pub fn RowTree.row_count(self) -> Size {

@@ -26,7 +26,8 @@ fn expect_sound(tree: RowTree) {
 }
 
 fn RowTree.insert(edit self, parent: Slot, index: Size, is_open: Bool = true) -> Slot {
-  slot = @add(is_open) else panic("a test's tree is small")
+  slot = Slot(@nodes.size)
+  @add(slot, is_open)
   @attach(slot, parent, index)
   slot
 }
