@@ -35,7 +35,7 @@ pub data Row {
 }
 
 // Consecutive rows. A range in a Change is never empty.
-pub data RowRange { start: Size, count: Size }
+pub type RowRange = row_tree.RowRange
 
 // What a call did to the list of rows. To follow it, first delete the removed rows, and then insert
 // the added ones. So `removed` has the numbers from before the call, and `added` those from after.
@@ -63,6 +63,8 @@ Refusal is Shown {
 // variant and not an optional record, so that the tag and the generation share a word.
 type Entry<T: Owned> = vacant | live(u32, T)
 
+const max_nodes = (1 << 32) - 2
+
 pub type Outline<T: Owned> {
   tree: RowTree,
   entries: List<Entry<T>>,  // By slot.
@@ -75,7 +77,7 @@ pub type Outline<T: Owned> {
   tested claim @tree.is_sound()
 
 pub fn Outline.new() -> Outline<T> {
-  Outline { tree: RowTree.new(), entries: [:vacant, :vacant], spare_ids: [], size: 0 }
+  Outline { tree: RowTree.new(), entries: [:vacant], spare_ids: [], size: 0 }
 }
 
 // Returns a node's value itself, so `if edit outline.get(node) is some(value)` can change it in
@@ -116,8 +118,7 @@ pub fn Outline.row_of(self, node: NodeId) -> Size? fails Refusal {
 
 // Returns a node's row, or if it's hidden, the row of its outermost collapsed ancestor.
 pub fn Outline.nearest_row(self, node: NodeId) -> Size fails Refusal {
-  nearest = @tree.nearest_visible(@slot_of(node))
-  @tree.row_of(nearest) else panic("nothing hides an outermost collapsed ancestor")
+  @tree.nearest_row(@slot_of(node))
 }
 
 // Returns the rows whose numbers are in start..start + count. The window may reach past either end
@@ -128,7 +129,10 @@ pub fn Outline.rows(self, start: Int, count: Int) -> List<Row> {
   tested claim every at, row in result { row.number == first + at and @shows(row.number, row.node) }
 
   window = existing_rows(start, count, @row_count()) else return []
-  @tree.lines(window.start, window.start + window.count).map(line => @row_for(line))
+  var rows = List<Row>()
+  rows.reserve(window.count)
+  @tree.visit_lines(window, line => rows.push(@row_for(line)))
+  rows
 }
 
 // Returns the part of a window that's inside a list of this many rows, if any is.
@@ -151,7 +155,9 @@ fn existing_rows(start: Int, count: Int, row_count: Size) -> RowRange? {
 // doesn't exist has none.
 pub fn Outline.ancestors(self, row: Int) -> List<Row> {
   if not 0 <= row < @row_count() { return [] }
-  @tree.ancestor_lines(row).map(line => @row_for(line))
+  var rows = List<Row>()
+  @tree.visit_ancestors(row, line => rows.push(@row_for(line)))
+  rows
 }
 
 // Returns a node's own state, which it keeps while it's hidden or has no children.
@@ -163,14 +169,12 @@ pub fn Outline.is_expanded(self, node: NodeId) -> Bool fails Refusal {
 
 // Returns none for a node at the top level.
 pub fn Outline.parent(self, node: NodeId) -> NodeId? fails Refusal {
-  (parent, _) = @tree.position_of(@slot_of(node))
+  parent = @tree.parent_of(@slot_of(node))
   if parent == row_tree.root { none } else { @id_of(parent) }
 }
 
 // Returns how many siblings come before a node.
-pub fn Outline.index_of(self, node: NodeId) -> Size fails Refusal {
-  @tree.position_of(@slot_of(node)).1
-}
+pub fn Outline.index_of(self, node: NodeId) -> Size fails Refusal { @tree.index_of(@slot_of(node)) }
 
 // Counts a node's children, hidden or not. With no parent, it counts the top-level nodes.
 pub fn Outline.child_count(self, parent: NodeId?) -> Size fails Refusal {
@@ -188,39 +192,35 @@ pub fn Outline.insert(edit self, place: Place, take value: T, is_expanded: Bool 
     fails Refusal {
   tested claim if fails { identical(self, old self) }
 
-  (parent, index) = @resolve(place)
+  target = @resolve(place)
   node = @new_id()
   @entries[node.slot] = :live(node.generation, value)
   @size += 1
-  @tree.add(node.slot, is_expanded)
-  @tree.attach(node.slot, parent, index)
-  Inserted { node, change: Change { added: @rows_taken_by(node.slot) } }
+  Inserted { node, change: Change { added: @tree.insert(node.slot, target, is_expanded) } }
 }
 
 // Returns an id that has never been used, for a vacant slot.
 fn Outline.new_id(edit self) -> NodeId fails Refusal {
   if @spare_ids.pop() is some(node) { return node }
-  slot = Slot.of(@entries.size) else fail :full
+  if @entries.size > max_nodes { fail :full }
   @entries.push(:vacant)
-  NodeId { slot, generation: 0 }
+  NodeId { slot: Slot(@entries.size - 1), generation: 0 }
 }
 
 // Removes a node and its descendants. This takes time for each of them, to return its value.
 pub fn Outline.remove(edit self, node: NodeId) -> Removed<T> fails Refusal {
   tested claim if fails { identical(self, old self) }
 
-  removed = @rows_taken_by(@slot_of(node))
+  top = @slot_of(node)
   var values = List<T>()
-  for slot in @tree.branch(node.slot) {
+  removed = @tree.remove(top, slot => {
     :live(generation, value) =
       replace(edit @entries[slot], :vacant) else panic("every node in the tree has an entry")
     values.push(value)
     if generation < u32.max_value() { @spare_ids.push(NodeId { slot, generation: generation + 1 }) }
-  }
+  })
 
   @size -= values.size
-  @tree.detach(node.slot)
-  @tree.discard(node.slot)
   Removed { values, change: Change { removed } }
 }
 
@@ -231,18 +231,11 @@ pub fn Outline.move(edit self, node: NodeId, place: Place) -> Change fails Refus
   tested claim @keeps_states(old self, except: none)
 
   slot = @slot_of(node)
-  (parent, gap) = @resolve(place)
-  if @tree.is_within(parent, slot) { fail :into_itself }
-
-  // The gap was counted with the node still in its old position.
-  (old_parent, old_index) = @tree.position_of(slot)
-  index = if parent == old_parent and gap > old_index { gap - 1 } else { gap }
-  if parent == old_parent and index == old_index { return Change {} }
-
-  removed = @rows_taken_by(slot)
-  @tree.detach(slot)
-  @tree.attach(slot, parent, index)
-  Change { removed, added: @rows_taken_by(slot) }
+  target = @resolve(place)
+  if @tree.is_inside(target, slot) { fail :into_itself }
+  if @tree.is_beside(target, slot) { return Change {} }
+  (removed, added) = @tree.move(slot, target)
+  Change { removed, added }
 }
 
 // Opens a node. Its descendants keep their own states, and so do its ancestors.
@@ -251,9 +244,7 @@ pub fn Outline.expand(edit self, node: NodeId) -> Change fails Refusal {
   tested claim if fails { identical(self, old self) } else { @state_of(node) == true }
   tested claim @keeps_states(old self, except: node)
 
-  if @is_expanded(node) { return Change {} }
-  @tree.set_open(node.slot, true)
-  Change { added: @rows_under(node.slot) }
+  Change { added: @tree.set_open(@slot_of(node), true) }
 }
 
 // Closes a node. Its descendants keep their own states, for when it's opened again.
@@ -262,9 +253,7 @@ pub fn Outline.collapse(edit self, node: NodeId) -> Change fails Refusal {
   tested claim if fails { identical(self, old self) } else { @state_of(node) == false }
   tested claim @keeps_states(old self, except: node)
 
-  removed = @rows_under(@slot_of(node))
-  @tree.set_open(node.slot, false)
-  Change { removed }
+  Change { removed: @tree.set_open(@slot_of(node), false) }
 }
 
 pub fn Outline.toggle(edit self, node: NodeId) -> Change fails Refusal {
@@ -285,37 +274,18 @@ pub fn Outline.toggle(edit self, node: NodeId) -> Change fails Refusal {
 pub fn Outline.reveal_node(edit self, node: NodeId) -> Change fails Refusal {
   tested claim if fails { identical(self, old self) }
 
-  outermost = @tree.nearest_visible(@slot_of(node))
-  if outermost == node.slot { return Change {} }
-  @tree.open_ancestors(node.slot)
-  Change { added: @rows_under(outermost) }
+  Change { added: @tree.open_ancestors(@slot_of(node)) }
 }
 
-// Returns the parent that a place is under, and how many of its children come before the place.
-fn Outline.resolve(self, place: Place) -> (Slot, Size) fails Refusal {
+fn Outline.resolve(self, place: Place) -> row_tree.Place fails Refusal {
   match place {
-    :start => (row_tree.root, 0)
-    :end => (row_tree.root, @tree.child_count(row_tree.root))
-    :first_child_of(parent) => (@slot_of(parent), 0)
-    :last_child_of(parent) => (@slot_of(parent), @tree.child_count(parent.slot))
-    :before(sibling) => @tree.position_of(@slot_of(sibling))
-    :after(sibling) => {
-      (parent, index) = @tree.position_of(@slot_of(sibling))
-      (parent, index + 1)
-    }
+    :start => :first_in(row_tree.root)
+    :end => :last_in(row_tree.root)
+    :first_child_of(parent) => :first_in(@slot_of(parent))
+    :last_child_of(parent) => :last_in(@slot_of(parent))
+    :before(sibling) => :before(@slot_of(sibling))
+    :after(sibling) => :after(@slot_of(sibling))
   }
-}
-
-// Returns the rows of a node and its visible descendants, or none if it's hidden.
-fn Outline.rows_taken_by(self, slot: Slot) -> RowRange? {
-  RowRange { start: try @tree.row_of(slot), count: @tree.span(slot) }
-}
-
-// Returns the rows of a node's visible descendants, or none if it has none.
-fn Outline.rows_under(self, slot: Slot) -> RowRange? {
-  count = @tree.span(slot) - 1
-  if count == 0 { return none }
-  RowRange { start: (try @tree.row_of(slot)) + 1, count }
 }
 
 fn Outline.row_for(self, line: Line) -> Row {
@@ -324,8 +294,8 @@ fn Outline.row_for(self, line: Line) -> Row {
     number: line.row,
     depth: line.depth,
     is_last_child: line.is_last_child,
-    has_children: @tree.child_count(line.slot) > 0,
-    is_expanded: @tree.is_open(line.slot),
+    has_children: line.has_children,
+    is_expanded: line.is_open,
   }
 }
 
@@ -352,7 +322,7 @@ pub spec fn Outline.shows(self, row: Int, node: NodeId) -> Bool {
 
 // Whether a node is expanded, or none if it isn't in the outline.
 pub spec fn Outline.state_of(self, node: NodeId) -> Bool? {
-  if @has(node) { @tree.states().get(node.slot) } else { none }
+  if @has(node) { @tree.state(node.slot) } else { none }
 }
 
 // Whether the same nodes have the same values as before, and all but one have the same states.

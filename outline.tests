@@ -291,7 +291,7 @@ test "a steady turnover of branches needs no more memory" {
     _ = outline.remove(folder)
   }
 
-  expect outline.entries.size == 22  // Two slots are reserved.
+  expect outline.entries.size == 21  // The root has a slot.
 }
 
 test "parents and children can be found while they're hidden" {

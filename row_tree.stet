@@ -1,192 +1,272 @@
 // The shape of an outline, without its values: which node is whose child, in what order, and which
 // are open.
 //
-// Each node's children form a weight-balanced binary tree, called a sibling tree here, in which
-// every node counts the visible rows at and below it. A collapsed node's children keep their
-// counts, which just aren't added to its own. So opening or closing it only recounts the path to
-// the root.
+// Each node's children form a B-tree that counts visible rows. Its parts are called runs. A run is
+// up to 32 cells side by side, each with a running total of rows. Up to 32 children are just one
+// run, with a cell for each. More are split into groups, which are runs too, and a run whose cells
+// stand for groups is a fork. The top run of a node's children is its head.
 //
-// Nothing here recurses, since an outline can be deeper than the stack.
+// So a cell leads down to a run whether it's a node's or a group's, and one loop can go down or up
+// through both. The only difference is that a node has a row of its own. A collapsed node's
+// children keep their totals, which just aren't added to its own.
+//
+// Nothing here recurses through the levels of an outline, which can be deeper than the stack.
 
-part row_tree/balance, row_tree/editing, row_tree/reading, row_tree/walk
+part row_tree/balance, row_tree/editing, row_tree/pool, row_tree/reading, row_tree/walk
 
-// A node's position in the arena.
+import hint
+
+// A node's number. The outline chooses these.
 pub type Slot = u32
 
-// Stands for no node. Its counts stay at 0, so they can be read without a test.
-const nil: Slot = 0
+// The parent of the top-level nodes. It's always open, and has no cell or row of its own.
+pub const root: Slot = 0
 
-// The parent of the top-level nodes. It's always open, and has no row of its own.
-pub const root: Slot = 1
+pub data RowRange { start: Size, count: Size }
 
-type Node {
-  // The subtrees of earlier and later siblings.
-  left: Slot = nil,
-  right: Slot = nil,
-  // The top of the sibling tree that holds this node's children.
-  children: Slot = nil,
-  // The node whose left, right or children this is.
-  up: Slot = nil,
-  // How many siblings this subtree has, this node included, and how many rows they take up.
-  siblings: u32 = 1,
-  rows: u32 = 1,
-  is_open: Bool = false,
+// No family has more runs than children, so there are never more runs than slots.
+type RunId = u32
+
+// The root's head, which is the only run that can be empty.
+const top: RunId = 0
+
+// The most cells in a run, and the fewest in a group.
+const max_cells = 32
+const min_cells = 4
+
+// A head has its node's state.
+type Kind = open | closed | group
+
+type Run {
+  // Where the cell that leads to this run is.
+  up: RunId = top,
+  index: u8 = 0,
+  kind: Kind,
+  count: u8 = 0,
+  // The position of its first cell in the pool, which can have over 2^32 of them.
+  first_high: u8 = 0,
+  first_low: u32 = 0,
 }
 
-pub type RowTree { nodes: List<Node> }
+fn Run.first(self) -> Size { Int(@first_high) << 32 | Int(@first_low) }
+
+fn Run.holder(self) -> Spot { Spot { run: @up, index: @index } }
+
+// A cell's place in a run, or the gap before that place.
+type Spot { run: RunId, index: Size }
+
+type Cell {
+  // A node's slot, or a group's run.
+  id: u32,
+  // Three flags, and above them a shortcut. That's the position of the first cell of the run below,
+  // or 0 if there's none, and it lets a search go down without reading the run.
+  bits: u32,
+}
+
+const open_flag: u32 = 1  // A group is always open.
+const group_flag: u32 = 2
+const last_flag: u32 = 4  // The cell is the last in its run.
+const flag_count = 3
+
+// The shortcut to any position that's too large to fit, which has to be read from the run.
+const far = (1 << (32 - flag_count)) - 1
+
+fn Cell.is_open(self) -> Bool { @bits & open_flag != 0 }
+
+fn Cell.is_group(self) -> Bool { @bits & group_flag != 0 }
+
+fn Cell.is_last(self) -> Bool { @bits & last_flag != 0 }
+
+fn Cell.shortcut(self) -> Size { Int(@bits >> flag_count) }
+
+fn Cell.has_children(self) -> Bool { @shortcut() != 0 }
+
+fn Cell.own_rows(self) -> Size { Int(not @is_group()) }
+
+fn Cell.set_flag(edit self, flag: u32, is_set: Bool) {
+  @bits = (@bits & ~flag) | (flag * u32(is_set))
+}
+
+fn Cell.set_shortcut(edit self, first: Size) {
+  @bits = @bits & ((1 << flag_count) - 1) | u32(min(first, far)) << flag_count
+}
+
+// How to find a node from its slot. It's the spot of a childless node's cell. Any other node has
+// its head here, with the index `at_head`, and the head says where the cell is.
+type Home { run: [u8; 4], index: u8 }  // With a u32, padding would make this 8 bytes.
+
+const at_head = 255
+
+pub type RowTree {
+  homes: List<Home>,  // By slot.
+  runs: List<Run>,
+  // The pool, in which each run has a block. The first position is in no block. A cell's end is how
+  // many rows it and the cells before it in its run take up.
+  cells: List<Cell>,
+  ends: List<u32>,
+  // What's free to be used again. The blocks are listed by their class.
+  spare_runs: List<RunId> = [],
+  spare_blocks: List<List<Size>> = [],
+}
 
 pub fn RowTree.new() -> RowTree {
-  claim result.is_sound()
+  tested claim result.is_sound()
 
-  RowTree { nodes: [Node { siblings: 0, rows: 0 }, Node { is_open: true }] }
+  RowTree {
+    homes: [Home { run: top.le_bytes(), index: at_head }],
+    runs: [Run { kind: :open }],
+    cells: [Cell { id: 0, bits: 0 }],
+    ends: [0],
+  }
 }
 
-// Makes a node that isn't attached to anything yet, in a discarded slot or the next new one.
-pub fn RowTree.add(edit self, slot: Slot, is_open: Bool) {
-  if slot == @nodes.size { @nodes.push(Node { is_open }) } else { @nodes[slot] = Node { is_open } }
+fn RowTree.home(self, slot: Slot) -> Spot {
+  home = @homes[slot]
+  Spot { run: home.run.load_le32(0), index: home.index }
 }
 
-// Lets `add` reuse the slots of a detached node and its descendants.
-pub fn RowTree.discard(edit self, top: Slot) {
-  for slot in @branch(top) { @nodes[slot] = Node {} }
+fn RowTree.set_home(edit self, slot: Slot, home: Spot) {
+  @homes[slot] = Home { run: home.run.le_bytes(), index: u8(home.index) }
+}
+
+// Returns none if a node has no children.
+fn RowTree.head_of(self, slot: Slot) -> RunId? {
+  home = @home(slot)
+  if home.index == at_head { home.run } else { none }
+}
+
+fn RowTree.spot_of(self, slot: Slot) -> Spot {
+  home = @home(slot)
+  if home.index == at_head { @runs[home.run].holder() } else { home }
+}
+
+fn RowTree.position(self, spot: Spot) -> Size { @runs[spot.run].first() + spot.index }
+
+fn RowTree.cell(self, spot: Spot) -> Cell { @cells[@position(spot)] }
+
+// Returns the run that a cell with children leads to.
+fn RowTree.run_below(self, cell: Cell) -> RunId {
+  if cell.is_group() { cell.id } else { @home(cell.id).run }
+}
+
+// Returns the position of that run's first cell.
+inline fn RowTree.first_below(self, cell: Cell) -> Size {
+  if cell.shortcut() == far { @far_below(cell) } else { cell.shortcut() }
+}
+
+fn RowTree.far_below(self, cell: Cell) -> Size {
+  hint.no_inline()
+  @runs[@run_below(cell)].first()
+}
+
+// Returns the rows that a run's first few cells take up.
+inline fn RowTree.rows_before(self, first: Size, index: Size) -> u32 {
+  if index == 0 { 0 } else { @ends[first + index - 1] }
+}
+
+fn RowTree.rows_in(self, run: RunId) -> u32 { @rows_before(@runs[run].first(), @runs[run].count) }
+
+// Returns the rows that a cell takes up when it's visible.
+fn RowTree.span(self, spot: Spot) -> u32 {
+  first = @runs[spot.run].first()
+  @ends[first + spot.index] - @rows_before(first, spot.index)
 }
 
 pub fn RowTree.row_count(self) -> Size {
-  claim if @is_sound() { result == @walk().size }
+  tested claim if @is_sound() { result == @walk().size }
 
-  @rows(@nodes[root].children)
+  @rows_in(top)
 }
 
-pub fn RowTree.child_count(self, parent: Slot) -> Size { @siblings(@nodes[parent].children) }
-
-pub fn RowTree.is_open(self, slot: Slot) -> Bool { @nodes[slot].is_open }
-
-pub fn RowTree.child_at(self, parent: Slot, index: Size) -> Slot {
-  require index < @child_count(parent)
-
-  var at = @nodes[parent].children, offset: Int = index
-  loop {
-    node = @nodes[at]
-    before = @siblings(node.left)
-    if offset == before { return at }
-
-    if offset < before {
-      at = node.left
-    } else {
-      offset -= before + 1
-      at = node.right
-    }
-  }
-}
-
-// The rows that a node takes up when it's visible: its own, and its visible descendants'.
-pub fn RowTree.span(self, slot: Slot) -> Size {
-  node = @nodes[slot]
-  if node.is_open { 1 + @rows(node.children) } else { 1 }
-}
-
-fn RowTree.rows(self, slot: Slot) -> Size { @nodes[slot].rows }
-
-fn RowTree.siblings(self, slot: Slot) -> Size { @nodes[slot].siblings }
-
-pub fn RowTree.slot_at(self, row: Size) -> Slot {
-  require row < @row_count()
-  proved require @is_sound()
-  claim result == @walk()[row]
-
-  var at = @nodes[root].children, offset: Int = row
-  loop {
-    invariant walk_from(@nodes, at)[offset] == @walk()[row]
-
-    node = @nodes[at]
-    before = @rows(node.left)
-    if offset == before { return at }
-
-    if offset < before {
-      at = node.left
-    } else if offset < before + @span(at) {
-      offset -= before + 1
-      at = node.children
-    } else {
-      offset -= before + @span(at)
-      at = node.right
-    }
-  }
+pub fn RowTree.is_open(self, slot: Slot) -> Bool {
+  home = @home(slot)
+  if home.index == at_head { @runs[home.run].kind is :open } else { @cell(home).is_open() }
 }
 
 // Returns none if the node is hidden.
 pub fn RowTree.row_of(self, slot: Slot) -> Size? {
-  require slot != nil
-  proved require @is_sound()
-  claim if result is some(row) { row < @walk().size and @walk()[row] == slot }
-  claim every row in 0..@walk().size {
-    if @walk()[row] == slot { result == row }
-  } by {
-    climbing_undoes_the_walk(@nodes, @nodes[root].children, 0, row)
-  }
-
-  var at = slot, offset: Size = @rows(@nodes[slot].left)
-  while at != @nodes[root].children {
-    invariant nil < at < @nodes.size and offset < @nodes[at].rows
-    invariant walk_from(@nodes, at)[offset] == slot
-    invariant if start_of(@nodes, slot) is some(start) {
-      start_of(@nodes, at) == start + @rows(@nodes[slot].left) - offset
-    }
-
-    up = @holder_of(at)
-    prove is_linked(@nodes, at) and is_linked(@nodes, up) and is_counted(@nodes, up)
-    holder = @nodes[up]
-    if at == holder.right {
-      offset += @rows(holder.left) + @span(up)
-    } else if at == holder.children {
-      if not holder.is_open { return none }
-      offset += @rows(holder.left) + 1
-    }
-
-    at = up
-  }
-
-  offset
-}
-
-// Returns a node's outermost collapsed ancestor, or the node itself if it has none.
-pub fn RowTree.nearest_visible(self, slot: Slot) -> Slot {
-  var at = slot, nearest = slot
-  while at != root {
-    if @is_hidden_by_holder(at) { nearest = @holder_of(at) }
-    at = @holder_of(at)
-  }
-
-  nearest
-}
-
-fn RowTree.holder_of(self, slot: Slot) -> Slot {
-  require @nodes[slot].up != nil
-
-  @nodes[slot].up
-}
-
-// Whether a node is the top of a collapsed node's sibling tree.
-fn RowTree.is_hidden_by_holder(self, slot: Slot) -> Bool {
-  holder = @nodes[@nodes[slot].up]
-  holder.children == slot and not holder.is_open
-}
-
-// Returns a node's parent, and how many siblings come before the node.
-pub fn RowTree.position_of(self, slot: Slot) -> (Slot, Size) {
-  var at = slot, index: Size = @siblings(@nodes[slot].left)
+  var spot = @spot_of(slot), row: Size = 0
   loop {
-    up = @holder_of(at)
-    holder = @nodes[up]
-    if at == holder.children { return (up, index) }
-    if at == holder.right { index += @siblings(holder.left) + 1 }
-    at = up
+    run = @runs[spot.run]
+    if run.kind is :closed { return none }
+    row += @rows_before(run.first(), spot.index)
+    if spot.run == top { return row }
+    row += Int(run.kind is :open)
+    spot = run.holder()
   }
 }
 
-// Whether a node is this other one, or one of its descendants.
-pub fn RowTree.is_within(self, slot: Slot, other: Slot) -> Bool {
-  var at = slot
-  while at != other and at != root { at = @position_of(at).0 }
-  at == other
+// Returns the row of a node's outermost collapsed ancestor, or its own if it has none.
+pub fn RowTree.nearest_row(self, slot: Slot) -> Size {
+  var spot = @spot_of(slot), row: Size = 0
+  loop {
+    run = @runs[spot.run]
+    row += @rows_before(run.first(), spot.index)
+    if spot.run == top { return row }
+    row = if run.kind is :closed { 0 } else { row + Int(run.kind is :open) }
+    spot = run.holder()
+  }
+}
+
+// Returns the head of the family that a run is part of.
+fn RowTree.head_above(self, run: RunId) -> RunId {
+  var at = run
+  while @runs[at].kind is :group { at = @runs[at].up }
+  at
+}
+
+pub fn RowTree.parent_of(self, slot: Slot) -> Slot {
+  head = @head_above(@spot_of(slot).run)
+  if head == top { root } else { @cell(@runs[head].holder()).id }
+}
+
+fn RowTree.is_fork(self, run: RunId) -> Bool {
+  @runs[run].count > 0 and @cells[@runs[run].first()].is_group()
+}
+
+// Returns how many of a family's nodes are in a run or its groups. A fork keeps that count in one
+// more end, after those of its cells.
+fn RowTree.siblings_in(self, run: RunId) -> Size {
+  if @is_fork(run) { @ends[@runs[run].first() + max_cells] } else { @runs[run].count }
+}
+
+// Returns how many of them are in a fork's first few groups.
+fn RowTree.siblings_before(self, fork: RunId, index: Size) -> Size {
+  first = @runs[fork].first()
+  @cells[first..first + index].sum(cell => @siblings_in(cell.id))
+}
+
+pub fn RowTree.child_count(self, parent: Slot) -> Size {
+  @siblings_in(@head_of(parent) else return 0)
+}
+
+pub fn RowTree.child_at(self, parent: Slot, index: Size) -> Slot {
+  require index < @child_count(parent)
+
+  var spot = Spot { run: @home(parent).run, index: 0 }, offset: Size = index
+  while @is_fork(spot.run) {
+    group = @cell(spot).id
+    siblings = @siblings_in(group)
+    if offset < siblings {
+      spot = Spot { run: group, index: 0 }
+    } else {
+      offset -= siblings
+      spot.index += 1
+    }
+  }
+
+  @cell(Spot { run: spot.run, index: offset }).id
+}
+
+// Returns how many siblings come before a node.
+pub fn RowTree.index_of(self, slot: Slot) -> Size { @index_in_family(@spot_of(slot)) }
+
+fn RowTree.index_in_family(self, spot: Spot) -> Size {
+  var run = @runs[spot.run], index = spot.index
+  while run.kind is :group {
+    index += @siblings_before(run.up, run.index)
+    run = @runs[run.up]
+  }
+
+  index
 }

@@ -2,39 +2,96 @@
 // later.
 import random
 
-// Checks every node's links, counts and balance.
+// Checks every run's links, counts and balance, and that no memory is lost or used twice.
 fn expect_sound(tree: RowTree) {
-  expect tree.nodes[nil] == Node { siblings: 0, rows: 0 }
-  for slot, node in tree.nodes {
-    if slot == nil { continue }
-    for below in [node.left, node.right, node.children] {
-      expect below == nil or tree.nodes[below].up == slot
+  var uses = List.filled(tree.cells.size, 0), run_count = 0
+  _ = expect_sound_run(tree, top, edit uses, edit run_count)
+  for class, blocks in tree.spare_blocks {
+    for first in blocks { mark(edit uses, first, block_sizes[class]) }
+  }
+
+  expect uses[0] == 0 and uses[1..].all(count => count == 1)
+  expect run_count + Set.of(tree.spare_runs).size == tree.runs.size
+  expect run_count + tree.spare_runs.size == tree.runs.size
+}
+
+fn mark(edit uses: [Int], first: Size, size: Size) {
+  for edit count in uses[first..first + size] { count += 1 }
+}
+
+// The height is the number of forks between a run and its nodes.
+type Totals { rows: Int = 0, siblings: Int = 0, height: Int = 0 }
+
+fn expect_sound_run(tree: RowTree, id: RunId, edit uses: [Int], edit run_count: Int) -> Totals {
+  run = tree.runs[id]
+  is_fork = tree.is_fork(id)
+  fewest = if run.kind is :group { 4 } else if is_fork { 2 } else { Int(id != top) }
+  expect fewest <= run.count <= 32
+  mark(edit uses, run.first(), block_sizes[class_of(run.count, is_fork)])
+  run_count += 1
+
+  var totals = Totals {}
+  for index, cell in tree.cells[run.first()..run.first() + run.count] {
+    expect cell.is_group() == is_fork and cell.is_last() == (index + 1 == run.count)
+    var below = Totals {}
+    if cell.has_children() {
+      below_id = if is_fork { cell.id } else { tree.head_of(cell.id) else panic("it has a head") }
+      below_run = tree.runs[below_id]
+      kind: Kind = if is_fork { :group } else if cell.is_open() { :open } else { :closed }
+      expect below_run.holder() == Spot { run: id, index } and below_run.kind == kind
+      expect tree.first_below(cell) == below_run.first()
+      below = expect_sound_run(tree, below_id, edit uses, edit run_count)
+    } else {
+      expect not is_fork and tree.home(cell.id) == Spot { run: id, index }
     }
 
-    holder = tree.nodes[node.up]
-    links_here = [holder.left, holder.right, holder.children].count(link => link == slot)
-    expect node.up == nil or links_here == 1
+    if is_fork {
+      expect cell.is_open() and (index == 0 or totals.height == below.height + 1)
+      totals.height = below.height + 1
+    }
 
-    left = tree.nodes[node.left]
-    right = tree.nodes[node.right]
-    shown_below = if node.is_open { tree.nodes[node.children].rows } else { 0 }
-    expect node.rows == left.rows + 1 + shown_below + right.rows
-    expect node.siblings == left.siblings + 1 + right.siblings
-    expect left.siblings + 1 <= 3 * (right.siblings + 1)
-    expect right.siblings + 1 <= 3 * (left.siblings + 1)
+    totals.siblings += if is_fork { below.siblings } else { 1 }
+    totals.rows += Int(not is_fork) + (if cell.is_open() { below.rows } else { 0 })
+    expect tree.ends[run.first() + index] == totals.rows
+  }
+
+  expect tree.siblings_in(id) == totals.siblings
+  totals
+}
+
+// Returns the place that has this many of a parent's children before it.
+fn RowTree.place_at(self, parent: Slot, index: Size) -> Place {
+  if index == 0 { return :first_in(parent) }
+  if index == @child_count(parent) { return :last_in(parent) }
+  if index % 2 == 0 {
+    :before(@child_at(parent, index))
+  } else {
+    :after(@child_at(parent, index - 1))
   }
 }
 
-fn RowTree.insert(edit self, parent: Slot, index: Size, is_open: Bool = true) -> Slot {
-  slot = Slot(@nodes.size)
-  @add(slot, is_open)
-  @attach(slot, parent, index)
+fn RowTree.add(edit self, parent: Slot, index: Size, is_open: Bool = true) -> Slot {
+  slot = Slot(@homes.size)
+  _ = @insert(slot, @place_at(parent, index), is_open)
   slot
 }
 
 fn RowTree.expect_rows(self, slots: [Slot]) {
   expect @row_count() == slots.size
   for row, slot in slots { expect @slot_at(row) == slot and @row_of(slot) == row }
+  if slots.is_empty() { return }
+
+  var walked = List<Slot>()
+  @visit_lines(RowRange { start: 0, count: slots.size }, line => walked.push(line.slot))
+  expect walked == slots
+}
+
+fn RowTree.expect_children(self, parent: Slot, slots: [Slot]) {
+  expect @child_count(parent) == slots.size
+  for index, slot in slots {
+    expect @child_at(parent, index) == slot
+    expect @index_of(slot) == index and @parent_of(slot) == parent
+  }
 }
 
 type Order = forward | backward | middle | shuffled
@@ -48,63 +105,111 @@ fn Order.pick(self, size: Size, edit rng: random.Rng) -> Size {
   }
 }
 
+// This many siblings need two levels of forks.
+const many = 1500
+
 test "siblings stay in order and in balance, wherever they're inserted" {
+  set_time_limit(120s)
   order = each(Order.all)
   var tree = RowTree.new(), slots = List<Slot>(), rng = random.new(1)
-  for _ in 0..200 {
+  for _ in 0..many {
     index = order.pick(slots.size + 1, edit rng)
-    slots.insert(index, tree.insert(root, index))
-    expect_sound(tree)
+    slots.insert(index, tree.add(root, index))
+    if slots.size <= 200 or slots.size % 25 == 0 { expect_sound(tree) }
   }
 
+  expect tree.is_fork(tree.cell(Spot { run: top, index: 0 }).id)
   tree.expect_rows(slots)
+  tree.expect_children(root, slots)
 }
 
 test "only an open node's children have rows" {
   var tree = RowTree.new()
-  open = tree.insert(root, 0)
-  closed = tree.insert(root, 1, is_open: false)
-  last = tree.insert(root, 2)
-  shown = tree.insert(open, 0)
-  hidden = tree.insert(closed, 0)
+  open = tree.add(root, 0)
+  closed = tree.add(root, 1, is_open: false)
+  last = tree.add(root, 2)
+  shown = tree.add(open, 0)
+  hidden = tree.add(closed, 0)
   expect_sound(tree)
   tree.expect_rows([open, shown, closed, last])
   expect tree.row_of(hidden) is none
 }
 
-test "siblings stay in order and in balance, wherever they're detached" {
+test "siblings stay in order and in balance, wherever they're removed" {
+  set_time_limit(120s)
   order = each(Order.all)
   var tree = RowTree.new(), slots = List<Slot>(), rng = random.new(2)
-  for index in 0..200 { slots.push(tree.insert(root, index)) }
-  while not slots.is_empty() {
-    tree.detach(slots.remove(order.pick(slots.size, edit rng)))
-    expect_sound(tree)
-    tree.expect_rows(slots)
+
+  // Inserting in the middle too leaves some groups so full that a neighbor can't merge with them.
+  for index in 0..many {
+    at = if index < many * 7 / 8 { index } else { rng.below(index) }
+    slots.insert(at, tree.add(root, at))
   }
+
+  while not slots.is_empty() {
+    row = order.pick(slots.size, edit rng)
+    expect tree.remove(slots.remove(row), _ => {}) == RowRange { start: row, count: 1 }
+    if slots.size <= 200 or slots.size % 25 == 0 {
+      expect_sound(tree)
+      tree.expect_rows(slots)
+    }
+  }
+}
+
+test "the places beside a node are known, even at the edge of its group" {
+  var tree = RowTree.new()
+  slots = List.filled_by(100, index => tree.add(root, index))
+  for index, slot in slots {
+    for other, sibling in slots {
+      expect tree.is_beside(:before(sibling), slot) == (other == index or other == index + 1)
+      expect tree.is_beside(:after(sibling), slot) == (other == index or other == index - 1)
+    }
+  }
+}
+
+test "a run that's too far into the pool for a shortcut is still found" {
+  var cell = Cell { id: 1, bits: open_flag }
+  cell.set_shortcut(each(far, far + 1, 1 << 39))
+  expect cell.shortcut() == far and cell.is_open()
+
+  var tree = RowTree.new(), slots = List<Slot>()
+  for index in 0..40 {
+    parent = tree.add(root, index)
+    slots.extend([parent, tree.add(parent, 0)])
+  }
+
+  for edit other in tree.cells {
+    if other.has_children() { other.set_shortcut(far) }
+  }
+
+  expect_sound(tree)
+  tree.expect_rows(slots)
 }
 
 test "the tree stays sound as branches open, close, move and are replaced" (seed: u32) {
   var tree = RowTree.new(), slots = List<Slot>(), rng = random.new(seed)
-  for index in 0..40 { slots.push(tree.insert(root, index, rng.chance(0.5))) }
+  for index in 0..40 { slots.push(tree.add(root, index, rng.chance(0.5))) }
   for _ in 0..60 {
     slot = slots[rng.below(slots.size)]
     parent = slots[rng.below(5)]
     match rng.below(6) {
-      0 => tree.set_open(parent, rng.chance(0.5))
-      1 => tree.open_ancestors(slot)
+      0 => _ = tree.set_open(parent, rng.chance(0.5))
+      1 => _ = tree.open_ancestors(slot)
       2 => {
-        gone = tree.branch(slot)
-        tree.detach(slot)
-        tree.discard(slot)
+        var gone = List<Slot>()
+        _ = tree.remove(slot, removed => gone.push(removed))
         slots.retain(kept => not gone.has(kept))
-        for _ in gone {
+        for vacant in gone {
           expect_sound(tree)
-          slots.push(tree.insert(root, 0, rng.chance(0.5)))
+          _ = tree.insert(vacant, :first_in(root), rng.chance(0.5))
+          slots.push(vacant)
         }
       }
-      else => if not tree.is_within(parent, slot) {
-        tree.detach(slot)
-        tree.attach(slot, parent, rng.below(tree.child_count(parent) + 1))
+      else => {
+        place = tree.place_at(parent, rng.below(tree.child_count(parent) + 1))
+        if not tree.is_inside(place, slot) and not tree.is_beside(place, slot) {
+          _ = tree.move(slot, place)
+        }
       }
     }
 

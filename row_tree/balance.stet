@@ -1,134 +1,112 @@
-// Restores the counts and the balance after an edit.
+// Splits runs that are full and merges groups that are nearly empty, so that a family's B-tree has
+// few levels. None of this changes any node's row, or its index among its siblings.
 
 part of row_tree
 
-// Recounts and rebalances a node that has changed, and then those above it. It stops below a
-// collapsed node, whose counts don't depend on its children.
-fn RowTree.repair(edit self, changed: Slot) {
-  proved require all_linked(@nodes) and all_counted(@nodes, changed)
-  claim @is_sound()
-  claim @states() == (old self).states()
+// Splits a gap's run if it's full, and returns where the gap is then.
+fn RowTree.make_room(edit self, gap: Spot) -> Spot {
+  if @runs[gap.run].count < max_cells { return gap }
+  left = if @runs[gap.run].kind is :group { gap.run } else { @push_down(gap.run) }
+  _ = @make_room(@gap_after(left))
+  right = @new_run(Run { kind: :group })
+  @put_cell(@gap_after(left), group_cell(right))
 
-  var at = changed
-  while at != nil {
-    invariant all_linked(@nodes) and all_counted(@nodes, at)
-
-    @recount(at)
-    top = @rebalance(at)
-    if @is_hidden_by_holder(top) { return }
-    at = @nodes[top].up
+  // Children are most often added at the end, and then the left group would get no more.
+  kept = if gap.index == max_cells { max_cells - min_cells } else { max_cells / 2 }
+  for index in reverse kept..max_cells {
+    @transfer(Spot { run: left, index }, Spot { run: right, index: 0 })
   }
-}
 
-fn RowTree.recount(edit self, slot: Slot) {
-  require slot != nil
-  claim @nodes.size == old @nodes.size
-  claim if all_linked(old @nodes) { all_linked(@nodes) }
-  claim if is_linked(old @nodes, slot) and @nodes[slot].up != slot { is_counted(@nodes, slot) }
-  claim if all_linked(old @nodes) { stays_counted(old @nodes, @nodes, [dependent(@nodes, slot)]) }
-  claim @states() == (old self).states()
-
-  node = @nodes[slot]
-  siblings = @siblings(node.left) + 1 + @siblings(node.right)
-  rows = @rows(node.left) + @span(slot) + @rows(node.right)
-  @nodes[slot].siblings = u32(siblings)
-  @nodes[slot].rows = u32(rows)
-}
-
-// A subtree may outweigh its sibling this many times. If it's heavier, it's rotated up, but if its
-// inner half is at least inner_ratio times its outer half, that half is rotated up twice. These are
-// the only whole numbers that always restore the balance (Hirai and Yamamoto, 2011).
-const max_ratio = 3
-const inner_ratio = 2
-
-fn RowTree.weight(self, slot: Slot) -> Int { @siblings(slot) + 1 }
-
-// Restores a subtree's balance after it has gained or lost one sibling, and returns its new top.
-fn RowTree.rebalance(edit self, slot: Slot) -> Slot {
-  require slot != nil
-  proved require all_linked(@nodes) and all_counted(@nodes, dependent(@nodes, slot))
-  claim all_linked(@nodes) and all_counted(@nodes, dependent(@nodes, result))
-  claim @states() == (old self).states()
-
-  left = @nodes[slot].left
-  right = @nodes[slot].right
-  if @weight(left) > max_ratio * @weight(right) {
-    @lift(left, @nodes[left].right, @nodes[left].left)
-  } else if @weight(right) > max_ratio * @weight(left) {
-    @lift(right, @nodes[right].left, @nodes[right].right)
+  @recount_pair(left, right)
+  if gap.index <= kept {
+    Spot { run: left, index: gap.index }
   } else {
-    slot
+    Spot { run: right, index: gap.index - kept }
   }
 }
 
-// Rotates a subtree that's too heavy, or else its inner half, to the top. Returns the one it chose.
-fn RowTree.lift(edit self, heavy: Slot, inner: Slot, outer: Slot) -> Slot {
-  proved require all_linked(@nodes)
-    and nil < heavy < @nodes.size
-    and links_back(@nodes, inner, heavy)
-  proved require all_counted(@nodes, dependent(@nodes, @nodes[heavy].up))
-  claim all_linked(@nodes) and all_counted(@nodes, dependent(@nodes, result))
-  claim @states() == (old self).states()
-
-  if @weight(inner) < inner_ratio * @weight(outer) {
-    @rotate_up(heavy)
-    return heavy
+// Restores the balance after a run has lost a cell.
+fn RowTree.rebalance(edit self, id: RunId) {
+  run = @runs[id]
+  if run.kind is not :group {
+    if run.count == 1 and @is_fork(id) { @pull_up(id) }
+    return
   }
 
-  @rotate_up(inner)
+  if run.count >= min_cells { return }
+  index = max(Int(run.index) - 1, 0)
+  left = @cell(Spot { run: run.up, index }).id
+  right = @cell(Spot { run: run.up, index: index + 1 }).id
 
-  // Between the two rotations, the old top is out of date too. The second one recounts it.
-  spec top = (old @nodes)[heavy].up
-  prove @nodes[inner].up == top
+  // The group gives all of its cells to its neighbor if they fit, and otherwise takes one.
+  is_merge = @runs[left].count + @runs[right].count <= max_cells
+  for _ in 0..if is_merge { run.count } else { 1 } {
+    left_count: Size = @runs[left].count
+    if is_merge == (id == left) {
+      @transfer(Spot { run: left, index: left_count - 1 }, Spot { run: right, index: 0 })
+    } else {
+      @transfer(Spot { run: right, index: 0 }, Spot { run: left, index: left_count })
+    }
+  }
 
-  @rotate_up(inner)
-  inner
+  @recount_pair(left, right)
+  if is_merge {
+    _ = @take_cell(run.holder())
+    @free_run(id)
+    @rebalance(run.up)
+  }
 }
 
-// Swaps a node with the sibling above it, and keeps their order.
-fn RowTree.rotate_up(edit self, slot: Slot) {
-  require @is_rotatable(slot)
-  proved require all_linked(@nodes)
-  spec former = old @nodes[slot].up
-  spec holder = (old @nodes)[former].up
-  claim all_linked(@nodes) and @nodes.size == old @nodes.size
-  claim @nodes[slot].up == holder
-  claim dependent(@nodes, slot) == dependent(old @nodes, former)
-  claim dependent(old @nodes, holder) == slot
-    or dependent(@nodes, holder) == dependent(old @nodes, holder)
-  claim is_counted(@nodes, slot) and is_counted(@nodes, former)
-  claim stays_counted(old @nodes, @nodes, [dependent(@nodes, slot)])
-  claim @states() == (old self).states()
+fn group_cell(group: RunId) -> Cell { Cell { id: group, bits: group_flag | open_flag } }
 
-  above = @nodes[slot].up
-  is_left = @nodes[above].left == slot
-  middle = if is_left { @nodes[slot].right } else { @nodes[slot].left }
-  @redirect(@nodes[above].up, above, slot)
-  @redirect(above, slot, middle)
-  if is_left { @nodes[slot].right = above } else { @nodes[slot].left = above }
-  @nodes[above].up = slot
-
-  // Four nodes have changed. The links are proved for each of those, and then for the rest.
-  spec before = old @nodes
-  spec touched = [slot, above, holder, middle]
-  prove is_linked(before, slot) and is_linked(before, above) and is_linked(before, holder)
-  prove is_linked(@nodes, slot)
-  prove is_linked(@nodes, above)
-  prove is_linked(@nodes, holder)
-  prove middle == nil or is_linked(@nodes, middle)
-  prove is_same_except(before, @nodes, touched)
-  prove is_linked_except(@nodes, touched)
-  prove all_linked(@nodes)
-  prove stays_counted(before, @nodes, [slot, above, dependent(@nodes, slot)])
-
-  @recount(above)
-  @recount(slot)
+fn RowTree.gap_after(self, group: RunId) -> Spot {
+  Spot { run: @runs[group].up, index: Int(@runs[group].index) + 1 }
 }
 
-fn RowTree.is_rotatable(self, slot: Slot) -> Bool {
-  above = @nodes[slot].up
-  @is_attached(slot)
-    and @is_attached(above)
-    and @nodes[above].children != slot
-    and @nodes[above].up != slot
+// Moves a cell and its rows to a neighboring group.
+fn RowTree.transfer(edit self, from: Spot, to: Spot) {
+  rows: Int = @span(from)
+  @add_to_ends(@runs[from.run], from.index, -rows)
+  @put_cell(to, @take_cell(from))
+  @add_to_ends(@runs[to.run], to.index, rows)
+}
+
+// Mends the counts of two neighboring groups, after cells have moved between them.
+fn RowTree.recount_pair(edit self, left: RunId, right: RunId) {
+  holder = @runs[left].holder()
+  first = @runs[holder.run].first()
+  @ends[first + holder.index] = @rows_before(first, holder.index) + @rows_in(left)
+  @recount_siblings(left)
+  @recount_siblings(right)
+}
+
+fn RowTree.recount_siblings(edit self, run: RunId) {
+  if not @is_fork(run) { return }
+  @ends[@runs[run].first() + max_cells] = u32(@siblings_before(run, @runs[run].count))
+}
+
+// Moves all of a head's cells to a new group below it, and returns that group.
+fn RowTree.push_down(edit self, head: RunId) -> RunId {
+  before = @runs[head]
+  group = @new_run(Run { kind: :group })
+  @runs[head].count = 0
+  @put_cell(Spot { run: head, index: 0 }, group_cell(group))
+  @adopt_block(group, before)
+  @ends[@runs[head].first()] = @rows_in(group)
+  @recount_siblings(head)
+  group
+}
+
+// Replaces a head's only group with that group's cells.
+fn RowTree.pull_up(edit self, head: RunId) {
+  group = @take_cell(Spot { run: head, index: 0 }).id
+  @adopt_block(head, @runs[group])
+  @free_run(group)
+}
+
+// Gives an empty run the block and the cells that another had.
+fn RowTree.adopt_block(edit self, run: RunId, from: Run) {
+  @runs[run].count = from.count
+  @set_block(run, from.first())
+  for index in 0..from.count { @rehome(@cells[from.first() + index], Spot { run, index }) }
 }

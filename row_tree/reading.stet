@@ -1,117 +1,90 @@
-// The calls that read many nodes at once.
+// The calls that start from a row, and go down to its node.
 
 part of row_tree
 
-pub data Line { slot: Slot, row: Size, depth: Size, is_last_child: Bool }
-
-// A node that a walk has yet to visit. After it come its descendants and its right subtree.
-type Pending { slot: Slot, depth: Size }
-
-// Returns the lines of these rows. It finds the first by the counts, and walks on from there.
-pub fn RowTree.lines(self, start: Size, end: Size) -> List<Line> {
-  require start < end <= @row_count()
-  proved require @is_sound()
-  claim result.size == end - start
-  claim every at, line in result { line.row == start + at and line.slot == @walk()[line.row] }
-
-  var pending = @pending_at(start), lines = List<Line>()
-  lines.reserve(end - start)
-  for row in start..end {
-    invariant rest_of_walk(@nodes, pending) == @walk()[row..] and lines.size == row - start
-    invariant every at, line in lines { line.row == start + at and line.slot == @walk()[line.row] }
-
-    Pending { slot, depth } = pending.pop() else panic("the counts say that there's another row")
-    node = @nodes[slot]
-    @push_leftmost(edit pending, node.right, depth)
-
-    // What's pending at one depth is all under one parent.
-    lines.push(Line { slot, row, depth, is_last_child: pending.last()?.depth != depth })
-    if node.is_open { @push_leftmost(edit pending, node.children, depth + 1) }
-  }
-
-  lines
+pub data Line {
+  slot: Slot,
+  row: Size,
+  depth: Size,
+  is_last_child: Bool,
+  has_children: Bool,
+  is_open: Bool,
 }
 
-// Returns the stack that a walk from the top would have when it got to this row.
-fn RowTree.pending_at(self, row: Size) -> List<Pending> {
-  require row < @row_count()
-  proved require @is_sound()
-  claim rest_of_walk(@nodes, result) == @walk()[row..]
+fn Cell.line(self, row: Size, depth: Size, is_last_child: Bool) -> Line {
+  Line { slot: @id, row, depth, is_last_child, has_children: @has_children(), is_open: @is_open() }
+}
 
-  var pending = List<Pending>(), at = @nodes[root].children, offset: Int = row, depth: Size = 0
+// Finds the cell that takes up one of a run's rows. Returns its position, and which of its rows
+// that is.
+inline fn RowTree.search(self, first: Size, row: u32) -> (Size, u32) {
+  var index = 0
+  while @ends[first + index] <= row { index += 1 }
+  (first + index, row - @rows_before(first, index))
+}
+
+// Goes down to a row, and returns the position of its node's cell. On the way it calls `pass` with
+// each cell that the row is under, its position, and how far below the cell's first row the row is.
+inline fn RowTree.descend(self, row: Size, pass: fn(Cell, Size, u32)) -> Size {
+  var first = @runs[top].first(), offset = u32(row)
   loop {
-    invariant at < @nodes.size and 0 <= offset < @nodes[at].rows
-    invariant walk_from(@nodes, at)[offset..] + rest_of_walk(@nodes, pending) == @walk()[row..]
+    (at, within) = @search(first, offset)
+    cell = @cells[at]
+    if within < cell.own_rows() { return at }
+    pass(cell, at, within)
+    offset = u32(within - cell.own_rows())
+    first = @first_below(cell)
+  }
+}
 
-    node = @nodes[at]
-    before = @rows(node.left)
-    if offset <= before {
-      pending.push(Pending { slot: at, depth })
-      if offset == before { return pending }
-      at = node.left
-    } else if offset < before + @span(at) {
-      @push_leftmost(edit pending, node.right, depth)
-      offset -= before + 1
-      at = node.children
+pub fn RowTree.slot_at(self, row: Size) -> Slot {
+  require row < @row_count()
+
+  @cells[@descend(row, (_, _, _) => {})].id
+}
+
+// A cell that a walk has yet to visit. After it come the rest of its run.
+type Pending { at: Size, depth: Size }
+
+// Visits the lines of these rows. It finds the first by the counts, and walks on from there.
+pub fn RowTree.visit_lines(self, rows: RowRange, visit: fn(Line)) {
+  require rows.count > 0, rows.start + rows.count <= @row_count()
+
+  var pending = List<Pending>(), depth: Size = 0
+  start = @descend(rows.start, (cell, at, _) => {
+    if not cell.is_last() { pending.push(Pending { at: at + 1, depth }) }
+    depth += cell.own_rows()
+  })
+
+  pending.push(Pending { at: start, depth })
+  var row = rows.start
+  while row < rows.start + rows.count {
+    next = pending.pop() else panic("the counts say that there's another row")
+    cell = @cells[next.at]
+    if not cell.is_last() { pending.push(Pending { at: next.at + 1, depth: next.depth }) }
+    if not cell.is_group() {
+      // What's pending at one depth is all under one parent.
+      visit(cell.line(row, next.depth, pending.last()?.depth != next.depth))
+      row += 1
+    }
+
+    if cell.is_open() and cell.has_children() {
+      pending.push(Pending { at: @first_below(cell), depth: next.depth + cell.own_rows() })
+    }
+  }
+}
+
+// Visits the lines of a row's ancestors, outermost first.
+pub fn RowTree.visit_ancestors(self, row: Size, visit: fn(Line)) {
+  require row < @row_count()
+
+  var depth: Size = 0, is_last_child = true
+  _ = @descend(row, (cell, _, within) => {
+    is_last_child = is_last_child & cell.is_last()
+    if not cell.is_group() {
+      visit(cell.line(row - within, depth, is_last_child))
       depth += 1
-    } else {
-      offset -= before + @span(at)
-      at = node.right
+      is_last_child = true
     }
-  }
-}
-
-// Pushes the path from the top of a subtree to its first sibling.
-fn RowTree.push_leftmost(self, edit pending: List<Pending>, top: Slot, depth: Size) {
-  spec rest = walk_from(@nodes, top) + rest_of_walk(@nodes, old pending)
-  claim if @is_sound() { rest_of_walk(@nodes, pending) == rest }
-
-  var at = top
-  while at != nil {
-    invariant if @is_sound() {
-      walk_from(@nodes, at) + rest_of_walk(@nodes, pending) == rest
-    }
-
-    pending.push(Pending { slot: at, depth })
-    at = @nodes[at].left
-  }
-}
-
-// Returns the lines of a row's ancestors, outermost first.
-pub fn RowTree.ancestor_lines(self, row: Size) -> List<Line> {
-  require row < @row_count()
-
-  var lines = List<Line>(), at = @nodes[root].children, start: Size = 0, has_later_sibling = false
-  loop {
-    node = @nodes[at]
-    own_row = start + @rows(node.left)
-    if row == own_row { return lines }
-
-    if row < own_row {
-      has_later_sibling = true
-      at = node.left
-    } else if row < own_row + @span(at) {
-      is_last_child = not has_later_sibling and node.right == nil
-      lines.push(Line { slot: at, row: own_row, depth: lines.size, is_last_child })
-      has_later_sibling = false
-      start = own_row + 1
-      at = node.children
-    } else {
-      start = own_row + @span(at)
-      at = node.right
-    }
-  }
-}
-
-// Returns a node and then all of its descendants, hidden or not, in top-down order.
-pub fn RowTree.branch(self, top: Slot) -> List<Slot> {
-  var slots: List<Slot> = [top], pending = List<Pending>()
-  @push_leftmost(edit pending, @nodes[top].children, 1)
-  while pending.pop() is some(Pending { slot, depth }) {
-    slots.push(slot)
-    @push_leftmost(edit pending, @nodes[slot].right, depth)
-    @push_leftmost(edit pending, @nodes[slot].children, depth + 1)
-  }
-
-  slots
+  })
 }
