@@ -132,6 +132,7 @@ pub fn Outline.rows(self, start: Int, count: Int) -> List<Row> {
   var rows = List<Row>()
   rows.reserve(window.count)
   @tree.visit_lines(window, line => rows.push(@row_for(line)))
+  @add_generations(edit rows)
   rows
 }
 
@@ -156,7 +157,9 @@ fn existing_rows(start: Int, count: Int, row_count: Size) -> RowRange? {
 pub fn Outline.ancestors(self, row: Int) -> List<Row> {
   if not 0 <= row < @row_count() { return [] }
   var rows = List<Row>()
+  rows.reserve(32)  // This is enough for most rows.
   @tree.visit_ancestors(row, line => rows.push(@row_for(line)))
+  @add_generations(edit rows)
   rows
 }
 
@@ -288,15 +291,22 @@ fn Outline.resolve(self, place: Place) -> row_tree.Place fails Refusal {
   }
 }
 
-fn Outline.row_for(self, line: Line) -> Row {
+// Returns a row whose id has no generation yet. Reading that here would stall the walk at each
+// cache miss, so this only starts to load it, and `add_generations` follows.
+inline fn Outline.row_for(self, line: Line) -> Row {
+  @entries.prefetch(line.slot)
   Row {
-    node: @id_of(line.slot),
+    node: NodeId { slot: line.slot, generation: 0 },
     number: line.row,
     depth: line.depth,
     is_last_child: line.is_last_child,
     has_children: line.has_children,
     is_expanded: line.is_open,
   }
+}
+
+fn Outline.add_generations(self, edit rows: [Row]) {
+  for edit row in rows { row.node.generation = @id_of(row.node.slot).generation }
 }
 
 fn Outline.slot_of(self, node: NodeId) -> Slot fails Refusal {

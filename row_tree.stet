@@ -15,6 +15,7 @@
 part row_tree/balance, row_tree/editing, row_tree/pool, row_tree/reading, row_tree/walk
 
 import hint
+import masks
 
 // A node's number. The outline chooses these.
 pub type Slot = u32
@@ -101,7 +102,8 @@ pub type RowTree {
   homes: List<Home>,  // By slot.
   runs: List<Run>,
   // The pool, in which each run has a block. The first position is in no block. A cell's end is how
-  // many rows it and the cells before it in its run take up.
+  // many rows it and the cells before it in its run take up. There are `max_cells` more ends than
+  // cells, so that a vector can be read from any position.
   cells: List<Cell>,
   ends: List<u32>,
   // What's free to be used again. The blocks are listed by their class.
@@ -116,7 +118,7 @@ pub fn RowTree.new() -> RowTree {
     homes: [Home { run: top.le_bytes(), index: at_head }],
     runs: [Run { kind: :open }],
     cells: [Cell { id: 0, bits: 0 }],
-    ends: [0],
+    ends: List.filled(1 + max_cells, 0),
   }
 }
 
@@ -151,20 +153,18 @@ fn RowTree.run_below(self, cell: Cell) -> RunId {
 
 // Returns the position of that run's first cell.
 inline fn RowTree.first_below(self, cell: Cell) -> Size {
-  if cell.shortcut() == far { @far_below(cell) } else { cell.shortcut() }
+  if cell.shortcut() == far { @runs[@run_below(cell)].first() } else { cell.shortcut() }
 }
 
-fn RowTree.far_below(self, cell: Cell) -> Size {
-  hint.no_inline()
-  @runs[@run_below(cell)].first()
-}
-
-// Returns the rows that a run's first few cells take up.
+// Returns the rows that a run's first few cells take up. Whether there are any is too hard to
+// predict for a branch, so it always reads the end before this one.
 inline fn RowTree.rows_before(self, first: Size, index: Size) -> u32 {
-  if index == 0 { 0 } else { @ends[first + index - 1] }
+  @ends[first + index - 1] * u32(index != 0)
 }
 
-fn RowTree.rows_in(self, run: RunId) -> u32 { @rows_before(@runs[run].first(), @runs[run].count) }
+fn RowTree.rows_in(self, run: RunId) -> u32 {
+  if @runs[run].count == 0 { 0 } else { @ends[@runs[run].first() + @runs[run].count - 1] }
+}
 
 // Returns the rows that a cell takes up when it's visible.
 fn RowTree.span(self, spot: Spot) -> u32 {

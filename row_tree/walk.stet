@@ -43,7 +43,7 @@ spec fn RowTree.leads_to(self, cell: Cell) -> RunId? {
 
 // A spare run has no cells, so this asks nothing of it.
 pub spec fn RowTree.is_sound(self) -> Bool {
-  @cells.size == @ends.size
+  @cells.size + max_cells == @ends.size
     and @runs.size > top
     and @runs[top].kind is :open
     and @head_of(root) == top
