@@ -142,6 +142,15 @@ fn RowTree.spot_of(self, slot: Slot) -> Spot {
   if home.index == at_head { @runs[home.run].holder() } else { home }
 }
 
+// Reads a run on the way up, and starts loading what comes before it, which is often the runs
+// above.
+inline fn RowTree.climb_to(self, id: RunId) -> Run {
+  for line in 1..=4 { @runs.prefetch(Int(id) - 5 * line) }
+  run = @runs[id]
+  for line in 1..=2 { @ends.prefetch(run.first() - 16 * line) }
+  run
+}
+
 fn RowTree.position(self, spot: Spot) -> Size { @runs[spot.run].first() + spot.index }
 
 fn RowTree.cell(self, spot: Spot) -> Cell { @cells[@position(spot)] }
@@ -187,7 +196,7 @@ pub fn RowTree.is_open(self, slot: Slot) -> Bool {
 pub fn RowTree.row_of(self, slot: Slot) -> Size? {
   var spot = @spot_of(slot), row: Size = 0
   loop {
-    run = @runs[spot.run]
+    run = @climb_to(spot.run)
     if run.kind is :closed { return none }
     row += @rows_before(run.first(), spot.index)
     if spot.run == top { return row }
@@ -200,7 +209,7 @@ pub fn RowTree.row_of(self, slot: Slot) -> Size? {
 pub fn RowTree.nearest_row(self, slot: Slot) -> Size {
   var spot = @spot_of(slot), row: Size = 0
   loop {
-    run = @runs[spot.run]
+    run = @climb_to(spot.run)
     row += @rows_before(run.first(), spot.index)
     if spot.run == top { return row }
     row = if run.kind is :closed { 0 } else { row + Int(run.kind is :open) }

@@ -8,10 +8,10 @@ pub type Place = first_in(Slot) | last_in(Slot) | before(Slot) | after(Slot)
 
 // Adds rows to a cell and to those above it, or subtracts them, and returns the cell's first row.
 // It stops below a collapsed node, whose rows don't depend on its children, and then returns none.
-fn RowTree.add_rows(edit self, start: Spot, rows: Int) -> Size? {
+simd fn RowTree.add_rows(edit self, start: Spot, rows: Int) -> Size? {
   var spot = start, row: Size = 0
   loop {
-    run = @runs[spot.run]
+    run = @climb_to(spot.run)
     row += @rows_before(run.first(), spot.index)
     @add_to_ends(run, spot.index, rows)
     if spot.run == top { return row }
@@ -47,7 +47,7 @@ fn RowTree.set_state(edit self, head: RunId, is_open: Bool) {
 pub fn RowTree.open_ancestors(edit self, slot: Slot) -> RowRange? {
   var at = @spot_of(slot).run, added: RowRange? = none
   while at != top {
-    run = @runs[at]
+    run = @climb_to(at)
     if run.kind is :closed { added = @set_open(@cell(run.holder()).id, true) }
     at = run.up
   }
@@ -68,7 +68,7 @@ pub fn RowTree.is_inside(self, place: Place, slot: Slot) -> Bool {
   :first_in(anchor) | :last_in(anchor) | :before(anchor) | :after(anchor) = place
   if anchor == root { return false }
   var at = @spot_of(anchor).run
-  while at != head and at != top { at = @runs[at].up }
+  while at != head and at != top { at = @climb_to(at).up }
   at == head
 }
 

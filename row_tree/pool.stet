@@ -118,5 +118,27 @@ fn RowTree.take_cell(edit self, spot: Spot) -> Cell {
 
 // Adds rows to one of a run's cells, or subtracts them, and so changes the later cells' ends too.
 inline fn RowTree.add_to_ends(edit self, run: Run, index: Size, rows: Int) {
-  for edit end in @ends[run.first() + index..run.first() + run.count] { end = u32(end + rows) }
+  amount = u32(rows.abs())
+  var at = run.first() + index, left = Int(run.count) - index
+  loop {
+    // One vector covers most runs, with no branch on their length. Lanes past the run get 0 added.
+    edit ends = @ends[at..at + 8]
+    limit = i32(min(left, 8))
+    var changed = [u32(0); 8], changes = [u32(0); 8]
+    for lane in 0..8 { changed[lane] = ends[lane] }
+    for lane in 0..8 {
+      changes[lane] = if i32(lane) < limit { amount } else { 0 }
+    }
+
+    if rows >= 0 {
+      for lane in 0..8 { changed[lane] += changes[lane] }
+    } else {
+      for lane in 0..8 { changed[lane] -= changes[lane] }
+    }
+
+    for lane in 0..8 { ends[lane] = changed[lane] }
+    if left <= 8 { return }
+    at += 8
+    left -= 8
+  }
 }
