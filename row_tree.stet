@@ -12,7 +12,12 @@
 //
 // Nothing here recurses through the levels of an outline, which can be deeper than the stack.
 
-part row_tree/balance, row_tree/editing, row_tree/pool, row_tree/reading, row_tree/walk
+part row_tree/balance
+part row_tree/editing
+part row_tree/packing
+part row_tree/pool
+part row_tree/reading
+part row_tree/walk
 
 import hint
 import masks
@@ -51,6 +56,11 @@ type Run {
 
 fn Run.first(self) -> Size { Int(@first_high) << 32 | Int(@first_low) }
 
+fn Run.set_first(edit self, first: Size) {
+  @first_high = u8(first >> 32)
+  @first_low = u32(first & 0xffff_ffff)
+}
+
 fn Run.holder(self) -> Spot { Spot { run: @up, index: @index } }
 
 // A cell's place in a run, or the gap before that place.
@@ -63,6 +73,8 @@ type Cell {
   // or 0 if there's none, and it lets a search go down without reading the run.
   bits: u32,
 }
+
+const no_cell = Cell { id: 0, bits: 0 }
 
 const open_flag: u32 = 1  // A group is always open.
 const group_flag: u32 = 2
@@ -83,6 +95,10 @@ fn Cell.shortcut(self) -> Size { Int(@bits >> flag_count) }
 fn Cell.has_children(self) -> Bool { @shortcut() != 0 }
 
 fn Cell.own_rows(self) -> Size { Int(not @is_group()) }
+
+fn Cell.kind_below(self) -> Kind {
+  if @is_group() { :group } else if @is_open() { :open } else { :closed }
+}
 
 fn Cell.set_flag(edit self, flag: u32, is_set: Bool) {
   @bits = (@bits & ~flag) | (flag * u32(is_set))
@@ -109,6 +125,8 @@ pub type RowTree {
   // What's free to be used again. The blocks are listed by their class.
   spare_runs: List<RunId> = [],
   spare_blocks: List<List<Size>> = [],
+  // How many times a run has ended up far from the cell above it, since the pool was last packed.
+  strays: Size = 0,
 }
 
 pub fn RowTree.new() -> RowTree {
@@ -117,7 +135,7 @@ pub fn RowTree.new() -> RowTree {
   RowTree {
     homes: [Home { run: top.le_bytes(), index: at_head }],
     runs: [Run { kind: :open }],
-    cells: [Cell { id: 0, bits: 0 }],
+    cells: [no_cell],
     ends: List.filled(1 + max_cells, 0),
   }
 }
@@ -142,13 +160,11 @@ fn RowTree.spot_of(self, slot: Slot) -> Spot {
   if home.index == at_head { @runs[home.run].holder() } else { home }
 }
 
-// Reads a run on the way up, and starts loading what comes before it, which is often the runs
-// above.
+// Reads a run on the way up, and starts loading those before it, where the runs above it are
+// packed. A cache line has about 5.
 inline fn RowTree.climb_to(self, id: RunId) -> Run {
-  for line in 1..=4 { @runs.prefetch(Int(id) - 5 * line) }
-  run = @runs[id]
-  for line in 1..=2 { @ends.prefetch(run.first() - 16 * line) }
-  run
+  for line in 1..=8 { @runs.prefetch(Int(id) - 5 * line) }
+  @runs[id]
 }
 
 fn RowTree.position(self, spot: Spot) -> Size { @runs[spot.run].first() + spot.index }

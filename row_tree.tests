@@ -186,13 +186,51 @@ test "a run that's too far into the pool for a shortcut is still found" {
   tree.expect_rows(slots)
 }
 
+test "packing keeps every row and every family, and leaves no spare memory" {
+  var tree = RowTree.new(), slots = List<Slot>(), rng = random.new(3)
+  for index in 0..many {
+    slots.push(tree.add(root, rng.below(index + 1), rng.chance(0.7)))
+  }
+
+  for _ in 0..many {
+    parent = slots[rng.below(if rng.chance(0.3) { 4 } else { slots.size })]
+    slots.push(tree.add(parent, rng.below(tree.child_count(parent) + 1), rng.chance(0.7)))
+  }
+
+  before = copy tree
+  tree.pack()
+  expect_sound(tree)
+  expect tree.spare_runs.is_empty() and tree.spare_blocks.is_empty()
+  expect tree.runs.is_sorted_by(run => run.first())
+  tree.expect_rows(List.filled_by(before.row_count(), row => before.slot_at(row)))
+  for slot in slots {
+    expect tree.is_open(slot) == before.is_open(slot)
+    tree.expect_children(
+      slot,
+      List.filled_by(before.child_count(slot), at => before.child_at(slot, at)),
+    )
+  }
+}
+
+test "a tree whose families grow by turns is packed by its edits" {
+  var tree = RowTree.new()
+  var tips = List.filled_by(500, index => tree.add(root, index))
+  for _ in 0..10 {
+    for edit tip in tips { tip = tree.add(tip, 0) }
+  }
+
+  expect_sound(tree)
+  expect tree.runs.count(run => not is_near(run.first(), tree.position(run.holder()))) < 2000
+}
+
 test "the tree stays sound as branches open, close, move and are replaced" (seed: u32) {
   var tree = RowTree.new(), slots = List<Slot>(), rng = random.new(seed)
   for index in 0..40 { slots.push(tree.add(root, index, rng.chance(0.5))) }
   for _ in 0..60 {
     slot = slots[rng.below(slots.size)]
     parent = slots[rng.below(5)]
-    match rng.below(6) {
+    match rng.below(7) {
+      6 => tree.pack()
       0 => _ = tree.set_open(parent, rng.chance(0.5))
       1 => _ = tree.open_ancestors(slot)
       2 => {

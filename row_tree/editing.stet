@@ -57,6 +57,7 @@ pub fn RowTree.open_ancestors(edit self, slot: Slot) -> RowRange? {
 
 // Adds a node with no children, in a vacant slot or the next new one. Returns its row, if any.
 pub fn RowTree.insert(edit self, slot: Slot, place: Place, is_open: Bool) -> RowRange? {
+  @pack_if_scattered()
   if slot == @homes.size { @homes.push(Home { run: [0; 4], index: 0 }) }
   @attach(Cell { id: slot, bits: open_flag * u32(is_open) }, 1, place)
 }
@@ -84,8 +85,10 @@ pub fn RowTree.is_beside(self, place: Place, slot: Slot) -> Bool {
 // Moves a node to a place that's neither inside it nor beside it. Returns the rows that it took up
 // before, and those that it takes up now.
 pub fn RowTree.move(edit self, slot: Slot, place: Place) -> (RowRange?, RowRange?) {
+  @pack_if_scattered()
   spot = @spot_of(slot)
   cell = @cell(spot)
+  @strays += Int(cell.has_children())
   rows = @span(spot)
   removed = @detach(spot)
   (removed, @attach(Cell { id: slot, bits: cell.bits & ~last_flag }, rows, place))
@@ -94,6 +97,7 @@ pub fn RowTree.move(edit self, slot: Slot, place: Place) -> (RowRange?, RowRange
 // Removes a node and its descendants, hidden or not, and visits each of them in top-down order.
 // Returns the rows that they took up.
 pub fn RowTree.remove(edit self, slot: Slot, visit: fn(Slot)) -> RowRange? {
+  @pack_if_scattered()
   head = @head_of(slot)
   removed = @detach(@spot_of(slot))
   visit(slot)
@@ -142,8 +146,7 @@ fn RowTree.gap_at(self, place: Place) -> Spot? {
 // Gives a node that has no children an empty head, and returns the gap in it.
 fn RowTree.add_head(edit self, slot: Slot) -> Spot {
   spot = @home(slot)
-  kind: Kind = if @cell(spot).is_open() { :open } else { :closed }
-  head = @new_run(Run { up: spot.run, index: u8(spot.index), kind })
+  head = @new_run(Run { up: spot.run, index: u8(spot.index), kind: @cell(spot).kind_below() })
   @set_home(slot, Spot { run: head, index: at_head })
   Spot { run: head, index: 0 }
 }

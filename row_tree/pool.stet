@@ -16,7 +16,7 @@ fn RowTree.new_block(edit self, class: Size) -> Size {
   if class == 0 { return 0 }
   if class < @spare_blocks.size and @spare_blocks[class].pop() is some(first) { return first }
   first = @cells.size
-  @cells.grow_by(block_sizes[class], Cell { id: 0, bits: 0 })
+  @cells.grow_by(block_sizes[class], no_cell)
   @ends.grow_by(block_sizes[class], 0)
   first
 }
@@ -45,8 +45,7 @@ fn RowTree.free_run(edit self, run: RunId) {
 
 // Points a run at a block, and the shortcut above it too.
 fn RowTree.set_block(edit self, run: RunId, first: Size) {
-  @runs[run].first_high = u8(first >> 32)
-  @runs[run].first_low = u32(first & 0xffff_ffff)
+  @runs[run].set_first(first)
   if run != top { @cells[@position(@runs[run].holder())].set_shortcut(first) }
 }
 
@@ -64,6 +63,7 @@ fn RowTree.resize(edit self, run: RunId, count: Size, is_fork: Bool) -> Size {
     @ends[first + index] = @ends[before.first() + index]
   }
 
+  if count > 0 { @note_new_block(before, first) }
   @free_block(before.first(), old_class)
   @set_block(run, first)
   first

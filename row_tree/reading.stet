@@ -34,10 +34,13 @@ inline fn RowTree.search(self, first: Size, row: u32) -> (Size, u32) {
   (first + index, row - @ends[first + index - 1])
 }
 
-// Starts loading a run's cells, and what comes after them, which is often the runs below.
-inline fn RowTree.prefetch_from(self, first: Size) {
-  for line in 0..5 { @cells.prefetch(first + 8 * line) }
-  for line in 2..4 { @ends.prefetch(first + 16 * line) }
+// Starts loading a run's cells and the runs that are packed after it, and also the place where one
+// of its rows would be if no node before it were hidden. A cache line has 8 cells or 16 ends.
+inline fn RowTree.prefetch_toward(self, first: Size, row: u32) {
+  for line in 0..6 { @cells.prefetch(first + 8 * line) }
+  for line in 1..4 { @ends.prefetch(first + 16 * line) }
+  for line in -1..3 { @cells.prefetch(first + row + 8 * line) }
+  for line in 0..2 { @ends.prefetch(first + row - 4 + 16 * line) }
 }
 
 // Goes down to a row, and returns the position of its node's cell. On the way it calls `pass` with
@@ -45,7 +48,7 @@ inline fn RowTree.prefetch_from(self, first: Size) {
 inline fn RowTree.descend(self, row: Size, pass: fn(Cell, Size, u32)) -> Size {
   var first = @runs[top].first(), offset = u32(row)
   loop {
-    @prefetch_from(first)
+    @prefetch_toward(first, offset)
     (at, within) = @search(first, offset)
     cell = @cells[at]
     if within < cell.own_rows() { return at }

@@ -64,7 +64,7 @@ spec fn RowTree.is_sound_cell(self, id: RunId, index: Size) -> Bool {
   @has_cell(below, 0)
     and @runs[below].holder() == spot
     and @runs[below].kind == kind_below(cell)
-    and (cell.shortcut() == @runs[below].first() or cell.shortcut() == far)
+    and cell.shortcut() == min(@runs[below].first(), far)
     and @span(spot) == cell.own_rows() + (if cell.is_open() { @rows_in(below) } else { 0 })
 }
 
