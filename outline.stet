@@ -103,7 +103,9 @@ pub fn Outline.node_at(self, row: Int) -> NodeId? {
     not 0 <= row < @tree.walk().size
   }
 
-  if 0 <= row < @row_count() { @id_of(@tree.slot_at(row)) } else { none }
+  if not 0 <= row < @row_count() { return none }
+  (slot, is_reused) = @tree.slot_at(row)
+  @found_id(slot, is_reused)
 }
 
 // Returns a node's row, or none if a collapsed ancestor hides it.
@@ -131,8 +133,15 @@ pub fn Outline.rows(self, start: Int, count: Int) -> List<Row> {
   window = existing_rows(start, count, @row_count()) else return []
   var rows = List<Row>()
   rows.reserve(window.count)
-  @tree.visit_lines(window, line => rows.push(@row_for(line)))
-  @add_generations(edit rows)
+
+  // Reading each generation during the walk would stall it at every cache miss. So it only starts
+  // to load the entries, which the caller is about to read too.
+  @tree.visit_lines(window, line => {
+    @entries.prefetch(line.slot)
+    rows.push(row_for(line, NodeId { slot: line.slot, generation: 0 }))
+  })
+
+  for edit row in rows { row.node.generation = @id_of(row.node.slot).generation }
   rows
 }
 
@@ -158,8 +167,7 @@ pub fn Outline.ancestors(self, row: Int) -> List<Row> {
   if not 0 <= row < @row_count() { return [] }
   var rows = List<Row>()
   rows.reserve(32)  // This is enough for most rows.
-  @tree.visit_ancestors(row, line => rows.push(@row_for(line)))
-  @add_generations(edit rows)
+  @tree.visit_ancestors(row, line => rows.push(row_for(line, @found_id(line.slot, line.is_reused))))
   rows
 }
 
@@ -291,22 +299,15 @@ fn Outline.resolve(self, place: Place) -> row_tree.Place fails Refusal {
   }
 }
 
-// Returns a row whose id has no generation yet. Reading that here would stall the walk at each
-// cache miss, so this only starts to load it, and `add_generations` follows.
-inline fn Outline.row_for(self, line: Line) -> Row {
-  @entries.prefetch(line.slot)
+fn row_for(line: Line, node: NodeId) -> Row {
   Row {
-    node: NodeId { slot: line.slot, generation: 0 },
+    node,
     number: line.row,
     depth: line.depth,
     is_last_child: line.is_last_child,
     has_children: line.has_children,
     is_expanded: line.is_open,
   }
-}
-
-fn Outline.add_generations(self, edit rows: [Row]) {
-  for edit row in rows { row.node.generation = @id_of(row.node.slot).generation }
 }
 
 fn Outline.slot_of(self, node: NodeId) -> Slot fails Refusal {
@@ -321,6 +322,11 @@ fn Outline.slot_or_root(self, node: NodeId?) -> Slot fails Refusal {
 fn Outline.id_of(self, slot: Slot) -> NodeId {
   :live(generation, _) = @entries[slot] else panic("every node in the tree has an entry")
   NodeId { slot, generation }
+}
+
+// The first node in a slot has the generation 0, so its entry needn't be read.
+inline fn Outline.found_id(self, slot: Slot, is_reused: Bool) -> NodeId {
+  if is_reused { @id_of(slot) } else { NodeId { slot, generation: 0 } }
 }
 
 // The claims above are written in these terms, which are never compiled.

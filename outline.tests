@@ -250,6 +250,7 @@ test "a removed node isn't mistaken for the one that takes its slot" {
   _ = outline.remove(id(outline, "docs"))
   reused = [outline.insert(:end, "a").node.slot, outline.insert(:end, "b").node.slot]
   expect reused.has(gone.slot)
+  expect shown(outline) == "src net main license a b"
 
   before = copy outline
   expect outline.get(gone) is none and not outline.has(gone)

@@ -69,22 +69,25 @@ type Spot { run: RunId, index: Size }
 type Cell {
   // A node's slot, or a group's run.
   id: u32,
-  // Three flags, and above them a shortcut. That's the position of the first cell of the run below,
+  // Four flags, and above them a shortcut. That's the position of the first cell of the run below,
   // or 0 if there's none, and it lets a search go down without reading the run.
   bits: u32,
 }
 
 const no_cell = Cell { id: 0, bits: 0 }
 
-const open_flag: u32 = 1  // A group is always open.
-const group_flag: u32 = 2
-const last_flag: u32 = 4  // The cell is the last in its run.
-const flag_count = 3
+const open_flag: u32 = 1    // A group is always open.
+const reused_flag: u32 = 2  // Another node had the slot before this one.
+const group_flag: u32 = 4
+const last_flag: u32 = 8  // The cell is the last in its run.
+const flag_count = 4
 
 // The shortcut to any position that's too large to fit, which has to be read from the run.
 const far = (1 << (32 - flag_count)) - 1
 
 fn Cell.is_open(self) -> Bool { @bits & open_flag != 0 }
+
+fn Cell.is_reused(self) -> Bool { @bits & reused_flag != 0 }
 
 fn Cell.is_group(self) -> Bool { @bits & group_flag != 0 }
 

@@ -78,7 +78,7 @@ fn RowTree.add(edit self, parent: Slot, index: Size, is_open: Bool = true) -> Sl
 
 fn RowTree.expect_rows(self, slots: [Slot]) {
   expect @row_count() == slots.size
-  for row, slot in slots { expect @slot_at(row) == slot and @row_of(slot) == row }
+  for row, slot in slots { expect @slot_at(row).0 == slot and @row_of(slot) == row }
   if slots.is_empty() { return }
 
   var walked = List<Slot>()
@@ -202,7 +202,7 @@ test "packing keeps every row and every family, and leaves no spare memory" {
   expect_sound(tree)
   expect tree.spare_runs.is_empty() and tree.spare_blocks.is_empty()
   expect tree.runs.is_sorted_by(run => run.first())
-  tree.expect_rows(List.filled_by(before.row_count(), row => before.slot_at(row)))
+  tree.expect_rows(List.filled_by(before.row_count(), row => before.slot_at(row).0))
   for slot in slots {
     expect tree.is_open(slot) == before.is_open(slot)
     tree.expect_children(

@@ -58,8 +58,11 @@ pub fn RowTree.open_ancestors(edit self, slot: Slot) -> RowRange? {
 // Adds a node with no children, in a vacant slot or the next new one. Returns its row, if any.
 pub fn RowTree.insert(edit self, slot: Slot, place: Place, is_open: Bool) -> RowRange? {
   @pack_if_scattered()
+  var cell = Cell { id: slot, bits: 0 }
+  cell.set_flag(open_flag, is_open)
+  cell.set_flag(reused_flag, slot < @homes.size)
   if slot == @homes.size { @homes.push(Home { run: [0; 4], index: 0 }) }
-  @attach(Cell { id: slot, bits: open_flag * u32(is_open) }, 1, place)
+  @attach(cell, 1, place)
 }
 
 // Whether a place is among a node's descendants.

@@ -4,6 +4,7 @@ part of row_tree
 
 pub data Line {
   slot: Slot,
+  is_reused: Bool,
   row: Size,
   depth: Size,
   is_last_child: Bool,
@@ -12,7 +13,15 @@ pub data Line {
 }
 
 fn Cell.line(self, row: Size, depth: Size, is_last_child: Bool) -> Line {
-  Line { slot: @id, row, depth, is_last_child, has_children: @has_children(), is_open: @is_open() }
+  Line {
+    slot: @id,
+    is_reused: @is_reused(),
+    row,
+    depth,
+    is_last_child,
+    has_children: @has_children(),
+    is_open: @is_open(),
+  }
 }
 
 // Finds the cell that takes up one of a run's rows. Returns its position, and which of its rows
@@ -58,10 +67,12 @@ inline fn RowTree.descend(self, row: Size, pass: fn(Cell, Size, u32)) -> Size {
   }
 }
 
-pub fn RowTree.slot_at(self, row: Size) -> Slot {
+// Returns a row's slot, and whether another node had that slot before.
+pub fn RowTree.slot_at(self, row: Size) -> (Slot, Bool) {
   require row < @row_count()
 
-  @cells[@descend(row, (_, _, _) => {})].id
+  cell = @cells[@descend(row, (_, _, _) => {})]
+  (cell.id, cell.is_reused())
 }
 
 // A cell that a walk has yet to visit. After it come the rest of its run.
@@ -104,7 +115,7 @@ pub inline fn RowTree.visit_lines(self, rows: RowRange, visit: fn(Line)) {
   while row < end {
     // Most cells are for a node with no children and a later sibling, so those get a tight loop.
     var cell = @cells[at]
-    while cell.bits <= open_flag {
+    while cell.bits <= open_flag | reused_flag {
       visit(Line { ..cell.line(row, depth, false), has_children: false })
       row += 1
       if row >= end { return }
