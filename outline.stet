@@ -60,24 +60,28 @@ Refusal is Shown {
 }
 
 // A slot's node, with its generation, which is how many nodes had the slot before it. This is a
-// variant and not an optional record, so that the tag and the generation share a word.
-type Entry<T: Owned> = vacant | live(u32, T)
+// variant and not an optional record, so that the tag and the generation share a word. The vacant
+// slots form a list, in which each holds the spare id after its own.
+type Entry<T: Owned> = vacant(NodeId) | live(u32, T)
+
+// Ends that list. No node has the root's slot.
+const no_id = NodeId { slot: row_tree.root, generation: 0 }
 
 const max_nodes = (1 << 32) - 2
 
 pub type Outline<T: Owned> {
   tree: RowTree,
   entries: List<Entry<T>>,  // By slot.
-  // The ids that will reuse the vacant slots. A slot whose generations have run out isn't among
-  // them, so no two nodes ever get the same id.
-  spare_ids: List<NodeId>,
+  // The next id that will reuse a vacant slot. A slot whose generations have run out is left off
+  // the list, so no two nodes ever get the same id.
+  spare_id: NodeId,
   // The number of nodes, hidden ones included.
   pub readonly size: Size,
 }
   tested claim @tree.is_sound()
 
 pub fn Outline.new() -> Outline<T> {
-  Outline { tree: RowTree.new(), entries: [:vacant], spare_ids: [], size: 0 }
+  Outline { tree: RowTree.new(), entries: [:vacant(no_id)], spare_id: no_id, size: 0 }
 }
 
 // Returns a node's value itself, so `if edit outline.get(node) is some(value)` can change it in
@@ -212,9 +216,13 @@ pub fn Outline.insert(edit self, place: Place, take value: T, is_expanded: Bool 
 
 // Returns an id that has never been used, for a vacant slot.
 fn Outline.new_id(edit self) -> NodeId fails Refusal {
-  if @spare_ids.pop() is some(node) { return node }
+  if @spare_id != no_id {
+    :vacant(next) = @entries[@spare_id.slot] else panic("a spare id's slot is vacant")
+    return replace(edit @spare_id, next)
+  }
+
   if @entries.size > max_nodes { fail :full }
-  @entries.push(:vacant)
+  @entries.push(:vacant(no_id))
   NodeId { slot: Slot(@entries.size - 1), generation: 0 }
 }
 
@@ -225,10 +233,10 @@ pub fn Outline.remove(edit self, node: NodeId) -> Removed<T> fails Refusal {
   top = @slot_of(node)
   var values = List<T>()
   removed = @tree.remove(top, slot => {
-    :live(generation, value) =
-      replace(edit @entries[slot], :vacant) else panic("every node in the tree has an entry")
+    :live(generation, value) = replace(edit @entries[slot], :vacant(@spare_id))
+      else panic("every node in the tree has an entry")
     values.push(value)
-    if generation < u32.max_value() { @spare_ids.push(NodeId { slot, generation: generation + 1 }) }
+    if generation < u32.max_value() { @spare_id = NodeId { slot, generation: generation + 1 } }
   })
 
   @size -= values.size

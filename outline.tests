@@ -277,7 +277,7 @@ test "a slot whose generations have run out is never used again" {
   var outline = Outline<Int>.new()
   first = outline.insert(:end, 0).node
   _ = outline.remove(first)
-  outline.spare_ids[0].generation = u32.max_value()
+  outline.spare_id.generation = u32.max_value()
   last = outline.insert(:end, 1).node
   _ = outline.remove(last)
   expect last.slot == first.slot and outline.insert(:end, 2).node.slot != first.slot

@@ -24,13 +24,20 @@ fn RowTree.pack_if_scattered(edit self) {
 // A cell that has been packed, and leads to a run that hasn't.
 type Unpacked { holder: Spot, at: Int }
 
+// The cells as they were before packing. The ids borrow the memory of the ends, which halves what
+// packing adds to the peak.
+type OldCells { ids: List<u32>, bits: List<u32> }
+
+fn OldCells.cell(self, at: Int) -> Cell { Cell { id: @ids[at], bits: @bits[at] } }
+
 // Only the cells are copied. They say all that's needed to make the runs, homes and ends again in
 // the memory that those already have.
 fn RowTree.pack(edit self) {
   hint.no_inline()
 
   if @runs[top].count == 0 { return }
-  old_cells = copy @cells
+  var before = OldCells { ids: @ends.take(), bits: @cells.map(cell => cell.bits) }
+  for at, cell in @cells { before.ids[at] = cell.id }
   top_first = @runs[top].first()
   @cells.truncate(1)
   @runs.clear()
@@ -39,7 +46,7 @@ fn RowTree.pack(edit self) {
   @strays = 0
 
   var pending = List<Unpacked>()
-  @pack_run(Run { kind: :open }, old_cells, top_first, edit pending)
+  @pack_run(Run { kind: :open }, before, top_first, edit pending)
   while pending.pop() is some(Unpacked { holder, at }) {
     cell = @cells[at]
     id = RunId(@runs.size)
@@ -51,9 +58,10 @@ fn RowTree.pack(edit self) {
     }
 
     run = Run { up: holder.run, index: u8(holder.index), kind: cell.kind_below() }
-    @pack_run(run, old_cells, cell.shortcut(), edit pending)
+    @pack_run(run, before, cell.shortcut(), edit pending)
   }
 
+  @ends = take before.ids
   @count_all()
 }
 
@@ -61,25 +69,26 @@ fn RowTree.pack(edit self) {
 inline fn RowTree.pack_run(
   edit self,
   take run: Run,
-  old_cells: [Cell],
+  before: OldCells,
   old_first: Size,
   edit pending: List<Unpacked>,
 ) {
   id = RunId(@runs.size)
   first = @cells.size
   var count = 1
-  while not old_cells[old_first + count - 1].is_last() { count += 1 }
-  size = block_sizes[class_of(count, old_cells[old_first].is_group())]
-  for cell in old_cells[old_first..old_first + size] { @cells.push(cell) }
+  while not before.cell(old_first + count - 1).is_last() { count += 1 }
+  size = block_sizes[class_of(count, before.cell(old_first).is_group())]
+  for at in old_first..old_first + size { @cells.push(before.cell(at)) }
   run.count = u8(count)
   run.set_first(first)
   @runs.push(run)
 
   for index in reverse 0..count {
-    cell = old_cells[old_first + index]
+    cell = before.cell(old_first + index)
     spot = Spot { run: id, index }
     if not cell.is_group() { @set_home(cell.id, spot) }
-    old_cells.prefetch(cell.shortcut())
+    before.ids.prefetch(cell.shortcut())
+    before.bits.prefetch(cell.shortcut())
     pending.push(Unpacked { holder: spot, at: first + index })
     pending.truncate(pending.size - Int(not cell.has_children()))
   }
