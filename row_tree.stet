@@ -125,9 +125,10 @@ pub type RowTree {
   // cells, so that a vector can be read from any position.
   cells: List<Cell>,
   ends: List<u32>,
-  // What's free to be used again. The blocks are listed by their class.
+  // What's free to be used again. Each class of block has a list, which is linked through the
+  // blocks' first cells and ends with 0.
   spare_runs: List<RunId> = [],
-  spare_blocks: List<List<Size>> = [],
+  spare_blocks: [Size; class_count] = [0; class_count],
   // How many times a run has ended up far from the cell above it, since the pool was last packed.
   strays: Size = 0,
 }
@@ -252,16 +253,24 @@ fn RowTree.is_fork(self, run: RunId) -> Bool {
   @runs[run].count > 0 and @cells[@runs[run].first()].is_group()
 }
 
-// Returns how many of a family's nodes are in a run or its groups. A fork keeps that count in one
-// more end, after those of its cells.
-fn RowTree.siblings_in(self, run: RunId) -> Size {
-  if @is_fork(run) { @ends[@runs[run].first() + max_cells] } else { @runs[run].count }
+// Returns how many of a family's nodes are in a run or its groups.
+fn RowTree.siblings_in(self, run: RunId) -> Size { @siblings_of(@runs[run], @is_fork(run)) }
+
+// A fork keeps that count in one more end, after those of its cells.
+fn RowTree.siblings_of(self, run: Run, is_fork: Bool) -> Size {
+  if is_fork { @ends[run.first() + max_cells] } else { run.count }
 }
 
-// Returns how many of them are in a fork's first few groups.
-fn RowTree.siblings_before(self, fork: RunId, index: Size) -> Size {
+// Returns a fork's cells, and whether their groups are forks too, which is so of all or none.
+fn RowTree.groups_in(self, fork: RunId) -> ([Cell], Bool) {
   first = @runs[fork].first()
-  @cells[first..first + index].sum(cell => @siblings_in(cell.id))
+  (@cells[first..first + @runs[fork].count], @is_fork(@cells[first].id))
+}
+
+// Returns how many of a family's nodes are in a fork's first few groups.
+fn RowTree.siblings_before(self, fork: RunId, index: Size) -> Size {
+  (groups, are_forks) = @groups_in(fork)
+  groups[..index].sum(group => @siblings_of(@runs[group.id], are_forks))
 }
 
 pub fn RowTree.child_count(self, parent: Slot) -> Size {
@@ -271,19 +280,18 @@ pub fn RowTree.child_count(self, parent: Slot) -> Size {
 pub fn RowTree.child_at(self, parent: Slot, index: Size) -> Slot {
   require index < @child_count(parent)
 
-  var spot = Spot { run: @home(parent).run, index: 0 }, offset: Size = index
-  while @is_fork(spot.run) {
-    group = @cell(spot).id
-    siblings = @siblings_in(group)
-    if offset < siblings {
-      spot = Spot { run: group, index: 0 }
-    } else {
+  var run = @home(parent).run, offset: Size = index
+  while @is_fork(run) {
+    (groups, are_forks) = @groups_in(run)
+    for group in groups {
+      run = group.id
+      siblings = @siblings_of(@runs[run], are_forks)
+      if offset < siblings { break }
       offset -= siblings
-      spot.index += 1
     }
   }
 
-  @cell(Spot { run: spot.run, index: offset }).id
+  @cell(Spot { run, index: offset }).id
 }
 
 // Returns how many siblings come before a node.

@@ -6,8 +6,12 @@ import random
 fn expect_sound(tree: RowTree) {
   var uses = List.filled(tree.cells.size, 0), run_count = 0
   _ = expect_sound_run(tree, top, edit uses, edit run_count)
-  for class, blocks in tree.spare_blocks {
-    for first in blocks { mark(edit uses, first, block_sizes[class]) }
+  for class, newest in tree.spare_blocks {
+    var first = newest
+    while first != 0 {
+      mark(edit uses, first, block_sizes[class])
+      first = tree.next_spare_block(first)
+    }
   }
 
   expect uses[0] == 0 and uses[1..].all(count => count == 1)
@@ -200,7 +204,7 @@ test "packing keeps every row and every family, and leaves no spare memory" {
   before = copy tree
   tree.pack()
   expect_sound(tree)
-  expect tree.spare_runs.is_empty() and tree.spare_blocks.is_empty()
+  expect tree.spare_runs.is_empty() and tree.spare_blocks.all(first => first == 0)
   expect tree.runs.is_sorted_by(run => run.first())
   tree.expect_rows(List.filled_by(before.row_count(), row => before.slot_at(row).0))
   for slot in slots {

@@ -42,7 +42,7 @@ fn RowTree.pack(edit self) {
   @cells.truncate(1)
   @runs.clear()
   @spare_runs.clear()
-  @spare_blocks.clear()
+  @spare_blocks.fill(0)
   @strays = 0
 
   var pending = List<Unpacked>()

@@ -4,17 +4,23 @@ part of row_tree
 
 // The size of each class of block. A run always has the smallest that its cells fit in, but a fork
 // has the last, which leaves room for its count of siblings.
-const block_sizes: [u8; 12] = [0, 1, 2, 4, 8, 12, 16, 20, 24, 28, 32, 33]
+const block_sizes: [u8; class_count] = [0, 1, 2, 4, 8, 12, 16, 20, 24, 28, 32, 33]
+const class_count = 12
 
 fn class_of(count: Size, is_fork: Bool) -> Size {
   if count == 0 { return 0 }
-  if is_fork { block_sizes.size - 1 } else if count <= 2 { count } else { 2 + (count + 3) / 4 }
+  if is_fork { class_count - 1 } else if count <= 2 { count } else { 2 + (count + 3) / 4 }
 }
 
 // Returns the position of a free block. Class 0 is for a run with no cells.
 fn RowTree.new_block(edit self, class: Size) -> Size {
   if class == 0 { return 0 }
-  if class < @spare_blocks.size and @spare_blocks[class].pop() is some(first) { return first }
+  spare = @spare_blocks[class]
+  if spare != 0 {
+    @spare_blocks[class] = @next_spare_block(spare)
+    return spare
+  }
+
   first = @cells.size
   @cells.grow_by(block_sizes[class], no_cell)
   @ends.grow_by(block_sizes[class], 0)
@@ -23,8 +29,12 @@ fn RowTree.new_block(edit self, class: Size) -> Size {
 
 fn RowTree.free_block(edit self, first: Size, class: Size) {
   if class == 0 { return }
-  while @spare_blocks.size <= class { @spare_blocks.push([]) }
-  @spare_blocks[class].push(first)
+  next = replace(edit @spare_blocks[class], first)
+  @cells[first] = Cell { id: u32(next >> 32), bits: u32(next & 0xffff_ffff) }
+}
+
+fn RowTree.next_spare_block(self, first: Size) -> Size {
+  Int(@cells[first].id) << 32 | Int(@cells[first].bits)
 }
 
 fn RowTree.new_run(edit self, run: Run) -> RunId {
