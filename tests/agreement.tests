@@ -205,3 +205,14 @@ test "an outline agrees with the model through a long run" {
     if count % 10 == 0 { pair.expect_agreement() }
   }
 }
+
+// A family is only split into groups past 32 children, and that's more than the others often reach.
+test "an outline with wide families agrees with the model" (seed: u32) {
+  set_time_limit(120s)
+  var pair = Pair {}, rng = random.new(seed)
+  for _ in 0..rng.between(30, 40) { _ = pair.apply(:insert(:end, 0, true)) }
+  parent = u16(rng.below(30))
+  for _ in 0..rng.between(30, 40) { _ = pair.apply(:insert(:last_child_of, parent, true)) }
+  for _ in 0..20 { pair.take_step(random_step(:mixed, edit rng)) }
+  pair.expect_agreement()
+}
