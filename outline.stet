@@ -79,6 +79,7 @@ pub type Outline<T: Owned> {
   pub readonly size: Size,
 }
   tested claim @tree.is_sound()
+  tested claim @entries_match_tree()
 
 pub fn Outline.new() -> Outline<T> {
   Outline { tree: RowTree.new(), entries: [:vacant(no_id)], spare_id: no_id, size: 0 }
@@ -114,7 +115,7 @@ pub fn Outline.node_at(self, row: Int) -> NodeId? {
 
 // Returns a node's row, or none if a collapsed ancestor hides it.
 pub fn Outline.row_of(self, node: NodeId) -> Size? fails Refusal {
-  tested claim fails == not @has(node)
+  claim fails == not @has(node)
   tested claim if succeeds {
     every row: Int { (result == row) == @shows(row, node) }
   }
@@ -177,7 +178,8 @@ pub fn Outline.ancestors(self, row: Int) -> List<Row> {
 
 // Returns a node's own state, which it keeps while it's hidden or has no children.
 pub fn Outline.is_expanded(self, node: NodeId) -> Bool fails Refusal {
-  tested claim if succeeds { @state_of(node) == result } else { not @has(node) }
+  claim fails == not @has(node)
+  tested claim if succeeds { @state_of(node) == result }
 
   @tree.is_open(@slot_of(node))
 }
@@ -205,7 +207,7 @@ pub fn Outline.child_at(self, parent: NodeId?, index: Int) -> NodeId? fails Refu
 // Adds a node with no children.
 pub fn Outline.insert(edit self, place: Place, take value: T, is_expanded: Bool = false) -> Inserted
     fails Refusal {
-  tested claim if fails { identical(self, old self) }
+  claim if fails { identical(self, old self) }
 
   target = @resolve(place)
   node = @new_id()
@@ -228,7 +230,7 @@ fn Outline.new_id(edit self) -> NodeId fails Refusal {
 
 // Removes a node and its descendants. This takes time for each of them, to return its value.
 pub fn Outline.remove(edit self, node: NodeId) -> Removed<T> fails Refusal {
-  tested claim if fails { identical(self, old self) }
+  claim if fails { identical(self, old self) }
 
   top = @slot_of(node)
   var values = List<T>()
@@ -246,7 +248,8 @@ pub fn Outline.remove(edit self, node: NodeId) -> Removed<T> fails Refusal {
 // Moves a node and its descendants, which keep their ids and their open states. Their rows are
 // reported as removed and then added, unless the node is already at that place.
 pub fn Outline.move(edit self, node: NodeId, place: Place) -> Change fails Refusal {
-  tested claim if fails { identical(self, old self) }
+  claim if fails { identical(self, old self) }
+  claim @keeps_values(old self)
   tested claim @keeps_states(old self, except: none)
 
   slot = @slot_of(node)
@@ -259,8 +262,10 @@ pub fn Outline.move(edit self, node: NodeId, place: Place) -> Change fails Refus
 
 // Opens a node. Its descendants keep their own states, and so do its ancestors.
 pub fn Outline.expand(edit self, node: NodeId) -> Change fails Refusal {
-  tested claim fails == not (old self).has(node)
-  tested claim if fails { identical(self, old self) } else { @state_of(node) == true }
+  claim fails == not (old self).has(node)
+  claim if fails { identical(self, old self) }
+  tested claim if succeeds { @state_of(node) == true }
+  claim @keeps_values(old self)
   tested claim @keeps_states(old self, except: node)
 
   Change { added: @tree.set_open(@slot_of(node), true) }
@@ -268,21 +273,20 @@ pub fn Outline.expand(edit self, node: NodeId) -> Change fails Refusal {
 
 // Closes a node. Its descendants keep their own states, for when it's opened again.
 pub fn Outline.collapse(edit self, node: NodeId) -> Change fails Refusal {
-  tested claim fails == not (old self).has(node)
-  tested claim if fails { identical(self, old self) } else { @state_of(node) == false }
+  claim fails == not (old self).has(node)
+  claim if fails { identical(self, old self) }
+  tested claim if succeeds { @state_of(node) == false }
+  claim @keeps_values(old self)
   tested claim @keeps_states(old self, except: node)
 
   Change { removed: @tree.set_open(@slot_of(node), false) }
 }
 
 pub fn Outline.toggle(edit self, node: NodeId) -> Change fails Refusal {
-  tested claim fails == not (old self).has(node)
-  tested claim if fails {
-    identical(self, old self)
-  } else {
-    @state_of(node) == ((old self).state_of(node) == false)
-  }
-
+  claim fails == not (old self).has(node)
+  claim if fails { identical(self, old self) }
+  tested claim if succeeds { @state_of(node) == ((old self).state_of(node) == false) }
+  claim @keeps_values(old self)
   tested claim @keeps_states(old self, except: node)
 
   if @is_expanded(node) { @collapse(node) } else { @expand(node) }
@@ -291,7 +295,7 @@ pub fn Outline.toggle(edit self, node: NodeId) -> Change fails Refusal {
 // Makes a node visible, by opening those of its ancestors that are closed. No other node's state
 // changes, not even its own. The rows that appear are all under the outermost of those ancestors.
 pub fn Outline.reveal_node(edit self, node: NodeId) -> Change fails Refusal {
-  tested claim if fails { identical(self, old self) }
+  claim if fails { identical(self, old self) }
 
   Change { added: @tree.open_ancestors(@slot_of(node)) }
 }
@@ -349,10 +353,25 @@ pub spec fn Outline.state_of(self, node: NodeId) -> Bool? {
   if @has(node) { @tree.state(node.slot) } else { none }
 }
 
+// Whether the same nodes have the same values as before.
+spec fn Outline.keeps_values(self, before: Outline<T>) -> Bool {
+  every node: NodeId { identical(@get(node), before.get(node)) }
+}
+
 // Whether the same nodes have the same values as before, and all but one have the same states.
 pub spec fn Outline.keeps_states(self, before: Outline<T>, except: NodeId?) -> Bool {
   every node: NodeId {
     identical(@get(node), before.get(node))
       and (node == except or @state_of(node) == before.state_of(node))
+  }
+}
+
+// Whether the tree has just the live slots, and knows which of them have been reused.
+spec fn Outline.entries_match_tree(self) -> Bool {
+  every slot, entry in @entries {
+    match entry {
+      :live(generation, _) => @tree.reuse_of(slot) == (generation > 0)
+      :vacant(_) => @tree.reuse_of(slot) is none
+    }
   }
 }

@@ -134,7 +134,7 @@ pub type RowTree {
 }
 
 pub fn RowTree.new() -> RowTree {
-  tested claim result.is_sound()
+  claim result.is_sound()
 
   RowTree {
     homes: [Home { run: top.le_bytes(), index: at_head }],

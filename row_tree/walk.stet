@@ -27,6 +27,15 @@ spec fn RowTree.walk_from(self, run: RunId, index: Int, levels: Int) -> [Slot] {
 // Whether a node is open, by the flag that the walk follows.
 pub spec fn RowTree.state(self, slot: Slot) -> Bool { @cell(@spot_of(slot)).is_open() }
 
+// Whether a node's cell says that its slot is reused, or none if no cell is at the slot's home.
+pub spec fn RowTree.reuse_of(self, slot: Int) -> Bool? {
+  if not root < slot < @homes.size { return none }
+  spot = @spot_of(Slot(slot))
+  if not @has_cell(spot.run, spot.index) { return none }
+  cell = @cell_at(spot.run, spot.index)
+  if cell.id == slot and not cell.is_group() { cell.is_reused() } else { none }
+}
+
 spec fn RowTree.has_cell(self, run: RunId, index: Int) -> Bool {
   run < @runs.size and 0 <= index < @runs[run].count and @runs[run].first() + index < @cells.size
 }
@@ -44,7 +53,7 @@ spec fn RowTree.leads_to(self, cell: Cell) -> RunId? {
 // A spare run has no cells, so this asks nothing of it.
 pub spec fn RowTree.is_sound(self) -> Bool {
   @cells.size + max_cells == @ends.size
-    and @runs.size > top
+    and top < @runs.size <= 1 << 32
     and @runs[top].kind is :open
     and @head_of(root) == top
     and every id, run in @runs {
