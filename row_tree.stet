@@ -10,7 +10,7 @@
 // through both. The only difference is that a node has a row of its own. A collapsed node's
 // children keep their totals, which just aren't added to its own.
 //
-// Nothing here recurses through the levels of an outline, which can be deeper than the stack.
+// Nothing here recurses, since an outline can be deeper than the stack.
 
 part row_tree/balance
 part row_tree/editing
@@ -19,7 +19,6 @@ part row_tree/pool
 part row_tree/reading
 part row_tree/walk
 
-import hint
 import masks
 
 // A node's number. The outline chooses these.

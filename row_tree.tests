@@ -176,6 +176,10 @@ test "a run that's too far into the pool for a shortcut is still found" {
   cell.set_shortcut(each(far, far + 1, 1 << 39))
   expect cell.shortcut() == far and cell.is_open()
 
+  var run = Run { kind: :open }
+  run.set_first((1 << 39) + far)
+  expect run.first() == (1 << 39) + far
+
   var tree = RowTree.new(), slots = List<Slot>()
   for index in 0..40 {
     parent = tree.add(root, index)

@@ -6,8 +6,24 @@ part of row_tree
 // Splits a gap's run if it's full, and returns where the gap is then.
 fn RowTree.make_room(edit self, gap: Spot) -> Spot {
   if @runs[gap.run].count < max_cells { return gap }
+
+  // A group's split adds a cell to its fork, so any full forks above it go first, from the top.
+  while @is_in_full_fork(gap.run) {
+    var group = gap.run
+    while @is_in_full_fork(@runs[group].up) { group = @runs[group].up }
+    _ = @split(@gap_after(group))
+  }
+
+  @split(gap)
+}
+
+fn RowTree.is_in_full_fork(self, run: RunId) -> Bool {
+  @runs[run].kind is :group and @runs[@runs[run].up].count == max_cells
+}
+
+// Splits a full run that isn't in a full fork, and returns where a gap in it is then.
+fn RowTree.split(edit self, gap: Spot) -> Spot {
   left = if @runs[gap.run].kind is :group { gap.run } else { @push_down(gap.run) }
-  _ = @make_room(@gap_after(left))
   right = @new_run(Run { kind: :group })
   @put_cell(@gap_after(left), group_cell(right))
 
@@ -26,19 +42,24 @@ fn RowTree.make_room(edit self, gap: Spot) -> Spot {
 }
 
 // Restores the balance after a run has lost a cell.
-fn RowTree.rebalance(edit self, id: RunId) {
-  run = @runs[id]
-  if run.kind is not :group {
-    if run.count == 1 and @is_fork(id) { @pull_up(id) }
-    return
+fn RowTree.rebalance(edit self, start: RunId) {
+  var id = start
+  while @runs[id].kind is :group {
+    if @runs[id].count >= min_cells { return }
+    fork = @runs[id].up
+    @merge_or_borrow(id)
+    id = fork
   }
 
-  if run.count >= min_cells { return }
+  if @runs[id].count == 1 and @is_fork(id) { @pull_up(id) }
+}
+
+// Gives all of a group's cells to its neighbor if they fit, and otherwise takes one from it.
+fn RowTree.merge_or_borrow(edit self, id: RunId) {
+  run = @runs[id]
   index = max(Int(run.index) - 1, 0)
   left = @cell(Spot { run: run.up, index }).id
   right = @cell(Spot { run: run.up, index: index + 1 }).id
-
-  // The group gives all of its cells to its neighbor if they fit, and otherwise takes one.
   is_merge = @runs[left].count + @runs[right].count <= max_cells
   for _ in 0..if is_merge { run.count } else { 1 } {
     left_count: Size = @runs[left].count
@@ -53,7 +74,6 @@ fn RowTree.rebalance(edit self, id: RunId) {
   if is_merge {
     _ = @take_cell(run.holder())
     @free_run(id)
-    @rebalance(run.up)
   }
 }
 

@@ -33,8 +33,6 @@ fn OldCells.cell(self, at: Int) -> Cell { Cell { id: @ids[at], bits: @bits[at] }
 // Only the cells are copied. They say all that's needed to make the runs, homes and ends again in
 // the memory that those already have.
 fn RowTree.pack(edit self) {
-  hint.no_inline()
-
   if @runs[top].count == 0 { return }
   var before = OldCells { ids: @ends.take(), bits: @cells.map(cell => cell.bits) }
   for at, cell in @cells { before.ids[at] = cell.id }

@@ -90,8 +90,6 @@ inline fn save_next(edit pending: List<Pending>, cell: Cell, at: Int, depth: u32
 
 // Returns the stack that a walk from the top would have when it got to this row.
 fn RowTree.pending_at(self, row: Size) -> List<Pending> {
-  hint.no_inline()
-
   var pending = List<Pending>(), depth: u32 = 0
   pending.reserve(64)
   pending.push(end_of_walk)
@@ -114,6 +112,7 @@ pub inline fn RowTree.visit_lines(self, rows: RowRange, visit: fn(Line)) {
   end = rows.start + rows.count
   while row < end {
     // Most cells are for a node with no children and a later sibling, so those get a tight loop.
+    // They're the ones that have no bits but the lowest two.
     var cell = @cells[at]
     while cell.bits <= open_flag | reused_flag {
       visit(Line { ..cell.line(row, depth, false), has_children: false })
