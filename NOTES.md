@@ -4,6 +4,7 @@
 - The spec lists no way to delete a node, but a file browser needs one. So there is `remove`, which takes a node's descendants with it.
 - It doesn't say whether a new node is open. It starts collapsed, as in most tree widgets, unless the caller asks otherwise.
 - It doesn't say what a move reports. A move is a removal and then an addition, each with its own range.
+- The spec keeps "each node's children in a tree that counts visible rows", and doesn't say what kind. It's a B-tree, so up to 32 children are a single block of counts.
 
 ## Rules that must always hold
 1. Row numbers match a top-down walk that skips collapsed branches, from row to node and from node to row.
@@ -21,4 +22,4 @@
 - Top-level nodes are siblings at depth 0, and the last of them is a last child.
 - A row that doesn't exist has no ancestors.
 - A range in a change is never empty.
-- A removed node's memory is reused by later inserts, but an outline never shrinks.
+- A removed node's memory is reused by later inserts, but an outline never shrinks. The exception is a slot that 2^32 nodes have had in turn, which is retired so that no id repeats.

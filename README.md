@@ -55,23 +55,32 @@ Each edit gives a `Change`, with an optional `removed` and `added` range of rows
 A removed node's id makes any call but `get` and `has` fail with `:no_such_node`. A move among the node's own descendants fails with `:into_itself`, and an insert beyond 2^32 - 2 nodes with `:full`.
 
 ## Speed
-Each node's children are in a balanced tree that counts visible rows. So a call takes O(log siblings) for each level above its node, plus a step for each row or value that it returns. Depth has no limit, but it does cost: a call on a visible node that's 10,000 levels down takes 10,000 steps.
+Each node's children are in a B-tree that counts visible rows. So a call takes O(log siblings) for each level above its node, plus a step for each row or value that it returns. Depth has no limit, but it does cost: a call on a visible node that's 10,000 levels down takes 10,000 steps.
 
-These are from bench/main.stet, on a million expanded nodes with 2 to 1,000,000 children to a parent:
+Once many edits have scattered a large outline in memory, the next `insert`, `move` or `remove` packs it again in top-down order. On a million nodes that call takes 15 to 40 ms, and comes about once in 70,000 random edits. No other call ever packs.
 
-| Call | Time |
-|-|-|
-| `node_at`, `row_of` or `ancestors`, at random | 0.5 to 1.1 µs |
-| A window of 50 rows, at random | 1.5 to 3 µs |
-| `insert` | 0.2 to 0.7 µs |
-| `move` | 2 to 3.5 µs |
-| Toggling one node over and over, with up to 500,000 descendants | about 0.1 µs or less |
+These are from `bench/load.stet parts`, on a million nodes. They include the caller's own cache misses in picking a node, and the packing:
+
+| Call | A file browser, 8 levels deep on average | A discussion, 20 levels deep on average |
+|-|-|-|
+| 60 rows, their values and the top row's ancestors, after a scroll | 0.7 µs | 0.8 µs |
+| The same, after a jump | 1.3 µs | 1.5 µs |
+| `node_at`, at random | 0.4 µs | 0.4 µs |
+| `row_of`, `nearest_row` or `reveal_node` | 0.5 µs | 0.6 µs |
+| `collapse`, of a branch of any size | 0.5 µs | 0.8 µs |
+| `insert`, `remove` or `move`, at random | 0.7 to 1.7 µs | 1.1 to 2 µs |
+
+Building either one takes about a quarter of a second. With an Int for each value, its memory peaks at about 50 MB. bench/main.stet times other shapes, from flat to binary.
 
 ## What's proved
-- After any edits, `row_count`, `node_at`, `row_of` and the nodes and numbers in `rows` match a top-down walk that skips collapsed branches.
-- `expand`, `collapse` and `toggle` set their node's state and no other's, so descendants keep theirs. Those and `move` leave every id and value as it was, and `move` changes no node's state.
 - An edit that's refused changes nothing.
+- `move`, `expand`, `collapse` and `toggle` leave every id and value as it was.
+- `row_of`, `is_expanded`, `expand`, `collapse` and `toggle` refuse an id exactly when `has` is false for it.
 
-The proofs are checked for outlines of Int, and cover calls that return. That no call panics or runs forever is only tested: indexes are checked at run time, and so is what each edit assumes about the nodes that it relinks.
+The proofs are checked for outlines of Int, and cover calls that return. That no call panics or runs forever is only tested, and indexes and sums are checked at run time.
 
-The rest is only tested, by comparing the package with a plain list over generated edits: that edits put each node in the right place and leave the others in order, depths and flags, ancestors, parents and children, `reveal_node`, `nearest_row`, the ranges in a `Change`, which moves are refused, and that a removed id never finds anything again. Other tests check the trees' balance, and outlines that are a million nodes wide and a million deep. Nothing tests `:full`.
+These are stated as `tested` claims, which the tests try on their calls. They aren't proved:
+- After any edits, the tree's links and counts are sound, and `row_count`, `node_at`, `row_of` and the nodes and numbers in `rows` match a top-down walk that skips collapsed branches.
+- `expand`, `collapse` and `toggle` set their node's state and no other's, so descendants keep theirs, and `move` changes no node's state.
+
+The rest is only tested, by comparing the package with a plain list over generated edits: that edits put each node in the right place and leave the others in order, depths and flags, ancestors, parents and children, `reveal_node`, `nearest_row`, the ranges in a `Change`, which moves are refused, and that a removed id never finds anything again. Other tests check the trees' balance and packing, outlines that are a million nodes wide and a million deep, and that the benchmark's load gets the answers that the package's first version gave. Nothing tests `:full`. The slower way of following links in an outline of over about 200 million nodes is only tested on a small tree that's made to use it.

@@ -2,7 +2,8 @@
 //
 // Rows are numbered from 0, in the order of a top-down walk that skips collapsed branches. Finding
 // a row or a node, and opening or closing one, takes O(log siblings) at each level above it,
-// however many rows come before it or descendants are under it.
+// however many rows come before it or descendants are under it. Now and then an insert, a move or a
+// removal also packs the whole outline in memory, which adds a constant to their average time.
 
 pub module
 
