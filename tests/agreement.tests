@@ -14,6 +14,7 @@ type Step =
   | collapse(u16)
   | toggle(u16)
   | reveal_node(u16)
+  | make_packing_due
 
 type Pair {
   outline: Outline<Int> = Outline.new(),
@@ -84,6 +85,10 @@ fn Pair.apply(edit self, step: Step) -> Change {
       node = pick(@model, number)
       for ancestor in @model.ancestors(node) { @model.set_expanded(ancestor.node, true) }
       @outline.reveal_node(node)
+    }
+    :make_packing_due => {
+      outline.make_packing_due(edit @outline)
+      Change {}
     }
   }
 }
@@ -185,13 +190,14 @@ fn random_step(shape: Shape, edit rng: random.Rng) -> Step {
 
   side = sides[rng.below(sides.size)]
   number = u16(rng.below(1 << 16))
-  match rng.below(16) {
+  match rng.below(17) {
     0 => :expand(number)
     1 => :collapse(number)
     2 => :toggle(number)
     3 => :reveal_node(number)
     4 | 5 | 6 => :move(u16(rng.below(1 << 16)), side, number)
     7 => :remove(number)
+    8 => :make_packing_due
     else => :insert(side, number, rng.chance(0.8))
   }
 }
