@@ -210,21 +210,32 @@ pub fn Outline.insert(edit self, place: Place, take value: T, is_expanded: Bool 
     fails Refusal {
   claim if fails { identical(self, old self) }
 
+  @insert_within(max_nodes, place, value, is_expanded)
+}
+
+// The limit is a parameter so that a test can reach it.
+inline fn Outline.insert_within(
+  edit self,
+  max_slots: Slot,
+  place: Place,
+  take value: T,
+  is_expanded: Bool,
+) -> Inserted fails Refusal {
   target = @resolve(place)
-  node = @new_id()
+  node = @new_id(max_slots)
   @entries[node.slot] = :live(node.generation, value)
   @size += 1
   Inserted { node, change: Change { added: @tree.insert(node.slot, target, is_expanded) } }
 }
 
 // Returns an id that has never been used, for a vacant slot.
-fn Outline.new_id(edit self) -> NodeId fails Refusal {
+fn Outline.new_id(edit self, max_slots: Slot) -> NodeId fails Refusal {
   if @spare_id != no_id {
     :vacant(next) = @entries[@spare_id.slot] else panic("a spare id's slot is vacant")
     return replace(edit @spare_id, next)
   }
 
-  if @entries.size > max_nodes { fail :full }
+  if @entries.size > max_slots { fail :full }
   @entries.push(:vacant(no_id))
   NodeId { slot: Slot(@entries.size - 1), generation: 0 }
 }

@@ -284,6 +284,20 @@ test "a slot whose generations have run out is never used again" {
   expect not outline.has(first) and not outline.has(last)
 }
 
+test "a full outline refuses an insert, until a node is removed" {
+  var outline = sample()
+  last = outline.insert_within(11, :end, "last", false).node
+  before = copy outline
+  expect outline.insert_within(11, each(:start, :last_child_of(last)), "a", false) fails :full
+  expect outline == before
+
+  _ = outline.remove(last)
+  expect outline.insert_within(11, :after(last), "b", false) fails :no_such_node
+  expect outline.insert_within(11, :start, "c", false).change == added(0, 1)
+  expect outline.insert_within(11, :start, "d", false) fails :full
+  expect shown(outline) == "c src net main docs license" and outline.size == 11
+}
+
 test "a steady turnover of branches needs no more memory" {
   var outline = Outline<Int>.new()
   for _ in 0..50 {
