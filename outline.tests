@@ -43,6 +43,13 @@ fn shown(outline: Outline<Text>) -> Text {
   names.join(" ")
 }
 
+fn is_same(a: Outline<Text>, b: Outline<Text>) -> Bool {
+  row_tree.is_same(a.tree, b.tree)
+    and a.entries == b.entries
+    and a.spare_id == b.spare_id
+    and a.size == b.size
+}
+
 fn added(start: Size, count: Size) -> Change { Change { added: RowRange { start, count } } }
 
 fn removed(start: Size, count: Size) -> Change { Change { removed: RowRange { start, count } } }
@@ -221,7 +228,7 @@ test "moving a node to where it already is changes nothing" {
   src = id(outline, "src")
   place: Place = each(:start, :before(src), :after(src), :before(id(outline, "docs")))
   expect outline.move(src, place) == Change {}
-  expect outline == sample()
+  expect is_same(outline, sample())
 }
 
 test "a node can't be moved into itself" {
@@ -230,7 +237,7 @@ test "a node can't be moved into itself" {
   smtp = id(outline, "smtp")
   place: Place = each(:first_child_of(src), :last_child_of(smtp), :before(smtp), :after(smtp))
   expect outline.move(src, place) fails :into_itself
-  expect outline == sample()
+  expect is_same(outline, sample())
 }
 
 test "removing a node returns its whole branch, and reports the rows that were visible" {
@@ -270,7 +277,7 @@ test "a removed node isn't mistaken for the one that takes its slot" {
   place: Place = each(:first_child_of(gone), :last_child_of(gone), :before(gone), :after(gone))
   expect outline.insert(place, "c") fails :no_such_node
   expect outline.move(src, place) fails :no_such_node
-  expect outline == before
+  expect is_same(outline, before)
 }
 
 test "a slot whose generations have run out is never used again" {
@@ -289,7 +296,7 @@ test "a full outline refuses an insert, until a node is removed" {
   last = outline.insert_within(11, :end, "last", false).node
   before = copy outline
   expect outline.insert_within(11, each(:start, :last_child_of(last)), "a", false) fails :full
-  expect outline == before
+  expect is_same(outline, before)
 
   _ = outline.remove(last)
   expect outline.insert_within(11, :after(last), "b", false) fails :no_such_node

@@ -12,6 +12,7 @@
 //
 // Nothing here recurses, since an outline can be deeper than the stack.
 
+part proofs/blocks
 part row_tree/balance
 part row_tree/editing
 part row_tree/packing
@@ -20,6 +21,7 @@ part row_tree/reading
 part row_tree/walk
 
 import masks
+import ./labels { Labels }
 
 // A node's number. The outline chooses these.
 pub type Slot = u32
@@ -130,6 +132,9 @@ pub type RowTree {
   spare_blocks: [Size; class_count] = [0; class_count],
   // How many times a run has ended up far from the cell above it, since the pool was last packed.
   strays: Size = 0,
+  // The rest is only for proofs. By position: the class of the block that starts there, or 0.
+  classes: ProofOnly<Labels<Int>> = proof_only(Labels.all(0)),
+  users: ProofOnly<Labels<User>> = proof_only(Labels.all(User.nobody)),
 }
 
 pub fn RowTree.new() -> RowTree {

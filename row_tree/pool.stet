@@ -13,24 +13,45 @@ fn class_of(count: Size, is_fork: Bool) -> Size {
 }
 
 // Returns the position of a free block. Class 0 is for a run with no cells.
-fn RowTree.new_block(edit self, class: Size) -> Size {
+fn RowTree.new_block(edit self, class: Size, _user: RunId) -> Size {
+  proved require @pool_is_sound()
+  claim @pool_is_sound(), @keeps_blocks(old self, 0)
+  claim if class == 0 {
+    result == 0
+  } else {
+    @classes.at(result) == class
+      and @users.at(result) == :run(_user)
+      and not (old self).is_taken(result)
+  }
+
   if class == 0 { return 0 }
   spare = @spare_blocks[class]
   if spare != 0 {
     @spare_blocks[class] = @next_spare_block(spare)
+    @users = proof_only(
+      if @spare_blocks[class] == 0 { @users } else { @users.set(@spare_blocks[class], :spare_list) }
+    )
+    @users = proof_only(@users.set(spare, :run(_user)))
     return spare
   }
 
   first = @cells.size
   @cells.grow_by(block_sizes[class], no_cell)
   @ends.grow_by(block_sizes[class], 0)
+  @classes = proof_only(@classes.set(first, class))
+  @users = proof_only(@users.set(first, :run(_user)))
   first
 }
 
 fn RowTree.free_block(edit self, first: Size, class: Size) {
+  proved require @pool_is_sound(), class == 0 or (@is_taken(first) and @classes.at(first) == class)
+  claim @pool_is_sound(), @keeps_blocks(old self, if class == 0 { 0 } else { first })
+
   if class == 0 { return }
   next = replace(edit @spare_blocks[class], first)
   @cells[first] = Cell { id: u32(next >> 32), bits: u32(next & 0xffff_ffff) }
+  @users = proof_only(if next == 0 { @users } else { @users.set(next, :spare_block(first)) })
+  @users = proof_only(@users.set(first, :spare_list))
 }
 
 fn RowTree.next_spare_block(self, first: Size) -> Size {
@@ -67,7 +88,7 @@ fn RowTree.resize(edit self, run: RunId, count: Size, is_fork: Bool) -> Size {
   class = class_of(count, is_fork)
   if class == old_class { return before.first() }
 
-  first = @new_block(class)
+  first = @new_block(class, run)
   for index in 0..min(count, before.count) {
     @cells[first + index] = @cells[before.first() + index]
     @ends[first + index] = @ends[before.first() + index]

@@ -40,12 +40,6 @@ spec fn RowTree.has_cell(self, run: RunId, index: Int) -> Bool {
   run < @runs.size and 0 <= index < @runs[run].count and @runs[run].first() + index < @cells.size
 }
 
-spec fn RowTree.cell_at(self, run: RunId, index: Int) -> Cell {
-  require @has_cell(run, index)
-
-  @cells[@runs[run].first() + index]
-}
-
 spec fn RowTree.leads_to(self, cell: Cell) -> RunId? {
   if cell.is_group() { cell.id } else { @head_of(cell.id) }
 }
