@@ -13,6 +13,7 @@
 // Nothing here recurses, since an outline can be deeper than the stack.
 
 part proofs/blocks
+part proofs/runs
 part row_tree/balance
 part row_tree/editing
 part row_tree/packing
@@ -135,6 +136,8 @@ pub type RowTree {
   // The rest is only for proofs. By position: the class of the block that starts there, or 0.
   classes: ProofOnly<Labels<Int>> = proof_only(Labels.all(0)),
   users: ProofOnly<Labels<User>> = proof_only(Labels.all(User.nobody)),
+  // By run: how many forks there are between it and its nodes.
+  heights: ProofOnly<Labels<Int>> = proof_only(Labels.all(0)),
 }
 
 pub fn RowTree.new() -> RowTree {

@@ -86,9 +86,9 @@ fn RowTree.gap_after(self, group: RunId) -> Spot {
 // Moves a cell and its rows to a neighboring group.
 fn RowTree.transfer(edit self, from: Spot, to: Spot) {
   rows: Int = @span(from)
-  @add_to_ends(@runs[from.run], from.index, -rows)
+  @add_to_ends(from, @runs[from.run], -rows)
   @put_cell(to, @take_cell(from))
-  @add_to_ends(@runs[to.run], to.index, rows)
+  @add_to_ends(to, @runs[to.run], rows)
 }
 
 // Mends the counts of two neighboring groups, after cells have moved between them.

@@ -13,7 +13,7 @@ simd fn RowTree.add_rows(edit self, start: Spot, rows: Int) -> Size? {
   loop {
     run = @climb_to(spot.run)
     row += @rows_before(run.first(), spot.index)
-    @add_to_ends(run, spot.index, rows)
+    @add_to_ends(spot, run, rows)
     if spot.run == top { return row }
     if run.kind is :closed { return none }
     row += Int(run.kind is :open)

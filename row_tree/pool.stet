@@ -82,22 +82,210 @@ fn RowTree.set_block(edit self, run: RunId, first: Size) {
 
 // Changes how many cells a run has, and keeps the first of them. Returns where they now begin.
 fn RowTree.resize(edit self, run: RunId, count: Size, is_fork: Bool) -> Size {
-  before = @runs[run]
-  @runs[run].count = u8(count)
-  old_class = class_of(before.count, is_fork)
-  class = class_of(count, is_fork)
-  if class == old_class { return before.first() }
-
-  first = @new_block(class, run)
-  for index in 0..min(count, before.count) {
-    @cells[first + index] = @cells[before.first() + index]
-    @ends[first + index] = @ends[before.first() + index]
+  proved require @has_blocks(), count <= max_cells, is_fork == (@height(run) > 0)
+  claim @has_blocks(), @is_resized(old self, run, count), result == @first(run)
+  claim @keeps_contents(old self, run), @keeps_tallies(old self, nothing)
+  claim every index in 0..min(count, (old self).count(run)) {
+    @cell_at(run, index) == (old self).cell_at(run, index)
+      and @end_at(run, index) == (old self).end_at(run, index)
   }
 
+  before = @runs[run]
+  old_class = class_of(before.count, is_fork)
+  class = class_of(count, is_fork)
+  if class == old_class {
+    @runs[run].count = u8(count)
+    return before.first()
+  }
+
+  first = @new_block(class, run)
+  @copy_cells(before.first(), first, min(count, before.count))
   if count > 0 { @note_new_block(before, first) }
   @free_block(before.first(), old_class)
-  @set_block(run, first)
+  @runs[run].count = u8(count)
+  @runs[run].set_first(first)
+  prove @keeps_blocks(old self, (old self).first(run))
+  proof blocks_keep_contents(old self, self, run)
   first
+}
+
+// Copies the first few cells of one block to another, with their ends.
+inline fn RowTree.copy_cells(edit self, from: Size, to: Size, count: Size) {
+  proved require @pool_is_sound()
+  proved require count == 0
+    or (@is_taken(to)
+      and count <= size_of(@classes.at(to))
+      and (from + count <= to or to + count <= from))
+  claim @pool_is_sound(), @keeps_blocks(old self, to)
+  claim every index in 0..count {
+    @pool_cell(to + index) == (old self).pool_cell(from + index)
+      and @pool_end(to + index) == (old self).pool_end(from + index)
+  }
+
+  for index in 0..count {
+    invariant @is_same_outside(old self, to)
+    invariant if count == 0 { identical(self, old self) }
+    invariant every at in from..from + count {
+      @pool_cell(at) == (old self).pool_cell(at) and @pool_end(at) == (old self).pool_end(at)
+    }
+
+    invariant every done in 0..index {
+      @pool_cell(to + done) == (old self).pool_cell(from + done)
+        and @pool_end(to + done) == (old self).pool_end(from + done)
+    }
+
+    @cells[to + index] = @cells[from + index]
+    @ends[to + index] = @ends[from + index]
+  }
+
+  proof if count > 0 { writing_keeps_other_blocks(old self, self, to) }
+}
+
+// Shifts a run's later cells along, and writes a new one in the gap. It takes up no rows.
+inline fn RowTree.shift_in(edit self, gap: Spot, cell: Cell) {
+  spec before = old self
+  proved require @is_stored(),
+    gap.index <= @count(gap.run) < max_cells,
+    cell.is_group() == (@height(gap.run) > 0)
+  proved require not cell.is_last()
+  claim @is_stored(), @is_resized(before, gap.run, before.count(gap.run) + 1)
+  claim @keeps_contents(before, gap.run), @keeps_tallies(before, nothing)
+  claim is_alike(@cell_at(gap.run, gap.index), cell)
+  claim every index in 0..gap.index {
+    is_alike(@cell_at(gap.run, index), before.cell_at(gap.run, index))
+  }
+
+  claim every index in gap.index + 1..@count(gap.run) {
+    is_alike(@cell_at(gap.run, index), before.cell_at(gap.run, index - 1))
+  }
+
+  claim every index in 0..=@count(gap.run) {
+    @offset(gap.run, index)
+      == before.offset(gap.run, if index <= gap.index { index } else { index - 1 })
+  }
+
+  count: Size = @runs[gap.run].count
+  first = @resize(gap.run, count + 1, cell.is_group())
+  spec resized = self
+  prove @has_block(gap.run)
+  insert_cell(edit @cells, edit @ends, first, count, gap.index, cell)
+  proof writing_keeps_other_runs(resized, self, gap.run)
+}
+
+inline fn insert_cell(
+  edit cells: [Cell],
+  edit ends: [u32],
+  first: Size,
+  count: Size,
+  index: Size,
+  cell: Cell,
+) {
+  spec gap = first + index
+  spec last = first + count
+  proved require index <= count, not cell.is_last(), last < cells.size, last < ends.size
+  proved require every at in first..last - 1 { not cells[at].is_last() }
+  claim every at in 0..cells.size { first <= at <= last or cells[at] == (old cells)[at] }
+  claim every at in first..=last {
+    cells[at].is_last() == (at == last)
+      and is_alike(
+        cells[at],
+        if at < gap { (old cells)[at] } else if at == gap { cell } else { (old cells)[at - 1] },
+      )
+  }
+
+  claim every at in 0..ends.size {
+    ends[at]
+      == if not gap <= at <= last {
+        (old ends)[at]
+      } else if at == first {
+        0
+      } else {
+        (old ends)[at - 1]
+      }
+  }
+
+  if count > 0 { cells[first + count - 1].set_flag(last_flag, false) }
+  spec unmarked = cells
+  for from in reverse first + index..first + count {
+    invariant every at in 0..cells.size {
+      cells[at] == if from < at <= last { unmarked[at - 1] } else { unmarked[at] }
+    }
+
+    invariant every at in 0..ends.size {
+      ends[at] == if from < at <= last { (old ends)[at - 1] } else { (old ends)[at] }
+    }
+
+    cells[from + 1] = cells[from]
+    ends[from + 1] = ends[from]
+  }
+
+  cells[first + index] = cell
+  ends[first + index] = ends[first + index - 1] * u32(index != 0)
+  cells[first + count].set_flag(last_flag, true)
+}
+
+// Shifts a run's later cells back over one that takes up no rows.
+inline fn RowTree.shift_out(edit self, spot: Spot, is_fork: Bool) {
+  spec before = old self
+  proved require @is_stored(), @holds(spot.run, spot.index), is_fork == (@height(spot.run) > 0)
+  claim @is_stored(), @is_resized(before, spot.run, before.count(spot.run) - 1)
+  claim @keeps_contents(before, spot.run), @keeps_tallies(before, nothing)
+  claim every index in 0..spot.index {
+    is_alike(@cell_at(spot.run, index), before.cell_at(spot.run, index))
+  }
+
+  claim every index in spot.index..@count(spot.run) {
+    is_alike(@cell_at(spot.run, index), before.cell_at(spot.run, index + 1))
+  }
+
+  claim every index in 0..=@count(spot.run) {
+    @offset(spot.run, index)
+      == before.offset(spot.run, if index <= spot.index { index } else { index + 1 })
+  }
+
+  count = Int(@runs[spot.run].count) - 1
+  prove @has_block(spot.run)
+  delete_cell(edit @cells, edit @ends, @runs[spot.run].first(), count, spot.index)
+  proof writing_keeps_other_runs(before, self, spot.run)
+  prove every index in 0..count {
+    @cell_at(spot.run, index).is_last() == (index + 1 == count)
+      and @cell_at(spot.run, index).is_group() == is_fork
+  }
+
+  _ = @resize(spot.run, count, is_fork)
+  prove @is_flagged(spot.run), @keeps_cells(before, spot.run)
+}
+
+// The count is of the cells that are left.
+inline fn delete_cell(edit cells: [Cell], edit ends: [u32], first: Size, count: Size, index: Size) {
+  spec gap = first + index
+  spec end = first + count
+  proved require index <= count, end < cells.size, end < ends.size
+  proved require every at in first..end { not cells[at].is_last() }
+  claim every at in 0..cells.size { first <= at < end or cells[at] == (old cells)[at] }
+  claim every at in first..end {
+    cells[at].is_last() == (at + 1 == end)
+      and is_alike(cells[at], if at < gap { (old cells)[at] } else { (old cells)[at + 1] })
+  }
+
+  claim every at in 0..ends.size {
+    ends[at] == if gap <= at < end { (old ends)[at + 1] } else { (old ends)[at] }
+  }
+
+  for to in first + index..first + count {
+    invariant every at in 0..cells.size {
+      cells[at] == if gap <= at < to { (old cells)[at + 1] } else { (old cells)[at] }
+    }
+
+    invariant every at in 0..ends.size {
+      ends[at] == if gap <= at < to { (old ends)[at + 1] } else { (old ends)[at] }
+    }
+
+    cells[to] = cells[to + 1]
+    ends[to] = ends[to + 1]
+  }
+
+  if count > 0 { cells[first + count - 1].set_flag(last_flag, true) }
 }
 
 // Records where a cell now is, for the climb up from its node or its group.
@@ -113,63 +301,84 @@ inline fn RowTree.rehome(edit self, cell: Cell, spot: Spot) {
 
 // Puts a cell into a run that has room for it. It takes up no rows until they're added.
 fn RowTree.put_cell(edit self, gap: Spot, cell: Cell) {
-  count: Size = @runs[gap.run].count
-  first = @resize(gap.run, count + 1, cell.is_group())
-  if count > 0 { @cells[first + count - 1].set_flag(last_flag, false) }
-  for index in reverse gap.index..count {
-    moved = @cells[first + index]
-    @cells[first + index + 1] = moved
-    @ends[first + index + 1] = @ends[first + index]
-    @rehome(moved, Spot { run: gap.run, index: index + 1 })
+  first = @runs[gap.run].first()
+  @shift_in(gap, cell)
+  @relink(gap, first)
+}
+
+// Mends the links to a run whose block was at `old_first`, and to its cells from a spot on.
+inline fn RowTree.relink(edit self, from: Spot, old_first: Size) {
+  run = @runs[from.run]
+  for index in from.index..run.count {
+    @rehome(@cells[run.first() + index], Spot { run: from.run, index })
   }
 
-  @cells[first + gap.index] = cell
-  @ends[first + gap.index] = @rows_before(first, gap.index)
-  @cells[first + count].set_flag(last_flag, true)
-  @rehome(cell, gap)
+  if run.first() != old_first { @set_block(from.run, run.first()) }
 }
 
 // Takes out a cell whose rows have been subtracted. It still leads to whatever was below it.
 fn RowTree.take_cell(edit self, spot: Spot) -> Cell {
   first = @runs[spot.run].first()
-  count = Int(@runs[spot.run].count) - 1
   var cell = @cells[first + spot.index]
-  for index in spot.index..count {
-    moved = @cells[first + index + 1]
-    @cells[first + index] = moved
-    @ends[first + index] = @ends[first + index + 1]
-    @rehome(moved, Spot { run: spot.run, index })
-  }
-
-  if count > 0 { @cells[first + count - 1].set_flag(last_flag, true) }
-  _ = @resize(spot.run, count, cell.is_group())
+  @shift_out(spot, cell.is_group())
+  @relink(spot, first)
   cell.set_flag(last_flag, false)
   cell
 }
 
 // Adds rows to one of a run's cells, or subtracts them, and so changes the later cells' ends too.
-inline fn RowTree.add_to_ends(edit self, run: Run, index: Size, rows: Int) {
-  amount = u32(rows.abs())
-  var at = run.first() + index, left = Int(run.count) - index
+inline fn RowTree.add_to_ends(edit self, spot: Spot, run: Run, rows: Int) {
+  spec before = old self
+  proved require @has_blocks(), @holds(spot.run, spot.index), run == @run(spot.run)
+  claim @has_blocks(), @keeps_offsets(before, spot.run), @keeps_tallies(before, nothing)
+  claim every index in 0..=@count(spot.run) {
+    @offset(spot.run, index)
+      == before.offset(spot.run, index) + if index > spot.index { rows } else { 0 }
+  }
+
+  prove @has_block(spot.run)
+  add_to_each(edit @ends, run.first() + spot.index, Int(run.count) - spot.index, rows)
+  proof writing_keeps_other_runs(before, self, spot.run)
+}
+
+inline fn add_to_each(edit ends: [u32], first: Size, count: Int, rows: Int) {
+  claim every at in 0..ends.size {
+    ends[at] == (old ends)[at] + if first <= at < first + count { rows } else { 0 }
+  }
+
+  var next = first, left = count
   loop {
-    // One vector covers most runs, with no branch on their length. Lanes past the run get 0 added.
-    edit ends = @ends[at..at + 8]
-    limit = i32(min(left, 8))
-    var changed = [u32(0); 8], changes = [u32(0); 8]
-    for lane in 0..8 { changed[lane] = ends[lane] }
-    for lane in 0..8 {
-      changes[lane] = if i32(lane) < limit { amount } else { 0 }
+    invariant first <= next, next + left == first + count, next == first or left > 0
+    invariant every at in 0..ends.size {
+      ends[at] == (old ends)[at] + if first <= at < next { rows } else { 0 }
     }
 
-    if rows >= 0 {
-      for lane in 0..8 { changed[lane] += changes[lane] }
-    } else {
-      for lane in 0..8 { changed[lane] -= changes[lane] }
-    }
-
-    for lane in 0..8 { ends[lane] = changed[lane] }
+    add_to_lanes(edit ends[next..next + 8], i32(min(left, 8)), rows)
     if left <= 8 { return }
-    at += 8
+    next += 8
     left -= 8
   }
+}
+
+// One vector covers most runs, with no branch on their length. Lanes past the run get 0 added.
+inline fn add_to_lanes(edit ends: [u32], limit: i32, rows: Int) {
+  proved require ends.size == 8
+  claim every lane in 0..8 {
+    ends[lane] == (old ends)[lane] + if lane < limit { rows } else { 0 }
+  }
+
+  amount = u32(rows.abs())
+  var changed = [u32(0); 8], changes = [u32(0); 8]
+  for lane in 0..8 { changed[lane] = ends[lane] }
+  for lane in 0..8 {
+    changes[lane] = if i32(lane) < limit { amount } else { 0 }
+  }
+
+  if rows >= 0 {
+    for lane in 0..8 { changed[lane] += changes[lane] }
+  } else {
+    for lane in 0..8 { changed[lane] -= changes[lane] }
+  }
+
+  for lane in 0..8 { ends[lane] = changed[lane] }
 }
