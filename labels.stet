@@ -43,3 +43,18 @@ pub proof fn setting_changes_one<T: Exact + Copy>(
     if other == key { label } else { labels.at(other) },
   )
 }
+
+// Gives new labels to the keys below `size`.
+pub spec fn Labels.relabel(self, size: Int, label: fn(Int) -> T) -> Labels<T> {
+  opaque
+
+  claim every key: Int {
+    identical(result.at(key), if 0 <= key < size { label(key) } else { @at(key) })
+  }
+
+  Labels {
+    items: range_list(0, max(@items.size, size))
+      .map(at => if at < size { label(at) } else { @at(at) }),
+    rest: @rest,
+  }
+}

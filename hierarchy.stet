@@ -1,0 +1,229 @@
+// What an outline's shape is, without the B-trees that store it: which node is whose child, in what
+// order, and which are open. Only claims and proofs use this, so none of it is compiled.
+
+import ./labels { Labels }
+
+const root = 0
+
+// A node is a number below `size`. The root is the parent of the top-level nodes.
+pub spec data Hierarchy {
+  size: Int,
+  members: Labels<Bool>,
+  parents: Labels<Int>,
+  families: Labels<List<Int>>,
+  indexes: Labels<Int>,
+  states: Labels<Bool>,
+  // Levels show that no node is its own ancestor, and the limit that a walk down ends.
+  levels: Labels<Int>,
+  level_limit: Int,
+}
+
+pub spec fn Hierarchy.has(self, node: Int) -> Bool { 0 <= node < @size and @members.at(node) }
+
+pub spec fn Hierarchy.parent(self, node: Int) -> Int { @parents.at(node) }
+
+pub spec fn Hierarchy.children(self, node: Int) -> [Int] { @families.at(node) }
+
+// How many siblings come before a node.
+pub spec fn Hierarchy.index(self, node: Int) -> Int { @indexes.at(node) }
+
+pub spec fn Hierarchy.is_open(self, node: Int) -> Bool { @states.at(node) }
+
+// How many ancestors a node has, with the root.
+pub spec fn Hierarchy.level(self, node: Int) -> Int { @levels.at(node) }
+
+// Whether a node is `top` or one of its descendants.
+pub inline spec fn Hierarchy.is_within(self, node: Int, top: Int) -> Bool {
+  leads_up(@parents, @levels, node, top)
+}
+
+pub spec fn leads_up(parents: Labels<Int>, levels: Labels<Int>, node: Int, top: Int) -> Bool {
+  decreases max(levels.at(node), 0)
+  claim if result and node != top { levels.at(top) < levels.at(node) }
+
+  node == top
+    or (0 <= levels.at(parents.at(node)) < levels.at(node)
+      and leads_up(parents, levels, parents.at(node), top))
+}
+
+pub spec fn Hierarchy.is_tree(self) -> Bool { @is_tree_except(root) }
+
+// A node that's being inserted, moved or removed isn't among its parent's children.
+pub spec fn Hierarchy.is_tree_except(self, loose: Int) -> Bool {
+  @size <= 1 << 32
+    and @has(root)
+    and @is_open(root)
+    and @level(root) == 0
+    and @level_limit > 0
+    and (every node: Int {
+      if @has(node) and node != root { @is_under_parent(node) }
+    })
+    and (every node: Int {
+      if @has(node) and node != root and node != loose { @is_listed(node) }
+    })
+    and every node: Int {
+      if @has(node) { @has_own_children(node, loose) }
+    }
+}
+
+pub spec fn Hierarchy.is_under_parent(self, node: Int) -> Bool {
+  @has(@parent(node))
+    and @level(node) == @level(@parent(node)) + 1
+    and 0 < @level(node) < @level_limit
+}
+
+pub spec fn Hierarchy.is_listed(self, node: Int) -> Bool {
+  0 <= @index(node) < @children(@parent(node)).size
+    and @children(@parent(node))[@index(node)] == node
+}
+
+pub spec fn Hierarchy.has_own_children(self, node: Int, loose: Int) -> Bool {
+  every index, child in @children(node) {
+    @has(child)
+      and child != root
+      and child != loose
+      and @parent(child) == node
+      and @index(child) == index
+  }
+}
+
+pub spec fn Hierarchy.empty() -> Hierarchy {
+  claim result.is_tree()
+
+  Hierarchy {
+    size: 1,
+    members: Labels.all(true),
+    parents: Labels.all(root),
+    families: Labels<List<Int>>.all([]),
+    indexes: Labels.all(0),
+    states: Labels.all(true),
+    levels: Labels.all(0),
+    level_limit: 2,
+  }
+}
+
+pub spec fn Hierarchy.with_state(self, node: u32, is_open: Bool) -> Hierarchy {
+  Hierarchy { ..self, states: @states.set(node, is_open) }
+}
+
+// Adds a loose node with no children.
+pub spec fn Hierarchy.with_node(self, node: u32, is_open: Bool) -> Hierarchy {
+  Hierarchy {
+    size: max(@size, node + 1),
+    members: @members.set(node, true),
+    parents: @parents.set(node, root),
+    families: @families.set(node, []),
+    indexes: @indexes,
+    states: @states.set(node, is_open),
+    levels: @levels.set(node, 1),
+    level_limit: @level_limit + 1,
+  }
+}
+
+// Takes a node out of its parent's children, which leaves it loose.
+pub spec fn Hierarchy.detached(self, node: u32) -> Hierarchy {
+  parent = @parent(node)
+  siblings = @children(parent)
+  index = min(max(@index(node), 0), siblings.size)
+  Hierarchy {
+    ..self,
+    families: @families.set(
+      max(parent, 0),
+      siblings[..index] + siblings[min(index + 1, siblings.size)..],
+    ),
+    indexes: @shifted(parent, index + 1, -1),
+  }
+}
+
+// Puts a loose node among a parent's children.
+pub spec fn Hierarchy.attached(self, node: u32, parent: Int, index: Int) -> Hierarchy {
+  siblings = @children(parent)
+  at = min(max(index, 0), siblings.size)
+  Hierarchy {
+    ..self,
+    parents: @parents.set(node, parent),
+    families: @families.set(max(parent, 0), siblings[..at] + [Int(node)] + siblings[at..]),
+    indexes: @shifted(parent, index, 1).set(node, index),
+    levels: @lowered(node, @level(parent) + 1 - @level(node)),
+    level_limit: 2 * @level_limit,
+  }
+}
+
+// The indexes, with a step added to those of a parent's later children.
+pub spec fn Hierarchy.shifted(self, parent: Int, from: Int, step: Int) -> Labels<Int> {
+  opaque
+
+  claim every node: Int {
+    result.at(node)
+      == @index(node)
+        + if 0 <= node < @size and @parent(node) == parent and @index(node) >= from {
+          step
+        } else {
+          0
+        }
+  }
+
+  @indexes.relabel(
+    @size,
+    node => @index(node) + if @parent(node) == parent and @index(node) >= from { step } else { 0 },
+  )
+}
+
+// The levels, with a step added to those of a branch.
+pub spec fn Hierarchy.lowered(self, top: Int, step: Int) -> Labels<Int> {
+  opaque
+
+  claim every node: Int {
+    result.at(node)
+      == @level(node) + if 0 <= node < @size and @is_within(node, top) { step } else { 0 }
+  }
+
+  @levels.relabel(@size, node => @level(node) + if @is_within(node, top) { step } else { 0 })
+}
+
+// Drops a loose node and its descendants.
+pub spec fn Hierarchy.without(self, top: u32) -> Hierarchy {
+  Hierarchy { ..self, members: @outside(top) }
+}
+
+pub spec fn Hierarchy.outside(self, top: Int) -> Labels<Bool> {
+  opaque
+
+  claim every node: Int {
+    if 0 <= node < @size {
+      result.at(node) == (@has(node) and not @is_within(node, top))
+    }
+  }
+
+  @members.relabel(@size, node => @has(node) and not @is_within(node, top))
+}
+
+pub proof fn setting_keeps_tree(tree: Hierarchy, node: u32, is_open: Bool) {
+  require tree.is_tree(), node != root
+  claim tree.with_state(node, is_open).is_tree()
+}
+
+pub proof fn adding_keeps_tree(tree: Hierarchy, node: u32, is_open: Bool) {
+  require tree.is_tree(), node <= tree.size, not tree.has(node)
+  claim tree.with_node(node, is_open).is_tree_except(node)
+}
+
+pub proof fn detaching_keeps_tree(tree: Hierarchy, node: u32) {
+  require tree.is_tree(), tree.has(node), node != root
+  claim tree.detached(node).is_tree_except(node)
+
+  prove tree.is_listed(node), tree.is_under_parent(node)
+}
+
+pub proof fn attaching_keeps_tree(tree: Hierarchy, node: u32, parent: Int, index: Int) {
+  require tree.is_tree_except(node), tree.has(node), node != root
+  require tree.has(parent),
+    not tree.is_within(parent, node),
+    0 <= index <= tree.children(parent).size
+  claim tree.attached(node, parent, index).is_tree()
+}
+
+pub proof fn dropping_keeps_tree(tree: Hierarchy, node: u32) {
+  require tree.is_tree_except(node), tree.has(node), node != root
+  claim tree.without(node).is_tree()
+}
