@@ -13,15 +13,18 @@
 // Nothing here recurses, since an outline can be deeper than the stack.
 
 part proofs/blocks
+part proofs/links
 part proofs/runs
 part row_tree/balance
 part row_tree/editing
+part row_tree/linking
 part row_tree/packing
 part row_tree/pool
 part row_tree/reading
 part row_tree/walk
 
 import masks
+import ./hierarchy { Hierarchy }
 import ./labels { Labels }
 
 // A node's number. The outline chooses these.
@@ -56,7 +59,11 @@ type Run {
   first_low: u32 = 0,
 }
 
-fn Run.first(self) -> Size { Int(@first_high) << 32 | Int(@first_low) }
+fn Run.first(self) -> Size {
+  claim result == @first_high * (1 << 32) + @first_low
+
+  Int(@first_high) << 32 | Int(@first_low)
+}
 
 fn Run.set_first(edit self, first: Size) {
   @first_high = u8(first >> 32)
@@ -110,6 +117,10 @@ fn Cell.set_flag(edit self, flag: u32, is_set: Bool) {
 }
 
 fn Cell.set_shortcut(edit self, first: Size) {
+  claim @shortcut() == min(first, far),
+    is_same_item(self, old self),
+    @is_last() == (old self).is_last()
+
   @bits = @bits & ((1 << flag_count) - 1) | u32(min(first, far)) << flag_count
 }
 
@@ -138,6 +149,17 @@ pub type RowTree {
   users: ProofOnly<Labels<User>> = proof_only(Labels.all(User.nobody)),
   // By run: how many forks there are between it and its nodes.
   heights: ProofOnly<Labels<Int>> = proof_only(Labels.all(0)),
+  // By run: the node whose children it holds.
+  owners: ProofOnly<Labels<Int>> = proof_only(Labels.all(0)),
+  // By run: where it is among the spare runs, if it's one of them.
+  spare_indexes: ProofOnly<Labels<Int>> = proof_only(Labels.all(nothing)),
+  // By run and by slot: whether an edit has taken its cell out of the tree for now.
+  loose_groups: ProofOnly<Labels<Bool>> = proof_only(Labels.all(false)),
+  loose_nodes: ProofOnly<Labels<Bool>> = proof_only(Labels.all(false)),
+  // By slot: whether another node had it before.
+  pub readonly reused: ProofOnly<Labels<Bool>> = proof_only(Labels.all(false)),
+  // The shape that all of this stands for.
+  pub readonly hierarchy: ProofOnly<Hierarchy> = proof_only(Hierarchy.empty()),
 }
 
 pub fn RowTree.new() -> RowTree {
@@ -152,11 +174,22 @@ pub fn RowTree.new() -> RowTree {
 }
 
 fn RowTree.home(self, slot: Slot) -> Spot {
+  claim slot < @homes.size, result.run == @home_run(slot), result.index == @home_index(slot)
+
   home = @homes[slot]
   Spot { run: home.run.load_le32(0), index: home.index }
 }
 
 fn RowTree.set_home(edit self, slot: Slot, home: Spot) {
+  claim slot < @homes.size, @homes.size == old @homes.size
+  claim every other: Int {
+    @home_run(other) == if other == slot { home.run } else { (old self).home_run(other) }
+  }
+
+  claim every other: Int {
+    @home_index(other) == if other == slot { home.index } else { (old self).home_index(other) }
+  }
+
   @homes[slot] = Home { run: home.run.le_bytes(), index: u8(home.index) }
 }
 
@@ -180,7 +213,11 @@ inline fn RowTree.climb_to(self, id: RunId) -> Run {
 
 fn RowTree.position(self, spot: Spot) -> Size { @runs[spot.run].first() + spot.index }
 
-fn RowTree.cell(self, spot: Spot) -> Cell { @cells[@position(spot)] }
+fn RowTree.cell(self, spot: Spot) -> Cell {
+  claim result == @cell_at(spot.run, spot.index)
+
+  @cells[@position(spot)]
+}
 
 // Returns the run that a cell with children leads to.
 fn RowTree.run_below(self, cell: Cell) -> RunId {

@@ -127,6 +127,6 @@ fn RowTree.pull_up(edit self, head: RunId) {
 // Gives an empty run the block and the cells that another had.
 fn RowTree.adopt_block(edit self, run: RunId, from: Run) {
   @runs[run].count = from.count
-  @set_block(run, from.first())
-  for index in 0..from.count { @rehome(@cells[from.first() + index], Spot { run, index }) }
+  @runs[run].set_first(from.first())
+  @relink(Spot { run, index: 0 }, 0)
 }

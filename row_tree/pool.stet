@@ -59,25 +59,33 @@ fn RowTree.next_spare_block(self, first: Size) -> Size {
 }
 
 fn RowTree.new_run(edit self, run: Run) -> RunId {
-  if @spare_runs.pop() is some(id) {
-    @runs[id] = run
-    return id
+  spec before = old self
+  proved require @spare_runs_are_sound()
+  claim @spare_runs_are_sound(), not before.is_used(result)
+  claim every id: Int { @is_used(id) == (id == result or before.is_used(id)) }
+  claim every id: Int {
+    @run(id) == if id == result { run } else { before.run(id) }
   }
 
-  @runs.push(run)
-  RunId(@runs.size - 1)
+  id = @spare_runs.pop() else RunId(@runs.size)
+  if id < @runs.size { @runs[id] = run } else { @runs.push(run) }
+  @spare_indexes = proof_only(@spare_indexes.set(id, nothing))
+  id
 }
 
 // Frees a run whose block has been freed, or given to another.
 fn RowTree.free_run(edit self, run: RunId) {
-  @runs[run].count = 0
-  @spare_runs.push(run)
-}
+  spec before = old self
+  proved require @spare_runs_are_sound(), @is_used(run)
+  claim @spare_runs_are_sound()
+  claim every id: Int { @is_used(id) == (id != run and before.is_used(id)) }
+  claim every id: Int {
+    @run(id) == if id == run { no_run } else { before.run(id) }
+  }
 
-// Points a run at a block, and the shortcut above it too.
-fn RowTree.set_block(edit self, run: RunId, first: Size) {
-  @runs[run].set_first(first)
-  if run != top { @cells[@position(@runs[run].holder())].set_shortcut(first) }
+  @runs[run] = no_run
+  @spare_indexes = proof_only(@spare_indexes.set(run, @spare_runs.size))
+  @spare_runs.push(run)
 }
 
 // Changes how many cells a run has, and keeps the first of them. Returns where they now begin.
@@ -286,44 +294,6 @@ inline fn delete_cell(edit cells: [Cell], edit ends: [u32], first: Size, count: 
   }
 
   if count > 0 { cells[first + count - 1].set_flag(last_flag, true) }
-}
-
-// Records where a cell now is, for the climb up from its node or its group.
-inline fn RowTree.rehome(edit self, cell: Cell, spot: Spot) {
-  if cell.is_group() or cell.has_children() {
-    edit below = @runs[@run_below(cell)]
-    below.up = spot.run
-    below.index = u8(spot.index)
-  } else {
-    @set_home(cell.id, spot)
-  }
-}
-
-// Puts a cell into a run that has room for it. It takes up no rows until they're added.
-fn RowTree.put_cell(edit self, gap: Spot, cell: Cell) {
-  first = @runs[gap.run].first()
-  @shift_in(gap, cell)
-  @relink(gap, first)
-}
-
-// Mends the links to a run whose block was at `old_first`, and to its cells from a spot on.
-inline fn RowTree.relink(edit self, from: Spot, old_first: Size) {
-  run = @runs[from.run]
-  for index in from.index..run.count {
-    @rehome(@cells[run.first() + index], Spot { run: from.run, index })
-  }
-
-  if run.first() != old_first { @set_block(from.run, run.first()) }
-}
-
-// Takes out a cell whose rows have been subtracted. It still leads to whatever was below it.
-fn RowTree.take_cell(edit self, spot: Spot) -> Cell {
-  first = @runs[spot.run].first()
-  var cell = @cells[first + spot.index]
-  @shift_out(spot, cell.is_group())
-  @relink(spot, first)
-  cell.set_flag(last_flag, false)
-  cell
 }
 
 // Adds rows to one of a run's cells, or subtracts them, and so changes the later cells' ends too.
