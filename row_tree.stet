@@ -12,7 +12,9 @@
 //
 // Nothing here recurses, since an outline can be deeper than the stack.
 
+part proofs/balance
 part proofs/blocks
+part proofs/families
 part proofs/links
 part proofs/runs
 part row_tree/balance
@@ -151,6 +153,9 @@ pub type RowTree {
   heights: ProofOnly<Labels<Int>> = proof_only(Labels.all(0)),
   // By run: the node whose children it holds.
   owners: ProofOnly<Labels<Int>> = proof_only(Labels.all(0)),
+  // By run: the indexes of the first child that it holds, and of the one after its last.
+  starts: ProofOnly<Labels<Int>> = proof_only(Labels.all(0)),
+  stops: ProofOnly<Labels<Int>> = proof_only(Labels.all(0)),
   // By run: where it is among the spare runs, if it's one of them.
   spare_indexes: ProofOnly<Labels<Int>> = proof_only(Labels.all(nothing)),
   // By run and by slot: whether an edit has taken its cell out of the tree for now.
@@ -236,11 +241,15 @@ inline fn RowTree.rows_before(self, first: Size, index: Size) -> u32 {
 }
 
 fn RowTree.rows_in(self, run: RunId) -> u32 {
+  claim result == @total(run)
+
   if @runs[run].count == 0 { 0 } else { @ends[@runs[run].first() + @runs[run].count - 1] }
 }
 
 // Returns the rows that a cell takes up when it's visible.
 fn RowTree.span(self, spot: Spot) -> u32 {
+  claim result == @offset(spot.run, spot.index + 1) - @offset(spot.run, spot.index)
+
   first = @runs[spot.run].first()
   @ends[first + spot.index] - @rows_before(first, spot.index)
 }
@@ -294,6 +303,10 @@ pub fn RowTree.parent_of(self, slot: Slot) -> Slot {
 }
 
 fn RowTree.is_fork(self, run: RunId) -> Bool {
+  claim if @is_linked() { result == (@count(run) > 0 and @height(run) > 0) } by {
+    if @count(run) > 0 { cell_is_holder(self, run, 0) }
+  }
+
   @runs[run].count > 0 and @cells[@runs[run].first()].is_group()
 }
 
@@ -313,8 +326,27 @@ fn RowTree.groups_in(self, fork: RunId) -> ([Cell], Bool) {
 
 // Returns how many of a family's nodes are in a fork's first few groups.
 fn RowTree.siblings_before(self, fork: RunId, index: Size) -> Size {
+  proved require @is_linked(),
+    @is_nested(),
+    @families_are_whole(),
+    @height(fork) > 0,
+    0 < @count(fork),
+    index <= @count(fork)
+  proved require every at in 0..@count(fork) { @is_settled(@id_at(fork, at)) }
+  claim result == @bound(fork, index) - @start(fork)
+
   (groups, are_forks) = @groups_in(fork)
-  groups[..index].sum(group => @siblings_of(@runs[group.id], are_forks))
+  proof cell_is_holder(self, fork, 0)
+  prove are_forks == (@height(fork) > 1)
+  var siblings: Size = 0
+  for at, group in groups[..index] {
+    invariant siblings == @bound(fork, at) - @start(fork)
+
+    prove group.id == @id_at(fork, at)
+    siblings += @siblings_of(@runs[group.id], are_forks)
+  }
+
+  siblings
 }
 
 pub fn RowTree.child_count(self, parent: Slot) -> Size {

@@ -148,12 +148,45 @@ spec fn RowTree.nodes_are_held(self) -> Bool {
 }
 
 spec fn RowTree.is_linked(self) -> Bool {
+  opaque
+
+  claim if result {
+    @has_owners() and @groups_are_held() and @nodes_are_held() and @items_lead_back()
+  }
+
   @is_stored()
     and @spare_runs_are_sound()
     and @has_owners()
     and @cells_are_linked()
     and @groups_are_held()
     and @nodes_are_held()
+}
+
+// As much of `cells_are_linked` as most proofs need, with nothing about a cell's bits.
+spec fn RowTree.items_lead_back(self) -> Bool {
+  every id: Int {
+    @count(id) <= max_cells and every index in 0..@count(id) { @item_leads_back(id, index) }
+  }
+}
+
+spec fn RowTree.item_leads_back(self, id: Int, index: Int) -> Bool {
+  item = @id_at(id, index)
+  if @height(id) > 0 {
+    @is_used(item)
+      and @is_group(item)
+      and @up(item) == id
+      and @up_index(item) == index
+      and @height(item) + 1 == @height(id)
+      and @owner(item) == @owner(id)
+  } else {
+    @hierarchy.has(item)
+      and item != root
+      and item != @owner(id)
+      and not @loose_nodes.at(item)
+      and @hierarchy.parent(item) == @owner(id)
+      and @node_run(item) == id
+      and @node_index(item) == index
+  }
 }
 
 // The rest says what an edit leaves alone.
@@ -467,4 +500,151 @@ proof fn splice_keeps_links(splice: Splice) {
       splice_keeps_cell(splice, before.node_run(slot), before.node_index(slot))
     }
   }
+}
+
+// Making or freeing an empty group that has no cell breaks no link.
+proof fn empty_run_keeps_links(before: RowTree, after: RowTree, group: RunId) {
+  require before.is_linked(),
+    after.spare_runs_are_sound(),
+    after.keeps_pool(before),
+    after.homes == before.homes
+  require identical(after.hierarchy, before.hierarchy),
+    identical(after.reused, before.reused),
+    identical(after.loose_nodes, before.loose_nodes)
+  require every id: Int {
+    id == group
+      or (after.run(id) == before.run(id)
+        and after.keeps_role(before, id)
+        and after.loose_groups.at(id) == before.loose_groups.at(id))
+  }
+
+  require before.count(group) == 0,
+    not before.is_used(group) or (before.is_group(group) and before.loose_groups.at(group))
+  require after.count(group) == 0,
+    not after.is_used(group) or (after.is_group(group) and after.loose_groups.at(group))
+  require after.first(group) == 0, after.run_is_owned(group)
+  claim after.is_linked()
+
+  unfold before.is_linked()
+  prove after.is_stored()
+  prove after.has_owners()
+  prove every id: Int {
+    every index in 0..after.count(id) { after.cell_is_linked(id, index) }
+  } by {
+    cell_is_holder(before, id, index)
+  }
+
+  prove after.groups_are_held()
+  prove after.nodes_are_held()
+  unfold after.is_linked()
+}
+
+spec fn RowTree.keeps_pool(self, before: RowTree) -> Bool {
+  @cells == before.cells
+    and @ends == before.ends
+    and @spare_blocks == before.spare_blocks
+    and identical(@classes, before.classes)
+    and identical(@users, before.users)
+}
+
+spec fn RowTree.can_hand_over(self, from: Int, to: Int) -> Bool {
+  @is_editable(from)
+    and @is_used(to)
+    and @owner(from) == @owner(to)
+    and @count(from) > 0
+    and @count(to) == 0
+    and @is_group(from) != @is_group(to)
+    and @loose_groups.at(if @is_group(from) { from } else { to })
+}
+
+spec fn RowTree.has_moved_block(self, before: RowTree, from: Int, to: Int) -> Bool {
+  @keeps_kinds(before)
+    and @keeps_heads(before)
+    and @keeps_nodes(before)
+    and identical(@owners, before.owners)
+    and identical(@spare_indexes, before.spare_indexes)
+    and identical(@loose_groups, before.loose_groups)
+    and @count(from) == 0
+    and @first(from) == 0
+    and @height(from) == before.height(to)
+    and @count(to) == before.count(from)
+    and @first(to) == before.first(from)
+    and @height(to) == before.height(from)
+    and every id: Int {
+      id == from
+        or id == to
+        or (@count(id) == before.count(id)
+          and @first(id) == before.first(id)
+          and @height(id) == before.height(id))
+    }
+}
+
+spec fn RowTree.keeps_nodes(self, before: RowTree) -> Bool {
+  identical(@hierarchy, before.hierarchy)
+    and identical(@reused, before.reused)
+    and identical(@loose_nodes, before.loose_nodes)
+}
+
+proof fn moved_block_can_be_rehomed(before: RowTree, after: RowTree, from: RunId, to: RunId) {
+  require before.is_linked(), before.heads_are_filled(to), before.can_hand_over(from, to)
+  require after.has_moved_block(before, from, to), after.cells == before.cells
+  claim after.has_owners(), after.can_rehome(to)
+
+  prove before.run_is_owned(from), before.run_is_owned(to)
+  prove every index in 0..after.count(to) {
+    after.is_true(after.cell_at(to, index)) and after.shows_head(after.cell_at(to, index))
+  } by {
+    cell_is_holder(before, from, index)
+  }
+
+  prove every index in 0..after.count(to) {
+    every earlier in 0..index { after.id_at(to, earlier) != after.id_at(to, index) }
+  } by {
+    prove before.item_leads_back(from, index), before.item_leads_back(from, earlier)
+  }
+}
+
+proof fn handing_over_keeps_links(before: RowTree, after: RowTree, from: RunId, to: RunId) {
+  spec head = if before.is_group(from) { to } else { from }
+
+  require before.is_linked(),
+    before.can_hand_over(from, to),
+    after.has_moved_block(before, from, to)
+  require after.is_stored(), after.spare_runs_are_sound(), after.has_owners()
+  require after.keeps_items(before, from),
+    after.keeps_spots(before, to, 0),
+    after.is_repointed(before, head, to)
+  require every index in 0..after.count(to) {
+    is_alike(after.cell_at(to, index), before.cell_at(from, index))
+      and after.leads_back(before.cell_at(from, index), to, index)
+  }
+
+  claim after.is_linked()
+
+  if head != top { run_has_holder(before, head) }
+  prove every index in 0..after.count(to) { after.cell_is_linked(to, index) } by {
+    cell_is_holder(before, from, index)
+  }
+
+  prove every id: Int {
+    every index in 0..after.count(id) {
+      if id != to { after.cell_is_linked(id, index) }
+    }
+  } by {
+    cell_is_holder(before, id, index)
+    cell = before.cell_at(id, index)
+    moved = if cell.is_group() { after.up_index(cell.id) } else { after.node_index(cell.id) }
+    prove if before.holds(from, moved) {
+      before.item_leads_back(from, moved) and after.id_at(to, moved) == before.id_at(from, moved)
+    }
+
+    prove after.leads_back(cell, id, index)
+    prove is_same_item(after.cell_at(id, index), cell)
+    prove after.is_true(after.cell_at(id, index))
+  }
+
+  prove after.cells_are_linked()
+  prove after.groups_are_held()
+  prove after.nodes_are_held()
+  unfold after.is_linked()
 }

@@ -184,3 +184,139 @@ inline fn RowTree.rehome_cells(edit self, from: Spot) {
     }
   }
 }
+
+// Adds rows to one cell, or subtracts them, and leaves the cells above it as they are.
+inline fn RowTree.add_to_cell(edit self, spot: Spot, rows: Int) {
+  spec before = old self
+  proved require @is_linked(), @holds(spot.run, spot.index)
+  claim @is_linked(), @keeps_offsets(before, spot.run), @keeps_tallies(before, nothing)
+  claim every index in 0..=@count(spot.run) {
+    @offset(spot.run, index)
+      == before.offset(spot.run, index) + if index > spot.index { rows } else { 0 }
+  }
+
+  proof unfold @is_linked()
+  @add_to_ends(spot, @runs[spot.run], rows)
+  proof unfold @is_linked()
+}
+
+// Sets a fork's count of siblings.
+inline fn RowTree.set_tally(edit self, fork: RunId, siblings: Int) {
+  spec before = old self
+  proved require @is_linked(), @count(fork) > 0, @height(fork) > 0
+  claim @is_linked(),
+    @keeps_offsets(before, nothing),
+    @keeps_tallies(before, fork),
+    @tally(fork) == siblings
+
+  proof unfold @is_linked()
+  prove @has_block(fork)
+  @ends[@runs[fork].first() + max_cells] = u32(siblings)
+  proof writing_keeps_other_runs(before, self, fork)
+  proof unfold @is_linked()
+}
+
+// Returns a group that's empty, and has no cell yet.
+fn RowTree.new_group(edit self, role: ProofOnly<Role>) -> RunId {
+  spec before = old self
+  proved require @is_linked(),
+    @hierarchy.has(role.owner),
+    role.height >= 0,
+    every id: Int { not @loose_groups.at(id) }
+  claim @is_linked(),
+    @keeps_runs(before, result, result),
+    @only_loose_group(result),
+    not before.is_used(result)
+  claim @is_used(result), @is_group(result), @count(result) == 0, @role(result) == role
+
+  proof unfold @is_linked()
+  group = @new_run(Run { kind: :group })
+  @set_role(group, role)
+  @loose_groups = proof_only(@loose_groups.set(group, true))
+  proof empty_run_keeps_links(before, self, group)
+  group
+}
+
+// This only changes what proofs see.
+inline fn RowTree.set_role(edit self, _id: RunId, role: ProofOnly<Role>) {
+  @owners = proof_only(@owners.set(_id, role.owner))
+  @heights = proof_only(@heights.set(_id, role.height))
+  @starts = proof_only(@starts.set(_id, role.start))
+  @stops = proof_only(@stops.set(_id, role.stop))
+}
+
+// Frees a group that's empty, and whose cell has been taken out.
+fn RowTree.free_group(edit self, group: RunId) {
+  spec before = old self
+  proved require @is_linked(),
+    @only_loose_group(group),
+    @is_used(group),
+    @is_group(group),
+    @count(group) == 0
+  claim @is_linked(),
+    @keeps_runs(before, group, group),
+    not @is_used(group),
+    every id: Int { not @loose_groups.at(id) }
+
+  proof unfold @is_linked()
+  @free_run(group)
+  @loose_groups = proof_only(@loose_groups.set(group, false))
+  proof empty_run_keeps_links(before, self, group)
+}
+
+// Gives a run's block and cells to an empty run. One of the two is a head, and the other is a group
+// of its family that has no cell.
+fn RowTree.hand_over(edit self, from: RunId, to: RunId) {
+  spec before = old self
+  proved require @is_linked(), @heads_are_filled(to), @can_hand_over(from, to)
+  claim @is_linked(),
+    @keeps_heads(before),
+    @keeps_kinds(before),
+    @keeps_runs(before, from, to),
+    @took_over(before, to, from)
+  claim @count(from) == 0, @height(from) == before.height(to), @height(to) == before.height(from)
+
+  head = if @runs[from].kind is :group { to } else { from }
+  proof {
+    unfold @is_linked()
+    if head != top { run_has_holder(self, head) }
+  }
+
+  @move_block(from, to)
+  proof moved_block_can_be_rehomed(before, self, from, to)
+  @rehome_cells(Spot { run: to, index: 0 })
+  prove @keeps_cells(before, from),
+    every index in 0..@count(to) { @cell_at(to, index) == before.cell_at(from, index) }
+  prove @keeps_spots(before, to, 0), @has_moved_block(before, from, to)
+  prove @up(head) == before.up(head) and @up_index(head) == before.up_index(head) by {
+    prove before.run_is_owned(head), @node_index(@owner(head)) == @up_index(head)
+    if before.holds(from, @up_index(head)) { cell_is_holder(before, from, @up_index(head)) }
+  }
+
+  @point_at(head)
+  prove @keeps_items(before, from), @has_moved_block(before, from, to)
+  prove @is_repointed(before, head, to)
+  proof handing_over_keeps_links(before, self, from, to)
+}
+
+inline fn RowTree.move_block(edit self, from: RunId, to: RunId) {
+  spec before = old self
+  proved require @is_stored(), @count(from) > 0, @count(to) == 0
+  claim @is_stored(), @has_moved_block(before, from, to)
+  claim every id: Int {
+    @up(id) == before.up(id) and @up_index(id) == before.up_index(id)
+  }
+
+  prove @has_block(from), @is_flagged(from)
+  @users = proof_only(@users.set(@first(from), :run(to)))
+  @heights = proof_only(@heights.set(from, @height(to)).set(to, @height(from)))
+  run = @runs[from]
+  @runs[to] = Run {
+    ..@runs[to],
+    count: run.count,
+    first_high: run.first_high,
+    first_low: run.first_low,
+  }
+
+  @runs[from] = Run { up: run.up, index: run.index, kind: run.kind }
+}
