@@ -1,0 +1,198 @@
+// What the row numbers mean: they're positions in a top-down walk that skips collapsed branches.
+
+part of hierarchy
+
+// The visible nodes, in order.
+pub spec fn Hierarchy.walk(self) -> [Int] { @walk_under(root, @children(root).size) }
+
+// Walks a node's first few children, and whatever is open below them.
+pub spec fn Hierarchy.walk_under(self, parent: Int, count: Int) -> [Int] {
+  decreases (max(@level_limit - @level(parent), 0), max(count, 0))
+
+  if not 0 < count <= @children(parent).size { return [] }
+  child = @children(parent)[count - 1]
+
+  // The levels are only here to show that it ends. In a tree they always pass this test.
+  is_entered = @is_open(child) and @level(parent) < @level(child) < @level_limit
+  below = if is_entered { @walk_under(child, @children(child).size) } else { [] }
+  @walk_under(parent, count - 1) + [child] + below
+}
+
+// Whether none of a node's ancestors is collapsed.
+pub spec fn Hierarchy.is_visible(self, node: Int) -> Bool {
+  decreases max(@level(node), 0)
+
+  parent = @parent(node)
+  not 0 <= @level(parent) < @level(node) or (@is_open(parent) and @is_visible(parent))
+}
+
+pub spec fn Hierarchy.shows_children(self, node: Int) -> Bool {
+  @is_open(node) and @is_visible(node)
+}
+
+pub spec fn Hierarchy.is_ancestor(self, above: Int, node: Int) -> Bool {
+  above != node and @is_within(node, above)
+}
+
+pub spec fn Hierarchy.is_last_child(self, node: Int) -> Bool {
+  @index(node) + 1 == @children(@parent(node)).size
+}
+
+// The rows that a node's first few children take up when they're visible.
+pub spec fn Hierarchy.rows_under(self, parent: Int, count: Int) -> Int {
+  opaque
+
+  claim result >= 0, count > 0 or result == 0
+
+  @walk_under(parent, count).size
+}
+
+pub spec fn Hierarchy.rows_inside(self, node: Int) -> Int {
+  @rows_under(node, @children(node).size)
+}
+
+// The rows that a node's branch takes up when it's visible.
+pub spec fn Hierarchy.span(self, node: Int) -> Int {
+  1 + if @is_open(node) { @rows_inside(node) } else { 0 }
+}
+
+// Where the walk meets a visible node, as `walk_meets_node` and `row_has_node` show.
+pub spec fn Hierarchy.row(self, node: Int) -> Int {
+  decreases max(@level(node), 0)
+  claim result >= -1
+
+  parent = @parent(node)
+  if 0 <= @level(parent) < @level(node) {
+    @row(parent) + 1 + @rows_under(parent, @index(node))
+  } else {
+    -1
+  }
+}
+
+// How a node's facts follow from its parent's.
+pub proof fn child_follows_parent(tree: Hierarchy, node: Int) {
+  spec parent = tree.parent(node)
+  spec index = tree.index(node)
+
+  require tree.is_tree(), tree.has(node), node != root
+
+  claim tree.is_under_parent(node), tree.is_listed(node)
+  claim tree.is_visible(node) == tree.shows_children(parent)
+  claim tree.row(node) == tree.row(parent) + 1 + tree.rows_under(parent, index)
+  claim tree.rows_under(parent, index + 1) == tree.rows_under(parent, index) + tree.span(node)
+
+  prove tree.is_under_parent(node), tree.is_listed(node)
+  unfold tree.rows_under(parent, index + 1)
+  unfold tree.rows_under(parent, index)
+  unfold tree.rows_under(node, tree.children(node).size)
+}
+
+pub proof fn root_has_all_rows(tree: Hierarchy) {
+  require tree.is_tree()
+  claim tree.shows_children(root), tree.row(root) == -1, tree.rows_inside(root) == tree.walk().size
+
+  unfold tree.rows_under(root, tree.children(root).size)
+}
+
+proof fn walk_has_size(tree: Hierarchy, parent: Int, count: Int) {
+  claim tree.walk_under(parent, count).size == tree.rows_under(parent, count)
+
+  unfold tree.rows_under(parent, count)
+}
+
+proof fn walk_grows(tree: Hierarchy, parent: Int, fewer: Int, count: Int) {
+  require 0 <= fewer <= count <= tree.children(parent).size
+  decreases count
+  claim tree.walk_under(parent, fewer).is_prefix_of(tree.walk_under(parent, count))
+  claim tree.rows_under(parent, fewer) <= tree.rows_under(parent, count)
+
+  if fewer < count { walk_grows(tree, parent, fewer, count - 1) }
+  walk_has_size(tree, parent, fewer)
+  walk_has_size(tree, parent, count)
+}
+
+// Whatever the walk meets under a node is a descendant of it, in the row that's worked out for it.
+proof fn walk_meets_descendant(tree: Hierarchy, parent: Int, count: Int, at: Int) {
+  spec met = tree.walk_under(parent, count)[at]
+
+  require tree.is_tree(),
+    tree.has(parent),
+    0 <= count <= tree.children(parent).size,
+    0 <= at < tree.walk_under(parent, count).size
+  decreases (max(tree.level_limit - tree.level(parent), 0), count)
+
+  claim tree.has(met), tree.level(met) > tree.level(parent), tree.is_within(met, parent)
+  claim tree.is_visible(met) == tree.shows_children(parent),
+    tree.row(met) == tree.row(parent) + 1 + at
+
+  prove count > 0, tree.has_own_children(parent, root)
+  child = tree.children(parent)[count - 1]
+  before = tree.walk_under(parent, count - 1).size
+  child_follows_parent(tree, child)
+  walk_has_size(tree, parent, count - 1)
+  if at < before {
+    walk_meets_descendant(tree, parent, count - 1, at)
+  } else if at > before {
+    walk_meets_descendant(tree, child, tree.children(child).size, at - before - 1)
+    within_parent(tree, tree.walk_under(child, tree.children(child).size)[at - before - 1], child)
+  }
+}
+
+pub proof fn within_parent(tree: Hierarchy, node: Int, top: Int) {
+  require tree.is_under_parent(top), tree.is_within(node, top)
+  decreases max(tree.level(node), 0)
+  claim tree.is_within(node, tree.parent(top))
+
+  if node != top { within_parent(tree, tree.parent(node), top) }
+}
+
+pub proof fn row_has_node(tree: Hierarchy, row: Int) {
+  spec node = tree.walk()[row]
+
+  require tree.is_tree(), 0 <= row < tree.walk().size
+
+  claim tree.has(node), node != root, tree.is_visible(node), tree.row(node) == row
+
+  root_has_all_rows(tree)
+  walk_meets_descendant(tree, root, tree.children(root).size, row)
+}
+
+// The walk under an open, visible node is part of the whole walk.
+proof fn walk_includes(tree: Hierarchy, node: Int, count: Int, at: Int) {
+  require tree.is_tree(),
+    tree.has(node),
+    tree.shows_children(node),
+    0 <= count <= tree.children(node).size,
+    0 <= at < tree.walk_under(node, count).size
+  decreases max(tree.level(node), 0)
+  claim tree.walk().get(tree.row(node) + 1 + at) == tree.walk_under(node, count)[at]
+
+  walk_grows(tree, node, count, tree.children(node).size)
+  prove tree.walk_under(node, tree.children(node).size).get(at) == tree.walk_under(node, count)[at]
+  if node == root {
+    root_has_all_rows(tree)
+  } else {
+    child_follows_parent(tree, node)
+    walk_has_size(tree, tree.parent(node), tree.index(node))
+    walk_includes(
+      tree,
+      tree.parent(node),
+      tree.index(node) + 1,
+      tree.rows_under(tree.parent(node), tree.index(node)) + 1 + at,
+    )
+  }
+}
+
+pub proof fn walk_meets_node(tree: Hierarchy, node: Int) {
+  require tree.is_tree(), tree.has(node), node != root, tree.is_visible(node)
+  claim tree.walk().get(tree.row(node)) == node
+
+  child_follows_parent(tree, node)
+  walk_has_size(tree, tree.parent(node), tree.index(node))
+  walk_includes(
+    tree,
+    tree.parent(node),
+    tree.index(node) + 1,
+    tree.rows_under(tree.parent(node), tree.index(node)),
+  )
+}
