@@ -105,6 +105,10 @@ pub spec fn Hierarchy.empty() -> Hierarchy {
 }
 
 pub spec fn Hierarchy.with_state(self, node: u32, is_open: Bool) -> Hierarchy {
+  claim every other: Int {
+    result.is_open(other) == if other == node { is_open } else { @is_open(other) }
+  }
+
   Hierarchy { ..self, states: @states.set(node, is_open) }
 }
 

@@ -96,7 +96,7 @@ pub fn Outline.get(self, node: NodeId) -> edit T? {
 pub fn Outline.has(self, node: NodeId) -> Bool { @get(node) is not none }
 
 pub fn Outline.row_count(self) -> Size {
-  tested claim result == @tree.walk().size
+  tested claim result == @tree.hierarchy.walk().size
 
   @tree.row_count()
 }
@@ -106,7 +106,7 @@ pub fn Outline.node_at(self, row: Int) -> NodeId? {
   tested claim if result is some(node) {
     @shows(row, node)
   } else {
-    not 0 <= row < @tree.walk().size
+    not 0 <= row < @tree.hierarchy.walk().size
   }
 
   if not 0 <= row < @row_count() { return none }
@@ -133,7 +133,7 @@ pub fn Outline.nearest_row(self, node: NodeId) -> Size fails Refusal {
 // of the list, as it does when a list is short or is scrolled too far.
 pub fn Outline.rows(self, start: Int, count: Int) -> List<Row> {
   spec first = max(start, 0)
-  tested claim result.size == max(min(start + count, @tree.walk().size) - first, 0)
+  tested claim result.size == max(min(start + count, @tree.hierarchy.walk().size) - first, 0)
   tested claim every at, row in result { row.number == first + at and @shows(row.number, row.node) }
 
   window = existing_rows(start, count, @row_count()) else return []
@@ -357,12 +357,12 @@ inline fn Outline.found_id(self, slot: Slot, is_reused: Bool) -> NodeId {
 
 // Whether a top-down walk that skips collapsed branches meets this node at this row.
 pub spec fn Outline.shows(self, row: Int, node: NodeId) -> Bool {
-  0 <= row < @tree.walk().size and @tree.walk()[row] == node.slot and @has(node)
+  0 <= row < @tree.hierarchy.walk().size and @tree.hierarchy.walk()[row] == node.slot and @has(node)
 }
 
 // Whether a node is expanded, or none if it isn't in the outline.
 pub spec fn Outline.state_of(self, node: NodeId) -> Bool? {
-  if @has(node) { @tree.state(node.slot) } else { none }
+  if @has(node) { @tree.hierarchy.is_open(node.slot) } else { none }
 }
 
 // Whether the same nodes have the same values as before.
@@ -382,8 +382,8 @@ pub spec fn Outline.keeps_states(self, before: Outline<T>, except: NodeId?) -> B
 spec fn Outline.entries_match_tree(self) -> Bool {
   every slot, entry in @entries {
     match entry {
-      :live(generation, _) => @tree.reuse_of(slot) == (generation > 0)
-      :vacant(_) => @tree.reuse_of(slot) is none
+      :live(generation, _) => @tree.has(slot) and @tree.reused.at(slot) == (generation > 0)
+      :vacant(_) => not @tree.has(slot)
     }
   }
 }

@@ -16,6 +16,7 @@ part proofs/balance
 part proofs/blocks
 part proofs/families
 part proofs/links
+part proofs/rows
 part proofs/runs
 part row_tree/balance
 part row_tree/editing
@@ -26,7 +27,7 @@ part row_tree/reading
 part row_tree/walk
 
 import masks
-import ./hierarchy { Hierarchy }
+import ./hierarchy { Hierarchy, child_follows_parent, root_has_all_rows }
 import ./labels { Labels }
 
 // A node's number. The outline chooses these.
@@ -205,6 +206,8 @@ fn RowTree.head_of(self, slot: Slot) -> RunId? {
 }
 
 fn RowTree.spot_of(self, slot: Slot) -> Spot {
+  claim result.run == @node_run(slot), result.index == @node_index(slot)
+
   home = @home(slot)
   if home.index == at_head { @runs[home.run].holder() } else { home }
 }
@@ -255,12 +258,26 @@ fn RowTree.span(self, spot: Spot) -> u32 {
 }
 
 pub fn RowTree.row_count(self) -> Size {
-  tested claim if @is_sound() { result == @walk().size }
+  claim result == @total(top)
+  claim if @is_sound() { result == @hierarchy.walk().size } by {
+    prove @owns_head(root)
+    run_spans_range(self, top)
+    offset_counts_rows(self, top, @count(top))
+    root_has_all_rows(@hierarchy)
+  }
 
   @rows_in(top)
 }
 
 pub fn RowTree.is_open(self, slot: Slot) -> Bool {
+  proved require @is_sound(), @has(slot)
+  claim result == @hierarchy.is_open(slot)
+
+  proof {
+    node_has_cell(self, slot)
+    cell_is_holder(self, @node_run(slot), @node_index(slot))
+  }
+
   home = @home(slot)
   if home.index == at_head { @runs[home.run].kind is :open } else { @cell(home).is_open() }
 }

@@ -1,0 +1,417 @@
+// Why the counts in the B-trees give the rows of the hierarchy's walk.
+
+part of row_tree
+
+// Whether all is right, except that a node may be loose.
+spec fn RowTree.is_intact(self) -> Bool { @is_tidy() and @is_balanced() }
+
+spec fn RowTree.only_loose_node(self, loose: Int) -> Bool {
+  every slot: Int { @loose_nodes.at(slot) == (slot == loose and slot != root) }
+}
+
+// Whether every run has a way up to the top.
+spec fn RowTree.is_rooted(self) -> Bool {
+  @is_linked() and @is_nested() and @only_loose_node(root) and @hierarchy.is_tree()
+}
+
+spec fn RowTree.level(self, id: Int) -> Int { max(@hierarchy.level(@owner(id)), 0) }
+
+// How many forks of its family are above a run.
+spec fn RowTree.forks_above(self, id: Int) -> Int {
+  max(@height(@head(@owner(id))) - @height(id), 0)
+}
+
+spec fn RowTree.is_deeper(self, id: Int, than: Int) -> Bool {
+  @level(id) > @level(than)
+    or (@level(id) == @level(than) and @forks_above(id) > @forks_above(than))
+}
+
+proof fn run_leads_up(tree: RowTree, id: Int) {
+  spec up = tree.up(id)
+  spec index = tree.up_index(id)
+  spec owner = tree.owner(id)
+
+  require tree.is_rooted(), tree.is_used(id)
+
+  claim id < 1 << 32, tree.run_is_owned(id), tree.run_is_nested(id)
+  claim if id == top {
+    owner == root and tree.run(id).kind is :open and tree.hierarchy.shows_children(root)
+  }
+
+  claim if id != top {
+    tree.holds(up, index)
+      and tree.is_used(up)
+      and tree.is_deeper(id, up)
+      and tree.below(tree.cell_at(up, index)) == id
+  }
+
+  claim if id != top {
+    if tree.is_group(id) {
+      tree.height(up) == tree.height(id) + 1
+        and tree.id_at(up, index) == id
+        and tree.owner(up) == owner
+    } else {
+      tree.height(up) == 0
+        and tree.id_at(up, index) == owner
+        and owner != root
+        and tree.owner(up) == tree.hierarchy.parent(owner)
+        and (tree.run(id).kind is :open) == tree.hierarchy.is_open(owner)
+        and tree.hierarchy.is_visible(owner) == tree.hierarchy.shows_children(tree.owner(up))
+    }
+  }
+
+  prove id < 1 << 32 by { unfold tree.is_linked() }
+  prove tree.run_is_owned(id), tree.run_is_nested(id), tree.owns_head(root), tree.owns_head(owner)
+  root_has_all_rows(tree.hierarchy)
+  if id != top {
+    run_has_holder(tree, RunId(id))
+    cell_is_holder(tree, up, index)
+    prove tree.run_is_nested(up)
+    if not tree.is_group(id) { child_follows_parent(tree.hierarchy, owner) }
+  }
+}
+
+proof fn node_has_cell(tree: RowTree, slot: Int) {
+  spec id = tree.node_run(slot)
+
+  require tree.is_tidy(), tree.hierarchy.has(slot), slot != root, not tree.loose_nodes.at(slot)
+
+  claim tree.node_is_held(slot),
+    tree.is_used(id),
+    tree.owner(id) == tree.hierarchy.parent(slot),
+    tree.owns_head(slot)
+  claim tree.start(id) + tree.node_index(slot) == tree.hierarchy.index(slot)
+
+  prove tree.node_is_held(slot)
+  cell_is_holder(tree, id, tree.node_index(slot))
+  tidy_cell(tree, id, tree.node_index(slot))
+}
+
+// The rows of a family that come before a gap in one of its runs.
+spec fn RowTree.rows_to(self, id: Int, index: Int) -> Int {
+  @hierarchy.rows_under(@owner(id), @bound(id, index))
+}
+
+// The row that comes after a gap, if its family is visible.
+spec fn RowTree.row_at(self, id: Int, index: Int) -> Int {
+  @hierarchy.row(@owner(id)) + 1 + @rows_to(id, index)
+}
+
+proof fn offset_counts_rows(tree: RowTree, id: Int, index: Int) {
+  require tree.is_tidy(), tree.hierarchy.is_tree(), tree.is_used(id), 0 <= index <= tree.count(id)
+  decreases (
+    max(tree.hierarchy.level_limit - tree.hierarchy.level(tree.owner(id)), 0),
+    max(tree.height(id), 0),
+    index,
+  )
+  claim tree.offset(id, index) == tree.rows_to(id, index) - tree.rows_to(id, 0)
+
+  if index > 0 {
+    offset_counts_rows(tree, id, index - 1)
+    cell_is_holder(tree, id, index - 1)
+    tidy_cell(tree, id, index - 1)
+    item = tree.id_at(id, index - 1)
+    below = tree.below(tree.cell_at(id, index - 1))
+    if tree.height(id) == 0 { child_follows_parent(tree.hierarchy, item) }
+    if below != nothing {
+      run_spans_range(tree, below)
+      offset_counts_rows(tree, below, tree.count(below))
+    } else {
+      prove tree.hierarchy.children(item).size == 0
+    }
+  }
+}
+
+proof fn run_spans_range(tree: RowTree, id: Int) {
+  require tree.is_tidy(), tree.is_used(id)
+  claim tree.bound(id, tree.count(id)) == tree.stop(id)
+  claim tree.is_group(id)
+    or (tree.start(id) == 0 and tree.stop(id) == tree.hierarchy.children(tree.owner(id)).size)
+
+  prove tree.run_is_owned(id), tree.run_is_nested(id)
+}
+
+// A run starts at the row of the cell above it, or at the next if that's a node's.
+proof fn run_starts_at_holder(tree: RowTree, id: Int) {
+  require tree.is_tidy(), tree.is_rooted(), tree.is_used(id)
+  claim tree.row_at(id, 0)
+    == if id == top {
+      0
+    } else {
+      tree.row_at(tree.up(id), tree.up_index(id)) + Int(not tree.is_group(id))
+    }
+
+  run_leads_up(tree, id)
+  root_has_all_rows(tree.hierarchy)
+  if id != top {
+    tidy_cell(tree, tree.up(id), tree.up_index(id))
+    if not tree.is_group(id) { child_follows_parent(tree.hierarchy, tree.owner(id)) }
+  }
+}
+
+// The row that a climb from a cell adds up to, whether or not the counts are right.
+spec fn RowTree.climbed(self, id: Int, index: Int) -> Int {
+  decreases (@level(id), @forks_above(id))
+
+  if id == top or not @is_deeper(id, @up(id)) { return @offset(id, index) }
+  @offset(id, index) + Int(not @is_group(id)) + @climbed(@up(id), @up_index(id))
+}
+
+proof fn climbing_finds_row(tree: RowTree, id: Int, index: Int) {
+  require tree.is_tidy(), tree.is_rooted(), tree.holds(id, index)
+  decreases (tree.level(id), tree.forks_above(id))
+  claim tree.climbed(id, index) == tree.row_at(id, index)
+
+  cell_is_holder(tree, id, index)
+  run_leads_up(tree, id)
+  offset_counts_rows(tree, id, index)
+  run_starts_at_holder(tree, id)
+  if id != top { climbing_finds_row(tree, tree.up(id), tree.up_index(id)) }
+}
+
+// A path labels each run that a climb has been through with the index of its cell there. This says
+// that it's unbroken as far as `next`, and that the rows before its cells haven't changed.
+spec fn RowTree.keeps_path(self, before: RowTree, path: Labels<Int>, next: Spot) -> Bool {
+  every id: Int {
+    if path.at(id) != nothing {
+      @offset(id, path.at(id)) == before.offset(id, path.at(id))
+        and before.holds(id, path.at(id))
+        and (id == top
+          or path.at(before.up(id)) == before.up_index(id)
+          or (before.up(id) == next.run and before.up_index(id) == next.index))
+    }
+  }
+}
+
+proof fn path_keeps_climb(
+  before: RowTree,
+  after: RowTree,
+  path: Labels<Int>,
+  end: Spot,
+  id: Int,
+  index: Int,
+) {
+  require identical(after, RowTree { ..before, ends: after.ends }),
+    after.keeps_path(before, path, end),
+    path.at(end.run) == end.index
+  require 0 <= id < 1 << 32, index >= 0, path.at(id) == index
+  decreases (before.level(id), before.forks_above(id))
+  claim after.climbed(id, index) == before.climbed(id, index)
+
+  if id != top and before.is_deeper(id, before.up(id)) {
+    path_keeps_climb(before, after, path, end, before.up(id), before.up_index(id))
+  }
+}
+
+spec fn amount_at(spot: Spot, rows: Int, id: Int, index: Int) -> Int {
+  if id == spot.run and index == spot.index { rows } else { 0 }
+}
+
+spec fn RowTree.owes_both(self, start: Spot, kept: Int, spot: Spot, rows: Int) -> Bool {
+  every id: Int {
+    every index in 0..@count(id) {
+      @owed(id, index) == amount_at(start, kept, id, index) + amount_at(spot, rows, id, index)
+    }
+  }
+}
+
+// Giving a cell its rows leaves the cell above it short by as many, unless that's collapsed.
+proof fn adding_moves_debt(
+  before: RowTree,
+  after: RowTree,
+  start: Spot,
+  kept: Int,
+  spot: Spot,
+  rows: Int,
+) {
+  require before.is_rooted(),
+    before.owes_both(start, kept, spot, rows),
+    before.holds(spot.run, spot.index)
+  require identical(after, RowTree { ..before, ends: after.ends }),
+    after.keeps_offsets(before, spot.run)
+  require every index in 0..=before.count(spot.run) {
+    after.offset(spot.run, index)
+      == before.offset(spot.run, index) + if index > spot.index { rows } else { 0 }
+  }
+
+  claim after.owes_both(
+    start,
+    kept,
+    before.run(spot.run).holder(),
+    if spot.run == top or before.run(spot.run).kind is :closed { 0 } else { rows },
+  )
+
+  run_leads_up(before, spot.run)
+  debt = if spot.run == top or before.run(spot.run).kind is :closed { 0 } else { rows }
+  prove every id: Int {
+    every index in 0..after.count(id) {
+      after.owed(id, index)
+        == amount_at(start, kept, id, index)
+          + amount_at(before.run(spot.run).holder(), debt, id, index)
+    }
+  } by {
+    cell_is_holder(before, id, index)
+    below = before.below(before.cell_at(id, index))
+    prove after.total(below) == before.total(below) + if below == spot.run { rows } else { 0 }
+    prove after.weight(id, index)
+      == before.weight(id, index) + if below == spot.run { debt } else { 0 }
+    prove before.owed(id, index)
+      == amount_at(start, kept, id, index) + amount_at(spot, rows, id, index)
+  }
+}
+
+spec fn RowTree.only_state_differs(self, before: RowTree, slot: Slot, is_open: Bool) -> Bool {
+  identical(@hierarchy, before.hierarchy.with_state(slot, is_open))
+    and identical(self, RowTree { ..before, cells: @cells, runs: @runs, hierarchy: @hierarchy })
+    and every node: Int {
+      @hierarchy.has(node) == before.hierarchy.has(node)
+        and @hierarchy.is_open(node)
+          == if node == slot { is_open } else { before.hierarchy.is_open(node) }
+    }
+}
+
+// Whether just one node's cell, head and state have changed, and agree.
+spec fn RowTree.has_set_state(self, before: RowTree, slot: Slot, is_open: Bool) -> Bool {
+  @only_state_differs(before, slot, is_open)
+    and @runs.size == before.runs.size
+    and (every id: Int {
+      @run(id)
+        == if id >= 0 and id == before.head(slot) {
+          Run { ..before.run(id), kind: if is_open { :open } else { :closed } }
+        } else {
+          before.run(id)
+        }
+    })
+    and every id: Int {
+      every index in 0..before.count(id) {
+        cell = @cell_at(id, index)
+        was = before.cell_at(id, index)
+        if id == before.node_run(slot) and index == before.node_index(slot) {
+          cell.id == was.id
+            and not cell.is_group()
+            and cell.is_open() == is_open
+            and cell.is_reused() == was.is_reused()
+            and cell.shortcut() == was.shortcut()
+        } else {
+          cell == was
+        }
+      }
+    }
+}
+
+proof fn setting_state_keeps_links(before: RowTree, after: RowTree, slot: Slot, is_open: Bool) {
+  require before.is_tidy(), before.is_rooted(), before.hierarchy.has(slot), slot != root
+  require after.is_stored(), after.has_set_state(before, slot, is_open)
+  claim after.is_linked(), after.keeps_runs(before, nothing, nothing)
+
+  node_has_cell(before, slot)
+  prove before.spare_runs_are_sound() by { unfold before.is_linked() }
+  prove after.keeps_counts(before, nothing), after.keeps_firsts(before, nothing)
+  prove every id: Int {
+    after.up(id) == before.up(id)
+      and after.up_index(id) == before.up_index(id)
+      and after.is_group(id) == before.is_group(id)
+  }
+
+  prove after.keeps_runs(before, nothing, nothing)
+  prove after.has_owners()
+  prove every id: Int {
+    every index in 0..after.count(id) { after.cell_is_linked(id, index) }
+  } by {
+    cell_is_holder(before, id, index)
+  }
+
+  prove after.groups_are_held()
+  prove after.nodes_are_held()
+  unfold after.is_linked()
+}
+
+// Whether all is right but the counts of rows.
+spec fn RowTree.is_arranged(self) -> Bool {
+  @is_rooted()
+    and @heads_are_filled(nothing)
+    and @nodes_are_in_order()
+    and @families_are_whole()
+    and @is_balanced()
+}
+
+proof fn setting_state_leaves_debt(
+  before: RowTree,
+  after: RowTree,
+  slot: Slot,
+  spot: Spot,
+  is_open: Bool,
+) {
+  require before.is_arranged(), before.is_counted(), before.hierarchy.has(slot), slot != root
+  require spot.run == before.node_run(slot), spot.index == before.node_index(slot)
+  require after.only_state_differs(before, slot, is_open)
+  require after.is_linked(), after.keeps_runs(before, nothing, nothing)
+  claim after.is_arranged(),
+    after.only_owes(spot, after.node_weight(slot) - before.node_weight(slot))
+
+  node_has_cell(before, slot)
+  hierarchy.setting_keeps_tree(before.hierarchy, slot, is_open)
+  prove every id: Int { after.total(id) == before.total(id) }
+  prove after.runs_are_nested()
+  prove after.groups_are_adjacent()
+  prove after.nodes_are_in_order()
+  prove after.is_balanced()
+  prove every id: Int {
+    every index in 0..after.count(id) {
+      after.owed(id, index)
+        == if id == spot.run and index == spot.index {
+          after.node_weight(slot) - before.node_weight(slot)
+        } else {
+          0
+        }
+    }
+  } by {
+    prove before.item_leads_back(id, index),
+      after.took_over(before, id, id),
+      before.owed(id, index) == 0
+    item = before.id_at(id, index)
+    prove after.id_at(id, index) == item, after.total(item) == before.total(item)
+    prove item == slot or after.node_weight(item) == before.node_weight(item)
+  }
+}
+
+// A node's cell gives the rows of its branch, and where they start.
+proof fn cell_gives_rows(tree: RowTree, slot: Int) {
+  spec id = tree.node_run(slot)
+  spec index = tree.node_index(slot)
+
+  require tree.is_sound(), tree.hierarchy.has(slot), slot != root
+
+  claim tree.row_at(id, index) == tree.hierarchy.row(slot),
+    tree.climbed(id, index) == tree.hierarchy.row(slot)
+  claim tree.hierarchy.shows_children(tree.owner(id)) == tree.hierarchy.is_visible(slot)
+  claim tree.total(tree.head(slot)) == tree.hierarchy.rows_inside(slot)
+  claim (tree.head(slot) == nothing) == (tree.hierarchy.rows_inside(slot) == 0),
+    (tree.head(slot) == nothing) == (tree.hierarchy.children(slot).size == 0)
+  claim tree.offset(id, index + 1) - tree.offset(id, index) == tree.hierarchy.span(slot)
+
+  node_has_cell(tree, slot)
+  tidy_cell(tree, id, index)
+  climbing_finds_row(tree, id, index)
+  child_follows_parent(tree.hierarchy, slot)
+  head = tree.head(slot)
+  if head != nothing {
+    run_spans_range(tree, head)
+    offset_counts_rows(tree, head, tree.count(head))
+    cell_has_rows(tree, head, tree.count(head) - 1)
+  }
+}
+
+proof fn cell_has_rows(tree: RowTree, id: Int, index: Int) {
+  require tree.is_intact(), tree.holds(id, index)
+  decreases max(tree.height(id), 0)
+  claim tree.offset(id, index) < tree.offset(id, index + 1)
+
+  tidy_cell(tree, id, index)
+  prove tree.item_leads_back(id, index)
+  group = tree.id_at(id, index)
+  if tree.height(id) > 0 {
+    prove tree.is_settled(group)
+    cell_has_rows(tree, group, tree.count(group) - 1)
+  }
+}
