@@ -128,6 +128,10 @@ pub spec fn Hierarchy.with_node(self, node: u32, is_open: Bool) -> Hierarchy {
 
 // Takes a node out of its parent's children, which leaves it loose.
 pub spec fn Hierarchy.detached(self, node: u32) -> Hierarchy {
+  claim if @parent(node) >= 0 and @is_listed(node) {
+    result.has_spliced(self, node, @parent(node), @index(node), -1)
+  }
+
   parent = @parent(node)
   siblings = @children(parent)
   index = min(max(@index(node), 0), siblings.size)
@@ -143,6 +147,8 @@ pub spec fn Hierarchy.detached(self, node: u32) -> Hierarchy {
 
 // Puts a loose node among a parent's children.
 pub spec fn Hierarchy.attached(self, node: u32, parent: Int, index: Int) -> Hierarchy {
+  claim if parent >= 0 { result.has_spliced(self, node, parent, index, 1) }
+
   siblings = @children(parent)
   at = min(max(index, 0), siblings.size)
   Hierarchy {
@@ -153,6 +159,36 @@ pub spec fn Hierarchy.attached(self, node: u32, parent: Int, index: Int) -> Hier
     levels: @lowered(node, @level(parent) + 1 - @level(node)),
     level_limit: 2 * @level_limit,
   }
+}
+
+// Whether a parent has gained a child at an index, with a step of 1, or lost it, with a step of -1.
+pub spec fn Hierarchy.has_spliced(
+  self,
+  before: Hierarchy,
+  child: Int,
+  parent: Int,
+  index: Int,
+  step: Int,
+) -> Bool {
+  @size == before.size
+    and @parent(child) == parent
+    and (step == -1 or @index(child) == index)
+    and every node: Int {
+      @has(node) == before.has(node)
+        and @is_open(node) == before.is_open(node)
+        and (node == child or @parent(node) == before.parent(node))
+        and @children(node).size
+          == before.children(node).size + (if node == parent { step } else { 0 })
+        and if node != child and before.has(node) {
+          @index(node)
+            == before.index(node)
+              + if before.parent(node) == parent and before.index(node) >= index + Int(step == -1) {
+                step
+              } else {
+                0
+              }
+        }
+    }
 }
 
 // The indexes, with a step added to those of a parent's later children.

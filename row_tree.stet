@@ -18,10 +18,12 @@ part proofs/families
 part proofs/links
 part proofs/rows
 part proofs/runs
+part proofs/siblings
 part row_tree/balance
 part row_tree/editing
 part row_tree/linking
 part row_tree/packing
+part row_tree/placing
 part row_tree/pool
 part row_tree/reading
 part row_tree/walk
@@ -132,6 +134,9 @@ fn Cell.set_shortcut(edit self, first: Size) {
 type Home { run: [u8; 4], index: u8 }  // With a u32, padding would make this 8 bytes.
 
 const at_head = 255
+
+// A new node's home, until it has a cell.
+const no_home = Home { run: [0; 4], index: 0 }
 
 pub type RowTree {
   homes: List<Home>,  // By slot.

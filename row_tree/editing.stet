@@ -163,8 +163,8 @@ pub fn RowTree.insert(edit self, slot: Slot, place: Place, is_open: Bool) -> Row
   var cell = Cell { id: slot, bits: 0 }
   cell.set_flag(open_flag, is_open)
   cell.set_flag(reused_flag, slot < @homes.size)
-  if slot == @homes.size { @homes.push(Home { run: [0; 4], index: 0 }) }
-  @attach(cell, 1, place)
+  if slot == @homes.size { @homes.push(no_home) } else { @homes[slot] = no_home }
+  @attach(cell, place)
 }
 
 // Whether a place is among a node's descendants.
@@ -194,9 +194,8 @@ pub fn RowTree.move(edit self, slot: Slot, place: Place) -> (RowRange?, RowRange
   spot = @spot_of(slot)
   cell = @cell(spot)
   @strays += Int(cell.has_children())
-  rows = @span(spot)
-  removed = @detach(spot)
-  (removed, @attach(Cell { id: slot, bits: cell.bits & ~last_flag }, rows, place))
+  removed = @detach(slot)
+  (removed, @attach(cell, place))
 }
 
 // Removes a node and its descendants, hidden or not, and visits each of them in top-down order.
@@ -204,7 +203,7 @@ pub fn RowTree.move(edit self, slot: Slot, place: Place) -> (RowRange?, RowRange
 pub fn RowTree.remove(edit self, slot: Slot, visit: fn(Slot)) -> RowRange? {
   @pack_if_scattered()
   head = @head_of(slot)
-  removed = @detach(@spot_of(slot))
+  removed = @detach(slot)
   visit(slot)
 
   var pending: List<Spot> = [Spot { run: head else return removed, index: 0 }]
@@ -222,73 +221,4 @@ pub fn RowTree.remove(edit self, slot: Slot, visit: fn(Slot)) -> RowRange? {
   }
 
   removed
-}
-
-// Returns the gap for a place, or none if it's under a node that has no children yet.
-fn RowTree.gap_at(self, place: Place) -> Spot? {
-  match place {
-    :before(sibling) => @spot_of(sibling)
-    :after(sibling) => {
-      spot = @spot_of(sibling)
-      Spot { run: spot.run, index: spot.index + 1 }
-    }
-    :first_in(parent) => {
-      var run = try @head_of(parent)
-      while @is_fork(run) { run = @cell(Spot { run, index: 0 }).id }
-      Spot { run, index: 0 }
-    }
-    :last_in(parent) => {
-      var run = try @head_of(parent)
-      while @is_fork(run) {
-        run = @cell(Spot { run, index: Int(@runs[run].count) - 1 }).id
-      }
-
-      Spot { run, index: @runs[run].count }
-    }
-  }
-}
-
-// Gives a node that has no children an empty head, and returns the gap in it.
-fn RowTree.add_head(edit self, slot: Slot) -> Spot {
-  spot = @home(slot)
-  head = @new_run(Run { up: spot.run, index: u8(spot.index), kind: @cell(spot).kind_below() })
-  @set_home(slot, Spot { run: head, index: at_head })
-  Spot { run: head, index: 0 }
-}
-
-// Puts a node's cell at a place, and returns the rows that it takes up there.
-fn RowTree.attach(edit self, cell: Cell, rows: Size, place: Place) -> RowRange? {
-  :first_in(anchor) | :last_in(anchor) | :before(anchor) | :after(anchor) = place
-  spot = if @gap_at(place) is some(gap) { @make_room(gap) } else { @add_head(anchor) }
-  @put_cell(spot, cell)
-  @add_siblings(spot.run, 1)
-  RowRange { start: try @add_rows(spot, rows), count: rows }
-}
-
-// Takes a node out from among its siblings, and returns the rows that it took up. It keeps its
-// descendants.
-fn RowTree.detach(edit self, spot: Spot) -> RowRange? {
-  count: Int = @span(spot)
-  start = @add_rows(spot, -count)
-  _ = @take_cell(spot)
-  @add_siblings(spot.run, -1)
-  run = @runs[spot.run]
-  if run.count == 0 and spot.run != top {
-    @set_home(@cell(run.holder()).id, run.holder())
-    @free_run(spot.run)
-  } else {
-    @rebalance(spot.run)
-  }
-
-  RowRange { start: try start, count }
-}
-
-// Changes the count of siblings in each fork above a run.
-fn RowTree.add_siblings(edit self, start: RunId, siblings: Int) {
-  var run = @runs[start]
-  while run.kind is :group {
-    run = @runs[run.up]
-    edit count = @ends[run.first() + max_cells]
-    count = u32(count + siblings)
-  }
 }

@@ -25,3 +25,36 @@ pub spec fn covers_branch(range: RowRange?, tree: Hierarchy, slot: Int) -> Bool 
 pub spec fn covers_inside(range: RowRange?, tree: Hierarchy, slot: Int) -> Bool {
   is_range(range, tree.shows_children(slot), tree.row(slot) + 1, tree.rows_inside(slot))
 }
+
+// The node that a place is next to or under.
+pub spec fn Place.anchor(self) -> Slot {
+  :first_in(anchor) | :last_in(anchor) | :before(anchor) | :after(anchor) = self
+  anchor
+}
+
+pub spec fn Place.is_in(self, tree: Hierarchy) -> Bool {
+  tree.has(@anchor()) and (@anchor() != root or self is :first_in(_) | :last_in(_))
+}
+
+// The parent that a node gets at this place.
+pub spec fn Place.parent(self, tree: Hierarchy) -> Int {
+  match self {
+    :first_in(parent) | :last_in(parent) => parent
+    :before(sibling) | :after(sibling) => tree.parent(sibling)
+  }
+}
+
+// How many of that parent's children come before it.
+pub spec fn Place.index(self, tree: Hierarchy) -> Int {
+  match self {
+    :first_in(_) => 0
+    :last_in(parent) => tree.children(parent).size
+    :before(sibling) => tree.index(sibling)
+    :after(sibling) => tree.index(sibling) + 1
+  }
+}
+
+// The hierarchy with a loose node put at a place.
+pub spec fn placed(tree: Hierarchy, slot: Slot, place: Place) -> Hierarchy {
+  tree.attached(slot, place.parent(tree), place.index(tree))
+}
