@@ -16,6 +16,7 @@ part proofs/balance
 part proofs/blocks
 part proofs/families
 part proofs/links
+part proofs/packing
 part proofs/rows
 part proofs/runs
 part proofs/siblings
@@ -71,6 +72,8 @@ fn Run.first(self) -> Size {
 }
 
 fn Run.set_first(edit self, first: Size) {
+  claim @first_high * (1 << 32) + @first_low == first
+
   @first_high = u8(first >> 32)
   @first_low = u32(first & 0xffff_ffff)
 }
@@ -403,4 +406,12 @@ fn RowTree.index_in_family(self, spot: Spot) -> Size {
   }
 
   index
+}
+
+// Pushes an item or doesn't, where that's too hard to predict for a branch.
+inline fn push_if<T: Owned>(is_wanted: Bool, edit items: List<T>, take item: T) {
+  claim identical(items, if is_wanted { old items + [item] } else { old items })
+
+  items.push(item)
+  items.truncate(items.size - Int(not is_wanted))
 }

@@ -648,3 +648,60 @@ proof fn handing_over_keeps_links(before: RowTree, after: RowTree, from: RunId, 
   prove after.nodes_are_held()
   unfold after.is_linked()
 }
+
+proof fn block_holds_run(tree: RowTree, id: Int) {
+  require tree.is_linked(), tree.count(id) > 0
+  claim tree.count(id) <= size_of(tree.classes.at(tree.first(id))),
+    0 < tree.first(id),
+    tree.first(id) + tree.count(id) <= tree.cells.size
+  claim tree.cells.size + max_cells == tree.ends.size
+
+  unfold tree.is_linked()
+  prove tree.has_block(id)
+}
+
+proof fn writing_ends_keeps_links(before: RowTree, after: RowTree, id: RunId) {
+  require before.is_linked(),
+    before.count(id) > 0,
+    identical(after, RowTree { ..before, ends: after.ends }),
+    after.is_same_outside(before, before.first(id))
+  claim after.is_linked(), after.keeps_offsets(before, id), after.keeps_tallies(before, id)
+
+  unfold before.is_linked()
+  writing_keeps_other_runs(before, after, id)
+  unfold after.is_linked()
+}
+
+proof fn shortcut_shows_children(tree: RowTree, id: Int, index: Int) {
+  spec below = tree.below(tree.cell_at(id, index))
+
+  require tree.is_linked(),
+    tree.heads_are_filled(nothing),
+    tree.is_balanced(),
+    tree.holds(id, index)
+
+  claim tree.cell_at(id, index).has_children() == (below != nothing),
+    below == nothing or tree.count(below) > 0
+
+  cell_is_holder(tree, id, index)
+  if below != nothing {
+    prove tree.is_settled(below)
+    block_holds_run(tree, below)
+  }
+}
+
+proof fn shortcut_is_near(tree: RowTree, id: Int, index: Int) {
+  spec cell = tree.cell_at(id, index)
+
+  require tree.is_linked(),
+    tree.holds(id, index),
+    tree.cells.size < far,
+    tree.below(cell) != nothing
+
+  claim cell.shortcut() == tree.first(tree.below(cell)),
+    cell.kind_below() == tree.run(tree.below(cell)).kind
+
+  cell_is_holder(tree, id, index)
+  prove tree.has_block(tree.below(cell)) by { unfold tree.is_linked() }
+  if tree.count(tree.below(cell)) > 0 { block_holds_run(tree, tree.below(cell)) }
+}
