@@ -246,12 +246,13 @@ pub fn Outline.remove(edit self, node: NodeId) -> Removed<T> fails Refusal {
 
   top = @slot_of(node)
   var values = List<T>()
-  removed = @tree.remove(top, slot => {
+  (slots, removed) = @tree.remove(top)
+  for slot in slots {
     :live(generation, value) = replace(edit @entries[slot], :vacant(@spare_id))
       else panic("every node in the tree has an entry")
     values.push(value)
     if generation < u32.max_value() { @spare_id = NodeId { slot, generation: generation + 1 } }
-  })
+  }
 
   @size -= values.size
   Removed { values, change: Change { removed } }

@@ -17,6 +17,7 @@ part proofs/blocks
 part proofs/families
 part proofs/links
 part proofs/packing
+part proofs/removal
 part proofs/rows
 part proofs/runs
 part proofs/siblings
@@ -27,6 +28,7 @@ part row_tree/packing
 part row_tree/placing
 part row_tree/pool
 part row_tree/reading
+part row_tree/removal
 part row_tree/walk
 
 import masks

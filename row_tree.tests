@@ -152,7 +152,7 @@ test "siblings stay in order and in balance, wherever they're removed" {
 
   while not slots.is_empty() {
     row = order.pick(slots.size, edit rng)
-    expect tree.remove(slots.remove(row), _ => {}) == RowRange { start: row, count: 1 }
+    expect tree.remove(slots.remove(row)).1 == RowRange { start: row, count: 1 }
     if slots.size <= 200 or slots.size % 25 == 0 {
       expect_sound(tree)
       tree.expect_rows(slots)
@@ -242,8 +242,7 @@ test "the tree stays sound as branches open, close, move and are replaced" (seed
       0 => _ = tree.set_open(parent, rng.chance(0.5))
       1 => _ = tree.open_ancestors(slot)
       2 => {
-        var gone = List<Slot>()
-        _ = tree.remove(slot, removed => gone.push(removed))
+        (gone, _) = tree.remove(slot)
         slots.retain(kept => not gone.has(kept))
         for vacant in gone {
           expect_sound(tree)

@@ -197,28 +197,3 @@ pub fn RowTree.move(edit self, slot: Slot, place: Place) -> (RowRange?, RowRange
   removed = @detach(slot)
   (removed, @attach(cell, place))
 }
-
-// Removes a node and its descendants, hidden or not, and visits each of them in top-down order.
-// Returns the rows that they took up.
-pub fn RowTree.remove(edit self, slot: Slot, visit: fn(Slot)) -> RowRange? {
-  @pack_if_scattered()
-  head = @head_of(slot)
-  removed = @detach(slot)
-  visit(slot)
-
-  var pending: List<Spot> = [Spot { run: head else return removed, index: 0 }]
-  while pending.pop() is some(spot) {
-    cell = @cell(spot)
-    if cell.is_last() {
-      @free_block(@runs[spot.run].first(), class_of(spot.index + 1, cell.is_group()))
-      @free_run(spot.run)
-    } else {
-      pending.push(Spot { run: spot.run, index: spot.index + 1 })
-    }
-
-    if not cell.is_group() { visit(cell.id) }
-    if cell.has_children() { pending.push(Spot { run: @run_below(cell), index: 0 }) }
-  }
-
-  removed
-}
