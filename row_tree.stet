@@ -294,8 +294,25 @@ pub fn RowTree.is_open(self, slot: Slot) -> Bool {
 
 // Returns none if the node is hidden.
 pub fn RowTree.row_of(self, slot: Slot) -> Size? {
+  proved require @is_sound(), @has(slot)
+  claim if result is some(row) {
+    @hierarchy.is_visible(slot) and row == @hierarchy.row(slot)
+  } else {
+    not @hierarchy.is_visible(slot)
+  }
+
+  proof {
+    node_has_cell(self, slot)
+    cell_gives_rows(self, slot)
+  }
+
   var spot = @spot_of(slot), row: Size = 0
   loop {
+    invariant @holds(spot.run, spot.index),
+      row + @row_at(spot.run, spot.index) == @hierarchy.row(slot)
+    invariant @hierarchy.shows_children(@owner(spot.run)) == @hierarchy.is_visible(slot)
+
+    proof cell_leads_up(self, spot.run, spot.index)
     run = @climb_to(spot.run)
     if run.kind is :closed { return none }
     row += @rows_before(run.first(), spot.index)
@@ -307,8 +324,29 @@ pub fn RowTree.row_of(self, slot: Slot) -> Size? {
 
 // Returns the row of a node's outermost collapsed ancestor, or its own if it has none.
 pub fn RowTree.nearest_row(self, slot: Slot) -> Size {
+  spec shown = @hierarchy.stand_in(slot)
+  proved require @is_sound(), @has(slot)
+  claim result == @hierarchy.row(shown)
+
+  proof {
+    node_has_cell(self, slot)
+    cell_gives_rows(self, slot)
+  }
+
   var spot = @spot_of(slot), row: Size = 0
   loop {
+    invariant @holds(spot.run, spot.index)
+    invariant if @hierarchy.shows_children(@owner(spot.run)) {
+      row + @row_at(spot.run, spot.index) == @hierarchy.row(shown)
+    } else {
+      @hierarchy.stand_in(@owner(spot.run)) == shown
+    }
+
+    proof {
+      cell_leads_up(self, spot.run, spot.index)
+      run_leads_up(self, spot.run)
+    }
+
     run = @climb_to(spot.run)
     row += @rows_before(run.first(), spot.index)
     if spot.run == top { return row }
@@ -319,13 +357,30 @@ pub fn RowTree.nearest_row(self, slot: Slot) -> Size {
 
 // Returns the head of the family that a run is part of.
 fn RowTree.head_above(self, run: RunId) -> RunId {
+  proved require @is_sound(), @is_used(run)
+  claim result == @head(@owner(run)),
+    @is_used(result),
+    @owner(result) == @owner(run),
+    not @is_group(result)
+
   var at = run
-  while @runs[at].kind is :group { at = @runs[at].up }
+  while @runs[at].kind is :group {
+    invariant @is_used(at), @owner(at) == @owner(run)
+
+    proof group_has_fork(self, at)
+    at = @runs[at].up
+  }
+
   at
 }
 
 pub fn RowTree.parent_of(self, slot: Slot) -> Slot {
+  proved require @is_sound(), @has(slot)
+  claim result == @hierarchy.parent(slot), @hierarchy.has(result)
+
+  proof node_has_cell(self, slot)
   head = @head_above(@spot_of(slot).run)
+  proof run_leads_up(self, head)
   if head == top { root } else { @cell(@runs[head].holder()).id }
 }
 
@@ -377,34 +432,97 @@ fn RowTree.siblings_before(self, fork: RunId, index: Size) -> Size {
 }
 
 pub fn RowTree.child_count(self, parent: Slot) -> Size {
+  claim if @is_sound() and @hierarchy.has(parent) {
+    result == @hierarchy.children(parent).size
+  } by {
+    prove @owns_head(parent), @is_settled(@head(parent)), @run_is_owned(@head(parent))
+    if @head(parent) != nothing { run_spans_range(self, @head(parent)) }
+  }
+
   @siblings_in(@head_of(parent) else return 0)
 }
 
 pub fn RowTree.child_at(self, parent: Slot, index: Size) -> Slot {
   require index < @child_count(parent)
+  proved require @is_sound(), @hierarchy.has(parent), index < @hierarchy.children(parent).size
+  claim result == @hierarchy.children(parent)[index], @has(result)
 
+  prove @owns_head(parent), @head(parent) != nothing
+  proof run_spans_range(self, @head(parent))
   var run = @home(parent).run, offset: Size = index
   while @is_fork(run) {
-    (groups, are_forks) = @groups_in(run)
-    for group in groups {
-      run = group.id
-      siblings = @siblings_of(@runs[run], are_forks)
-      if offset < siblings { break }
-      offset -= siblings
-    }
+    invariant @is_used(run),
+      @owner(run) == parent,
+      @start(run) + offset == index,
+      index < @stop(run)
+
+    (run, offset) = @group_with(run, offset)
+  }
+
+  proof {
+    run_spans_range(self, run)
+    cell_is_holder(self, run, offset)
+    tidy_cell(self, run, offset)
+    child_follows_parent(@hierarchy, @id_at(run, offset))
   }
 
   @cell(Spot { run, index: offset }).id
 }
 
+// Finds the group that has one of a fork's nodes, and returns which of its own nodes that is.
+inline fn RowTree.group_with(self, fork: RunId, index: Size) -> (RunId, Size) {
+  proved require @is_sound(), @count(fork) > 0, @height(fork) > 0
+  claim @is_used(result.0),
+    @owner(result.0) == @owner(fork),
+    @start(result.0) + result.1 == @start(fork) + index,
+    @start(fork) + index < @stop(result.0)
+
+  (groups, are_forks) = @groups_in(fork)
+  proof cell_is_holder(self, fork, 0)
+  prove are_forks == (@height(fork) > 1)
+  var offset = index
+  for at, group in groups {
+    invariant @bound(fork, at) + offset == @start(fork) + index
+
+    proof {
+      cell_is_holder(self, fork, at)
+      tidy_cell(self, fork, at)
+    }
+
+    prove group.id == @id_at(fork, at), @is_settled(group.id)
+    siblings = @siblings_of(@runs[group.id], are_forks)
+    if offset < siblings { return (group.id, offset) }
+    offset -= siblings
+  }
+
+  panic("a fork's groups have all of its nodes")
+}
+
 // Returns how many siblings come before a node.
-pub fn RowTree.index_of(self, slot: Slot) -> Size { @index_in_family(@spot_of(slot)) }
+pub fn RowTree.index_of(self, slot: Slot) -> Size {
+  proved require @is_sound(), @has(slot)
+  claim result == @hierarchy.index(slot)
+
+  proof node_has_cell(self, slot)
+  @index_in_family(@spot_of(slot))
+}
 
 fn RowTree.index_in_family(self, spot: Spot) -> Size {
-  var run = @runs[spot.run], index = spot.index
-  while run.kind is :group {
+  proved require @is_sound(), @is_used(spot.run)
+  claim result == @start(spot.run) + spot.index
+
+  var id = spot.run, index = spot.index
+  while @runs[id].kind is :group {
+    invariant @is_used(id), @start(id) + index == @start(spot.run) + spot.index
+
+    proof {
+      group_has_fork(self, id)
+      fork_contains_group(self, id)
+    }
+
+    run = @runs[id]
     index += @siblings_before(run.up, run.index)
-    run = @runs[run.up]
+    id = run.up
   }
 
   index

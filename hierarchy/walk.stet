@@ -196,3 +196,47 @@ pub proof fn walk_meets_node(tree: Hierarchy, node: Int) {
     tree.rows_under(tree.parent(node), tree.index(node)),
   )
 }
+
+// The node whose row stands for this one. That's itself if it's visible, and otherwise its
+// outermost collapsed ancestor, as `stand_in_is_outermost` shows.
+pub spec fn Hierarchy.stand_in(self, node: Int) -> Int {
+  decreases max(@level(node), 0)
+
+  if @is_visible(node) { node } else { @stand_in(@parent(node)) }
+}
+
+pub proof fn stand_in_is_outermost(tree: Hierarchy, node: Int) {
+  spec shown = tree.stand_in(node)
+
+  require tree.is_tree(), tree.has(node), node != root
+  decreases max(tree.level(node), 0)
+
+  claim tree.has(shown), shown != root, tree.is_visible(shown)
+  claim if tree.is_visible(node) {
+    shown == node
+  } else {
+    tree.is_ancestor(shown, node) and not tree.is_open(shown)
+  }
+
+  child_follows_parent(tree, node)
+  root_has_all_rows(tree)
+  if not tree.is_visible(node) { stand_in_is_outermost(tree, tree.parent(node)) }
+}
+
+// A node's ancestors are in one line.
+pub proof fn ancestors_are_nested(tree: Hierarchy, node: Int, inner: Int, outer: Int) {
+  require tree.is_within(node, inner), tree.level(outer) <= tree.level(inner)
+  decreases max(tree.level(node), 0)
+  claim tree.is_within(node, outer) == tree.is_within(inner, outer)
+
+  if node != inner { ancestors_are_nested(tree, tree.parent(node), inner, outer) }
+}
+
+pub proof fn ancestor_has_children(tree: Hierarchy, node: Int, above: Int) {
+  require tree.is_tree(), tree.has(node), tree.is_ancestor(above, node)
+  decreases max(tree.level(node), 0)
+  claim tree.has(above), tree.children(above).size > 0
+
+  child_follows_parent(tree, node)
+  if tree.parent(node) != above { ancestor_has_children(tree, tree.parent(node), above) }
+}

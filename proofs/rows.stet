@@ -415,3 +415,29 @@ proof fn cell_has_rows(tree: RowTree, id: Int, index: Int) {
     cell_has_rows(tree, group, tree.count(group) - 1)
   }
 }
+
+// One step of a climb.
+proof fn cell_leads_up(tree: RowTree, id: Int, index: Int) {
+  spec up = tree.up(id)
+  spec above = tree.row_at(up, tree.up_index(id))
+
+  require tree.is_sound(), tree.holds(id, index)
+
+  claim tree.is_used(id)
+  claim if id == top {
+    tree.row_at(id, index) == tree.offset(id, index)
+      and tree.hierarchy.shows_children(tree.owner(id))
+      and tree.run(id).kind is :open
+  } else {
+    tree.holds(up, tree.up_index(id))
+      and tree.row_at(id, index) == above + Int(not tree.is_group(id)) + tree.offset(id, index)
+      and (tree.is_group(id) or above == tree.hierarchy.row(tree.owner(id)))
+      and tree.hierarchy.shows_children(tree.owner(id))
+        == (tree.run(id).kind is not :closed and tree.hierarchy.shows_children(tree.owner(up)))
+  }
+
+  cell_is_holder(tree, id, index)
+  run_leads_up(tree, id)
+  offset_counts_rows(tree, id, index)
+  run_starts_at_holder(tree, id)
+}
