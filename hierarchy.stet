@@ -269,3 +269,14 @@ pub proof fn dropping_keeps_tree(tree: Hierarchy, node: u32) {
   require tree.is_tree_except(node), tree.has(node), node != root
   claim tree.without(node).is_tree()
 }
+
+pub proof fn new_node_is_alone(tree: Hierarchy, node: u32, is_open: Bool, other: Int) {
+  require tree.is_tree(), not tree.has(node), tree.has(other)
+  decreases max(tree.level(other), 0)
+  claim not tree.with_node(node, is_open).is_within(other, node)
+
+  if other != root {
+    prove tree.is_under_parent(other)
+    new_node_is_alone(tree, node, is_open, tree.parent(other))
+  }
+}

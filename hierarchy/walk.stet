@@ -240,3 +240,75 @@ pub proof fn ancestor_has_children(tree: Hierarchy, node: Int, above: Int) {
   child_follows_parent(tree, node)
   if tree.parent(node) != above { ancestor_has_children(tree, tree.parent(node), above) }
 }
+
+// Whether the same nodes have the same children in the same order, whatever is open.
+pub spec fn Hierarchy.has_same_shape(self, other: Hierarchy) -> Bool {
+  identical(self, Hierarchy { ..other, states: @states })
+}
+
+// Whether a node's ancestors below `next` have been opened. `outermost` is the last of those that
+// was closed, or else the node itself.
+pub spec fn Hierarchy.has_opened_below(
+  self,
+  before: Hierarchy,
+  node: Int,
+  next: Int,
+  outermost: Int,
+) -> Bool {
+  @has_same_shape(before)
+    and before.is_ancestor(next, node)
+    and before.stand_in(node)
+      == (if before.shows_children(next) { outermost } else { before.stand_in(next) })
+    and every other: Int {
+      @is_open(other)
+        == (before.is_open(other)
+          or (before.is_ancestor(other, node) and before.level(other) > before.level(next)))
+    }
+}
+
+pub proof fn revealing_climbs(
+  before: Hierarchy,
+  earlier: Hierarchy,
+  after: Hierarchy,
+  node: u32,
+  next: u32,
+  outermost: Int,
+) {
+  require before.is_tree(),
+    earlier.has(next),
+    next != root,
+    earlier.has_opened_below(before, node, next, outermost)
+  require identical(
+    after,
+    if earlier.is_open(next) { earlier } else { earlier.with_state(next, true) },
+  )
+  claim after.has_opened_below(
+    before,
+    node,
+    earlier.parent(next),
+    if earlier.is_open(next) { outermost } else { next },
+  )
+
+  child_follows_parent(before, next)
+  within_parent(before, node, next)
+  prove every other: Int {
+    if before.is_within(node, other) and before.level(other) == before.level(next) { other == next }
+  } by {
+    ancestors_are_nested(before, node, next, other)
+  }
+}
+
+pub proof fn revealing_ends(before: Hierarchy, after: Hierarchy, node: u32, outermost: Int) {
+  require before.is_tree(), after.has_opened_below(before, node, root, outermost)
+  claim before.stand_in(node) == outermost
+  claim every other: Int {
+    after.is_open(other) == (before.is_open(other) or before.is_ancestor(other, node))
+  }
+
+  root_has_all_rows(before)
+  prove every other: Int {
+    if before.is_within(node, other) and before.level(other) <= 0 { other == root }
+  } by {
+    ancestors_are_nested(before, node, root, other)
+  }
+}

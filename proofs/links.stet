@@ -199,6 +199,10 @@ spec fn RowTree.keeps_kinds(self, before: RowTree) -> Bool {
   @runs.size == before.runs.size and every id: Int { @run(id).kind == before.run(id).kind }
 }
 
+spec fn RowTree.keeps_ups(self, before: RowTree) -> Bool {
+  @runs.size == before.runs.size and every id: Int { @up(id) == before.up(id) }
+}
+
 spec fn RowTree.keeps_counts(self, before: RowTree, except: Int) -> Bool {
   every id: Int { id == except or @count(id) == before.count(id) }
 }

@@ -507,3 +507,75 @@ proof fn empty_head_keeps_order(before: RowTree, after: RowTree, slot: Slot) {
   prove after.nodes_are_in_order()
   prove after.families_are_whole()
 }
+
+spec fn RowTree.has_added_node(self, before: RowTree, slot: Slot, is_open: Bool) -> Bool {
+  identical(@hierarchy, before.hierarchy.with_node(slot, is_open))
+    and identical(@reused, before.reused.set(slot, slot < before.hierarchy.size))
+}
+
+proof fn new_node_keeps_sound(before: RowTree, after: RowTree, slot: Slot, is_open: Bool) {
+  require before.is_sound(), not before.hierarchy.has(slot), slot <= before.hierarchy.size
+  require identical(after, RowTree {
+    ..before,
+    homes: after.homes,
+    hierarchy: after.hierarchy,
+    reused: after.reused,
+    loose_nodes: after.loose_nodes,
+  })
+
+  require after.has_added_node(before, slot, is_open),
+    after.only_loose_node(slot),
+    after.head(slot) == nothing,
+    after.homes.size == after.hierarchy.size
+  require every node: Int {
+    node == slot
+      or (after.home_run(node) == before.home_run(node)
+        and after.home_index(node) == before.home_index(node))
+  }
+
+  claim after.is_sound_but(slot)
+
+  hierarchy.adding_keeps_tree(before.hierarchy, slot, is_open)
+  prove every node: Int {
+    after.hierarchy.has(node) == (node == slot or before.hierarchy.has(node))
+  }
+
+  prove every node: Int {
+    if node != slot {
+      after.hierarchy.is_open(node) == before.hierarchy.is_open(node)
+        and after.hierarchy.parent(node) == before.hierarchy.parent(node)
+        and after.reused.at(node) == before.reused.at(node)
+    }
+  }
+
+  prove after.is_stored() and after.spare_runs_are_sound() by { unfold before.is_linked() }
+  prove after.has_owners()
+  prove every id: Int {
+    every index in 0..after.count(id) {
+      after.cell_is_linked(id, index) and after.cell_is_tidy(id, index)
+    }
+  } by {
+    cell_is_holder(before, id, index)
+    tidy_cell(before, id, index)
+    cell = before.cell_at(id, index)
+    prove after.cell_at(id, index) == cell, cell.is_group() or cell.id != slot
+    prove after.below(cell) == before.below(cell)
+    prove after.is_true(cell),
+      after.fits(cell, id),
+      not after.is_loose(cell),
+      after.leads_back(cell, id, index)
+    prove after.weight(id, index) == before.weight(id, index),
+      after.hierarchy.index(cell.id) == before.hierarchy.index(cell.id)
+  }
+
+  prove after.groups_are_held()
+  prove after.nodes_are_held()
+  prove after.is_linked() by { unfold after.is_linked() }
+  prove every id: Int {
+    if after.is_used(id) { after.run_is_nested(id) }
+  } by {
+    prove before.run_is_nested(id), before.run_is_owned(id)
+  }
+
+  cells_make_tidy(after)
+}

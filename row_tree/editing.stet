@@ -79,7 +79,7 @@ pub fn RowTree.set_open(edit self, slot: Slot, is_open: Bool) -> RowRange? {
   spec before = old @hierarchy
   require slot != root
   proved require @is_sound(), @has(slot)
-  claim @is_sound()
+  claim @is_sound(), @keeps_ups(old self)
   claim if before.is_open(slot) == is_open {
     result is none and identical(@hierarchy, before)
   } else {
@@ -122,7 +122,10 @@ inline fn RowTree.set_state(edit self, slot: Slot, spot: Spot, is_open: Bool) {
     spot.index == @node_index(slot),
     @hierarchy.is_open(slot) != is_open
   claim @is_arranged(), identical(@hierarchy, before.hierarchy.with_state(slot, is_open))
-  claim spot.run == @node_run(slot), spot.index == @node_index(slot), @holds(spot.run, spot.index)
+  claim @keeps_ups(before),
+    spot.run == @node_run(slot),
+    spot.index == @node_index(slot),
+    @holds(spot.run, spot.index)
   claim @only_owes(spot, if is_open { @total(@head(slot)) } else { -@total(@head(slot)) })
 
   proof {
@@ -147,11 +150,52 @@ inline fn RowTree.set_state(edit self, slot: Slot, spot: Spot, is_open: Bool) {
 // Opens a node's collapsed ancestors, and returns the rows that appear. Going upward, each opening
 // stops at the next ancestor that's still closed, so together they climb the path just once more.
 pub fn RowTree.open_ancestors(edit self, slot: Slot) -> RowRange? {
+  spec before = old @hierarchy
+  proved require @is_sound(), @has(slot)
+  claim @is_sound(), @hierarchy.has_same_shape(before)
+  claim every node: Int {
+    @hierarchy.is_open(node) == (before.is_open(node) or before.is_ancestor(node, slot))
+  }
+
+  claim if before.is_visible(slot) {
+    result is none and identical(@hierarchy, before)
+  } else {
+    covers_inside(result, @hierarchy, before.stand_in(slot))
+  }
+
+  proof {
+    node_has_cell(self, slot)
+    child_follows_parent(before, slot)
+    hierarchy.stand_in_is_outermost(before, slot)
+  }
+
   var at = @spot_of(slot).run, added: RowRange? = none
+  spec var outermost = Int(slot)
   while at != top {
+    invariant @is_sound(),
+      @is_used(at),
+      @hierarchy.has_opened_below(before, slot, @owner(at), outermost)
+    invariant if outermost == slot {
+      added is none and identical(@hierarchy, before)
+    } else {
+      covers_inside(added, @hierarchy, outermost)
+    }
+
+    proof run_leads_up(self, at)
+    spec earlier = @hierarchy
     run = @climb_to(at)
     if run.kind is :closed { added = @set_open(@cell(run.holder()).id, true) }
+    proof if run.kind is not :group {
+      hierarchy.revealing_climbs(before, earlier, @hierarchy, slot, Slot(@owner(at)), outermost)
+    }
+
+    spec outermost = if run.kind is :closed { @owner(at) } else { outermost }
     at = run.up
+  }
+
+  proof {
+    run_leads_up(self, top)
+    hierarchy.revealing_ends(before, @hierarchy, slot, outermost)
   }
 
   added
@@ -159,27 +203,87 @@ pub fn RowTree.open_ancestors(edit self, slot: Slot) -> RowRange? {
 
 // Adds a node with no children, in a vacant slot or the next new one. Returns its row, if any.
 pub fn RowTree.insert(edit self, slot: Slot, place: Place, is_open: Bool) -> RowRange? {
+  spec before = old @hierarchy
+  proved require @is_sound(),
+    not @hierarchy.has(slot),
+    slot <= @hierarchy.size,
+    place.is_in(@hierarchy)
+  claim @is_sound(),
+    identical(@hierarchy, placed(before.with_node(slot, is_open), slot, place)),
+    covers_branch(result, @hierarchy, slot)
+  claim identical(@reused, (old @reused).set(slot, slot < before.size))
+
   @pack_if_scattered()
+  cell = @add_node(slot, is_open)
+  prove place.anchor() == root or before.is_under_parent(place.anchor())
+  proof hierarchy.new_node_is_alone(before, slot, is_open, place.parent(before))
+  @attach(cell, place)
+}
+
+// Adds a loose node, and returns a cell for it.
+inline fn RowTree.add_node(edit self, slot: Slot, is_open: Bool) -> Cell {
+  spec before = old self
+  proved require @is_sound(), not @hierarchy.has(slot), slot <= @hierarchy.size
+  claim @is_sound_but(slot), @has_added_node(before, slot, is_open)
+  claim result.id == slot,
+    not result.is_group(),
+    result.is_open() == is_open,
+    result.is_reused() == @reused.at(slot)
+
   var cell = Cell { id: slot, bits: 0 }
   cell.set_flag(open_flag, is_open)
   cell.set_flag(reused_flag, slot < @homes.size)
+  @reused = proof_only(@reused.set(slot, slot < @hierarchy.size))
+  @loose_nodes = proof_only(@loose_nodes.set(slot, true))
+  @hierarchy = proof_only(@hierarchy.with_node(slot, is_open))
   if slot == @homes.size { @homes.push(no_home) } else { @homes[slot] = no_home }
-  @attach(cell, place)
+  proof new_node_keeps_sound(before, self, slot, is_open)
+  cell
 }
 
 // Whether a place is among a node's descendants.
 pub fn RowTree.is_inside(self, place: Place, slot: Slot) -> Bool {
+  spec is_within = @hierarchy.is_within(place.parent(@hierarchy), slot)
+  proved require @is_sound(), @has(slot), place.is_in(@hierarchy)
+  claim result == is_within
+
   if place == :first_in(slot) or place == :last_in(slot) { return true }
-  head = @head_of(slot) else return false
   :first_in(anchor) | :last_in(anchor) | :before(anchor) | :after(anchor) = place
+  prove @hierarchy.is_under_parent(slot),
+    @owns_head(slot),
+    @owns_head(root),
+    not @hierarchy.is_within(root, slot)
   if anchor == root { return false }
+  prove @hierarchy.is_under_parent(anchor),
+    is_within == @hierarchy.is_within(@hierarchy.parent(anchor), slot)
+  proof {
+    node_has_cell(self, anchor)
+    if is_within { hierarchy.ancestor_has_children(@hierarchy, anchor, slot) }
+  }
+
+  head = @head_of(slot) else return false
   var at = @spot_of(anchor).run
-  while at != head and at != top { at = @climb_to(at).up }
+  while at != head and at != top {
+    invariant @is_used(at), @hierarchy.is_within(@owner(at), slot) == is_within
+
+    proof run_leads_up(self, at)
+    prove @is_group(at) or @hierarchy.is_under_parent(@owner(at))
+    at = @climb_to(at).up
+  }
+
   at == head
 }
 
 // Whether a place is just before or after a node.
 pub fn RowTree.is_beside(self, place: Place, slot: Slot) -> Bool {
+  proved require @is_sound(), @has(slot), place.is_in(@hierarchy)
+  claim result == place.is_beside(@hierarchy, slot)
+
+  proof {
+    node_has_cell(self, slot)
+    child_follows_parent(@hierarchy, slot)
+  }
+
   gap = @gap_at(place) else return false
   spot = @spot_of(slot)
   if gap.run == spot.run { return 0 <= gap.index - spot.index <= 1 }
@@ -190,9 +294,23 @@ pub fn RowTree.is_beside(self, place: Place, slot: Slot) -> Bool {
 // Moves a node to a place that's neither inside it nor beside it. Returns the rows that it took up
 // before, and those that it takes up now.
 pub fn RowTree.move(edit self, slot: Slot, place: Place) -> (RowRange?, RowRange?) {
+  spec before = old @hierarchy
+  proved require @is_sound(),
+    @has(slot),
+    place.is_in(@hierarchy),
+    not place.is_beside(@hierarchy, slot),
+    not @hierarchy.is_within(place.parent(@hierarchy), slot)
+  claim @is_sound(), identical(@hierarchy, placed(before.detached(slot), slot, place))
+  claim covers_branch(result.0, before, slot), covers_branch(result.1, @hierarchy, slot)
+
   @pack_if_scattered()
   spot = @spot_of(slot)
   cell = @cell(spot)
+  proof {
+    node_has_cell(self, slot)
+    cell_is_holder(self, spot.run, spot.index)
+  }
+
   @strays += Int(cell.has_children())
   removed = @detach(slot)
   (removed, @attach(cell, place))

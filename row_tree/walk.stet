@@ -54,6 +54,10 @@ pub spec fn Place.index(self, tree: Hierarchy) -> Int {
   }
 }
 
+pub spec fn Place.is_beside(self, tree: Hierarchy, slot: Slot) -> Bool {
+  @parent(tree) == tree.parent(slot) and 0 <= @index(tree) - tree.index(slot) <= 1
+}
+
 // The hierarchy with a loose node put at a place.
 pub spec fn placed(tree: Hierarchy, slot: Slot, place: Place) -> Hierarchy {
   tree.attached(slot, place.parent(tree), place.index(tree))
