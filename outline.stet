@@ -137,14 +137,12 @@ pub fn Outline.rows(self, start: Int, count: Int) -> List<Row> {
   tested claim every at, row in result { row.number == first + at and @shows(row.number, row.node) }
 
   window = existing_rows(start, count, @row_count()) else return []
-  var rows = List<Row>()
-  rows.reserve(window.count)
 
   // Reading each generation during the walk would stall it at every cache miss. So it only starts
   // to load the entries, which the caller is about to read too.
-  @tree.visit_lines(window, line => {
+  var rows = @tree.map_lines(window, line => {
     @entries.prefetch(line.slot)
-    rows.push(row_for(line, NodeId { slot: line.slot, generation: 0 }))
+    row_for(line, NodeId { slot: line.slot, generation: 0 })
   })
 
   for edit row in rows { row.node.generation = @id_of(row.node.slot).generation }
@@ -171,10 +169,7 @@ fn existing_rows(start: Int, count: Int, row_count: Size) -> RowRange? {
 // doesn't exist has none.
 pub fn Outline.ancestors(self, row: Int) -> List<Row> {
   if not 0 <= row < @row_count() { return [] }
-  var rows = List<Row>()
-  rows.reserve(32)  // This is enough for most rows.
-  @tree.visit_ancestors(row, line => rows.push(row_for(line, @found_id(line.slot, line.is_reused))))
-  rows
+  @tree.map_ancestors(row, line => row_for(line, @found_id(line.slot, line.is_reused)))
 }
 
 // Returns a node's own state, which it keeps while it's hidden or has no children.

@@ -17,6 +17,7 @@ part proofs/blocks
 part proofs/families
 part proofs/links
 part proofs/packing
+part proofs/reading
 part proofs/removal
 part proofs/rows
 part proofs/runs
@@ -244,6 +245,10 @@ fn RowTree.run_below(self, cell: Cell) -> RunId {
 
 // Returns the position of that run's first cell.
 inline fn RowTree.first_below(self, cell: Cell) -> Size {
+  claim if @below(cell) != nothing and cell.shortcut() == min(@first(@below(cell)), far) {
+    result == @first(@below(cell))
+  }
+
   if cell.shortcut() == far { @runs[@run_below(cell)].first() } else { cell.shortcut() }
 }
 

@@ -85,9 +85,7 @@ fn RowTree.expect_rows(self, slots: [Slot]) {
   for row, slot in slots { expect @slot_at(row).0 == slot and @row_of(slot) == row }
   if slots.is_empty() { return }
 
-  var walked = List<Slot>()
-  @visit_lines(RowRange { start: 0, count: slots.size }, line => walked.push(line.slot))
-  expect walked == slots
+  expect @map_lines(RowRange { start: 0, count: slots.size }, line => line.slot) == slots
 }
 
 fn RowTree.expect_children(self, parent: Slot, slots: [Slot]) {

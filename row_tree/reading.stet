@@ -27,6 +27,10 @@ fn Cell.line(self, row: Size, depth: Size, is_last_child: Bool) -> Line {
 // Finds the cell that takes up one of a run's rows. Returns its position, and which of its rows
 // that is.
 inline fn RowTree.search(self, first: Size, row: u32) -> (Size, u32) {
+  claim every at in first..result.0 { @pool_end(at) <= row }
+  claim first <= result.0, result.0 >= first + max_cells or @pool_end(result.0) > row
+  claim result.1 == row - if result.0 == first { 0 } else { @pool_end(result.0 - 1) }
+
   // These may run past the run's last end, but an earlier one is sure to be past the row.
   ends = @ends[first..first + max_cells]
 
@@ -52,109 +56,285 @@ inline fn RowTree.prefetch_toward(self, first: Size, row: u32) {
   for line in 0..2 { @ends.prefetch(first + row - 4 + 16 * line) }
 }
 
-// Goes down to a row, and returns the position of its node's cell. On the way it calls `pass` with
-// each cell that the row is under, its position, and how far below the cell's first row the row is.
-inline fn RowTree.descend(self, row: Size, pass: fn(Cell, Size, u32)) -> Size {
-  var first = @runs[top].first(), offset = u32(row)
-  loop {
-    @prefetch_toward(first, offset)
-    (at, within) = @search(first, offset)
-    cell = @cells[at]
-    if within < cell.own_rows() { return at }
-    pass(cell, at, within)
-    offset = u32(within - cell.own_rows())
-    first = @first_below(cell)
+// A cell that takes up a row, its position, and how far below the cell's first row that row is.
+type Hit { cell: Cell, at: Size, within: u32, run: ProofOnly<Int> }
+
+fn Hit.is_above_row(self) -> Bool { @within >= @cell.own_rows() }
+
+// Searches a run for one of its own rows.
+inline fn RowTree.hit_in(self, run: ProofOnly<Int>, first: Size, offset: u32) -> Hit {
+  proved require @is_sound(), @shows_cell(run, 0), first == @first(run), offset < @total(run)
+  claim @is_hit(result, @row_at(run, 0) + offset), result.run == run
+
+  @prefetch_toward(first, offset)
+  (at, within) = @search(first, offset)
+  proof cell_is_holder(self, run, 0)
+  prove @pool_end(first + @count(run) - 1) > offset, @holds(run, at - first)
+  proof {
+    offset_counts_rows(self, run, at - first)
+    offset_counts_rows(self, run, at - first + 1)
   }
+
+  Hit { cell: @cells[at], at, within, run }
+}
+
+// Starts on the way down to a row.
+inline fn RowTree.first_hit(self, row: Size) -> Hit {
+  proved require @is_sound(), row < @total(top)
+  claim @is_hit(result, row), result.run == top, @owner(top) == root, not @is_group(top)
+
+  proof {
+    cell_leads_up(self, top, 0)
+    run_leads_up(self, top)
+  }
+
+  @hit_in(proof_only(top), @runs[top].first(), u32(row))
+}
+
+inline fn RowTree.hit_below(self, hit: Hit, _row: Size) -> Hit {
+  proved require @is_sound(), @is_hit(hit, _row), hit.is_above_row()
+  claim @is_hit(result, _row), result.run == @below(hit.cell)
+
+  proof cell_leads_down(self, hit.run, hit.at - @first(hit.run))
+  @hit_in(
+    proof_only(@below(hit.cell)),
+    @first_below(hit.cell),
+    u32(hit.within - hit.cell.own_rows()),
+  )
 }
 
 // Returns a row's slot, and whether another node had that slot before.
 pub fn RowTree.slot_at(self, row: Size) -> (Slot, Bool) {
   require row < @row_count()
+  proved require @is_sound()
+  claim @has(result.0), @hierarchy.walk().get(row) == result.0, result.1 == @reused.at(result.0)
 
-  cell = @cells[@descend(row, (_, _, _) => {})]
-  (cell.id, cell.is_reused())
+  var hit = @first_hit(row)
+  while hit.is_above_row() {
+    invariant @is_hit(hit, row)
+
+    hit = @hit_below(hit, row)
+  }
+
+  proof cell_describes_node(self, hit.run, hit.at - @first(hit.run))
+  (hit.cell.id, hit.cell.is_reused())
 }
 
 // A cell that a walk has yet to visit. After it come the rest of its run.
-type Pending { at: Int, depth: u32 }
+type Pending { at: Int, depth: u32, run: ProofOnly<Int> }
 
-// The bottom of a walk's stack. It's deeper than any node, so it's no node's sibling.
-const end_of_walk = Pending { at: 0, depth: u32.max_value() }
+// The depth of the bottom of a walk's stack. That's deeper than any node, so it's no node's
+// sibling.
+const end_depth = u32.max_value()
 
-// Saves the cell after this one for later, if there is one. That's too hard to predict for a
-// branch.
-inline fn save_next(edit pending: List<Pending>, cell: Cell, at: Int, depth: u32) {
-  pending.push(Pending { at: at + 1, depth })
-  pending.truncate(pending.size - Int(cell.is_last()))
+// Saves the cell after this one for later, if there is one, before going below this one.
+inline fn RowTree.save_next(self, edit pending: List<Pending>, cell: Cell, current: Pending) {
+  spec index = current.at - @first(current.run)
+  spec below = @below(cell)
+  proved require @is_sound(), @is_walking(current, pending, @row_at(current.run, index))
+  proved require cell == @cell_at(current.run, index), cell.is_open(), cell.has_children()
+  claim @is_stack(pending, below)
+
+  push_if(not cell.is_last(), edit pending, Pending { ..current, at: current.at + 1 })
 }
 
-// Returns the stack that a walk from the top would have when it got to this row.
-fn RowTree.pending_at(self, row: Size) -> List<Pending> {
+// Returns a row's cell, and the stack that a walk from the top would have when it got there.
+fn RowTree.walk_to(self, row: Size) -> (Pending, List<Pending>) {
+  proved require @is_sound(), row < @total(top)
+  claim @is_walking(result.0, result.1, row)
+
   var pending = List<Pending>(), depth: u32 = 0
   pending.reserve(64)
-  pending.push(end_of_walk)
-  start = @descend(row, (cell, at, _) => {
-    save_next(edit pending, cell, at, depth)
-    depth += u32(cell.own_rows())
-  })
+  pending.push(Pending { at: 0, depth: end_depth, run: proof_only(nothing) })
+  var hit = @first_hit(row)
+  while hit.is_above_row() {
+    invariant @is_hit(hit, row), depth == @level(hit.run), @is_stack(pending, hit.run)
 
-  pending.push(Pending { at: start, depth })
-  pending
+    proof cell_leads_down(self, hit.run, hit.at - @first(hit.run))
+    @save_next(edit pending, hit.cell, Pending { at: hit.at, depth, run: hit.run })
+    depth += u32(hit.cell.own_rows())
+    hit = @hit_below(hit, row)
+  }
+
+  (Pending { at: hit.at, depth, run: hit.run }, pending)
 }
 
-// Visits the lines of these rows. It finds the first by the counts, and walks on from there.
-pub inline fn RowTree.visit_lines(self, rows: RowRange, visit: fn(Line)) {
+// Makes an item from the line of each of these rows. It finds the first by the counts, and walks on
+// from there.
+pub inline fn RowTree.map_lines<R: Owned>(self, rows: RowRange, make: fn(Line) -> R) -> List<R> {
   require rows.count > 0, rows.start + rows.count <= @row_count()
+  proved require @is_sound()
+  claim result.size == rows.count
+  claim every k, item in result {
+    any line: Line {
+      @is_line(line) and line.row == rows.start + k and identical(item, make(line))
+    }
+  }
 
-  var pending = @pending_at(rows.start)
-  start = pending.pop() else panic("the first row is pending")
-  var at = start.at, depth = start.depth, row = rows.start
+  var (next, pending) = @walk_to(rows.start)
+  var items = List<R>(), row = rows.start
+  items.reserve(rows.count)
   end = rows.start + rows.count
   while row < end {
-    // Most cells are for a node with no children and a later sibling, so those get a tight loop.
+    invariant row == rows.start + items.size,
+      row <= end,
+      row == end or @is_walking(next, pending, row)
+    invariant every k, item in items {
+      any line: Line {
+        @is_line(line) and line.row == rows.start + k and identical(item, make(line))
+      }
+    }
+
+    // Most cells are for a node with no children and a later sibling, so those get a quick path.
     // They're the ones that have no bits but the lowest two.
-    var cell = @cells[at]
-    while cell.bits <= open_flag | reused_flag {
-      visit(Line { ..cell.line(row, depth, false), has_children: false })
+    cell = @cells[next.at]
+    if cell.bits <= open_flag | reused_flag {
+      items.push(make(@pass_plain(cell, edit next, pending, row)))
       row += 1
-      if row >= end { return }
-      at += 1
-      cell = @cells[at]
+    } else if @pass(cell, edit next, edit pending, row) is some(line) {
+      items.push(make(line))
+      row += 1
     }
+  }
 
-    if cell.is_open() and cell.has_children() {
-      save_next(edit pending, cell, at, depth)
-      at = @first_below(cell)
-      if cell.is_group() { continue }
+  items
+}
 
-      // What's pending at one depth is all under one parent.
-      visit(cell.line(row, depth, pending[pending.size - 1].depth != depth))
-      depth += 1
-    } else if cell.is_last() {
-      next = pending.pop() else panic("only the last row reaches the end of the walk")
-      visit(cell.line(row, depth, next.depth != depth))
-      at = next.at
-      depth = next.depth
-    } else {
-      visit(cell.line(row, depth, false))
-      at += 1
-    }
+// Walks past a node that has no children and a later sibling, and returns its line.
+inline fn RowTree.pass_plain(
+  self,
+  cell: Cell,
+  edit next: Pending,
+  _pending: [Pending],
+  row: Size,
+) -> Line {
+  proved require @is_sound(),
+    @is_walking(next, _pending, row),
+    cell == @pool_cell(next.at),
+    cell.bits <= open_flag | reused_flag
+  claim @is_line(result), result.row == row, @is_walking(next, _pending, row + 1)
 
-    row += 1
+  spec index = next.at - @first(next.run)
+  prove not cell.is_last(),
+    not cell.is_group(),
+    not cell.has_children(),
+    cell == @cell_at(next.run, index)
+  proof {
+    cell_leads_down(self, next.run, index)
+    cell_describes_node(self, next.run, index)
+    only_last_cell_ends_family(self, next.run, index)
+  }
+
+  next.at += 1
+  Line { ..cell.line(row, next.depth, false), has_children: false }
+}
+
+// Walks past any cell, and returns its line if it's a node's.
+inline fn RowTree.pass(
+  self,
+  cell: Cell,
+  edit next: Pending,
+  edit pending: List<Pending>,
+  row: Size,
+) -> Line? {
+  proved require @is_sound(),
+    @is_walking(next, pending, row),
+    cell == @pool_cell(next.at),
+    row < @total(top)
+  claim if result is some(line) {
+    @is_line(line)
+      and line.row == row
+      and (row + 1 == @total(top) or @is_walking(next, pending, row + 1))
+  } else {
+    @is_walking(next, pending, row)
+  }
+
+  spec index = next.at - @first(next.run)
+  prove cell == @cell_at(next.run, index)
+  proof {
+    cell_leads_down(self, next.run, index)
+    successor_has_next_row(self, next.run, index)
+    if not cell.is_group() { cell_describes_node(self, next.run, index) }
+  }
+
+  depth = next.depth
+  prove depth < end_depth
+  if cell.is_open() and cell.has_children() {
+    @save_next(edit pending, cell, next)
+    prove @comes_after(pending[pending.size - 1], next.run, index)
+    next = Pending { at: @first_below(cell), depth, run: proof_only(@below(cell)) }
+    if cell.is_group() { return none }
+    next.depth += 1
+
+    // What's pending at one depth is all under one parent.
+    cell.line(row, depth, pending[pending.size - 1].depth != depth)
+  } else if cell.is_last() {
+    next = pending.pop() else panic("only the last row reaches the end of the walk")
+    cell.line(row, depth, next.depth != depth)
+  } else {
+    next.at += 1
+    cell.line(row, depth, false)
   }
 }
 
-// Visits the lines of a row's ancestors, outermost first.
-pub fn RowTree.visit_ancestors(self, row: Size, visit: fn(Line)) {
+// Makes an item from the line of each of a row's ancestors, outermost first.
+pub fn RowTree.map_ancestors<R: Owned>(self, row: Size, make: fn(Line) -> R) -> List<R> {
+  spec node = @hierarchy.walk().get(row) else root
   require row < @row_count()
+  proved require @is_sound()
+  claim result.size + 1 == @hierarchy.level(node)
+  claim every k, item in result {
+    any line: Line {
+      @is_line(line)
+        and line.depth == k
+        and @hierarchy.is_within(node, line.slot)
+        and identical(item, make(line))
+    }
+  }
 
-  var depth: Size = 0, is_last_child = true
-  _ = @descend(row, (cell, _, within) => {
-    is_last_child = is_last_child & cell.is_last()
-    if not cell.is_group() {
-      visit(cell.line(row - within, depth, is_last_child))
-      depth += 1
+  var items = List<R>(), is_last_child = true
+  items.reserve(32)  // This is enough for most rows.
+  var hit = @first_hit(row)
+  while hit.is_above_row() {
+    invariant @is_hit(hit, row),
+      items.size == @level(hit.run),
+      is_last_child == @is_last_run(hit.run)
+    invariant every k, item in items {
+      any line: Line {
+        @is_line(line)
+          and line.depth == k
+          and @hierarchy.is_within(@owner(hit.run), line.slot)
+          and identical(item, make(line))
+      }
+    }
+
+    spec index = hit.at - @first(hit.run)
+    proof {
+      cell_is_holder(self, hit.run, index)
+      cell_leads_down(self, hit.run, index)
+      only_last_cell_ends_family(self, hit.run, index)
+    }
+
+    is_last_child = is_last_child & hit.cell.is_last()
+    if not hit.cell.is_group() {
+      proof cell_describes_node(self, hit.run, index)
+      line = hit.cell.line(row - hit.within, items.size, is_last_child)
+      prove @is_line(line), @hierarchy.is_within(line.slot, line.slot)
+      prove every above: Int {
+        if @hierarchy.is_within(@owner(hit.run), above) { @hierarchy.is_within(line.slot, above) }
+      }
+
+      items.push(make(line))
       is_last_child = true
     }
-  })
+
+    hit = @hit_below(hit, row)
+  }
+
+  proof cell_describes_node(self, hit.run, hit.at - @first(hit.run))
+  prove every above: Int {
+    if @hierarchy.is_within(@owner(hit.run), above) { @hierarchy.is_within(node, above) }
+  }
+
+  items
 }

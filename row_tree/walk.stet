@@ -62,3 +62,14 @@ pub spec fn Place.is_beside(self, tree: Hierarchy, slot: Slot) -> Bool {
 pub spec fn placed(tree: Hierarchy, slot: Slot, place: Place) -> Hierarchy {
   tree.attached(slot, place.parent(tree), place.index(tree))
 }
+
+// Whether a line is the truth about the node that the walk meets at its row.
+pub spec fn RowTree.is_line(self, line: Line) -> Bool {
+  @has(line.slot)
+    and @hierarchy.walk().get(line.row) == line.slot
+    and line.is_reused == @reused.at(line.slot)
+    and line.depth + 1 == @hierarchy.level(line.slot)
+    and line.is_last_child == @hierarchy.is_last_child(line.slot)
+    and line.has_children == (@hierarchy.children(line.slot).size > 0)
+    and line.is_open == @hierarchy.is_open(line.slot)
+}

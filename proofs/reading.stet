@@ -1,0 +1,190 @@
+// Why going down by the counts finds a row's node, and why walking on from there finds the next.
+
+part of row_tree
+
+// Whether a hit is the cell that takes up this row, in its run.
+spec fn RowTree.is_hit(self, hit: Hit, row: Int) -> Bool {
+  index = hit.at - @first(hit.run)
+  @shows_cell(hit.run, index)
+    and hit.cell == @cell_at(hit.run, index)
+    and @row_at(hit.run, index) + hit.within == row
+    and row < @row_at(hit.run, index + 1)
+}
+
+spec fn RowTree.shows_cell(self, id: Int, index: Int) -> Bool {
+  @holds(id, index) and @hierarchy.shows_children(@owner(id))
+}
+
+// One step of a descent.
+proof fn cell_leads_down(tree: RowTree, id: Int, index: Int) {
+  spec cell = tree.cell_at(id, index)
+  spec below = tree.below(cell)
+
+  require tree.is_sound(), tree.shows_cell(id, index)
+
+  claim cell.is_last() == (index + 1 == tree.count(id)),
+    tree.level(id) == tree.hierarchy.level(tree.owner(id))
+  claim if cell.is_open() and cell.has_children() {
+    tree.shows_cell(below, 0)
+      and top < below < 1 << 32
+      and tree.up(below) == id
+      and tree.up_index(below) == index
+      and cell.shortcut() == min(tree.first(below), far)
+      and tree.level(below) == tree.level(id) + cell.own_rows()
+      and tree.row_at(below, 0) == tree.row_at(id, index) + cell.own_rows()
+      and tree.row_at(below, 0) + tree.total(below) == tree.row_at(id, index + 1)
+  } else {
+    not cell.is_group() and tree.row_at(id, index + 1) == tree.row_at(id, index) + 1
+  }
+
+  cell_is_holder(tree, id, index)
+  tidy_cell(tree, id, index)
+  shortcut_shows_children(tree, id, index)
+  offset_counts_rows(tree, id, index)
+  offset_counts_rows(tree, id, index + 1)
+  prove tree.run_is_owned(id),
+    tree.owner(id) == root or tree.hierarchy.is_under_parent(tree.owner(id))
+  if not cell.is_group() { child_follows_parent(tree.hierarchy, cell.id) }
+  if below != nothing { run_starts_at_holder(tree, below) }
+}
+
+proof fn cell_has_nodes(tree: RowTree, id: Int, index: Int) {
+  require tree.is_sound(), tree.holds(id, index)
+  decreases max(tree.height(id), 0)
+  claim tree.bound(id, index) < tree.bound(id, index + 1)
+
+  tidy_cell(tree, id, index)
+  cell_is_holder(tree, id, index)
+  group = tree.id_at(id, index)
+  if tree.height(id) > 0 {
+    prove tree.is_settled(group)
+    cell_has_nodes(tree, group, 0)
+    bounds_rise(tree, group, 1, tree.count(group))
+    run_spans_range(tree, group)
+  }
+}
+
+// Whether no node of the family comes after a gap.
+spec fn RowTree.ends_family(self, id: Int, index: Int) -> Bool {
+  @bound(id, index) >= @hierarchy.children(@owner(id)).size
+}
+
+proof fn only_last_cell_ends_family(tree: RowTree, id: Int, index: Int) {
+  require tree.is_sound(), tree.holds(id, index)
+  decreases tree.forks_above(id)
+  claim tree.bound(id, index + 1) <= tree.hierarchy.children(tree.owner(id)).size
+  claim tree.ends_family(id, index + 1) == (index + 1 == tree.count(id) and tree.is_last_run(id))
+
+  cell_is_holder(tree, id, index)
+  run_spans_range(tree, id)
+  if index + 1 < tree.count(id) {
+    cell_has_nodes(tree, id, index + 1)
+    bounds_rise(tree, id, index + 2, tree.count(id))
+  }
+
+  if tree.is_group(id) {
+    group_has_fork(tree, id)
+    fork_contains_group(tree, id)
+    only_last_cell_ends_family(tree, tree.up(id), tree.up_index(id))
+  }
+}
+
+spec fn RowTree.is_last_run(self, id: Int) -> Bool {
+  not @is_group(id) or @ends_family(@up(id), @up_index(id) + 1)
+}
+
+proof fn cell_describes_node(tree: RowTree, id: Int, index: Int) {
+  spec cell = tree.cell_at(id, index)
+  spec shape = tree.hierarchy
+
+  require tree.is_sound(), tree.shows_cell(id, index), not cell.is_group()
+
+  claim tree.has(cell.id),
+    shape.walk().get(tree.row_at(id, index)) == cell.id,
+    shape.level(cell.id) == tree.level(id) + 1
+  claim cell.is_open() == shape.is_open(cell.id), cell.is_reused() == tree.reused.at(cell.id)
+  claim cell.has_children() == (shape.children(cell.id).size > 0),
+    shape.is_last_child(cell.id) == tree.ends_family(id, index + 1)
+  claim shape.parent(cell.id) == tree.owner(id), shape.is_under_parent(cell.id)
+
+  cell_is_holder(tree, id, index)
+  tidy_cell(tree, id, index)
+  shortcut_shows_children(tree, id, index)
+  cell_gives_rows(tree, cell.id)
+  child_follows_parent(shape, cell.id)
+  hierarchy.walk_meets_node(shape, cell.id)
+}
+
+// The cell that a walk visits once it has finished with this one, and all that's below it.
+spec fn RowTree.successor(self, id: Int, index: Int) -> (Int, Int) {
+  decreases (@level(id), @forks_above(id))
+
+  if index + 1 < @count(id) { return (id, index + 1) }
+  if id == top or not @is_deeper(id, @up(id)) {
+    (nothing, 0)
+  } else {
+    @successor(@up(id), @up_index(id))
+  }
+}
+
+proof fn successor_has_next_row(tree: RowTree, id: Int, index: Int) {
+  spec next = tree.successor(id, index)
+
+  require tree.is_sound(), tree.shows_cell(id, index)
+  decreases (tree.level(id), tree.forks_above(id))
+
+  claim tree.level(id) <= tree.row_at(id, index)
+  claim if next.0 == nothing {
+    tree.ends_family(id, index + 1) and tree.row_at(id, index + 1) == tree.total(top)
+  } else {
+    tree.shows_cell(next.0, next.1)
+      and tree.row_at(next.0, next.1) == tree.row_at(id, index + 1)
+      and tree.level(next.0) <= tree.level(id)
+      and tree.ends_family(id, index + 1) == (tree.level(next.0) < tree.level(id))
+  }
+
+  cell_leads_up(tree, id, index)
+  run_leads_up(tree, id)
+  offset_counts_rows(tree, id, index)
+  offset_counts_rows(tree, id, index + 1)
+  only_last_cell_ends_family(tree, id, index)
+  if id != top {
+    cell_is_holder(tree, tree.up(id), tree.up_index(id))
+    shortcut_shows_children(tree, tree.up(id), tree.up_index(id))
+    cell_leads_down(tree, tree.up(id), tree.up_index(id))
+    successor_has_next_row(tree, tree.up(id), tree.up_index(id))
+  }
+}
+
+// Whether an item is the successor of this cell.
+spec fn RowTree.comes_after(self, item: Pending, id: Int, index: Int) -> Bool {
+  (next, next_index) = @successor(id, index)
+  item.run == next
+    and if next == nothing {
+      item.depth == end_depth
+    } else {
+      item.at == @first(next) + next_index and item.depth == @level(next)
+    }
+}
+
+// Whether this is a walk's stack while it's in that run.
+spec fn RowTree.is_stack(self, pending: [Pending], id: Int) -> Bool {
+  pending.size > 0
+    and @comes_after(pending[pending.size - 1], id, @count(id) - 1)
+    and @is_chain(pending)
+}
+
+spec fn RowTree.is_chain(self, pending: [Pending]) -> Bool {
+  every k, item in pending {
+    item.run == nothing or (k > 0 and @comes_after(pending[k - 1], item.run, @count(item.run) - 1))
+  }
+}
+
+// Whether a walk that's at this cell is right about its depth and its row.
+spec fn RowTree.is_walking(self, next: Pending, pending: [Pending], row: Int) -> Bool {
+  index = next.at - @first(next.run)
+  @shows_cell(next.run, index)
+    and @row_at(next.run, index) == row
+    and next.depth == @level(next.run)
+    and @is_stack(pending, next.run)
+}
