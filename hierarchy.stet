@@ -1,6 +1,7 @@
 // What an outline's shape is, without the B-trees that store it: which node is whose child, in what
 // order, and which are open. Only claims and proofs use this, so none of it is compiled.
 
+part hierarchy/changes
 part hierarchy/walk
 
 import ./labels { Labels }

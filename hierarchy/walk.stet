@@ -201,6 +201,7 @@ pub proof fn walk_meets_node(tree: Hierarchy, node: Int) {
 // outermost collapsed ancestor, as `stand_in_is_outermost` shows.
 pub spec fn Hierarchy.stand_in(self, node: Int) -> Int {
   decreases max(@level(node), 0)
+  claim @is_within(node, result)
 
   if @is_visible(node) { node } else { @stand_in(@parent(node)) }
 }
