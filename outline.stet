@@ -7,6 +7,11 @@
 
 pub module
 
+part outline/registry
+part outline/terms
+
+import ./hierarchy { Hierarchy }
+import ./labels { Labels }
 import ./row_tree { Line, RowTree, Slot }
 
 // Refers to a node wherever it's moved, until it's removed. Nothing ties it to one outline, so use
@@ -60,54 +65,37 @@ Refusal is Shown {
   }
 }
 
-// A slot's node, with its generation, which is how many nodes had the slot before it. This is a
-// variant and not an optional record, so that the tag and the generation share a word. The vacant
-// slots form a list, in which each holds the spare id after its own.
-type Entry<T: Owned> = vacant(NodeId) | live(u32, T)
-
-// Ends that list. No node has the root's slot.
-const no_id = NodeId { slot: row_tree.root, generation: 0 }
-
 const max_nodes = (1 << 32) - 2
 
 pub type Outline<T: Owned> {
   tree: RowTree,
-  entries: List<Entry<T>>,  // By slot.
-  // The next id that will reuse a vacant slot. A slot whose generations have run out is left off
-  // the list, so no two nodes ever get the same id.
-  spare_id: NodeId,
+  registry: Registry<T>,
   // The number of nodes, hidden ones included.
   pub readonly size: Size,
 }
-  tested claim @tree.is_sound()
-  tested claim @entries_match_tree()
+  claim @tree.is_sound()
+  claim @entries_match_tree()
+  claim @size == @registry.count()
 
 pub fn Outline.new() -> Outline<T> {
-  Outline { tree: RowTree.new(), entries: [:vacant(no_id)], spare_id: no_id, size: 0 }
+  Outline { tree: RowTree.new(), registry: Registry.new(), size: 0 }
 }
 
 // Returns a node's value itself, so `if edit outline.get(node) is some(value)` can change it in
 // place. Returns none if the node has been removed.
-pub fn Outline.get(self, node: NodeId) -> edit T? {
-  :live(generation, value) = edit (try @entries.get(node.slot)) else return none
-  if generation == node.generation { value } else { none }
-}
+pub fn Outline.get(self, node: NodeId) -> edit T? { @registry.get(node) }
 
 pub fn Outline.has(self, node: NodeId) -> Bool { @get(node) is not none }
 
 pub fn Outline.row_count(self) -> Size {
-  tested claim result == @tree.hierarchy.walk().size
+  claim result == @shape().walk().size
 
   @tree.row_count()
 }
 
 // Returns the node that a row shows, or none if there's no such row.
 pub fn Outline.node_at(self, row: Int) -> NodeId? {
-  tested claim if result is some(node) {
-    @shows(row, node)
-  } else {
-    not 0 <= row < @tree.hierarchy.walk().size
-  }
+  claim if result is some(node) { @shows(row, node) } else { not 0 <= row < @shape().walk().size }
 
   if not 0 <= row < @row_count() { return none }
   (slot, is_reused) = @tree.slot_at(row)
@@ -117,11 +105,19 @@ pub fn Outline.node_at(self, row: Int) -> NodeId? {
 // Returns a node's row, or none if a collapsed ancestor hides it.
 pub fn Outline.row_of(self, node: NodeId) -> Size? fails Refusal {
   claim fails == not @has(node)
-  tested claim if succeeds {
+  claim if succeeds {
     every row: Int { (result == row) == @shows(row, node) }
   }
 
-  @tree.row_of(@slot_of(node))
+  slot = @slot_of(node)
+  proof if @shape().is_visible(slot) { hierarchy.walk_meets_node(@shape(), slot) }
+  prove every row, met in @shape().walk() {
+    @shape().is_visible(met) and @shape().row(met) == row
+  } by {
+    hierarchy.row_has_node(@shape(), row)
+  }
+
+  @tree.row_of(slot)
 }
 
 // Returns a node's row, or if it's hidden, the row of its outermost collapsed ancestor.
@@ -133,19 +129,22 @@ pub fn Outline.nearest_row(self, node: NodeId) -> Size fails Refusal {
 // of the list, as it does when a list is short or is scrolled too far.
 pub fn Outline.rows(self, start: Int, count: Int) -> List<Row> {
   spec first = max(start, 0)
-  tested claim result.size == max(min(start + count, @tree.hierarchy.walk().size) - first, 0)
-  tested claim every at, row in result { row.number == first + at and @shows(row.number, row.node) }
+  claim result.size == max(min(start + count, @shape().walk().size) - first, 0)
+  claim every at, row in result { row.number == first + at and @shows(row.number, row.node) }
 
   window = existing_rows(start, count, @row_count()) else return []
 
   // Reading each generation during the walk would stall it at every cache miss. So it only starts
   // to load the entries, which the caller is about to read too.
   var rows = @tree.map_lines(window, line => {
-    @entries.prefetch(line.slot)
+    @registry.entries.prefetch(line.slot)
     row_for(line, NodeId { slot: line.slot, generation: 0 })
   })
 
-  for edit row in rows { row.node.generation = @id_of(row.node.slot).generation }
+  for edit row in rows {
+    row.node.generation = @registry.id_of(row.node.slot).generation
+  }
+
   rows
 }
 
@@ -175,7 +174,7 @@ pub fn Outline.ancestors(self, row: Int) -> List<Row> {
 // Returns a node's own state, which it keeps while it's hidden or has no children.
 pub fn Outline.is_expanded(self, node: NodeId) -> Bool fails Refusal {
   claim fails == not @has(node)
-  tested claim if succeeds { @state_of(node) == result }
+  claim if succeeds { @state_of(node) == result }
 
   @tree.is_open(@slot_of(node))
 }
@@ -183,7 +182,7 @@ pub fn Outline.is_expanded(self, node: NodeId) -> Bool fails Refusal {
 // Returns none for a node at the top level.
 pub fn Outline.parent(self, node: NodeId) -> NodeId? fails Refusal {
   parent = @tree.parent_of(@slot_of(node))
-  if parent == row_tree.root { none } else { @id_of(parent) }
+  if parent == row_tree.root { none } else { @registry.id_of(parent) }
 }
 
 // Returns how many siblings come before a node.
@@ -197,7 +196,11 @@ pub fn Outline.child_count(self, parent: NodeId?) -> Size fails Refusal {
 // Returns one of those children, or none if the index is out of range.
 pub fn Outline.child_at(self, parent: NodeId?, index: Int) -> NodeId? fails Refusal {
   slot = @slot_or_root(parent)
-  if 0 <= index < @tree.child_count(slot) { @id_of(@tree.child_at(slot, index)) } else { none }
+  if 0 <= index < @tree.child_count(slot) {
+    @registry.id_of(@tree.child_at(slot, index))
+  } else {
+    none
+  }
 }
 
 // Adds a node with no children.
@@ -217,38 +220,27 @@ inline fn Outline.insert_within(
   is_expanded: Bool,
 ) -> Inserted fails Refusal {
   target = @resolve(place)
-  node = @new_id(max_slots)
-  @entries[node.slot] = :live(node.generation, value)
+  node = @registry.add(value, max_slots)
   @size += 1
-  Inserted { node, change: Change { added: @tree.insert(node.slot, target, is_expanded) } }
-}
-
-// Returns an id that has never been used, for a vacant slot.
-fn Outline.new_id(edit self, max_slots: Slot) -> NodeId fails Refusal {
-  if @spare_id != no_id {
-    :vacant(next) = @entries[@spare_id.slot] else panic("a spare id's slot is vacant")
-    return replace(edit @spare_id, next)
+  added = @tree.insert(node.slot, target, is_expanded)
+  prove every slot: Slot {
+    @tree.has(slot) == (slot == node.slot or (old @tree).has(slot))
   }
 
-  if @entries.size > max_slots { fail :full }
-  @entries.push(:vacant(no_id))
-  NodeId { slot: Slot(@entries.size - 1), generation: 0 }
+  prove every slot: Slot {
+    @tree.reused.at(slot)
+      == if slot == node.slot { node.generation > 0 } else { (old @tree).reused.at(slot) }
+  }
+
+  Inserted { node, change: Change { added } }
 }
 
 // Removes a node and its descendants. This takes time for each of them, to return its value.
 pub fn Outline.remove(edit self, node: NodeId) -> Removed<T> fails Refusal {
   claim if fails { identical(self, old self) }
 
-  top = @slot_of(node)
-  var values = List<T>()
-  (slots, removed) = @tree.remove(top)
-  for slot in slots {
-    :live(generation, value) = replace(edit @entries[slot], :vacant(@spare_id))
-      else panic("every node in the tree has an entry")
-    values.push(value)
-    if generation < u32.max_value() { @spare_id = NodeId { slot, generation: generation + 1 } }
-  }
-
+  (slots, removed) = @tree.remove(@slot_of(node))
+  values = @registry.vacate_all(slots)
   @size -= values.size
   Removed { values, change: Change { removed } }
 }
@@ -258,7 +250,7 @@ pub fn Outline.remove(edit self, node: NodeId) -> Removed<T> fails Refusal {
 pub fn Outline.move(edit self, node: NodeId, place: Place) -> Change fails Refusal {
   claim if fails { identical(self, old self) }
   claim @keeps_values(old self)
-  tested claim @keeps_states(old self, except: none)
+  claim @keeps_states(old self, except: none)
 
   slot = @slot_of(node)
   target = @resolve(place)
@@ -272,9 +264,9 @@ pub fn Outline.move(edit self, node: NodeId, place: Place) -> Change fails Refus
 pub fn Outline.expand(edit self, node: NodeId) -> Change fails Refusal {
   claim fails == not (old self).has(node)
   claim if fails { identical(self, old self) }
-  tested claim if succeeds { @state_of(node) == true }
+  claim if succeeds { @state_of(node) == true }
   claim @keeps_values(old self)
-  tested claim @keeps_states(old self, except: node)
+  claim @keeps_states(old self, except: node)
 
   Change { added: @tree.set_open(@slot_of(node), true) }
 }
@@ -283,9 +275,9 @@ pub fn Outline.expand(edit self, node: NodeId) -> Change fails Refusal {
 pub fn Outline.collapse(edit self, node: NodeId) -> Change fails Refusal {
   claim fails == not (old self).has(node)
   claim if fails { identical(self, old self) }
-  tested claim if succeeds { @state_of(node) == false }
+  claim if succeeds { @state_of(node) == false }
   claim @keeps_values(old self)
-  tested claim @keeps_states(old self, except: node)
+  claim @keeps_states(old self, except: node)
 
   Change { removed: @tree.set_open(@slot_of(node), false) }
 }
@@ -293,9 +285,9 @@ pub fn Outline.collapse(edit self, node: NodeId) -> Change fails Refusal {
 pub fn Outline.toggle(edit self, node: NodeId) -> Change fails Refusal {
   claim fails == not (old self).has(node)
   claim if fails { identical(self, old self) }
-  tested claim if succeeds { @state_of(node) == ((old self).state_of(node) == false) }
+  claim if succeeds { @state_of(node) == ((old self).state_of(node) == false) }
   claim @keeps_values(old self)
-  tested claim @keeps_states(old self, except: node)
+  claim @keeps_states(old self, except: node)
 
   if @is_expanded(node) { @collapse(node) } else { @expand(node) }
 }
@@ -339,47 +331,7 @@ fn Outline.slot_or_root(self, node: NodeId?) -> Slot fails Refusal {
   @slot_of(node else return row_tree.root)
 }
 
-fn Outline.id_of(self, slot: Slot) -> NodeId {
-  :live(generation, _) = @entries[slot] else panic("every node in the tree has an entry")
-  NodeId { slot, generation }
-}
-
 // The first node in a slot has the generation 0, so its entry needn't be read.
 inline fn Outline.found_id(self, slot: Slot, is_reused: Bool) -> NodeId {
-  if is_reused { @id_of(slot) } else { NodeId { slot, generation: 0 } }
-}
-
-// The claims above are written in these terms, which are never compiled.
-
-// Whether a top-down walk that skips collapsed branches meets this node at this row.
-pub spec fn Outline.shows(self, row: Int, node: NodeId) -> Bool {
-  0 <= row < @tree.hierarchy.walk().size and @tree.hierarchy.walk()[row] == node.slot and @has(node)
-}
-
-// Whether a node is expanded, or none if it isn't in the outline.
-pub spec fn Outline.state_of(self, node: NodeId) -> Bool? {
-  if @has(node) { @tree.hierarchy.is_open(node.slot) } else { none }
-}
-
-// Whether the same nodes have the same values as before.
-spec fn Outline.keeps_values(self, before: Outline<T>) -> Bool {
-  every node: NodeId { identical(@get(node), before.get(node)) }
-}
-
-// Whether the same nodes have the same values as before, and all but one have the same states.
-pub spec fn Outline.keeps_states(self, before: Outline<T>, except: NodeId?) -> Bool {
-  every node: NodeId {
-    identical(@get(node), before.get(node))
-      and (node == except or @state_of(node) == before.state_of(node))
-  }
-}
-
-// Whether the tree has just the live slots, and knows which of them have been reused.
-spec fn Outline.entries_match_tree(self) -> Bool {
-  every slot, entry in @entries {
-    match entry {
-      :live(generation, _) => @tree.has(slot) and @tree.reused.at(slot) == (generation > 0)
-      :vacant(_) => not @tree.has(slot)
-    }
-  }
+  if is_reused { @registry.id_of(slot) } else { NodeId { slot, generation: 0 } }
 }

@@ -27,9 +27,9 @@ fn sample() -> Outline<Text> {
 }
 
 fn id(outline: Outline<Text>, name: Str) -> NodeId {
-  slot = outline.entries.find_where(entry => entry is :live(_, value) and value == name)
+  slot = outline.registry.entries.find_where(entry => entry is :live(_, value) and value == name)
     else panic("no node is called {name}")
-  outline.id_of(Slot(slot))
+  outline.registry.id_of(Slot(slot))
 }
 
 fn shown(outline: Outline<Text>) -> Text {
@@ -45,8 +45,8 @@ fn shown(outline: Outline<Text>) -> Text {
 
 fn is_same(a: Outline<Text>, b: Outline<Text>) -> Bool {
   row_tree.is_same(a.tree, b.tree)
-    and a.entries == b.entries
-    and a.spare_id == b.spare_id
+    and a.registry.entries == b.registry.entries
+    and a.registry.spare_id == b.registry.spare_id
     and a.size == b.size
 }
 
@@ -284,7 +284,7 @@ test "a slot whose generations have run out is never used again" {
   var outline = Outline<Int>.new()
   first = outline.insert(:end, 0).node
   _ = outline.remove(first)
-  outline.spare_id.generation = u32.max_value()
+  outline.registry.spare_id.generation = u32.max_value()
   last = outline.insert(:end, 1).node
   _ = outline.remove(last)
   expect last.slot == first.slot and outline.insert(:end, 2).node.slot != first.slot
@@ -313,7 +313,7 @@ test "a steady turnover of branches needs no more memory" {
     _ = outline.remove(folder)
   }
 
-  expect outline.entries.size == 21  // The root has a slot.
+  expect outline.registry.entries.size == 21  // The root has a slot.
 }
 
 test "parents and children can be found while they're hidden" {

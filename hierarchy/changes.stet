@@ -203,18 +203,33 @@ pub proof fn detaching_removes_rows(tree: Hierarchy, node: u32) {
 }
 
 // `less` is the hierarchy in which the node is loose, or the one before it was added.
-pub proof fn attaching_adds_rows(less: Hierarchy, loose: Hierarchy, node: u32, parent: Int, index: Int) {
+pub proof fn attaching_adds_rows(
+  less: Hierarchy,
+  loose: Hierarchy,
+  node: u32,
+  parent: Int,
+  index: Int,
+) {
   spec more = loose.attached(node, parent, index)
+
   require more.is_tree(), loose.level(root) == 0, loose.has(node), node != root
-  require every other: Int { if loose.has(other) and other != node { less.agrees_at(loose, other, root) } }
+  require every other: Int {
+    if loose.has(other) and other != node { less.agrees_at(loose, other, root) }
+  }
+
   claim less.skips_branch(more, node, 0)
 
   child_follows_parent(more, node)
-  prove more.parent(node) == parent, more.index(node) == index, 0 <= index <= loose.children(parent).size
-  prove every other: Int { if more.has(other) and not more.is_within(other, node) { less.agrees_at(more, other, node) } } by {
+  prove more.parent(node) == parent,
+    more.index(node) == index,
+    0 <= index <= loose.children(parent).size
+  prove every other: Int {
+    if more.has(other) and not more.is_within(other, node) { less.agrees_at(more, other, node) }
+  } by {
     attaching_keeps_outsiders(loose, more, node, other)
     prove other != node, less.agrees_at(loose, other, root)
   }
+
   cutting_skips_branch(less, more, node, false)
 }
 

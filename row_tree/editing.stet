@@ -211,7 +211,9 @@ pub fn RowTree.insert(edit self, slot: Slot, place: Place, is_open: Bool) -> Row
   claim @is_sound(),
     identical(@hierarchy, placed(before.with_node(slot, is_open), slot, place)),
     covers_branch(result, @hierarchy, slot)
-  claim identical(@reused, (old @reused).set(slot, slot < before.size))
+  claim every other: Slot {
+    @reused.at(other) == if other == slot { slot < before.size } else { (old @reused).at(other) }
+  }
 
   @pack_if_scattered()
   cell = @add_node(slot, is_open)

@@ -1,0 +1,37 @@
+// The terms in which an outline's calls make their claims. None of this is compiled.
+
+part of outline
+
+// Which node is whose child, in what order, and which are open. Nodes go by their slots there.
+inline spec fn Outline.shape(self) -> Hierarchy { @tree.hierarchy }
+
+// Whether a top-down walk that skips collapsed branches meets this node at this row.
+pub spec fn Outline.shows(self, row: Int, node: NodeId) -> Bool {
+  0 <= row < @shape().walk().size and @shape().walk()[row] == node.slot and @has(node)
+}
+
+// Whether a node is expanded, or none if it isn't in the outline.
+pub spec fn Outline.state_of(self, node: NodeId) -> Bool? {
+  if @has(node) { @shape().is_open(node.slot) } else { none }
+}
+
+// Whether the same nodes have the same values as before.
+spec fn Outline.keeps_values(self, before: Outline<T>) -> Bool {
+  every node: NodeId { identical(@get(node), before.get(node)) }
+}
+
+// Whether the same nodes have the same values as before, and all but one have the same states.
+pub spec fn Outline.keeps_states(self, before: Outline<T>, except: NodeId?) -> Bool {
+  every node: NodeId {
+    identical(@get(node), before.get(node))
+      and (node == except or @state_of(node) == before.state_of(node))
+  }
+}
+
+// Whether the tree has just the live slots, and knows which of them have been reused.
+spec fn Outline.entries_match_tree(self) -> Bool {
+  @registry.entries.size == @shape().size and every slot: Slot {
+    @tree.has(slot) == @registry.is_live(slot)
+      and if @tree.has(slot) { @tree.reused.at(slot) == (@registry.removals.at(slot) > 0) }
+  }
+}
