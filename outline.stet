@@ -122,7 +122,18 @@ pub fn Outline.row_of(self, node: NodeId) -> Size? fails Refusal {
 
 // Returns a node's row, or if it's hidden, the row of its outermost collapsed ancestor.
 pub fn Outline.nearest_row(self, node: NodeId) -> Size fails Refusal {
-  @tree.nearest_row(@slot_of(node))
+  claim fails == not @has(node)
+  claim if succeeds {
+    @shape().walk().get(result) is some(shown) and @stands_for(shown, node)
+  }
+
+  slot = @slot_of(node)
+  proof {
+    hierarchy.stand_in_is_outermost(@shape(), slot)
+    hierarchy.walk_meets_node(@shape(), @shape().stand_in(slot))
+  }
+
+  @tree.nearest_row(slot)
 }
 
 // Returns the rows whose numbers are in start..start + count. The window may reach past either end
@@ -130,7 +141,7 @@ pub fn Outline.nearest_row(self, node: NodeId) -> Size fails Refusal {
 pub fn Outline.rows(self, start: Int, count: Int) -> List<Row> {
   spec first = max(start, 0)
   claim result.size == max(min(start + count, @shape().walk().size) - first, 0)
-  claim every at, row in result { row.number == first + at and @shows(row.number, row.node) }
+  claim every at, row in result { row.number == first + at and @is_true_row(row) }
 
   window = existing_rows(start, count, @row_count()) else return []
 
@@ -167,6 +178,14 @@ fn existing_rows(start: Int, count: Int, row_count: Size) -> RowRange? {
 // sticky headers, and their last-child flags say which guide lines run down into it. A row that
 // doesn't exist has none.
 pub fn Outline.ancestors(self, row: Int) -> List<Row> {
+  claim if @shape().walk().get(row) is some(slot) {
+    result.size == @depth(slot) and every depth, above in result {
+      @is_true_row(above) and above.depth == depth and @shape().is_ancestor(above.node.slot, slot)
+    }
+  } else {
+    result.is_empty()
+  }
+
   if not 0 <= row < @row_count() { return [] }
   @tree.map_ancestors(row, line => row_for(line, @found_id(line.slot, line.is_reused)))
 }
@@ -181,20 +200,41 @@ pub fn Outline.is_expanded(self, node: NodeId) -> Bool fails Refusal {
 
 // Returns none for a node at the top level.
 pub fn Outline.parent(self, node: NodeId) -> NodeId? fails Refusal {
+  claim fails == not @has(node)
+  claim if succeeds {
+    @has_parent(result) and slot_for(result) == @shape().parent(node.slot)
+  }
+
   parent = @tree.parent_of(@slot_of(node))
   if parent == row_tree.root { none } else { @registry.id_of(parent) }
 }
 
 // Returns how many siblings come before a node.
-pub fn Outline.index_of(self, node: NodeId) -> Size fails Refusal { @tree.index_of(@slot_of(node)) }
+pub fn Outline.index_of(self, node: NodeId) -> Size fails Refusal {
+  claim fails == not @has(node)
+  claim if succeeds {
+    @shape().children(@shape().parent(node.slot)).get(result) == node.slot
+  }
+
+  @tree.index_of(@slot_of(node))
+}
 
 // Counts a node's children, hidden or not. With no parent, it counts the top-level nodes.
 pub fn Outline.child_count(self, parent: NodeId?) -> Size fails Refusal {
+  claim fails == not @has_parent(parent)
+  claim if succeeds { result == @shape().children(slot_for(parent)).size }
+
   @tree.child_count(@slot_or_root(parent))
 }
 
 // Returns one of those children, or none if the index is out of range.
 pub fn Outline.child_at(self, parent: NodeId?, index: Int) -> NodeId? fails Refusal {
+  spec child = @shape().children(slot_for(parent)).get(index)
+  claim fails == not @has_parent(parent)
+  claim if succeeds {
+    if result is some(node) { @has(node) and child == node.slot } else { child is none }
+  }
+
   slot = @slot_or_root(parent)
   if 0 <= index < @tree.child_count(slot) {
     @registry.id_of(@tree.child_at(slot, index))

@@ -10,6 +10,33 @@ pub spec fn Outline.shows(self, row: Int, node: NodeId) -> Bool {
   0 <= row < @shape().walk().size and @shape().walk()[row] == node.slot and @has(node)
 }
 
+spec fn Outline.depth(self, slot: Int) -> Int { @shape().level(slot) - 1 }
+
+// Whether a row has the node that the walk meets there, with its true depth and flags.
+spec fn Outline.is_true_row(self, row: Row) -> Bool {
+  slot = row.node.slot
+  @shows(row.number, row.node)
+    and row.depth == @depth(slot)
+    and row.is_last_child == @shape().is_last_child(slot)
+    and row.has_children == (@shape().children(slot).size > 0)
+    and row.is_expanded == @shape().is_open(slot)
+}
+
+// Whether a slot is a visible node's own, or a hidden node's outermost collapsed ancestor's. That's
+// the only collapsed one with none above it.
+spec fn Outline.stands_for(self, shown: Int, node: NodeId) -> Bool {
+  @shape().is_visible(shown)
+    and (shown == node.slot
+      or (@shape().is_ancestor(shown, node.slot) and not @shape().is_open(shown)))
+}
+
+// A parent of none is the top level.
+spec fn Outline.has_parent(self, parent: NodeId?) -> Bool {
+  if parent is some(node) { @has(node) } else { true }
+}
+
+spec fn slot_for(parent: NodeId?) -> Slot { parent?.slot else row_tree.root }
+
 // Whether a node is expanded, or none if it isn't in the outline.
 pub spec fn Outline.state_of(self, node: NodeId) -> Bool? {
   if @has(node) { @shape().is_open(node.slot) } else { none }
