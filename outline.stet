@@ -12,7 +12,7 @@ part outline/terms
 
 import ./hierarchy { Hierarchy }
 import ./labels { Labels }
-import ./row_tree { Line, RowTree, Slot }
+import ./row_tree { Line, RowTree, Slot, covers_inside }
 
 // Refers to a node wherever it's moved, until it's removed. Nothing ties it to one outline, so use
 // it only with the one that it came from, or a later copy of that one.
@@ -307,6 +307,10 @@ pub fn Outline.expand(edit self, node: NodeId) -> Change fails Refusal {
   claim if succeeds { @state_of(node) == true }
   claim @keeps_values(old self)
   claim @keeps_states(old self, except: node)
+  claim @shape().has_same_shape((old self).shape())
+  claim if succeeds {
+    @is_reported(old self, result) and @is_toggle_of(old self, node.slot, result)
+  }
 
   Change { added: @tree.set_open(@slot_of(node), true) }
 }
@@ -318,6 +322,10 @@ pub fn Outline.collapse(edit self, node: NodeId) -> Change fails Refusal {
   claim if succeeds { @state_of(node) == false }
   claim @keeps_values(old self)
   claim @keeps_states(old self, except: node)
+  claim @shape().has_same_shape((old self).shape())
+  claim if succeeds {
+    @is_reported(old self, result) and @is_toggle_of(old self, node.slot, result)
+  }
 
   Change { removed: @tree.set_open(@slot_of(node), false) }
 }
@@ -328,6 +336,10 @@ pub fn Outline.toggle(edit self, node: NodeId) -> Change fails Refusal {
   claim if succeeds { @state_of(node) == ((old self).state_of(node) == false) }
   claim @keeps_values(old self)
   claim @keeps_states(old self, except: node)
+  claim @shape().has_same_shape((old self).shape())
+  claim if succeeds {
+    @is_reported(old self, result) and @is_toggle_of(old self, node.slot, result)
+  }
 
   if @is_expanded(node) { @collapse(node) } else { @expand(node) }
 }
@@ -335,7 +347,18 @@ pub fn Outline.toggle(edit self, node: NodeId) -> Change fails Refusal {
 // Makes a node visible, by opening those of its ancestors that are closed. No other node's state
 // changes, not even its own. The rows that appear are all under the outermost of those ancestors.
 pub fn Outline.reveal_node(edit self, node: NodeId) -> Change fails Refusal {
-  claim if fails { identical(self, old self) }
+  spec before = old self
+  claim fails == not before.has(node)
+  claim if fails { identical(self, before) }
+  claim if succeeds {
+    @shape().is_visible(node.slot) and @only_opened_ancestors(before, node)
+  }
+
+  claim @keeps_values(before), @shape().has_same_shape(before.shape())
+  claim if succeeds {
+    @is_reported(before, result)
+      and @is_toggle_of(before, before.shape().stand_in(node.slot), result)
+  }
 
   Change { added: @tree.open_ancestors(@slot_of(node)) }
 }

@@ -313,3 +313,15 @@ pub proof fn revealing_ends(before: Hierarchy, after: Hierarchy, node: u32, oute
     ancestors_are_nested(before, node, root, other)
   }
 }
+
+// A node's state only hides what's below it.
+pub proof fn state_keeps_visible(tree: Hierarchy, node: u32, is_open: Bool, other: Int) {
+  require tree.is_tree(), tree.has(other), tree.level(other) <= tree.level(node)
+  decreases max(tree.level(other), 0)
+  claim tree.with_state(node, is_open).is_visible(other) == tree.is_visible(other)
+
+  if other != root {
+    child_follows_parent(tree, other)
+    state_keeps_visible(tree, node, is_open, tree.parent(other))
+  }
+}

@@ -55,6 +55,32 @@ pub spec fn Outline.keeps_states(self, before: Outline<T>, except: NodeId?) -> B
   }
 }
 
+spec fn Outline.only_opened_ancestors(self, before: Outline<T>, node: NodeId) -> Bool {
+  every other: NodeId {
+    @state_of(other)
+      == if @has(other) and @shape().is_ancestor(other.slot, node.slot) {
+        some(true)
+      } else {
+        before.state_of(other)
+      }
+  }
+}
+
+// Whether a list that applies a change stays the same as the outline: the rows that it doesn't
+// delete are the ones that it doesn't insert, in the same order.
+spec fn Outline.is_reported(self, before: Outline<T>, change: Change) -> Bool {
+  row_tree.differ_by(before.shape(), change.removed, @shape(), change.added)
+}
+
+// Whether a change has just the rows of a node's descendants, if that node was opened or closed.
+spec fn Outline.is_toggle_of(self, before: Outline<T>, slot: Int, change: Change) -> Bool {
+  match (before.shape().is_open(slot), @shape().is_open(slot)) {
+    (false, true) => change.removed is none and covers_inside(change.added, @shape(), slot)
+    (true, false) => change.added is none and covers_inside(change.removed, before.shape(), slot)
+    else => change.removed is none and change.added is none
+  }
+}
+
 // Whether the tree has just the live slots, and knows which of them have been reused.
 spec fn Outline.entries_match_tree(self) -> Bool {
   @registry.entries.size == @shape().size and every slot: Slot {

@@ -200,7 +200,9 @@ spec fn RowTree.keeps_kinds(self, before: RowTree) -> Bool {
 }
 
 spec fn RowTree.keeps_ups(self, before: RowTree) -> Bool {
-  @runs.size == before.runs.size and every id: Int { @up(id) == before.up(id) }
+  @runs.size == before.runs.size and every id: Int {
+    @up(id) == before.up(id) and @up_index(id) == before.up_index(id)
+  }
 }
 
 spec fn RowTree.keeps_counts(self, before: RowTree, except: Int) -> Bool {

@@ -441,3 +441,69 @@ proof fn cell_leads_up(tree: RowTree, id: Int, index: Int) {
   offset_counts_rows(tree, id, index)
   run_starts_at_holder(tree, id)
 }
+
+proof fn opening_adds_range(less: Hierarchy, more: Hierarchy, slot: Int, range: RowRange?) {
+  require more.is_tree(),
+    more.has(slot),
+    slot != root,
+    less.has_same_shape(more),
+    not less.is_open(slot),
+    covers_inside(range, more, slot)
+  require every other: Int {
+    more.is_within(other, slot) or less.is_open(other) == more.is_open(other)
+  }
+
+  claim walk_without(more, range) == less.walk()
+
+  hierarchy.collapsing_removes_rows(less, more, slot)
+}
+
+proof fn revealing_adds_range(before: Hierarchy, after: Hierarchy, slot: Slot, range: RowRange?) {
+  require before.is_tree(),
+    after.is_tree(),
+    before.has(slot),
+    slot != root,
+    after.has_same_shape(before)
+  require every node: Int {
+    after.is_open(node) == (before.is_open(node) or before.is_ancestor(node, slot))
+  }
+
+  require if before.is_visible(slot) {
+    range is none and identical(after, before)
+  } else {
+    covers_inside(range, after, before.stand_in(slot))
+  }
+
+  claim after.is_visible(slot), walk_without(after, range) == before.walk()
+
+  hierarchy.stand_in_is_outermost(before, slot)
+  hierarchy.stand_in_is_outermost(after, slot)
+  prove every node: Int {
+    if before.is_ancestor(node, slot) and not before.is_open(node) {
+      before.is_within(node, before.stand_in(slot))
+    }
+  } by {
+    hierarchy.stand_in_has_collapsed(before, slot, node)
+  }
+
+  if not before.is_visible(slot) {
+    opening_adds_range(before, after, before.stand_in(slot), range)
+  }
+}
+
+proof fn state_keeps_climb(before: RowTree, after: RowTree, id: Int, index: Int) {
+  require after.keeps_runs(before, nothing, nothing),
+    after.keeps_ups(before),
+    before.is_rooted(),
+    after.is_rooted(),
+    before.holds(id, index)
+  decreases (before.level(id), before.forks_above(id))
+  claim after.climbed(id, index) == before.climbed(id, index)
+
+  cell_is_holder(before, id, index)
+  run_leads_up(before, id)
+  run_leads_up(after, id)
+  if id != top {
+    state_keeps_climb(before, after, before.up(id), before.up_index(id))
+  }
+}

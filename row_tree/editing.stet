@@ -83,16 +83,33 @@ pub fn RowTree.set_open(edit self, slot: Slot, is_open: Bool) -> RowRange? {
   claim if before.is_open(slot) == is_open {
     result is none and identical(@hierarchy, before)
   } else {
+    (closed, open) = if is_open { (before, @hierarchy) } else { (@hierarchy, before) }
     identical(@hierarchy, before.with_state(slot, is_open))
-      and is_range(
-        result,
-        @hierarchy.is_visible(slot),
-        @hierarchy.row(slot) + 1,
-        @hierarchy.rows_inside(slot),
-      )
+      and covers_inside(result, open, slot)
+      and walk_without(open, result) == closed.walk()
   }
 
   if @is_open(slot) == is_open { return none }
+  range = @flip(slot, is_open)
+  proof if is_open {
+    opening_adds_range(before, @hierarchy, slot, range)
+  } else {
+    opening_adds_range(@hierarchy, before, slot, range)
+  }
+
+  range
+}
+
+// Gives a node the state that it doesn't have.
+inline fn RowTree.flip(edit self, slot: Slot, is_open: Bool) -> RowRange? {
+  spec before = old self
+  proved require @is_sound(), @has(slot), @hierarchy.is_open(slot) != is_open
+  claim @is_sound(),
+    @keeps_ups(before),
+    identical(@hierarchy, before.hierarchy.with_state(slot, is_open))
+  claim covers_inside(result, if is_open { @hierarchy } else { before.hierarchy }, slot)
+
+  proof cell_gives_rows(self, slot)
   spot = @spot_of(slot)
   @set_state(slot, spot, is_open)
   head = @head_of(slot) else {
@@ -102,13 +119,17 @@ pub fn RowTree.set_open(edit self, slot: Slot, is_open: Bool) -> RowRange? {
   }
 
   count: Int = @rows_in(head)
-  spec stale = self
+  prove @owns_head(slot), count == before.total(head)
+  proof {
+    run_leads_up(self, head)
+    state_keeps_climb(before, self, spot.run, spot.index)
+  }
+
   row = @add_rows(spot, if is_open { count } else { -count })
-  prove @is_balanced(), @is_counted()
-  proof cell_gives_rows(self, slot)
-  prove @total(head) == count by {
-    prove stale.owns_head(slot)
-    run_leads_up(stale, head)
+  prove @is_balanced(), @is_counted(), @total(head) == count
+  proof {
+    cell_gives_rows(self, slot)
+    hierarchy.state_keeps_visible(before.hierarchy, slot, is_open, slot)
   }
 
   RowRange { start: (try row) + 1, count }
@@ -152,7 +173,8 @@ inline fn RowTree.set_state(edit self, slot: Slot, spot: Spot, is_open: Bool) {
 pub fn RowTree.open_ancestors(edit self, slot: Slot) -> RowRange? {
   spec before = old @hierarchy
   proved require @is_sound(), @has(slot)
-  claim @is_sound(), @hierarchy.has_same_shape(before)
+  claim @is_sound(), @hierarchy.has_same_shape(before), @hierarchy.is_visible(slot)
+  claim walk_without(@hierarchy, result) == before.walk()
   claim every node: Int {
     @hierarchy.is_open(node) == (before.is_open(node) or before.is_ancestor(node, slot))
   }
@@ -160,7 +182,9 @@ pub fn RowTree.open_ancestors(edit self, slot: Slot) -> RowRange? {
   claim if before.is_visible(slot) {
     result is none and identical(@hierarchy, before)
   } else {
-    covers_inside(result, @hierarchy, before.stand_in(slot))
+    not before.is_open(before.stand_in(slot))
+      and @hierarchy.is_open(before.stand_in(slot))
+      and covers_inside(result, @hierarchy, before.stand_in(slot))
   }
 
   proof {
@@ -198,6 +222,7 @@ pub fn RowTree.open_ancestors(edit self, slot: Slot) -> RowRange? {
     hierarchy.revealing_ends(before, @hierarchy, slot, outermost)
   }
 
+  proof revealing_adds_range(before, @hierarchy, slot, added)
   added
 }
 

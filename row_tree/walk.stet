@@ -73,3 +73,24 @@ pub spec fn RowTree.is_line(self, line: Line) -> Bool {
     and line.has_children == (@hierarchy.children(line.slot).size > 0)
     and line.is_open == @hierarchy.is_open(line.slot)
 }
+
+// The walk without a range of its rows, or none if the range is empty or runs past its end.
+pub spec fn walk_without(tree: Hierarchy, range: RowRange?) -> [Int]? {
+  walk = tree.walk()
+  RowRange { start, count } = range else return walk
+  if count > 0 and start + count <= walk.size {
+    walk[..start] + walk[start + count..]
+  } else {
+    none
+  }
+}
+
+// Whether two walks are the same, apart from a range of each.
+pub spec fn differ_by(
+  before: Hierarchy,
+  removed: RowRange?,
+  after: Hierarchy,
+  added: RowRange?,
+) -> Bool {
+  walk_without(before, removed) is some(rest) and walk_without(after, added) == rest
+}
