@@ -192,6 +192,23 @@ pub spec fn Hierarchy.has_spliced(
     }
 }
 
+// Whether the nodes that both have, apart from one, have the same parents and are in the same
+// order.
+pub spec fn Hierarchy.keeps_order(self, before: Hierarchy, except: Int) -> Bool {
+  every node: Int {
+    if node != except and node != root and @has(node) and before.has(node) {
+      @parent(node) == before.parent(node) and every other: Int {
+        if other != except
+            and other != root
+            and before.has(other)
+            and before.parent(other) == before.parent(node) {
+          (@index(other) < @index(node)) == (before.index(other) < before.index(node))
+        }
+      }
+    }
+  }
+}
+
 // The indexes, with a step added to those of a parent's later children.
 pub spec fn Hierarchy.shifted(self, parent: Int, from: Int, step: Int) -> Labels<Int> {
   opaque

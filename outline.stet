@@ -12,7 +12,7 @@ part outline/terms
 
 import ./hierarchy { Hierarchy }
 import ./labels { Labels }
-import ./row_tree { Line, RowTree, Slot, covers_inside }
+import ./row_tree { Line, RowTree, Slot, covers_branch, covers_inside }
 
 // Refers to a node wherever it's moved, until it's removed. Nothing ties it to one outline, so use
 // it only with the one that it came from, or a later copy of that one.
@@ -76,6 +76,12 @@ pub type Outline<T: Owned> {
   claim @tree.is_sound()
   claim @entries_match_tree()
   claim @size == @registry.count()
+  // A removed node's id never finds anything again.
+  claim every pub method except [get] {
+    every node: NodeId {
+      if (old self).was_removed(node) { @was_removed(node) and not @has(node) }
+    }
+  }
 
 pub fn Outline.new() -> Outline<T> {
   Outline { tree: RowTree.new(), registry: Registry.new(), size: 0 }
@@ -246,7 +252,21 @@ pub fn Outline.child_at(self, parent: NodeId?, index: Int) -> NodeId? fails Refu
 // Adds a node with no children.
 pub fn Outline.insert(edit self, place: Place, take value: T, is_expanded: Bool = false) -> Inserted
     fails Refusal {
-  claim if fails { identical(self, old self) }
+  spec before = old self
+  claim if not before.has_place(place) {
+    fails :no_such_node
+  } else if before.registry.is_full(max_nodes) {
+    fails :full
+  } else {
+    succeeds
+  }
+
+  claim if fails { identical(self, before) }
+  claim if succeeds {
+    @has_inserted(before, result, place)
+      and identical(@get(result.node), some(value))
+      and @state_of(result.node) == is_expanded
+  }
 
   @insert_within(max_nodes, place, value, is_expanded)
 }
@@ -259,6 +279,24 @@ inline fn Outline.insert_within(
   take value: T,
   is_expanded: Bool,
 ) -> Inserted fails Refusal {
+  spec before = old self
+  claim if not before.has_place(place) {
+    fails :no_such_node
+  } else if before.registry.is_full(max_slots) {
+    fails :full
+  } else {
+    succeeds
+  }
+
+  claim if fails { identical(self, before) }
+  claim if succeeds {
+    @has_inserted(before, result, place)
+      and identical(@get(result.node), some(value))
+      and @state_of(result.node) == is_expanded
+  }
+
+  claim identical(@registry.removals, before.registry.removals)
+
   target = @resolve(place)
   node = @registry.add(value, max_slots)
   @size += 1
@@ -277,7 +315,18 @@ inline fn Outline.insert_within(
 
 // Removes a node and its descendants. This takes time for each of them, to return its value.
 pub fn Outline.remove(edit self, node: NodeId) -> Removed<T> fails Refusal {
-  claim if fails { identical(self, old self) }
+  spec before = old self
+  claim fails == not before.has(node)
+  claim if fails { identical(self, before) }
+  claim if succeeds {
+    @has_removed(before, node, result.values) and @shape().keeps_order(before.shape(), node.slot)
+  }
+
+  claim if succeeds {
+    @is_reported(before, result.change)
+      and result.change.added is none
+      and covers_branch(result.change.removed, before.shape(), node.slot)
+  }
 
   (slots, removed) = @tree.remove(@slot_of(node))
   values = @registry.vacate_all(slots)
@@ -288,9 +337,25 @@ pub fn Outline.remove(edit self, node: NodeId) -> Removed<T> fails Refusal {
 // Moves a node and its descendants, which keep their ids and their open states. Their rows are
 // reported as removed and then added, unless the node is already at that place.
 pub fn Outline.move(edit self, node: NodeId, place: Place) -> Change fails Refusal {
-  claim if fails { identical(self, old self) }
-  claim @keeps_values(old self)
-  claim @keeps_states(old self, except: none)
+  spec before = old self
+  claim if not before.has(node) or not before.has_place(place) {
+    fails :no_such_node
+  } else if before.shape().is_within(place.target().parent(before.shape()), node.slot) {
+    fails :into_itself
+  } else {
+    succeeds
+  }
+
+  claim if fails { identical(self, before) }
+  claim @keeps_values(before)
+  claim @keeps_states(before, except: none)
+  claim if succeeds {
+    place.target().has(@shape(), node.slot) and @shape().keeps_order(before.shape(), node.slot)
+  }
+
+  claim if succeeds {
+    @is_reported(before, result) and @is_move_of(before, node, place, result)
+  }
 
   slot = @slot_of(node)
   target = @resolve(place)
@@ -364,6 +429,12 @@ pub fn Outline.reveal_node(edit self, node: NodeId) -> Change fails Refusal {
 }
 
 fn Outline.resolve(self, place: Place) -> row_tree.Place fails Refusal {
+  claim if @has_place(place) {
+    succeeds and result == place.target() and result.is_in(@shape())
+  } else {
+    fails :no_such_node
+  }
+
   match place {
     :start => :first_in(row_tree.root)
     :end => :last_in(row_tree.root)

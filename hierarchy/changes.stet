@@ -196,6 +196,8 @@ pub proof fn detaching_removes_rows(tree: Hierarchy, node: u32) {
   require tree.is_tree(), tree.has(node), node != root
   claim tree.detached(node).skips_branch(tree, node, 0),
     tree.detached(node).without(node).walk() == tree.detached(node).walk()
+  claim tree.detached(node).keeps_order(tree, node),
+    tree.detached(node).without(node).keeps_order(tree, node)
 
   child_follows_parent(tree, node)
   cutting_skips_branch(tree.detached(node), tree, node, false)

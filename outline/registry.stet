@@ -43,7 +43,7 @@ fn Registry.id_of(self, slot: Slot) -> NodeId {
 // Stores a value in a vacant slot, or else in a new one.
 fn Registry.add(edit self, take value: T, max_slots: Slot) -> NodeId fails Refusal {
   spec before = old self
-  claim fails == (before.spare_id == no_id and before.entries.size > max_slots)
+  claim fails == before.is_full(max_slots)
   claim if fails {
     fails :full and identical(self, before)
   } else {
@@ -107,6 +107,10 @@ spec fn Registry.is_live(self, slot: Int) -> Bool {
 }
 
 spec fn Registry.count(self) -> Int { @entries.count(entry => entry is :live(_, _)) }
+
+spec fn Registry.is_full(self, max_slots: Int) -> Bool {
+  @spare_id == no_id and @entries.size > max_slots
+}
 
 // Whether an id ends the list of spares, or is a vacant slot's next id and comes after this slot's.
 spec fn Registry.is_spare(self, node: NodeId, previous: Int) -> Bool {

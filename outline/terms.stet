@@ -81,6 +81,74 @@ spec fn Outline.is_toggle_of(self, before: Outline<T>, slot: Int, change: Change
   }
 }
 
+spec fn Place.target(self) -> row_tree.Place {
+  match self {
+    :start => :first_in(row_tree.root)
+    :end => :last_in(row_tree.root)
+    :first_child_of(parent) => :first_in(parent.slot)
+    :last_child_of(parent) => :last_in(parent.slot)
+    :before(sibling) => :before(sibling.slot)
+    :after(sibling) => :after(sibling.slot)
+  }
+}
+
+spec fn Outline.has_place(self, place: Place) -> Bool {
+  match place {
+    :start | :end => true
+    :first_child_of(node) | :last_child_of(node) | :before(node) | :after(node) => @has(node)
+  }
+}
+
+spec fn Outline.was_removed(self, node: NodeId) -> Bool {
+  node.generation < @registry.removals.at(node.slot)
+}
+
+spec fn Outline.keeps_node(self, before: Outline<T>, node: NodeId) -> Bool {
+  identical(@get(node), before.get(node)) and @state_of(node) == before.state_of(node)
+}
+
+// Whether a childless node with a new id has been put at a place and reported, and that's all.
+spec fn Outline.has_inserted(self, before: Outline<T>, inserted: Inserted, place: Place) -> Bool {
+  Inserted { node, change } = inserted
+  not before.has(node)
+    and not before.was_removed(node)
+    and @size == before.size + 1
+    and place.target().has(@shape(), node.slot)
+    and @shape().children(node.slot).is_empty()
+    and @shape().keeps_order(before.shape(), node.slot)
+    and @is_reported(before, change)
+    and change.removed is none
+    and covers_branch(change.added, @shape(), node.slot)
+    and every other: NodeId { other == node or @keeps_node(before, other) }
+}
+
+// Whether a node and its descendants have been removed, and their values returned, and no others.
+spec fn Outline.has_removed(self, before: Outline<T>, node: NodeId, values: [T]) -> Bool {
+  @size == before.size - values.size and every other: NodeId {
+    if before.get(other) is some(value) and before.shape().is_within(other.slot, node.slot) {
+      @was_removed(other) and not @has(other) and any taken in values { identical(taken, value) }
+    } else {
+      @keeps_node(before, other)
+    }
+  }
+}
+
+// Whether a change has just the rows of a node's branch, unless the node was already at the place.
+spec fn Outline.is_move_of(
+  self,
+  before: Outline<T>,
+  node: NodeId,
+  place: Place,
+  change: Change,
+) -> Bool {
+  if place.target().has(before.shape(), node.slot) {
+    change.removed is none and change.added is none
+  } else {
+    covers_branch(change.removed, before.shape(), node.slot)
+      and covers_branch(change.added, @shape(), node.slot)
+  }
+}
+
 // Whether the tree has just the live slots, and knows which of them have been reused.
 spec fn Outline.entries_match_tree(self) -> Bool {
   @registry.entries.size == @shape().size and every slot: Slot {

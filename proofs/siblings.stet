@@ -579,3 +579,11 @@ proof fn new_node_keeps_sound(before: RowTree, after: RowTree, slot: Slot, is_op
 
   cells_make_tidy(after)
 }
+
+proof fn attaching_fills_place(loose: Hierarchy, slot: Slot, place: Place) {
+  require loose.is_tree_except(slot), place.is_in(loose), place.anchor() != slot
+  claim place.has(placed(loose, slot, place), slot),
+    placed(loose, slot, place).keeps_order(loose, slot)
+
+  prove place.parent(loose) >= 0
+}

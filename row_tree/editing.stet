@@ -240,11 +240,23 @@ pub fn RowTree.insert(edit self, slot: Slot, place: Place, is_open: Bool) -> Row
     @reused.at(other) == if other == slot { slot < before.size } else { (old @reused).at(other) }
   }
 
+  claim place.has(@hierarchy, slot),
+    @hierarchy.keeps_order(before, slot),
+    @hierarchy.children(slot).is_empty()
+  claim walk_without(@hierarchy, result) == before.walk()
+
   @pack_if_scattered()
   cell = @add_node(slot, is_open)
   prove place.anchor() == root or before.is_under_parent(place.anchor())
   proof hierarchy.new_node_is_alone(before, slot, is_open, place.parent(before))
-  @attach(cell, place)
+  spec loose = @hierarchy
+  added = @attach(cell, place)
+  proof {
+    attaching_fills_place(loose, slot, place)
+    hierarchy.attaching_adds_rows(before, loose, slot, place.parent(loose), place.index(loose))
+  }
+
+  added
 }
 
 // Adds a loose node, and returns a cell for it.
@@ -304,7 +316,7 @@ pub fn RowTree.is_inside(self, place: Place, slot: Slot) -> Bool {
 // Whether a place is just before or after a node.
 pub fn RowTree.is_beside(self, place: Place, slot: Slot) -> Bool {
   proved require @is_sound(), @has(slot), place.is_in(@hierarchy)
-  claim result == place.is_beside(@hierarchy, slot)
+  claim result == place.has(@hierarchy, slot)
 
   proof {
     node_has_cell(self, slot)
@@ -325,10 +337,13 @@ pub fn RowTree.move(edit self, slot: Slot, place: Place) -> (RowRange?, RowRange
   proved require @is_sound(),
     @has(slot),
     place.is_in(@hierarchy),
-    not place.is_beside(@hierarchy, slot),
+    not place.has(@hierarchy, slot),
     not @hierarchy.is_within(place.parent(@hierarchy), slot)
   claim @is_sound(), identical(@hierarchy, placed(before.detached(slot), slot, place))
   claim covers_branch(result.0, before, slot), covers_branch(result.1, @hierarchy, slot)
+  claim place.has(@hierarchy, slot),
+    @hierarchy.keeps_order(before, slot),
+    differ_by(before, result.0, @hierarchy, result.1)
 
   @pack_if_scattered()
   spot = @spot_of(slot)
@@ -340,5 +355,15 @@ pub fn RowTree.move(edit self, slot: Slot, place: Place) -> (RowRange?, RowRange
 
   @strays += Int(cell.has_children())
   removed = @detach(slot)
-  (removed, @attach(cell, place))
+  spec loose = @hierarchy
+  added = @attach(cell, place)
+  proof {
+    hierarchy.detaching_removes_rows(before, slot)
+    attaching_fills_place(loose, slot, place)
+    hierarchy.attaching_adds_rows(loose, loose, slot, place.parent(loose), place.index(loose))
+  }
+
+  prove walk_without(before, removed) == loose.walk(),
+    walk_without(@hierarchy, added) == loose.walk()
+  (removed, added)
 }

@@ -14,6 +14,9 @@ pub fn RowTree.remove(edit self, slot: Slot) -> (List<Slot>, RowRange?) {
     result.0.has(other) == ((old self).has(other) and before.is_within(other, slot))
   }
 
+  claim @hierarchy.keeps_order(before, slot), walk_without(before, result.1) == @hierarchy.walk()
+
+  proof hierarchy.detaching_removes_rows(before, slot)
   @pack_if_scattered()
   removed = @detach(slot)
   (@free_branch(slot), removed)

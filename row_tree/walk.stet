@@ -54,8 +54,14 @@ pub spec fn Place.index(self, tree: Hierarchy) -> Int {
   }
 }
 
-pub spec fn Place.is_beside(self, tree: Hierarchy, slot: Slot) -> Bool {
-  @parent(tree) == tree.parent(slot) and 0 <= @index(tree) - tree.index(slot) <= 1
+// Whether a node is at this place.
+pub spec fn Place.has(self, tree: Hierarchy, slot: Slot) -> Bool {
+  tree.parent(slot) == @parent(tree) and match self {
+    :first_in(_) => tree.index(slot) == 0
+    :last_in(_) => tree.is_last_child(slot)
+    :before(sibling) => sibling == slot or tree.index(sibling) == tree.index(slot) + 1
+    :after(sibling) => sibling == slot or tree.index(sibling) == tree.index(slot) - 1
+  }
 }
 
 // The hierarchy with a loose node put at a place.
