@@ -192,6 +192,41 @@ test "a run that's too far into the pool for a shortcut is still found" {
   tree.expect_rows(slots)
 }
 
+test "forks split and merge when every run is too far for a shortcut" {
+  set_time_limit(120s)
+  var tree = RowTree.new(), slots = List<Slot>(), rng = random.new(4)
+  folder = tree.add(root, 0)
+  for _ in 0..many {
+    forget_shortcuts(edit tree)
+    index = rng.below(slots.size + 1)
+    slots.insert(index, tree.add(folder, index))
+  }
+
+  while not slots.is_empty() {
+    forget_shortcuts(edit tree)
+    index = rng.below(slots.size)
+    expect tree.remove(slots.remove(index)).1 == RowRange { start: index + 1, count: 1 }
+    if slots.size <= 40 or slots.size % 50 == 0 {
+      expect_sound(tree)
+      tree.expect_rows([folder] + slots)
+    }
+  }
+}
+
+test "an edit packs the tree once that's due" {
+  var tree = RowTree.new()
+  slots = List.filled_by(3, index => tree.add(root, index))
+  make_packing_due(edit tree)
+  match each(0..3) {
+    0 => _ = tree.add(root, 0)
+    1 => _ = tree.move(slots[0], :last_in(root))
+    else => _ = tree.remove(slots[0])
+  }
+
+  expect tree.strays == 0
+  expect_sound(tree)
+}
+
 test "packing keeps every row and every family, and leaves no spare memory" {
   var tree = RowTree.new(), slots = List<Slot>(), rng = random.new(3)
   for index in 0..many {

@@ -15,6 +15,7 @@ type Step =
   | toggle(u16)
   | reveal_node(u16)
   | make_packing_due
+  | forget_shortcuts
 
 type Pair {
   outline: Outline<Int> = Outline.new(),
@@ -85,6 +86,10 @@ fn Pair.apply(edit self, step: Step) -> Change {
       node = pick(@model, number)
       for ancestor in @model.ancestors(node) { @model.set_expanded(ancestor.node, true) }
       @outline.reveal_node(node)
+    }
+    :forget_shortcuts => {
+      outline.forget_shortcuts(edit @outline)
+      Change {}
     }
     :make_packing_due => {
       outline.make_packing_due(edit @outline)
@@ -190,7 +195,7 @@ fn random_step(shape: Shape, edit rng: random.Rng) -> Step {
 
   side = sides[rng.below(sides.size)]
   number = u16(rng.below(1 << 16))
-  match rng.below(17) {
+  match rng.below(18) {
     0 => :expand(number)
     1 => :collapse(number)
     2 => :toggle(number)
@@ -198,6 +203,7 @@ fn random_step(shape: Shape, edit rng: random.Rng) -> Step {
     4 | 5 | 6 => :move(u16(rng.below(1 << 16)), side, number)
     7 => :remove(number)
     8 => :make_packing_due
+    9 => :forget_shortcuts
     else => :insert(side, number, rng.chance(0.8))
   }
 }
