@@ -58,3 +58,33 @@ pub spec fn Labels.relabel(self, size: Int, label: fn(Int) -> T) -> Labels<T> {
     rest: @rest,
   }
 }
+
+// A release can't build a `ProofOnly` field whose type is generic, because of a bug in Stet. So the
+// fields use these.
+pub spec type Numbers { labels: Labels<Int> }
+
+pub inline spec fn Numbers.all(number: Int) -> Numbers { Numbers { labels: Labels.all(number) } }
+
+pub inline spec fn Numbers.at(self, key: Int) -> Int { @labels.at(key) }
+
+pub inline spec fn Numbers.set(self, key: Int, number: Int) -> Numbers {
+  require key >= 0
+
+  Numbers { labels: @labels.set(key, number) }
+}
+
+pub inline spec fn Numbers.relabel(self, size: Int, number: fn(Int) -> Int) -> Numbers {
+  Numbers { labels: @labels.relabel(size, number) }
+}
+
+pub spec type Flags { labels: Labels<Bool> }
+
+pub inline spec fn Flags.all(flag: Bool) -> Flags { Flags { labels: Labels.all(flag) } }
+
+pub inline spec fn Flags.at(self, key: Int) -> Bool { @labels.at(key) }
+
+pub inline spec fn Flags.set(self, key: Int, flag: Bool) -> Flags {
+  require key >= 0
+
+  Flags { labels: @labels.set(key, flag) }
+}

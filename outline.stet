@@ -11,7 +11,7 @@ part outline/registry
 part outline/terms
 
 import ./hierarchy { Hierarchy }
-import ./labels { Labels }
+import ./labels { Numbers }
 import ./row_tree { Line, RowTree, Slot, covers_branch, covers_inside }
 
 // Refers to a node wherever it's moved, until it's removed. Nothing ties it to one outline, so use

@@ -34,7 +34,7 @@ part row_tree/walk
 
 import masks
 import ./hierarchy { Hierarchy, child_follows_parent, root_has_all_rows }
-import ./labels { Labels }
+import ./labels { Flags, Labels, Numbers }
 
 // A node's number. The outline chooses these.
 pub type Slot = u32
@@ -124,6 +124,15 @@ fn Cell.kind_below(self) -> Kind {
 }
 
 fn Cell.set_flag(edit self, flag: u32, is_set: Bool) {
+  spec was = old self
+  claim if flag == open_flag or flag == reused_flag or flag == last_flag {
+    @is_open() == (if flag == open_flag { is_set } else { was.is_open() })
+      and @is_reused() == (if flag == reused_flag { is_set } else { was.is_reused() })
+      and @is_last() == (if flag == last_flag { is_set } else { was.is_last() })
+      and @is_group() == was.is_group()
+      and @shortcut() == was.shortcut()
+  }
+
   @bits = (@bits & ~flag) | (flag * u32(is_set))
 }
 
@@ -159,22 +168,22 @@ pub type RowTree {
   // How many times a run has ended up far from the cell above it, since the pool was last packed.
   strays: Size = 0,
   // The rest is only for proofs. By position: the class of the block that starts there, or 0.
-  classes: ProofOnly<Labels<Int>> = proof_only(Labels.all(0)),
-  users: ProofOnly<Labels<User>> = proof_only(Labels.all(User.nobody)),
+  classes: ProofOnly<Numbers> = proof_only(Numbers.all(0)),
+  users: ProofOnly<Users> = proof_only(Users.all(:nobody)),
   // By run: how many forks there are between it and its nodes.
-  heights: ProofOnly<Labels<Int>> = proof_only(Labels.all(0)),
+  heights: ProofOnly<Numbers> = proof_only(Numbers.all(0)),
   // By run: the node whose children it holds.
-  owners: ProofOnly<Labels<Int>> = proof_only(Labels.all(0)),
+  owners: ProofOnly<Numbers> = proof_only(Numbers.all(0)),
   // By run: the indexes of the first child that it holds, and of the one after its last.
-  starts: ProofOnly<Labels<Int>> = proof_only(Labels.all(0)),
-  stops: ProofOnly<Labels<Int>> = proof_only(Labels.all(0)),
+  starts: ProofOnly<Numbers> = proof_only(Numbers.all(0)),
+  stops: ProofOnly<Numbers> = proof_only(Numbers.all(0)),
   // By run: where it is among the spare runs, if it's one of them.
-  spare_indexes: ProofOnly<Labels<Int>> = proof_only(Labels.all(nothing)),
+  spare_indexes: ProofOnly<Numbers> = proof_only(Numbers.all(nothing)),
   // By run and by slot: whether an edit has taken its cell out of the tree for now.
-  loose_groups: ProofOnly<Labels<Bool>> = proof_only(Labels.all(false)),
-  loose_nodes: ProofOnly<Labels<Bool>> = proof_only(Labels.all(false)),
+  loose_groups: ProofOnly<Flags> = proof_only(Flags.all(false)),
+  loose_nodes: ProofOnly<Flags> = proof_only(Flags.all(false)),
   // By slot: whether another node had it before.
-  pub readonly reused: ProofOnly<Labels<Bool>> = proof_only(Labels.all(false)),
+  pub readonly reused: ProofOnly<Flags> = proof_only(Flags.all(false)),
   // The shape that all of this stands for.
   pub readonly hierarchy: ProofOnly<Hierarchy> = proof_only(Hierarchy.empty()),
 }

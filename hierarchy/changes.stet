@@ -235,6 +235,16 @@ pub proof fn attaching_adds_rows(
   cutting_skips_branch(less, more, node, false)
 }
 
+pub proof fn adding_keeps_others(tree: Hierarchy, node: u32, is_open: Bool) {
+  spec loose = tree.with_node(node, is_open)
+
+  require tree.is_tree(), node <= tree.size
+
+  claim every other: Int {
+    if loose.has(other) and other != node { tree.agrees_at(loose, other, root) }
+  }
+}
+
 proof fn attaching_keeps_outsiders(loose: Hierarchy, more: Hierarchy, node: u32, other: Int) {
   require more.is_tree(), loose.level(root) == 0, more.has(other), not more.is_within(other, node)
   require every child: Int { child == node or more.parent(child) == loose.parent(child) }

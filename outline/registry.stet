@@ -17,8 +17,8 @@ type Registry<T: Owned> {
   spare_id: NodeId = no_id,
   // The rest is only for proofs. By slot: how many nodes have been removed from it, and which slot
   // comes before it in the list. The root's stands for `spare_id`.
-  removals: ProofOnly<Labels<Int>> = proof_only(Labels.all(0)),
-  previous: ProofOnly<Labels<Int>> = proof_only(Labels.all(0)),
+  removals: ProofOnly<Numbers> = proof_only(Numbers.all(0)),
+  previous: ProofOnly<Numbers> = proof_only(Numbers.all(0)),
 }
   claim @entries.size > 0
     and @entries[row_tree.root] is :vacant(_)

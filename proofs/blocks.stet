@@ -6,6 +6,18 @@ part of row_tree
 // The one thing that may point at a block.
 spec type User = nobody | run(Int) | spare_list | spare_block(Int)
 
+spec type Users { labels: Labels<User> }
+
+inline spec fn Users.all(user: User) -> Users { Users { labels: Labels.all(user) } }
+
+inline spec fn Users.at(self, key: Int) -> User { @labels.at(key) }
+
+inline spec fn Users.set(self, key: Int, user: User) -> Users {
+  require key >= 0
+
+  Users { labels: @labels.set(key, user) }
+}
+
 const no_run = Run { kind: :closed }
 
 // These read the tree as the code does, but have a value for any arguments.
@@ -51,7 +63,7 @@ spec fn class_for(count: Int, is_fork: Bool) -> Int {
   }
 }
 
-spec fn are_disjoint(classes: Labels<Int>, pool_size: Int) -> Bool {
+spec fn are_disjoint(classes: Numbers, pool_size: Int) -> Bool {
   (every first: Int {
     if classes.at(first) > 0 {
       0 < first and first + size_of(classes.at(first)) <= pool_size

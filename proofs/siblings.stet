@@ -559,7 +559,10 @@ proof fn new_node_keeps_sound(before: RowTree, after: RowTree, slot: Slot, is_op
     tidy_cell(before, id, index)
     cell = before.cell_at(id, index)
     prove after.cell_at(id, index) == cell, cell.is_group() or cell.id != slot
-    prove after.below(cell) == before.below(cell)
+    prove after.below(cell) == before.below(cell),
+      after.total(before.below(cell)) == before.total(before.below(cell))
+    prove after.offset(id, index) == before.offset(id, index),
+      after.offset(id, index + 1) == before.offset(id, index + 1)
     prove after.is_true(cell),
       after.fits(cell, id),
       not after.is_loose(cell),

@@ -246,6 +246,7 @@ pub fn RowTree.insert(edit self, slot: Slot, place: Place, is_open: Bool) -> Row
   claim walk_without(@hierarchy, result) == before.walk()
 
   @pack_if_scattered()
+  proof hierarchy.adding_keeps_others(before, slot, is_open)
   cell = @add_node(slot, is_open)
   prove place.anchor() == root or before.is_under_parent(place.anchor())
   proof hierarchy.new_node_is_alone(before, slot, is_open, place.parent(before))

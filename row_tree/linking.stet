@@ -69,6 +69,10 @@ fn RowTree.take_cell(edit self, spot: Spot) -> Cell {
     @is_true(@cell_at(id, index)) and @fits(@cell_at(id, index), id)
   }
 
+  prove every index in 0..@count(id) {
+    before.leads_back(@cell_at(id, index), id, if index < spot.index { index } else { index + 1 })
+  }
+
   @relink(spot, first)
   cell.set_flag(last_flag, false)
   prove is_alike(cell, before.cell_at(id, spot.index))
@@ -239,6 +243,23 @@ fn RowTree.new_group(edit self, role: ProofOnly<Role>) -> RunId {
 
 // This only changes what proofs see.
 inline fn RowTree.set_role(edit self, _id: RunId, role: ProofOnly<Role>) {
+  spec before = old self
+  claim every id: Int {
+    @owner(id) == if id == _id { role.owner } else { before.owner(id) }
+  }
+
+  claim every id: Int {
+    @height(id) == if id == _id { role.height } else { before.height(id) }
+  }
+
+  claim every id: Int {
+    @start(id) == if id == _id { role.start } else { before.start(id) }
+  }
+
+  claim every id: Int {
+    @stop(id) == if id == _id { role.stop } else { before.stop(id) }
+  }
+
   @owners = proof_only(@owners.set(_id, role.owner))
   @heights = proof_only(@heights.set(_id, role.height))
   @starts = proof_only(@starts.set(_id, role.start))

@@ -94,9 +94,9 @@ inline fn RowTree.take_cells(edit self) -> OldCells {
   @spare_runs.clear()
   @spare_blocks.fill(0)
   @strays = 0
-  @classes = proof_only(Labels.all(0))
-  @users = proof_only(Labels.all(User.nobody))
-  @spare_indexes = proof_only(Labels.all(nothing))
+  @classes = proof_only(Numbers.all(0))
+  @users = proof_only(Users.all(:nobody))
+  @spare_indexes = proof_only(Numbers.all(nothing))
   before
 }
 

@@ -134,7 +134,15 @@ fn RowTree.add_head(edit self, slot: Slot) -> Spot {
   @set_role(head, proof_only(Role { owner: slot, height: 0, start: 0, stop: 0 }))
   @set_home(slot, Spot { run: head, index: at_head })
   prove before.run_is_owned(head) and before.has_block(head) by { unfold before.is_linked() }
-  prove @head(slot) == head, @has_extra_head(before, slot)
+  prove @head(slot) == head,
+    @role(head) == Role { owner: slot, height: 0, start: 0, stop: 0 },
+    @owns_head(slot)
+  prove every id: Int {
+    id == head
+      or (@run(id) == before.run(id) and @keeps_role(before, id) and @keeps_range(before, id))
+  }
+
+  prove @has_extra_head(before, slot)
   proof empty_head_keeps_order(before, self, slot)
   Spot { run: head, index: 0 }
 }

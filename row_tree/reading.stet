@@ -135,6 +135,13 @@ inline fn RowTree.save_next(self, edit pending: List<Pending>, cell: Cell, curre
   proved require cell == @cell_at(current.run, index), cell.is_open(), cell.has_children()
   claim @is_stack(pending, below)
 
+  proof {
+    cell_is_holder(self, current.run, index)
+    cell_leads_down(self, current.run, index)
+    run_leads_up(self, below)
+  }
+
+  prove @successor(below, @count(below) - 1) == @successor(current.run, index)
   push_if(not cell.is_last(), edit pending, Pending { ..current, at: current.at + 1 })
 }
 
