@@ -84,6 +84,10 @@ pub type Outline<T: Owned> {
   }
 
 pub fn Outline.new() -> Outline<T> {
+  claim result.size == 0,
+    result.shape().walk().is_empty(),
+    every node: NodeId { not result.has(node) }
+
   Outline { tree: RowTree.new(), registry: Registry.new(), size: 0 }
 }
 

@@ -11,6 +11,9 @@
 // children keep their totals, which just aren't added to its own.
 //
 // Nothing here recurses, since an outline can be deeper than the stack.
+//
+// For proofs, a tree also carries the Hierarchy that it stands for. Each lookup is proved to give
+// that hierarchy's answer, and each edit to keep the two in step. proofs/ has the rules and lemmas.
 
 part proofs/balance
 part proofs/blocks
@@ -30,7 +33,7 @@ part row_tree/placing
 part row_tree/pool
 part row_tree/reading
 part row_tree/removal
-part row_tree/walk
+part row_tree/terms
 
 import masks
 import ./hierarchy { Hierarchy, child_follows_parent, root_has_all_rows }
@@ -167,7 +170,9 @@ pub type RowTree {
   spare_blocks: [Size; class_count] = [0; class_count],
   // How many times a run has ended up far from the cell above it, since the pool was last packed.
   strays: Size = 0,
-  // The rest is only for proofs. By position: the class of the block that starts there, or 0.
+
+  // The rest is only for proofs.
+  // By position: the class of the block that starts there, or 0, and what points at that block.
   classes: ProofOnly<Numbers> = proof_only(Numbers.all(0)),
   users: ProofOnly<Users> = proof_only(Users.all(:nobody)),
   // By run: how many forks there are between it and its nodes.

@@ -8,6 +8,7 @@ pub type Place = first_in(Slot) | last_in(Slot) | before(Slot) | after(Slot)
 
 // Adds rows to a cell and to those above it, or subtracts them, and returns the cell's first row.
 // It stops below a collapsed node, whose rows don't depend on its children, and then returns none.
+// The counts may be right before the call, as in a removal, or after it, as in an insert.
 simd fn RowTree.add_rows(edit self, start: Spot, rows: Int) -> Size? {
   spec before = old self
   spec debt = before.owed(start.run, start.index)

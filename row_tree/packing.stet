@@ -293,8 +293,8 @@ inline fn RowTree.append_run(
   count
 }
 
-// Works out every end of a pool that's just been packed. Going backward, each run comes before the
-// cell above it, and leaves its rows in that cell's end to be added up.
+// Works out every end of a pool that's just been packed, starting from zeros. Going backward, each
+// run comes before the cell above it, and leaves its rows in that cell's end to be added up.
 fn RowTree.count_all(edit self) {
   proved require @is_packed(), every end in @ends { end == 0 }
   claim @is_sound()

@@ -1,4 +1,4 @@
-// Gives each run a block of the pool, and puts cells into runs and takes them out.
+// Gives each run a block of the pool, and edits the cells and the ends in it.
 
 part of row_tree
 
@@ -12,7 +12,8 @@ fn class_of(count: Size, is_fork: Bool) -> Size {
   if is_fork { class_count - 1 } else if count <= 2 { count } else { 2 + (count + 3) / 4 }
 }
 
-// Returns the position of a free block. Class 0 is for a run with no cells.
+// Returns the position of a free block. Class 0 is for a run with no cells. Here and elsewhere, a
+// parameter that starts with _ is only for proofs.
 fn RowTree.new_block(edit self, class: Size, _user: RunId) -> Size {
   proved require @pool_is_sound()
   claim @pool_is_sound(), @keeps_blocks(old self, 0)
