@@ -14,6 +14,8 @@
 //
 // For proofs, a tree also carries the Hierarchy that it stands for. Each lookup is proved to give
 // that hierarchy's answer, and each edit to keep the two in step. proofs/ has the rules and lemmas.
+// The calls are `internal`, since a `proved require` on a `pub` one would make every program that
+// imports this package repeat the whole proof in its release.
 
 part proofs/balance
 part proofs/blocks
@@ -193,7 +195,7 @@ pub type RowTree {
   pub readonly hierarchy: ProofOnly<Hierarchy> = proof_only(Hierarchy.empty()),
 }
 
-pub fn RowTree.new() -> RowTree {
+internal fn RowTree.new() -> RowTree {
   claim result.is_sound()
 
   RowTree {
@@ -286,7 +288,7 @@ fn RowTree.span(self, spot: Spot) -> u32 {
   @ends[first + spot.index] - @rows_before(first, spot.index)
 }
 
-pub fn RowTree.row_count(self) -> Size {
+internal fn RowTree.row_count(self) -> Size {
   claim result == @total(top)
   claim if @is_sound() { result == @hierarchy.walk().size } by {
     prove @owns_head(root)
@@ -298,7 +300,7 @@ pub fn RowTree.row_count(self) -> Size {
   @rows_in(top)
 }
 
-pub fn RowTree.is_open(self, slot: Slot) -> Bool {
+internal fn RowTree.is_open(self, slot: Slot) -> Bool {
   proved require @is_sound(), @has(slot)
   claim result == @hierarchy.is_open(slot)
 
@@ -312,7 +314,7 @@ pub fn RowTree.is_open(self, slot: Slot) -> Bool {
 }
 
 // Returns none if the node is hidden.
-pub fn RowTree.row_of(self, slot: Slot) -> Size? {
+internal fn RowTree.row_of(self, slot: Slot) -> Size? {
   proved require @is_sound(), @has(slot)
   claim if result is some(row) {
     @hierarchy.is_visible(slot) and row == @hierarchy.row(slot)
@@ -342,7 +344,7 @@ pub fn RowTree.row_of(self, slot: Slot) -> Size? {
 }
 
 // Returns the row of a node's outermost collapsed ancestor, or its own if it has none.
-pub fn RowTree.nearest_row(self, slot: Slot) -> Size {
+internal fn RowTree.nearest_row(self, slot: Slot) -> Size {
   spec shown = @hierarchy.stand_in(slot)
   proved require @is_sound(), @has(slot)
   claim result == @hierarchy.row(shown)
@@ -393,7 +395,7 @@ fn RowTree.head_above(self, run: RunId) -> RunId {
   at
 }
 
-pub fn RowTree.parent_of(self, slot: Slot) -> Slot {
+internal fn RowTree.parent_of(self, slot: Slot) -> Slot {
   proved require @is_sound(), @has(slot)
   claim result == @hierarchy.parent(slot), @hierarchy.has(result)
 
@@ -450,7 +452,7 @@ fn RowTree.siblings_before(self, fork: RunId, index: Size) -> Size {
   siblings
 }
 
-pub fn RowTree.child_count(self, parent: Slot) -> Size {
+internal fn RowTree.child_count(self, parent: Slot) -> Size {
   claim if @is_sound() and @hierarchy.has(parent) {
     result == @hierarchy.children(parent).size
   } by {
@@ -461,7 +463,7 @@ pub fn RowTree.child_count(self, parent: Slot) -> Size {
   @siblings_in(@head_of(parent) else return 0)
 }
 
-pub fn RowTree.child_at(self, parent: Slot, index: Size) -> Slot {
+internal fn RowTree.child_at(self, parent: Slot, index: Size) -> Slot {
   require index < @child_count(parent)
   proved require @is_sound(), @hierarchy.has(parent), index < @hierarchy.children(parent).size
   claim result == @hierarchy.children(parent)[index], @has(result)
@@ -518,7 +520,7 @@ inline fn RowTree.group_with(self, fork: RunId, index: Size) -> (RunId, Size) {
 }
 
 // Returns how many siblings come before a node.
-pub fn RowTree.index_of(self, slot: Slot) -> Size {
+internal fn RowTree.index_of(self, slot: Slot) -> Size {
   proved require @is_sound(), @has(slot)
   claim result == @hierarchy.index(slot)
 

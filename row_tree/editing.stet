@@ -76,7 +76,7 @@ simd fn RowTree.add_rows(edit self, start: Spot, rows: Int) -> Size? {
 }
 
 // Returns the rows that appear or disappear under the node, if any do.
-pub fn RowTree.set_open(edit self, slot: Slot, is_open: Bool) -> RowRange? {
+internal fn RowTree.set_open(edit self, slot: Slot, is_open: Bool) -> RowRange? {
   spec before = old @hierarchy
   require slot != root
   proved require @is_sound(), @has(slot)
@@ -171,7 +171,7 @@ inline fn RowTree.set_state(edit self, slot: Slot, spot: Spot, is_open: Bool) {
 
 // Opens a node's collapsed ancestors, and returns the rows that appear. Going upward, each opening
 // stops at the next ancestor that's still closed, so together they climb the path just once more.
-pub fn RowTree.open_ancestors(edit self, slot: Slot) -> RowRange? {
+internal fn RowTree.open_ancestors(edit self, slot: Slot) -> RowRange? {
   spec before = old @hierarchy
   proved require @is_sound(), @has(slot)
   claim @is_sound(), @hierarchy.has_same_shape(before), @hierarchy.is_visible(slot)
@@ -228,7 +228,7 @@ pub fn RowTree.open_ancestors(edit self, slot: Slot) -> RowRange? {
 }
 
 // Adds a node with no children, in a vacant slot or the next new one. Returns its row, if any.
-pub fn RowTree.insert(edit self, slot: Slot, place: Place, is_open: Bool) -> RowRange? {
+internal fn RowTree.insert(edit self, slot: Slot, place: Place, is_open: Bool) -> RowRange? {
   spec before = old @hierarchy
   proved require @is_sound(),
     not @hierarchy.has(slot),
@@ -283,7 +283,7 @@ inline fn RowTree.add_node(edit self, slot: Slot, is_open: Bool) -> Cell {
 }
 
 // Whether a place is among a node's descendants.
-pub fn RowTree.is_inside(self, place: Place, slot: Slot) -> Bool {
+internal fn RowTree.is_inside(self, place: Place, slot: Slot) -> Bool {
   spec is_within = @hierarchy.is_within(place.parent(@hierarchy), slot)
   proved require @is_sound(), @has(slot), place.is_in(@hierarchy)
   claim result == is_within
@@ -316,7 +316,7 @@ pub fn RowTree.is_inside(self, place: Place, slot: Slot) -> Bool {
 }
 
 // Whether a place is just before or after a node.
-pub fn RowTree.is_beside(self, place: Place, slot: Slot) -> Bool {
+internal fn RowTree.is_beside(self, place: Place, slot: Slot) -> Bool {
   proved require @is_sound(), @has(slot), place.is_in(@hierarchy)
   claim result == place.has(@hierarchy, slot)
 
@@ -334,7 +334,7 @@ pub fn RowTree.is_beside(self, place: Place, slot: Slot) -> Bool {
 
 // Moves a node to a place that's neither inside it nor beside it. Returns the rows that it took up
 // before, and those that it takes up now.
-pub fn RowTree.move(edit self, slot: Slot, place: Place) -> (RowRange?, RowRange?) {
+internal fn RowTree.move(edit self, slot: Slot, place: Place) -> (RowRange?, RowRange?) {
   spec before = old @hierarchy
   proved require @is_sound(),
     @has(slot),

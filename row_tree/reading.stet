@@ -104,7 +104,7 @@ inline fn RowTree.hit_below(self, hit: Hit, _row: Size) -> Hit {
 }
 
 // Returns a row's slot, and whether another node had that slot before.
-pub fn RowTree.slot_at(self, row: Size) -> (Slot, Bool) {
+internal fn RowTree.slot_at(self, row: Size) -> (Slot, Bool) {
   require row < @row_count()
   proved require @is_sound()
   claim @has(result.0), @hierarchy.walk().get(row) == result.0, result.1 == @reused.at(result.0)
@@ -168,7 +168,11 @@ fn RowTree.walk_to(self, row: Size) -> (Pending, List<Pending>) {
 
 // Makes an item from the line of each of these rows. It finds the first by the counts, and walks on
 // from there.
-pub inline fn RowTree.map_lines<R: Owned>(self, rows: RowRange, make: fn(Line) -> R) -> List<R> {
+internal inline fn RowTree.map_lines<R: Owned>(
+  self,
+  rows: RowRange,
+  make: fn(Line) -> R,
+) -> List<R> {
   require rows.count > 0, rows.start + rows.count <= @row_count()
   proved require @is_sound()
   claim result.size == rows.count
@@ -285,7 +289,7 @@ inline fn RowTree.pass(
 }
 
 // Makes an item from the line of each of a row's ancestors, outermost first.
-pub fn RowTree.map_ancestors<R: Owned>(self, row: Size, make: fn(Line) -> R) -> List<R> {
+internal fn RowTree.map_ancestors<R: Owned>(self, row: Size, make: fn(Line) -> R) -> List<R> {
   spec node = @hierarchy.walk().get(row) else root
   require row < @row_count()
   proved require @is_sound()
