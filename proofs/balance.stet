@@ -198,6 +198,17 @@ proof fn transfer_keeps_tidy(transfer: Transfer) {
   prove before.start(left) <= boundary <= before.stop(right)
   prove before.height(left) == 0
     or before.start(before.id_at(from.run, from.index)) == before.bound(from.run, from.index)
+  prove after.are_neighbors(left, right),
+    after.keeps_role(before, left),
+    after.keeps_role(before, right)
+  prove every id: Int { id == left or id == right or after.keeps_size(before, id) } by {
+    prove after.keeps_role(before, id),
+      after.keeps_range(before, id),
+      between.count(id) == before.count(id),
+      after.count(id) == before.count(id)
+  }
+
+  prove after.only_shares(before, left, right)
   prove after.heads_are_filled(nothing)
   prove every id: Int {
     if after.is_used(id) { after.run_is_nested(id) }

@@ -555,20 +555,8 @@ proof fn new_node_keeps_sound(before: RowTree, after: RowTree, slot: Slot, is_op
       after.cell_is_linked(id, index) and after.cell_is_tidy(id, index)
     }
   } by {
-    cell_is_holder(before, id, index)
-    tidy_cell(before, id, index)
-    cell = before.cell_at(id, index)
-    prove after.cell_at(id, index) == cell, cell.is_group() or cell.id != slot
-    prove after.below(cell) == before.below(cell),
-      after.total(before.below(cell)) == before.total(before.below(cell))
-    prove after.offset(id, index) == before.offset(id, index),
-      after.offset(id, index + 1) == before.offset(id, index + 1)
-    prove after.is_true(cell),
-      after.fits(cell, id),
-      not after.is_loose(cell),
-      after.leads_back(cell, id, index)
-    prove after.weight(id, index) == before.weight(id, index),
-      after.hierarchy.index(cell.id) == before.hierarchy.index(cell.id)
+    prove before.item_leads_back(id, index)
+    cell_ignores_other_nodes(before, after, id, index)
   }
 
   prove after.groups_are_held()
@@ -589,4 +577,35 @@ proof fn attaching_fills_place(loose: Hierarchy, slot: Slot, place: Place) {
     placed(loose, slot, place).keeps_order(loose, slot)
 
   prove place.parent(loose) >= 0
+}
+
+proof fn cell_ignores_other_nodes(before: RowTree, after: RowTree, id: Int, index: Int) {
+  spec node = before.id_at(id, index)
+
+  require before.is_tidy(), before.holds(id, index)
+  require identical(after, RowTree {
+    ..before,
+    homes: after.homes,
+    hierarchy: after.hierarchy,
+    reused: after.reused,
+    loose_nodes: after.loose_nodes,
+  })
+
+  require before.height(id) > 0 or after.keeps_node(before, node)
+
+  claim after.cell_is_linked(id, index), after.cell_is_tidy(id, index)
+
+  cell_is_holder(before, id, index)
+  tidy_cell(before, id, index)
+}
+
+spec fn RowTree.keeps_node(self, before: RowTree, slot: Int) -> Bool {
+  @home_run(slot) == before.home_run(slot)
+    and @home_index(slot) == before.home_index(slot)
+    and @reused.at(slot) == before.reused.at(slot)
+    and @loose_nodes.at(slot) == before.loose_nodes.at(slot)
+    and @hierarchy.has(slot) == before.hierarchy.has(slot)
+    and @hierarchy.is_open(slot) == before.hierarchy.is_open(slot)
+    and @hierarchy.parent(slot) == before.hierarchy.parent(slot)
+    and @hierarchy.index(slot) == before.hierarchy.index(slot)
 }
