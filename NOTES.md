@@ -14,6 +14,7 @@
 5. A list that applies each change's reported ranges stays the same as the outline.
 6. No node is lost or mistaken for another: a node can't be moved into itself, a refused change changes nothing, and a removed node's id never finds anything again.
 7. Finding a row, and opening or closing a node, never walks the rows before it or the descendants under it.
+8. An edit leaves every node that it isn't about with the same value, open state, parent and order among its siblings.
 
 ## Other rules
 - Moving a node to where it already is, which includes before or after itself, reports no change. Any other move of a visible node is reported, even if only its depth or parent changes.

@@ -73,14 +73,32 @@ These are from `bench/load.stet parts`, on a million nodes. They include the cal
 Building either one takes about a quarter of a second. With an Int for each value, its memory peaks at about 50 MB. bench/main.stet times other shapes, from flat to binary.
 
 ## What's proved
-- An edit that's refused changes nothing.
-- `move`, `expand`, `collapse` and `toggle` leave every id and value as it was.
-- `row_of`, `is_expanded`, `expand`, `collapse` and `toggle` refuse an id exactly when `has` is false for it.
+These hold after any sequence of edits, at any size, and through every split, merge and packing.
 
-The proofs are checked for outlines of Int, and cover calls that return. That no call panics or runs forever is only tested, and indexes and sums are checked at run time.
+**Reading**
+- `row_count`, `node_at`, `row_of` and `rows` match a top-down walk that skips collapsed branches. Each row has its true depth and flags.
+- `ancestors` gives exactly the rows that a row is nested under, outermost first.
+- `nearest_row` gives a visible node's own row, and a hidden node's outermost collapsed ancestor's.
+- `is_expanded`, `parent`, `index_of`, `child_count` and `child_at` describe the hierarchy that the walk follows, and `size` counts its nodes.
 
-These are stated as `tested` claims, which the tests try on their calls. They aren't proved:
-- After any edits, the tree's links and counts are sound, and `row_count`, `node_at`, `row_of` and the nodes and numbers in `rows` match a top-down walk that skips collapsed branches.
-- `expand`, `collapse` and `toggle` set their node's state and no other's, so descendants keep theirs, and `move` changes no node's state.
+**Editing**
+- `expand`, `collapse` and `toggle` set their node's state and no other's, so descendants keep theirs. `reveal_node` makes its node visible, and opens only its closed ancestors. None of the four changes an id, a value, a parent or the order of siblings.
+- `insert` and `move` put their node at the place that you name. `remove` takes out just its node and that node's descendants, and returns their values. Every other node keeps its value, its state, its parent and its order among its siblings. A node that's moved keeps its value and its state.
+- A list that applies each `Change` keeps the same nodes as the outline, in the same order. The ranges have just the rows of the branch that came, went, opened or closed.
+- A removed node's id never finds anything again, and no node is ever its own ancestor.
+- A call is refused exactly when it's given an id that isn't in the outline, would move a node into itself, or finds all 2^32 - 2 slots used and none listed as free. It then changes nothing.
 
-The rest is only tested, by comparing the package with a plain list over generated edits: that edits put each node in the right place and leave the others in order, depths and flags, ancestors, parents and children, `reveal_node`, `nearest_row`, the ranges in a `Change`, which moves are refused, and that a removed id never finds anything again. Other tests check the trees' balance and packing, outlines that are a million nodes wide and a million deep, and that the benchmark's load gets the answers that the package's first version gave. Nothing tests `:full`. The slower way of following links in an outline of over about 200 million nodes is only tested on a small tree that's made to use it.
+**Inside**
+- The B-trees' links and their counts of rows and siblings are right, and they stay balanced. No two blocks overlap, and nothing that's in use is on a spare list, or is listed twice.
+
+### Where the proofs stop
+- They cover calls that return. That no call panics or runs forever is only tested, and indexes and sums are checked at run time.
+- They're checked for the types of value that this package's own programs use, which are Int and Text.
+- Time is only tested, on outlines that are a million nodes wide and a million deep.
+- That everything which is freed gets used again is only tested, and so is the top-down layout that packing gives.
+- The order of the values that `remove` returns is only tested.
+
+Tests also compare the package with a plain list over generated edits, and check that the benchmark's load gets the answers that the first version gave. They reach `:full` through a smaller limit. They reach packing, and the slower links of an outline of over about 200 million nodes, by putting small outlines in those states (outline.fakes).
+
+### Reading the proofs
+The claims are in outline.stet, and outline/terms.stet and row_tree/terms.stet define their terms. They're about a plain hierarchy (hierarchy.stet) and its walk (hierarchy/walk.stet), which are never compiled. proofs/ says what it takes for the B-trees to store that hierarchy, and why each edit keeps to it. To read a file's code alone, run `stet doc FILE --code`.
