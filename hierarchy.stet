@@ -293,8 +293,5 @@ pub proof fn new_node_is_alone(tree: Hierarchy, node: u32, is_open: Bool, other:
   decreases max(tree.level(other), 0)
   claim not tree.with_node(node, is_open).is_within(other, node)
 
-  if other != root {
-    prove tree.is_under_parent(other)
-    new_node_is_alone(tree, node, is_open, tree.parent(other))
-  }
+  if other != root { new_node_is_alone(tree, node, is_open, tree.parent(other)) }
 }

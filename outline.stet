@@ -309,11 +309,6 @@ inline fn Outline.insert_within(
     @tree.has(slot) == (slot == node.slot or (old @tree).has(slot))
   }
 
-  prove every slot: Slot {
-    @tree.reused.at(slot)
-      == if slot == node.slot { node.generation > 0 } else { (old @tree).reused.at(slot) }
-  }
-
   Inserted { node, change: Change { added } }
 }
 

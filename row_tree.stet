@@ -322,10 +322,7 @@ internal fn RowTree.row_of(self, slot: Slot) -> Size? {
     not @hierarchy.is_visible(slot)
   }
 
-  proof {
-    node_has_cell(self, slot)
-    cell_gives_rows(self, slot)
-  }
+  proof cell_gives_rows(self, slot)
 
   var spot = @spot_of(slot), row: Size = 0
   loop {
@@ -356,7 +353,6 @@ internal fn RowTree.nearest_row(self, slot: Slot) -> Size {
 
   var spot = @spot_of(slot), row: Size = 0
   loop {
-    invariant @holds(spot.run, spot.index)
     invariant if @hierarchy.shows_children(@owner(spot.run)) {
       row + @row_at(spot.run, spot.index) == @hierarchy.row(shown)
     } else {
@@ -406,9 +402,7 @@ internal fn RowTree.parent_of(self, slot: Slot) -> Slot {
 }
 
 fn RowTree.is_fork(self, run: RunId) -> Bool {
-  claim if @is_linked() { result == (@count(run) > 0 and @height(run) > 0) } by {
-    if @count(run) > 0 { cell_is_holder(self, run, 0) }
-  }
+  claim if @is_linked() { result == (@count(run) > 0 and @height(run) > 0) }
 
   @runs[run].count > 0 and @cells[@runs[run].first()].is_group()
 }
@@ -468,8 +462,6 @@ internal fn RowTree.child_at(self, parent: Slot, index: Size) -> Slot {
   proved require @is_sound(), @hierarchy.has(parent), index < @hierarchy.children(parent).size
   claim result == @hierarchy.children(parent)[index], @has(result)
 
-  prove @owns_head(parent), @head(parent) != nothing
-  proof run_spans_range(self, @head(parent))
   var run = @home(parent).run, offset: Size = index
   while @is_fork(run) {
     invariant @is_used(run),
@@ -483,7 +475,6 @@ internal fn RowTree.child_at(self, parent: Slot, index: Size) -> Slot {
   proof {
     run_spans_range(self, run)
     cell_is_holder(self, run, offset)
-    tidy_cell(self, run, offset)
     child_follows_parent(@hierarchy, @id_at(run, offset))
   }
 
@@ -536,10 +527,7 @@ fn RowTree.index_in_family(self, spot: Spot) -> Size {
   while @runs[id].kind is :group {
     invariant @is_used(id), @start(id) + index == @start(spot.run) + spot.index
 
-    proof {
-      group_has_fork(self, id)
-      fork_contains_group(self, id)
-    }
+    proof group_has_fork(self, id)
 
     run = @runs[id]
     index += @siblings_before(run.up, run.index)

@@ -91,9 +91,7 @@ proof fn branch_spans_descendant(tree: Hierarchy, met: Int, node: Int) {
     tree.row(node) + Int(met != node) <= tree.row(met),
     tree.row(met) + tree.span(met) <= tree.row(node) + tree.span(node)
 
-  child_follows_parent(tree, node)
   if met != node {
-    child_follows_parent(tree, met)
     branch_spans_descendant(tree, tree.parent(met), node)
     walk_grows(tree, tree.parent(met), tree.index(met) + 1, tree.children(tree.parent(met)).size)
   }
@@ -110,9 +108,7 @@ proof fn span_is_all_branch(tree: Hierarchy, node: Int, row: Int) {
     (tree.walk()[row] == node) == (row == tree.row(node))
 
   walk_meets_node(tree, node)
-  walk_has_size(tree, node, tree.children(node).size)
   if row > tree.row(node) {
-    walk_includes(tree, node, tree.children(node).size, row - tree.row(node) - 1)
     walk_meets_descendant(tree, node, tree.children(node).size, row - tree.row(node) - 1)
   }
 }
@@ -136,11 +132,6 @@ proof fn filtering_drops_range(
     }
 
   claim is_shortened(tree.survivors(walk, node, is_kept), walk, start, end)
-
-  prove walk == walk[..start] + walk[start..end] + walk[end..]
-  prove tree.survivors(walk[..start], node, is_kept) == walk[..start]
-  prove tree.survivors(walk[start..end], node, is_kept) == []
-  prove tree.survivors(walk[end..], node, is_kept) == walk[end..]
 }
 
 // Whether its walk is that of `more` without a node's branch, from this many rows into it.
@@ -157,39 +148,22 @@ proof fn cutting_skips_branch(less: Hierarchy, more: Hierarchy, node: Int, is_ke
   claim less.skips_branch(more, node, Int(is_kept))
 
   child_follows_parent(more, node)
-  prove not more.is_within(root, node),
-    less.agrees_at(more, root, if is_kept { root } else { node })
   cutting_filters_walk(less, more, node, is_kept, root, more.children(root).size)
   start = if more.is_visible(node) { more.row(node) + Int(is_kept) } else { 0 }
   end = if more.is_visible(node) { more.row(node) + more.span(node) } else { 0 }
-  if more.is_visible(node) {
-    span_is_all_branch(more, node, more.row(node))
-    span_is_all_branch(more, node, end - 1)
-  }
+  if more.is_visible(node) { span_is_all_branch(more, node, end - 1) }
 
   prove every row, met in more.walk() {
     more.survives(met, node, is_kept) == (row < start or row >= end)
   } by {
     row_has_node(more, row)
+
+    // The branch's nodes are all in its rows, and its rows have no others.
     if more.is_within(met, node) { branch_spans_descendant(more, met, node) }
     if start <= row < end { span_is_all_branch(more, node, row) }
   }
 
   filtering_drops_range(more, more.walk(), node, is_kept, start, end)
-}
-
-// A walk doesn't ask which nodes are members.
-proof fn dropping_keeps_walk(tree: Hierarchy, node: u32, parent: Int, count: Int) {
-  decreases (max(tree.level_limit - tree.level(parent), 0), max(count, 0))
-  claim tree.without(node).walk_under(parent, count) == tree.walk_under(parent, count)
-
-  if 0 < count <= tree.children(parent).size {
-    child = tree.children(parent)[count - 1]
-    dropping_keeps_walk(tree, node, parent, count - 1)
-    if tree.level(parent) < tree.level(child) < tree.level_limit {
-      dropping_keeps_walk(tree, node, child, tree.children(child).size)
-    }
-  }
 }
 
 pub proof fn detaching_removes_rows(tree: Hierarchy, node: u32) {
@@ -201,7 +175,6 @@ pub proof fn detaching_removes_rows(tree: Hierarchy, node: u32) {
 
   child_follows_parent(tree, node)
   cutting_skips_branch(tree.detached(node), tree, node, false)
-  dropping_keeps_walk(tree.detached(node), node, root, tree.detached(node).children(root).size)
 }
 
 // `less` is the hierarchy in which the node is loose, or the one before it was added.
@@ -221,7 +194,6 @@ pub proof fn attaching_adds_rows(
 
   claim less.skips_branch(more, node, 0)
 
-  child_follows_parent(more, node)
   prove more.parent(node) == parent,
     more.index(node) == index,
     0 <= index <= loose.children(parent).size
@@ -252,7 +224,6 @@ proof fn attaching_keeps_outsiders(loose: Hierarchy, more: Hierarchy, node: u32,
   claim not loose.is_within(other, node)
 
   if other != root {
-    child_follows_parent(more, other)
     attaching_keeps_outsiders(loose, more, node, more.parent(other))
   }
 }

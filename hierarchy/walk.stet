@@ -80,24 +80,11 @@ pub proof fn child_follows_parent(tree: Hierarchy, node: Int) {
   claim tree.is_visible(node) == tree.shows_children(parent)
   claim tree.row(node) == tree.row(parent) + 1 + tree.rows_under(parent, index)
   claim tree.rows_under(parent, index + 1) == tree.rows_under(parent, index) + tree.span(node)
-
-  prove tree.is_under_parent(node), tree.is_listed(node)
-  unfold tree.rows_under(parent, index + 1)
-  unfold tree.rows_under(parent, index)
-  unfold tree.rows_under(node, tree.children(node).size)
 }
 
 pub proof fn root_has_all_rows(tree: Hierarchy) {
   require tree.is_tree()
   claim tree.shows_children(root), tree.row(root) == -1, tree.rows_inside(root) == tree.walk().size
-
-  unfold tree.rows_under(root, tree.children(root).size)
-}
-
-proof fn walk_has_size(tree: Hierarchy, parent: Int, count: Int) {
-  claim tree.walk_under(parent, count).size == tree.rows_under(parent, count)
-
-  unfold tree.rows_under(parent, count)
 }
 
 proof fn walk_grows(tree: Hierarchy, parent: Int, fewer: Int, count: Int) {
@@ -107,8 +94,6 @@ proof fn walk_grows(tree: Hierarchy, parent: Int, fewer: Int, count: Int) {
   claim tree.rows_under(parent, fewer) <= tree.rows_under(parent, count)
 
   if fewer < count { walk_grows(tree, parent, fewer, count - 1) }
-  walk_has_size(tree, parent, fewer)
-  walk_has_size(tree, parent, count)
 }
 
 // Whatever the walk meets under a node is a descendant of it, in the row that's worked out for it.
@@ -128,8 +113,6 @@ proof fn walk_meets_descendant(tree: Hierarchy, parent: Int, count: Int, at: Int
   prove count > 0, tree.has_own_children(parent, root)
   child = tree.children(parent)[count - 1]
   before = tree.walk_under(parent, count - 1).size
-  child_follows_parent(tree, child)
-  walk_has_size(tree, parent, count - 1)
   if at < before {
     walk_meets_descendant(tree, parent, count - 1, at)
   } else if at > before {
@@ -153,7 +136,6 @@ pub proof fn row_has_node(tree: Hierarchy, row: Int) {
 
   claim tree.has(node), node != root, tree.is_visible(node), tree.row(node) == row
 
-  root_has_all_rows(tree)
   walk_meets_descendant(tree, root, tree.children(root).size, row)
 }
 
@@ -168,12 +150,7 @@ proof fn walk_includes(tree: Hierarchy, node: Int, count: Int, at: Int) {
   claim tree.walk().get(tree.row(node) + 1 + at) == tree.walk_under(node, count)[at]
 
   walk_grows(tree, node, count, tree.children(node).size)
-  prove tree.walk_under(node, tree.children(node).size).get(at) == tree.walk_under(node, count)[at]
-  if node == root {
-    root_has_all_rows(tree)
-  } else {
-    child_follows_parent(tree, node)
-    walk_has_size(tree, tree.parent(node), tree.index(node))
+  if node != root {
     walk_includes(
       tree,
       tree.parent(node),
@@ -187,8 +164,6 @@ pub proof fn walk_meets_node(tree: Hierarchy, node: Int) {
   require tree.is_tree(), tree.has(node), node != root, tree.is_visible(node)
   claim tree.walk().get(tree.row(node)) == node
 
-  child_follows_parent(tree, node)
-  walk_has_size(tree, tree.parent(node), tree.index(node))
   walk_includes(
     tree,
     tree.parent(node),
@@ -219,8 +194,6 @@ pub proof fn stand_in_is_outermost(tree: Hierarchy, node: Int) {
     tree.is_ancestor(shown, node) and not tree.is_open(shown)
   }
 
-  child_follows_parent(tree, node)
-  root_has_all_rows(tree)
   if not tree.is_visible(node) { stand_in_is_outermost(tree, tree.parent(node)) }
 }
 
@@ -238,7 +211,6 @@ pub proof fn ancestor_has_children(tree: Hierarchy, node: Int, above: Int) {
   decreases max(tree.level(node), 0)
   claim tree.has(above), tree.children(above).size > 0
 
-  child_follows_parent(tree, node)
   if tree.parent(node) != above { ancestor_has_children(tree, tree.parent(node), above) }
 }
 
@@ -290,7 +262,6 @@ pub proof fn revealing_climbs(
     if earlier.is_open(next) { outermost } else { next },
   )
 
-  child_follows_parent(before, next)
   within_parent(before, node, next)
   prove every other: Int {
     if before.is_within(node, other) and before.level(other) == before.level(next) { other == next }
@@ -306,7 +277,6 @@ pub proof fn revealing_ends(before: Hierarchy, after: Hierarchy, node: u32, oute
     after.is_open(other) == (before.is_open(other) or before.is_ancestor(other, node))
   }
 
-  root_has_all_rows(before)
   prove every other: Int {
     if before.is_within(node, other) and before.level(other) <= 0 { other == root }
   } by {
@@ -320,8 +290,5 @@ pub proof fn state_keeps_visible(tree: Hierarchy, node: u32, is_open: Bool, othe
   decreases max(tree.level(other), 0)
   claim tree.with_state(node, is_open).is_visible(other) == tree.is_visible(other)
 
-  if other != root {
-    child_follows_parent(tree, other)
-    state_keeps_visible(tree, node, is_open, tree.parent(other))
-  }
+  if other != root { state_keeps_visible(tree, node, is_open, tree.parent(other)) }
 }

@@ -57,7 +57,6 @@ fn Registry.add(edit self, take value: T, max_slots: Slot) -> NodeId fails Refus
   }
 
   node = @spare_id
-  prove before.is_sound_entry(node.slot)
   :vacant(next) = replace(edit @entries[node.slot], :live(node.generation, value))
     else panic("a spare id's slot is vacant")
   @spare_id = next

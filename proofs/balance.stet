@@ -150,9 +150,7 @@ proof fn transfer_moves_cell(transfer: Transfer, id: Int, index: Int) {
   prove before.height(id) > 0 or before.owns_head(item)
   prove after.weight(id, index) == before.weight(source.0, source.1) + gain
   prove after.offset(id, index + 1) - after.offset(id, index)
-      == before.offset(source.0, source.1 + 1) - before.offset(source.0, source.1) + gain by {
-    cases id == from.run, id == to.run
-  }
+    == before.offset(source.0, source.1 + 1) - before.offset(source.0, source.1) + gain
 }
 
 proof fn transfer_keeps_tidy(transfer: Transfer) {
@@ -184,8 +182,6 @@ proof fn transfer_keeps_tidy(transfer: Transfer) {
   group_has_fork(before, left)
   group_has_fork(before, right)
   fork = before.up(left)
-  prove between.id_at(fork, before.up_index(left)) == left,
-    between.id_at(fork, before.up_index(right)) == right
   prove after.id_at(fork, before.up_index(left)) == left,
     after.id_at(fork, before.up_index(right)) == right
   cell_is_holder(after, fork, before.up_index(left))
@@ -196,17 +192,10 @@ proof fn transfer_keeps_tidy(transfer: Transfer) {
   bounds_rise(before, from.run, from.index, from.index + 1)
   bounds_rise(before, from.run, from.index + 1, before.count(from.run))
   prove before.start(left) <= boundary <= before.stop(right)
-  prove before.height(left) == 0
-    or before.start(before.id_at(from.run, from.index)) == before.bound(from.run, from.index)
   prove after.are_neighbors(left, right),
     after.keeps_role(before, left),
     after.keeps_role(before, right)
-  prove every id: Int { id == left or id == right or after.keeps_size(before, id) } by {
-    prove after.keeps_role(before, id),
-      after.keeps_range(before, id),
-      between.count(id) == before.count(id),
-      after.count(id) == before.count(id)
-  }
+  prove every id: Int { id == left or id == right or after.keeps_size(before, id) }
 
   prove after.only_shares(before, left, right)
   prove after.heads_are_filled(nothing)
@@ -247,8 +236,6 @@ proof fn transfer_keeps_tidy(transfer: Transfer) {
     every index in 0..after.count(id) { after.owed(id, index) == 0 }
   } by {
     transfer_moves_cell(transfer, id, index)
-    (run, at) = transfer.source(id, index)
-    prove before.owed(run, at) == 0
   }
 }
 
@@ -265,10 +252,7 @@ proof fn bounds_rise(tree: RowTree, id: Int, from: Int, to: Int) {
   decreases to
   claim tree.bound(id, from) <= tree.bound(id, to)
 
-  if from < to {
-    bounds_rise(tree, id, from, to - 1)
-    prove tree.item_leads_back(id, to - 1)
-  }
+  if from < to { bounds_rise(tree, id, from, to - 1) }
 }
 
 // Two trees that differ by an empty group are both tidy if either is.
@@ -323,16 +307,10 @@ proof fn empty_group_keeps_tidy(less: RowTree, more: RowTree, spot: Spot, group:
 
   prove every id: Int {
     if less.is_used(id) { more.run_is_nested(id) == less.run_is_nested(id) }
-  } by {
-    prove less.count(id) == 0 or less.item_leads_back(id, less.count(id) - 1)
-    prove more.bound(id, more.count(id)) == less.bound(id, less.count(id))
-    prove less.run_is_owned(id), less.owns_head(less.owner(id))
   }
 
   if less.is_tidy() {
     bounds_rise(less, fork, 0, spot.index)
-    prove less.run_is_nested(fork), more.run_is_nested(group)
-    prove spot.index == 0 or less.item_leads_back(fork, spot.index - 1)
     prove more.cell_is_tidy(fork, spot.index)
     prove every id: Int {
       every index in 0..more.count(id) { more.cell_is_tidy(id, index) }
@@ -349,9 +327,6 @@ proof fn empty_group_keeps_tidy(less: RowTree, more: RowTree, spot: Spot, group:
   if more.is_tidy() {
     prove every id: Int {
       every index in 0..less.count(id) { less.cell_is_tidy(id, index) }
-    } by {
-      at = if id == fork and index >= spot.index { index + 1 } else { index }
-      prove more.cell_is_tidy(id, at), more.keeps_cell(less, id, at, id, index)
     }
 
     cells_make_tidy(less)
@@ -392,8 +367,6 @@ proof fn only_group_keeps_tidy(less: RowTree, more: RowTree, head: RunId, group:
       less.bound(id, less.count(id))
         == more.bound(if id == head { group } else { id }, less.count(id))
     }
-  } by {
-    prove less.count(id) == 0 or less.item_leads_back(id, less.count(id) - 1)
   }
 
   if less.is_tidy() {

@@ -339,11 +339,6 @@ proof fn cell_is_holder(tree: RowTree, id: Int, index: Int) {
       and tree.is_group(below) == cell.is_group()
       and tree.owner(below) == if cell.is_group() { tree.owner(id) } else { cell.id }
   }
-
-  prove tree.cell_is_linked(id, index),
-    tree.run_is_owned(id),
-    tree.has_block(id),
-    tree.owns_head(root)
 }
 
 spec fn RowTree.keeps_notes(self, before: RowTree) -> Bool {
@@ -428,9 +423,7 @@ proof fn splice_links_own_cell(splice: Splice, index: Int) {
   }
 
   prove before.is_true(cell) and before.fits(cell, id)
-  prove not after.is_loose(cell)
   prove before.below(cell) != id
-  prove after.is_true(cell)
 }
 
 proof fn splice_links_other_cell(splice: Splice, other: Int, index: Int) {
@@ -461,7 +454,6 @@ proof fn splice_keeps_cell(splice: Splice, other: Int, index: Int) {
 
   if moved == index { splice_keeps_spot(splice, other, index) }
   prove splice.after.holds(other, moved)
-  if other == splice.id { prove splice.has_cell(moved) }
 }
 
 proof fn splice_keeps_links(splice: Splice) {
@@ -542,7 +534,6 @@ proof fn empty_run_keeps_links(before: RowTree, after: RowTree, group: RunId) {
 
   prove after.groups_are_held()
   prove after.nodes_are_held()
-  unfold after.is_linked()
 }
 
 spec fn RowTree.keeps_pool(self, before: RowTree) -> Bool {
@@ -645,14 +636,10 @@ proof fn handing_over_keeps_links(before: RowTree, after: RowTree, from: RunId, 
     }
 
     prove after.leads_back(cell, id, index)
-    prove is_same_item(after.cell_at(id, index), cell)
-    prove after.is_true(after.cell_at(id, index))
   }
 
-  prove after.cells_are_linked()
   prove after.groups_are_held()
   prove after.nodes_are_held()
-  unfold after.is_linked()
 }
 
 proof fn block_holds_run(tree: RowTree, id: Int) {
@@ -661,9 +648,6 @@ proof fn block_holds_run(tree: RowTree, id: Int) {
     0 < tree.first(id),
     tree.first(id) + tree.count(id) <= tree.cells.size
   claim tree.cells.size + max_cells == tree.ends.size
-
-  unfold tree.is_linked()
-  prove tree.has_block(id)
 }
 
 proof fn writing_ends_keeps_links(before: RowTree, after: RowTree, id: RunId) {
@@ -673,9 +657,7 @@ proof fn writing_ends_keeps_links(before: RowTree, after: RowTree, id: RunId) {
     after.is_same_outside(before, before.first(id))
   claim after.is_linked(), after.keeps_offsets(before, id), after.keeps_tallies(before, id)
 
-  unfold before.is_linked()
   writing_keeps_other_runs(before, after, id)
-  unfold after.is_linked()
 }
 
 proof fn shortcut_shows_children(tree: RowTree, id: Int, index: Int) {
@@ -690,10 +672,7 @@ proof fn shortcut_shows_children(tree: RowTree, id: Int, index: Int) {
     below == nothing or tree.count(below) > 0
 
   cell_is_holder(tree, id, index)
-  if below != nothing {
-    prove tree.is_settled(below)
-    block_holds_run(tree, below)
-  }
+  if below != nothing { block_holds_run(tree, below) }
 }
 
 proof fn shortcut_is_near(tree: RowTree, id: Int, index: Int) {
@@ -708,6 +687,5 @@ proof fn shortcut_is_near(tree: RowTree, id: Int, index: Int) {
     cell.kind_below() == tree.run(tree.below(cell)).kind
 
   cell_is_holder(tree, id, index)
-  prove tree.has_block(tree.below(cell)) by { unfold tree.is_linked() }
-  if tree.count(tree.below(cell)) > 0 { block_holds_run(tree, tree.below(cell)) }
+  prove tree.has_block(tree.below(cell))
 }

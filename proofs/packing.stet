@@ -167,13 +167,6 @@ proof fn copying_goes_down(tree: RowTree, copying: Copying, index: Int) {
   claim copying.target(copying.below(id, index)) == nothing
 
   cell_is_holder(copying.tree, copying.source(id), index)
-  below = copying.below(id, index)
-  if copying.target(below) != nothing {
-    prove copying.source(copying.target(below)) == below, copying.target(below) != id
-    prove tree.run_is_copied(copying, copying.target(below))
-    prove copying.target(copying.source(tree.up(copying.target(below))))
-      == tree.up(copying.target(below))
-  }
 }
 
 proof fn appending_keeps_copy(before: RowTree, after: RowTree, copying: Copying) {
@@ -188,14 +181,11 @@ proof fn appending_keeps_copy(before: RowTree, after: RowTree, copying: Copying)
 
   claim after.is_copied(copying)
 
-  prove every id in 0..after.runs.size { after.run_is_copied(copying, id) } by {
-    prove id == last or before.run_is_copied(copying, id)
-  }
+  prove every id in 0..after.runs.size { after.run_is_copied(copying, id) }
 
   prove every id: Int {
     every index in 0..after.count(id) { after.cell_is_copied(copying, id, index) }
   } by {
-    prove after.run_is_copied(copying, id), copying.target(copying.source(id)) == id
     cell_is_holder(copying.tree, copying.source(id), index)
     if id == last {
       copying_goes_down(before, copying, index)
@@ -270,9 +260,7 @@ proof fn redirecting_keeps_copy(
   }
 
   prove next.pairs(id + 1), after.is_laid_out()
-  prove every run in 0..after.runs.size { after.run_is_copied(next, run) } by {
-    prove before.run_is_copied(copying, run)
-  }
+  prove every run in 0..after.runs.size { after.run_is_copied(next, run) }
 
   prove every run: Int {
     every index in 0..before.count(run) {
@@ -281,14 +269,10 @@ proof fn redirecting_keeps_copy(
           == (copying.awaits(run, index) and (run != holder.run or index != holder.index))
     }
   } by {
-    prove before.run_is_copied(copying, run),
-      before.cell_is_copied(copying, run, index),
-      copying.target(copying.source(run)) == run
     cell_is_holder(copying.tree, copying.source(run), index)
     prove next.below(run, index) == copying.below(run, index)
     if run != holder.run or index != holder.index {
       prove before.has_block(run), before.has_block(holder.run)
-      prove before.first(run) + index != before.first(holder.run) + holder.index
       prove after.cell_at(run, index) == before.cell_at(run, index),
         copying.below(run, index) != below
     }
@@ -344,7 +328,6 @@ proof fn every_node_is_copied(tree: RowTree, copying: Copying, slot: Int) {
     cell_is_holder(was, was.node_run(slot), was.node_index(slot))
     every_run_is_copied(tree, copying, was.node_run(slot))
     prove tree.cell_is_copied(copying, copying.target(was.node_run(slot)), was.node_index(slot))
-    prove copying.target(copying.source(tree.node_run(slot))) == tree.node_run(slot)
   }
 }
 
@@ -367,8 +350,6 @@ proof fn copied_cell_is_sound(tree: RowTree, copying: Copying, id: Int, index: I
   tidy_cell(was, from, index)
   if was.height(from) > 0 {
     every_run_is_copied(tree, copying, was.id_at(from, index))
-    prove copying.target(copying.source(tree.up(tree.id_at(id, index))))
-      == tree.up(tree.id_at(id, index))
   } else {
     every_node_is_copied(tree, copying, was.id_at(from, index))
   }
@@ -449,8 +430,7 @@ proof fn whole_copy_is_packed(tree: RowTree, copying: Copying) {
     every_node_is_copied(tree, copying, slot)
   }
 
-  prove tree.is_stored(), tree.has_owners()
-  prove tree.is_linked() by { unfold tree.is_linked() }
+  prove tree.is_linked()
 }
 
 // The rows that the run below a cell adds to it, if that run is among those from `counted` on.

@@ -41,9 +41,6 @@ proof fn cell_leads_down(tree: RowTree, id: Int, index: Int) {
   tidy_cell(tree, id, index)
   shortcut_shows_children(tree, id, index)
   offset_counts_rows(tree, id, index)
-  offset_counts_rows(tree, id, index + 1)
-  prove tree.run_is_owned(id),
-    tree.owner(id) == root or tree.hierarchy.is_under_parent(tree.owner(id))
   if not cell.is_group() { child_follows_parent(tree.hierarchy, cell.id) }
   if below != nothing { run_starts_at_holder(tree, below) }
 }
@@ -53,14 +50,10 @@ proof fn cell_has_nodes(tree: RowTree, id: Int, index: Int) {
   decreases max(tree.height(id), 0)
   claim tree.bound(id, index) < tree.bound(id, index + 1)
 
-  tidy_cell(tree, id, index)
-  cell_is_holder(tree, id, index)
   group = tree.id_at(id, index)
   if tree.height(id) > 0 {
-    prove tree.is_settled(group)
     cell_has_nodes(tree, group, 0)
     bounds_rise(tree, group, 1, tree.count(group))
-    run_spans_range(tree, group)
   }
 }
 
@@ -75,7 +68,6 @@ proof fn only_last_cell_ends_family(tree: RowTree, id: Int, index: Int) {
   claim tree.bound(id, index + 1) <= tree.hierarchy.children(tree.owner(id)).size
   claim tree.ends_family(id, index + 1) == (index + 1 == tree.count(id) and tree.is_last_run(id))
 
-  cell_is_holder(tree, id, index)
   run_spans_range(tree, id)
   if index + 1 < tree.count(id) {
     cell_has_nodes(tree, id, index + 1)
@@ -84,7 +76,6 @@ proof fn only_last_cell_ends_family(tree: RowTree, id: Int, index: Int) {
 
   if tree.is_group(id) {
     group_has_fork(tree, id)
-    fork_contains_group(tree, id)
     only_last_cell_ends_family(tree, tree.up(id), tree.up_index(id))
   }
 }
@@ -108,7 +99,6 @@ proof fn cell_describes_node(tree: RowTree, id: Int, index: Int) {
   claim shape.parent(cell.id) == tree.owner(id), shape.is_under_parent(cell.id)
 
   cell_is_holder(tree, id, index)
-  tidy_cell(tree, id, index)
   shortcut_shows_children(tree, id, index)
   cell_gives_rows(tree, cell.id)
   child_follows_parent(shape, cell.id)
@@ -146,7 +136,6 @@ proof fn successor_has_next_row(tree: RowTree, id: Int, index: Int) {
   cell_leads_up(tree, id, index)
   run_leads_up(tree, id)
   offset_counts_rows(tree, id, index)
-  offset_counts_rows(tree, id, index + 1)
   only_last_cell_ends_family(tree, id, index)
   if id != top {
     cell_is_holder(tree, tree.up(id), tree.up_index(id))

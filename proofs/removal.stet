@@ -106,11 +106,8 @@ proof fn visiting_advances_sweep(
       }
   }
 
-  prove every id: Int { next.done(id) == nothing or next.may_reach(id) }
   prove every id: Int {
     every index in 0..next.done(id) { next.has_visited(id, index, more) }
-  } by {
-    if id != spot.run or index != spot.index { prove sweep.has_visited(id, index, slots) }
   }
 }
 
@@ -123,7 +120,6 @@ proof fn sweep_finishes_run(sweep: Sweep, slots: [Slot], id: Int) {
   claim sweep.done(id) == sweep.tree.count(id)
 
   tree = sweep.tree
-  prove id < 1 << 32 by { unfold tree.is_linked() }
   prove tree.run_is_owned(id),
     tree.run_is_nested(id),
     tree.owns_head(root),
@@ -132,9 +128,7 @@ proof fn sweep_finishes_run(sweep: Sweep, slots: [Slot], id: Int) {
   if id != tree.head(sweep.slot) {
     run_has_holder(tree, RunId(id))
     cell_is_holder(tree, tree.up(id), tree.up_index(id))
-    prove tree.run_is_nested(tree.up(id)), tree.hierarchy.is_under_parent(tree.owner(id))
     sweep_finishes_run(sweep, slots, tree.up(id))
-    prove sweep.has_visited(tree.up(id), tree.up_index(id), slots)
   }
 }
 
@@ -175,10 +169,7 @@ proof fn sweep_finds_branch(sweep: Sweep, slots: [Slot]) {
       slots.has(slot)
     }
   } by {
-    node_has_cell(tree, slot)
     cell_is_holder(tree, tree.node_run(slot), tree.node_index(slot))
-    sweep_finishes_run(sweep, slots, tree.node_run(slot))
-    prove sweep.has_visited(tree.node_run(slot), tree.node_index(slot), slots)
   }
 }
 
@@ -207,9 +198,7 @@ proof fn dropping_branch_keeps_sound(before: RowTree, after: RowTree, slot: Slot
       == (before.hierarchy.has(node) and not before.hierarchy.is_within(node, slot))
   }
 
-  prove every id: Int { after.run_is_owned(id) } by {
-    prove before.run_is_owned(id), after.is_kept_or_freed(before, id)
-  }
+  prove every id: Int { after.run_is_owned(id) }
 
   prove every node: Int {
     if after.hierarchy.has(node) {
@@ -217,12 +206,7 @@ proof fn dropping_branch_keeps_sound(before: RowTree, after: RowTree, slot: Slot
     }
   } by {
     prove before.owns_head(node), after.is_kept_or_freed(before, before.head(node))
-    if node != root {
-      node_has_cell(before, node)
-      prove before.hierarchy.is_under_parent(node),
-        after.is_used(before.node_run(node)),
-        after.is_kept_or_freed(before, before.node_run(node))
-    }
+    if node != root { node_has_cell(before, node) }
   }
 
   prove every id: Int {
@@ -250,18 +234,11 @@ proof fn dropping_branch_keeps_sound(before: RowTree, after: RowTree, slot: Slot
         and (not after.is_group(id) or after.group_is_held(id))
     }
   } by {
-    prove after.is_kept_or_freed(before, id), before.run_is_nested(id), before.is_settled(id)
-    if after.is_group(id) {
-      group_has_fork(before, id)
-      prove after.is_kept_or_freed(before, before.up(id))
-    }
+    if after.is_group(id) { group_has_fork(before, id) }
   }
 
-  prove every id: Int { after.is_flagged(id) } by {
-    unfold before.is_linked()
-    prove after.is_kept_or_freed(before, id), before.is_flagged(id)
-  }
+  prove every id: Int { after.is_flagged(id) }
 
-  prove after.is_linked() by { unfold after.is_linked() }
+  prove after.is_linked()
   cells_make_tidy(after)
 }

@@ -60,14 +60,10 @@ proof fn run_leads_up(tree: RowTree, id: Int) {
     }
   }
 
-  prove id < 1 << 32 by { unfold tree.is_linked() }
-  prove tree.run_is_owned(id), tree.run_is_nested(id), tree.owns_head(root), tree.owns_head(owner)
   root_has_all_rows(tree.hierarchy)
   if id != top {
     run_has_holder(tree, RunId(id))
     cell_is_holder(tree, up, index)
-    prove tree.run_is_nested(up)
-    if not tree.is_group(id) { child_follows_parent(tree.hierarchy, owner) }
   }
 }
 
@@ -83,8 +79,6 @@ proof fn node_has_cell(tree: RowTree, slot: Int) {
   claim tree.start(id) + tree.node_index(slot) == tree.hierarchy.index(slot)
 
   prove tree.node_is_held(slot)
-  cell_is_holder(tree, id, tree.node_index(slot))
-  tidy_cell(tree, id, tree.node_index(slot))
 }
 
 // The rows of a family that come before a gap in one of its runs.
@@ -114,7 +108,6 @@ proof fn offset_counts_rows(tree: RowTree, id: Int, index: Int) {
     below = tree.below(tree.cell_at(id, index - 1))
     if tree.height(id) == 0 { child_follows_parent(tree.hierarchy, item) }
     if below != nothing {
-      run_spans_range(tree, below)
       offset_counts_rows(tree, below, tree.count(below))
     } else {
       prove tree.hierarchy.children(item).size == 0
@@ -143,10 +136,7 @@ proof fn run_starts_at_holder(tree: RowTree, id: Int) {
 
   run_leads_up(tree, id)
   root_has_all_rows(tree.hierarchy)
-  if id != top {
-    tidy_cell(tree, tree.up(id), tree.up_index(id))
-    if not tree.is_group(id) { child_follows_parent(tree.hierarchy, tree.owner(id)) }
-  }
+  if id != top { tidy_cell(tree, tree.up(id), tree.up_index(id)) }
 }
 
 // The row that a climb from a cell adds up to, whether or not the counts are right.
@@ -162,10 +152,8 @@ proof fn climbing_finds_row(tree: RowTree, id: Int, index: Int) {
   decreases (tree.level(id), tree.forks_above(id))
   claim tree.climbed(id, index) == tree.row_at(id, index)
 
-  cell_is_holder(tree, id, index)
   run_leads_up(tree, id)
   offset_counts_rows(tree, id, index)
-  run_starts_at_holder(tree, id)
   if id != top { climbing_finds_row(tree, tree.up(id), tree.up_index(id)) }
 }
 
@@ -252,11 +240,8 @@ proof fn adding_moves_debt(
   } by {
     cell_is_holder(before, id, index)
     below = before.below(before.cell_at(id, index))
-    prove after.total(below) == before.total(below) + if below == spot.run { rows } else { 0 }
     prove after.weight(id, index)
       == before.weight(id, index) + if below == spot.run { debt } else { 0 }
-    prove before.owed(id, index)
-      == amount_at(start, kept, id, index) + amount_at(spot, rows, id, index)
   }
 }
 
@@ -323,7 +308,6 @@ proof fn setting_state_keeps_links(before: RowTree, after: RowTree, slot: Slot, 
 
   prove after.groups_are_held()
   prove after.nodes_are_held()
-  unfold after.is_linked()
 }
 
 // Whether all is right but the counts of rows.
@@ -355,7 +339,6 @@ proof fn setting_state_leaves_debt(
   prove after.runs_are_nested()
   prove after.groups_are_adjacent()
   prove after.nodes_are_in_order()
-  prove after.is_balanced()
   prove every id: Int {
     every index in 0..after.count(id) {
       after.owed(id, index)
@@ -369,9 +352,6 @@ proof fn setting_state_leaves_debt(
     prove before.item_leads_back(id, index),
       after.took_over(before, id, id),
       before.owed(id, index) == 0
-    item = before.id_at(id, index)
-    prove after.id_at(id, index) == item, after.total(item) == before.total(item)
-    prove item == slot or after.node_weight(item) == before.node_weight(item)
   }
 }
 
@@ -396,7 +376,6 @@ proof fn cell_gives_rows(tree: RowTree, slot: Int) {
   child_follows_parent(tree.hierarchy, slot)
   head = tree.head(slot)
   if head != nothing {
-    run_spans_range(tree, head)
     offset_counts_rows(tree, head, tree.count(head))
     cell_has_rows(tree, head, tree.count(head) - 1)
   }
@@ -408,12 +387,8 @@ proof fn cell_has_rows(tree: RowTree, id: Int, index: Int) {
   claim tree.offset(id, index) < tree.offset(id, index + 1)
 
   tidy_cell(tree, id, index)
-  prove tree.item_leads_back(id, index)
   group = tree.id_at(id, index)
-  if tree.height(id) > 0 {
-    prove tree.is_settled(group)
-    cell_has_rows(tree, group, tree.count(group) - 1)
-  }
+  if tree.height(id) > 0 { cell_has_rows(tree, group, tree.count(group) - 1) }
 }
 
 // One step of a climb.
@@ -436,7 +411,6 @@ proof fn cell_leads_up(tree: RowTree, id: Int, index: Int) {
         == (tree.run(id).kind is not :closed and tree.hierarchy.shows_children(tree.owner(up)))
   }
 
-  cell_is_holder(tree, id, index)
   run_leads_up(tree, id)
   offset_counts_rows(tree, id, index)
   run_starts_at_holder(tree, id)
@@ -500,7 +474,6 @@ proof fn state_keeps_climb(before: RowTree, after: RowTree, id: Int, index: Int)
   decreases (before.level(id), before.forks_above(id))
   claim after.climbed(id, index) == before.climbed(id, index)
 
-  cell_is_holder(before, id, index)
   run_leads_up(before, id)
   run_leads_up(after, id)
   if id != top {

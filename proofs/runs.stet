@@ -127,5 +127,4 @@ proof fn writing_keeps_other_runs(before: RowTree, after: RowTree, id: RunId) {
   claim after.has_blocks(), after.keeps_contents(before, id)
 
   writing_keeps_other_blocks(before, after, before.first(id))
-  blocks_keep_contents(before, after, id)
 }

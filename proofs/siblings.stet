@@ -41,7 +41,6 @@ proof fn fork_contains_group(tree: RowTree, group: Int) {
     tree.stop(group) == tree.bound(fork, index + 1)
 
   group_has_fork(tree, group)
-  prove tree.run_is_nested(fork), tree.run_is_nested(group)
   bounds_rise(tree, fork, 0, index)
   bounds_rise(tree, fork, index + 1, tree.count(fork))
 }
@@ -59,8 +58,6 @@ proof fn ranges_are_disjoint(tree: RowTree, a: Int, b: Int) {
   claim tree.is_group(a)
     and tree.is_group(b)
     and (tree.stop(a) <= tree.start(b) or tree.stop(b) <= tree.start(a))
-
-  prove tree.run_is_nested(a), tree.run_is_nested(b), tree.run_is_owned(a), tree.run_is_owned(b)
 
   group_has_fork(tree, a)
   group_has_fork(tree, b)
@@ -142,11 +139,9 @@ proof fn shifting_keeps_nesting(before: RowTree, after: RowTree, leaf: RunId, st
 
   claim after.is_nested()
 
-  prove before.run_is_nested(leaf), before.run_is_owned(leaf)
   prove every id: Int {
     if after.is_used(id) { after.run_is_nested(id) }
   } by {
-    prove before.run_is_nested(id), before.run_is_owned(id)
     if before.count(id) > 0 and before.height(id) > 0 {
       prove before.item_leads_back(id, before.count(id) - 1),
         before.run_is_nested(before.id_at(id, before.count(id) - 1))
@@ -258,11 +253,6 @@ proof fn splicing_node_keeps_cell(
   prove before.holds(id, at)
   item = before.id_at(id, at)
   prove before.item_leads_back(id, at), before.run_is_owned(id), after.id_at(id, index) == item
-  prove after.total(item) == before.total(item),
-    after.total(before.head(item)) == before.total(before.head(item))
-  prove after.weight(id, index) == before.weight(id, at)
-  prove after.offset(id, index) == before.offset(id, at),
-    after.offset(id, index + 1) == before.offset(id, at + 1)
   if before.height(id) == 0 {
     prove step == 1 or before.item_leads_back(spot.run, spot.index)
     prove item != slot, before.hierarchy.index(item) == before.start(id) + at
@@ -316,7 +306,6 @@ proof fn splicing_node_keeps_order(
     splicing_node_keeps_cell(before, after, spot, slot, step, id, index)
   }
 
-  prove step == -1 or after.owed(spot.run, spot.index) == after.node_weight(slot)
   prove every id: Int {
     if after.is_used(id) and after.height(id) == 0 {
       after.stop(id) == after.start(id) + after.count(id)
@@ -342,8 +331,6 @@ proof fn head_covers(tree: RowTree, id: Int, leaf: Int) {
   require tree.can_shift_ranges(leaf, 1), tree.covers(id, leaf)
   decreases tree.forks_above(id)
   claim tree.covers(tree.head(tree.owner(leaf)), leaf)
-
-  prove tree.run_is_owned(id), tree.run_is_nested(id)
 
   if tree.is_group(id) {
     group_has_fork(tree, id)
@@ -377,13 +364,9 @@ proof fn hierarchy_keeps_links(before: RowTree, after: RowTree) {
   prove after.has_owners()
   prove every id: Int {
     every index in 0..after.count(id) { after.cell_is_linked(id, index) }
-  } by {
-    cell_is_holder(before, id, index)
   }
 
-  prove after.groups_are_held()
   prove after.nodes_are_held()
-  unfold after.is_linked()
 }
 
 // Whether the only difference from another tree is that a node has an empty head.
@@ -457,7 +440,6 @@ proof fn empty_head_keeps_links(before: RowTree, after: RowTree, slot: Slot) {
 
   prove after.groups_are_held()
   prove after.nodes_are_held()
-  unfold after.is_linked()
 }
 
 proof fn empty_head_keeps_order(before: RowTree, after: RowTree, slot: Slot) {
@@ -489,8 +471,6 @@ proof fn empty_head_keeps_order(before: RowTree, after: RowTree, slot: Slot) {
     if id != head {
       prove before.run_is_nested(id), before.run_is_owned(id), before.owns_head(before.owner(id))
     }
-
-    prove before.count(id) == 0 or before.item_leads_back(id, before.count(id) - 1)
   }
 
   prove every id: Int {
@@ -500,12 +480,11 @@ proof fn empty_head_keeps_order(before: RowTree, after: RowTree, slot: Slot) {
     prove before.run_is_owned(id), before.cell_is_tidy(id, index)
     item = before.id_at(id, index)
     prove after.id_at(id, index) == item, after.total(item) == before.total(item)
-    prove after.total(after.head(item)) == before.total(before.head(item)) by { cases item == slot }
+    prove after.total(after.head(item)) == before.total(before.head(item))
   }
 
   prove after.groups_are_adjacent()
   prove after.nodes_are_in_order()
-  prove after.families_are_whole()
 }
 
 spec fn RowTree.has_added_node(self, before: RowTree, slot: Slot, is_open: Bool) -> Bool {
@@ -555,13 +534,11 @@ proof fn new_node_keeps_sound(before: RowTree, after: RowTree, slot: Slot, is_op
       after.cell_is_linked(id, index) and after.cell_is_tidy(id, index)
     }
   } by {
-    prove before.item_leads_back(id, index)
     cell_ignores_other_nodes(before, after, id, index)
   }
 
-  prove after.groups_are_held()
   prove after.nodes_are_held()
-  prove after.is_linked() by { unfold after.is_linked() }
+  prove after.is_linked()
   prove every id: Int {
     if after.is_used(id) { after.run_is_nested(id) }
   } by {
@@ -575,8 +552,6 @@ proof fn attaching_fills_place(loose: Hierarchy, slot: Slot, place: Place) {
   require loose.is_tree_except(slot), place.is_in(loose), place.anchor() != slot
   claim place.has(placed(loose, slot, place), slot),
     placed(loose, slot, place).keeps_order(loose, slot)
-
-  prove place.parent(loose) >= 0
 }
 
 proof fn cell_ignores_other_nodes(before: RowTree, after: RowTree, id: Int, index: Int) {

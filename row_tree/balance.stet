@@ -105,7 +105,6 @@ fn RowTree.merge_or_borrow(edit self, id: RunId) {
   count = Int(@runs[left].count) + @runs[right].count
   kept = if count <= max_cells { 0 } else { min_cells }
   @share(left, right, if id == left { kept } else { count - kept })
-  prove @is_settled_except(id, id), @is_settled(fork)
   if kept == 0 { @remove_group(id) }
 }
 
@@ -321,7 +320,6 @@ fn RowTree.push_down(edit self, head: RunId) -> RunId {
 
   prove @run_is_owned(head), @is_settled(head)
   group = @new_group(proof_only(Role { ..@role(head), height: @height(head) + 1 }))
-  prove @took_over(before, head, head)
   @hand_over(head, group)
   prove @keeps_runs(before, head, group), @took_over(before, group, head)
   @put_cell(Spot { run: head, index: 0 }, @group_cell(group))

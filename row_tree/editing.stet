@@ -51,10 +51,7 @@ simd fn RowTree.add_rows(edit self, start: Spot, rows: Int) -> Size? {
       }
     }
 
-    proof {
-      cell_is_holder(before, spot.run, spot.index)
-      run_leads_up(before, spot.run)
-    }
+    proof run_leads_up(before, spot.run)
 
     prove path.at(spot.run) == nothing,
       @offset(spot.run, spot.index) == before.offset(spot.run, spot.index)
@@ -113,11 +110,7 @@ inline fn RowTree.flip(edit self, slot: Slot, is_open: Bool) -> RowRange? {
   proof cell_gives_rows(self, slot)
   spot = @spot_of(slot)
   @set_state(slot, spot, is_open)
-  head = @head_of(slot) else {
-    prove @is_counted()
-    proof cell_gives_rows(self, slot)
-    return none
-  }
+  head = @head_of(slot) else return none
 
   count: Int = @rows_in(head)
   prove @owns_head(slot), count == before.total(head)
@@ -127,7 +120,6 @@ inline fn RowTree.flip(edit self, slot: Slot, is_open: Bool) -> RowRange? {
   }
 
   row = @add_rows(spot, if is_open { count } else { -count })
-  prove @is_balanced(), @is_counted(), @total(head) == count
   proof {
     cell_gives_rows(self, slot)
     hierarchy.state_keeps_visible(before.hierarchy, slot, is_open, slot)
@@ -155,7 +147,6 @@ inline fn RowTree.set_state(edit self, slot: Slot, spot: Spot, is_open: Bool) {
     cell_is_holder(self, spot.run, spot.index)
   }
 
-  prove @is_stored() by { unfold @is_linked() }
   var cell = @cell(spot)
   cell.set_flag(open_flag, is_open)
   @set_cell(spot, cell)
@@ -308,7 +299,6 @@ internal fn RowTree.is_inside(self, place: Place, slot: Slot) -> Bool {
     invariant @is_used(at), @hierarchy.is_within(@owner(at), slot) == is_within
 
     proof run_leads_up(self, at)
-    prove @is_group(at) or @hierarchy.is_under_parent(@owner(at))
     at = @climb_to(at).up
   }
 
@@ -365,7 +355,5 @@ internal fn RowTree.move(edit self, slot: Slot, place: Place) -> (RowRange?, Row
     hierarchy.attaching_adds_rows(loose, loose, slot, place.parent(loose), place.index(loose))
   }
 
-  prove walk_without(before, removed) == loose.walk(),
-    walk_without(@hierarchy, added) == loose.walk()
   (removed, added)
 }

@@ -144,9 +144,7 @@ inline fn RowTree.set_cell(edit self, spot: Spot, cell: Cell) {
     }
   }
 
-  prove @has_block(spot.run)
   @cells[@position(spot)] = cell
-  proof writing_keeps_other_runs(before, self, spot.run)
 }
 
 // Records where a run's cells now are, from a spot on, for the climb up from their nodes or groups.
@@ -199,9 +197,7 @@ inline fn RowTree.add_to_cell(edit self, spot: Spot, rows: Int) {
       == before.offset(spot.run, index) + if index > spot.index { rows } else { 0 }
   }
 
-  proof unfold @is_linked()
   @add_to_ends(spot, @runs[spot.run], rows)
-  proof unfold @is_linked()
 }
 
 // Sets a fork's count of siblings.
@@ -213,11 +209,8 @@ inline fn RowTree.set_tally(edit self, fork: RunId, siblings: Int) {
     @keeps_tallies(before, fork),
     @tally(fork) == siblings
 
-  proof unfold @is_linked()
-  prove @has_block(fork)
   @ends[@runs[fork].first() + max_cells] = u32(siblings)
   proof writing_keeps_other_runs(before, self, fork)
-  proof unfold @is_linked()
 }
 
 // Returns a group that's empty, and has no cell yet.
@@ -233,7 +226,6 @@ fn RowTree.new_group(edit self, role: ProofOnly<Role>) -> RunId {
     not before.is_used(result)
   claim @is_used(result), @is_group(result), @count(result) == 0, @role(result) == role
 
-  proof unfold @is_linked()
   group = @new_run(Run { kind: :group })
   @set_role(group, role)
   @loose_groups = proof_only(@loose_groups.set(group, true))

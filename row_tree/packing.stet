@@ -41,8 +41,6 @@ fn RowTree.pack(edit self) {
   claim @is_sound(), identical(@hierarchy, was.hierarchy), identical(@reused, was.reused)
 
   if @runs[top].count == 0 { return }
-  prove @has_blocks() by { unfold @is_linked() }
-  prove @owns_head(root)
   var copying: ProofOnly<Copying> = proof_only(
     Copying {
       tree: self,
@@ -82,11 +80,7 @@ inline fn RowTree.take_cells(edit self) -> OldCells {
   claim every id: Int { @spare_indexes.at(id) == nothing }
 
   var ids = @ends.take()
-  for at, cell in @cells {
-    invariant every done in 0..at { ids[done] == @cells[done].id }
-
-    ids[at] = cell.id
-  }
+  for at, cell in @cells { ids[at] = cell.id }
 
   before = OldCells { ids, bits: @cells.map(cell => cell.bits) }
   @cells.truncate(1)
@@ -124,8 +118,6 @@ inline fn RowTree.next_to_pack(
     copying.source(@runs.size) != top
 
   Unpacked { holder, at } = pending.pop() else panic("a cell is pending")
-  prove @is_pending(copying, Unpacked { holder, at }),
-    every item in pending { item.holder != holder }
   prove @run_is_copied(copying, holder.run), @cell_is_copied(copying, holder.run, holder.index)
   proof {
     cell_is_holder(was, copying.source(holder.run), holder.index)
@@ -140,17 +132,6 @@ inline fn RowTree.next_to_pack(
   proof redirecting_keeps_copy(old self, self, earlier, copying, id, holder)
   prove copying.source(id) == earlier.below(holder.run, holder.index),
     copying.source(holder.run) == earlier.source(holder.run)
-  prove every item in pending { @is_pending(copying, item) } by {
-    prove (old self).is_pending(earlier, item)
-  }
-
-  prove every run: Int {
-    every index in 0..@count(run) {
-      if copying.awaits(run, index) { lists(pending, run, index) }
-    }
-  } by {
-    prove lists(old pending, run, index)
-  }
 
   (Run { up: holder.run, index: u8(holder.index), kind: cell.kind_below() }, cell.shortcut())
 }
@@ -194,9 +175,6 @@ inline fn RowTree.pack_run(
   first = @cells.size
   count = @append_run(run, before, old_first, copying)
   spec appended = self
-  prove every item in pending { appended.is_pending(copying, item) and item.holder.run < id } by {
-    prove (old self).is_pending(copying, item)
-  }
 
   for index in reverse 0..count {
     invariant @has_housed(appended, was, from, id, index),
@@ -256,7 +234,6 @@ inline fn RowTree.append_run(
   first = @cells.size
   var count = 1
   proof cell_is_holder(was, from, 0)
-  prove was.is_flagged(from) by { unfold was.is_linked() }
   while not before.cell(old_first + count - 1).is_last() {
     invariant 1 <= count <= was.count(from),
       was.cell_at(from, count - 1).is_last() == (count == was.count(from))
@@ -286,8 +263,6 @@ inline fn RowTree.append_run(
   @runs.push(run)
   prove every id: Int {
     every index in 0..(old self).count(id) { @cell_at(id, index) == (old self).cell_at(id, index) }
-  } by {
-    prove (old self).has_block(id)
   }
 
   count
@@ -299,13 +274,8 @@ fn RowTree.count_all(edit self) {
   proved require @is_packed(), every end in @ends { end == 0 }
   claim @is_sound()
 
-  prove every id: Int {
-    every index in 0..@count(id) { @cell_is_counted_from(id, index, @runs.size, @runs.size) }
-  } by {
-    cell_is_holder(self, id, index)
-  }
-
   for id in reverse 1..@runs.size {
+    // The later runs have their ends, and have left their rows in the cells above them.
     invariant @is_packed(), @is_counted_from(id, id)
 
     @add_up(RunId(id))
@@ -337,7 +307,6 @@ inline fn RowTree.add_up(edit self, id: RunId) {
   if is_fork {
     prove every index in 0..@count(id) { @is_settled(@id_at(id, index)) } by {
       cell_is_holder(self, id, index)
-      prove before.is_tallied(@id_at(id, index))
     }
 
     @set_tally(id, @siblings_before(id, run.count))
@@ -359,18 +328,6 @@ inline fn accumulate(edit ends: [u32], first: Size, count: Size, own_rows: u32) 
 
   var rows: u32 = 0
   for next in first..first + count {
-    invariant next == first or next <= ends.size,
-      rows == if next == first { 0 } else { ends[next - 1] }
-    invariant every at in 0..ends.size {
-      ends[at]
-        == (old ends)[at]
-          + if first <= at < next {
-            own_rows + if at == first { 0 } else { ends[at - 1] }
-          } else {
-            0
-          }
-    }
-
     rows += own_rows + ends[next]
     ends[next] = rows
   }

@@ -18,7 +18,6 @@ fn RowTree.attach(edit self, cell: Cell, place: Place) -> RowRange? {
     covers_branch(result, @hierarchy, slot)
 
   spot = @room_at(place)
-  prove @run_is_owned(spot.run)
   proof hierarchy.attaching_keeps_tree(
     @hierarchy,
     cell.id,
@@ -124,16 +123,12 @@ fn RowTree.add_head(edit self, slot: Slot) -> Spot {
     @role(result.run) == Role { owner: slot, height: 0, start: 0, stop: 0 }
 
   spot = @home(slot)
-  proof {
-    node_has_cell(self, slot)
-    cell_is_holder(self, spot.run, spot.index)
-  }
+  proof node_has_cell(self, slot)
 
-  prove @spare_runs_are_sound() by { unfold @is_linked() }
   head = @new_run(Run { up: spot.run, index: u8(spot.index), kind: @cell(spot).kind_below() })
   @set_role(head, proof_only(Role { owner: slot, height: 0, start: 0, stop: 0 }))
   @set_home(slot, Spot { run: head, index: at_head })
-  prove before.run_is_owned(head) and before.has_block(head) by { unfold before.is_linked() }
+  prove before.run_is_owned(head) and before.has_block(head)
   prove @head(slot) == head,
     @role(head) == Role { owner: slot, height: 0, start: 0, stop: 0 },
     @owns_head(slot)
@@ -160,7 +155,7 @@ inline fn RowTree.remove_head(edit self, head: RunId) {
 
   proof run_has_holder(self, head)
   prove @is_settled(head), @run_is_owned(head), @run_is_nested(head), @owns_head(@owner(head))
-  prove @spare_runs_are_sound() and @has_block(head) by { unfold @is_linked() }
+  prove @spare_runs_are_sound() and @has_block(head)
   spot = @runs[head].holder()
   slot = @cell(spot).id
   @set_home(slot, spot)
@@ -206,10 +201,8 @@ inline fn RowTree.put_node(edit self, gap: Spot, cell: Cell) {
     before.start(id) + gap.index,
     1,
   )
-  proof hierarchy_keeps_links(before, self)
   @put_cell(gap, cell)
   proof leaf_keeps_forks(before, self, id)
-  prove @is_balanced(), @heads_are_filled(nothing), @only_loose_node(root)
   @add_siblings(gap.run, 1)
   proof splicing_node_keeps_order(before, self, gap, cell.id, 1)
 }
@@ -223,7 +216,6 @@ fn RowTree.detach(edit self, slot: Slot) -> RowRange? {
     covers_branch(result, old @hierarchy, slot)
 
   proof {
-    node_has_cell(self, slot)
     cell_gives_rows(self, slot)
     hierarchy.detaching_keeps_tree(@hierarchy, slot)
   }
@@ -231,7 +223,6 @@ fn RowTree.detach(edit self, slot: Slot) -> RowRange? {
   spot = @spot_of(slot)
   count: Int = @span(spot)
   start = @add_rows(spot, -count)
-  prove @is_arranged()
   @take_node(spot, slot)
   if @runs[spot.run].count == 0 and spot.run != top {
     @remove_head(spot.run)
@@ -272,10 +263,8 @@ inline fn RowTree.take_node(edit self, spot: Spot, _slot: Slot) {
     before.start(id) + spot.index,
     -1,
   )
-  proof hierarchy_keeps_links(before, self)
   _ = @take_cell(spot)
   proof leaf_keeps_forks(before, self, id)
-  prove @is_nearly_balanced(id), @heads_are_filled(id), @only_loose_node(_slot)
   @add_siblings(spot.run, -1)
   proof splicing_node_keeps_order(before, self, spot, _slot, -1)
 }

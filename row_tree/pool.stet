@@ -113,7 +113,6 @@ fn RowTree.resize(edit self, run: RunId, count: Size, is_fork: Bool) -> Size {
   @free_block(before.first(), old_class)
   @runs[run].count = u8(count)
   @runs[run].set_first(first)
-  prove @keeps_blocks(old self, (old self).first(run))
   proof blocks_keep_contents(old self, self, run)
   first
 }
@@ -132,22 +131,9 @@ inline fn RowTree.copy_cells(edit self, from: Size, to: Size, count: Size) {
   }
 
   for index in 0..count {
-    invariant @is_same_outside(old self, to)
-    invariant if count == 0 { identical(self, old self) }
-    invariant every at in from..from + count {
-      @pool_cell(at) == (old self).pool_cell(at) and @pool_end(at) == (old self).pool_end(at)
-    }
-
-    invariant every done in 0..index {
-      @pool_cell(to + done) == (old self).pool_cell(from + done)
-        and @pool_end(to + done) == (old self).pool_end(from + done)
-    }
-
     @cells[to + index] = @cells[from + index]
     @ends[to + index] = @ends[from + index]
   }
-
-  proof if count > 0 { writing_keeps_other_blocks(old self, self, to) }
 }
 
 // Shifts a run's later cells along, and writes a new one in the gap. It takes up no rows.
@@ -214,16 +200,7 @@ inline fn insert_cell(
   }
 
   if count > 0 { cells[first + count - 1].set_flag(last_flag, false) }
-  spec unmarked = cells
   for from in reverse first + index..first + count {
-    invariant every at in 0..cells.size {
-      cells[at] == if from < at <= last { unmarked[at - 1] } else { unmarked[at] }
-    }
-
-    invariant every at in 0..ends.size {
-      ends[at] == if from < at <= last { (old ends)[at - 1] } else { (old ends)[at] }
-    }
-
     cells[from + 1] = cells[from]
     ends[from + 1] = ends[from]
   }
@@ -262,7 +239,6 @@ inline fn RowTree.shift_out(edit self, spot: Spot, is_fork: Bool) {
   }
 
   _ = @resize(spot.run, count, is_fork)
-  prove @is_flagged(spot.run), @keeps_cells(before, spot.run)
 }
 
 // The count is of the cells that are left.
@@ -282,14 +258,6 @@ inline fn delete_cell(edit cells: [Cell], edit ends: [u32], first: Size, count: 
   }
 
   for to in first + index..first + count {
-    invariant every at in 0..cells.size {
-      cells[at] == if gap <= at < to { (old cells)[at + 1] } else { (old cells)[at] }
-    }
-
-    invariant every at in 0..ends.size {
-      ends[at] == if gap <= at < to { (old ends)[at + 1] } else { (old ends)[at] }
-    }
-
     cells[to] = cells[to + 1]
     ends[to] = ends[to + 1]
   }
@@ -307,9 +275,7 @@ inline fn RowTree.add_to_ends(edit self, spot: Spot, run: Run, rows: Int) {
       == before.offset(spot.run, index) + if index > spot.index { rows } else { 0 }
   }
 
-  prove @has_block(spot.run)
   add_to_each(edit @ends, run.first() + spot.index, Int(run.count) - spot.index, rows)
-  proof writing_keeps_other_runs(before, self, spot.run)
 }
 
 inline fn add_to_each(edit ends: [u32], first: Size, count: Int, rows: Int) {
@@ -319,7 +285,6 @@ inline fn add_to_each(edit ends: [u32], first: Size, count: Int, rows: Int) {
 
   var next = first, left = count
   loop {
-    invariant first <= next, next + left == first + count, next == first or left > 0
     invariant every at in 0..ends.size {
       ends[at] == (old ends)[at] + if first <= at < next { rows } else { 0 }
     }

@@ -68,8 +68,6 @@ inline fn RowTree.hit_in(self, run: ProofOnly<Int>, first: Size, offset: u32) ->
 
   @prefetch_toward(first, offset)
   (at, within) = @search(first, offset)
-  proof cell_is_holder(self, run, 0)
-  prove @pool_end(first + @count(run) - 1) > offset, @holds(run, at - first)
   proof {
     offset_counts_rows(self, run, at - first)
     offset_counts_rows(self, run, at - first + 1)
@@ -83,10 +81,7 @@ inline fn RowTree.first_hit(self, row: Size) -> Hit {
   proved require @is_sound(), row < @total(top)
   claim @is_hit(result, row), result.run == top, @owner(top) == root, not @is_group(top)
 
-  proof {
-    cell_leads_up(self, top, 0)
-    run_leads_up(self, top)
-  }
+  proof cell_leads_up(self, top, 0)
 
   @hit_in(proof_only(top), @runs[top].first(), u32(row))
 }
@@ -110,11 +105,7 @@ internal fn RowTree.slot_at(self, row: Size) -> (Slot, Bool) {
   claim @has(result.0), @hierarchy.walk().get(row) == result.0, result.1 == @reused.at(result.0)
 
   var hit = @first_hit(row)
-  while hit.is_above_row() {
-    invariant @is_hit(hit, row)
-
-    hit = @hit_below(hit, row)
-  }
+  while hit.is_above_row() { hit = @hit_below(hit, row) }
 
   proof cell_describes_node(self, hit.run, hit.at - @first(hit.run))
   (hit.cell.id, hit.cell.is_reused())
@@ -137,7 +128,6 @@ inline fn RowTree.save_next(self, edit pending: List<Pending>, cell: Cell, curre
 
   proof {
     cell_is_holder(self, current.run, index)
-    cell_leads_down(self, current.run, index)
     run_leads_up(self, below)
   }
 
@@ -190,11 +180,6 @@ internal inline fn RowTree.map_lines<R: Owned>(
     invariant row == rows.start + items.size,
       row <= end,
       row == end or @is_walking(next, pending, row)
-    invariant every k, item in items {
-      any line: Line {
-        @is_line(line) and line.row == rows.start + k and identical(item, make(line))
-      }
-    }
 
     // Most cells are for a node with no children and a later sibling, so those get a quick path.
     // They're the ones that have no bits but the lowest two.
@@ -261,7 +246,6 @@ inline fn RowTree.pass(
   }
 
   spec index = next.at - @first(next.run)
-  prove cell == @cell_at(next.run, index)
   proof {
     cell_leads_down(self, next.run, index)
     successor_has_next_row(self, next.run, index)
@@ -269,10 +253,8 @@ inline fn RowTree.pass(
   }
 
   depth = next.depth
-  prove depth < end_depth
   if cell.is_open() and cell.has_children() {
     @save_next(edit pending, cell, next)
-    prove @comes_after(pending[pending.size - 1], next.run, index)
     next = Pending { at: @first_below(cell), depth, run: proof_only(@below(cell)) }
     if cell.is_group() { return none }
     next.depth += 1

@@ -91,18 +91,11 @@ inline fn RowTree.free_next(
   if not cell.is_group() { slots.push(cell.id) }
   sweep = proof_only(sweep.after(spot))
   proof visiting_advances_sweep(old sweep, sweep, spot, old slots, slots)
-  prove every id: Int {
-    if id != spot.run and has_run(old pending, id) { has_run(pending, id) }
-  }
 
-  prove cell.is_last() or has_run(pending, spot.run),
-    not cell.has_children() or has_run(pending, was.below(cell))
   prove sweep.has_stack(pending)
   if cell.is_last() {
     @free_with_block(spot.run, cell.is_group())
-    prove every id: Int { @is_kept_or_freed(was, id) } by {
-      prove (old self).is_kept_or_freed(was, id)
-    }
+    prove every id: Int { @is_kept_or_freed(was, id) }
   }
 }
 
@@ -119,7 +112,6 @@ inline fn RowTree.free_with_block(edit self, run: RunId, is_fork: Bool) {
     @run(id) == if id == run { no_run } else { before.run(id) }
   }
 
-  prove @has_block(run)
   @free_block(@runs[run].first(), class_of(@runs[run].count, is_fork))
   @free_run(run)
   proof blocks_keep_contents(before, self, run)
