@@ -70,10 +70,19 @@ fn RowTree.take_cell(edit self, spot: Spot) -> Cell {
   }
 
   prove every index in 0..@count(id) {
-    before.leads_back(@cell_at(id, index), id, if index < spot.index { index } else { index + 1 })
+    every earlier in 0..index { @id_at(id, earlier) != @id_at(id, index) }
+  } by {
+    prove before.item_leads_back(id, if earlier < spot.index { earlier } else { earlier + 1 })
+    prove before.item_leads_back(id, if index < spot.index { index } else { index + 1 })
   }
 
   @relink(spot, first)
+  prove every index in 0..spot.index { is_alike(@cell_at(id, index), before.cell_at(id, index)) }
+  prove every index in spot.index..@count(id) {
+    is_alike(@cell_at(id, index), before.cell_at(id, index + 1))
+  }
+
+  prove @is_flagged(id)
   cell.set_flag(last_flag, false)
   prove is_alike(cell, before.cell_at(id, spot.index))
   @mark_loose(cell, true)
