@@ -209,6 +209,13 @@ pub proof fn attaching_adds_rows(
 
 pub proof fn adding_keeps_others(tree: Hierarchy, node: u32, is_open: Bool) {
   spec loose = tree.with_node(node, is_open)
+  claim every other: Int {
+    if tree.has(other) and other != node {
+      loose.has(other)
+        and loose.parent(other) == tree.parent(other)
+        and loose.index(other) == tree.index(other)
+    }
+  }
 
   require tree.is_tree(), node <= tree.size
 

@@ -132,7 +132,8 @@ fn RowTree.share(edit self, left: RunId, right: RunId, left_count: Size) {
     group_has_fork(self, right)
   }
 
-  prove @is_settled_except(left, right), @start(right) == @stop(left)
+  proof neighbors_touch(self, left, right)
+  prove @is_settled_except(left, right)
   @recount_siblings(left)
   @recount_siblings(right)
 }

@@ -76,6 +76,7 @@ fn RowTree.take_cell(edit self, spot: Spot) -> Cell {
     prove before.item_leads_back(id, if index < spot.index { index } else { index + 1 })
   }
 
+  prove every index in 0..@count(id) { @shows_head(@cell_at(id, index)) }
   @relink(spot, first)
   prove every index in 0..spot.index { is_alike(@cell_at(id, index), before.cell_at(id, index)) }
   prove every index in spot.index..@count(id) {
