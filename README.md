@@ -93,7 +93,7 @@ These hold after any sequence of edits, at any size, and through every split, me
 
 ### Where the proofs stop
 - They cover calls that return. That no call panics or runs forever is only tested, and indexes and sums are checked at run time.
-- They're checked for the types of value that this package's own programs use, which are Int and Text.
+- They're checked for outlines of Int. The code never looks inside a value.
 - Time is only tested, on outlines that are a million nodes wide and a million deep.
 - That everything which is freed gets used again is only tested, and so is the top-down layout that packing gives.
 - The order of the values that `remove` returns is only tested.
