@@ -346,6 +346,9 @@ pub fn Outline.move(edit self, node: NodeId, place: Place) -> Change fails Refus
   }
 
   claim if fails { identical(self, before) }
+
+  // A node is before and after itself wherever it is, so being at the place afterward isn't enough.
+  claim if place.target().has(before.shape(), node.slot) { identical(self, before) }
   claim @keeps_values(before)
   claim @keeps_states(before, except: none)
   claim if succeeds {
