@@ -257,9 +257,11 @@ pub fn Outline.child_at(self, parent: NodeId?, index: Int) -> NodeId? fails Refu
 pub fn Outline.insert(edit self, place: Place, take value: T, is_expanded: Bool = false) -> Inserted
     fails Refusal {
   spec before = old self
+
+  // The limit is written out, so that a slip in `max_nodes` can't change the claim too.
   claim if not before.has_place(place) {
     fails :no_such_node
-  } else if before.registry.is_full(max_nodes) {
+  } else if before.registry.is_full((1 << 32) - 2) {
     fails :full
   } else {
     succeeds
