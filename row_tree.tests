@@ -294,3 +294,32 @@ test "the tree stays sound as branches open, close, move and are replaced" (seed
     expect_sound(tree)
   }
 }
+
+// Adds a folder in slot 1, with a branch whose shape depends only on the seed. Returns the slots.
+fn RowTree.add_branch(edit self, seed: u32) -> List<Slot> {
+  var slots: List<Slot> = [1], rng = random.new(seed)
+  _ = @insert(1, :first_in(root), true)
+  parent_count = rng.between(1, 10)
+  for slot in 2..80 {
+    parent = slots[rng.below(min(parent_count, slots.size))]
+    place = @place_at(parent, rng.below(@child_count(parent) + 1))
+    _ = @insert(Slot(slot), place, rng.chance(0.5))
+    slots.push(Slot(slot))
+  }
+
+  slots
+}
+
+test "a branch fits in the memory that a removed one freed" (seed: u32, is_one_by_one: Bool) {
+  var tree = RowTree.new(), sizes = List<(Size, Size)>()
+  for _ in 0..2 {
+    slots = tree.add_branch(seed)
+    for slot in reverse slots.first_items(if is_one_by_one { slots.size } else { 1 }) {
+      _ = tree.remove(slot)
+    }
+
+    sizes.push((tree.runs.size, tree.cells.size))
+  }
+
+  expect sizes[1] == sizes[0]
+}
