@@ -264,6 +264,26 @@ test "a tree whose families grow by turns is packed by its edits" {
   expect tree.runs.count(run => not is_near(run.first(), tree.position(run.holder()))) < 2000
 }
 
+test "packing adds only a constant to the average edit, even in a large tree" {
+  set_time_limit(120s)
+  var tree = RowTree.new(), packed_nodes = 0
+  folder = tree.add(root, 0)
+  _ = tree.add(folder, 0)
+  for _ in 0..200_000 {
+    _ = tree.insert(Slot(tree.homes.size), :last_in(root), false)
+  }
+
+  // Each move of a node that has children makes a stray, and only packing takes any away.
+  moves = 10_000
+  for count in 0..moves {
+    strays = tree.strays
+    _ = tree.move(folder, if count % 2 == 0 { :last_in(root) } else { :first_in(root) })
+    if tree.strays <= strays { packed_nodes += tree.homes.size }
+  }
+
+  expect 0 < packed_nodes <= 100 * moves
+}
+
 test "the tree stays sound as branches open, close, move and are replaced" (seed: u32) {
   var tree = RowTree.new(), slots = List<Slot>(), rng = random.new(seed)
   for index in 0..40 { slots.push(tree.add(root, index, rng.chance(0.5))) }
