@@ -98,7 +98,7 @@ These hold after any sequence of edits, at any size, and through every split, me
 - That everything which is freed gets used again is only tested, and so is the top-down layout that packing gives.
 - The order of the values that `remove` returns is only tested.
 
-Tests also compare the package with a plain list over generated edits, and check that the benchmark's load gets the answers that the first version gave. They reach `:full` through a smaller limit. They reach packing, and the slower links of an outline of over about 200 million nodes, by putting small outlines in those states (outline.fakes).
+Tests also compare the package with a plain list over generated edits, and check that the benchmark's load gets the answers that the first version gave. They reach `:full` through a smaller limit. They reach packing, and the slower links of an outline of over about 200 million nodes, by putting small outlines in those states.
 
 ### Reading the proofs
 The claims are in outline.stet, and outline/terms.stet and row_tree/terms.stet define their terms. They're about a plain hierarchy (hierarchy.stet) and its walk (hierarchy/walk.stet), which are never compiled. proofs/ says what it takes for the B-trees to store that hierarchy, and why each edit keeps to it. To read a file's code alone, run `stet doc FILE --code`.

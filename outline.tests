@@ -54,6 +54,15 @@ fn added(start: Size, count: Size) -> Change { Change { added: RowRange { start,
 
 fn removed(start: Size, count: Size) -> Change { Change { removed: RowRange { start, count } } }
 
+// These two let tests/ put a small outline in the states that only a huge one reaches.
+pub fn make_packing_due<T: Owned>(edit outline: Outline<T>) {
+  row_tree.make_packing_due(edit outline.tree)
+}
+
+pub fn forget_shortcuts<T: Owned>(edit outline: Outline<T>) {
+  row_tree.forget_shortcuts(edit outline.tree)
+}
+
 test "rows skip collapsed branches" {
   outline = sample()
   expect shown(outline) == "src net main docs license" and outline.size == 10
