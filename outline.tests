@@ -100,6 +100,23 @@ test "a value can be changed in place" {
   expect shown(outline) == "src net main.stet docs license"
 }
 
+// The proofs are checked for Int, which is never none and can be copied.
+test "a node whose value is none is still in the outline" {
+  var outline = Outline<Int?>.new()
+  node = outline.insert(:end, none).node
+  expect outline.has(node) and outline.get(node) is some(none) and outline.row_of(node) == 0
+  expect outline.remove(node).values == [none] and not outline.has(node)
+}
+
+unique type Ticket { number: Int }
+
+test "values that can't be copied are stored and given back" {
+  var outline = Outline<Ticket>.new()
+  first = outline.insert(:end, Ticket { number: 1 }).node
+  _ = outline.insert(:last_child_of(first), Ticket { number: 2 })
+  expect outline.remove(first).values.map(ticket => ticket.number) == [1, 2]
+}
+
 test "reopening a node restores its descendants' own states" {
   var outline = sample()
   src = id(outline, "src")

@@ -23,7 +23,8 @@ fn wide() {
 
   for node in nodes { _ = tree.move(node, :first_child_of(folder)) }
   check(tree.rows(1, node_count).map(row => row.node) == nodes.reversed(), "the moved nodes")
-  check(tree.remove(folder).values.size == node_count + 1, "the removed values")
+  values = [-1] + List.filled_by(node_count, n => node_count - 1 - n)
+  check(tree.remove(folder).values == values, "the removed values")
 }
 
 fn deep() {
