@@ -28,7 +28,9 @@ fn main() {
 demo/main.stet is a file browser with guide lines and 100,000 files. Build and run it with `stet build demo/main.stet -o tmp/demo && tmp/demo`.
 
 ## Calls
-Rows are numbered from 0. A `NodeId` follows its node through every move, so keep a selection or a scroll anchor as an id and not as a row. Use an id only with the outline that made it, or a later copy.
+Rows are numbered from 0. A `NodeId` follows its node through every move, so keep a selection or a scroll anchor as an id and not as a row.
+
+Use an id only with the outline that made it, or a later copy. In any other, it can silently find an unrelated node. So if you undo by going back to an earlier copy, drop the ids that were made since.
 
 | To read | |
 |-|-|
@@ -55,9 +57,9 @@ Each edit gives a `Change`, with an optional `removed` and `added` range of rows
 A removed node's id makes any call but `get` and `has` fail with `:no_such_node`. A move among the node's own descendants fails with `:into_itself`, and an insert beyond 2^32 - 2 nodes with `:full`.
 
 ## Speed
-Each node's children are in a B-tree that counts visible rows. So a call takes O(log siblings) for each level above its node, plus a step for each row or value that it returns. Depth has no limit, but it does cost: a call on a visible node that's 10,000 levels down takes 10,000 steps.
+Each node's children are in a B-tree that counts visible rows. So a call takes O(log siblings) for each level above its node, plus a step for each row or value that it returns. Depth has no limit, but it does cost: a call on a visible node that's 10,000 levels down takes 10,000 steps. So building an open chain takes quadratic time, about 16 s for 50,000 levels. Building it collapsed, and then revealing its last node, takes linear time.
 
-Once many edits have scattered a large outline in memory, the next `insert`, `move` or `remove` packs it again in top-down order. On a million nodes that call takes 15 to 40 ms, and comes about once in 70,000 random edits. No other call ever packs.
+Once many edits have scattered a large outline in memory, the next `insert`, `move` or `remove` packs it again in top-down order. On a million nodes that call takes 15 to 40 ms, and comes about once in 70,000 random edits, or once in 15,000 moves of nodes that have children. No other call ever packs.
 
 These are from `bench/load.stet parts`, on a million nodes. They include the caller's own cache misses in picking a node, and the packing:
 
@@ -83,7 +85,7 @@ These hold after any sequence of edits, at any size, and through every split, me
 
 **Editing**
 - `expand`, `collapse` and `toggle` set their node's state and no other's, so descendants keep theirs. `reveal_node` makes its node visible, and opens only its closed ancestors. None of the four changes an id, a value, a parent or the order of siblings.
-- `insert` and `move` put their node at the place that you name. `remove` takes out just its node and that node's descendants, and returns their values. Every other node keeps its value, its state, its parent and its order among its siblings. A node that's moved keeps its value and its state.
+- `insert` and `move` put their node at the place that you name. `remove` takes out just its node and that node's descendants, and returns their values. Every other node keeps its value, its state, its parent and its order among its siblings. A node that's moved keeps its value and its state, and moving it to where it already is changes nothing.
 - A list that applies each `Change` keeps the same nodes as the outline, in the same order. The ranges have just the rows of the branch that came, went, opened or closed.
 - A removed node's id never finds anything again, and no node is ever its own ancestor.
 - A call is refused exactly when it's given an id that isn't in the outline, would move a node into itself, or finds all 2^32 - 2 slots used and none listed as free. It then changes nothing.
@@ -93,12 +95,13 @@ These hold after any sequence of edits, at any size, and through every split, me
 
 ### Where the proofs stop
 - They cover calls that return. That no call panics or runs forever is only tested, and indexes and sums are checked at run time.
-- They're checked for outlines of Int. The code never looks inside a value.
+- They're checked for outlines of Int. The code never looks inside a value, and other types are tested.
+- They're about one outline's own ids, and not those from another outline or a discarded copy.
 - Time is only tested, on outlines that are a million nodes wide and a million deep.
 - That everything which is freed gets used again is only tested, and so is the top-down layout that packing gives.
 - The order of the values that `remove` returns is only tested.
 
-Tests also compare the package with a plain list over generated edits, and check that the benchmark's load gets the answers that the first version gave. They reach `:full` through a smaller limit. They reach packing, and the slower links of an outline of over about 200 million nodes, by putting small outlines in those states.
+Tests also compare the package with a plain list over generated edits, and check that the benchmark's load gets the answers that the first version gave. They reach `:full` through a smaller limit. They reach packing, and the slower links of an outline of well over 100 million nodes, by putting small outlines in those states.
 
 ### Reading the proofs
 The claims are in outline.stet, and outline/terms.stet and row_tree/terms.stet define their terms. They're about a plain hierarchy (hierarchy.stet) and its walk (hierarchy/walk.stet), which are never compiled. proofs/ says what it takes for the B-trees to store that hierarchy, and why each edit keeps to it. To read a file's code alone, run `stet doc FILE --code`.
