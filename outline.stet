@@ -1,9 +1,13 @@
 // A collapsible hierarchy, presented as a flat list of visible rows.
 //
-// Rows are numbered from 0, in the order of a top-down walk that skips collapsed branches. Finding
-// a row or a node, and opening or closing one, takes O(log siblings) at each level above it,
-// however many rows come before it or descendants are under it. Now and then an insert, a move or a
-// removal also packs the whole outline in memory, which adds a constant to their average time.
+// Each node either matches or doesn't. It's kept if it or any descendant matches, hidden or not,
+// and otherwise it's filtered out.
+//
+// Rows are numbered from 0, in the order of a top-down walk that skips collapsed branches and
+// filtered-out nodes. Finding a row or a node, and opening or closing one, takes O(log siblings) at
+// each level above it, however many rows come before it or descendants are under it. Now and then
+// an insert, a move or a removal also packs the whole outline in memory, which adds a constant to
+// their average time.
 
 pub module
 
@@ -30,7 +34,7 @@ pub type Place =
   | after(NodeId)
 
 // What a list needs in order to draw one row. Top-level nodes have a depth of 0, and count as each
-// other's siblings for `is_last_child`.
+// other's siblings for `is_last_child`. That and `has_children` count only kept nodes.
 pub data Row {
   node: NodeId,
   number: Size,
@@ -38,6 +42,8 @@ pub data Row {
   is_last_child: Bool,
   has_children: Bool,
   is_expanded: Bool,
+  // This is false for a node that's only kept for a descendant, which a list may dim.
+  is_match: Bool,
 }
 
 // Consecutive rows. A range in a Change is never empty.
@@ -53,7 +59,7 @@ pub data Inserted { node: NodeId, change: Change }
 pub data Removed<T: Owned> { values: List<T>, change: Change }
 
 // Why a call was refused. The outline is then as it was.
-pub type Refusal = no_such_node | into_itself | full
+pub type Refusal = no_such_node | into_itself | full | filtered_out
 
 Refusal is Shown {
   fn text(self) -> Text {
@@ -61,6 +67,7 @@ Refusal is Shown {
       :no_such_node => "that node isn't in the outline"
       :into_itself => "a node can't be moved into itself or one of its descendants"
       :full => "the outline already has 2^32 - 2 nodes"
+      :filtered_out => "that node is filtered out"
     }
   }
 }
@@ -70,7 +77,7 @@ const max_nodes = (1 << 32) - 2
 pub type Outline<T: Owned> {
   tree: RowTree,
   registry: Registry<T>,
-  // The number of nodes, hidden ones included.
+  // The number of nodes, including those that are hidden or filtered out.
   pub readonly size: Size,
 }
   claim @tree.is_sound()
@@ -112,7 +119,7 @@ pub fn Outline.node_at(self, row: Int) -> NodeId? {
   @found_id(slot, is_reused)
 }
 
-// Returns a node's row, or none if a collapsed ancestor hides it.
+// Returns a node's row, or none if a collapsed ancestor hides it or it's filtered out.
 pub fn Outline.row_of(self, node: NodeId) -> Size? fails Refusal {
   claim fails == not @has(node)
   claim if succeeds {
@@ -130,14 +137,16 @@ pub fn Outline.row_of(self, node: NodeId) -> Size? fails Refusal {
   @tree.row_of(slot)
 }
 
-// Returns a node's row, or if it's hidden, the row of its outermost collapsed ancestor.
+// Returns a node's row, or else that of its innermost ancestor that has one. For a kept node,
+// that's its outermost collapsed ancestor. It's refused as filtered out if no ancestor has a row.
 pub fn Outline.nearest_row(self, node: NodeId) -> Size fails Refusal {
   claim fails == not @has(node)
   claim if succeeds {
     @shape().walk().get(result) is some(shown) and @stands_for(shown, node)
   }
 
-  slot = @slot_of(node)
+  slot = @tree.nearest_kept(@slot_of(node))
+  if slot == row_tree.root { fail :filtered_out }
   proof {
     hierarchy.stand_in_is_outermost(@shape(), slot)
     hierarchy.walk_meets_node(@shape(), @shape().stand_in(slot))
@@ -208,6 +217,19 @@ pub fn Outline.is_expanded(self, node: NodeId) -> Bool fails Refusal {
   @tree.is_open(@slot_of(node))
 }
 
+pub fn Outline.is_match(self, node: NodeId) -> Bool fails Refusal {
+  claim fails == not @has(node)
+
+  @tree.is_match(@slot_of(node))
+}
+
+// Whether a node or any of its descendants matches, hidden or not.
+pub fn Outline.is_kept(self, node: NodeId) -> Bool fails Refusal {
+  claim fails == not @has(node)
+
+  @tree.is_kept(@slot_of(node))
+}
+
 // Returns none for a node at the top level.
 pub fn Outline.parent(self, node: NodeId) -> NodeId? fails Refusal {
   claim fails == not @has(node)
@@ -229,7 +251,7 @@ pub fn Outline.index_of(self, node: NodeId) -> Size fails Refusal {
   @tree.index_of(@slot_of(node))
 }
 
-// Counts a node's children, hidden or not. With no parent, it counts the top-level nodes.
+// Counts all of a node's children, kept or not. With no parent, it counts the top-level nodes.
 pub fn Outline.child_count(self, parent: NodeId?) -> Size fails Refusal {
   claim fails == not @has_parent(parent)
   claim if succeeds { result == @shape().children(slot_for(parent)).size }
@@ -253,9 +275,14 @@ pub fn Outline.child_at(self, parent: NodeId?, index: Int) -> NodeId? fails Refu
   }
 }
 
-// Adds a node with no children.
-pub fn Outline.insert(edit self, place: Place, take value: T, is_expanded: Bool = false) -> Inserted
-    fails Refusal {
+// Adds a node with no children. The change takes in any ancestors that come with it.
+pub fn Outline.insert(
+  edit self,
+  place: Place,
+  take value: T,
+  is_expanded: Bool = false,
+  is_match: Bool = true,
+) -> Inserted fails Refusal {
   spec before = old self
 
   // The limit is written out, so that a slip in `max_nodes` can't change the claim too.
@@ -274,7 +301,7 @@ pub fn Outline.insert(edit self, place: Place, take value: T, is_expanded: Bool 
       and @state_of(result.node) == is_expanded
   }
 
-  @insert_within(max_nodes, place, value, is_expanded)
+  @insert_within(max_nodes, place, value, is_expanded, is_match)
 }
 
 // The limit is a parameter so that a test can reach it.
@@ -284,6 +311,7 @@ inline fn Outline.insert_within(
   place: Place,
   take value: T,
   is_expanded: Bool,
+  is_match: Bool = true,
 ) -> Inserted fails Refusal {
   spec before = old self
   claim if not before.has_place(place) {
@@ -306,7 +334,7 @@ inline fn Outline.insert_within(
   target = @resolve(place)
   node = @registry.add(value, max_slots)
   @size += 1
-  added = @tree.insert(node.slot, target, is_expanded)
+  added = @tree.insert(node.slot, target, is_expanded, is_match)
   prove every slot: Slot {
     @tree.has(slot) == (slot == node.slot or (old @tree).has(slot))
   }
@@ -315,6 +343,7 @@ inline fn Outline.insert_within(
 }
 
 // Removes a node and its descendants. This takes time for each of them, to return its value.
+// The change takes in any ancestors that were only kept for them.
 pub fn Outline.remove(edit self, node: NodeId) -> Removed<T> fails Refusal {
   spec before = old self
   claim fails == not before.has(node)
@@ -335,8 +364,9 @@ pub fn Outline.remove(edit self, node: NodeId) -> Removed<T> fails Refusal {
   Removed { values, change: Change { removed } }
 }
 
-// Moves a node and its descendants, which keep their ids and their open states. Their rows are
-// reported as removed and then added, unless the node is already at that place.
+// Moves a node and its descendants, which keep their ids, their open states and whether they match.
+// It reports what removing them would, and then what adding them would, unless the node is already
+// at that place.
 pub fn Outline.move(edit self, node: NodeId, place: Place) -> Change fails Refusal {
   spec before = old self
   claim if not before.has(node) or not before.has_place(place) {
@@ -415,6 +445,7 @@ pub fn Outline.toggle(edit self, node: NodeId) -> Change fails Refusal {
 
 // Makes a node visible, by opening those of its ancestors that are closed. No other node's state
 // changes, not even its own. The rows that appear are all under the outermost of those ancestors.
+// A filtered-out node is refused.
 pub fn Outline.reveal_node(edit self, node: NodeId) -> Change fails Refusal {
   spec before = old self
   claim fails == not before.has(node)
@@ -429,7 +460,8 @@ pub fn Outline.reveal_node(edit self, node: NodeId) -> Change fails Refusal {
       and @is_toggle_of(before, before.shape().stand_in(node.slot), result)
   }
 
-  Change { added: @tree.open_ancestors(@slot_of(node)) }
+  if not @is_kept(node) { fail :filtered_out }
+  Change { added: @tree.open_ancestors(node.slot) }
 }
 
 fn Outline.resolve(self, place: Place) -> row_tree.Place fails Refusal {
@@ -457,6 +489,7 @@ fn row_for(line: Line, node: NodeId) -> Row {
     is_last_child: line.is_last_child,
     has_children: line.has_children,
     is_expanded: line.is_open,
+    is_match: line.is_match,
   }
 }
 

@@ -290,6 +290,8 @@ test "a removed node isn't mistaken for the one that takes its slot" {
   expect outline.row_of(gone) fails :no_such_node
   expect outline.nearest_row(gone) fails :no_such_node
   expect outline.is_expanded(gone) fails :no_such_node
+  expect outline.is_match(gone) fails :no_such_node
+  expect outline.is_kept(gone) fails :no_such_node
   expect outline.parent(gone) fails :no_such_node
   expect outline.index_of(gone) fails :no_such_node
   expect outline.child_count(gone) fails :no_such_node
@@ -350,4 +352,17 @@ test "parents and children can be found while they're hidden" {
   expect outline.parent(mail) == net and outline.index_of(mail) == 1
   expect outline.child_count(none) == 3 and outline.parent(id(outline, "docs")) is none
   expect outline.child_at(net, each(-1, 2)) is none
+}
+
+test "a node that doesn't match has no row until a descendant does" {
+  var outline = sample()
+  Inserted { node: tests, change } = outline.insert(:end, "tests", true, is_match: false)
+  expect change == Change {} and outline.row_of(tests) is none and not outline.is_kept(tests)
+  expect outline.rows(4, 1)[0].is_last_child and outline.size == 11
+  expect outline.nearest_row(tests) fails :filtered_out
+
+  unit = outline.insert(:last_child_of(tests), "unit")
+  expect unit.change == added(5, 2) and outline.is_kept(tests) and not outline.is_match(tests)
+  expect outline.rows(5, 2).map(row => row.is_match) == [false, true]
+  expect outline.remove(unit.node).change == removed(5, 2)
 }

@@ -1,5 +1,5 @@
-// The shape of an outline, without its values: which node is whose child, in what order, and which
-// are open.
+// The shape of an outline, without its values: which node is whose child, in what order, which are
+// open and which match.
 //
 // Each node's children form a B-tree that counts visible rows. Its parts are called runs. A run is
 // up to 32 cells side by side, each with a running total of rows. Up to 32 children are just one
@@ -9,6 +9,9 @@
 // So a cell leads down to a run whether it's a node's or a group's, and one loop can go down or up
 // through both. The only difference is that a node has a row of its own. A collapsed node's
 // children keep their totals, which just aren't added to its own.
+//
+// A node is kept if it matches or its children's total isn't 0. Any other keeps its cell, which
+// takes up no rows, so a search by the totals passes over it, and over whole groups of them.
 //
 // Nothing here recurses, since an outline can be deeper than the stack.
 //
@@ -94,7 +97,7 @@ type Spot { run: RunId, index: Size }
 type Cell {
   // A node's slot, or a group's run.
   id: u32,
-  // Four flags, and above them a shortcut. That's the position of the first cell of the run below,
+  // Five flags, and above them a shortcut. That's the position of the first cell of the run below,
   // or 0 if there's none, and it lets a search go down without reading the run.
   bits: u32,
 }
@@ -103,9 +106,10 @@ const no_cell = Cell { id: 0, bits: 0 }
 
 const open_flag: u32 = 1    // A group is always open.
 const reused_flag: u32 = 2  // Another node had the slot before this one.
-const group_flag: u32 = 4
-const last_flag: u32 = 8  // The cell is the last in its run.
-const flag_count = 4
+const match_flag: u32 = 4   // A group never matches.
+const group_flag: u32 = 8
+const last_flag: u32 = 16  // The cell is the last in its run.
+const flag_count = 5
 
 // The shortcut to any position that's too large to fit, which has to be read from the run.
 const far = (1 << (32 - flag_count)) - 1
@@ -113,6 +117,8 @@ const far = (1 << (32 - flag_count)) - 1
 fn Cell.is_open(self) -> Bool { @bits & open_flag != 0 }
 
 fn Cell.is_reused(self) -> Bool { @bits & reused_flag != 0 }
+
+fn Cell.is_match(self) -> Bool { @bits & match_flag != 0 }
 
 fn Cell.is_group(self) -> Bool { @bits & group_flag != 0 }
 
@@ -124,15 +130,22 @@ fn Cell.has_children(self) -> Bool { @shortcut() != 0 }
 
 fn Cell.own_rows(self) -> Size { Int(not @is_group()) }
 
+// Returns the rows that a cell should take up, if the run below it has this many.
+fn Cell.span_over(self, rows_below: u32) -> Size {
+  if not @is_match() and rows_below == 0 { return 0 }
+  @own_rows() + if @is_open() { rows_below } else { 0 }
+}
+
 fn Cell.kind_below(self) -> Kind {
   if @is_group() { :group } else if @is_open() { :open } else { :closed }
 }
 
 fn Cell.set_flag(edit self, flag: u32, is_set: Bool) {
   spec was = old self
-  claim if flag == open_flag or flag == reused_flag or flag == last_flag {
+  claim if flag == open_flag or flag == reused_flag or flag == match_flag or flag == last_flag {
     @is_open() == (if flag == open_flag { is_set } else { was.is_open() })
       and @is_reused() == (if flag == reused_flag { is_set } else { was.is_reused() })
+      and @is_match() == (if flag == match_flag { is_set } else { was.is_match() })
       and @is_last() == (if flag == last_flag { is_set } else { was.is_last() })
       and @is_group() == was.is_group()
       and @shortcut() == was.shortcut()
@@ -280,6 +293,9 @@ fn RowTree.rows_in(self, run: RunId) -> u32 {
   if @runs[run].count == 0 { 0 } else { @ends[@runs[run].first() + @runs[run].count - 1] }
 }
 
+// Returns the rows that a node's children take up when they're visible.
+fn RowTree.rows_inside(self, slot: Slot) -> u32 { @rows_in(@head_of(slot) else return 0) }
+
 // Returns the rows that a cell takes up when it's visible.
 fn RowTree.span(self, spot: Spot) -> u32 {
   claim result == @offset(spot.run, spot.index + 1) - @offset(spot.run, spot.index)
@@ -313,7 +329,11 @@ internal fn RowTree.is_open(self, slot: Slot) -> Bool {
   if home.index == at_head { @runs[home.run].kind is :open } else { @cell(home).is_open() }
 }
 
-// Returns none if the node is hidden.
+internal fn RowTree.is_match(self, slot: Slot) -> Bool { @cell(@spot_of(slot)).is_match() }
+
+internal fn RowTree.is_kept(self, slot: Slot) -> Bool { @span(@spot_of(slot)) > 0 }
+
+// Returns none if the node is hidden or filtered out.
 internal fn RowTree.row_of(self, slot: Slot) -> Size? {
   proved require @is_sound(), @has(slot)
   claim if result is some(row) {
@@ -325,6 +345,7 @@ internal fn RowTree.row_of(self, slot: Slot) -> Size? {
   proof cell_gives_rows(self, slot)
 
   var spot = @spot_of(slot), row: Size = 0
+  if @span(spot) == 0 { return none }
   loop {
     invariant @holds(spot.run, spot.index),
       row + @row_at(spot.run, spot.index) == @hierarchy.row(slot)
@@ -340,7 +361,15 @@ internal fn RowTree.row_of(self, slot: Slot) -> Size? {
   }
 }
 
-// Returns the row of a node's outermost collapsed ancestor, or its own if it has none.
+// Returns a node if it's kept, or else its innermost ancestor that is, or else the root.
+internal fn RowTree.nearest_kept(self, slot: Slot) -> Slot {
+  var node = slot
+  while node != root and not @is_kept(node) { node = @parent_of(node) }
+
+  node
+}
+
+// Returns the row of a kept node's outermost collapsed ancestor, or its own if it has none.
 internal fn RowTree.nearest_row(self, slot: Slot) -> Size {
   spec shown = @hierarchy.stand_in(slot)
   proved require @is_sound(), @has(slot)

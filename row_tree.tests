@@ -50,12 +50,17 @@ fn expect_sound_run(tree: RowTree, id: RunId, edit uses: [Int], edit run_count: 
     }
 
     if is_fork {
-      expect cell.is_open() and (index == 0 or totals.height == below.height + 1)
+      expect cell.is_open()
+        and not cell.is_match()
+        and (index == 0 or totals.height == below.height + 1)
       totals.height = below.height + 1
     }
 
     totals.siblings += if is_fork { below.siblings } else { 1 }
-    totals.rows += Int(not is_fork) + (if cell.is_open() { below.rows } else { 0 })
+    if cell.is_match() or below.rows > 0 {
+      totals.rows += Int(not is_fork) + (if cell.is_open() { below.rows } else { 0 })
+    }
+
     expect tree.ends[run.first() + index] == totals.rows
   }
 
@@ -106,9 +111,15 @@ fn RowTree.place_at(self, parent: Slot, index: Size) -> Place {
   }
 }
 
-fn RowTree.add(edit self, parent: Slot, index: Size, is_open: Bool = true) -> Slot {
+fn RowTree.add(
+  edit self,
+  parent: Slot,
+  index: Size,
+  is_open: Bool = true,
+  is_match: Bool = true,
+) -> Slot {
   slot = Slot(@homes.size)
-  _ = @insert(slot, @place_at(parent, index), is_open)
+  _ = @insert(slot, @place_at(parent, index), is_open, is_match)
   slot
 }
 
@@ -155,6 +166,34 @@ test "siblings stay in order and in balance, wherever they're inserted" {
   expect tree.is_fork(tree.cell(Spot { run: top, index: 0 }).id)
   tree.expect_rows(slots)
   tree.expect_children(root, slots)
+}
+
+test "filtered-out siblings have no rows, as their groups split, merge and are packed" {
+  set_time_limit(120s)
+  share = each(0.005, 0.5)
+  var tree = RowTree.new(), slots = List<Slot>(), kept = Set<Slot>(), rng = random.new(5)
+  folder = tree.add(root, 0, is_match: false)
+  for _ in 0..many {
+    index = rng.below(slots.size + 1)
+    is_match = rng.chance(share)
+    slots.insert(index, tree.add(folder, index, true, is_match))
+    if is_match { kept.add(slots[index]) }
+  }
+
+  tree.expect_children(folder, slots)
+  while not slots.is_empty() {
+    _ = tree.remove(slots.remove(rng.below(slots.size)))
+    if slots.size % 200 == 0 { tree.pack() }
+    if slots.size % 50 == 0 {
+      expect_sound(tree)
+      shown = slots.filter(slot => kept.has(slot))
+      tree.expect_rows(if shown.is_empty() { [] } else { [folder] + shown })
+      for index, slot in shown {
+        line = tree.map_lines(RowRange { start: index + 1, count: 1 }, line => line)[0]
+        expect line.slot == slot and line.is_last_child == (index + 1 == shown.size)
+      }
+    }
+  }
 }
 
 test "only an open node's children have rows" {

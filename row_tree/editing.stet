@@ -72,6 +72,23 @@ simd fn RowTree.add_rows(edit self, start: Spot, rows: Int) -> Size? {
   }
 }
 
+// Gives rows to a node's cell that has none, or subtracts all that it has. The ancestors that are
+// only kept for its sake come or go with it. Returns the rows that appear or disappear, if any do.
+inline fn RowTree.add_branch_rows(edit self, start: Spot, rows: Int) -> RowRange? {
+  if rows == 0 { return none }
+  var spot = start, count = u32(rows.abs())
+  while @rows_in(spot.run) == (if rows < 0 { count } else { 0 }) and spot.run != top {
+    holder = @runs[spot.run].holder()
+    cell = @cell(holder)
+    if cell.is_match() { break }
+    @add_to_cell(spot, rows.sign() * count)
+    count = u32(cell.span_over(count))
+    spot = holder
+  }
+
+  RowRange { start: try @add_rows(spot, rows.sign() * count), count }
+}
+
 // Returns the rows that appear or disappear under the node, if any do.
 internal fn RowTree.set_open(edit self, slot: Slot, is_open: Bool) -> RowRange? {
   spec before = old @hierarchy
@@ -113,6 +130,7 @@ inline fn RowTree.flip(edit self, slot: Slot, is_open: Bool) -> RowRange? {
   head = @head_of(slot) else return none
 
   count: Int = @rows_in(head)
+  if count == 0 { return none }
   prove @owns_head(slot), count == before.total(head)
   proof {
     run_leads_up(self, head)
@@ -218,8 +236,14 @@ internal fn RowTree.open_ancestors(edit self, slot: Slot) -> RowRange? {
   added
 }
 
-// Adds a node with no children, in a vacant slot or the next new one. Returns its row, if any.
-internal fn RowTree.insert(edit self, slot: Slot, place: Place, is_open: Bool) -> RowRange? {
+// Adds a node with no children, in a vacant slot or the next new one. Returns the rows that appear.
+internal fn RowTree.insert(
+  edit self,
+  slot: Slot,
+  place: Place,
+  is_open: Bool,
+  is_match: Bool = true,
+) -> RowRange? {
   spec before = old @hierarchy
   proved require @is_sound(),
     not @hierarchy.has(slot),
@@ -239,7 +263,7 @@ internal fn RowTree.insert(edit self, slot: Slot, place: Place, is_open: Bool) -
 
   @pack_if_scattered()
   proof hierarchy.adding_keeps_others(before, slot, is_open)
-  cell = @add_node(slot, is_open)
+  cell = @add_node(slot, is_open, is_match)
   prove place.anchor() == root or before.is_under_parent(place.anchor())
   proof hierarchy.new_node_is_alone(before, slot, is_open, place.parent(before))
   spec loose = @hierarchy
@@ -253,7 +277,7 @@ internal fn RowTree.insert(edit self, slot: Slot, place: Place, is_open: Bool) -
 }
 
 // Adds a loose node, and returns a cell for it.
-inline fn RowTree.add_node(edit self, slot: Slot, is_open: Bool) -> Cell {
+inline fn RowTree.add_node(edit self, slot: Slot, is_open: Bool, is_match: Bool) -> Cell {
   spec before = old self
   proved require @is_sound(), not @hierarchy.has(slot), slot <= @hierarchy.size
   claim @is_sound_but(slot), @has_added_node(before, slot, is_open)
@@ -264,6 +288,7 @@ inline fn RowTree.add_node(edit self, slot: Slot, is_open: Bool) -> Cell {
 
   var cell = Cell { id: slot, bits: 0 }
   cell.set_flag(open_flag, is_open)
+  cell.set_flag(match_flag, is_match)
   cell.set_flag(reused_flag, slot < @homes.size)
   @reused = proof_only(@reused.set(slot, slot < @hierarchy.size))
   @loose_nodes = proof_only(@loose_nodes.set(slot, true))
@@ -322,8 +347,8 @@ internal fn RowTree.is_beside(self, place: Place, slot: Slot) -> Bool {
     and 0 <= @index_in_family(gap) - @index_in_family(spot) <= 1
 }
 
-// Moves a node to a place that's neither inside it nor beside it. Returns the rows that it took up
-// before, and those that it takes up now.
+// Moves a node to a place that's neither inside it nor beside it. Returns the rows that go
+// when it's taken out, and those that come when it's put back.
 internal fn RowTree.move(edit self, slot: Slot, place: Place) -> (RowRange?, RowRange?) {
   spec before = old @hierarchy
   proved require @is_sound(),

@@ -298,7 +298,7 @@ inline fn RowTree.add_up(edit self, id: RunId) {
     block_holds_run(self, id)
   }
 
-  accumulate(edit @ends, run.first(), run.count, u32(not is_fork))
+  accumulate(edit @ends, @cells, run.first(), run.count)
   proof writing_ends_keeps_links(before, self, id)
   prove every index in 0..@count(id) {
     @offset(id, index + 1) == @offset(id, index) + Int(not is_fork) + before.offset(id, index + 1)
@@ -315,25 +315,24 @@ inline fn RowTree.add_up(edit self, id: RunId) {
   proof summing_counts_run(before, self, id)
 }
 
-inline fn accumulate(edit ends: [u32], first: Size, count: Size, own_rows: u32) {
+inline fn accumulate(edit ends: [u32], cells: [Cell], first: Size, count: Size) {
   claim every at in 0..ends.size {
     ends[at]
-      == (old ends)[at]
-        + if first <= at < first + count {
-          own_rows + if at == first { 0 } else { ends[at - 1] }
-        } else {
-          0
-        }
+      == if first <= at < first + count {
+        cells[at].span_over((old ends)[at]) + if at == first { 0 } else { ends[at - 1] }
+      } else {
+        (old ends)[at]
+      }
   }
 
   var rows: u32 = 0
   for next in first..first + count {
-    rows += own_rows + ends[next]
+    rows += u32(cells[next].span_over(ends[next]))
     ends[next] = rows
   }
 }
 
-// Leaves a run's rows in the end of the cell above it, unless that's collapsed.
+// Leaves a run's rows in the end of the cell above it.
 inline fn RowTree.hand_up(edit self, id: RunId) {
   spec before = old self
   proved require @is_packed(), @is_counted_from(id, id + 1), top < id < @runs.size
@@ -345,7 +344,7 @@ inline fn RowTree.hand_up(edit self, id: RunId) {
     block_holds_run(self, run.up)
   }
 
-  if run.kind is not :closed { @ends[@position(run.holder())] = @rows_in(id) }
+  @ends[@position(run.holder())] = @rows_in(id)
   proof {
     writing_ends_keeps_links(before, self, run.up)
     handing_up_counts_run(before, self, id)

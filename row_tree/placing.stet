@@ -2,7 +2,7 @@
 
 part of row_tree
 
-// Puts a loose node at a place, and returns the rows that it takes up there. The cell gives its
+// Puts a loose node at a place, and returns the rows that appear. The cell gives its
 // slot and its flags.
 fn RowTree.attach(edit self, cell: Cell, place: Place) -> RowRange? {
   spec slot = cell.id
@@ -25,13 +25,11 @@ fn RowTree.attach(edit self, cell: Cell, place: Place) -> RowRange? {
     place.index(@hierarchy),
   )
   @put_node(spot, @renewed(cell))
-  rows = 1
-    + if cell.is_open() and @head_of(cell.id) is some(head) { Int(@rows_in(head)) } else { 0 }
+  rows = cell.span_over(@rows_inside(cell.id))
   prove rows == @node_weight(cell.id), @is_arranged(), @item_leads_back(spot.run, spot.index)
-  start = @add_rows(spot, rows)
+  added = @add_branch_rows(spot, rows)
   prove @is_balanced(), @is_counted()
-  proof cell_gives_rows(self, cell.id)
-  RowRange { start: try start, count: rows }
+  added
 }
 
 // Returns a loose node's cell, ready to be put in a run.
@@ -207,7 +205,7 @@ inline fn RowTree.put_node(edit self, gap: Spot, cell: Cell) {
   proof splicing_node_keeps_order(before, self, gap, cell.id, 1)
 }
 
-// Takes a node out from among its siblings, and returns the rows that it took up. It's then loose,
+// Takes a node out from among its siblings, and returns the rows that disappear. It's then loose,
 // and keeps its descendants.
 fn RowTree.detach(edit self, slot: Slot) -> RowRange? {
   proved require @is_sound(), @has(slot)
@@ -222,7 +220,7 @@ fn RowTree.detach(edit self, slot: Slot) -> RowRange? {
 
   spot = @spot_of(slot)
   count: Int = @span(spot)
-  start = @add_rows(spot, -count)
+  removed = @add_branch_rows(spot, -count)
   @take_node(spot, slot)
   if @runs[spot.run].count == 0 and spot.run != top {
     @remove_head(spot.run)
@@ -230,7 +228,7 @@ fn RowTree.detach(edit self, slot: Slot) -> RowRange? {
     @rebalance(spot.run)
   }
 
-  RowRange { start: try start, count }
+  removed
 }
 
 // Takes out a node's cell, whose rows have been subtracted.

@@ -10,17 +10,19 @@ pub data Line {
   is_last_child: Bool,
   has_children: Bool,
   is_open: Bool,
+  is_match: Bool,
 }
 
-fn Cell.line(self, row: Size, depth: Size, is_last_child: Bool) -> Line {
+fn Cell.line(self, row: Size, depth: Size, is_last_child: Bool, has_children: Bool) -> Line {
   Line {
     slot: @id,
     is_reused: @is_reused(),
     row,
     depth,
     is_last_child,
-    has_children: @has_children(),
+    has_children,
     is_open: @is_open(),
+    is_match: @is_match(),
   }
 }
 
@@ -111,14 +113,37 @@ internal fn RowTree.slot_at(self, row: Size) -> (Slot, Bool) {
   (hit.cell.id, hit.cell.is_reused())
 }
 
+// Finds the first of a run's cells that takes up any rows, from a position that has this many rows
+// before it. It only compares the ends of that one run, and doesn't go below the cells that it
+// skips.
+inline fn RowTree.kept_from(self, from: Size, rows_before: u32) -> Size? {
+  var at = from
+  while @ends[at] == rows_before {
+    if @cells[at].is_last() { return none }
+    at += 1
+  }
+
+  at
+}
+
+// Finds the next cell in a run that takes up any rows.
+inline fn RowTree.kept_after(self, cell: Cell, at: Size) -> Size? {
+  if cell.is_last() { none } else { @kept_from(at + 1, @ends[at]) }
+}
+
+// Finds the first cell in the run below that takes up any rows.
+inline fn RowTree.kept_below(self, cell: Cell) -> Size? {
+  if cell.has_children() { @kept_from(@first_below(cell), 0) } else { none }
+}
+
 // A cell that a walk has yet to visit. After it come the rest of its run.
-type Pending { at: Int, depth: u32, run: ProofOnly<Int> }
+type Pending { at: Size, depth: u32, run: ProofOnly<Int> }
 
 // The depth of the bottom of a walk's stack. That's deeper than any node, so it's no node's
 // sibling.
 const end_depth = u32.max_value()
 
-// Saves the cell after this one for later, if there is one, before going below this one.
+// Saves the kept cell after this one for later, if there is one, before going below this one.
 inline fn RowTree.save_next(self, edit pending: List<Pending>, cell: Cell, current: Pending) {
   spec index = current.at - @first(current.run)
   spec below = @below(cell)
@@ -132,7 +157,7 @@ inline fn RowTree.save_next(self, edit pending: List<Pending>, cell: Cell, curre
   }
 
   prove @successor(below, @count(below) - 1) == @successor(current.run, index)
-  push_if(not cell.is_last(), edit pending, Pending { ..current, at: current.at + 1 })
+  if @kept_after(cell, current.at) is some(at) { pending.push(Pending { ..current, at }) }
 }
 
 // Returns a row's cell, and the stack that a walk from the top would have when it got there.
@@ -181,10 +206,10 @@ internal inline fn RowTree.map_lines<R: Owned>(
       row <= end,
       row == end or @is_walking(next, pending, row)
 
-    // Most cells are for a node with no children and a later sibling, so those get a quick path.
-    // They're the ones that have no bits but the lowest two.
+    // Most cells are for a node with no children and a kept sibling next to it, so those get a
+    // quick path. They have no bits but the lowest three.
     cell = @cells[next.at]
-    if cell.bits <= open_flag | reused_flag {
+    if cell.bits < group_flag and @ends[next.at + 1] != @ends[next.at] {
       items.push(make(@pass_plain(cell, edit next, pending, row)))
       row += 1
     } else if @pass(cell, edit next, edit pending, row) is some(line) {
@@ -196,7 +221,7 @@ internal inline fn RowTree.map_lines<R: Owned>(
   items
 }
 
-// Walks past a node that has no children and a later sibling, and returns its line.
+// Walks past a node that has no children and a kept sibling next to it, and returns its line.
 inline fn RowTree.pass_plain(
   self,
   cell: Cell,
@@ -207,7 +232,8 @@ inline fn RowTree.pass_plain(
   proved require @is_sound(),
     @is_walking(next, _pending, row),
     cell == @pool_cell(next.at),
-    cell.bits <= open_flag | reused_flag
+    cell.bits < group_flag,
+    @pool_end(next.at + 1) != @pool_end(next.at)
   claim @is_line(result), result.row == row, @is_walking(next, _pending, row + 1)
 
   spec index = next.at - @first(next.run)
@@ -222,10 +248,10 @@ inline fn RowTree.pass_plain(
   }
 
   next.at += 1
-  Line { ..cell.line(row, next.depth, false), has_children: false }
+  cell.line(row, next.depth, is_last_child: false, has_children: false)
 }
 
-// Walks past any cell, and returns its line if it's a node's.
+// Walks past any cell that takes up rows, and returns its line if it's a node's.
 inline fn RowTree.pass(
   self,
   cell: Cell,
@@ -253,20 +279,21 @@ inline fn RowTree.pass(
   }
 
   depth = next.depth
-  if cell.is_open() and cell.has_children() {
+  child = @kept_below(cell)
+  if cell.is_open() and child is some(at) {
     @save_next(edit pending, cell, next)
-    next = Pending { at: @first_below(cell), depth, run: proof_only(@below(cell)) }
+    next = Pending { at, depth, run: proof_only(@below(cell)) }
     if cell.is_group() { return none }
     next.depth += 1
 
     // What's pending at one depth is all under one parent.
-    cell.line(row, depth, pending[pending.size - 1].depth != depth)
-  } else if cell.is_last() {
-    next = pending.pop() else panic("only the last row reaches the end of the walk")
-    cell.line(row, depth, next.depth != depth)
+    cell.line(row, depth, pending[pending.size - 1].depth != depth, has_children: true)
+  } else if @kept_after(cell, next.at) is some(at) {
+    next.at = at
+    cell.line(row, depth, is_last_child: false, has_children: child is not none)
   } else {
-    next.at += 1
-    cell.line(row, depth, false)
+    next = pending.pop() else panic("only the last row reaches the end of the walk")
+    cell.line(row, depth, next.depth != depth, has_children: child is not none)
   }
 }
 
@@ -308,10 +335,10 @@ internal fn RowTree.map_ancestors<R: Owned>(self, row: Size, make: fn(Line) -> R
       only_last_cell_ends_family(self, hit.run, index)
     }
 
-    is_last_child = is_last_child & hit.cell.is_last()
+    is_last_child = is_last_child & (@kept_after(hit.cell, hit.at) is none)
     if not hit.cell.is_group() {
       proof cell_describes_node(self, hit.run, index)
-      line = hit.cell.line(row - hit.within, items.size, is_last_child)
+      line = hit.cell.line(row - hit.within, items.size, is_last_child, has_children: true)
       prove @is_line(line), @hierarchy.is_within(line.slot, line.slot)
       prove every above: Int {
         if @hierarchy.is_within(@owner(hit.run), above) { @hierarchy.is_within(line.slot, above) }

@@ -3,7 +3,7 @@
 part of row_tree
 
 // Removes a node and its descendants, hidden or not. Returns their slots in top-down order, and the
-// rows that they took up.
+// rows that disappear.
 internal fn RowTree.remove(edit self, slot: Slot) -> (List<Slot>, RowRange?) {
   spec before = old @hierarchy
   proved require @is_sound(), @has(slot)

@@ -1,5 +1,5 @@
 // Makes the same calls on an outline and on the plain model, and compares them after each one.
-import outline { Change, NodeId, Outline, Place }
+import outline { Change, NodeId, Outline, Place, RowRange }
 import random
 import ./model { Model }
 
@@ -7,7 +7,7 @@ import ./model { Model }
 type Side = start | end | first_child_of | last_child_of | before | after
 
 type Step =
-  | insert(Side, u16, Bool)
+  | insert(Side, u16, Bool, Bool)
   | move(u16, Side, u16)
   | remove(u16)
   | expand(u16)
@@ -39,12 +39,12 @@ fn Pair.place(self, side: Side, number: u16) -> Place {
 }
 
 fn Pair.apply(edit self, step: Step) -> Change {
-  if @model.items.is_empty() and step is not :insert(_, _, _) { return Change {} }
+  if @model.items.is_empty() and step is not :insert(_, _, _, _) { return Change {} }
   match step {
-    :insert(side, number, is_expanded) => {
+    :insert(side, number, is_expanded, is_match) => {
       place = @place(side, number)
-      inserted = @outline.insert(place, @issued.size, is_expanded)
-      @model.insert(place, inserted.node, @issued.size, is_expanded)
+      inserted = @outline.insert(place, @issued.size, is_expanded, is_match)
+      @model.insert(place, inserted.node, @issued.size, is_expanded, is_match)
       expect not @issued.has(inserted.node)
       @issued.push(inserted.node)
       inserted.change
@@ -84,6 +84,11 @@ fn Pair.apply(edit self, step: Step) -> Change {
     }
     :reveal_node(number) => {
       node = pick(@model, number)
+      if not @model.is_kept(node) {
+        expect @outline.reveal_node(node) fails :filtered_out
+        return Change {}
+      }
+
       for ancestor in @model.ancestors(node) { @model.set_expanded(ancestor.node, true) }
       @outline.reveal_node(node)
     }
@@ -96,6 +101,11 @@ fn Pair.apply(edit self, step: Step) -> Change {
       Change {}
     }
   }
+}
+
+fn without(take nodes: List<NodeId>, rows: RowRange?) -> List<NodeId> {
+  if rows is some(range) { nodes.remove_range(range.start, range.start + range.count) }
+  nodes
 }
 
 // Takes a step, and expects its change to name exactly the rows that came and went.
@@ -117,12 +127,11 @@ fn Pair.take_step(edit self, step: Step) {
 
   expect screen == visible
   if step is :move(number, _, _) and @model != before {
-    // Only the branch that moved is reported, and not the rows that it passed.
-    node = pick(before, number)
-    expect change.removed?.start == before.visible().find(node)
-    expect change.added?.start == @model.visible().find(node)
-    branch = before.branch(node).map(item => item.node)
-    expect (change.removed?.count else 0) == before.visible().count(shown => branch.has(shown))
+    // It's what removing the branch would report, and not the rows that the branch passed.
+    var between = copy before
+    between.remove(pick(before, number))
+    expect without(before.visible(), change.removed) == between.visible()
+    expect without(@model.visible(), change.added) == between.visible()
   } else {
     expect change.removed is none or change.added is none
   }
@@ -149,8 +158,19 @@ fn Pair.expect_agreement(self) {
     expect @outline.get(item.node) == item.value
     expect @outline.is_expanded(item.node) == item.is_expanded
     expect @outline.row_of(item.node) == visible.find(item.node)
-    nearest = @model.ancestors(item.node).first_where(above => not above.is_expanded)?.node
-    expect @outline.nearest_row(item.node) == visible.find(nearest else item.node)
+    expect @outline.is_match(item.node) == item.is_match
+    expect @outline.is_kept(item.node) == @model.is_kept(item.node)
+    path = @model.ancestors(item.node) + [item]
+    if path.last_where(above => visible.has(above.node)) is some(nearest) {
+      expect @outline.nearest_row(item.node) == visible.find(nearest.node)
+    } else {
+      expect @outline.nearest_row(item.node) fails :filtered_out
+    }
+
+    if @model.is_kept(item.node) {
+      outermost = path.first_where(above => not above.is_expanded)?.node else item.node
+      expect @outline.nearest_row(item.node) == visible.find(outermost)
+    }
   }
 
   @expect_same_families()
@@ -186,7 +206,8 @@ test "an outline agrees with the model after every step" (steps: List<Step>) {
 // Generated lists of steps are too short to grow deep branches or tall sibling trees.
 type Shape = wide | deep | mixed
 
-fn random_step(shape: Shape, edit rng: random.Rng) -> Step {
+// The share is that of the nodes that match.
+fn random_step(shape: Shape, share: F64, edit rng: random.Rng) -> Step {
   sides: List<Side> = match shape {
     :wide => [:before, :after, :before, :after, :before, :after, :last_child_of]
     :deep => [:first_child_of, :last_child_of]
@@ -204,16 +225,17 @@ fn random_step(shape: Shape, edit rng: random.Rng) -> Step {
     7 => :remove(number)
     8 => :make_packing_due
     9 => :forget_shortcuts
-    else => :insert(side, number, rng.chance(0.8))
+    else => :insert(side, number, rng.chance(0.8), rng.chance(share))
   }
 }
 
 test "an outline agrees with the model through a long run" {
   set_time_limit(120s)
   shape = each(Shape.all)
+  share = each(1.0, 0.2)
   var pair = Pair {}, rng = random.new(each(1, 2, 3))
   for count in 1..=400 {
-    pair.take_step(random_step(shape, edit rng))
+    pair.take_step(random_step(shape, share, edit rng))
     if count % 10 == 0 { pair.expect_agreement() }
   }
 }
@@ -222,9 +244,13 @@ test "an outline agrees with the model through a long run" {
 test "an outline with wide families agrees with the model" (seed: u32) {
   set_time_limit(120s)
   var pair = Pair {}, rng = random.new(seed)
-  for _ in 0..rng.between(30, 40) { _ = pair.apply(:insert(:end, 0, true)) }
+  share = each(1.0, 0.1)
+  for _ in 0..rng.between(30, 40) { _ = pair.apply(:insert(:end, 0, true, rng.chance(share))) }
   parent = u16(rng.below(30))
-  for _ in 0..rng.between(30, 40) { _ = pair.apply(:insert(:last_child_of, parent, true)) }
-  for _ in 0..20 { pair.take_step(random_step(:mixed, edit rng)) }
+  for _ in 0..rng.between(30, 40) {
+    _ = pair.apply(:insert(:last_child_of, parent, true, rng.chance(share)))
+  }
+
+  for _ in 0..20 { pair.take_step(random_step(:mixed, share, edit rng)) }
   pair.expect_agreement()
 }

@@ -1,7 +1,7 @@
 // A slow, plain outline, written from the spec. It shares nothing with the package but its types.
 import outline { NodeId, Place, Row }
 
-pub data Item { node: NodeId, value: Int, depth: Size, is_expanded: Bool }
+pub data Item { node: NodeId, value: Int, depth: Size, is_expanded: Bool, is_match: Bool }
 
 // Every node, hidden or not, in top-down order. A node's descendants are the deeper items after it.
 pub data Model { items: List<Item> = [] }
@@ -31,8 +31,22 @@ pub fn Model.ancestors(self, node: NodeId) -> List<Item> {
   ancestors
 }
 
+pub fn Model.is_kept(self, node: NodeId) -> Bool { @is_kept_at(@at(node)) }
+
+fn Model.is_kept_at(self, at: Size) -> Bool { @items[at..@end_of(at)].any(item => item.is_match) }
+
+// Returns an outline that has only the kept nodes.
+fn Model.only_kept(self) -> Model {
+  var kept = Model {}
+  for at, item in @items {
+    if @is_kept_at(at) { kept.items.push(item) }
+  }
+
+  kept
+}
+
 // Walks from the top, skipping collapsed branches, and returns the positions of the items it meets.
-pub fn Model.walk(self) -> List<Size> {
+fn Model.walk(self) -> List<Size> {
   var met = List<Size>(), at = 0
   while at < @items.size {
     met.push(at)
@@ -42,9 +56,11 @@ pub fn Model.walk(self) -> List<Size> {
   met
 }
 
-pub fn Model.visible(self) -> List<NodeId> { @walk().map(at => @items[at].node) }
+pub fn Model.visible(self) -> List<NodeId> { @rows().map(row => row.node) }
 
-pub fn Model.rows(self) -> List<Row> {
+pub fn Model.rows(self) -> List<Row> { @only_kept().unfiltered_rows() }
+
+fn Model.unfiltered_rows(self) -> List<Row> {
   var rows = List<Row>()
   for number, at in @walk() {
     item = @items[at]
@@ -56,6 +72,7 @@ pub fn Model.rows(self) -> List<Row> {
       is_last_child: end == @items.size or @items[end].depth < item.depth,
       has_children: end > at + 1,
       is_expanded: item.is_expanded,
+      is_match: item.is_match,
     })
   }
 
@@ -74,9 +91,16 @@ fn Model.locate(self, place: Place) -> (Size, Size) {
   }
 }
 
-pub fn Model.insert(edit self, place: Place, node: NodeId, value: Int, is_expanded: Bool) {
+pub fn Model.insert(
+  edit self,
+  place: Place,
+  node: NodeId,
+  value: Int,
+  is_expanded: Bool,
+  is_match: Bool,
+) {
   (at, depth) = @locate(place)
-  @items.insert(at, Item { node, value, depth, is_expanded })
+  @items.insert(at, Item { node, value, depth, is_expanded, is_match })
 }
 
 // Whether a place is among a node's descendants.
