@@ -464,6 +464,15 @@ pub fn Outline.reveal_node(edit self, node: NodeId) -> Change fails Refusal {
   Change { added: @tree.open_ancestors(node.slot) }
 }
 
+// Sets whether one node matches. The change takes in any ancestors that come or go with it.
+pub fn Outline.set_match(edit self, node: NodeId, is_match: Bool) -> Change fails Refusal {
+  claim fails == not (old self).has(node)
+  claim if fails { identical(self, old self) }
+
+  rows = @tree.set_match(@slot_of(node), is_match)
+  if is_match { Change { added: rows } } else { Change { removed: rows } }
+}
+
 fn Outline.resolve(self, place: Place) -> row_tree.Place fails Refusal {
   claim if @has_place(place) {
     succeeds and result == place.target() and result.is_in(@shape())

@@ -300,6 +300,7 @@ test "a removed node isn't mistaken for the one that takes its slot" {
   expect outline.collapse(gone) fails :no_such_node
   expect outline.toggle(gone) fails :no_such_node
   expect outline.reveal_node(gone) fails :no_such_node
+  expect outline.set_match(gone, false) fails :no_such_node
   expect outline.remove(gone) fails :no_such_node
   expect outline.move(gone, :end) fails :no_such_node
   place: Place = each(:first_child_of(gone), :last_child_of(gone), :before(gone), :after(gone))
@@ -365,4 +366,15 @@ test "a node that doesn't match has no row until a descendant does" {
   expect unit.change == added(5, 2) and outline.is_kept(tests) and not outline.is_match(tests)
   expect outline.rows(5, 2).map(row => row.is_match) == [false, true]
   expect outline.remove(unit.node).change == removed(5, 2)
+}
+
+test "a closed ancestor comes and goes with its last match, without the rows that it hides" {
+  var outline = sample()
+  guide = id(outline, "guide")
+  expect outline.set_match(id(outline, "docs"), false) == Change {}
+  expect outline.set_match(guide, false) == removed(3, 1)
+  expect outline.set_match(guide, false) == Change {}
+  expect shown(outline) == "src net main license"
+  expect outline.set_match(guide, true) == added(3, 1)
+  expect shown(outline) == "src net main docs license"
 }

@@ -32,6 +32,7 @@ part proofs/runs
 part proofs/siblings
 part row_tree/balance
 part row_tree/editing
+part row_tree/filtering
 part row_tree/linking
 part row_tree/packing
 part row_tree/placing

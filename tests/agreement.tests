@@ -14,6 +14,7 @@ type Step =
   | collapse(u16)
   | toggle(u16)
   | reveal_node(u16)
+  | set_match(u16, Bool)
   | make_packing_due
   | forget_shortcuts
 
@@ -91,6 +92,11 @@ fn Pair.apply(edit self, step: Step) -> Change {
 
       for ancestor in @model.ancestors(node) { @model.set_expanded(ancestor.node, true) }
       @outline.reveal_node(node)
+    }
+    :set_match(number, is_match) => {
+      node = pick(@model, number)
+      @model.set_match(node, is_match)
+      @outline.set_match(node, is_match)
     }
     :forget_shortcuts => {
       outline.forget_shortcuts(edit @outline)
@@ -216,7 +222,7 @@ fn random_step(shape: Shape, share: F64, edit rng: random.Rng) -> Step {
 
   side = sides[rng.below(sides.size)]
   number = u16(rng.below(1 << 16))
-  match rng.below(18) {
+  match rng.below(20) {
     0 => :expand(number)
     1 => :collapse(number)
     2 => :toggle(number)
@@ -225,6 +231,7 @@ fn random_step(shape: Shape, share: F64, edit rng: random.Rng) -> Step {
     7 => :remove(number)
     8 => :make_packing_due
     9 => :forget_shortcuts
+    10 | 11 => :set_match(number, rng.chance(share))
     else => :insert(side, number, rng.chance(0.8), rng.chance(share))
   }
 }
@@ -234,7 +241,7 @@ test "an outline agrees with the model through a long run" {
   shape = each(Shape.all)
   share = each(1.0, 0.2)
   var pair = Pair {}, rng = random.new(each(1, 2, 3))
-  for count in 1..=400 {
+  for count in 1..=450 {
     pair.take_step(random_step(shape, share, edit rng))
     if count % 10 == 0 { pair.expect_agreement() }
   }

@@ -138,3 +138,8 @@ pub fn Model.set_expanded(edit self, node: NodeId, is_expanded: Bool) {
   at = @at(node)
   @items[at].is_expanded = is_expanded
 }
+
+pub fn Model.set_match(edit self, node: NodeId, is_match: Bool) {
+  at = @at(node)
+  @items[at].is_match = is_match
+}
