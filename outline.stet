@@ -53,6 +53,14 @@ pub type RowRange = row_tree.RowRange
 // the added ones. So `removed` has the numbers from before the call, and `added` those from after.
 pub data Change { removed: RowRange? = none, added: RowRange? = none }
 
+// The same, for a call that can change rows all over the list. Each list ascends, and its ranges
+// are never empty and don't touch. So delete the removed rows from the last range back, and then
+// insert the added ones from the first range on.
+pub data Changes { removed: List<RowRange> = [], added: List<RowRange> = [] }
+
+// The matches are in top-down order, hidden or not.
+pub data Filtered { matches: List<NodeId>, changes: Changes }
+
 pub data Inserted { node: NodeId, change: Change }
 
 // The values are the node's own, and then its descendants' in top-down order, hidden or not.
@@ -462,6 +470,25 @@ pub fn Outline.reveal_node(edit self, node: NodeId) -> Change fails Refusal {
 
   if not @is_kept(node) { fail :filtered_out }
   Change { added: @tree.open_ancestors(node.slot) }
+}
+
+// Asks a test about each node's value, once and in top-down order. Its answers replace all earlier
+// ones. The test isn't remembered, so editing a value or moving a node never changes what matches.
+pub fn Outline.filter(edit self, test: fn(T) -> Bool) -> Filtered {
+  var matches = List<NodeId>()
+  for slot in @tree.all_slots() {
+    node = @registry.id_of(slot)
+    if test(@get(node) else panic("every node in the tree has an entry")) { matches.push(node) }
+  }
+
+  (removed, added) = @tree.match_only(matches.map(node => node.slot))
+  Filtered { matches, changes: Changes { removed, added } }
+}
+
+// Makes every node match.
+pub fn Outline.clear_filter(edit self) -> Changes {
+  (removed, added) = @tree.match_only(@tree.all_slots())
+  Changes { removed, added }
 }
 
 // Sets whether one node matches. The change takes in any ancestors that come or go with it.

@@ -105,6 +105,7 @@ test "a node whose value is none is still in the outline" {
   var outline = Outline<Int?>.new()
   node = outline.insert(:end, none).node
   expect outline.has(node) and outline.get(node) is some(none) and outline.row_of(node) == 0
+  expect outline.filter(value => value is none).matches == [node]
   expect outline.remove(node).values == [none] and not outline.has(node)
 }
 
@@ -114,6 +115,7 @@ test "values that can't be copied are stored and given back" {
   var outline = Outline<Ticket>.new()
   first = outline.insert(:end, Ticket { number: 1 }).node
   _ = outline.insert(:last_child_of(first), Ticket { number: 2 })
+  expect outline.filter(ticket => ticket.number == 1).matches == [first]
   expect outline.remove(first).values.map(ticket => ticket.number) == [1, 2]
 }
 

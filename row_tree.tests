@@ -358,10 +358,11 @@ test "packing adds only a constant to the average edit, even in a large tree" {
 test "the tree stays sound as branches open, close, move and are replaced" (seed: u32) {
   var tree = RowTree.new(), slots = List<Slot>(), rng = random.new(seed)
   for index in 0..40 { slots.push(tree.add(root, index, rng.chance(0.5))) }
-  for _ in 0..80 {
+  for _ in 0..90 {
     slot = slots[rng.below(slots.size)]
     parent = slots[rng.below(5)]
-    match rng.below(9) {
+    match rng.below(10) {
+      9 => _ = tree.match_only(slots.filter(_ => rng.chance(0.2)))
       7 | 8 => _ = tree.set_match(slot, rng.chance(0.3))
       6 => tree.pack()
       0 => _ = tree.set_open(parent, rng.chance(0.5))

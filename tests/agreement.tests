@@ -1,5 +1,5 @@
 // Makes the same calls on an outline and on the plain model, and compares them after each one.
-import outline { Change, NodeId, Outline, Place, RowRange }
+import outline { Change, Changes, NodeId, Outline, Place, RowRange }
 import random
 import ./model { Model }
 
@@ -15,6 +15,8 @@ type Step =
   | toggle(u16)
   | reveal_node(u16)
   | set_match(u16, Bool)
+  | filter(u8, u8)
+  | clear_filter
   | make_packing_due
   | forget_shortcuts
 
@@ -39,8 +41,39 @@ fn Pair.place(self, side: Side, number: u16) -> Place {
   }
 }
 
+fn is_picked(value: Int, period: u8, phase: u8) -> Bool { (value + phase) % (Int(period) + 1) == 0 }
+
+// Expects the ranges to name just the rows that went and came, and a list that applies them to
+// agree.
+fn expect_changes(changes: Changes, before: [NodeId], after: [NodeId]) {
+  expect_missing(changes.removed, before, after)
+  expect_missing(changes.added, after, before)
+  var screen = copy before
+  for range in reverse changes.removed { screen = without(screen, range) }
+  for range in changes.added {
+    for row in range.start..range.start + range.count { screen.insert(row, after[row]) }
+  }
+
+  expect screen == after
+}
+
+fn expect_missing(ranges: [RowRange], rows: [NodeId], others: [NodeId]) {
+  var previous_end = -1
+  for range in ranges {
+    expect range.count > 0 and range.start > previous_end
+    previous_end = range.start + range.count
+  }
+
+  expect ranges.flat_map(range => copy rows[range.start..range.start + range.count])
+    == rows.filter(node => not others.has(node))
+}
+
+// A filter's changes are checked here, since they aren't one Change.
 fn Pair.apply(edit self, step: Step) -> Change {
-  if @model.items.is_empty() and step is not :insert(_, _, _, _) { return Change {} }
+  if @model.items.is_empty() and step is not :insert(_, _, _, _) | :filter(_, _) | :clear_filter {
+    return Change {}
+  }
+
   match step {
     :insert(side, number, is_expanded, is_match) => {
       place = @place(side, number)
@@ -98,6 +131,25 @@ fn Pair.apply(edit self, step: Step) -> Change {
       @model.set_match(node, is_match)
       @outline.set_match(node, is_match)
     }
+    :filter(period, phase) => {
+      var asked = List<Int>()
+      before = @model.visible()
+      filtered = @outline.filter(value => {
+        asked.push(value)
+        is_picked(value, period, phase)
+      })
+
+      expect asked == @model.items.map(item => item.value)
+      expect filtered.matches == @model.filter(value => is_picked(value, period, phase))
+      expect_changes(filtered.changes, before, @model.visible())
+      Change {}
+    }
+    :clear_filter => {
+      before = @model.visible()
+      _ = @model.filter(_ => true)
+      expect_changes(@outline.clear_filter(), before, @model.visible())
+      Change {}
+    }
     :forget_shortcuts => {
       outline.forget_shortcuts(edit @outline)
       Change {}
@@ -120,6 +172,7 @@ fn Pair.take_step(edit self, step: Step) {
   var screen = @model.rows().map(row => (row.node, row.depth))
   before = copy @model
   change = @apply(step)
+  if step is :filter(_, _) | :clear_filter { return }
   visible = @model.rows().map(row => (row.node, row.depth))
   if change.removed is some(range) {
     expect range.count > 0
@@ -222,7 +275,7 @@ fn random_step(shape: Shape, share: F64, edit rng: random.Rng) -> Step {
 
   side = sides[rng.below(sides.size)]
   number = u16(rng.below(1 << 16))
-  match rng.below(20) {
+  match rng.below(21) {
     0 => :expand(number)
     1 => :collapse(number)
     2 => :toggle(number)
@@ -232,6 +285,11 @@ fn random_step(shape: Shape, share: F64, edit rng: random.Rng) -> Step {
     8 => :make_packing_due
     9 => :forget_shortcuts
     10 | 11 => :set_match(number, rng.chance(share))
+    12 => if rng.chance(share) {
+      :clear_filter
+    } else {
+      :filter(u8(rng.below(12)), u8.wrap(number))
+    }
     else => :insert(side, number, rng.chance(0.8), rng.chance(share))
   }
 }
@@ -241,7 +299,7 @@ test "an outline agrees with the model through a long run" {
   shape = each(Shape.all)
   share = each(1.0, 0.2)
   var pair = Pair {}, rng = random.new(each(1, 2, 3))
-  for count in 1..=450 {
+  for count in 1..=470 {
     pair.take_step(random_step(shape, share, edit rng))
     if count % 10 == 0 { pair.expect_agreement() }
   }

@@ -143,3 +143,9 @@ pub fn Model.set_match(edit self, node: NodeId, is_match: Bool) {
   at = @at(node)
   @items[at].is_match = is_match
 }
+
+// Returns the nodes that match.
+pub fn Model.filter(edit self, test: fn(Int) -> Bool) -> List<NodeId> {
+  for edit item in @items { item.is_match = test(item.value) }
+  @items.filter(item => item.is_match).map(item => item.node)
+}
