@@ -11,7 +11,7 @@ fn time<E>(name: Str, calls: Size, call: fn(Int) -> Int fails E) fails E {
   var total = 0
   for n in 0..calls { total +%= call(n) }
   nanoseconds = (Clock.monotonic() - start).micros() * 1000 / calls
-  Console.print("  {name.pad_end(22)}{nanoseconds.with_commas().pad_start(8)} ns   (sum {total})")
+  Console.print("  {name.pad_end(22)}{nanoseconds.with_commas().pad_start(12)} ns   (sum {total})")
 }
 
 // Every parent has `fanout` children, and every node is expanded.
@@ -34,6 +34,14 @@ fn measure(fanout: Size) {
     leaf = nodes[node_count - 1 - rng.below(node_count / 4)]
     tree.move(leaf, :after(nodes[rng.below(node_count)])).added?.start else 0
   })
+
+  time("filter for 1 in 1,000", 10, n => tree.filter(value => value % 1000 == n).matches.size)
+  time("50 filtered rows", rounds, _ => tree.rows(rng.below(tree.row_count()), 50).size)
+  time("set_match", rounds, _ => {
+    tree.set_match(nodes[rng.below(node_count)], rng.chance(0.5)).added?.count else 0
+  })
+
+  time("clear_filter", 1, _ => tree.clear_filter().added.size)
 }
 
 fn main() {
