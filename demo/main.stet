@@ -1,5 +1,5 @@
 // A file browser with 100,000 files, drawn six rows at a time.
-import outline { Change, NodeId, Outline, Row }
+import outline { Change, Changes, NodeId, Outline, Row }
 
 const screen_height = 6
 
@@ -24,7 +24,10 @@ fn print_row(files: Outline<Text>, row: Row, open_levels: [Bool]) {
   guides = open_levels.map(is_open => if is_open { "│  " } else { "   " }).join("")
   branch = if row.is_last_child { "└─ " } else { "├─ " }
   marker = if not row.has_children { "" } else if row.is_expanded { "▾ " } else { "▸ " }
-  Console.print("{number} {guides}{branch}{marker}{name_of(files, row.node)}")
+
+  // A real list would dim a row that's only there for a match below it.
+  name = name_of(files, row.node)
+  Console.print("{number} {guides}{branch}{marker}{if row.is_match { name } else { "({name})" }}")
 }
 
 fn print_screen(files: Outline<Text>, top: Int) {
@@ -49,6 +52,12 @@ fn print_change(action: Str, change: Change) {
   if change.added is some(rows) { Console.print("Added {rows.count} at row {rows.start}") }
 }
 
+fn print_changes(action: Str, changes: Changes) {
+  Console.print("\n{action}")
+  for rows in changes.removed { Console.print("Removed {rows.count} at row {rows.start}") }
+  for rows in changes.added { Console.print("Added {rows.count} at row {rows.start}") }
+}
+
 fn main() {
   var files = Outline<Text>.new()
   selected = fill(edit files)
@@ -61,4 +70,13 @@ fn main() {
   print_change("Reveal {name_of(files, selected)}", files.reveal_node(selected))
   print_change("Move it to the top", files.move(selected, :start))
   print_screen(files, files.nearest_row(selected))
+
+  found = files.filter(name => name.contains("69-0720"))
+  print_changes("Search for 69-0720", found.changes)
+  print_screen(files, 0)
+
+  // A match keeps its id, so the list can stay on it once the search is over.
+  first = found.matches.first() else panic("a photo has that name")
+  print_changes("Clear the search", files.clear_filter())
+  print_screen(files, files.nearest_row(first) - 2)
 }

@@ -34,5 +34,28 @@ test "the demo draws each screen" {
          4 │  │  ├─ 1926-0002.jpg
          5 │  │  ├─ 1926-0003.jpg
 
+    Search for 69-0720
+    Removed 1 at row 0
+    Removed 43043 at row 2
+    Removed 719 at row 43046
+    Removed 56336 at row 43766
+    In /
+         0 └─ ▾ (photos)
+         1    └─ ▾ (1969)
+         2       └─ 1969-0720.jpg
+
+    Clear the search
+    Added 1 at row 0
+    Added 43043 at row 2
+    Added 719 at row 43046
+    Added 56336 at row 43766
+    In /photos/1969
+     43763 │  │  ├─ 1969-0718.jpg
+     43764 │  │  ├─ 1969-0719.jpg
+     43765 │  │  ├─ 1969-0720.jpg
+     43766 │  │  ├─ 1969-0721.jpg
+     43767 │  │  ├─ 1969-0722.jpg
+     43768 │  │  ├─ 1969-0723.jpg
+
     """
 }
