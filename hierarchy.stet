@@ -1,7 +1,9 @@
 // What an outline's shape is, without the B-trees that store it: which node is whose child, in what
-// order, and which are open. Only claims and proofs use this, so none of it is compiled.
+// order, which are open and which match. Only claims and proofs use this, so none of it is
+// compiled.
 
 part hierarchy/changes
+part hierarchy/kept
 part hierarchy/walk
 
 import ./labels { Labels }
@@ -16,6 +18,7 @@ pub spec data Hierarchy {
   families: Labels<List<Int>>,
   indexes: Labels<Int>,
   states: Labels<Bool>,
+  matches: Labels<Bool>,
   // Levels show that no node is its own ancestor, and the limit that a walk down ends.
   levels: Labels<Int>,
   level_limit: Int,
@@ -31,6 +34,8 @@ pub spec fn Hierarchy.children(self, node: Int) -> [Int] { @families.at(node) }
 pub spec fn Hierarchy.index(self, node: Int) -> Int { @indexes.at(node) }
 
 pub spec fn Hierarchy.is_open(self, node: Int) -> Bool { @states.at(node) }
+
+pub spec fn Hierarchy.is_match(self, node: Int) -> Bool { @matches.at(node) }
 
 // How many ancestors a node has, with the root.
 pub spec fn Hierarchy.level(self, node: Int) -> Int { @levels.at(node) }
@@ -56,6 +61,7 @@ pub spec fn Hierarchy.is_tree_except(self, loose: Int) -> Bool {
   @size <= 1 << 32
     and @has(root)
     and @is_open(root)
+    and @is_match(root)
     and @level(root) == 0
     and @level_limit > 0
     and (every node: Int {
@@ -100,6 +106,7 @@ pub spec fn Hierarchy.empty() -> Hierarchy {
     families: Labels<List<Int>>.all([]),
     indexes: Labels.all(0),
     states: Labels.all(true),
+    matches: Labels.all(true),
     levels: Labels.all(0),
     level_limit: 2,
   }
@@ -113,8 +120,35 @@ pub spec fn Hierarchy.with_state(self, node: u32, is_open: Bool) -> Hierarchy {
   Hierarchy { ..self, states: @states.set(node, is_open) }
 }
 
+pub spec fn Hierarchy.with_match(self, node: u32, is_match: Bool) -> Hierarchy {
+  claim every other: Int {
+    result.is_match(other) == if other == node { is_match } else { @is_match(other) }
+  }
+
+  Hierarchy { ..self, matches: @matches.set(node, is_match) }
+}
+
+// Whether nothing differs but which nodes match.
+pub spec fn Hierarchy.only_matches_differ(self, other: Hierarchy) -> Bool {
+  identical(self, Hierarchy { ..other, matches: @matches })
+}
+
+// Whether a node has these flags, and nothing else differs.
+pub spec fn Hierarchy.has_set_flags(
+  self,
+  before: Hierarchy,
+  node: Int,
+  is_open: Bool,
+  is_match: Bool,
+) -> Bool {
+  identical(self, Hierarchy { ..before, states: @states, matches: @matches }) and every other: Int {
+    @is_open(other) == (if other == node { is_open } else { before.is_open(other) })
+      and @is_match(other) == (if other == node { is_match } else { before.is_match(other) })
+  }
+}
+
 // Adds a loose node with no children.
-pub spec fn Hierarchy.with_node(self, node: u32, is_open: Bool) -> Hierarchy {
+pub spec fn Hierarchy.with_node(self, node: u32, is_open: Bool, is_match: Bool) -> Hierarchy {
   Hierarchy {
     size: max(@size, node + 1),
     members: @members.set(node, true),
@@ -122,6 +156,7 @@ pub spec fn Hierarchy.with_node(self, node: u32, is_open: Bool) -> Hierarchy {
     families: @families.set(node, []),
     indexes: @indexes,
     states: @states.set(node, is_open),
+    matches: @matches.set(node, is_match),
     levels: @levels.set(node, 1),
     level_limit: @level_limit + 1,
   }
@@ -177,6 +212,7 @@ pub spec fn Hierarchy.has_spliced(
     and every node: Int {
       @has(node) == before.has(node)
         and @is_open(node) == before.is_open(node)
+        and @is_match(node) == before.is_match(node)
         and (node == child or @parent(node) == before.parent(node))
         and @children(node).size
           == before.children(node).size + (if node == parent { step } else { 0 })
@@ -258,14 +294,20 @@ pub spec fn Hierarchy.outside(self, top: Int) -> Labels<Bool> {
   @members.relabel(@size, node => @has(node) and not @is_within(node, top))
 }
 
-pub proof fn setting_keeps_tree(tree: Hierarchy, node: u32, is_open: Bool) {
-  require tree.is_tree(), node != root
-  claim tree.with_state(node, is_open).is_tree()
+pub proof fn setting_keeps_tree(
+  before: Hierarchy,
+  after: Hierarchy,
+  node: u32,
+  is_open: Bool,
+  is_match: Bool,
+) {
+  require before.is_tree(), node != root, after.has_set_flags(before, node, is_open, is_match)
+  claim after.is_tree()
 }
 
-pub proof fn adding_keeps_tree(tree: Hierarchy, node: u32, is_open: Bool) {
+pub proof fn adding_keeps_tree(tree: Hierarchy, node: u32, is_open: Bool, is_match: Bool) {
   require tree.is_tree(), node <= tree.size, not tree.has(node)
-  claim tree.with_node(node, is_open).is_tree_except(node)
+  claim tree.with_node(node, is_open, is_match).is_tree_except(node)
 }
 
 pub proof fn detaching_keeps_tree(tree: Hierarchy, node: u32) {
@@ -288,10 +330,18 @@ pub proof fn dropping_keeps_tree(tree: Hierarchy, node: u32) {
   claim tree.without(node).is_tree()
 }
 
-pub proof fn new_node_is_alone(tree: Hierarchy, node: u32, is_open: Bool, other: Int) {
+pub proof fn new_node_is_alone(
+  tree: Hierarchy,
+  node: u32,
+  is_open: Bool,
+  is_match: Bool,
+  other: Int,
+) {
   require tree.is_tree(), not tree.has(node), tree.has(other)
   decreases max(tree.level(other), 0)
-  claim not tree.with_node(node, is_open).is_within(other, node)
+  claim not tree.with_node(node, is_open, is_match).is_within(other, node)
 
-  if other != root { new_node_is_alone(tree, node, is_open, tree.parent(other)) }
+  if other != root {
+    new_node_is_alone(tree, node, is_open, is_match, tree.parent(other))
+  }
 }

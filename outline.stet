@@ -16,7 +16,7 @@ part outline/terms
 
 import ./hierarchy { Hierarchy }
 import ./labels { Numbers }
-import ./row_tree { Line, RowTree, Slot, covers_branch, covers_inside }
+import ./row_tree { Line, RowTree, Slot, covers_with_ancestors, covers_inside }
 
 // Refers to a node wherever it's moved, until it's removed. Nothing ties it to one outline, so use
 // it only with the one that it came from, or a later copy of that one.
@@ -135,9 +135,9 @@ pub fn Outline.row_of(self, node: NodeId) -> Size? fails Refusal {
   }
 
   slot = @slot_of(node)
-  proof if @shape().is_visible(slot) { hierarchy.walk_meets_node(@shape(), slot) }
+  proof if @shape().has_row(slot) { hierarchy.walk_meets_node(@shape(), slot) }
   prove every row, met in @shape().walk() {
-    @shape().is_visible(met) and @shape().row(met) == row
+    @shape().has_row(met) and @shape().row(met) == row
   } by {
     hierarchy.row_has_node(@shape(), row)
   }
@@ -148,16 +148,35 @@ pub fn Outline.row_of(self, node: NodeId) -> Size? fails Refusal {
 // Returns a node's row, or else that of its innermost ancestor that has one. For a kept node,
 // that's its outermost collapsed ancestor. It's refused as filtered out if no ancestor has a row.
 pub fn Outline.nearest_row(self, node: NodeId) -> Size fails Refusal {
-  claim fails == not @has(node)
+  claim if not @has(node) {
+    fails :no_such_node
+  } else if any slot: Int { @is_shown_above(slot, node) } {
+    succeeds
+  } else {
+    fails :filtered_out
+  }
+
   claim if succeeds {
-    @shape().walk().get(result) is some(shown) and @stands_for(shown, node)
+    @shape().walk().get(result) is some(shown)
+      and @is_nearest(shown, node)
+      and if @shape().is_kept(node.slot) { @stands_for(shown, node) }
   }
 
   slot = @tree.nearest_kept(@slot_of(node))
   if slot == row_tree.root { fail :filtered_out }
+  spec shown = @shape().stand_in(slot)
   proof {
     hierarchy.stand_in_is_outermost(@shape(), slot)
-    hierarchy.walk_meets_node(@shape(), @shape().stand_in(slot))
+    hierarchy.ancestor_is_kept(@shape(), slot, shown)
+    hierarchy.ancestors_are_nested(@shape(), node.slot, slot, shown)
+    hierarchy.walk_meets_node(@shape(), shown)
+  }
+
+  prove @is_shown_above(shown, node), @shape().is_within(node.slot, node.slot)
+  prove every other: Int {
+    if @is_shown_above(other, node) { @shape().is_within(shown, other) }
+  } by {
+    hierarchy.stand_in_is_innermost(@shape(), slot, other)
   }
 
   @tree.nearest_row(slot)
@@ -227,6 +246,7 @@ pub fn Outline.is_expanded(self, node: NodeId) -> Bool fails Refusal {
 
 pub fn Outline.is_match(self, node: NodeId) -> Bool fails Refusal {
   claim fails == not @has(node)
+  claim if succeeds { @match_of(node) == result }
 
   @tree.is_match(@slot_of(node))
 }
@@ -234,8 +254,13 @@ pub fn Outline.is_match(self, node: NodeId) -> Bool fails Refusal {
 // Whether a node or any of its descendants matches, hidden or not.
 pub fn Outline.is_kept(self, node: NodeId) -> Bool fails Refusal {
   claim fails == not @has(node)
+  claim if succeeds {
+    result == @shape().is_kept(node.slot) and result == @shape().has_match_within(node.slot)
+  }
 
-  @tree.is_kept(@slot_of(node))
+  slot = @slot_of(node)
+  proof hierarchy.kept_means_match_within(@shape(), slot)
+  @tree.is_kept(slot)
 }
 
 // Returns none for a node at the top level.
@@ -307,6 +332,7 @@ pub fn Outline.insert(
     @has_inserted(before, result, place)
       and identical(@get(result.node), some(value))
       and @state_of(result.node) == is_expanded
+      and @match_of(result.node) == is_match
   }
 
   @insert_within(max_nodes, place, value, is_expanded, is_match)
@@ -335,6 +361,7 @@ inline fn Outline.insert_within(
     @has_inserted(before, result, place)
       and identical(@get(result.node), some(value))
       and @state_of(result.node) == is_expanded
+      and @match_of(result.node) == is_match
   }
 
   claim identical(@registry.removals, before.registry.removals)
@@ -347,6 +374,7 @@ inline fn Outline.insert_within(
     @tree.has(slot) == (slot == node.slot or (old @tree).has(slot))
   }
 
+  prove every other: NodeId { other == node or @keeps_node(before, other) }
   Inserted { node, change: Change { added } }
 }
 
@@ -363,7 +391,7 @@ pub fn Outline.remove(edit self, node: NodeId) -> Removed<T> fails Refusal {
   claim if succeeds {
     @is_reported(before, result.change)
       and result.change.added is none
-      and covers_branch(result.change.removed, before.shape(), node.slot)
+      and covers_with_ancestors(result.change.removed, before.shape(), node.slot)
   }
 
   (slots, removed) = @tree.remove(@slot_of(node))
@@ -391,6 +419,7 @@ pub fn Outline.move(edit self, node: NodeId, place: Place) -> Change fails Refus
   claim if place.target().has(before.shape(), node.slot) { identical(self, before) }
   claim @keeps_values(before)
   claim @keeps_states(before, except: none)
+  claim @keeps_matches(before, except: none)
   claim if succeeds {
     place.target().has(@shape(), node.slot) and @shape().keeps_order(before.shape(), node.slot)
   }
@@ -456,10 +485,17 @@ pub fn Outline.toggle(edit self, node: NodeId) -> Change fails Refusal {
 // A filtered-out node is refused.
 pub fn Outline.reveal_node(edit self, node: NodeId) -> Change fails Refusal {
   spec before = old self
-  claim fails == not before.has(node)
+  claim if not before.has(node) {
+    fails :no_such_node
+  } else if not before.shape().is_kept(node.slot) {
+    fails :filtered_out
+  } else {
+    succeeds
+  }
+
   claim if fails { identical(self, before) }
   claim if succeeds {
-    @shape().is_visible(node.slot) and @only_opened_ancestors(before, node)
+    @shape().has_row(node.slot) and @only_opened_ancestors(before, node)
   }
 
   claim @keeps_values(before), @shape().has_same_shape(before.shape())
@@ -469,14 +505,26 @@ pub fn Outline.reveal_node(edit self, node: NodeId) -> Change fails Refusal {
   }
 
   if not @is_kept(node) { fail :filtered_out }
-  Change { added: @tree.open_ancestors(node.slot) }
+  added = @tree.open_ancestors(node.slot)
+  proof hierarchy.states_keep_kept(
+    before.shape(),
+    @shape(),
+    node.slot,
+    @shape().children(node.slot).size,
+  )
+  Change { added }
 }
 
 // Asks a test about each node's value, once and in top-down order. Its answers replace all earlier
 // ones. The test isn't remembered, so editing a value or moving a node never changes what matches.
 pub fn Outline.filter(edit self, test: fn(T) -> Bool) -> Filtered {
+  claim every node: NodeId { result.matches.has(node) == (@match_of(node) == true) }
+  claim @keeps_all_but_matches(old self), @are_reported(old self, result.changes)
+
   var matches = List<NodeId>()
   for slot in @tree.all_slots() {
+    invariant every node in matches { @has(node) }
+
     node = @registry.id_of(slot)
     if test(@get(node) else panic("every node in the tree has an entry")) { matches.push(node) }
   }
@@ -487,14 +535,23 @@ pub fn Outline.filter(edit self, test: fn(T) -> Bool) -> Filtered {
 
 // Makes every node match.
 pub fn Outline.clear_filter(edit self) -> Changes {
+  claim every node: NodeId { @match_of(node) != false }
+  claim @keeps_all_but_matches(old self), @are_reported(old self, result)
+
   (removed, added) = @tree.match_only(@tree.all_slots())
   Changes { removed, added }
 }
 
 // Sets whether one node matches. The change takes in any ancestors that come or go with it.
 pub fn Outline.set_match(edit self, node: NodeId, is_match: Bool) -> Change fails Refusal {
-  claim fails == not (old self).has(node)
-  claim if fails { identical(self, old self) }
+  spec before = old self
+  claim fails == not before.has(node)
+  claim if fails { identical(self, before) }
+  claim if succeeds { @match_of(node) == is_match }
+  claim @keeps_all_but_matches(before), @keeps_matches(before, except: node)
+  claim if succeeds {
+    @is_reported(before, result) and @is_match_change_of(before, node.slot, result)
+  }
 
   rows = @tree.set_match(@slot_of(node), is_match)
   if is_match { Change { added: rows } } else { Change { removed: rows } }

@@ -22,7 +22,9 @@
 
 part proofs/balance
 part proofs/blocks
+part proofs/branches
 part proofs/families
+part proofs/filtering
 part proofs/links
 part proofs/packing
 part proofs/reading
@@ -133,6 +135,8 @@ fn Cell.own_rows(self) -> Size { Int(not @is_group()) }
 
 // Returns the rows that a cell should take up, if the run below it has this many.
 fn Cell.span_over(self, rows_below: u32) -> Size {
+  claim result == @weight_over(rows_below)
+
   if not @is_match() and rows_below == 0 { return 0 }
   @own_rows() + if @is_open() { rows_below } else { 0 }
 }
@@ -295,7 +299,11 @@ fn RowTree.rows_in(self, run: RunId) -> u32 {
 }
 
 // Returns the rows that a node's children take up when they're visible.
-fn RowTree.rows_inside(self, slot: Slot) -> u32 { @rows_in(@head_of(slot) else return 0) }
+fn RowTree.rows_inside(self, slot: Slot) -> u32 {
+  claim result == @total(@head(slot))
+
+  @rows_in(@head_of(slot) else return 0)
+}
 
 // Returns the rows that a cell takes up when it's visible.
 fn RowTree.span(self, spot: Spot) -> u32 {
@@ -330,17 +338,33 @@ internal fn RowTree.is_open(self, slot: Slot) -> Bool {
   if home.index == at_head { @runs[home.run].kind is :open } else { @cell(home).is_open() }
 }
 
-internal fn RowTree.is_match(self, slot: Slot) -> Bool { @cell(@spot_of(slot)).is_match() }
+internal fn RowTree.is_match(self, slot: Slot) -> Bool {
+  proved require @is_sound(), @has(slot)
+  claim result == @hierarchy.is_match(slot)
 
-internal fn RowTree.is_kept(self, slot: Slot) -> Bool { @span(@spot_of(slot)) > 0 }
+  proof {
+    node_has_cell(self, slot)
+    cell_is_holder(self, @node_run(slot), @node_index(slot))
+  }
+
+  @cell(@spot_of(slot)).is_match()
+}
+
+internal fn RowTree.is_kept(self, slot: Slot) -> Bool {
+  proved require @is_sound(), @has(slot)
+  claim result == @hierarchy.is_kept(slot)
+
+  proof cell_gives_rows(self, slot)
+  @span(@spot_of(slot)) > 0
+}
 
 // Returns none if the node is hidden or filtered out.
 internal fn RowTree.row_of(self, slot: Slot) -> Size? {
   proved require @is_sound(), @has(slot)
   claim if result is some(row) {
-    @hierarchy.is_visible(slot) and row == @hierarchy.row(slot)
+    @hierarchy.has_row(slot) and row == @hierarchy.row(slot)
   } else {
-    not @hierarchy.is_visible(slot)
+    not @hierarchy.has_row(slot)
   }
 
   proof cell_gives_rows(self, slot)
@@ -364,8 +388,26 @@ internal fn RowTree.row_of(self, slot: Slot) -> Size? {
 
 // Returns a node if it's kept, or else its innermost ancestor that is, or else the root.
 internal fn RowTree.nearest_kept(self, slot: Slot) -> Slot {
+  proved require @is_sound(), @has(slot)
+  claim @hierarchy.has(result), @hierarchy.is_kept(result), @hierarchy.is_within(slot, result)
+  claim every above: Int {
+    if @hierarchy.is_within(slot, above) and @hierarchy.is_kept(above) {
+      @hierarchy.is_within(result, above)
+    }
+  }
+
   var node = slot
-  while node != root and not @is_kept(node) { node = @parent_of(node) }
+  while node != root and not @is_kept(node) {
+    invariant @hierarchy.has(node), @hierarchy.is_within(slot, node)
+    invariant every above: Int {
+      if @hierarchy.is_within(slot, above) and @hierarchy.is_kept(above) {
+        @hierarchy.is_within(node, above)
+      }
+    }
+
+    proof hierarchy.within_parent(@hierarchy, slot, node)
+    node = @parent_of(node)
+  }
 
   node
 }

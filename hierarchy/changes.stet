@@ -3,80 +3,129 @@
 
 part of hierarchy
 
-// Whether it's `more` without a node's branch, or if the node is kept, with that node collapsed.
-pub spec fn Hierarchy.is_cut_from(self, more: Hierarchy, node: Int, is_kept: Bool) -> Bool {
+// Whether it's `more` without a node's rows, or if the node stays, with that node collapsed. `gone`
+// is the root, or a node of that branch that has been taken from its parent.
+pub spec fn Hierarchy.is_cut_from(
+  self,
+  more: Hierarchy,
+  node: Int,
+  gone: Int,
+  stays: Bool,
+) -> Bool {
   more.is_tree()
     and more.has(node)
     and node != root
-    and not (is_kept and @is_open(node))
-    and every other: Int {
-      if more.has(other) and not more.is_within(other, node) {
-        @agrees_at(more, other, if is_kept { root } else { node })
-      }
-    }
+    and (gone == root or (more.has(gone) and more.is_within(gone, node)))
+    and (if stays { more.is_kept(node) } else { not more.carries_parent(node) })
+    and (if gone == node {
+      not stays
+    } else {
+      @keeps_level(more, node) and @span(node) == Int(stays)
+    })
+    and @agrees_outside(more, node, gone)
+}
+
+pub spec fn Hierarchy.agrees_outside(self, more: Hierarchy, node: Int, gone: Int) -> Bool {
+  every other: Int {
+    if more.has(other) and not more.is_within(other, node) { @agrees_at(more, other, gone) }
+  }
+}
+
+pub spec fn Hierarchy.keeps_level(self, more: Hierarchy, node: Int) -> Bool {
+  @level(node) == more.level(node) and @level(node) < @level_limit
 }
 
 // Whether a node is as it is in `more`, except that `gone` isn't one of its children.
 pub spec fn Hierarchy.agrees_at(self, more: Hierarchy, node: Int, gone: Int) -> Bool {
   lost = Int(gone != root and more.parent(gone) == node)
   @is_open(node) == more.is_open(node)
-    and @level(node) == more.level(node)
-    and @level(node) < @level_limit
+    and @is_match(node) == more.is_match(node)
+    and @keeps_level(more, node)
     and @children(node).size == more.children(node).size - lost
     and every index, child in @children(node) {
       child == more.children(node)[if index < more.index(gone) { index } else { index + lost }]
     }
 }
 
-spec fn Hierarchy.survives(self, met: Int, node: Int, is_kept: Bool) -> Bool {
-  not @is_within(met, node) or (is_kept and met == node)
+spec fn Hierarchy.survives(self, met: Int, node: Int, stays: Bool) -> Bool {
+  not @is_within(met, node) or (stays and met == node)
 }
 
-spec fn Hierarchy.survivors(self, walk: [Int], node: Int, is_kept: Bool) -> [Int] {
-  walk.filter(met => @survives(met, node, is_kept))
+spec fn Hierarchy.survivors(self, walk: [Int], node: Int, stays: Bool) -> [Int] {
+  walk.filter(met => @survives(met, node, stays))
+}
+
+// How many of a parent's first few children are left when one node has gone.
+spec fn Hierarchy.count_without(self, gone: Int, parent: Int, count: Int) -> Int {
+  count - Int(gone != root and parent == @parent(gone) and count > @index(gone))
 }
 
 proof fn cutting_filters_walk(
   less: Hierarchy,
   more: Hierarchy,
   node: Int,
-  is_kept: Bool,
+  gone: Int,
+  stays: Bool,
   parent: Int,
   count: Int,
 ) {
-  spec fewer = count - Int(not is_kept and parent == more.parent(node) and count > more.index(node))
+  spec fewer = more.count_without(gone, parent, count)
+  spec lost = if not stays and parent == more.parent(node) and count > more.index(node) {
+    more.span(node)
+  } else {
+    0
+  }
 
-  require less.is_cut_from(more, node, is_kept),
+  require less.is_cut_from(more, node, gone, stays),
     more.has(parent),
     not more.is_within(parent, node),
     0 <= count <= more.children(parent).size
   decreases (max(more.level_limit - more.level(parent), 0), count)
 
   claim less.walk_under(parent, fewer)
-    == more.survivors(more.walk_under(parent, count), node, is_kept)
+    == more.survivors(more.walk_under(parent, count), node, stays)
+  claim more.rows_under(parent, count) >= lost,
+    (less.rows_under(parent, fewer) > 0) == (more.rows_under(parent, count) > lost)
 
   child_follows_parent(more, node)
-  gone = if is_kept { root } else { node }
+  if gone != root { child_follows_parent(more, gone) }
+  prove gone == root or gone == node or more.parent(gone) != parent
   prove less.agrees_at(more, parent, gone), more.has_own_children(parent, root)
   if count > 0 {
     child = more.children(parent)[count - 1]
     child_follows_parent(more, child)
-    cutting_filters_walk(less, more, node, is_kept, parent, count - 1)
-    below = if more.is_open(child) { more.walk_under(child, more.children(child).size) } else { [] }
-    prove more.walk_under(parent, count) == more.walk_under(parent, count - 1) + [child] + below
+    cutting_filters_walk(less, more, node, gone, stays, parent, count - 1)
+    walk_takes_child(more, parent, count)
     if child == node {
-      prove every at, met in below { not more.survives(met, node, is_kept) } by {
-        walk_meets_descendant(more, child, more.children(child).size, at)
+      branch_has_no_survivors(more, node, stays)
+      if gone != node {
+        prove less.children(parent)[fewer - 1] == child
+        walk_takes_child(less, parent, fewer)
+        prove less.branch(node) == if stays { [node] } else { [] }
       }
-
-      prove more.survivors(below, node, is_kept) == []
     } else {
       prove not more.is_within(child, node),
         less.agrees_at(more, child, gone),
-        less.children(parent)[fewer - 1] == child
-      cutting_filters_walk(less, more, node, is_kept, child, more.children(child).size)
+        less.children(parent)[fewer - 1] == child,
+        more.count_without(gone, parent, count - 1) == fewer - 1
+      cutting_filters_walk(less, more, node, gone, stays, child, more.children(child).size)
+      walk_takes_child(less, parent, fewer)
+      prove less.is_kept(child) == more.is_kept(child)
+      prove less.branch(child) == more.survivors(more.branch(child), node, stays)
     }
   }
+}
+
+proof fn branch_has_no_survivors(tree: Hierarchy, node: Int, stays: Bool) {
+  require tree.is_tree(), tree.has(node), not stays or tree.is_kept(node)
+  claim tree.survivors(tree.branch(node), node, stays) == if stays { [node] } else { [] }
+
+  below = tree.walk_under(node, tree.children(node).size)
+  prove every at, met in below { not tree.survives(met, node, stays) } by {
+    walk_meets_descendant(tree, node, tree.children(node).size, at)
+  }
+
+  prove tree.survivors(below, node, stays) == [], tree.is_within(node, node)
 }
 
 proof fn branch_spans_descendant(tree: Hierarchy, met: Int, node: Int) {
@@ -84,16 +133,16 @@ proof fn branch_spans_descendant(tree: Hierarchy, met: Int, node: Int) {
     tree.has(met),
     tree.has(node),
     node != root,
-    tree.is_visible(met),
+    tree.has_row(met),
     tree.is_within(met, node)
   decreases max(tree.level(met), 0)
-  claim tree.is_visible(node),
+  claim tree.has_row(node),
     tree.row(node) + Int(met != node) <= tree.row(met),
     tree.row(met) + tree.span(met) <= tree.row(node) + tree.span(node)
 
   if met != node {
+    parent_spans_child(tree, met)
     branch_spans_descendant(tree, tree.parent(met), node)
-    walk_grows(tree, tree.parent(met), tree.index(met) + 1, tree.children(tree.parent(met)).size)
   }
 }
 
@@ -101,7 +150,7 @@ proof fn span_is_all_branch(tree: Hierarchy, node: Int, row: Int) {
   require tree.is_tree(),
     tree.has(node),
     node != root,
-    tree.is_visible(node),
+    tree.has_row(node),
     tree.row(node) <= row < tree.row(node) + tree.span(node)
   claim 0 <= row < tree.walk().size,
     tree.is_within(tree.walk()[row], node),
@@ -122,39 +171,39 @@ proof fn filtering_drops_range(
   tree: Hierarchy,
   walk: [Int],
   node: Int,
-  is_kept: Bool,
+  stays: Bool,
   start: Int,
   end: Int,
 ) {
   require 0 <= start <= end <= walk.size,
     every row, met in walk {
-      tree.survives(met, node, is_kept) == (row < start or row >= end)
+      tree.survives(met, node, stays) == (row < start or row >= end)
     }
 
-  claim is_shortened(tree.survivors(walk, node, is_kept), walk, start, end)
+  claim is_shortened(tree.survivors(walk, node, stays), walk, start, end)
 }
 
 // Whether its walk is that of `more` without a node's branch, from this many rows into it.
 pub spec fn Hierarchy.skips_branch(self, more: Hierarchy, node: Int, kept: Int) -> Bool {
-  if more.is_visible(node) {
+  if more.has_row(node) {
     is_shortened(@walk(), more.walk(), more.row(node) + kept, more.row(node) + more.span(node))
   } else {
     @walk() == more.walk()
   }
 }
 
-proof fn cutting_skips_branch(less: Hierarchy, more: Hierarchy, node: Int, is_kept: Bool) {
-  require less.is_cut_from(more, node, is_kept)
-  claim less.skips_branch(more, node, Int(is_kept))
+proof fn cutting_skips_branch(less: Hierarchy, more: Hierarchy, node: Int, gone: Int, stays: Bool) {
+  require less.is_cut_from(more, node, gone, stays)
+  claim less.skips_branch(more, node, Int(stays))
 
   child_follows_parent(more, node)
-  cutting_filters_walk(less, more, node, is_kept, root, more.children(root).size)
-  start = if more.is_visible(node) { more.row(node) + Int(is_kept) } else { 0 }
-  end = if more.is_visible(node) { more.row(node) + more.span(node) } else { 0 }
-  if more.is_visible(node) { span_is_all_branch(more, node, end - 1) }
+  cutting_filters_walk(less, more, node, gone, stays, root, more.children(root).size)
+  start = if more.has_row(node) { more.row(node) + Int(stays) } else { 0 }
+  end = if more.has_row(node) { more.row(node) + more.span(node) } else { 0 }
+  if more.has_row(node) { span_is_all_branch(more, node, end - 1) }
 
   prove every row, met in more.walk() {
-    more.survives(met, node, is_kept) == (row < start or row >= end)
+    more.survives(met, node, stays) == (row < start or row >= end)
   } by {
     row_has_node(more, row)
 
@@ -163,18 +212,89 @@ proof fn cutting_skips_branch(less: Hierarchy, more: Hierarchy, node: Int, is_ke
     if start <= row < end { span_is_all_branch(more, node, row) }
   }
 
-  filtering_drops_range(more, more.walk(), node, is_kept, start, end)
+  filtering_drops_range(more, more.walk(), node, stays, start, end)
+}
+
+// Whether it's `more` without a node's rows, since that node has gone or is filtered out.
+pub spec fn Hierarchy.has_lost(self, more: Hierarchy, node: Int, gone: Int) -> Bool {
+  more.is_tree()
+    and more.has(node)
+    and node != root
+    and (gone == node or (gone == root and @keeps_level(more, node) and not @is_kept(node)))
+    and @agrees_outside(more, node, gone)
+}
+
+// The ancestors that were only kept for that node's sake are filtered out.
+proof fn losing_empties_ancestors(
+  less: Hierarchy,
+  more: Hierarchy,
+  node: Int,
+  gone: Int,
+  parent: Int,
+  count: Int,
+) {
+  spec fewer = more.count_without(gone, parent, count)
+
+  require less.has_lost(more, node, gone),
+    more.has(parent),
+    more.is_within(parent, more.outermost_with(node)),
+    not more.is_within(parent, node),
+    0 <= count <= more.children(parent).size
+  decreases (max(more.level_limit - more.level(parent), 0), count)
+
+  claim less.rows_under(parent, fewer) == 0, not less.is_match(parent)
+
+  child_follows_parent(more, node)
+  prove less.agrees_at(more, parent, gone), more.has_own_children(parent, root)
+  if more.is_match(parent) { outermost_has_no_other_match(more, node, parent) }
+  if count > 0 {
+    child = more.children(parent)[count - 1]
+    child_follows_parent(more, child)
+    losing_empties_ancestors(less, more, node, gone, parent, count - 1)
+    if child != node {
+      prove not more.is_within(child, node), less.agrees_at(more, child, gone)
+      losing_empties_ancestors(less, more, node, gone, child, more.children(child).size)
+    }
+
+    if child != gone {
+      prove less.children(parent)[fewer - 1] == child
+      walk_takes_child(less, parent, fewer)
+    }
+  }
+}
+
+pub proof fn losing_skips_branch(less: Hierarchy, more: Hierarchy, node: Int, gone: Int) {
+  spec top = more.outermost_with(node)
+
+  require less.has_lost(more, node, gone)
+
+  claim less.skips_branch(more, top, 0)
+
+  outermost_carries_nothing(more, node)
+  child_follows_parent(more, node)
+  if top != node {
+    prove not more.is_within(top, node), more.is_within(top, top), less.agrees_at(more, top, gone)
+    losing_empties_ancestors(less, more, node, gone, top, more.children(top).size)
+  }
+
+  prove every other: Int {
+    if more.is_within(other, node) { more.is_within(other, top) }
+  } by {
+    ancestors_are_nested(more, other, node, top)
+  }
+
+  cutting_skips_branch(less, more, top, gone, false)
 }
 
 pub proof fn detaching_removes_rows(tree: Hierarchy, node: u32) {
   require tree.is_tree(), tree.has(node), node != root
-  claim tree.detached(node).skips_branch(tree, node, 0),
+  claim tree.detached(node).skips_branch(tree, tree.outermost_with(node), 0),
     tree.detached(node).without(node).walk() == tree.detached(node).walk()
   claim tree.detached(node).keeps_order(tree, node),
     tree.detached(node).without(node).keeps_order(tree, node)
 
   child_follows_parent(tree, node)
-  cutting_skips_branch(tree.detached(node), tree, node, false)
+  losing_skips_branch(tree.detached(node), tree, node, node)
 }
 
 // `less` is the hierarchy in which the node is loose, or the one before it was added.
@@ -192,7 +312,7 @@ pub proof fn attaching_adds_rows(
     if loose.has(other) and other != node { less.agrees_at(loose, other, root) }
   }
 
-  claim less.skips_branch(more, node, 0)
+  claim less.skips_branch(more, more.outermost_with(node), 0)
 
   prove more.parent(node) == parent,
     more.index(node) == index,
@@ -204,11 +324,11 @@ pub proof fn attaching_adds_rows(
     prove other != node, less.agrees_at(loose, other, root)
   }
 
-  cutting_skips_branch(less, more, node, false)
+  losing_skips_branch(less, more, node, node)
 }
 
-pub proof fn adding_keeps_others(tree: Hierarchy, node: u32, is_open: Bool) {
-  spec loose = tree.with_node(node, is_open)
+pub proof fn adding_keeps_others(tree: Hierarchy, node: u32, is_open: Bool, is_match: Bool) {
+  spec loose = tree.with_node(node, is_open, is_match)
   claim every other: Int {
     if tree.has(other) and other != node {
       loose.has(other)
@@ -248,7 +368,50 @@ pub proof fn collapsing_removes_rows(less: Hierarchy, more: Hierarchy, node: Int
 
   claim less.skips_branch(more, node, 1)
 
-  cutting_skips_branch(less, more, node, true)
+  states_keep_kept(more, less, node, more.children(node).size)
+  cutting_skips_branch(less, more, node, root, more.is_kept(node))
+}
+
+pub proof fn unmatching_removes_rows(less: Hierarchy, more: Hierarchy, node: Int) {
+  require more.is_tree(), more.has(node), node != root, more.is_match(node)
+  require less.has_set_flags(more, node, more.is_open(node), false)
+  claim if less.is_kept(node) {
+    less.walk() == more.walk()
+  } else {
+    less.skips_branch(more, more.outermost_with(node), 0)
+  }
+
+  prove more.is_under_parent(node)
+
+  if less.is_kept(node) {
+    kept_node_keeps_walk(less, more, node, root, more.children(root).size)
+  } else {
+    losing_skips_branch(less, more, node, root)
+  }
+}
+
+// Whether a node matches makes no difference while it has a kept child.
+proof fn kept_node_keeps_walk(
+  less: Hierarchy,
+  more: Hierarchy,
+  node: Int,
+  parent: Int,
+  count: Int,
+) {
+  require less.has_set_flags(more, node, more.is_open(node), false), less.is_kept(node)
+  decreases (max(more.level_limit - more.level(parent), 0), max(count, 0))
+  require more.is_tree(), more.has(parent), count <= more.children(parent).size, more.is_match(node)
+  claim less.walk_under(parent, count) == more.walk_under(parent, count)
+
+  if count > 0 {
+    prove more.has_own_children(parent, root)
+    child = more.children(parent)[count - 1]
+    prove more.is_under_parent(child)
+    kept_node_keeps_walk(less, more, node, parent, count - 1)
+    kept_node_keeps_walk(less, more, node, child, more.children(child).size)
+    walk_takes_child(less, parent, count)
+    walk_takes_child(more, parent, count)
+  }
 }
 
 // Each of a node's collapsed ancestors is its stand-in, or is inside that.

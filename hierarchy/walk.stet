@@ -1,11 +1,12 @@
-// What the row numbers mean: they're positions in a top-down walk that skips collapsed branches.
+// What the row numbers mean: they're positions in a top-down walk that skips collapsed branches and
+// filtered-out nodes.
 
 part of hierarchy
 
-// The visible nodes, in order.
+// The nodes that have rows, in order.
 pub spec fn Hierarchy.walk(self) -> [Int] { @walk_under(root, @children(root).size) }
 
-// Walks a node's first few children, and whatever is open below them.
+// Walks those of a node's first few children that are kept, and whatever is open below them.
 pub spec fn Hierarchy.walk_under(self, parent: Int, count: Int) -> [Int] {
   decreases (max(@level_limit - @level(parent), 0), max(count, 0))
 
@@ -13,10 +14,16 @@ pub spec fn Hierarchy.walk_under(self, parent: Int, count: Int) -> [Int] {
   child = @children(parent)[count - 1]
 
   // The levels are only here to show that it ends. In a tree they always pass this test.
-  is_entered = @is_open(child) and @level(parent) < @level(child) < @level_limit
-  below = if is_entered { @walk_under(child, @children(child).size) } else { [] }
-  @walk_under(parent, count - 1) + [child] + below
+  is_deeper = @level(parent) < @level(child) < @level_limit
+  inside = if is_deeper { @walk_under(child, @children(child).size) } else { [] }
+  if not @is_match(child) and inside.size == 0 { return @walk_under(parent, count - 1) }
+  @walk_under(parent, count - 1) + [child] + if @is_open(child) { inside } else { [] }
 }
+
+// Whether a node or any of its descendants matches, as `kept_means_match_within` shows.
+pub spec fn Hierarchy.is_kept(self, node: Int) -> Bool { @is_match(node) or @rows_inside(node) > 0 }
+
+pub spec fn Hierarchy.has_row(self, node: Int) -> Bool { @is_kept(node) and @is_visible(node) }
 
 // Whether none of a node's ancestors is collapsed.
 pub spec fn Hierarchy.is_visible(self, node: Int) -> Bool {
@@ -53,10 +60,11 @@ pub spec fn Hierarchy.rows_inside(self, node: Int) -> Int {
 
 // The rows that a node's branch takes up when it's visible.
 pub spec fn Hierarchy.span(self, node: Int) -> Int {
+  if not @is_kept(node) { return 0 }
   1 + if @is_open(node) { @rows_inside(node) } else { 0 }
 }
 
-// Where the walk meets a visible node, as `walk_meets_node` and `row_has_node` show.
+// Where the walk meets a node that has a row, as `walk_meets_node` and `row_has_node` show.
 pub spec fn Hierarchy.row(self, node: Int) -> Int {
   decreases max(@level(node), 0)
   claim result >= -1
@@ -87,7 +95,7 @@ pub proof fn root_has_all_rows(tree: Hierarchy) {
   claim tree.shows_children(root), tree.row(root) == -1, tree.rows_inside(root) == tree.walk().size
 }
 
-proof fn walk_grows(tree: Hierarchy, parent: Int, fewer: Int, count: Int) {
+pub proof fn walk_grows(tree: Hierarchy, parent: Int, fewer: Int, count: Int) {
   require 0 <= fewer <= count <= tree.children(parent).size
   decreases count
   claim tree.walk_under(parent, fewer).is_prefix_of(tree.walk_under(parent, count))
@@ -106,7 +114,10 @@ proof fn walk_meets_descendant(tree: Hierarchy, parent: Int, count: Int, at: Int
     0 <= at < tree.walk_under(parent, count).size
   decreases (max(tree.level_limit - tree.level(parent), 0), count)
 
-  claim tree.has(met), tree.level(met) > tree.level(parent), tree.is_within(met, parent)
+  claim tree.has(met),
+    tree.is_kept(met),
+    tree.level(met) > tree.level(parent),
+    tree.is_within(met, parent)
   claim tree.is_visible(met) == tree.shows_children(parent),
     tree.row(met) == tree.row(parent) + 1 + at
 
@@ -134,7 +145,7 @@ pub proof fn row_has_node(tree: Hierarchy, row: Int) {
 
   require tree.is_tree(), 0 <= row < tree.walk().size
 
-  claim tree.has(node), node != root, tree.is_visible(node), tree.row(node) == row
+  claim tree.has(node), node != root, tree.has_row(node), tree.row(node) == row
 
   walk_meets_descendant(tree, root, tree.children(root).size, row)
 }
@@ -161,7 +172,7 @@ proof fn walk_includes(tree: Hierarchy, node: Int, count: Int, at: Int) {
 }
 
 pub proof fn walk_meets_node(tree: Hierarchy, node: Int) {
-  require tree.is_tree(), tree.has(node), node != root, tree.is_visible(node)
+  require tree.is_tree(), tree.has(node), node != root, tree.has_row(node)
   claim tree.walk().get(tree.row(node)) == node
 
   walk_includes(
@@ -172,7 +183,7 @@ pub proof fn walk_meets_node(tree: Hierarchy, node: Int) {
   )
 }
 
-// The node whose row stands for this one. That's itself if it's visible, and otherwise its
+// The node whose row stands for a kept one. That's itself if it's visible, and otherwise its
 // outermost collapsed ancestor, as `stand_in_is_outermost` shows.
 pub spec fn Hierarchy.stand_in(self, node: Int) -> Int {
   decreases max(@level(node), 0)
@@ -197,6 +208,15 @@ pub proof fn stand_in_is_outermost(tree: Hierarchy, node: Int) {
   if not tree.is_visible(node) { stand_in_is_outermost(tree, tree.parent(node)) }
 }
 
+// No visible node is between a node and its stand-in.
+pub proof fn stand_in_is_innermost(tree: Hierarchy, node: Int, above: Int) {
+  require tree.is_within(node, above), tree.is_visible(above)
+  decreases max(tree.level(node), 0)
+  claim tree.is_within(tree.stand_in(node), above)
+
+  if not tree.is_visible(node) { stand_in_is_innermost(tree, tree.parent(node), above) }
+}
+
 // A node's ancestors are in one line.
 pub proof fn ancestors_are_nested(tree: Hierarchy, node: Int, inner: Int, outer: Int) {
   require tree.is_within(node, inner), tree.level(outer) <= tree.level(inner)
@@ -214,7 +234,8 @@ pub proof fn ancestor_has_children(tree: Hierarchy, node: Int, above: Int) {
   if tree.parent(node) != above { ancestor_has_children(tree, tree.parent(node), above) }
 }
 
-// Whether the same nodes have the same children in the same order, whatever is open.
+// Whether the same nodes have the same children in the same order, and the same ones match,
+// whatever is open.
 pub spec fn Hierarchy.has_same_shape(self, other: Hierarchy) -> Bool {
   identical(self, Hierarchy { ..other, states: @states })
 }

@@ -2,10 +2,12 @@
 
 part of outline
 
-// Which node is whose child, in what order, and which are open. Nodes go by their slots there.
+// Which node is whose child, in what order, which are open and which match. Nodes go by their slots
+// there.
 inline spec fn Outline.shape(self) -> Hierarchy { @tree.hierarchy }
 
-// Whether a top-down walk that skips collapsed branches meets this node at this row.
+// Whether a top-down walk that skips collapsed branches and filtered-out nodes meets this node at
+// this row.
 pub spec fn Outline.shows(self, row: Int, node: NodeId) -> Bool {
   0 <= row < @shape().walk().size and @shape().walk()[row] == node.slot and @has(node)
 }
@@ -17,9 +19,10 @@ spec fn Outline.is_true_row(self, row: Row) -> Bool {
   slot = row.node.slot
   @shows(row.number, row.node)
     and row.depth == @depth(slot)
-    and row.is_last_child == @shape().is_last_child(slot)
-    and row.has_children == (@shape().children(slot).size > 0)
+    and row.is_last_child == @shape().is_last_kept(slot)
+    and row.has_children == @shape().has_kept_child(slot, 0)
     and row.is_expanded == @shape().is_open(slot)
+    and row.is_match == @shape().is_match(slot)
 }
 
 // Whether a slot is a visible node's own, or a hidden node's outermost collapsed ancestor's. That's
@@ -28,6 +31,18 @@ spec fn Outline.stands_for(self, shown: Int, node: NodeId) -> Bool {
   @shape().is_visible(shown)
     and (shown == node.slot
       or (@shape().is_ancestor(shown, node.slot) and not @shape().is_open(shown)))
+}
+
+// Whether a slot has a row, and is a node's own or one of its ancestors'.
+spec fn Outline.is_shown_above(self, slot: Int, node: NodeId) -> Bool {
+  slot != row_tree.root and @shape().is_within(node.slot, slot) and @shape().has_row(slot)
+}
+
+// Whether it's the innermost of those.
+spec fn Outline.is_nearest(self, shown: Int, node: NodeId) -> Bool {
+  @is_shown_above(shown, node) and every other: Int {
+    if @is_shown_above(other, node) { @shape().is_within(shown, other) }
+  }
 }
 
 // A parent of none is the top level.
@@ -40,6 +55,30 @@ spec fn slot_for(parent: NodeId?) -> Slot { parent?.slot else row_tree.root }
 // Whether a node is expanded, or none if it isn't in the outline.
 pub spec fn Outline.state_of(self, node: NodeId) -> Bool? {
   if @has(node) { @shape().is_open(node.slot) } else { none }
+}
+
+// Whether a node matches, or none if it isn't in the outline.
+pub spec fn Outline.match_of(self, node: NodeId) -> Bool? {
+  if @has(node) { @shape().is_match(node.slot) } else { none }
+}
+
+spec fn Outline.keeps_matches(self, before: Outline<T>, except: NodeId?) -> Bool {
+  every node: NodeId { node == except or @match_of(node) == before.match_of(node) }
+}
+
+// Whether every id, value, open state, parent and order is as it was.
+spec fn Outline.keeps_all_but_matches(self, before: Outline<T>) -> Bool {
+  @size == before.size
+    and @keeps_states(before, except: none)
+    and @shape().only_matches_differ(before.shape())
+}
+
+// Whether the ranges have just the rows that went and came, and the others are in the same order.
+// So a list that applies them stays the same as the outline.
+spec fn Outline.are_reported(self, before: Outline<T>, changes: Changes) -> Bool {
+  row_tree.names_missing_rows(changes.removed, before.shape(), @shape())
+    and row_tree.names_missing_rows(changes.added, @shape(), before.shape())
+    and @shape().kept_among(before.shape().walk()) == before.shape().kept_among(@shape().walk())
 }
 
 // Whether the same nodes have the same values as before.
@@ -81,6 +120,16 @@ spec fn Outline.is_toggle_of(self, before: Outline<T>, slot: Int, change: Change
   }
 }
 
+// Whether a change has just the rows of a node and of the ancestors that came or went with it.
+spec fn Outline.is_match_change_of(self, before: Outline<T>, slot: Int, change: Change) -> Bool {
+  match (before.shape().is_kept(slot), @shape().is_kept(slot)) {
+    (false, true) => change.removed is none and covers_with_ancestors(change.added, @shape(), slot)
+    (true, false) =>
+      change.added is none and covers_with_ancestors(change.removed, before.shape(), slot)
+    else => change.removed is none and change.added is none
+  }
+}
+
 spec fn Place.target(self) -> row_tree.Place {
   match self {
     :start => :first_in(row_tree.root)
@@ -104,7 +153,9 @@ spec fn Outline.was_removed(self, node: NodeId) -> Bool {
 }
 
 spec fn Outline.keeps_node(self, before: Outline<T>, node: NodeId) -> Bool {
-  identical(@get(node), before.get(node)) and @state_of(node) == before.state_of(node)
+  identical(@get(node), before.get(node))
+    and @state_of(node) == before.state_of(node)
+    and @match_of(node) == before.match_of(node)
 }
 
 // Whether a childless node with a new id has been put at a place and reported, and that's all.
@@ -118,7 +169,7 @@ spec fn Outline.has_inserted(self, before: Outline<T>, inserted: Inserted, place
     and @shape().keeps_order(before.shape(), node.slot)
     and @is_reported(before, change)
     and change.removed is none
-    and covers_branch(change.added, @shape(), node.slot)
+    and covers_with_ancestors(change.added, @shape(), node.slot)
     and every other: NodeId { other == node or @keeps_node(before, other) }
 }
 
@@ -133,7 +184,8 @@ spec fn Outline.has_removed(self, before: Outline<T>, node: NodeId, values: [T])
   }
 }
 
-// Whether a change has just the rows of a node's branch, unless the node was already at the place.
+// Whether a change has just the rows of a node's branch, and of the ancestors that go or come with
+// it, unless the node was already at the place.
 spec fn Outline.is_move_of(
   self,
   before: Outline<T>,
@@ -144,8 +196,8 @@ spec fn Outline.is_move_of(
   if place.target().has(before.shape(), node.slot) {
     change.removed is none and change.added is none
   } else {
-    covers_branch(change.removed, before.shape(), node.slot)
-      and covers_branch(change.added, @shape(), node.slot)
+    covers_with_ancestors(change.removed, before.shape(), node.slot)
+      and covers_with_ancestors(change.added, @shape(), node.slot)
   }
 }
 

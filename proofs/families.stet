@@ -10,7 +10,21 @@ spec fn RowTree.weight(self, id: Int, index: Int) -> Int {
 }
 
 spec fn RowTree.node_weight(self, slot: Int) -> Int {
-  1 + if @hierarchy.is_open(slot) { @total(@head(slot)) } else { 0 }
+  weight_of_node(@hierarchy.is_match(slot), @hierarchy.is_open(slot), @total(@head(slot)))
+}
+
+spec fn weight_of_node(is_match: Bool, is_open: Bool, rows_inside: Int) -> Int {
+  if not is_match and rows_inside == 0 {
+    0
+  } else {
+    1 + if is_open { rows_inside } else { 0 }
+  }
+}
+
+// The weight that a true cell has, if the run below it has this many rows.
+spec fn Cell.weight_over(self, rows: Int) -> Int {
+  if not @is_group() { return weight_of_node(@is_match(), @is_open(), rows) }
+  if @is_open() { rows } else { 0 }
 }
 
 // The rows that a cell has yet to be given.

@@ -53,11 +53,12 @@ spec fn RowTree.below(self, cell: Cell) -> Int {
 spec fn RowTree.is_true(self, cell: Cell) -> Bool {
   cell.shortcut() == min(@first(@below(cell)), far)
     and if cell.is_group() {
-      @is_used(cell.id) and @is_group(cell.id) and cell.is_open()
+      @is_used(cell.id) and @is_group(cell.id) and cell.is_open() and not cell.is_match()
     } else {
       cell.id != root
         and @hierarchy.has(cell.id)
         and cell.is_open() == @hierarchy.is_open(cell.id)
+        and cell.is_match() == @hierarchy.is_match(cell.id)
         and cell.is_reused() == @reused.at(cell.id)
     }
 }

@@ -69,6 +69,7 @@ spec fn has_same_flags(a: Cell, b: Cell) -> Bool {
   a.is_group() == b.is_group()
     and a.is_open() == b.is_open()
     and a.is_reused() == b.is_reused()
+    and a.is_match() == b.is_match()
     and a.is_last() == b.is_last()
 }
 
@@ -433,10 +434,10 @@ proof fn whole_copy_is_packed(tree: RowTree, copying: Copying) {
   prove tree.is_linked()
 }
 
-// The rows that the run below a cell adds to it, if that run is among those from `counted` on.
+// The rows of the run below a cell, if that run is among those from `counted` on.
 spec fn RowTree.handed_up(self, id: Int, index: Int, counted: Int) -> Int {
   below = @below(@cell_at(id, index))
-  if below >= counted and @run(below).kind is not :closed { @total(below) } else { 0 }
+  if below >= counted { @total(below) } else { 0 }
 }
 
 // Whether the runs from `counted` on have their ends, and those from `handed` on have left their
@@ -462,7 +463,8 @@ proof fn summing_counts_run(before: RowTree, after: RowTree, run: RunId) {
   require after.keeps_offsets(before, run), after.keeps_tallies(before, run), after.is_tallied(run)
   require every index in 0..before.count(run) {
     after.offset(run, index + 1)
-      == after.offset(run, index) + Int(before.height(run) == 0) + before.offset(run, index + 1)
+      == after.offset(run, index)
+        + before.cell_at(run, index).weight_over(before.offset(run, index + 1))
   }
 
   claim after.is_counted_from(run, run + 1)
@@ -485,7 +487,7 @@ proof fn handing_up_counts_run(before: RowTree, after: RowTree, run: RunId) {
     after.keeps_tallies(before, nothing)
   require every index in 0..before.count(before.up(run)) {
     after.offset(before.up(run), index + 1)
-      == if index == before.up_index(run) and before.run(run).kind is not :closed {
+      == if index == before.up_index(run) {
         before.total(run)
       } else {
         before.offset(before.up(run), index + 1)

@@ -15,17 +15,61 @@ spec fn RowTree.shows_cell(self, id: Int, index: Int) -> Bool {
   @holds(id, index) and @hierarchy.shows_children(@owner(id))
 }
 
+spec fn RowTree.has_rows(self, id: Int, index: Int) -> Bool {
+  @row_at(id, index) < @row_at(id, index + 1)
+}
+
+// The first of a run's cells that takes up rows, from an index on, or the run's count if none does.
+spec fn RowTree.next_kept(self, id: Int, index: Int) -> Int {
+  decreases max(@count(id) - index, 0)
+  claim index <= result <= max(index, @count(id)), @offset(id, result) == @offset(id, index)
+  claim if result < @count(id) { @offset(id, result + 1) != @offset(id, result) }
+
+  if index < @count(id) and @offset(id, index + 1) == @offset(id, index) {
+    @next_kept(id, index + 1)
+  } else {
+    index
+  }
+}
+
+// Whether a position is that cell's, or is none because there's no such cell.
+spec fn RowTree.is_next_kept(self, found: Size?, id: Int, index: Int) -> Bool {
+  next = @next_kept(id, index)
+  if found is some(at) { next < @count(id) and at == @first(id) + next } else { next == @count(id) }
+}
+
+proof fn next_kept_has_next_row(tree: RowTree, id: Int, index: Int) {
+  spec next = tree.next_kept(id, index)
+
+  require tree.is_sound(), tree.is_used(id), 0 <= index <= tree.count(id)
+
+  claim tree.rows_to(id, next) == tree.rows_to(id, index)
+  claim (next < tree.count(id)) == (tree.rows_to(id, index) < tree.rows_to(id, tree.count(id)))
+  claim next == tree.count(id) or tree.has_rows(id, next)
+  claim tree.total(id) == tree.due_total(id)
+
+  offset_counts_rows(tree, id, index)
+  offset_counts_rows(tree, id, next)
+  offset_counts_rows(tree, id, tree.count(id))
+  if next < tree.count(id) {
+    offset_counts_rows(tree, id, next + 1)
+    rows_rise(tree, id, next, next + 1)
+    rows_rise(tree, id, next + 1, tree.count(id))
+  }
+}
+
 // One step of a descent.
 proof fn cell_leads_down(tree: RowTree, id: Int, index: Int) {
   spec cell = tree.cell_at(id, index)
   spec below = tree.below(cell)
 
-  require tree.is_sound(), tree.shows_cell(id, index)
+  require tree.is_sound(), tree.shows_cell(id, index), tree.has_rows(id, index)
 
   claim cell.is_last() == (index + 1 == tree.count(id)),
     tree.level(id) == tree.hierarchy.level(tree.owner(id))
-  claim if cell.is_open() and cell.has_children() {
+  claim if cell.is_open() and tree.total(below) > 0 {
     tree.shows_cell(below, 0)
+      and cell.has_children()
       and top < below < 1 << 32
       and tree.up(below) == id
       and tree.up_index(below) == index
@@ -41,6 +85,7 @@ proof fn cell_leads_down(tree: RowTree, id: Int, index: Int) {
   tidy_cell(tree, id, index)
   shortcut_shows_children(tree, id, index)
   offset_counts_rows(tree, id, index)
+  offset_counts_rows(tree, id, index + 1)
   if not cell.is_group() { child_follows_parent(tree.hierarchy, cell.id) }
   if below != nothing { run_starts_at_holder(tree, below) }
 }
@@ -57,26 +102,23 @@ proof fn cell_has_nodes(tree: RowTree, id: Int, index: Int) {
   }
 }
 
-// Whether no node of the family comes after a gap.
+// Whether no kept node of the family comes after a gap.
 spec fn RowTree.ends_family(self, id: Int, index: Int) -> Bool {
-  @bound(id, index) >= @hierarchy.children(@owner(id)).size
+  @rows_to(id, index) >= @hierarchy.rows_inside(@owner(id))
 }
 
-proof fn only_last_cell_ends_family(tree: RowTree, id: Int, index: Int) {
+proof fn only_last_kept_ends_family(tree: RowTree, id: Int, index: Int) {
   require tree.is_sound(), tree.holds(id, index)
-  decreases tree.forks_above(id)
-  claim tree.bound(id, index + 1) <= tree.hierarchy.children(tree.owner(id)).size
-  claim tree.ends_family(id, index + 1) == (index + 1 == tree.count(id) and tree.is_last_run(id))
+  claim tree.ends_family(id, index + 1)
+    == (tree.next_kept(id, index + 1) == tree.count(id) and tree.is_last_run(id))
 
+  cell_is_holder(tree, id, index)
   run_spans_range(tree, id)
-  if index + 1 < tree.count(id) {
-    cell_has_nodes(tree, id, index + 1)
-    bounds_rise(tree, id, index + 2, tree.count(id))
-  }
-
+  next_kept_has_next_row(tree, id, index + 1)
+  rows_rise(tree, id, index + 1, tree.count(id))
   if tree.is_group(id) {
     group_has_fork(tree, id)
-    only_last_cell_ends_family(tree, tree.up(id), tree.up_index(id))
+    fork_contains_group(tree, id)
   }
 }
 
@@ -88,28 +130,33 @@ proof fn cell_describes_node(tree: RowTree, id: Int, index: Int) {
   spec cell = tree.cell_at(id, index)
   spec shape = tree.hierarchy
 
-  require tree.is_sound(), tree.shows_cell(id, index), not cell.is_group()
+  require tree.is_sound(), tree.shows_cell(id, index), tree.has_rows(id, index), not cell.is_group()
 
   claim tree.has(cell.id),
     shape.walk().get(tree.row_at(id, index)) == cell.id,
     shape.level(cell.id) == tree.level(id) + 1
   claim cell.is_open() == shape.is_open(cell.id), cell.is_reused() == tree.reused.at(cell.id)
-  claim cell.has_children() == (shape.children(cell.id).size > 0),
-    shape.is_last_child(cell.id) == tree.ends_family(id, index + 1)
+  claim cell.is_match() == shape.is_match(cell.id)
+  claim shape.has_kept_child(cell.id, 0) == (tree.total(tree.below(cell)) > 0),
+    shape.is_last_kept(cell.id) == tree.ends_family(id, index + 1)
   claim shape.parent(cell.id) == tree.owner(id), shape.is_under_parent(cell.id)
 
   cell_is_holder(tree, id, index)
   shortcut_shows_children(tree, id, index)
   cell_gives_rows(tree, cell.id)
   child_follows_parent(shape, cell.id)
+  prove shape.index(cell.id) == tree.start(id) + index
   hierarchy.walk_meets_node(shape, cell.id)
+  hierarchy.rows_show_kept_child(shape, cell.id, 0)
+  hierarchy.rows_show_kept_child(shape, tree.owner(id), shape.index(cell.id) + 1)
 }
 
 // The cell that a walk visits once it has finished with this one, and all that's below it.
 spec fn RowTree.successor(self, id: Int, index: Int) -> (Int, Int) {
   decreases (@level(id), @forks_above(id))
 
-  if index + 1 < @count(id) { return (id, index + 1) }
+  next = @next_kept(id, index + 1)
+  if next < @count(id) { return (id, next) }
   if id == top or not @is_deeper(id, @up(id)) {
     (nothing, 0)
   } else {
@@ -117,10 +164,24 @@ spec fn RowTree.successor(self, id: Int, index: Int) -> (Int, Int) {
   }
 }
 
+proof fn holder_has_rows(tree: RowTree, id: Int, index: Int) {
+  require tree.is_sound(), tree.holds(id, index), tree.has_rows(id, index), id != top
+  claim tree.total(id) > 0, tree.has_rows(tree.up(id), tree.up_index(id))
+
+  cell_is_holder(tree, id, index)
+  run_leads_up(tree, id)
+  rows_rise(tree, id, 0, index)
+  rows_rise(tree, id, index + 1, tree.count(id))
+  offset_counts_rows(tree, id, tree.count(id))
+  tidy_cell(tree, tree.up(id), tree.up_index(id))
+  offset_counts_rows(tree, tree.up(id), tree.up_index(id))
+  offset_counts_rows(tree, tree.up(id), tree.up_index(id) + 1)
+}
+
 proof fn successor_has_next_row(tree: RowTree, id: Int, index: Int) {
   spec next = tree.successor(id, index)
 
-  require tree.is_sound(), tree.shows_cell(id, index)
+  require tree.is_sound(), tree.shows_cell(id, index), tree.has_rows(id, index)
   decreases (tree.level(id), tree.forks_above(id))
 
   claim tree.level(id) <= tree.row_at(id, index)
@@ -128,6 +189,7 @@ proof fn successor_has_next_row(tree: RowTree, id: Int, index: Int) {
     tree.ends_family(id, index + 1) and tree.row_at(id, index + 1) == tree.total(top)
   } else {
     tree.shows_cell(next.0, next.1)
+      and tree.has_rows(next.0, next.1)
       and tree.row_at(next.0, next.1) == tree.row_at(id, index + 1)
       and tree.level(next.0) <= tree.level(id)
       and tree.ends_family(id, index + 1) == (tree.level(next.0) < tree.level(id))
@@ -136,8 +198,10 @@ proof fn successor_has_next_row(tree: RowTree, id: Int, index: Int) {
   cell_leads_up(tree, id, index)
   run_leads_up(tree, id)
   offset_counts_rows(tree, id, index)
-  only_last_cell_ends_family(tree, id, index)
+  only_last_kept_ends_family(tree, id, index)
+  next_kept_has_next_row(tree, id, index + 1)
   if id != top {
+    holder_has_rows(tree, id, index)
     cell_is_holder(tree, tree.up(id), tree.up_index(id))
     shortcut_shows_children(tree, tree.up(id), tree.up_index(id))
     cell_leads_down(tree, tree.up(id), tree.up_index(id))
@@ -173,6 +237,7 @@ spec fn RowTree.is_chain(self, pending: [Pending]) -> Bool {
 spec fn RowTree.is_walking(self, next: Pending, pending: [Pending], row: Int) -> Bool {
   index = next.at - @first(next.run)
   @shows_cell(next.run, index)
+    and @has_rows(next.run, index)
     and @row_at(next.run, index) == row
     and next.depth == @level(next.run)
     and @is_stack(pending, next.run)

@@ -2,8 +2,9 @@
 
 part of row_tree
 
-// How far a removal has got with a loose node's branch. `progress` has the number of each run's
-// cells that it has visited, or `nothing` for a run that it hasn't reached.
+// How far a removal has got with a loose node's branch, or a filter with the root's. `progress` has
+// the number of each run's cells that it has visited, or `nothing` for a run that it hasn't
+// reached.
 spec data Sweep { tree: RowTree, slot: Slot, progress: Labels<Int> }
 
 spec fn Sweep.done(self, id: Int) -> Int { @progress.at(id) }
@@ -47,7 +48,9 @@ spec fn Sweep.has_found(self, slots: [Slot]) -> Bool {
     and (every id: Int {
       every index in 0..@done(id) { @has_visited(id, index, slots) }
     })
-    and every slot in slots { @tree.has(slot) and @tree.hierarchy.is_within(slot, @slot) }
+    and every slot in slots {
+      @tree.hierarchy.has(slot) and @tree.hierarchy.is_within(slot, @slot)
+    }
 }
 
 spec fn Sweep.after(self, spot: Spot) -> Sweep {
@@ -70,7 +73,11 @@ proof fn visiting_advances_sweep(
   spec cell = sweep.tree.cell_at(spot.run, spot.index)
   spec below = sweep.tree.below(cell)
 
-  require sweep.tree.is_sound_but(sweep.slot),
+  require if sweep.slot == root {
+    sweep.tree.is_sound()
+  } else {
+    sweep.tree.is_sound_but(sweep.slot)
+  },
     sweep.has_found(slots),
     identical(next, sweep.after(spot))
   require sweep.tree.holds(spot.run, spot.index),

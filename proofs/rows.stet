@@ -70,7 +70,11 @@ proof fn run_leads_up(tree: RowTree, id: Int) {
 proof fn node_has_cell(tree: RowTree, slot: Int) {
   spec id = tree.node_run(slot)
 
-  require tree.is_tidy(), tree.hierarchy.has(slot), slot != root, not tree.loose_nodes.at(slot)
+  require tree.is_linked(),
+    tree.nodes_are_in_order(),
+    tree.hierarchy.has(slot),
+    slot != root,
+    not tree.loose_nodes.at(slot)
 
   claim tree.node_is_held(slot),
     tree.is_used(id),
@@ -92,23 +96,41 @@ spec fn RowTree.row_at(self, id: Int, index: Int) -> Int {
 }
 
 proof fn offset_counts_rows(tree: RowTree, id: Int, index: Int) {
-  require tree.is_tidy(), tree.hierarchy.is_tree(), tree.is_used(id), 0 <= index <= tree.count(id)
+  require tree.is_tidy(), tree.is_rooted(), tree.is_used(id), 0 <= index <= tree.count(id)
+  claim tree.offset(id, index) == tree.rows_to(id, index) - tree.rows_to(id, 0)
+
+  offset_lacks_debt(tree, Spot { run: top, index: 0 }, 0, id, index)
+}
+
+// A cell's debt doesn't affect the cells before it, or the runs that are deeper.
+proof fn offset_lacks_debt(tree: RowTree, spot: Spot, debt: Int, id: Int, index: Int) {
+  require tree.is_rooted(),
+    tree.nodes_are_in_order(),
+    tree.families_are_whole(),
+    tree.only_owes(spot, debt)
+  require tree.is_used(id),
+    0 <= index <= tree.count(id),
+    debt == 0 or not tree.is_deeper(spot.run, id)
   decreases (
     max(tree.hierarchy.level_limit - tree.hierarchy.level(tree.owner(id)), 0),
     max(tree.height(id), 0),
     index,
   )
-  claim tree.offset(id, index) == tree.rows_to(id, index) - tree.rows_to(id, 0)
+  claim tree.offset(id, index) + (if id == spot.run and index > spot.index { debt } else { 0 })
+    == tree.rows_to(id, index) - tree.rows_to(id, 0)
 
   if index > 0 {
-    offset_counts_rows(tree, id, index - 1)
+    offset_lacks_debt(tree, spot, debt, id, index - 1)
     cell_is_holder(tree, id, index - 1)
-    tidy_cell(tree, id, index - 1)
+    prove tree.owed(id, index - 1) == amount_at(spot, debt, id, index - 1),
+      tree.displacement(id, index - 1) == 0
     item = tree.id_at(id, index - 1)
     below = tree.below(tree.cell_at(id, index - 1))
     if tree.height(id) == 0 { child_follows_parent(tree.hierarchy, item) }
     if below != nothing {
-      offset_counts_rows(tree, below, tree.count(below))
+      run_leads_up(tree, below)
+      run_spans_range(tree, below)
+      offset_lacks_debt(tree, spot, debt, below, tree.count(below))
     } else {
       prove tree.hierarchy.children(item).size == 0
     }
@@ -116,7 +138,7 @@ proof fn offset_counts_rows(tree: RowTree, id: Int, index: Int) {
 }
 
 proof fn run_spans_range(tree: RowTree, id: Int) {
-  require tree.is_tidy(), tree.is_used(id)
+  require tree.is_linked(), tree.is_nested(), tree.families_are_whole(), tree.is_used(id)
   claim tree.bound(id, tree.count(id)) == tree.stop(id)
   claim tree.is_group(id)
     or (tree.start(id) == 0 and tree.stop(id) == tree.hierarchy.children(tree.owner(id)).size)
@@ -195,69 +217,174 @@ spec fn amount_at(spot: Spot, rows: Int, id: Int, index: Int) -> Int {
   if id == spot.run and index == spot.index { rows } else { 0 }
 }
 
-spec fn RowTree.owes_both(self, start: Spot, kept: Int, spot: Spot, rows: Int) -> Bool {
+// Whether one cell owes this much more than it did, and the others owe the same.
+spec fn RowTree.owes_more(self, before: RowTree, spot: Spot, rows: Int) -> Bool {
   every id: Int {
     every index in 0..@count(id) {
-      @owed(id, index) == amount_at(start, kept, id, index) + amount_at(spot, rows, id, index)
+      @owed(id, index) == before.owed(id, index) + amount_at(spot, rows, id, index)
     }
   }
 }
 
-// Giving a cell its rows leaves the cell above it short by as many, unless that's collapsed.
-proof fn adding_moves_debt(
+// Whether one cell has been given its rows, and the climb from it has left another short.
+spec fn RowTree.has_moved_debt(
+  self,
+  before: RowTree,
+  start: Spot,
+  given: Int,
+  spot: Spot,
+  rows: Int,
+) -> Bool {
+  every id: Int {
+    every index in 0..@count(id) {
+      @owed(id, index)
+        == before.owed(id, index)
+          - amount_at(start, given, id, index)
+          + amount_at(spot, rows, id, index)
+    }
+  }
+}
+
+spec fn RowTree.is_counted_above(self, run: Int) -> Bool {
+  every id: Int {
+    every index in 0..@count(id) {
+      if @is_deeper(run, id) { @owed(id, index) == 0 }
+    }
+  }
+}
+
+// The cell that leads to a run.
+spec fn RowTree.holder_cell(self, id: Int) -> Cell { @cell_at(@up(id), @up_index(id)) }
+
+// How many more rows that cell should take up once the run has gained these.
+spec fn RowTree.passed_up(self, id: Int, rows: Int) -> Int {
+  if id == top { return 0 }
+  @holder_cell(id).weight_over(@total(id) + rows) - @holder_cell(id).weight_over(@total(id))
+}
+
+// Whether one cell has gained these rows, and no other has changed.
+spec fn RowTree.has_added_rows(self, before: RowTree, spot: Spot, rows: Int) -> Bool {
+  identical(self, RowTree { ..before, ends: @ends })
+    and @keeps_offsets(before, spot.run)
+    and every index in 0..=before.count(spot.run) {
+      @offset(spot.run, index)
+        == before.offset(spot.run, index) + if index > spot.index { rows } else { 0 }
+    }
+}
+
+// Giving a cell its rows leaves the cell above it short, and no other.
+proof fn adding_shifts_owed(
   before: RowTree,
   after: RowTree,
+  spot: Spot,
+  rows: Int,
+  id: Int,
+  index: Int,
+) {
+  require before.is_rooted(), before.holds(spot.run, spot.index), before.holds(id, index)
+  require after.has_added_rows(before, spot, rows)
+  claim after.owed(id, index)
+    == before.owed(id, index)
+      - amount_at(spot, rows, id, index)
+      + amount_at(before.run(spot.run).holder(), before.passed_up(spot.run, rows), id, index)
+
+  cell_is_holder(before, spot.run, spot.index)
+  run_leads_up(before, spot.run)
+  cell_is_holder(before, id, index)
+  below = before.below(before.cell_at(id, index))
+  prove after.total(below) == before.total(below) + if below == spot.run { rows } else { 0 }
+  prove before.weight(id, index) == before.cell_at(id, index).weight_over(before.total(below))
+  prove after.weight(id, index) == before.cell_at(id, index).weight_over(after.total(below))
+}
+
+proof fn adding_moves_debt(
+  before: RowTree,
+  earlier: RowTree,
+  after: RowTree,
   start: Spot,
-  kept: Int,
+  given: Int,
   spot: Spot,
   rows: Int,
 ) {
-  require before.is_rooted(),
-    before.owes_both(start, kept, spot, rows),
-    before.holds(spot.run, spot.index)
-  require identical(after, RowTree { ..before, ends: after.ends }),
-    after.keeps_offsets(before, spot.run)
-  require every index in 0..=before.count(spot.run) {
-    after.offset(spot.run, index)
-      == before.offset(spot.run, index) + if index > spot.index { rows } else { 0 }
-  }
+  spec holder = earlier.run(spot.run).holder()
+  spec debt = earlier.passed_up(spot.run, rows)
 
-  claim after.owes_both(
-    start,
-    kept,
-    before.run(spot.run).holder(),
-    if spot.run == top or before.run(spot.run).kind is :closed { 0 } else { rows },
-  )
+  require earlier.is_rooted(),
+    earlier.has_moved_debt(before, start, given, spot, rows),
+    earlier.holds(spot.run, spot.index)
+  require after.has_added_rows(earlier, spot, rows)
 
-  run_leads_up(before, spot.run)
-  debt = if spot.run == top or before.run(spot.run).kind is :closed { 0 } else { rows }
+  claim after.has_moved_debt(before, start, given, holder, debt)
+
   prove every id: Int {
     every index in 0..after.count(id) {
       after.owed(id, index)
-        == amount_at(start, kept, id, index)
-          + amount_at(before.run(spot.run).holder(), debt, id, index)
+        == before.owed(id, index)
+          - amount_at(start, given, id, index)
+          + amount_at(holder, debt, id, index)
     }
   } by {
-    cell_is_holder(before, id, index)
-    below = before.below(before.cell_at(id, index))
-    prove after.weight(id, index)
-      == before.weight(id, index) + if below == spot.run { debt } else { 0 }
+    adding_shifts_owed(earlier, after, spot, rows, id, index)
   }
 }
 
-spec fn RowTree.only_state_differs(self, before: RowTree, slot: Slot, is_open: Bool) -> Bool {
-  identical(@hierarchy, before.hierarchy.with_state(slot, is_open))
-    and identical(self, RowTree { ..before, cells: @cells, runs: @runs, hierarchy: @hierarchy })
-    and every node: Int {
-      @hierarchy.has(node) == before.hierarchy.has(node)
-        and @hierarchy.is_open(node)
-          == if node == slot { is_open } else { before.hierarchy.is_open(node) }
-    }
+// Whether the cell above a run takes up rows both before and after the run gains these.
+spec fn RowTree.keeps_holder(self, id: Int, rows: Int) -> Bool {
+  id == top or @holder_cell(id).is_match() or (@total(id) > 0 and @total(id) + rows > 0)
 }
 
-// Whether just one node's cell, head and state have changed, and agree.
-spec fn RowTree.has_set_state(self, before: RowTree, slot: Slot, is_open: Bool) -> Bool {
-  @only_state_differs(before, slot, is_open)
+proof fn offsets_rise(tree: RowTree, id: Int, from: Int, to: Int) {
+  require 0 <= from <= to <= tree.count(id), every index in from..to { tree.owed(id, index) == 0 }
+  decreases to
+  claim tree.offset(id, from) <= tree.offset(id, to)
+
+  if from < to {
+    offsets_rise(tree, id, from, to - 1)
+    prove tree.owed(id, to - 1) == 0
+  }
+}
+
+// Then so does every cell above that, and the rows pass up unchanged as far as a collapsed node.
+proof fn holder_passes_rows(tree: RowTree, start: Spot, id: Int, rows: Int) {
+  require tree.is_rooted(),
+    tree.is_counted_above(start.run),
+    tree.is_used(id),
+    not tree.is_deeper(id, start.run)
+  require tree.keeps_holder(id, rows), tree.total(id) + rows >= 0
+  claim if id == top or tree.run(id).kind is :closed {
+    tree.passed_up(id, rows) == 0
+  } else {
+    tree.passed_up(id, rows) == rows and tree.keeps_holder(tree.up(id), rows)
+  }
+
+  run_leads_up(tree, id)
+  if id != top {
+    cell_is_holder(tree, tree.up(id), tree.up_index(id))
+    prove tree.is_deeper(start.run, tree.up(id)), tree.owed(tree.up(id), tree.up_index(id)) == 0
+    offsets_rise(tree, tree.up(id), tree.up_index(id) + 1, tree.count(tree.up(id)))
+  }
+}
+
+spec fn RowTree.only_flags_differ(
+  self,
+  before: RowTree,
+  slot: Slot,
+  is_open: Bool,
+  is_match: Bool,
+) -> Bool {
+  @hierarchy.has_set_flags(before.hierarchy, slot, is_open, is_match)
+    and identical(self, RowTree { ..before, cells: @cells, runs: @runs, hierarchy: @hierarchy })
+}
+
+// Whether just one node's cell, head and flags have changed, and agree.
+spec fn RowTree.has_set_flags(
+  self,
+  before: RowTree,
+  slot: Slot,
+  is_open: Bool,
+  is_match: Bool,
+) -> Bool {
+  @only_flags_differ(before, slot, is_open, is_match)
     and @runs.size == before.runs.size
     and (every id: Int {
       @run(id)
@@ -275,6 +402,7 @@ spec fn RowTree.has_set_state(self, before: RowTree, slot: Slot, is_open: Bool) 
           cell.id == was.id
             and not cell.is_group()
             and cell.is_open() == is_open
+            and cell.is_match() == is_match
             and cell.is_reused() == was.is_reused()
             and cell.shortcut() == was.shortcut()
         } else {
@@ -284,9 +412,15 @@ spec fn RowTree.has_set_state(self, before: RowTree, slot: Slot, is_open: Bool) 
     }
 }
 
-proof fn setting_state_keeps_links(before: RowTree, after: RowTree, slot: Slot, is_open: Bool) {
-  require before.is_tidy(), before.is_rooted(), before.hierarchy.has(slot), slot != root
-  require after.is_stored(), after.has_set_state(before, slot, is_open)
+proof fn setting_flags_keeps_links(
+  before: RowTree,
+  after: RowTree,
+  slot: Slot,
+  is_open: Bool,
+  is_match: Bool,
+) {
+  require before.is_arranged(), before.hierarchy.has(slot), slot != root
+  require after.is_stored(), after.has_set_flags(before, slot, is_open, is_match)
   claim after.is_linked(), after.keeps_runs(before, nothing, nothing)
 
   node_has_cell(before, slot)
@@ -319,22 +453,29 @@ spec fn RowTree.is_arranged(self) -> Bool {
     and @is_balanced()
 }
 
-proof fn setting_state_leaves_debt(
+proof fn ends_keep_arranged(before: RowTree, after: RowTree) {
+  require before.is_arranged(), identical(after, RowTree { ..before, ends: after.ends })
+  require after.is_linked(), after.keeps_tallies(before, nothing)
+  claim after.is_arranged()
+}
+
+proof fn setting_flags_leaves_debt(
   before: RowTree,
   after: RowTree,
   slot: Slot,
   spot: Spot,
   is_open: Bool,
+  is_match: Bool,
 ) {
-  require before.is_arranged(), before.is_counted(), before.hierarchy.has(slot), slot != root
+  require before.is_arranged(), before.hierarchy.has(slot), slot != root
   require spot.run == before.node_run(slot), spot.index == before.node_index(slot)
-  require after.only_state_differs(before, slot, is_open)
+  require after.only_flags_differ(before, slot, is_open, is_match)
   require after.is_linked(), after.keeps_runs(before, nothing, nothing)
-  claim after.is_arranged(),
-    after.only_owes(spot, after.node_weight(slot) - before.node_weight(slot))
+  claim after.is_arranged()
+  claim after.owes_more(before, spot, after.node_weight(slot) - before.node_weight(slot))
 
   node_has_cell(before, slot)
-  hierarchy.setting_keeps_tree(before.hierarchy, slot, is_open)
+  hierarchy.setting_keeps_tree(before.hierarchy, after.hierarchy, slot, is_open, is_match)
   prove every id: Int { after.total(id) == before.total(id) }
   prove after.runs_are_nested()
   prove after.groups_are_adjacent()
@@ -342,16 +483,11 @@ proof fn setting_state_leaves_debt(
   prove every id: Int {
     every index in 0..after.count(id) {
       after.owed(id, index)
-        == if id == spot.run and index == spot.index {
-          after.node_weight(slot) - before.node_weight(slot)
-        } else {
-          0
-        }
+        == before.owed(id, index)
+          + amount_at(spot, after.node_weight(slot) - before.node_weight(slot), id, index)
     }
   } by {
-    prove before.item_leads_back(id, index),
-      after.took_over(before, id, id),
-      before.owed(id, index) == 0
+    prove before.item_leads_back(id, index), after.took_over(before, id, id)
   }
 }
 
@@ -366,8 +502,7 @@ proof fn cell_gives_rows(tree: RowTree, slot: Int) {
     tree.climbed(id, index) == tree.hierarchy.row(slot)
   claim tree.hierarchy.shows_children(tree.owner(id)) == tree.hierarchy.is_visible(slot)
   claim tree.total(tree.head(slot)) == tree.hierarchy.rows_inside(slot)
-  claim (tree.head(slot) == nothing) == (tree.hierarchy.rows_inside(slot) == 0),
-    (tree.head(slot) == nothing) == (tree.hierarchy.children(slot).size == 0)
+  claim (tree.head(slot) == nothing) == (tree.hierarchy.children(slot).size == 0)
   claim tree.offset(id, index + 1) - tree.offset(id, index) == tree.hierarchy.span(slot)
 
   node_has_cell(tree, slot)
@@ -377,18 +512,10 @@ proof fn cell_gives_rows(tree: RowTree, slot: Int) {
   head = tree.head(slot)
   if head != nothing {
     offset_counts_rows(tree, head, tree.count(head))
-    cell_has_rows(tree, head, tree.count(head) - 1)
+    run_spans_range(tree, head)
+    cell_has_nodes(tree, head, 0)
+    bounds_rise(tree, head, 1, tree.count(head))
   }
-}
-
-proof fn cell_has_rows(tree: RowTree, id: Int, index: Int) {
-  require tree.is_intact(), tree.holds(id, index)
-  decreases max(tree.height(id), 0)
-  claim tree.offset(id, index) < tree.offset(id, index + 1)
-
-  tidy_cell(tree, id, index)
-  group = tree.id_at(id, index)
-  if tree.height(id) > 0 { cell_has_rows(tree, group, tree.count(group) - 1) }
 }
 
 // One step of a climb.

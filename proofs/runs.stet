@@ -44,6 +44,7 @@ spec fn is_same_item(a: Cell, b: Cell) -> Bool {
     and a.is_group() == b.is_group()
     and a.is_open() == b.is_open()
     and a.is_reused() == b.is_reused()
+    and a.is_match() == b.is_match()
 }
 
 // Whether they differ in nothing but being last.

@@ -353,6 +353,7 @@ proof fn hierarchy_keeps_links(before: RowTree, after: RowTree) {
   require every node: Int {
     after.hierarchy.has(node) == before.hierarchy.has(node)
       and after.hierarchy.is_open(node) == before.hierarchy.is_open(node)
+      and after.hierarchy.is_match(node) == before.hierarchy.is_match(node)
       and (before.loose_nodes.at(node)
         or after.hierarchy.parent(node) == before.hierarchy.parent(node))
   }
@@ -487,12 +488,24 @@ proof fn empty_head_keeps_order(before: RowTree, after: RowTree, slot: Slot) {
   prove after.nodes_are_in_order()
 }
 
-spec fn RowTree.has_added_node(self, before: RowTree, slot: Slot, is_open: Bool) -> Bool {
-  identical(@hierarchy, before.hierarchy.with_node(slot, is_open))
+spec fn RowTree.has_added_node(
+  self,
+  before: RowTree,
+  slot: Slot,
+  is_open: Bool,
+  is_match: Bool,
+) -> Bool {
+  identical(@hierarchy, before.hierarchy.with_node(slot, is_open, is_match))
     and identical(@reused, before.reused.set(slot, slot < before.hierarchy.size))
 }
 
-proof fn new_node_keeps_sound(before: RowTree, after: RowTree, slot: Slot, is_open: Bool) {
+proof fn new_node_keeps_sound(
+  before: RowTree,
+  after: RowTree,
+  slot: Slot,
+  is_open: Bool,
+  is_match: Bool,
+) {
   require before.is_sound(), not before.hierarchy.has(slot), slot <= before.hierarchy.size
   require identical(after, RowTree {
     ..before,
@@ -502,7 +515,7 @@ proof fn new_node_keeps_sound(before: RowTree, after: RowTree, slot: Slot, is_op
     loose_nodes: after.loose_nodes,
   })
 
-  require after.has_added_node(before, slot, is_open),
+  require after.has_added_node(before, slot, is_open, is_match),
     after.only_loose_node(slot),
     after.head(slot) == nothing,
     after.homes.size == after.hierarchy.size
@@ -514,7 +527,7 @@ proof fn new_node_keeps_sound(before: RowTree, after: RowTree, slot: Slot, is_op
 
   claim after.is_sound_but(slot)
 
-  hierarchy.adding_keeps_tree(before.hierarchy, slot, is_open)
+  hierarchy.adding_keeps_tree(before.hierarchy, slot, is_open, is_match)
   prove every node: Int {
     after.hierarchy.has(node) == (node == slot or before.hierarchy.has(node))
   }
@@ -522,6 +535,7 @@ proof fn new_node_keeps_sound(before: RowTree, after: RowTree, slot: Slot, is_op
   prove every node: Int {
     if node != slot {
       after.hierarchy.is_open(node) == before.hierarchy.is_open(node)
+        and after.hierarchy.is_match(node) == before.hierarchy.is_match(node)
         and after.hierarchy.parent(node) == before.hierarchy.parent(node)
         and after.reused.at(node) == before.reused.at(node)
     }
@@ -581,6 +595,7 @@ spec fn RowTree.keeps_node(self, before: RowTree, slot: Int) -> Bool {
     and @loose_nodes.at(slot) == before.loose_nodes.at(slot)
     and @hierarchy.has(slot) == before.hierarchy.has(slot)
     and @hierarchy.is_open(slot) == before.hierarchy.is_open(slot)
+    and @hierarchy.is_match(slot) == before.hierarchy.is_match(slot)
     and @hierarchy.parent(slot) == before.hierarchy.parent(slot)
     and @hierarchy.index(slot) == before.hierarchy.index(slot)
 }

@@ -231,6 +231,7 @@ fn RowTree.group_cell(self, group: RunId) -> Cell {
   claim result.id == group,
     result.is_group(),
     result.is_open(),
+    not result.is_match(),
     not result.is_last(),
     result.shortcut() == min(@first(group), far)
 

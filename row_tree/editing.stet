@@ -8,16 +8,21 @@ pub type Place = first_in(Slot) | last_in(Slot) | before(Slot) | after(Slot)
 
 // Adds rows to a cell and to those above it, or subtracts them, and returns the cell's first row.
 // It stops below a collapsed node, whose rows don't depend on its children, and then returns none.
-// The counts may be right before the call, as in a removal, or after it, as in an insert.
+// The counts may be right before the call, as in a removal, or after it, as in an insert. No
+// ancestor may come or go.
 simd fn RowTree.add_rows(edit self, start: Spot, rows: Int) -> Size? {
   spec before = old self
-  spec debt = before.owed(start.run, start.index)
-  proved require @is_rooted(), @holds(start.run, start.index), @only_owes(start, debt)
-  claim @is_linked(), @only_owes(start, debt - rows), @keeps_tallies(before, nothing)
+  proved require @is_rooted(),
+    @holds(start.run, start.index),
+    @is_counted_above(start.run),
+    @keeps_holder(start.run, rows)
+  claim @is_linked(), @owes_more(before, start, -rows), @keeps_tallies(before, nothing)
   claim @offset(start.run, start.index + 1) - @offset(start.run, start.index)
     == before.offset(start.run, start.index + 1) - before.offset(start.run, start.index) + rows
   claim every id: Int {
-    if before.is_deeper(id, start.run) { @total(id) == before.total(id) }
+    every index in 0..=before.count(id) {
+      if before.is_deeper(id, start.run) { @offset(id, index) == before.offset(id, index) }
+    }
   }
 
   claim (result is not none) == @hierarchy.shows_children(@owner(start.run))
@@ -31,7 +36,7 @@ simd fn RowTree.add_rows(edit self, start: Spot, rows: Int) -> Size? {
     invariant @is_linked(),
       before.holds(spot.run, spot.index),
       @keeps_tallies(before, nothing),
-      @owes_both(start, debt - rows, spot, rows)
+      @has_moved_debt(before, start, rows, spot, rows)
     invariant before.hierarchy.shows_children(before.owner(spot.run))
       == before.hierarchy.shows_children(before.owner(start.run))
     invariant row + before.climbed(spot.run, spot.index) == before.climbed(start.run, start.index)
@@ -44,7 +49,7 @@ simd fn RowTree.add_rows(edit self, start: Spot, rows: Int) -> Size? {
         or (before.is_deeper(id, spot.run) and not before.is_deeper(id, start.run))
     }
 
-    invariant not before.is_deeper(spot.run, start.run)
+    invariant not before.is_deeper(spot.run, start.run), before.keeps_holder(spot.run, rows)
     invariant every id: Int {
       every index in 0..=before.count(id) {
         path.at(id) != nothing or @offset(id, index) == before.offset(id, index)
@@ -59,7 +64,11 @@ simd fn RowTree.add_rows(edit self, start: Spot, rows: Int) -> Size? {
     run = @climb_to(spot.run)
     row += @rows_before(run.first(), spot.index)
     @add_to_cell(spot, rows)
-    proof adding_moves_debt(earlier, self, start, debt - rows, spot, rows)
+    prove earlier.total(spot.run) == before.total(spot.run),
+      @total(spot.run) == before.total(spot.run) + rows
+    proof holder_passes_rows(before, start, spot.run, rows)
+    prove earlier.passed_up(spot.run, rows) == before.passed_up(spot.run, rows)
+    proof adding_moves_debt(before, earlier, self, start, rows, spot, rows)
     spec path = path.set(spot.run, spot.index)
     if spot.run == top {
       proof path_keeps_climb(before, self, path, spot, start.run, start.index)
@@ -75,18 +84,79 @@ simd fn RowTree.add_rows(edit self, start: Spot, rows: Int) -> Size? {
 // Gives rows to a node's cell that has none, or subtracts all that it has. The ancestors that are
 // only kept for its sake come or go with it. Returns the rows that appear or disappear, if any do.
 inline fn RowTree.add_branch_rows(edit self, start: Spot, rows: Int) -> RowRange? {
+  spec before = old self
+  spec slot = before.id_at(start.run, start.index)
+  proved require @can_lift(start, rows), @height(start.run) == 0
+  claim @is_linked(), @only_owes(start, max(-rows, 0)), @keeps_tallies(before, nothing)
+  claim @offset(start.run, start.index + 1) - @offset(start.run, start.index) == max(rows, 0)
+  claim every id: Int {
+    if before.is_deeper(id, start.run) { @total(id) == before.total(id) }
+  }
+
+  claim covers_with_ancestors(result, @hierarchy, slot)
+
+  proof node_spans_branch(self, start, rows)
   if rows == 0 { return none }
+  (spot, count) = @lift(start, rows)
+  spec node = before.hierarchy.outermost_with(slot)
+  proof {
+    lifting_knows_total(before, self, start, rows, spot, count)
+    child_follows_parent(before.hierarchy, node)
+  }
+
+  prove @is_counted_above(spot.run)
+  row = @add_rows(spot, if rows < 0 { -Int(count) } else { count })
+  prove @only_owes(start, max(-rows, 0)), @keeps_tallies(before, nothing)
+  proof if rows < 0 {
+    climbing_finds_row(before, spot.run, spot.index)
+  } else {
+    ends_keep_arranged(before, self)
+    prove @is_counted()
+    climbing_finds_row(self, spot.run, spot.index)
+  }
+
+  RowRange { start: try row, count }
+}
+
+// Climbs for as long as the cell above comes or goes too, and changes the rows of those that it
+// leaves. Returns the cell where it stops, and how many rows that one has yet to gain or lose.
+inline fn RowTree.lift(edit self, start: Spot, rows: Int) -> (Spot, u32) {
+  spec before = old self
+  spec slot = before.id_at(start.run, start.index)
+  spec outermost = before.hierarchy.outermost_with(slot)
+  proved require @can_lift(start, rows),
+    @spans_branch(start, slot),
+    @hierarchy.span(slot) == max(rows, -rows)
+  claim @is_lifting(before, start, rows, result.0, result.1)
+  claim before.spans_branch(result.0, outermost), result.1 == before.hierarchy.span(outermost)
+  claim @keeps_holder(result.0.run, if rows < 0 { -Int(result.1) } else { result.1 })
+
   var spot = start, count = u32(rows.abs())
-  while @rows_in(spot.run) == (if rows < 0 { count } else { 0 }) and spot.run != top {
+  spec var node = slot
+  loop {
+    invariant @is_lifting(before, start, rows, spot, count)
+    invariant before.spans_branch(spot, node),
+      count == before.hierarchy.span(node),
+      before.hierarchy.outermost_with(node) == outermost
+
+    proof {
+      lifting_knows_total(before, self, start, rows, spot, count)
+      branch_leads_up(before, spot, node)
+    }
+
+    has_other_rows = @rows_in(spot.run) != if rows < 0 { count } else { 0 }
+    if has_other_rows or spot.run == top { return (spot, count) }
     holder = @runs[spot.run].holder()
     cell = @cell(holder)
-    if cell.is_match() { break }
-    @add_to_cell(spot, rows.sign() * count)
+    if cell.is_match() { return (spot, count) }
+
+    spec earlier = self
+    @add_to_cell(spot, if rows < 0 { -Int(count) } else { count })
+    proof lifting_climbs(before, earlier, self, start, rows, spot, count)
+    spec node = if before.is_group(spot.run) { node } else { before.owner(spot.run) }
     count = u32(cell.span_over(count))
     spot = holder
   }
-
-  RowRange { start: try @add_rows(spot, rows.sign() * count), count }
 }
 
 // Returns the rows that appear or disappear under the node, if any do.
@@ -124,16 +194,23 @@ inline fn RowTree.flip(edit self, slot: Slot, is_open: Bool) -> RowRange? {
     identical(@hierarchy, before.hierarchy.with_state(slot, is_open))
   claim covers_inside(result, if is_open { @hierarchy } else { before.hierarchy }, slot)
 
-  proof cell_gives_rows(self, slot)
+  proof {
+    node_has_cell(self, slot)
+    cell_gives_rows(self, slot)
+    offsets_rise(self, @node_run(slot), @node_index(slot) + 1, @count(@node_run(slot)))
+  }
+
   spot = @spot_of(slot)
   @set_state(slot, spot, is_open)
-  head = @head_of(slot) else return none
+  count: Int = @rows_inside(slot)
+  prove @owns_head(slot), count == before.total(@head(slot))
+  if count == 0 {
+    proof cell_gives_rows(self, slot)
+    return none
+  }
 
-  count: Int = @rows_in(head)
-  if count == 0 { return none }
-  prove @owns_head(slot), count == before.total(head)
   proof {
-    run_leads_up(self, head)
+    run_leads_up(self, @head(slot))
     state_keeps_climb(before, self, spot.run, spot.index)
   }
 
@@ -155,6 +232,7 @@ inline fn RowTree.set_state(edit self, slot: Slot, spot: Spot, is_open: Bool) {
     @hierarchy.is_open(slot) != is_open
   claim @is_arranged(), identical(@hierarchy, before.hierarchy.with_state(slot, is_open))
   claim @keeps_ups(before),
+    @keeps_runs(before, nothing, nothing),
     spot.run == @node_run(slot),
     spot.index == @node_index(slot),
     @holds(spot.run, spot.index)
@@ -174,8 +252,15 @@ inline fn RowTree.set_state(edit self, slot: Slot, spot: Spot, is_open: Bool) {
 
   @hierarchy = proof_only(@hierarchy.with_state(slot, is_open))
   prove @keeps_counts(before, nothing), @keeps_firsts(before, nothing)
-  proof setting_state_keeps_links(before, self, slot, is_open)
-  proof setting_state_leaves_debt(before, self, slot, spot, is_open)
+  proof setting_flags_keeps_links(before, self, slot, is_open, before.hierarchy.is_match(slot))
+  proof setting_flags_leaves_debt(
+    before,
+    self,
+    slot,
+    spot,
+    is_open,
+    before.hierarchy.is_match(slot),
+  )
 }
 
 // Opens a node's collapsed ancestors, and returns the rows that appear. Going upward, each opening
@@ -250,8 +335,8 @@ internal fn RowTree.insert(
     slot <= @hierarchy.size,
     place.is_in(@hierarchy)
   claim @is_sound(),
-    identical(@hierarchy, placed(before.with_node(slot, is_open), slot, place)),
-    covers_branch(result, @hierarchy, slot)
+    identical(@hierarchy, placed(before.with_node(slot, is_open, is_match), slot, place)),
+    covers_with_ancestors(result, @hierarchy, slot)
   claim every other: Slot {
     @reused.at(other) == if other == slot { slot < before.size } else { (old @reused).at(other) }
   }
@@ -260,12 +345,16 @@ internal fn RowTree.insert(
     @hierarchy.keeps_order(before, slot),
     @hierarchy.children(slot).is_empty()
   claim walk_without(@hierarchy, result) == before.walk()
+  claim every node: Slot {
+    @hierarchy.is_open(node) == (if node == slot { is_open } else { before.is_open(node) })
+      and @hierarchy.is_match(node) == (if node == slot { is_match } else { before.is_match(node) })
+  }
 
   @pack_if_scattered()
-  proof hierarchy.adding_keeps_others(before, slot, is_open)
+  proof hierarchy.adding_keeps_others(before, slot, is_open, is_match)
   cell = @add_node(slot, is_open, is_match)
   prove place.anchor() == root or before.is_under_parent(place.anchor())
-  proof hierarchy.new_node_is_alone(before, slot, is_open, place.parent(before))
+  proof hierarchy.new_node_is_alone(before, slot, is_open, is_match, place.parent(before))
   spec loose = @hierarchy
   added = @attach(cell, place)
   proof {
@@ -280,10 +369,11 @@ internal fn RowTree.insert(
 inline fn RowTree.add_node(edit self, slot: Slot, is_open: Bool, is_match: Bool) -> Cell {
   spec before = old self
   proved require @is_sound(), not @hierarchy.has(slot), slot <= @hierarchy.size
-  claim @is_sound_but(slot), @has_added_node(before, slot, is_open)
+  claim @is_sound_but(slot), @has_added_node(before, slot, is_open, is_match)
   claim result.id == slot,
     not result.is_group(),
     result.is_open() == is_open,
+    result.is_match() == is_match,
     result.is_reused() == @reused.at(slot)
 
   var cell = Cell { id: slot, bits: 0 }
@@ -292,9 +382,9 @@ inline fn RowTree.add_node(edit self, slot: Slot, is_open: Bool, is_match: Bool)
   cell.set_flag(reused_flag, slot < @homes.size)
   @reused = proof_only(@reused.set(slot, slot < @hierarchy.size))
   @loose_nodes = proof_only(@loose_nodes.set(slot, true))
-  @hierarchy = proof_only(@hierarchy.with_node(slot, is_open))
+  @hierarchy = proof_only(@hierarchy.with_node(slot, is_open, is_match))
   if slot == @homes.size { @homes.push(no_home) } else { @homes[slot] = no_home }
-  proof new_node_keeps_sound(before, self, slot, is_open)
+  proof new_node_keeps_sound(before, self, slot, is_open, is_match)
   cell
 }
 
@@ -357,7 +447,8 @@ internal fn RowTree.move(edit self, slot: Slot, place: Place) -> (RowRange?, Row
     not place.has(@hierarchy, slot),
     not @hierarchy.is_within(place.parent(@hierarchy), slot)
   claim @is_sound(), identical(@hierarchy, placed(before.detached(slot), slot, place))
-  claim covers_branch(result.0, before, slot), covers_branch(result.1, @hierarchy, slot)
+  claim covers_with_ancestors(result.0, before, slot),
+    covers_with_ancestors(result.1, @hierarchy, slot)
   claim place.has(@hierarchy, slot),
     @hierarchy.keeps_order(before, slot),
     differ_by(before, result.0, @hierarchy, result.1)

@@ -32,6 +32,19 @@ fn RowTree.put_cell(edit self, gap: Spot, cell: Cell) {
     @is_true(@cell_at(id, index)) and @fits(@cell_at(id, index), id)
   }
 
+  // The cells are all for different nodes or groups. Without this, the search for that is long.
+  prove every index in 0..@count(id) {
+    every earlier in 0..index { @id_at(id, earlier) != @id_at(id, index) }
+  } by {
+    if earlier != gap.index {
+      cell_is_holder(before, id, if earlier < gap.index { earlier } else { earlier - 1 })
+    }
+
+    if index != gap.index {
+      cell_is_holder(before, id, if index < gap.index { index } else { index - 1 })
+    }
+  }
+
   @relink(gap, first)
   prove every index in 0..gap.index { is_alike(@cell_at(id, index), before.cell_at(id, index)) }
   prove every index in gap.index + 1..@count(id) {

@@ -301,7 +301,8 @@ inline fn RowTree.add_up(edit self, id: RunId) {
   accumulate(edit @ends, @cells, run.first(), run.count)
   proof writing_ends_keeps_links(before, self, id)
   prove every index in 0..@count(id) {
-    @offset(id, index + 1) == @offset(id, index) + Int(not is_fork) + before.offset(id, index + 1)
+    @offset(id, index + 1)
+      == @offset(id, index) + @cell_at(id, index).weight_over(before.offset(id, index + 1))
   }
 
   if is_fork {
@@ -319,7 +320,7 @@ inline fn accumulate(edit ends: [u32], cells: [Cell], first: Size, count: Size) 
   claim every at in 0..ends.size {
     ends[at]
       == if first <= at < first + count {
-        cells[at].span_over((old ends)[at]) + if at == first { 0 } else { ends[at - 1] }
+        cells[at].weight_over((old ends)[at]) + if at == first { 0 } else { ends[at - 1] }
       } else {
         (old ends)[at]
       }

@@ -12,10 +12,11 @@ fn RowTree.attach(edit self, cell: Cell, place: Place) -> RowRange? {
     not @hierarchy.is_within(place.parent(@hierarchy), slot)
   proved require not cell.is_group(),
     cell.is_open() == @hierarchy.is_open(slot),
+    cell.is_match() == @hierarchy.is_match(slot),
     cell.is_reused() == @reused.at(slot)
   claim @is_sound(),
     identical(@hierarchy, placed(old @hierarchy, slot, place)),
-    covers_branch(result, @hierarchy, slot)
+    covers_with_ancestors(result, @hierarchy, slot)
 
   spot = @room_at(place)
   proof hierarchy.attaching_keeps_tree(
@@ -211,7 +212,7 @@ fn RowTree.detach(edit self, slot: Slot) -> RowRange? {
   proved require @is_sound(), @has(slot)
   claim @is_sound_but(slot),
     identical(@hierarchy, (old @hierarchy).detached(slot)),
-    covers_branch(result, old @hierarchy, slot)
+    covers_with_ancestors(result, old @hierarchy, slot)
 
   proof {
     cell_gives_rows(self, slot)

@@ -116,9 +116,18 @@ internal fn RowTree.slot_at(self, row: Size) -> (Slot, Bool) {
 // Finds the first of a run's cells that takes up any rows, from a position that has this many rows
 // before it. It only compares the ends of that one run, and doesn't go below the cells that it
 // skips.
-inline fn RowTree.kept_from(self, from: Size, rows_before: u32) -> Size? {
+inline fn RowTree.kept_from(self, run: ProofOnly<Int>, from: Size, rows_before: u32) -> Size? {
+  spec index = from - @first(run)
+  proved require @is_linked(), @holds(run, index), rows_before == @offset(run, index)
+  claim @is_next_kept(result, run, index)
+
   var at = from
   while @ends[at] == rows_before {
+    invariant @holds(run, at - @first(run)),
+      @offset(run, at - @first(run)) == rows_before,
+      @next_kept(run, at - @first(run)) == @next_kept(run, index)
+
+    proof cell_is_holder(self, run, at - @first(run))
     if @cells[at].is_last() { return none }
     at += 1
   }
@@ -127,13 +136,34 @@ inline fn RowTree.kept_from(self, from: Size, rows_before: u32) -> Size? {
 }
 
 // Finds the next cell in a run that takes up any rows.
-inline fn RowTree.kept_after(self, cell: Cell, at: Size) -> Size? {
-  if cell.is_last() { none } else { @kept_from(at + 1, @ends[at]) }
+inline fn RowTree.kept_after(self, run: ProofOnly<Int>, cell: Cell, at: Size) -> Size? {
+  spec index = at - @first(run)
+  proved require @is_linked(), @holds(run, index), cell == @cell_at(run, index)
+  claim @is_next_kept(result, run, index + 1)
+
+  proof cell_is_holder(self, run, index)
+  if cell.is_last() { none } else { @kept_from(run, at + 1, @ends[at]) }
 }
 
 // Finds the first cell in the run below that takes up any rows.
 inline fn RowTree.kept_below(self, cell: Cell) -> Size? {
-  if cell.has_children() { @kept_from(@first_below(cell), 0) } else { none }
+  spec below = @below(cell)
+  proved require @is_sound(),
+    @is_true(cell),
+    cell.has_children() == (below != nothing),
+    below == nothing or @count(below) > 0
+  claim @is_next_kept(result, below, 0), (result is none) == (@total(below) == 0)
+
+  proof if below != nothing {
+    cell_is_holder(self, below, 0)
+    next_kept_has_next_row(self, below, 0)
+  }
+
+  if cell.has_children() {
+    @kept_from(proof_only(@below(cell)), @first_below(cell), 0)
+  } else {
+    none
+  }
 }
 
 // A cell that a walk has yet to visit. After it come the rest of its run.
@@ -157,7 +187,9 @@ inline fn RowTree.save_next(self, edit pending: List<Pending>, cell: Cell, curre
   }
 
   prove @successor(below, @count(below) - 1) == @successor(current.run, index)
-  if @kept_after(cell, current.at) is some(at) { pending.push(Pending { ..current, at }) }
+  if @kept_after(current.run, cell, current.at) is some(at) {
+    pending.push(Pending { ..current, at })
+  }
 }
 
 // Returns a row's cell, and the stack that a walk from the top would have when it got there.
@@ -244,7 +276,9 @@ inline fn RowTree.pass_plain(
   proof {
     cell_leads_down(self, next.run, index)
     cell_describes_node(self, next.run, index)
-    only_last_cell_ends_family(self, next.run, index)
+    only_last_kept_ends_family(self, next.run, index)
+    shortcut_shows_children(self, next.run, index)
+    next_kept_has_next_row(self, next.run, index + 1)
   }
 
   next.at += 1
@@ -274,6 +308,8 @@ inline fn RowTree.pass(
   spec index = next.at - @first(next.run)
   proof {
     cell_leads_down(self, next.run, index)
+    cell_is_holder(self, next.run, index)
+    shortcut_shows_children(self, next.run, index)
     successor_has_next_row(self, next.run, index)
     if not cell.is_group() { cell_describes_node(self, next.run, index) }
   }
@@ -281,6 +317,7 @@ inline fn RowTree.pass(
   depth = next.depth
   child = @kept_below(cell)
   if cell.is_open() and child is some(at) {
+    proof next_kept_has_next_row(self, @below(cell), 0)
     @save_next(edit pending, cell, next)
     next = Pending { at, depth, run: proof_only(@below(cell)) }
     if cell.is_group() { return none }
@@ -288,7 +325,7 @@ inline fn RowTree.pass(
 
     // What's pending at one depth is all under one parent.
     cell.line(row, depth, pending[pending.size - 1].depth != depth, has_children: true)
-  } else if @kept_after(cell, next.at) is some(at) {
+  } else if @kept_after(next.run, cell, next.at) is some(at) {
     next.at = at
     cell.line(row, depth, is_last_child: false, has_children: child is not none)
   } else {
@@ -332,10 +369,10 @@ internal fn RowTree.map_ancestors<R: Owned>(self, row: Size, make: fn(Line) -> R
     proof {
       cell_is_holder(self, hit.run, index)
       cell_leads_down(self, hit.run, index)
-      only_last_cell_ends_family(self, hit.run, index)
+      only_last_kept_ends_family(self, hit.run, index)
     }
 
-    is_last_child = is_last_child & (@kept_after(hit.cell, hit.at) is none)
+    is_last_child = is_last_child & (@kept_after(hit.run, hit.cell, hit.at) is none)
     if not hit.cell.is_group() {
       proof cell_describes_node(self, hit.run, index)
       line = hit.cell.line(row - hit.within, items.size, is_last_child, has_children: true)

@@ -9,7 +9,7 @@ internal fn RowTree.remove(edit self, slot: Slot) -> (List<Slot>, RowRange?) {
   proved require @is_sound(), @has(slot)
   claim @is_sound(),
     identical(@hierarchy, before.detached(slot).without(slot)),
-    covers_branch(result.1, before, slot)
+    covers_with_ancestors(result.1, before, slot)
   claim every other: Slot {
     result.0.has(other) == ((old self).has(other) and before.is_within(other, slot))
   }

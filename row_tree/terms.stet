@@ -21,6 +21,11 @@ pub spec fn covers_branch(range: RowRange?, tree: Hierarchy, slot: Int) -> Bool 
   is_range(range, tree.is_visible(slot), tree.row(slot), tree.span(slot))
 }
 
+// Whether it has those, and the rows of the ancestors that are only kept for their sake.
+pub spec fn covers_with_ancestors(range: RowRange?, tree: Hierarchy, slot: Int) -> Bool {
+  covers_branch(range, tree, tree.outermost_with(slot))
+}
+
 // Whether a range has the rows of a node's descendants.
 pub spec fn covers_inside(range: RowRange?, tree: Hierarchy, slot: Int) -> Bool {
   is_range(range, tree.shows_children(slot), tree.row(slot) + 1, tree.rows_inside(slot))
@@ -75,9 +80,10 @@ pub spec fn RowTree.is_line(self, line: Line) -> Bool {
     and @hierarchy.walk().get(line.row) == line.slot
     and line.is_reused == @reused.at(line.slot)
     and line.depth + 1 == @hierarchy.level(line.slot)
-    and line.is_last_child == @hierarchy.is_last_child(line.slot)
-    and line.has_children == (@hierarchy.children(line.slot).size > 0)
+    and line.is_last_child == @hierarchy.is_last_kept(line.slot)
+    and line.has_children == @hierarchy.has_kept_child(line.slot, 0)
     and line.is_open == @hierarchy.is_open(line.slot)
+    and line.is_match == @hierarchy.is_match(line.slot)
 }
 
 // The walk without a range of its rows, or none if the range is empty or runs past its end.
@@ -99,4 +105,33 @@ pub spec fn differ_by(
   added: RowRange?,
 ) -> Bool {
   walk_without(before, removed) is some(rest) and walk_without(after, added) == rest
+}
+
+// Whether just these nodes match, and nothing else has changed.
+pub spec fn RowTree.has_matches(self, before: Hierarchy, matches: [Slot]) -> Bool {
+  @hierarchy.only_matches_differ(before) and every slot: Slot {
+    if @has(slot) { @hierarchy.is_match(slot) == matches.has(slot) }
+  }
+}
+
+// Whether these ranges have just the rows of one hierarchy whose nodes the other filters out. They
+// ascend, aren't empty and don't touch.
+pub spec fn names_missing_rows(ranges: [RowRange], tree: Hierarchy, other: Hierarchy) -> Bool {
+  names_missing(ranges, tree.walk(), tree.walk().size, other)
+}
+
+// The same, for the first few rows of a walk.
+pub spec fn names_missing(ranges: [RowRange], walk: [Int], count: Int, other: Hierarchy) -> Bool {
+  (every at, range in ranges {
+    range.count > 0
+      and range.start + range.count <= count
+      and every later in at + 1..ranges.size { range.start + range.count < ranges[later].start }
+  })
+    and every row, met in walk {
+      if row < count { has_row(ranges, row) == not other.is_kept(met) }
+    }
+}
+
+pub spec fn has_row(ranges: [RowRange], row: Int) -> Bool {
+  any range in ranges { range.start <= row < range.start + range.count }
 }
