@@ -141,7 +141,19 @@ pub spec fn Hierarchy.has_set_flags(
   is_open: Bool,
   is_match: Bool,
 ) -> Bool {
-  identical(self, Hierarchy { ..before, states: @states, matches: @matches }) and every other: Int {
+  identical(self, Hierarchy { ..before, states: @states, matches: @matches })
+    and @has_flags_of(before, node, is_open, is_match)
+}
+
+// Whether a node has these flags, and every other has those that it had.
+pub spec fn Hierarchy.has_flags_of(
+  self,
+  before: Hierarchy,
+  node: Int,
+  is_open: Bool,
+  is_match: Bool,
+) -> Bool {
+  every other: Int {
     @is_open(other) == (if other == node { is_open } else { before.is_open(other) })
       and @is_match(other) == (if other == node { is_match } else { before.is_match(other) })
   }

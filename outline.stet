@@ -518,18 +518,31 @@ pub fn Outline.reveal_node(edit self, node: NodeId) -> Change fails Refusal {
 // Asks a test about each node's value, once and in top-down order. Its answers replace all earlier
 // ones. The test isn't remembered, so editing a value or moving a node never changes what matches.
 pub fn Outline.filter(edit self, test: fn(T) -> Bool) -> Filtered {
+  claim every node: NodeId {
+    if @get(node) is some(value) { @match_of(node) == test(value) }
+  }
+
   claim every node: NodeId { result.matches.has(node) == (@match_of(node) == true) }
   claim @keeps_all_but_matches(old self), @are_reported(old self, result.changes)
 
   var matches = List<NodeId>()
-  for slot in @tree.all_slots() {
-    invariant every node in matches { @has(node) }
+  slots = @tree.all_slots()
+  for at, slot in slots {
+    invariant every node: NodeId {
+      matches.has(node)
+        == (slots[..at].has(node.slot) and @get(node) is some(value) and test(value))
+    }
 
     node = @registry.id_of(slot)
     if test(@get(node) else panic("every node in the tree has an entry")) { matches.push(node) }
   }
 
+  prove every node: NodeId {
+    matches.has(node) == (@get(node) is some(value) and test(value))
+  }
+
   (removed, added) = @tree.match_only(matches.map(node => node.slot))
+  prove every node: NodeId { matches.has(node) == (@match_of(node) == true) }
   Filtered { matches, changes: Changes { removed, added } }
 }
 

@@ -344,6 +344,21 @@ pub proof fn adding_keeps_others(tree: Hierarchy, node: u32, is_open: Bool, is_m
   }
 }
 
+pub proof fn inserting_keeps_flags(
+  tree: Hierarchy,
+  node: u32,
+  is_open: Bool,
+  is_match: Bool,
+  parent: Int,
+  index: Int,
+) {
+  spec loose = tree.with_node(node, is_open, is_match)
+  spec more = loose.attached(node, parent, index)
+
+  claim loose.is_open(node) == is_open, loose.is_match(node) == is_match
+  claim more.has_flags_of(tree, node, is_open, is_match)
+}
+
 proof fn attaching_keeps_outsiders(loose: Hierarchy, more: Hierarchy, node: u32, other: Int) {
   require more.is_tree(), loose.level(root) == 0, more.has(other), not more.is_within(other, node)
   require every child: Int { child == node or more.parent(child) == loose.parent(child) }

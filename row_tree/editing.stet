@@ -345,10 +345,7 @@ internal fn RowTree.insert(
     @hierarchy.keeps_order(before, slot),
     @hierarchy.children(slot).is_empty()
   claim walk_without(@hierarchy, result) == before.walk()
-  claim every node: Slot {
-    @hierarchy.is_open(node) == (if node == slot { is_open } else { before.is_open(node) })
-      and @hierarchy.is_match(node) == (if node == slot { is_match } else { before.is_match(node) })
-  }
+  claim @hierarchy.has_flags_of(before, slot, is_open, is_match)
 
   @pack_if_scattered()
   proof hierarchy.adding_keeps_others(before, slot, is_open, is_match)
@@ -356,6 +353,16 @@ internal fn RowTree.insert(
   prove place.anchor() == root or before.is_under_parent(place.anchor())
   proof hierarchy.new_node_is_alone(before, slot, is_open, is_match, place.parent(before))
   spec loose = @hierarchy
+
+  // Without this, the search for the new node's flags is long.
+  proof hierarchy.inserting_keeps_flags(
+    before,
+    slot,
+    is_open,
+    is_match,
+    place.parent(loose),
+    place.index(loose),
+  )
   added = @attach(cell, place)
   proof {
     attaching_fills_place(loose, slot, place)
