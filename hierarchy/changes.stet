@@ -414,8 +414,8 @@ proof fn kept_node_keeps_walk(
   count: Int,
 ) {
   require less.has_set_flags(more, node, more.is_open(node), false), less.is_kept(node)
-  decreases (max(more.level_limit - more.level(parent), 0), max(count, 0))
   require more.is_tree(), more.has(parent), count <= more.children(parent).size, more.is_match(node)
+  decreases (max(more.level_limit - more.level(parent), 0), max(count, 0))
   claim less.walk_under(parent, count) == more.walk_under(parent, count)
 
   if count > 0 {

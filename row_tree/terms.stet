@@ -128,10 +128,10 @@ pub spec fn names_missing(ranges: [RowRange], walk: [Int], count: Int, other: Hi
       and every later in at + 1..ranges.size { range.start + range.count < ranges[later].start }
   })
     and every row, met in walk {
-      if row < count { has_row(ranges, row) == not other.is_kept(met) }
+      if row < count { is_in_ranges(ranges, row) == not other.is_kept(met) }
     }
 }
 
-pub spec fn has_row(ranges: [RowRange], row: Int) -> Bool {
+pub spec fn is_in_ranges(ranges: [RowRange], row: Int) -> Bool {
   any range in ranges { range.start <= row < range.start + range.count }
 }
