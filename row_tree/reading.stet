@@ -142,7 +142,13 @@ inline fn RowTree.kept_after(self, run: ProofOnly<Int>, cell: Cell, at: Size) ->
   claim @is_next_kept(result, run, index + 1)
 
   proof cell_is_holder(self, run, index)
-  if cell.is_last() { none } else { @kept_from(run, at + 1, @ends[at]) }
+
+  // Whether a cell is last is too hard to predict for a branch, so only a skip takes one.
+  if (not cell.is_last()) & (@ends[at + 1] == @ends[at]) {
+    return @kept_from(run, at + 1, @ends[at])
+  }
+
+  if cell.is_last() { none } else { at + 1 }
 }
 
 // Finds the first cell in the run below that takes up any rows.
@@ -187,9 +193,8 @@ inline fn RowTree.save_next(self, edit pending: List<Pending>, cell: Cell, curre
   }
 
   prove @successor(below, @count(below) - 1) == @successor(current.run, index)
-  if @kept_after(current.run, cell, current.at) is some(at) {
-    pending.push(Pending { ..current, at })
-  }
+  next = @kept_after(current.run, cell, current.at)
+  push_if(next is not none, edit pending, Pending { ..current, at: next else current.at })
 }
 
 // Returns a row's cell, and the stack that a walk from the top would have when it got there.
