@@ -1,5 +1,5 @@
 # outline
-A Stet package for a collapsible hierarchy that's drawn as a flat, scrolling list, such as a file browser or a threaded discussion. It finds row 90,000 without walking to it, and opens or closes a node without visiting its descendants.
+A Stet package for a collapsible hierarchy that's drawn as a flat, scrolling list, such as a file browser or a threaded discussion. It finds row 90,000 without walking to it, opens or closes a node without visiting its descendants, and filters itself in place for a search.
 
 Add it to your project with `stet add PATH/TO/THIS/FOLDER local/outline`, and then:
 
@@ -25,7 +25,7 @@ fn main() {
 }
 ```
 
-demo/main.stet is a file browser with guide lines and 100,000 files. Build and run it with `stet build demo/main.stet -o tmp/demo && tmp/demo`.
+demo/main.stet is a file browser with guide lines, a search and 100,000 files. Build and run it with `stet build demo/main.stet -o tmp/demo && tmp/demo`.
 
 ## Calls
 Rows are numbered from 0. A `NodeId` follows its node through every move, so keep a selection or a scroll anchor as an id and not as a row.
@@ -34,34 +34,53 @@ Use an id only with the outline that made it, or a later copy. In any other, it 
 
 | To read | |
 |-|-|
-| `row_count()`, `size` | The number of visible rows, and of all nodes. |
-| `node_at(row)`, `row_of(node)` | Convert between the two. None means no such row, or a hidden node. |
-| `nearest_row(node)` | A node's row, or if it's hidden, its outermost collapsed ancestor's. |
-| `rows(start, count)` | Whichever rows of that window exist. Each has `node`, `number`, `depth`, `is_last_child`, `has_children` and `is_expanded`. |
+| `row_count()`, `size` | The number of rows, and of all nodes. |
+| `node_at(row)`, `row_of(node)` | Convert between the two. None means no such row, or a node that's hidden or filtered out. |
+| `nearest_row(node)` | A node's row, or else that of its innermost ancestor that has one. For a kept node that's hidden, that's its outermost collapsed ancestor. |
+| `rows(start, count)` | Whichever rows of that window exist. Each has `node`, `number`, `depth`, `is_last_child`, `has_children`, `is_expanded` and `is_match`. |
 | `ancestors(row)` | The rows that a row is nested under, outermost first, for sticky headers and guide lines. |
 | `get(node)`, `has(node)` | The value, which you can edit in place, and whether the node is still there. |
-| `is_expanded(node)`, `parent(node)`, `index_of(node)`, `child_count(parent)`, `child_at(parent, index)` | The hierarchy, hidden or not. A parent of none is the top level. |
+| `is_expanded(node)`, `parent(node)`, `index_of(node)`, `child_count(parent)`, `child_at(parent, index)` | The whole hierarchy, even where it's hidden or filtered out. A parent of none is the top level. |
+| `is_match(node)`, `is_kept(node)` | Whether the node matches, and whether it or any descendant does. |
 
 | To edit | |
 |-|-|
-| `insert(place, value, is_expanded: false)` | Returns the new `node` and the `change`. |
+| `insert(place, value, is_expanded: false, is_match: true)` | Returns the new `node` and the `change`. |
 | `remove(node)` | Removes its descendants too. Returns their `values` and the `change`. |
 | `move(node, place)` | Moves its descendants too. |
 | `expand(node)`, `collapse(node)`, `toggle(node)` | Change only that node's own state. |
 | `reveal_node(node)` | Opens the node's closed ancestors, and nothing else. |
+| `filter(test)` | Asks `test` about each value, once and in top-down order, and its answers replace all earlier ones. Returns the `matches` in that order, hidden or not, and the `changes`. |
+| `clear_filter()` | Makes every node match. Returns the changes. |
+| `set_match(node, is_match)` | Sets whether one node matches. |
 
 A place is `:start` or `:end` of the top level, `:first_child_of(node)`, `:last_child_of(node)`, `:before(node)` or `:after(node)`.
 
-Each edit gives a `Change`, with an optional `removed` and `added` range of rows. Delete the removed rows from your list first, and then insert the added ones. Only a move has both. A row that stays can still get new flags, as when it stops being the last child, so read the window again after an edit.
+Each edit of one node gives a `Change`, with an optional `removed` and `added` range of rows. Delete the removed rows from your list first, and then insert the added ones. Only a move has both, and it reports what removing the branch would, and then what adding it would. A range takes in any ancestors that come or go with the node. A row that stays can still get new flags, as when it stops being the last child, so read the window again after an edit.
 
-A removed node's id makes any call but `get` and `has` fail with `:no_such_node`. A move among the node's own descendants fails with `:into_itself`, and an insert beyond 2^32 - 2 nodes with `:full`.
+A removed node's id makes any call but `get` and `has` fail with `:no_such_node`. A move among the node's own descendants fails with `:into_itself`, and an insert beyond 2^32 - 2 nodes with `:full`. Revealing a filtered-out node fails with `:filtered_out`, and so does `nearest_row` if neither the node nor any ancestor has a row.
+
+## Filtering
+A node is *kept* if it or any descendant matches, hidden or not. The rest are *filtered out*, even if their parent matches. They have no rows, but you can still edit, open and close them, and use them as places. A row's `is_last_child` and `has_children` count only kept nodes, and its `is_match` says whether to dim it.
+
+```stet
+found = files.filter(name => name.contains("http"))
+if found.matches.first() is some(first) { _ = files.reveal_node(first) }
+_ = files.clear_filter()
+```
+
+A filter opens nothing, so reveal the matches that you want to show. Its test isn't remembered. Editing a value or moving a node never changes what matches, and a new node matches unless you say otherwise. So during a search, ask the test yourself, and pass its answer to `insert` or `set_match`.
+
+Filtering and clearing give `Changes`, with a list of `removed` ranges, numbered as before the call, and a list of `added` ones, numbered as after. Each list ascends, and its ranges aren't empty and don't touch. Delete the removed rows from the last range back, and then insert the added ones from the first range on.
 
 ## Speed
 Each node's children are in a B-tree that counts visible rows. So a call takes O(log siblings) for each level above its node, plus a step for each row or value that it returns. Depth has no limit, but it does cost: a call on a visible node that's 10,000 levels down takes 10,000 steps. So building an open chain takes quadratic time, about 16 s for 50,000 levels. Building it collapsed, and then revealing its last node, takes linear time.
 
+A filtered-out node counts as no rows, so a read passes over whole groups of them. It compares at most 32 counts at each level of a B-tree. `set_match` costs about as much as an insert. `filter` and `clear_filter` take time in proportion to the number of nodes, at any depth: 55 to 90 ms for a million, with a few dozen bytes of working memory for each.
+
 Once many edits have scattered a large outline in memory, the next `insert`, `move` or `remove` packs it again in top-down order. On a million nodes that call takes 15 to 40 ms, and comes about once in 70,000 random edits, or once in 15,000 moves of nodes that have children. No other call ever packs.
 
-These are from `bench/load.stet parts`, on a million nodes. They include the caller's own cache misses in picking a node, and the packing:
+These are from `bench/load.stet parts`, on a million nodes that all match. They include the caller's own cache misses in picking a node, and the packing:
 
 | Call | A file browser, 8 levels deep on average | A discussion, 20 levels deep on average |
 |-|-|-|
@@ -78,17 +97,20 @@ Building either one takes about a quarter of a second. With an Int for each valu
 These hold after any sequence of edits, at any size, and through every split, merge and packing.
 
 **Reading**
-- `row_count`, `node_at`, `row_of` and `rows` match a top-down walk that skips collapsed branches. Each row has its true depth and flags.
+- `row_count`, `node_at`, `row_of` and `rows` match a top-down walk that skips collapsed branches and filtered-out nodes. Each row has its true depth and flags, and its last-child and has-children flags count only kept nodes.
 - `ancestors` gives exactly the rows that a row is nested under, outermost first.
-- `nearest_row` gives a visible node's own row, and a hidden node's outermost collapsed ancestor's.
-- `is_expanded`, `parent`, `index_of`, `child_count` and `child_at` describe the hierarchy that the walk follows, and `size` counts its nodes.
+- `nearest_row` gives a node's own row, or else that of its innermost ancestor that has one. For a kept node that's hidden, that's its outermost collapsed ancestor.
+- `is_kept` is true exactly when the node or one of its descendants matches.
+- `is_expanded`, `is_match`, `parent`, `index_of`, `child_count` and `child_at` describe the hierarchy that the walk follows, and `size` counts its nodes.
 
 **Editing**
-- `expand`, `collapse` and `toggle` set their node's state and no other's, so descendants keep theirs. `reveal_node` makes its node visible, and opens only its closed ancestors. None of the four changes an id, a value, a parent or the order of siblings.
-- `insert` and `move` put their node at the place that you name. `remove` takes out just its node and that node's descendants, and returns their values. Every other node keeps its value, its state, its parent and its order among its siblings. A node that's moved keeps its value and its state, and moving it to where it already is changes nothing.
-- A list that applies each `Change` keeps the same nodes as the outline, in the same order. The ranges have just the rows of the branch that came, went, opened or closed.
+- `expand`, `collapse` and `toggle` set their node's state and no other's, so descendants keep theirs. `reveal_node` gives its node a row, and opens only its closed ancestors. None of the four changes an id, a value, a parent, the order of siblings or what matches.
+- After `filter`, the nodes that match are those that pass its test, and they're the ones that it returns. After `clear_filter` they all match, and `set_match` sets its node and no other. None of the three changes an id, a value, an open state, a parent or the order of siblings.
+- `insert` and `move` put their node at the place that you name. `remove` takes out just its node and that node's descendants, and returns their values. Every other node keeps its value, its state, its parent, its order among its siblings and whether it matches. A node that's moved keeps its value, its state and whether it matches, and moving it to where it already is changes nothing.
+- A list that applies each `Change` keeps the same nodes as the outline's rows, in the same order. The ranges have just the rows of the branch that came, went, opened or closed, and of the ancestors that came or went with it.
+- A filter's `Changes` name just the rows that went and came, in ranges that ascend, aren't empty and don't touch. The rows that stay keep their order.
 - A removed node's id never finds anything again, and no node is ever its own ancestor.
-- A call is refused exactly when it's given an id that isn't in the outline, would move a node into itself, or finds all 2^32 - 2 slots used and none listed as free. It then changes nothing.
+- A call is refused exactly when it's given an id that isn't in the outline, would move a node into itself, would reveal a filtered-out node, finds no nearest row, or finds all 2^32 - 2 slots used and none listed as free. It then changes nothing.
 
 **Inside**
 - The B-trees' links and their counts of rows and siblings are right, and they stay balanced. No two blocks overlap, and nothing that's in use is on a spare list, or is listed twice.
@@ -99,9 +121,10 @@ These hold after any sequence of edits, at any size, and through every split, me
 - They're about one outline's own ids, and not those from another outline or a discarded copy.
 - Time is only tested, on outlines that are a million nodes wide and a million deep.
 - That everything which is freed gets used again is only tested, and so is the top-down layout that packing gives.
-- The order of the values that `remove` returns is only tested.
+- The order of the values that `remove` returns is only tested. So is that of a filter's matches, and that it asks about each node once and lists none twice.
+- `filter` is proved for a test that has no side effects. One that has some is tested.
 
-Tests also compare the package with a plain list over generated edits, and check that the benchmark's load gets the answers that the first version gave. They reach `:full` through a smaller limit. They reach packing, and the slower links of an outline of well over 100 million nodes, by putting small outlines in those states.
+Tests also compare the package with a plain list over generated edits and filters, whose rows come from a copy that has only the kept nodes. They check that the benchmark's load gets the answers that the first version gave. They reach `:full` through a smaller limit. They reach packing, and the slower links of an outline of around 80 million nodes or more, by putting small outlines in those states.
 
 ### Reading the proofs
-The claims are in outline.stet, and outline/terms.stet and row_tree/terms.stet define their terms. They're about a plain hierarchy (hierarchy.stet) and its walk (hierarchy/walk.stet), which are never compiled. proofs/ says what it takes for the B-trees to store that hierarchy, and why each edit keeps to it. To read a file's code alone, run `stet doc FILE --code`.
+The claims are in outline.stet, and outline/terms.stet and row_tree/terms.stet define their terms. They're about a plain hierarchy (hierarchy.stet), its walk (hierarchy/walk.stet) and its kept nodes (hierarchy/kept.stet), which are never compiled. proofs/ says what it takes for the B-trees to store that hierarchy, and why each edit keeps to it. To read a file's code alone, run `stet doc FILE --code`.
