@@ -172,7 +172,6 @@ pub fn Outline.nearest_row(self, node: NodeId) -> Size fails Refusal {
     hierarchy.walk_meets_node(@shape(), shown)
   }
 
-  prove @is_shown_above(shown, node), @shape().is_within(node.slot, node.slot)
   prove every other: Int {
     if @is_shown_above(other, node) { @shape().is_within(shown, other) }
   } by {
@@ -374,7 +373,6 @@ inline fn Outline.insert_within(
     @tree.has(slot) == (slot == node.slot or (old @tree).has(slot))
   }
 
-  prove every other: NodeId { other == node or @keeps_node(before, other) }
   Inserted { node, change: Change { added } }
 }
 

@@ -316,8 +316,6 @@ fn RowTree.span(self, spot: Spot) -> u32 {
 internal fn RowTree.row_count(self) -> Size {
   claim result == @total(top)
   claim if @is_sound() { result == @hierarchy.walk().size } by {
-    prove @owns_head(root)
-    run_spans_range(self, top)
     offset_counts_rows(self, top, @count(top))
     root_has_all_rows(@hierarchy)
   }
@@ -342,10 +340,7 @@ internal fn RowTree.is_match(self, slot: Slot) -> Bool {
   proved require @is_sound(), @has(slot)
   claim result == @hierarchy.is_match(slot)
 
-  proof {
-    node_has_cell(self, slot)
-    cell_is_holder(self, @node_run(slot), @node_index(slot))
-  }
+  proof cell_is_holder(self, @node_run(slot), @node_index(slot))
 
   @cell(@spot_of(slot)).is_match()
 }
@@ -398,13 +393,6 @@ internal fn RowTree.nearest_kept(self, slot: Slot) -> Slot {
 
   var node = slot
   while node != root and not @is_kept(node) {
-    invariant @hierarchy.has(node), @hierarchy.is_within(slot, node)
-    invariant every above: Int {
-      if @hierarchy.is_within(slot, above) and @hierarchy.is_kept(above) {
-        @hierarchy.is_within(node, above)
-      }
-    }
-
     proof hierarchy.within_parent(@hierarchy, slot, node)
     node = @parent_of(node)
   }

@@ -89,11 +89,9 @@ proof fn cutting_filters_walk(
 
   child_follows_parent(more, node)
   if gone != root { child_follows_parent(more, gone) }
-  prove gone == root or gone == node or more.parent(gone) != parent
   prove less.agrees_at(more, parent, gone), more.has_own_children(parent, root)
   if count > 0 {
     child = more.children(parent)[count - 1]
-    child_follows_parent(more, child)
     cutting_filters_walk(less, more, node, gone, stays, parent, count - 1)
     walk_takes_child(more, parent, count)
     if child == node {
@@ -124,8 +122,6 @@ proof fn branch_has_no_survivors(tree: Hierarchy, node: Int, stays: Bool) {
   prove every at, met in below { not tree.survives(met, node, stays) } by {
     walk_meets_descendant(tree, node, tree.children(node).size, at)
   }
-
-  prove tree.survivors(below, node, stays) == [], tree.is_within(node, node)
 }
 
 proof fn branch_spans_descendant(tree: Hierarchy, met: Int, node: Int) {
@@ -196,7 +192,6 @@ proof fn cutting_skips_branch(less: Hierarchy, more: Hierarchy, node: Int, gone:
   require less.is_cut_from(more, node, gone, stays)
   claim less.skips_branch(more, node, Int(stays))
 
-  child_follows_parent(more, node)
   cutting_filters_walk(less, more, node, gone, stays, root, more.children(root).size)
   start = if more.has_row(node) { more.row(node) + Int(stays) } else { 0 }
   end = if more.has_row(node) { more.row(node) + more.span(node) } else { 0 }
@@ -207,8 +202,10 @@ proof fn cutting_skips_branch(less: Hierarchy, more: Hierarchy, node: Int, gone:
   } by {
     row_has_node(more, row)
 
-    // The branch's nodes are all in its rows, and its rows have no others.
+    // The branch's nodes are all in its rows.
     if more.is_within(met, node) { branch_spans_descendant(more, met, node) }
+
+    // And its rows have no others.
     if start <= row < end { span_is_all_branch(more, node, row) }
   }
 
@@ -252,14 +249,10 @@ proof fn losing_empties_ancestors(
     child_follows_parent(more, child)
     losing_empties_ancestors(less, more, node, gone, parent, count - 1)
     if child != node {
-      prove not more.is_within(child, node), less.agrees_at(more, child, gone)
       losing_empties_ancestors(less, more, node, gone, child, more.children(child).size)
     }
 
-    if child != gone {
-      prove less.children(parent)[fewer - 1] == child
-      walk_takes_child(less, parent, fewer)
-    }
+    if child != gone { walk_takes_child(less, parent, fewer) }
   }
 }
 
@@ -271,9 +264,7 @@ pub proof fn losing_skips_branch(less: Hierarchy, more: Hierarchy, node: Int, go
   claim less.skips_branch(more, top, 0)
 
   outermost_carries_nothing(more, node)
-  child_follows_parent(more, node)
   if top != node {
-    prove not more.is_within(top, node), more.is_within(top, top), less.agrees_at(more, top, gone)
     losing_empties_ancestors(less, more, node, gone, top, more.children(top).size)
   }
 
@@ -396,8 +387,6 @@ pub proof fn unmatching_removes_rows(less: Hierarchy, more: Hierarchy, node: Int
     less.skips_branch(more, more.outermost_with(node), 0)
   }
 
-  prove more.is_under_parent(node)
-
   if less.is_kept(node) {
     kept_node_keeps_walk(less, more, node, root, more.children(root).size)
   } else {
@@ -419,13 +408,9 @@ proof fn kept_node_keeps_walk(
   claim less.walk_under(parent, count) == more.walk_under(parent, count)
 
   if count > 0 {
-    prove more.has_own_children(parent, root)
     child = more.children(parent)[count - 1]
-    prove more.is_under_parent(child)
     kept_node_keeps_walk(less, more, node, parent, count - 1)
     kept_node_keeps_walk(less, more, node, child, more.children(child).size)
-    walk_takes_child(less, parent, count)
-    walk_takes_child(more, parent, count)
   }
 }
 

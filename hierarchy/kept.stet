@@ -39,7 +39,6 @@ pub proof fn parent_spans_child(tree: Hierarchy, node: Int) {
 
   claim tree.rows_under(parent, tree.index(node)) + tree.span(node) <= tree.rows_inside(parent)
 
-  child_follows_parent(tree, node)
   walk_grows(tree, parent, tree.index(node) + 1, tree.children(parent).size)
 }
 
@@ -49,8 +48,6 @@ pub proof fn rows_show_kept_child(tree: Hierarchy, node: Int, from: Int) {
   claim tree.has_kept_child(node, from) == (tree.rows_under(node, from) < tree.rows_inside(node))
 
   if from < tree.children(node).size {
-    prove tree.has_own_children(node, root)
-    child_follows_parent(tree, tree.children(node)[from])
     walk_grows(tree, node, from + 1, tree.children(node).size)
     rows_show_kept_child(tree, node, from + 1)
   }
@@ -75,14 +72,10 @@ proof fn rows_have_match(tree: Hierarchy, parent: Int, count: Int) {
   decreases (max(tree.level_limit - tree.level(parent), 0), count)
   claim tree.has_match_within(parent)
 
-  prove count > 0, tree.has_own_children(parent, root)
-
   child = tree.children(parent)[count - 1]
-  child_follows_parent(tree, child)
   if not tree.is_kept(child) {
     rows_have_match(tree, parent, count - 1)
   } else {
-    prove tree.is_within(child, child)
     if not tree.is_match(child) { rows_have_match(tree, child, tree.children(child).size) }
     prove every node: Int {
       if tree.is_within(node, child) { tree.is_within(node, parent) }
@@ -95,8 +88,6 @@ proof fn rows_have_match(tree: Hierarchy, parent: Int, count: Int) {
 pub proof fn kept_means_match_within(tree: Hierarchy, top: Int) {
   require tree.is_tree(), tree.has(top)
   claim tree.is_kept(top) == tree.has_match_within(top)
-
-  prove tree.is_within(top, top)
 
   if tree.rows_inside(top) > 0 { rows_have_match(tree, top, tree.children(top).size) }
   prove every node: Int {
@@ -131,8 +122,6 @@ proof fn carrier_has_all_kept(tree: Hierarchy, node: Int, other: Int) {
 
   claim tree.is_within(other, node)
 
-  child_follows_parent(tree, node)
-  child_follows_parent(tree, other)
   parent_spans_child(tree, node)
   parent_spans_child(tree, other)
   if tree.parent(other) != parent {
@@ -153,8 +142,6 @@ proof fn outermost_has_no_other_match(tree: Hierarchy, node: Int, other: Int) {
   decreases max(tree.level(node), 0)
   claim tree.is_within(other, node)
 
-  prove tree.is_under_parent(node)
-
   if tree.carries_parent(node) {
     outermost_has_no_other_match(tree, tree.parent(node), other)
     carrier_has_all_kept(tree, node, other)
@@ -169,7 +156,6 @@ proof fn outermost_carries_nothing(tree: Hierarchy, node: Int) {
 
   claim tree.has(top), top != root, not tree.carries_parent(top)
 
-  prove tree.is_under_parent(node)
   if tree.carries_parent(node) { outermost_carries_nothing(tree, tree.parent(node)) }
 }
 

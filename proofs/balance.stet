@@ -198,7 +198,6 @@ proof fn transfer_keeps_tidy(transfer: Transfer) {
   prove every id: Int { id == left or id == right or after.keeps_size(before, id) }
 
   prove after.only_shares(before, left, right)
-  prove after.heads_are_filled(nothing)
   prove every id: Int {
     if after.is_used(id) { after.run_is_nested(id) }
   } by {
@@ -311,7 +310,6 @@ proof fn empty_group_keeps_tidy(less: RowTree, more: RowTree, spot: Spot, group:
 
   if less.is_tidy() {
     bounds_rise(less, fork, 0, spot.index)
-    prove more.cell_is_tidy(fork, spot.index)
     prove every id: Int {
       every index in 0..more.count(id) { more.cell_is_tidy(id, index) }
     } by {
@@ -359,7 +357,6 @@ proof fn only_group_keeps_tidy(less: RowTree, more: RowTree, head: RunId, group:
   } by {
     prove less.item_leads_back(id, index), index == 0 or less.item_leads_back(id, index - 1)
     prove less.height(id) > 0 or less.owns_head(less.id_at(id, index))
-    if id != head { prove more.took_over(less, id, id) }
   }
 
   prove every id: Int {
@@ -396,7 +393,6 @@ proof fn only_group_keeps_tidy(less: RowTree, more: RowTree, head: RunId, group:
     prove every id: Int {
       if less.is_used(id) { less.run_is_nested(id) }
     } by {
-      prove more.run_is_nested(id), less.run_is_owned(id), less.owns_head(less.owner(id))
       if less.is_group(id) {
         group_has_fork(more, id)
         prove more.run_is_nested(more.up(id))

@@ -12,10 +12,8 @@ proof fn rows_rise(tree: RowTree, id: Int, from: Int, to: Int) {
 
   size = tree.hierarchy.children(tree.owner(id)).size
   run_fits_family(tree, id)
-  run_spans_range(tree, id)
   bounds_rise(tree, id, 0, from)
   bounds_rise(tree, id, from, to)
-  bounds_rise(tree, id, to, tree.count(id))
   hierarchy.walk_grows(tree.hierarchy, tree.owner(id), tree.bound(id, from), tree.bound(id, to))
   hierarchy.walk_grows(tree.hierarchy, tree.owner(id), tree.bound(id, to), size)
 }
@@ -25,7 +23,6 @@ proof fn run_fits_family(tree: RowTree, id: Int) {
   decreases tree.forks_above(id)
   claim 0 <= tree.start(id), tree.stop(id) <= tree.hierarchy.children(tree.owner(id)).size
 
-  run_spans_range(tree, id)
   if tree.is_group(id) {
     group_has_fork(tree, id)
     fork_contains_group(tree, id)
@@ -66,7 +63,6 @@ proof fn branch_leads_up(tree: RowTree, spot: Spot, node: Int) {
     shape.outermost_with(node) == node
   }
 
-  cell_is_holder(tree, id, spot.index)
   run_leads_up(tree, id)
   run_spans_range(tree, id)
   child_follows_parent(shape, node)
@@ -100,7 +96,6 @@ proof fn deeper_ends_keep_climb(before: RowTree, after: RowTree, run: Int, id: I
   decreases (before.level(id), before.forks_above(id))
   claim after.climbed(id, index) == before.climbed(id, index)
 
-  cell_is_holder(before, id, index)
   run_leads_up(before, id)
   if id != top {
     deeper_ends_keep_climb(before, after, run, before.up(id), before.up_index(id))
@@ -129,7 +124,6 @@ proof fn node_spans_branch(tree: RowTree, start: Spot, rows: Int) {
 
   cell_is_holder(tree, start.run, start.index)
   child_follows_parent(tree.hierarchy, slot)
-  prove tree.hierarchy.index(slot) == tree.start(start.run) + start.index
   offset_lacks_debt(tree, start, max(rows, 0), start.run, start.index)
   offset_lacks_debt(tree, start, max(rows, 0), start.run, start.index + 1)
 }
@@ -175,7 +169,6 @@ proof fn lifting_knows_total(
 
   // This comes first, since it's slow to find among the facts below.
   ends_keep_arranged(before, tree)
-  cell_is_holder(before, spot.run, spot.index)
   deeper_ends_keep_climb(before, tree, spot.run, spot.run, spot.index)
   if rows < 0 {
     offset_lacks_debt(before, start, 0, spot.run, before.count(spot.run))
@@ -214,7 +207,6 @@ proof fn lifting_climbs(
 
   // This comes first, since it's slow to find among the facts below.
   ends_keep_arranged(before, earlier)
-  cell_is_holder(before, spot.run, spot.index)
   run_leads_up(before, spot.run)
   cell_is_holder(before, before.up(spot.run), before.up_index(spot.run))
   step = if rows < 0 { -count } else { count }

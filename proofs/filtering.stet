@@ -61,10 +61,7 @@ proof fn sweep_finishes_tree(sweep: Sweep, slots: [Slot], id: Int) {
   claim sweep.done(id) == sweep.tree.count(id)
 
   run_leads_up(sweep.tree, id)
-  if id != top {
-    sweep_finishes_tree(sweep, slots, sweep.tree.up(id))
-    prove sweep.has_visited(sweep.tree.up(id), sweep.tree.up_index(id), slots)
-  }
+  if id != top { sweep_finishes_tree(sweep, slots, sweep.tree.up(id)) }
 }
 
 proof fn sweep_lists_all_cells(sweep: Sweep, slots: [Slot], spots: [Spot]) {
@@ -78,7 +75,6 @@ proof fn sweep_lists_all_cells(sweep: Sweep, slots: [Slot], spots: [Spot]) {
   prove every id: Int {
     every index in 0..sweep.tree.count(id) { has_spot(spots, id, index) }
   } by {
-    cell_is_holder(sweep.tree, id, index)
     sweep_finishes_tree(sweep, slots, id)
   }
 }
@@ -100,10 +96,4 @@ proof fn kept_node_is_next(tree: Hierarchy, walk: [Int], row: Int) {
 
   claim (tree.kept_among(walk).get(passed) == walk[row]) == tree.is_kept(walk[row])
   claim tree.kept_among(walk[..row + 1]).size == passed + Int(tree.is_kept(walk[row]))
-
-  prove walk == walk[..row] + [walk[row]] + walk[row + 1..]
-  prove tree.kept_among(walk)
-    == tree.kept_among(walk[..row])
-      + tree.kept_among([walk[row]])
-      + tree.kept_among(walk[row + 1..])
 }

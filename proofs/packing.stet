@@ -261,7 +261,6 @@ proof fn redirecting_keeps_copy(
   }
 
   prove next.pairs(id + 1), after.is_laid_out()
-  prove every run in 0..after.runs.size { after.run_is_copied(next, run) }
 
   prove every run: Int {
     every index in 0..before.count(run) {
@@ -273,7 +272,6 @@ proof fn redirecting_keeps_copy(
     cell_is_holder(copying.tree, copying.source(run), index)
     prove next.below(run, index) == copying.below(run, index)
     if run != holder.run or index != holder.index {
-      prove before.has_block(run), before.has_block(holder.run)
       prove after.cell_at(run, index) == before.cell_at(run, index),
         copying.below(run, index) != below
     }

@@ -49,10 +49,7 @@ proof fn next_kept_has_next_row(tree: RowTree, id: Int, index: Int) {
   claim tree.total(id) == tree.due_total(id)
 
   offset_counts_rows(tree, id, index)
-  offset_counts_rows(tree, id, next)
-  offset_counts_rows(tree, id, tree.count(id))
   if next < tree.count(id) {
-    offset_counts_rows(tree, id, next + 1)
     rows_rise(tree, id, next, next + 1)
     rows_rise(tree, id, next + 1, tree.count(id))
   }
@@ -112,14 +109,10 @@ proof fn only_last_kept_ends_family(tree: RowTree, id: Int, index: Int) {
   claim tree.ends_family(id, index + 1)
     == (tree.next_kept(id, index + 1) == tree.count(id) and tree.is_last_run(id))
 
-  cell_is_holder(tree, id, index)
   run_spans_range(tree, id)
   next_kept_has_next_row(tree, id, index + 1)
   rows_rise(tree, id, index + 1, tree.count(id))
-  if tree.is_group(id) {
-    group_has_fork(tree, id)
-    fork_contains_group(tree, id)
-  }
+  if tree.is_group(id) { group_has_fork(tree, id) }
 }
 
 spec fn RowTree.is_last_run(self, id: Int) -> Bool {
@@ -142,13 +135,11 @@ proof fn cell_describes_node(tree: RowTree, id: Int, index: Int) {
   claim shape.parent(cell.id) == tree.owner(id), shape.is_under_parent(cell.id)
 
   cell_is_holder(tree, id, index)
-  shortcut_shows_children(tree, id, index)
   cell_gives_rows(tree, cell.id)
   child_follows_parent(shape, cell.id)
   prove shape.index(cell.id) == tree.start(id) + index
   hierarchy.walk_meets_node(shape, cell.id)
   hierarchy.rows_show_kept_child(shape, cell.id, 0)
-  hierarchy.rows_show_kept_child(shape, tree.owner(id), shape.index(cell.id) + 1)
 }
 
 // The cell that a walk visits once it has finished with this one, and all that's below it.
@@ -168,14 +159,11 @@ proof fn holder_has_rows(tree: RowTree, id: Int, index: Int) {
   require tree.is_sound(), tree.holds(id, index), tree.has_rows(id, index), id != top
   claim tree.total(id) > 0, tree.has_rows(tree.up(id), tree.up_index(id))
 
-  cell_is_holder(tree, id, index)
   run_leads_up(tree, id)
   rows_rise(tree, id, 0, index)
   rows_rise(tree, id, index + 1, tree.count(id))
   offset_counts_rows(tree, id, tree.count(id))
   tidy_cell(tree, tree.up(id), tree.up_index(id))
-  offset_counts_rows(tree, tree.up(id), tree.up_index(id))
-  offset_counts_rows(tree, tree.up(id), tree.up_index(id) + 1)
 }
 
 proof fn successor_has_next_row(tree: RowTree, id: Int, index: Int) {
@@ -203,7 +191,6 @@ proof fn successor_has_next_row(tree: RowTree, id: Int, index: Int) {
   if id != top {
     holder_has_rows(tree, id, index)
     cell_is_holder(tree, tree.up(id), tree.up_index(id))
-    shortcut_shows_children(tree, tree.up(id), tree.up_index(id))
     cell_leads_down(tree, tree.up(id), tree.up_index(id))
     successor_has_next_row(tree, tree.up(id), tree.up_index(id))
   }

@@ -112,10 +112,6 @@ proof fn visiting_advances_sweep(
         sweep.done(id)
       }
   }
-
-  prove every id: Int {
-    every index in 0..next.done(id) { next.has_visited(id, index, more) }
-  }
 }
 
 proof fn sweep_finishes_run(sweep: Sweep, slots: [Slot], id: Int) {
@@ -246,6 +242,5 @@ proof fn dropping_branch_keeps_sound(before: RowTree, after: RowTree, slot: Slot
 
   prove every id: Int { after.is_flagged(id) }
 
-  prove after.is_linked()
   cells_make_tidy(after)
 }

@@ -61,10 +61,7 @@ proof fn run_leads_up(tree: RowTree, id: Int) {
   }
 
   root_has_all_rows(tree.hierarchy)
-  if id != top {
-    run_has_holder(tree, RunId(id))
-    cell_is_holder(tree, up, index)
-  }
+  if id != top { run_has_holder(tree, RunId(id)) }
 }
 
 proof fn node_has_cell(tree: RowTree, slot: Int) {
@@ -81,8 +78,6 @@ proof fn node_has_cell(tree: RowTree, slot: Int) {
     tree.owner(id) == tree.hierarchy.parent(slot),
     tree.owns_head(slot)
   claim tree.start(id) + tree.node_index(slot) == tree.hierarchy.index(slot)
-
-  prove tree.node_is_held(slot)
 }
 
 // The rows of a family that come before a gap in one of its runs.
@@ -129,10 +124,7 @@ proof fn offset_lacks_debt(tree: RowTree, spot: Spot, debt: Int, id: Int, index:
     if tree.height(id) == 0 { child_follows_parent(tree.hierarchy, item) }
     if below != nothing {
       run_leads_up(tree, below)
-      run_spans_range(tree, below)
       offset_lacks_debt(tree, spot, debt, below, tree.count(below))
-    } else {
-      prove tree.hierarchy.children(item).size == 0
     }
   }
 }
@@ -142,8 +134,6 @@ proof fn run_spans_range(tree: RowTree, id: Int) {
   claim tree.bound(id, tree.count(id)) == tree.stop(id)
   claim tree.is_group(id)
     or (tree.start(id) == 0 and tree.stop(id) == tree.hierarchy.children(tree.owner(id)).size)
-
-  prove tree.run_is_owned(id), tree.run_is_nested(id)
 }
 
 // A run starts at the row of the cell above it, or at the next if that's a node's.
@@ -158,7 +148,6 @@ proof fn run_starts_at_holder(tree: RowTree, id: Int) {
 
   run_leads_up(tree, id)
   root_has_all_rows(tree.hierarchy)
-  if id != top { tidy_cell(tree, tree.up(id), tree.up_index(id)) }
 }
 
 // The row that a climb from a cell adds up to, whether or not the counts are right.
@@ -288,11 +277,9 @@ proof fn adding_shifts_owed(
       - amount_at(spot, rows, id, index)
       + amount_at(before.run(spot.run).holder(), before.passed_up(spot.run, rows), id, index)
 
-  cell_is_holder(before, spot.run, spot.index)
   run_leads_up(before, spot.run)
   cell_is_holder(before, id, index)
   below = before.below(before.cell_at(id, index))
-  prove after.total(below) == before.total(below) + if below == spot.run { rows } else { 0 }
   prove before.weight(id, index) == before.cell_at(id, index).weight_over(before.total(below))
   prove after.weight(id, index) == before.cell_at(id, index).weight_over(after.total(below))
 }
@@ -338,10 +325,7 @@ proof fn offsets_rise(tree: RowTree, id: Int, from: Int, to: Int) {
   decreases to
   claim tree.offset(id, from) <= tree.offset(id, to)
 
-  if from < to {
-    offsets_rise(tree, id, from, to - 1)
-    prove tree.owed(id, to - 1) == 0
-  }
+  if from < to { offsets_rise(tree, id, from, to - 1) }
 }
 
 // Then so does every cell above that, and the rows pass up unchanged as far as a collapsed node.
@@ -424,7 +408,7 @@ proof fn setting_flags_keeps_links(
   claim after.is_linked(), after.keeps_runs(before, nothing, nothing)
 
   node_has_cell(before, slot)
-  prove before.spare_runs_are_sound() by { unfold before.is_linked() }
+  prove before.spare_runs_are_sound()
   prove after.keeps_counts(before, nothing), after.keeps_firsts(before, nothing)
   prove every id: Int {
     after.up(id) == before.up(id)
@@ -440,7 +424,6 @@ proof fn setting_flags_keeps_links(
     cell_is_holder(before, id, index)
   }
 
-  prove after.groups_are_held()
   prove after.nodes_are_held()
 }
 
@@ -480,15 +463,6 @@ proof fn setting_flags_leaves_debt(
   prove after.runs_are_nested()
   prove after.groups_are_adjacent()
   prove after.nodes_are_in_order()
-  prove every id: Int {
-    every index in 0..after.count(id) {
-      after.owed(id, index)
-        == before.owed(id, index)
-          + amount_at(spot, after.node_weight(slot) - before.node_weight(slot), id, index)
-    }
-  } by {
-    prove before.item_leads_back(id, index), after.took_over(before, id, id)
-  }
 }
 
 // A node's cell gives the rows of its branch, and where they start.
@@ -508,7 +482,6 @@ proof fn cell_gives_rows(tree: RowTree, slot: Int) {
   node_has_cell(tree, slot)
   tidy_cell(tree, id, index)
   climbing_finds_row(tree, id, index)
-  child_follows_parent(tree.hierarchy, slot)
   head = tree.head(slot)
   if head != nothing {
     offset_counts_rows(tree, head, tree.count(head))

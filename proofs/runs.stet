@@ -108,14 +108,6 @@ spec fn RowTree.is_same_outside(self, before: RowTree, first: Int) -> Bool {
     }
 }
 
-proof fn writing_keeps_other_blocks(before: RowTree, after: RowTree, first: Int) {
-  require before.pool_is_sound(),
-    0 <= first < before.cells.size,
-    before.is_taken(first),
-    after.is_same_outside(before, first)
-  claim after.pool_is_sound(), after.keeps_blocks(before, first)
-}
-
 proof fn blocks_keep_contents(before: RowTree, after: RowTree, id: RunId) {
   require before.has_blocks(), after.keeps_blocks(before, before.first(id))
   require every other: Int { other == id or after.first(other) == before.first(other) }
@@ -126,6 +118,4 @@ proof fn writing_keeps_other_runs(before: RowTree, after: RowTree, id: RunId) {
   require before.has_blocks(), before.count(id) > 0, after.is_same_outside(before, before.first(id))
   require after.runs == before.runs, identical(after.heights, before.heights)
   claim after.has_blocks(), after.keeps_contents(before, id)
-
-  writing_keeps_other_blocks(before, after, before.first(id))
 }

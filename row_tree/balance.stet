@@ -133,7 +133,6 @@ fn RowTree.share(edit self, left: RunId, right: RunId, left_count: Size) {
   }
 
   proof neighbors_touch(self, left, right)
-  prove @is_settled_except(left, right)
   @recount_siblings(left)
   @recount_siblings(right)
 }

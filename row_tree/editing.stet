@@ -49,6 +49,7 @@ simd fn RowTree.add_rows(edit self, start: Spot, rows: Int) -> Size? {
         or (before.is_deeper(id, spot.run) and not before.is_deeper(id, start.run))
     }
 
+    // The cell above has rows both before and after, so it gains just what this one does.
     invariant not before.is_deeper(spot.run, start.run), before.keeps_holder(spot.run, rows)
     invariant every id: Int {
       every index in 0..=before.count(id) {
@@ -64,8 +65,6 @@ simd fn RowTree.add_rows(edit self, start: Spot, rows: Int) -> Size? {
     run = @climb_to(spot.run)
     row += @rows_before(run.first(), spot.index)
     @add_to_cell(spot, rows)
-    prove earlier.total(spot.run) == before.total(spot.run),
-      @total(spot.run) == before.total(spot.run) + rows
     proof holder_passes_rows(before, start, spot.run, rows)
     prove earlier.passed_up(spot.run, rows) == before.passed_up(spot.run, rows)
     proof adding_moves_debt(before, earlier, self, start, rows, spot, rows)
@@ -104,14 +103,11 @@ inline fn RowTree.add_branch_rows(edit self, start: Spot, rows: Int) -> RowRange
     child_follows_parent(before.hierarchy, node)
   }
 
-  prove @is_counted_above(spot.run)
   row = @add_rows(spot, if rows < 0 { -Int(count) } else { count })
   prove @only_owes(start, max(-rows, 0)), @keeps_tallies(before, nothing)
   proof if rows < 0 {
     climbing_finds_row(before, spot.run, spot.index)
   } else {
-    ends_keep_arranged(before, self)
-    prove @is_counted()
     climbing_finds_row(self, spot.run, spot.index)
   }
 
@@ -134,6 +130,7 @@ inline fn RowTree.lift(edit self, start: Spot, rows: Int) -> (Spot, u32) {
   var spot = start, count = u32(rows.abs())
   spec var node = slot
   loop {
+    // The cells below this one are done, and this one's rows are just those of one node's branch.
     invariant @is_lifting(before, start, rows, spot, count)
     invariant before.spans_branch(spot, node),
       count == before.hierarchy.span(node),
@@ -203,16 +200,12 @@ inline fn RowTree.flip(edit self, slot: Slot, is_open: Bool) -> RowRange? {
   spot = @spot_of(slot)
   @set_state(slot, spot, is_open)
   count: Int = @rows_inside(slot)
-  prove @owns_head(slot), count == before.total(@head(slot))
   if count == 0 {
     proof cell_gives_rows(self, slot)
     return none
   }
 
-  proof {
-    run_leads_up(self, @head(slot))
-    state_keeps_climb(before, self, spot.run, spot.index)
-  }
+  proof state_keeps_climb(before, self, spot.run, spot.index)
 
   row = @add_rows(spot, if is_open { count } else { -count })
   proof {

@@ -100,7 +100,6 @@ internal fn RowTree.all_slots(self) -> List<Slot> {
   spots = @all_spots()
   var slots = List<Slot>()
   for at, spot in spots {
-    invariant every slot in slots { @has(slot) }
     invariant every done in spots[..at] {
       @height(done.run) > 0 or slots.has(@cell_at(done.run, done.index).id)
     }
@@ -128,19 +127,17 @@ fn RowTree.all_spots(self) -> List<Spot> {
   var spots = List<Spot>(), pending = List<Spot>()
   spec var sweep = Sweep { tree: self, slot: root, progress: Labels<Int>.all(nothing).set(top, 0) }
   spec var slots: List<Slot> = [root]
-  proof run_leads_up(self, top)
   if @runs[top].count > 0 { pending.push(Spot { run: top, index: 0 }) }
   while not pending.is_empty() {
     invariant identical(sweep.tree, self),
       sweep.slot == root,
       sweep.has_found(slots),
       sweep.has_stack(pending)
+
+    // The list has the cells visited so far, each before those below it.
     invariant sweep.has_listed(spots), @goes_down(spots)
 
     spot = pending.pop() else panic("a cell is pending")
-    prove @holds(spot.run, spot.index),
-      sweep.done(spot.run) == spot.index,
-      every other in pending { other.run != spot.run }
     proof {
       cell_is_holder(self, spot.run, spot.index)
       shortcut_shows_children(self, spot.run, spot.index)

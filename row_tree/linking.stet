@@ -89,7 +89,6 @@ fn RowTree.take_cell(edit self, spot: Spot) -> Cell {
     prove before.item_leads_back(id, if index < spot.index { index } else { index + 1 })
   }
 
-  prove every index in 0..@count(id) { @shows_head(@cell_at(id, index)) }
   @relink(spot, first)
   prove every index in 0..spot.index { is_alike(@cell_at(id, index), before.cell_at(id, index)) }
   prove every index in spot.index..@count(id) {
@@ -313,10 +312,7 @@ fn RowTree.hand_over(edit self, from: RunId, to: RunId) {
   claim @count(from) == 0, @height(from) == before.height(to), @height(to) == before.height(from)
 
   head = if @runs[from].kind is :group { to } else { from }
-  proof {
-    unfold @is_linked()
-    if head != top { run_has_holder(self, head) }
-  }
+  proof if head != top { run_has_holder(self, head) }
 
   @move_block(from, to)
   proof moved_block_can_be_rehomed(before, self, from, to)

@@ -191,7 +191,6 @@ inline fn RowTree.pack_run(
     cell = before.cell(old_first + index)
     proof {
       cell_is_holder(was, from, index)
-      copying_goes_down(old self, copying, index)
       shortcut_shows_children(was, from, index)
     }
 

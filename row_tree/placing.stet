@@ -27,7 +27,6 @@ fn RowTree.attach(edit self, cell: Cell, place: Place) -> RowRange? {
   )
   @put_node(spot, @renewed(cell))
   rows = cell.span_over(@rows_inside(cell.id))
-  prove rows == @node_weight(cell.id), @is_arranged(), @item_leads_back(spot.run, spot.index)
   added = @add_branch_rows(spot, rows)
   prove @is_balanced(), @is_counted()
   added
@@ -214,10 +213,7 @@ fn RowTree.detach(edit self, slot: Slot) -> RowRange? {
     identical(@hierarchy, (old @hierarchy).detached(slot)),
     covers_with_ancestors(result, old @hierarchy, slot)
 
-  proof {
-    cell_gives_rows(self, slot)
-    hierarchy.detaching_keeps_tree(@hierarchy, slot)
-  }
+  proof hierarchy.detaching_keeps_tree(@hierarchy, slot)
 
   spot = @spot_of(slot)
   count: Int = @span(spot)

@@ -83,8 +83,6 @@ inline fn RowTree.first_hit(self, row: Size) -> Hit {
   proved require @is_sound(), row < @total(top)
   claim @is_hit(result, row), result.run == top, @owner(top) == root, not @is_group(top)
 
-  proof cell_leads_up(self, top, 0)
-
   @hit_in(proof_only(top), @runs[top].first(), u32(row))
 }
 
@@ -127,7 +125,6 @@ inline fn RowTree.kept_from(self, run: ProofOnly<Int>, from: Size, rows_before: 
       @offset(run, at - @first(run)) == rows_before,
       @next_kept(run, at - @first(run)) == @next_kept(run, index)
 
-    proof cell_is_holder(self, run, at - @first(run))
     if @cells[at].is_last() { return none }
     at += 1
   }
@@ -140,8 +137,6 @@ inline fn RowTree.kept_after(self, run: ProofOnly<Int>, cell: Cell, at: Size) ->
   spec index = at - @first(run)
   proved require @is_linked(), @holds(run, index), cell == @cell_at(run, index)
   claim @is_next_kept(result, run, index + 1)
-
-  proof cell_is_holder(self, run, index)
 
   // Whether a cell is last is too hard to predict for a branch, so only a skip takes one.
   if (not cell.is_last()) & (@ends[at + 1] == @ends[at]) {
@@ -160,10 +155,7 @@ inline fn RowTree.kept_below(self, cell: Cell) -> Size? {
     below == nothing or @count(below) > 0
   claim @is_next_kept(result, below, 0), (result is none) == (@total(below) == 0)
 
-  proof if below != nothing {
-    cell_is_holder(self, below, 0)
-    next_kept_has_next_row(self, below, 0)
-  }
+  proof if below != nothing { next_kept_has_next_row(self, below, 0) }
 
   if cell.has_children() {
     @kept_from(proof_only(@below(cell)), @first_below(cell), 0)

@@ -74,9 +74,6 @@ inline fn RowTree.free_next(
     @is_swept(sweep)
 
   spot = pending.pop() else panic("a cell is pending")
-  prove was.holds(spot.run, spot.index),
-    sweep.done(spot.run) == spot.index,
-    every other in pending { other.run != spot.run }
   proof {
     cell_is_holder(was, spot.run, spot.index)
     shortcut_shows_children(was, spot.run, spot.index)
