@@ -1,49 +1,6 @@
 // Searches a small file browser, in which only src and docs are open.
-import outline { Change, Changes, Filtered, NodeId, Outline, Place, RowRange }
-
-type Files { outline: Outline<Text> = Outline.new(), ids: Map<Text, NodeId> = Map() }
-
-fn unfiltered() -> Files {
-  var files = Files {}
-  for (name, parent) in [
-    ("src", ""),
-    ("net", "src"),
-    ("http", "net"),
-    ("tcp", "net"),
-    ("main", "src"),
-    ("docs", ""),
-    ("guide", "docs"),
-    ("faq", "docs"),
-    ("readme", ""),
-  ] {
-    place: Place = if parent == "" { :end } else { :last_child_of(files.id(parent)) }
-    files.ids[name] = files.outline.insert(place, name, name == "src" or name == "docs").node
-  }
-
-  files
-}
-
-fn searched() -> Files {
-  var files = unfiltered()
-  _ = files.search("http faq")
-  files
-}
-
-fn Files.id(self, name: Str) -> NodeId { @ids.get(name) else panic("no node is called {name}") }
-
-fn Files.search(edit self, names: Str) -> Filtered {
-  @outline.filter(name => names.words().has(name))
-}
-
-fn Files.set_match(edit self, name: Str, is_match: Bool) -> Change {
-  @outline.set_match(@id(name), is_match)
-}
-
-fn Files.shown(self) -> Text {
-  @outline.rows(0, 99).map(row => @outline.get(row.node) else panic("it has no value")).join(" ")
-}
-
-fn rows(start: Size, count: Size) -> RowRange { RowRange { start, count } }
+import outline { Change, Changes, Filtered }
+import ./browser { rows, searched, unfiltered }
 
 test "a filter keeps the matches and their ancestors" {
   var files = unfiltered()
