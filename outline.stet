@@ -20,7 +20,7 @@ import ./row_tree { Line, RowTree, Slot, covers_with_ancestors, covers_inside }
 
 // Refers to a node wherever it's moved, until it's removed. Nothing ties it to one outline, so use
 // it only with the one that it came from, or a later copy of that one.
-pub type NodeId { slot: Slot, generation: u32 }
+pub type NodeId { slot: Slot, generation: u32, epoch: Epoch }
 
 pub NodeId is Equal
 
@@ -103,7 +103,7 @@ pub fn Outline.new() -> Outline<T> {
     result.shape().walk().is_empty(),
     every node: NodeId { not result.has(node) }
 
-  Outline { tree: RowTree.new(), registry: Registry.new(), size: 0 }
+  Outline { tree: RowTree.new(), registry: Registry.new(epoch: 0), size: 0 }
 }
 
 // Returns a node's value itself, so `if edit outline.get(node) is some(value)` can change it in
@@ -194,7 +194,7 @@ pub fn Outline.rows(self, start: Int, count: Int) -> List<Row> {
   // to load the entries, which the caller is about to read too.
   var rows = @tree.map_lines(window, line => {
     @registry.entries.prefetch(line.slot)
-    row_for(line, NodeId { slot: line.slot, generation: 0 })
+    row_for(line, @registry.first_id(line.slot))
   })
 
   for edit row in rows {
@@ -396,6 +396,16 @@ pub fn Outline.remove(edit self, node: NodeId) -> Removed<T> fails Refusal {
   values = @registry.vacate_all(slots)
   @size -= values.size
   Removed { values, change: Change { removed } }
+}
+
+// Empties the outline, and gives back its memory. The values are discarded, and the nodes' ids
+// never find anything again.
+pub fn Outline.clear(edit self) -> Change {
+  count = @row_count()
+  @tree = RowTree.new()
+  @registry = Registry.new(@registry.epoch + 1)
+  @size = 0
+  if count == 0 { Change {} } else { Change { removed: RowRange { start: 0, count } } }
 }
 
 // Moves a node and its descendants, which keep their ids, their open states and whether they match.
@@ -608,5 +618,5 @@ fn Outline.slot_or_root(self, node: NodeId?) -> Slot fails Refusal {
 
 // The first node in a slot has the generation 0, so its entry needn't be read.
 inline fn Outline.found_id(self, slot: Slot, is_reused: Bool) -> NodeId {
-  if is_reused { @registry.id_of(slot) } else { NodeId { slot, generation: 0 } }
+  if is_reused { @registry.id_of(slot) } else { @registry.first_id(slot) }
 }

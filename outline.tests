@@ -47,6 +47,7 @@ fn is_same(a: Outline<Text>, b: Outline<Text>) -> Bool {
   row_tree.is_same(a.tree, b.tree)
     and a.registry.entries == b.registry.entries
     and a.registry.spare_id == b.registry.spare_id
+    and a.registry.epoch == b.registry.epoch
     and a.size == b.size
 }
 
@@ -117,6 +118,12 @@ test "values that can't be copied are stored and given back" {
   _ = outline.insert(:last_child_of(first), Ticket { number: 2 })
   expect outline.filter(ticket => ticket.number == 1).matches == [first]
   expect outline.remove(first).values.map(ticket => ticket.number) == [1, 2]
+}
+
+test "they can be discarded too" {
+  var outline = Outline<Ticket>.new()
+  node = outline.insert(:end, Ticket { number: 1 }).node
+  expect outline.clear() == removed(0, 1) and not outline.has(node)
 }
 
 test "reopening a node restores its descendants' own states" {
@@ -286,7 +293,23 @@ test "a removed node isn't mistaken for the one that takes its slot" {
   reused = [outline.insert(:end, "a").node.slot, outline.insert(:end, "b").node.slot]
   expect reused.has(gone.slot)
   expect shown(outline) == "src net main license a b"
+  expect_refused(edit outline, gone, src)
+}
 
+test "nor is one that went when the outline was emptied" {
+  var outline = sample()
+  gone = id(outline, "src")
+  for _ in 0..each(1, 2) { _ = outline.clear() }
+
+  // The second of these gives the slot a node of a later generation.
+  if each(false, true) { _ = outline.remove(outline.insert(:end, "brief").node) }
+  reused = outline.insert(:end, "a").node
+  expect reused.slot == gone.slot and reused != gone and shown(outline) == "a"
+  expect_refused(edit outline, gone, reused)
+}
+
+// Expects every call to refuse an id that's gone, and to change nothing.
+fn expect_refused(edit outline: Outline<Text>, gone: NodeId, live: NodeId) {
   before = copy outline
   expect outline.get(gone) is none and not outline.has(gone)
   expect outline.row_of(gone) fails :no_such_node
@@ -307,7 +330,7 @@ test "a removed node isn't mistaken for the one that takes its slot" {
   expect outline.move(gone, :end) fails :no_such_node
   place: Place = each(:first_child_of(gone), :last_child_of(gone), :before(gone), :after(gone))
   expect outline.insert(place, "c") fails :no_such_node
-  expect outline.move(src, place) fails :no_such_node
+  expect outline.move(live, place) fails :no_such_node
   expect is_same(outline, before)
 }
 
@@ -320,6 +343,27 @@ test "a slot whose generations have run out is never used again" {
   _ = outline.remove(last)
   expect last.slot == first.slot and outline.insert(:end, 2).node.slot != first.slot
   expect not outline.has(first) and not outline.has(last)
+}
+
+test "emptying brings such a slot back, and still repeats no id" {
+  var outline = Outline<Int>.new()
+  first = outline.insert(:end, 0).node
+  _ = outline.remove(first)
+  outline.registry.spare_id.generation = u32.max_value()
+  last = outline.insert(:end, 1).node
+  if each(false, true) { _ = outline.remove(last) }
+  _ = outline.clear()
+  expect outline.insert(:end, 2).node.slot == first.slot
+  expect not outline.has(first) and not outline.has(last)
+}
+
+test "an outline can be emptied more than 2^32 times" {
+  var outline = Outline<Int>.new()
+  first = outline.insert(:end, 0).node
+  outline.registry.epoch = u32.max_value()
+  _ = outline.clear()
+  latest = outline.insert(:end, 1).node
+  expect outline.get(latest) == 1 and not outline.has(first)
 }
 
 test "a full outline refuses an insert, until a node is removed" {

@@ -2,19 +2,27 @@
 
 part of outline
 
+// How many times the outline has been emptied. That forgets the slots' generations, so this is what
+// tells an older id from a new one. A busy program could count through 32 bits within an hour.
+type Epoch = u64
+
+// An id in the current epoch. Leaving that out keeps the entries small.
+type SpareId { slot: Slot, generation: u32 }
+
 // A slot's node, with its generation, which is how many nodes had the slot before it. This is a
 // variant and not an optional record, so that the tag and the generation share a word. The vacant
 // slots form a list, in which each holds the spare id after its own.
-type Entry<T: Owned> = vacant(NodeId) | live(u32, T)
+type Entry<T: Owned> = vacant(SpareId) | live(u32, T)
 
 // Ends that list. No node has the root's slot.
-const no_id = NodeId { slot: row_tree.root, generation: 0 }
+const no_id = SpareId { slot: row_tree.root, generation: 0 }
 
 type Registry<T: Owned> {
   entries: List<Entry<T>>,  // By slot.
   // The next id that will reuse a vacant slot. A slot whose generations have run out is left off
   // the list, so no two nodes ever get the same id.
-  spare_id: NodeId = no_id,
+  spare_id: SpareId = no_id,
+  epoch: Epoch,
   // The rest is only for proofs. By slot: how many nodes have been removed from it, and which slot
   // comes before it in the list. The root's stands for `spare_id`.
   removals: ProofOnly<Numbers> = proof_only(Numbers.all(0)),
@@ -26,19 +34,22 @@ type Registry<T: Owned> {
   claim every slot in 1..@entries.size { @is_sound_entry(slot) }
   claim every slot: Slot { slot < @entries.size or @removals.at(slot) == 0 }
 
-fn Registry.new() -> Registry<T> { Registry { entries: [:vacant(no_id)] } }
+fn Registry.new(epoch: Epoch) -> Registry<T> { Registry { entries: [:vacant(no_id)], epoch } }
 
 fn Registry.get(self, node: NodeId) -> edit T? {
   :live(generation, value) = edit (try @entries.get(node.slot)) else return none
-  if generation == node.generation { value } else { none }
+  if generation == node.generation and node.epoch == @epoch { value } else { none }
 }
 
 fn Registry.id_of(self, slot: Slot) -> NodeId {
   claim result.slot == slot, @get(result) is not none
 
   :live(generation, _) = @entries[slot] else panic("every node in the tree has an entry")
-  NodeId { slot, generation }
+  NodeId { slot, generation, epoch: @epoch }
 }
+
+// Returns the id of the first node to have a slot in this epoch.
+fn Registry.first_id(self, slot: Slot) -> NodeId { NodeId { slot, generation: 0, epoch: @epoch } }
 
 // Stores a value in a vacant slot, or else in a new one.
 fn Registry.add(edit self, take value: T, max_slots: Slot) -> NodeId fails Refusal {
@@ -53,10 +64,10 @@ fn Registry.add(edit self, take value: T, max_slots: Slot) -> NodeId fails Refus
   if @spare_id == no_id {
     if @entries.size > max_slots { fail :full }
     @entries.push(:live(0, value))
-    return NodeId { slot: Slot(@entries.size - 1), generation: 0 }
+    return @first_id(Slot(@entries.size - 1))
   }
 
-  node = @spare_id
+  node = NodeId { slot: @spare_id.slot, generation: @spare_id.generation, epoch: @epoch }
   :vacant(next) = replace(edit @entries[node.slot], :live(node.generation, value))
     else panic("a spare id's slot is vacant")
   @spare_id = next
@@ -77,7 +88,7 @@ fn Registry.vacate(edit self, slot: Slot) -> T {
   @removals = proof_only(@removals.set(slot, @removals.at(slot) + 1))
   if generation < u32.max_value() {
     @previous = proof_only(@previous.set(@spare_id.slot, slot).set(slot, row_tree.root))
-    @spare_id = NodeId { slot, generation: generation + 1 }
+    @spare_id = SpareId { slot, generation: generation + 1 }
   }
 
   value
@@ -112,7 +123,7 @@ spec fn Registry.is_full(self, max_slots: Int) -> Bool {
 }
 
 // Whether an id ends the list of spares, or is a vacant slot's next id and comes after this slot's.
-spec fn Registry.is_spare(self, node: NodeId, previous: Int) -> Bool {
+spec fn Registry.is_spare(self, node: SpareId, previous: Int) -> Bool {
   node == no_id
     or (0 < node.slot < @entries.size
       and not @is_live(node.slot)
