@@ -196,6 +196,15 @@ fn Pair.take_step(edit self, step: Step) {
   }
 }
 
+// This isn't a Step, since generated steps would then seldom build much of an outline.
+fn Pair.clear(edit self) {
+  before = @model.visible()
+  @model.clear()
+  change = @outline.clear()
+  expect change.added is none and change.removed?.count != 0
+  expect without(before, change.removed) == @model.visible()
+}
+
 fn Pair.expect_agreement(self) {
   visible = @model.visible()
   expect @outline.size == @model.items.size and @outline.row_count() == visible.size
@@ -262,6 +271,19 @@ test "an outline agrees with the model after every step" (steps: List<Step>) {
   }
 }
 
+test "it still agrees when it's emptied between lists of steps" (lists: [List<Step>; 3]) {
+  var pair = Pair {}
+  for steps in lists {
+    for step in steps {
+      pair.take_step(step)
+      pair.expect_agreement()
+    }
+
+    pair.clear()
+    pair.expect_agreement()
+  }
+}
+
 // Generated lists of steps are too short to grow deep branches or tall sibling trees.
 type Shape = wide | deep | mixed
 
@@ -302,6 +324,21 @@ test "an outline agrees with the model through a long run" {
   for count in 1..=470 {
     pair.take_step(random_step(shape, share, edit rng))
     if count % 10 == 0 { pair.expect_agreement() }
+  }
+}
+
+test "an outline agrees with the model as it's filled and emptied again and again" {
+  set_time_limit(120s)
+  shape = each(Shape.all)
+  var pair = Pair {}, rng = random.new(4)
+  for share in [1.0, 0.2, 1.0] {
+    for count in 1..=200 {
+      pair.take_step(random_step(shape, share, edit rng))
+      if count % 10 == 0 { pair.expect_agreement() }
+    }
+
+    pair.clear()
+    pair.expect_agreement()
   }
 }
 

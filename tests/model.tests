@@ -124,6 +124,8 @@ pub fn Model.remove(edit self, node: NodeId) {
   @items.remove_range(at, @end_of(at))
 }
 
+pub fn Model.clear(edit self) { @items = [] }
+
 pub fn Model.move(edit self, node: NodeId, place: Place) {
   if place == :before(node) or place == :after(node) { return }
   branch = @branch(node)
