@@ -401,6 +401,19 @@ pub fn Outline.remove(edit self, node: NodeId) -> Removed<T> fails Refusal {
 // Empties the outline, and gives back its memory. The values are discarded, and the nodes' ids
 // never find anything again.
 pub fn Outline.clear(edit self) -> Change {
+  spec before = old self
+  claim @size == 0, @shape().walk().is_empty(), every node: NodeId { not @has(node) }
+  claim every node: NodeId {
+    if before.has(node) { @was_removed(node) }
+  }
+
+  claim @is_reported(before, result),
+    result.added is none,
+    row_tree.is_range(result.removed, true, 0, before.shape().walk().size)
+
+  // No value or spare slot is left, and the tree is the one that a new outline has.
+  claim identical(@registry.entries, [:vacant(no_id)]), identical(@tree, RowTree.new())
+
   count = @row_count()
   @tree = RowTree.new()
   @registry = Registry.new(@registry.epoch + 1)

@@ -144,6 +144,7 @@ spec fn Registry.has_added(self, before: Registry<T>, node: NodeId, value: T) ->
   0 < node.slot <= before.entries.size
     and not before.is_live(node.slot)
     and node.generation == before.removals.at(node.slot)
+    and node.epoch == before.epoch
     and @entries.size == max(before.entries.size, node.slot + 1)
     and identical(@entries[node.slot], :live(node.generation, value))
     and (node.generation > 0) == (node.slot < before.entries.size)

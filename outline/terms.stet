@@ -149,7 +149,8 @@ spec fn Outline.has_place(self, place: Place) -> Bool {
 }
 
 spec fn Outline.was_removed(self, node: NodeId) -> Bool {
-  node.generation < @registry.removals.at(node.slot)
+  node.epoch < @registry.epoch
+    or (node.epoch == @registry.epoch and node.generation < @registry.removals.at(node.slot))
 }
 
 spec fn Outline.keeps_node(self, before: Outline<T>, node: NodeId) -> Bool {
