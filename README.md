@@ -47,6 +47,7 @@ Use an id only with the outline that made it, or a later copy. In any other, it 
 |-|-|
 | `insert(place, value, is_expanded: false, is_match: true)` | Returns the new `node` and the `change`. |
 | `remove(node)` | Removes its descendants too. Returns their `values` and the `change`. |
+| `clear()` | Empties the outline, discards the values and gives back the memory. Returns a `Change` that removes all the rows, if there were any. |
 | `move(node, place)` | Moves its descendants too. |
 | `expand(node)`, `collapse(node)`, `toggle(node)` | Change only that node's own state. |
 | `reveal_node(node)` | Opens the node's closed ancestors, and nothing else. |
@@ -58,7 +59,7 @@ A place is `:start` or `:end` of the top level, `:first_child_of(node)`, `:last_
 
 Each edit of one node gives a `Change`, with an optional `removed` and `added` range of rows. Delete the removed rows from your list first, and then insert the added ones. Only a move has both, and it reports what removing the branch would, and then what adding it would. A range takes in any ancestors that come or go with the node. A row that stays can still get new flags, as when it stops being the last child, so read the window again after an edit.
 
-A removed node's id makes any call but `get` and `has` fail with `:no_such_node`. A move among the node's own descendants fails with `:into_itself`, and an insert beyond 2^32 - 2 nodes with `:full`. Revealing a filtered-out node fails with `:filtered_out`, and so does `nearest_row` if neither the node nor any ancestor has a row.
+A removed node's id makes any call but `get` and `has` fail with `:no_such_node`. So does an id from before a `clear`, even once the outline is filled again. A move among the node's own descendants fails with `:into_itself`, and an insert beyond 2^32 - 2 nodes with `:full`. Revealing a filtered-out node fails with `:filtered_out`, and so does `nearest_row` if neither the node nor any ancestor has a row.
 
 ## Filtering
 A node is *kept* if it or any descendant matches, hidden or not. The rest are *filtered out*, even if their parent matches. They have no rows, but you can still edit, open and close them, and use them as places. A row's `is_last_child` and `has_children` count only kept nodes, and its `is_match` says whether to dim it.
@@ -71,12 +72,14 @@ _ = files.clear_filter()
 
 A filter opens nothing, so reveal the matches that you want to show. Its test isn't remembered. Editing a value or moving a node never changes what matches, and a new node matches unless you say otherwise. So during a search, ask the test yourself, and pass its answer to `insert` or `set_match`.
 
-Filtering and clearing give `Changes`, with a list of `removed` ranges, numbered as before the call, and a list of `added` ones, numbered as after. Each list ascends, and its ranges aren't empty and don't touch. Delete the removed rows from the last range back, and then insert the added ones from the first range on.
+`filter` and `clear_filter` give `Changes`, with a list of `removed` ranges, numbered as before the call, and a list of `added` ones, numbered as after. Each list ascends, and its ranges aren't empty and don't touch. Delete the removed rows from the last range back, and then insert the added ones from the first range on.
 
 ## Speed
 Each node's children are in a B-tree that counts visible rows. So a call takes O(log siblings) for each level above its node, plus a step for each row or value that it returns. Depth has no limit, but it does cost: a call on a visible node that's 10,000 levels down takes 10,000 steps. So building an open chain takes quadratic time, about 16 s for 50,000 levels. Building it collapsed, and then revealing its last node, takes linear time.
 
 A filtered-out node counts as no rows, so a read passes over whole groups of them. It compares at most 32 counts at each level of a B-tree. `set_match` costs about as much as an insert. `filter` and `clear_filter` take time in proportion to the number of nodes, at any depth: 55 to 90 ms for a million, with a few dozen bytes of working memory for each.
+
+`remove` keeps its nodes' memory for later inserts. `clear` frees that too, and leaves the outline as small as a new one. At any depth, it takes at most a step for each node that the outline had room for: under 1 ms for a million Ints, and about 10 ms for a million Texts. Stet's runtime uses freed memory again, and can take a few seconds to return it to the system.
 
 Once many edits have scattered a large outline in memory, the next `insert`, `move` or `remove` packs it again in top-down order. On a million nodes that call takes 15 to 40 ms, and comes about once in 70,000 random edits, or once in 15,000 moves of nodes that have children. No other call ever packs.
 
@@ -107,9 +110,10 @@ These hold after any sequence of edits, at any size, and through every split, me
 - `expand`, `collapse` and `toggle` set their node's state and no other's, so descendants keep theirs. `reveal_node` gives its node a row, and opens only its closed ancestors. None of the four changes an id, a value, a parent, the order of siblings or what matches.
 - After `filter`, the nodes that match are those that pass its test, and they're the ones that it returns. After `clear_filter` they all match, and `set_match` sets its node and no other. None of the three changes an id, a value, an open state, a parent or the order of siblings.
 - `insert` and `move` put their node at the place that you name. `remove` takes out just its node and that node's descendants, and returns their values. Every other node keeps its value, its state, its parent, its order among its siblings and whether it matches. A node that's moved keeps its value, its state and whether it matches, and moving it to where it already is changes nothing.
-- A list that applies each `Change` keeps the same nodes as the outline's rows, in the same order. The ranges have just the rows of the branch that came, went, opened or closed, and of the ancestors that came or went with it.
+- `clear` leaves no nodes and no rows, and reports just the rows that there were. No value or spare slot is left, and the B-trees are those of a new outline.
+- A list that applies each `Change` keeps the same nodes as the outline's rows, in the same order. For an edit of one node, the ranges have just the rows of the branch that came, went, opened or closed, and of the ancestors that came or went with it.
 - A filter's `Changes` name just the rows that went and came, in ranges that ascend, aren't empty and don't touch. The rows that stay keep their order.
-- A removed node's id never finds anything again, and no node is ever its own ancestor.
+- A removed node's id never finds anything again, and nor does an id from before a `clear`. No node is ever its own ancestor.
 - A call is refused exactly when it's given an id that isn't in the outline, would move a node into itself, would reveal a filtered-out node, finds no nearest row, or finds all 2^32 - 2 slots used and none listed as free. It then changes nothing.
 
 **Inside**
@@ -121,10 +125,11 @@ These hold after any sequence of edits, at any size, and through every split, me
 - They're about one outline's own ids, and not those from another outline or a discarded copy.
 - Time is only tested, on outlines that are a million nodes wide and a million deep.
 - That everything which is freed gets used again is only tested, and so is the top-down layout that packing gives.
+- That `clear` gives its memory back is only tested, by measuring a running program. The proofs see what a list holds, and not how much room it has.
 - The order of the values that `remove` returns is only tested. So is that of a filter's matches, and that it asks about each node once and lists none twice.
 - `filter` is proved for a test that has no side effects. One that has some is tested.
 
-Tests also compare the package with a plain list over generated edits and filters, whose rows come from a copy that has only the kept nodes. They check that the benchmark's load gets the answers that the first version gave. They reach `:full` through a smaller limit. They reach packing, and the slower links of an outline of around 80 million nodes or more, by putting small outlines in those states.
+Tests also compare the package with a plain list over generated edits, filters and emptyings, whose rows come from a copy that has only the kept nodes. They check that the benchmark's load gets the answers that the first version gave. They reach `:full` through a smaller limit. They reach packing, and the slower links of an outline of around 80 million nodes or more, by putting small outlines in those states.
 
 ### Reading the proofs
 The claims are in outline.stet, and outline/terms.stet and row_tree/terms.stet define their terms. They're about a plain hierarchy (hierarchy.stet), its walk (hierarchy/walk.stet) and its kept nodes (hierarchy/kept.stet), which are never compiled. proofs/ says what it takes for the B-trees to store that hierarchy, and why each edit keeps to it. To read a file's code alone, run `stet doc FILE --code`.
