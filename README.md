@@ -97,39 +97,42 @@ These are from `bench/load.stet parts`, on a million nodes that all match. They 
 Building either one takes about a quarter of a second. With an Int for each value, its memory peaks at about 50 MB. bench/main.stet times other shapes, from flat to binary.
 
 ## What's proved
-These hold after any sequence of edits, at any size, and through every split, merge and packing.
+These hold after any sequence of edits, at any size, and however the outline has rearranged its memory.
 
 **Reading**
 - `row_count`, `node_at`, `row_of` and `rows` match a top-down walk that skips collapsed branches and filtered-out nodes. Each row has its true depth and flags, and its last-child and has-children flags count only kept nodes.
 - `ancestors` gives exactly the rows that a row is nested under, outermost first.
 - `nearest_row` gives a node's own row, or else that of its innermost ancestor that has one. For a kept node that's hidden, that's its outermost collapsed ancestor.
 - `is_kept` is true exactly when the node or one of its descendants matches.
-- `is_expanded`, `is_match`, `parent`, `index_of`, `child_count` and `child_at` describe the hierarchy that the walk follows, and `size` counts its nodes.
+- `is_expanded`, `is_match`, `parent`, `index_of`, `child_count`, `child_at` and `size` are right for every node, even one that's hidden or filtered out.
 
 **Editing**
 - `expand`, `collapse` and `toggle` set their node's state and no other's, so descendants keep theirs. `reveal_node` gives its node a row, and opens only its closed ancestors. None of the four changes an id, a value, a parent, the order of siblings or what matches.
 - After `filter`, the nodes that match are those that pass its test, and they're the ones that it returns. After `clear_filter` they all match, and `set_match` sets its node and no other. None of the three changes an id, a value, an open state, a parent or the order of siblings.
-- `insert` and `move` put their node at the place that you name. `remove` takes out just its node and that node's descendants, and returns their values. Every other node keeps its value, its state, its parent, its order among its siblings and whether it matches. A node that's moved keeps its value, its state and whether it matches, and moving it to where it already is changes nothing.
-- `clear` leaves no nodes and no rows, and reports just the rows that there were. No value or spare slot is left, and the B-trees are those of a new outline.
+- `insert` and `move` put their node at the place that you name. A node that's moved keeps its value, its open state and whether it matches. Moving it to where it already is changes nothing.
+- `remove` takes out just its node and that node's descendants, and returns their values.
+- After an `insert`, a `move` or a `remove`, every other node keeps its value, its open state, its parent, its order among its siblings and whether it matches.
+- `clear` leaves no nodes and no rows, and reports just the rows that there were. It keeps none of the values, and nothing that earlier removals left for reuse.
 - A list that applies each `Change` keeps the same nodes as the outline's rows, in the same order. For an edit of one node, the ranges have just the rows of the branch that came, went, opened or closed, and of the ancestors that came or went with it.
 - A filter's `Changes` name just the rows that went and came, in ranges that ascend, aren't empty and don't touch. The rows that stay keep their order.
 - A removed node's id never finds anything again, and nor does an id from before a `clear`. No node is ever its own ancestor.
-- A call is refused exactly when it's given an id that isn't in the outline, would move a node into itself, would reveal a filtered-out node, finds no nearest row, or finds all 2^32 - 2 slots used and none listed as free. It then changes nothing.
+- A call is refused exactly when it's given an id that isn't in the outline, would move a node into itself, would reveal a filtered-out node, finds no nearest row, or has no room for a new node. It then changes nothing. There's room for 2^32 - 2 nodes.
 
 **Inside**
-- The B-trees' links and their counts of rows and siblings are right, and they stay balanced. No two blocks overlap, and nothing that's in use is on a spare list, or is listed twice.
+- The B-trees' links and their counts of rows and siblings are right, and they stay balanced. No two parts of them share memory, and nothing that's in use is handed out again.
 
 ### Where the proofs stop
 - They cover calls that return. That no call panics or runs forever is only tested, and indexes and sums are checked at run time.
 - They're checked for outlines of Int. The code never looks inside a value, and other types are tested.
 - They're about one outline's own ids, and not those from another outline or a discarded copy.
 - Time is only tested, on outlines that are a million nodes wide and a million deep.
-- That everything which is freed gets used again is only tested, and so is the top-down layout that packing gives.
+- That a removed node's room and memory get used again is only tested. So is that packing puts the nodes in top-down order.
 - That `clear` gives its memory back is only tested, by measuring a running program. The proofs see what a list holds, and not how much room it has.
-- The order of the values that `remove` returns is only tested. So is that of a filter's matches, and that it asks about each node once and lists none twice.
+- `remove` is proved to return as many values as it took out, with each of those among them. Their order, and how often equal ones appear, are only tested.
+- The order of a filter's matches is only tested. So is that it asks about each node once, and lists none twice.
 - `filter` is proved for a test that has no side effects. One that has some is tested.
 
-Tests also compare the package with a plain list over generated edits, filters and emptyings, whose rows come from a copy that has only the kept nodes. They check that the benchmark's load gets the answers that the first version gave. They reach `:full` through a smaller limit. They reach packing, and the slower links of an outline of around 80 million nodes or more, by putting small outlines in those states.
+Tests also run generated edits, filters and emptyings on both the package and a plain list, and compare the two. They check that the benchmark's load gets the answers that the first version gave. They reach `:full` through a smaller limit. They also force small outlines to pack, and to use the slower lookups that one of around 80 million nodes or more needs.
 
 ### Reading the proofs
 The claims are in outline.stet, and outline/terms.stet and row_tree/terms.stet define their terms. They're about a plain hierarchy (hierarchy.stet), its walk (hierarchy/walk.stet) and its kept nodes (hierarchy/kept.stet), which are never compiled. proofs/ says what it takes for the B-trees to store that hierarchy, and why each edit keeps to it. To read a file's code alone, run `stet doc FILE --code`.
