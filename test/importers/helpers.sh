@@ -1,0 +1,28 @@
+# What the scripts that try the package from outside share. They start at the project's top.
+set -eu
+
+package=$PWD
+importers=$package/test/importers
+work=$(mktemp -d)
+trap 'rm -rf "$work"' EXIT
+
+fail() {
+  echo "wrong: $1" >&2
+  exit 1
+}
+
+# Starts an empty project, and goes into it.
+new_project() {
+  mkdir -p "$work/$1/src"
+  cd "$work/$1"
+  cp "$importers/package.stet" .
+}
+
+# Runs stet, and keeps what it printed for `said`.
+run_stet() {
+  stet "$@" > "$work/said" 2>&1 && status=0 || status=$?
+  cat "$work/said"
+  [ "$status" = 0 ] || fail "stet $1 exited with $status"
+}
+
+said() { grep -q "$1" "$work/said"; }
