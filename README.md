@@ -134,5 +134,18 @@ These hold after any sequence of edits, at any size, and however the outline has
 
 Tests also run generated edits, filters and emptyings on both the package and a plain list, and compare the two. They check that the benchmark's load gets the answers that the first version gave. They reach `:full` through a smaller limit. They also force small outlines to pack, and to use the slower lookups that one of around 80 million nodes or more needs.
 
+### Relying on the claims
+Your own claims can rely on the package's. What that adds to your release depends on how you added it:
+
+| Your program | Its release |
+|-|-|
+| Has no claim that relies on the package's | Proves none of them. The first example releases in a second or two. |
+| Adds a published release, and trusts it | Assumes them, and proves only your own, which takes 10 to 20 s for a few. |
+| Adds the package by its folder, or doesn't trust it | Proves again those that you rely on. The first time, that takes one to two minutes, even for a claim that the size is 0 after `clear`. Stet keeps those proofs for later releases. |
+
+To trust a release, put `trusted` at the end of its line in your package.stet. That also gives it all of your program's rights, though it uses none. Its claims are only assumed under the version of Stet that published it.
+
+To publish one, run `stet publish DIR outline LABEL`, which takes about four minutes.
+
 ### Reading the proofs
-The claims are in outline.stet, and outline/terms.stet and row_tree/terms.stet define their terms. They're about a plain hierarchy (hierarchy.stet), its walk (hierarchy/walk.stet) and its kept nodes (hierarchy/kept.stet), which are never compiled. proofs/ says what it takes for the B-trees to store that hierarchy, and why each edit keeps to it. To read a file's code alone, run `stet doc FILE --code`.
+The claims are in outline.stet, and outline/terms.stet and row_tree/terms.stet define their terms. They're about a plain hierarchy (hierarchy.stet), its walk (hierarchy/walk.stet) and its kept nodes (hierarchy/kept.stet), which are never compiled. row_tree/rules/ says what it takes for the B-trees to store that hierarchy, and why each edit keeps to it. To read a file's code alone, run `stet doc FILE --code`.

@@ -16,22 +16,23 @@
 // Nothing here recurses, since an outline can be deeper than the stack.
 //
 // For proofs, a tree also carries the Hierarchy that it stands for. Each lookup is proved to give
-// that hierarchy's answer, and each edit to keep the two in step. proofs/ has the rules and lemmas.
-// The calls are `internal`, since a `proved require` on a `pub` one would make every program that
-// imports this package repeat the whole proof in its release.
+// that hierarchy's answer, and each edit to keep the two in step. row_tree/rules/ has the rules and
+// lemmas. They can't go in a folder named proofs, which importers aren't given, since the tree's
+// claims name them. The calls are `internal`, since a `proved require` on a `pub` one would make
+// every program that imports this package repeat the whole proof in its release.
 
-part proofs/balance
-part proofs/blocks
-part proofs/branches
-part proofs/families
-part proofs/filtering
-part proofs/links
-part proofs/packing
-part proofs/reading
-part proofs/removal
-part proofs/rows
-part proofs/runs
-part proofs/siblings
+part row_tree/rules/balance
+part row_tree/rules/blocks
+part row_tree/rules/branches
+part row_tree/rules/families
+part row_tree/rules/filtering
+part row_tree/rules/links
+part row_tree/rules/packing
+part row_tree/rules/reading
+part row_tree/rules/removal
+part row_tree/rules/rows
+part row_tree/rules/runs
+part row_tree/rules/siblings
 part row_tree/balance
 part row_tree/editing
 part row_tree/filtering
