@@ -18,6 +18,7 @@ A node is kept if it or any descendant matches, hidden or not. The rest are filt
 10. An emptied outline has no nodes and no rows, and a list that applies the reported range has no rows either.
 11. An emptied outline holds on to none of its old values, and to almost none of its memory, however many nodes it held or how often it's been emptied.
 12. A published release offers its claims to programs that trust it, and an importer with no claims of its own releases without repeating the package's proof.
+13. A wrapper can pass any reported range or change to another language without copying it into a type of its own. An id stays opaque.
 
 ## Other rules
 - Moving a node to where it already is, which includes before or after itself, reports no change. Any other move reports what removing the branch would, and then what adding it at its new place would, even if only its depth or parent changes, or an ancestor's row is in both.

@@ -47,7 +47,7 @@ pub data Row {
 }
 
 // Consecutive rows. A range in a Change is never empty.
-pub type RowRange = row_tree.RowRange
+pub data RowRange { start: Size, count: Size }
 
 // What a call did to the list of rows. To follow it, first delete the removed rows, and then insert
 // the added ones. So `removed` has the numbers from before the call, and `added` those from after.

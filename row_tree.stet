@@ -48,13 +48,14 @@ import masks
 import ./hierarchy { Hierarchy, child_follows_parent, root_has_all_rows }
 import ./labels { Flags, Labels, Numbers }
 
+// This is declared in the pub module, since most languages can't be given a private module's type.
+import ./outline { RowRange }
+
 // A node's number. The outline chooses these.
 pub type Slot = u32
 
 // The parent of the top-level nodes. It's always open, and has no cell or row of its own.
 pub const root: Slot = 0
-
-pub data RowRange { start: Size, count: Size }
 
 // No family has more runs than children, so there are never more runs than slots.
 type RunId = u32
