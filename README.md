@@ -75,7 +75,7 @@ A filter opens nothing, so reveal the matches that you want to show. Its test is
 `filter` and `clear_filter` give `Changes`, with a list of `removed` ranges, numbered as before the call, and a list of `added` ones, numbered as after. Each list ascends, and its ranges aren't empty and don't touch. Delete the removed rows from the last range back, and then insert the added ones from the first range on.
 
 ## Other languages
-To call an outline from Python, Rust, C, JavaScript or another language, hold it in a private field of your own library's type, and export the calls that you need. `RowRange`, `Change` and `Changes` are plain data, so return them as they are. A `NodeId` is opaque, so you need a type of your own for anything that holds one, such as a `Row` or a `Place`. test/importers/names.stet is a small wrapper.
+To call an outline from Python, Rust, C, JavaScript or another language, hold it in a private field of your own library's type, and export the calls that you need. `RowRange`, `Change` and `Changes` are plain data, so return them as they are. A `NodeId` is opaque, so you need a type of your own for anything that holds one, such as a `Row` or a `Place`. importers/names.stet is a small wrapper.
 
 ## Speed
 Each node's children are in a B-tree that counts visible rows. So a call takes O(log siblings) for each level above its node, plus a step for each row or value that it returns. Depth has no limit, but it does cost: a call on a visible node that's 10,000 levels down takes 10,000 steps. So building an open chain takes quadratic time, about 16 s for 50,000 levels. Building it collapsed, and then revealing its last node, takes linear time.
@@ -136,6 +136,8 @@ These hold after any sequence of edits, at any size, and however the outline has
 - `filter` is proved for a test that has no side effects. One that has some is tested.
 
 Tests also run generated edits, filters and emptyings on both the package and a plain list, and compare the two. They check that the benchmark's load gets the answers that the first version gave. They reach `:full` through a smaller limit. They also force small outlines to pack, and to use the slower lookups that one of around 80 million nodes or more needs.
+
+Scripts in test/ try the package from other projects. They release the first example, read a wrapper's changes from Python and Rust, and check that each public type that holds no id can be exported. Those in slow/ take minutes, so run them from this folder before you publish. They publish the package, and release programs that rely on its claims.
 
 ### Relying on the claims
 Your own claims can rely on the package's. What that adds to your release depends on how you added it:

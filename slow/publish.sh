@@ -1,7 +1,7 @@
 #!/bin/sh
 # Publishes a clean copy of what's committed, and releases a program that trusts it. This takes a
 # few minutes.
-. test/importers/helpers.sh
+. importers/helpers.sh
 
 git clone --quiet . "$work/outline"
 cd "$work/outline"

@@ -1,7 +1,7 @@
 #!/bin/sh
 # Each public type is plain data that a wrapper can take and return in any language, unless it's
 # listed here. The types come from `stet doc`, so a new one is checked too.
-. test/importers/helpers.sh
+. importers/helpers.sh
 
 opaque='Outline|NodeId'
 holds_id='Place|Row|Filtered|Inserted'

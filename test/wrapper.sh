@@ -1,6 +1,6 @@
 #!/bin/sh
 # Releases a library that wraps an outline, and reads its changes from Python and from Rust.
-. test/importers/helpers.sh
+. importers/helpers.sh
 
 new_project wrapper
 run_stet add "$package" local/outline

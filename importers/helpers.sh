@@ -2,7 +2,7 @@
 set -eu
 
 package=$PWD
-importers=$package/test/importers
+importers=$package/importers
 work=$(mktemp -d)
 trap 'rm -rf "$work"' EXIT
 
