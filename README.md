@@ -32,6 +32,8 @@ Rows are numbered from 0. A `NodeId` follows its node through every move, so kee
 
 Use an id only with the outline that made it, or a later copy. In any other, it can silently find an unrelated node. So if you undo by going back to an earlier copy, drop the ids that were made since.
 
+Replacing an outline with `Outline.new()` has the same risk: the old first node's id finds the new first node. The safe way to start over is to empty the outline with `clear()`, after which no old id finds anything.
+
 | To read | |
 |-|-|
 | `row_count()`, `size` | The number of rows, and of all nodes. |
