@@ -77,7 +77,7 @@ A filter opens nothing, so reveal the matches that you want to show. Its test is
 `filter` and `clear_filter` give `Changes`, with a list of `removed` ranges, numbered as before the call, and a list of `added` ones, numbered as after. Each list ascends, and its ranges aren't empty and don't touch. Delete the removed rows from the last range back, and then insert the added ones from the first range on.
 
 ## Other languages
-To call an outline from Python, Rust, C, JavaScript or another language, hold it in a private field of your own library's type, and export the calls that you need. `RowRange`, `Change` and `Changes` are plain data, so return them as they are. A `NodeId` is opaque, so you need a type of your own for anything that holds one, such as a `Row` or a `Place`. importers/names.stet is a small wrapper.
+To call an outline from Python, Rust, C, JavaScript or another language, hold it in a private field of your own library's type, and export the calls that you need. `RowRange`, `Change` and `Changes` are plain data, so return them as they are. A `NodeId` is opaque, so you need a type of your own for anything that holds one, such as a `Row` or a `Place`. importers/names.stet.in is a small wrapper.
 
 ## Speed
 Each node's children are in a B-tree that counts visible rows. So a call takes O(log siblings) for each level above its node, plus a step for each row or value that it returns. Depth has no limit, but it does cost: a call on a visible node that's 10,000 levels down takes 10,000 steps. So building an open chain takes quadratic time, about 16 s for 50,000 levels. Building it collapsed, and then revealing its last node, takes linear time.

@@ -1,4 +1,5 @@
 # What the scripts that try the package from outside share. They start at the project's top.
+# The programs here end in .in, since they only build in a project that has added the package.
 set -eu
 
 package=$PWD
@@ -15,7 +16,7 @@ fail() {
 new_project() {
   mkdir -p "$work/$1/src"
   cd "$work/$1"
-  cp "$importers/package.stet" .
+  head -n 1 "$package/package.stet" > package.stet
 }
 
 # Runs stet, and keeps what it printed for `said`.

@@ -5,7 +5,7 @@
 
 new_project relying
 run_stet add "$package" local/outline
-cp "$importers/emptied.stet" src/main.stet
+cp "$importers/emptied.stet.in" src/main.stet
 run_stet release
 said '^Proved' || fail "the program's claim wasn't proved"
 [ "$(out/main)" = 0 ] || fail "the emptied outline's size"

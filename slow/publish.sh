@@ -13,7 +13,7 @@ new_project trusting
 echo "source local $work/releases" >> package.stet
 run_stet add local/outline 1.0
 sed '/^package /s/$/ trusted/' package.stet > trusted && mv trusted package.stet
-cp "$importers/every_call.stet" src/main.stet
+cp "$importers/every_call.stet.in" src/main.stet
 run_stet release
 said "^Proved  *$(grep -c '^  claim ' src/main.stet) claims," ||
   fail "a program that trusts the package proved more than its own claims"

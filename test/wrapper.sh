@@ -4,7 +4,8 @@
 
 new_project wrapper
 run_stet add "$package" local/outline
-cp -R "$importers/names.stet" "$importers/hosts" .
+cp "$importers/names.stet.in" names.stet
+cp -R "$importers/hosts" .
 for language in python rust c js; do
   run_stet release names.stet --lib "$language" -o "dist/$language"
 done
