@@ -1,47 +1,6 @@
-// Builds an outline from lines that are indented by a space for each level. A line that ends in "+"
-// is a collapsed node, and the others are expanded.
-fn parse(text: Str) -> Outline<Text> {
-  var outline = Outline<Text>.new(), path = List<NodeId>()
-  for line in text.lines() {
-    path.truncate(line.size - line.trim_start().size)
-    place: Place = if path.last() is some(parent) { :last_child_of(parent) } else { :end }
-    path.push(outline.insert(place, line.trim().trim_suffix("+"), not line.ends_with("+")).node)
-  }
-
-  outline
-}
-
-fn sample() -> Outline<Text> {
-  parse("""
-    src
-     net+
-      http
-       client
-      mail+
-       smtp
-     main
-    docs+
-     guide
-    license
-    """)
-}
-
-fn id(outline: Outline<Text>, name: Str) -> NodeId {
-  slot = outline.registry.entries.find_where(entry => entry is :live(_, value) and value == name)
-    else panic("no node is called {name}")
-  outline.registry.id_of(Slot(slot))
-}
-
-fn shown(outline: Outline<Text>) -> Text {
-  var names = List<Text>()
-  for row in 0..outline.row_count() {
-    node = outline.node_at(row) else panic("row {row} has no node")
-    expect outline.row_of(node) == row
-    names.push(outline.get(node) else panic("row {row} has no value"))
-  }
-
-  names.join(" ")
-}
+// Examples of reading and editing, and the tests that need an outline's private fields. The
+// examples of filtering and emptying are in tests/.
+import ./tests/helpers { added, deep_browser, describe, id, range, removed, shown }
 
 fn is_same(a: Outline<Text>, b: Outline<Text>) -> Bool {
   row_tree.is_same(a.tree, b.tree)
@@ -50,10 +9,6 @@ fn is_same(a: Outline<Text>, b: Outline<Text>) -> Bool {
     and a.registry.epoch == b.registry.epoch
     and a.size == b.size
 }
-
-fn added(start: Size, count: Size) -> Change { Change { added: RowRange { start, count } } }
-
-fn removed(start: Size, count: Size) -> Change { Change { removed: RowRange { start, count } } }
 
 // These two let tests/ put a small outline in the states that only a huge one reaches.
 pub fn make_packing_due<T: Owned>(edit outline: Outline<T>) {
@@ -65,7 +20,7 @@ pub fn forget_shortcuts<T: Owned>(edit outline: Outline<T>) {
 }
 
 test "rows skip collapsed branches" {
-  outline = sample()
+  outline = deep_browser()
   expect shown(outline) == "src net main docs license" and outline.size == 10
   expect outline.row_of(id(outline, "client")) is none
   expect outline.node_at(each(-1, 5, Int.min_value(), Int.max_value())) is none
@@ -77,7 +32,7 @@ test "an empty outline has no rows" {
 }
 
 test "a node can be inserted at each kind of place" {
-  var outline = sample()
+  var outline = deep_browser()
   src = id(outline, "src")
   expect outline.insert(:start, "a").change == added(0, 1)
   expect outline.insert(:end, "b").change == added(6, 1)
@@ -89,13 +44,13 @@ test "a node can be inserted at each kind of place" {
 }
 
 test "inserting under a collapsed node adds no row" {
-  var outline = sample()
+  var outline = deep_browser()
   expect outline.insert(:first_child_of(id(outline, each("net", "http"))), "a").change == Change {}
   expect shown(outline) == "src net main docs license" and outline.size == 11
 }
 
 test "a value can be changed in place" {
-  var outline = sample()
+  var outline = deep_browser()
   main = id(outline, "main")
   if edit outline.get(main) is some(name) { name.add(".stet") }
   expect shown(outline) == "src net main.stet docs license"
@@ -127,7 +82,7 @@ test "they can be discarded too" {
 }
 
 test "reopening a node restores its descendants' own states" {
-  var outline = sample()
+  var outline = deep_browser()
   src = id(outline, "src")
   expect outline.expand(id(outline, "net")) == added(2, 3)
   expect shown(outline) == "src net http client mail main docs license"
@@ -138,7 +93,7 @@ test "reopening a node restores its descendants' own states" {
 }
 
 test "a hidden node can be opened or closed, which shows later" {
-  var outline = sample()
+  var outline = deep_browser()
   expect outline.collapse(id(outline, "http")) == Change {}
   expect outline.expand(id(outline, "mail")) == Change {}
   expect shown(outline) == "src net main docs license"
@@ -147,7 +102,7 @@ test "a hidden node can be opened or closed, which shows later" {
 }
 
 test "opening an open node, or closing a closed one, changes no rows" {
-  var outline = sample()
+  var outline = deep_browser()
   expect outline.expand(id(outline, "src")) == Change {}
   expect outline.collapse(id(outline, "net")) == Change {}
   expect shown(outline) == "src net main docs license"
@@ -161,16 +116,8 @@ test "a node with no children keeps its state for when it has some" {
   expect outline.insert(:last_child_of(folder), "file").change == added(1, 1)
 }
 
-// Describes each row as its number, its name and its depth, with a "." after a last child.
-fn describe(outline: Outline<Text>, rows: [Row]) -> List<Text> {
-  rows.map(row => {
-    name = outline.get(row.node) else panic("row {row.number} has no value")
-    "{row.number} {name} {row.depth}{if row.is_last_child { "." } else { "" }}"
-  })
-}
-
 test "a window can start inside a branch, and run on past it" {
-  var outline = sample()
+  var outline = deep_browser()
   _ = outline.expand(id(outline, "net"))
   expect describe(outline, outline.rows(3, 5))
     == ["3 client 3.", "4 mail 2.", "5 main 1.", "6 docs 0", "7 license 0."]
@@ -178,12 +125,12 @@ test "a window can start inside a branch, and run on past it" {
 }
 
 test "a row says whether its node has children and is open" {
-  expect sample().rows(0, 3).map(row => (row.has_children, row.is_expanded))
+  expect deep_browser().rows(0, 3).map(row => (row.has_children, row.is_expanded))
     == [(true, true), (true, false), (false, true)]
 }
 
 fn window_of_five(start: Int, count: Int) -> List<Size> {
-  sample().rows(start, count).map(row => row.number)
+  deep_browser().rows(start, count).map(row => row.number)
 }
 
 test window_of_five {
@@ -199,7 +146,7 @@ test window_of_five {
 }
 
 test "a row's ancestors come outermost first" {
-  var outline = sample()
+  var outline = deep_browser()
   _ = outline.expand(id(outline, "net"))
   expect describe(outline, outline.ancestors(3)) == ["0 src 0", "1 net 1", "2 http 2"]
   expect describe(outline, outline.ancestors(5)) == ["0 src 0"]
@@ -207,7 +154,7 @@ test "a row's ancestors come outermost first" {
 }
 
 test "a hidden node's nearest row is its outermost collapsed ancestor's" {
-  var outline = sample()
+  var outline = deep_browser()
   smtp = id(outline, "smtp")
   expect outline.nearest_row(smtp) == outline.row_of(id(outline, "net"))
   _ = outline.expand(id(outline, "net"))
@@ -217,32 +164,32 @@ test "a hidden node's nearest row is its outermost collapsed ancestor's" {
 }
 
 test "revealing a node opens all of its closed ancestors" {
-  var outline = sample()
+  var outline = deep_browser()
   expect outline.reveal_node(id(outline, "smtp")) == added(2, 4)
   expect shown(outline) == "src net http client mail smtp main docs license"
 }
 
 test "revealing a node leaves it and its siblings as they were" {
-  var outline = sample()
+  var outline = deep_browser()
   expect outline.reveal_node(id(outline, each("mail", "client"))) == added(2, 3)
   expect shown(outline) == "src net http client mail main docs license"
 }
 
 test "revealing a visible node changes nothing" {
-  var outline = sample()
+  var outline = deep_browser()
   expect outline.reveal_node(id(outline, each("src", "net"))) == Change {}
   expect shown(outline) == "src net main docs license"
 }
 
 test "a move reports the rows' old numbers, and then their new ones" {
-  var outline = sample()
+  var outline = deep_browser()
   expect outline.move(id(outline, "src"), :after(id(outline, "docs")))
-    == Change { removed: RowRange { start: 0, count: 3 }, added: RowRange { start: 1, count: 3 } }
+    == Change { removed: range(0, 3), added: range(1, 3) }
   expect shown(outline) == "docs src net main license"
 }
 
 test "a branch keeps its open states as it moves out of sight and back" {
-  var outline = sample()
+  var outline = deep_browser()
   src = id(outline, "src")
   expect outline.move(src, :last_child_of(id(outline, "guide"))) == removed(0, 3)
   expect shown(outline) == "docs license"
@@ -251,32 +198,31 @@ test "a branch keeps its open states as it moves out of sight and back" {
 }
 
 test "a node that only changes its depth is reported, so that it's drawn again" {
-  var outline = sample()
-  range = RowRange { start: 2, count: 1 }
+  var outline = deep_browser()
   expect outline.move(id(outline, "main"), :after(id(outline, "src")))
-    == Change { removed: range, added: range }
+    == Change { removed: range(2, 1), added: range(2, 1) }
   expect describe(outline, outline.rows(1, 2)) == ["1 net 1.", "2 main 0"]
 }
 
 test "moving a node to where it already is changes nothing" {
-  var outline = sample()
+  var outline = deep_browser()
   src = id(outline, "src")
   place: Place = each(:start, :before(src), :after(src), :before(id(outline, "docs")))
   expect outline.move(src, place) == Change {}
-  expect is_same(outline, sample())
+  expect is_same(outline, deep_browser())
 }
 
 test "a node can't be moved into itself" {
-  var outline = sample()
+  var outline = deep_browser()
   src = id(outline, "src")
   smtp = id(outline, "smtp")
   place: Place = each(:first_child_of(src), :last_child_of(smtp), :before(smtp), :after(smtp))
   expect outline.move(src, place) fails :into_itself
-  expect is_same(outline, sample())
+  expect is_same(outline, deep_browser())
 }
 
 test "removing a node returns its whole branch, and reports the rows that were visible" {
-  var outline = sample()
+  var outline = deep_browser()
   expect outline.remove(id(outline, "src")) == Removed {
     values: ["src", "net", "http", "client", "mail", "smtp", "main"],
     change: removed(0, 3),
@@ -286,7 +232,7 @@ test "removing a node returns its whole branch, and reports the rows that were v
 }
 
 test "a removed node isn't mistaken for the one that takes its slot" {
-  var outline = sample()
+  var outline = deep_browser()
   src = id(outline, "src")
   gone = id(outline, each("docs", "guide"))
   _ = outline.remove(id(outline, "docs"))
@@ -297,7 +243,7 @@ test "a removed node isn't mistaken for the one that takes its slot" {
 }
 
 test "nor is one that went when the outline was emptied" {
-  var outline = sample()
+  var outline = deep_browser()
   gone = id(outline, "src")
   for _ in 0..each(1, 2) { _ = outline.clear() }
 
@@ -367,7 +313,7 @@ test "an outline can be emptied more than 2^32 times" {
 }
 
 test "a full outline refuses an insert, until a node is removed" {
-  var outline = sample()
+  var outline = deep_browser()
   last = outline.insert_within(11, :end, "last", false).node
   before = copy outline
   expect outline.insert_within(11, each(:start, :last_child_of(last)), "a", false) fails :full
@@ -392,35 +338,11 @@ test "a steady turnover of branches needs no more memory" {
 }
 
 test "parents and children can be found while they're hidden" {
-  outline = sample()
+  outline = deep_browser()
   net = id(outline, "net")
   mail = id(outline, "mail")
   expect outline.child_count(net) == 2 and outline.child_at(net, 1) == mail
   expect outline.parent(mail) == net and outline.index_of(mail) == 1
   expect outline.child_count(none) == 3 and outline.parent(id(outline, "docs")) is none
   expect outline.child_at(net, each(-1, 2)) is none
-}
-
-test "a node that doesn't match has no row until a descendant does" {
-  var outline = sample()
-  Inserted { node: tests, change } = outline.insert(:end, "tests", true, is_match: false)
-  expect change == Change {} and outline.row_of(tests) is none and not outline.is_kept(tests)
-  expect outline.rows(4, 1)[0].is_last_child and outline.size == 11
-  expect outline.nearest_row(tests) fails :filtered_out
-
-  unit = outline.insert(:last_child_of(tests), "unit")
-  expect unit.change == added(5, 2) and outline.is_kept(tests) and not outline.is_match(tests)
-  expect outline.rows(5, 2).map(row => row.is_match) == [false, true]
-  expect outline.remove(unit.node).change == removed(5, 2)
-}
-
-test "a closed ancestor comes and goes with its last match, without the rows that it hides" {
-  var outline = sample()
-  guide = id(outline, "guide")
-  expect outline.set_match(id(outline, "docs"), false) == Change {}
-  expect outline.set_match(guide, false) == removed(3, 1)
-  expect outline.set_match(guide, false) == Change {}
-  expect shown(outline) == "src net main license"
-  expect outline.set_match(guide, true) == added(3, 1)
-  expect shown(outline) == "src net main docs license"
 }

@@ -1,24 +1,25 @@
-// Empties a small file browser, in which only src and docs are open.
+// Examples of emptying. Those that look inside an id are in outline.tests.
 import outline { Change, Changes, Filtered }
-import ./browser { rows, searched, unfiltered }
+import ./helpers { added, all_ids, browser, id, removed, search, searched_browser, shown }
 
 test "emptying removes every row, and then has nothing to report" {
-  var files = unfiltered()
-  expect files.outline.clear() == Change { removed: rows(0, 7) }
-  expect files.outline.size == 0 and files.outline.row_count() == 0
-  expect files.outline.child_count(none) == 0
-  expect files.outline.node_at(0) is none and files.outline.rows(0, 20).is_empty()
-  expect not files.ids.any((_, node) => files.outline.has(node))
-  expect files.outline.clear() == Change {}
+  var files = browser()
+  old_ids = all_ids(files)
+  expect files.clear() == removed(0, 7)
+  expect files.size == 0 and files.row_count() == 0
+  expect files.child_count(none) == 0
+  expect files.node_at(0) is none and files.rows(0, 20).is_empty()
+  expect not old_ids.any(node => files.has(node))
+  expect files.clear() == Change {}
 }
 
 test "emptying takes the filtered-out nodes too" {
-  var files = searched()
-  expect files.outline.clear() == Change { removed: rows(0, 4) } and files.outline.size == 0
-  expect files.outline.clear_filter() == Changes {}
+  var files = searched_browser()
+  expect files.clear() == removed(0, 4) and files.size == 0
+  expect files.clear_filter() == Changes {}
 
   var asked = 0
-  filtered = files.outline.filter(_ => {
+  filtered = files.filter(_ => {
     asked += 1
     true
   })
@@ -27,31 +28,33 @@ test "emptying takes the filtered-out nodes too" {
 }
 
 test "an outline with nodes but no rows is emptied without a report" {
-  var files = unfiltered()
-  _ = files.search("")
-  expect files.outline.size == 9
-  expect files.outline.clear() == Change {} and files.outline.size == 0
+  var files = browser()
+  _ = search(edit files, "")
+  expect files.size == 9
+  expect files.clear() == Change {} and files.size == 0
 }
 
 test "an emptied outline can be filled and emptied again" {
-  var files = unfiltered()
-  for _ in 0..2 { _ = files.outline.clear() }
-  music = files.outline.insert(:end, "music", is_expanded: true)
-  expect music.change == Change { added: rows(0, 1) }
-  song = files.outline.insert(:last_child_of(music.node), "song")
-  expect song.change == Change { added: rows(1, 1) }
-  expect files.outline.insert(:after(song.node), "draft", is_match: false).change == Change {}
-  expect files.outline.size == 3 and files.shown() == "music song"
-  expect files.outline.rows(0, 20).map(row => (row.node, row.is_last_child))
+  var files = browser()
+  old_ids = all_ids(files)
+  for _ in 0..2 { _ = files.clear() }
+  music = files.insert(:end, "music", is_expanded: true)
+  expect music.change == added(0, 1)
+  song = files.insert(:last_child_of(music.node), "song")
+  expect song.change == added(1, 1)
+  expect files.insert(:after(song.node), "draft", is_match: false).change == Change {}
+  expect files.size == 3 and shown(files) == "music song"
+  expect files.rows(0, 20).map(row => (row.node, row.is_last_child))
     == [(music.node, true), (song.node, true)]
-  expect not files.ids.any((_, node) => files.outline.has(node))
-  expect files.outline.clear() == Change { removed: rows(0, 2) }
+  expect not old_ids.any(node => files.has(node))
+  expect files.clear() == removed(0, 2)
 }
 
 test "a copy keeps its nodes when the original is emptied" {
-  var files = unfiltered()
+  var files = browser()
+  tcp = id(files, "tcp")
   var saved = copy files
-  _ = files.outline.clear()
-  expect saved.outline.size == 9 and saved.shown() == "src net main docs guide faq readme"
-  expect saved.outline.reveal_node(files.id("tcp")) == Change { added: rows(2, 2) }
+  _ = files.clear()
+  expect saved.size == 9 and shown(saved) == "src net main docs guide faq readme"
+  expect saved.reveal_node(tcp) == added(2, 2)
 }

@@ -1,95 +1,119 @@
-// Searches a small file browser, in which only src and docs are open.
-import outline { Change, Changes, Filtered }
-import ./browser { rows, searched, unfiltered }
+// Examples of filtering.
+import outline { Change, Changes, Filtered, Inserted, Removed }
+import ./helpers {
+  added, browser, deep_browser, id, range, removed, search, searched_browser, shown,
+}
 
 test "a filter keeps the matches and their ancestors" {
-  var files = unfiltered()
-  expect files.shown() == "src net main docs guide faq readme"
-  expect files.search("faq http") == Filtered {
-    matches: [files.id("http"), files.id("faq")],
-    changes: Changes { removed: [rows(2, 1), rows(4, 1), rows(6, 1)] },
+  var files = browser()
+  expect shown(files) == "src net main docs guide faq readme"
+  expect search(edit files, "faq http") == Filtered {
+    matches: [id(files, "http"), id(files, "faq")],
+    changes: Changes { removed: [range(2, 1), range(4, 1), range(6, 1)] },
   }
 
-  expect files.shown() == "src net docs faq"
-  shown = files.outline.rows(0, 4)
-  expect shown.map(row => row.is_last_child) == [false, true, true, true]
-  expect shown.map(row => row.has_children) == [true, true, true, false]
-  expect shown.map(row => row.is_match) == [false, false, false, true]
-  expect files.outline.size == 9 and files.outline.child_count(files.id("src")) == 2
-  expect files.outline.index_of(files.id("faq")) == 1
+  expect shown(files) == "src net docs faq"
+  rows = files.rows(0, 4)
+  expect rows.map(row => row.is_last_child) == [false, true, true, true]
+  expect rows.map(row => row.has_children) == [true, true, true, false]
+  expect rows.map(row => row.is_match) == [false, false, false, true]
+  expect files.size == 9 and files.child_count(id(files, "src")) == 2
+  expect files.index_of(id(files, "faq")) == 1
 }
 
 test "a second filter replaces the first, and clearing brings every row back" {
-  var files = searched()
-  expect files.search("main guide readme").changes
-    == Changes { removed: [rows(1, 1), rows(3, 1)], added: [rows(1, 1), rows(3, 2)] }
-  expect files.shown() == "src main docs guide readme"
-  expect files.outline.clear_filter() == Changes { added: [rows(1, 1), rows(5, 1)] }
-  expect files.outline.rows(0, 99) == unfiltered().outline.rows(0, 99)
+  var files = searched_browser()
+  expect search(edit files, "main guide readme").changes
+    == Changes { removed: [range(1, 1), range(3, 1)], added: [range(1, 1), range(3, 2)] }
+  expect shown(files) == "src main docs guide readme"
+  expect files.clear_filter() == Changes { added: [range(1, 1), range(5, 1)] }
+  expect files.rows(0, 99) == browser().rows(0, 99)
 }
 
 test "a node without a row is near its innermost ancestor that has one" {
-  files = searched()
-  expect ["http", "tcp", "main", "guide"].map(name => files.outline.nearest_row(files.id(name)))
+  files = searched_browser()
+  expect ["http", "tcp", "main", "guide"].map(name => files.nearest_row(id(files, name)))
     == [1, 1, 0, 2]
-  expect files.outline.nearest_row(files.id("readme")) fails :filtered_out
+  expect files.nearest_row(id(files, "readme")) fails :filtered_out
 }
 
 test "only a kept node can be revealed" {
-  var files = searched()
-  expect files.outline.reveal_node(files.id("tcp")) fails :filtered_out
-  expect not files.outline.is_expanded(files.id("net"))
-  expect files.outline.reveal_node(files.id("http")) == Change { added: rows(2, 1) }
-  expect files.outline.clear_filter() == Changes { added: [rows(3, 2), rows(6, 1), rows(8, 1)] }
+  var files = searched_browser()
+  expect files.reveal_node(id(files, "tcp")) fails :filtered_out
+  expect not files.is_expanded(id(files, "net"))
+  expect files.reveal_node(id(files, "http")) == added(2, 1)
+  expect files.clear_filter() == Changes { added: [range(3, 2), range(6, 1), range(8, 1)] }
 }
 
 test "setting one node takes in the ancestors that come or go with it" {
-  var files = searched()
-  expect files.set_match("http", false) == Change { removed: rows(0, 2) }
-  expect files.set_match("tcp", true) == Change { added: rows(0, 2) }
-  expect files.set_match("src", true) == Change {}
-  expect files.set_match("tcp", false) == Change { removed: rows(1, 1) }
-  expect not files.outline.rows(0, 1)[0].has_children
+  var files = searched_browser()
+  expect files.set_match(id(files, "http"), false) == removed(0, 2)
+  expect files.set_match(id(files, "tcp"), true) == added(0, 2)
+  expect files.set_match(id(files, "src"), true) == Change {}
+  expect files.set_match(id(files, "tcp"), false) == removed(1, 1)
+  expect not files.rows(0, 1)[0].has_children
 }
 
 test "so do removing and inserting" {
-  var files = searched()
-  docs = files.id("docs")
-  removed = files.outline.remove(files.id("faq"))
-  expect removed.change == Change { removed: rows(2, 2) } and removed.values == ["faq"]
-  expect files.outline.has(docs) and not files.outline.is_kept(docs)
-  expect files.outline.insert(:last_child_of(docs), "a", is_match: false).change == Change {}
-  expect files.outline.insert(:last_child_of(files.id("readme")), "b").change
-    == Change { added: rows(2, 1) }
-  expect files.shown() == "src net readme" and not files.outline.rows(2, 1)[0].is_expanded
+  var files = searched_browser()
+  docs = id(files, "docs")
+  expect files.remove(id(files, "faq")) == Removed { values: ["faq"], change: removed(2, 2) }
+  expect files.has(docs) and not files.is_kept(docs)
+  expect files.insert(:last_child_of(docs), "a", is_match: false).change == Change {}
+  expect files.insert(:last_child_of(id(files, "readme")), "b").change == added(2, 1)
+  expect shown(files) == "src net readme" and not files.rows(2, 1)[0].is_expanded
 }
 
 test "a move reports a removal and then an addition, even of the same ancestor" {
-  var files = searched()
-  faq = files.id("faq")
-  expect files.outline.move(faq, :after(files.id("guide"))) == Change {}
-  expect files.outline.move(faq, :before(files.id("guide")))
-    == Change { removed: rows(2, 2), added: rows(2, 2) }
-  expect files.outline.move(faq, :first_child_of(files.id("main")))
-    == Change { removed: rows(2, 2), added: rows(2, 1) }
-  expect files.shown() == "src net main"
-  expect files.outline.move(files.id("readme"), :start) == Change {}
-  expect files.outline.index_of(files.id("readme")) == 0
+  var files = searched_browser()
+  faq = id(files, "faq")
+  expect files.move(faq, :after(id(files, "guide"))) == Change {}
+  expect files.move(faq, :before(id(files, "guide")))
+    == Change { removed: range(2, 2), added: range(2, 2) }
+  expect files.move(faq, :first_child_of(id(files, "main")))
+    == Change { removed: range(2, 2), added: range(2, 1) }
+  expect shown(files) == "src net main"
+  expect files.move(id(files, "readme"), :start) == Change {}
+  expect files.index_of(id(files, "readme")) == 0
 }
 
 test "a filtered-out node can be opened, and a match doesn't keep its children" {
-  var files = unfiltered()
-  expect files.search("") == Filtered { matches: [], changes: Changes { removed: [rows(0, 7)] } }
-  expect files.outline.expand(files.id("net")) == Change {}
-  expect files.search("docs").changes == Changes { added: [rows(0, 1)] }
-  expect files.outline.rows(0, 99).map(row => (row.is_expanded, row.has_children))
-    == [(true, false)]
-  expect files.outline.clear_filter() == Changes { added: [rows(0, 5), rows(6, 3)] }
+  var files = browser()
+  expect search(edit files, "")
+    == Filtered { matches: [], changes: Changes { removed: [range(0, 7)] } }
+  expect files.expand(id(files, "net")) == Change {}
+  expect search(edit files, "docs").changes == Changes { added: [range(0, 1)] }
+  expect files.rows(0, 99).map(row => (row.is_expanded, row.has_children)) == [(true, false)]
+  expect files.clear_filter() == Changes { added: [range(0, 5), range(6, 3)] }
 }
 
 test "editing a value doesn't change what matches" {
-  var files = searched()
-  if edit files.outline.get(files.id("faq")) is some(name) { name = "answers" }
-  if edit files.outline.get(files.id("readme")) is some(name) { name = "faq" }
-  expect files.shown() == "src net docs answers"
+  var files = searched_browser()
+  if edit files.get(id(files, "faq")) is some(name) { name = "answers" }
+  if edit files.get(id(files, "readme")) is some(name) { name = "faq" }
+  expect shown(files) == "src net docs answers"
+}
+
+test "a node that doesn't match has no row until a descendant does" {
+  var files = deep_browser()
+  Inserted { node: tests, change } = files.insert(:end, "tests", true, is_match: false)
+  expect change == Change {} and files.row_of(tests) is none and not files.is_kept(tests)
+  expect files.rows(4, 1)[0].is_last_child and files.size == 11
+  expect files.nearest_row(tests) fails :filtered_out
+
+  unit = files.insert(:last_child_of(tests), "unit")
+  expect unit.change == added(5, 2) and files.is_kept(tests) and not files.is_match(tests)
+  expect files.rows(5, 2).map(row => row.is_match) == [false, true]
+  expect files.remove(unit.node).change == removed(5, 2)
+}
+
+test "a closed ancestor comes and goes with its last match, without the rows that it hides" {
+  var files = deep_browser()
+  guide = id(files, "guide")
+  expect files.set_match(id(files, "docs"), false) == Change {}
+  expect files.set_match(guide, false) == removed(3, 1)
+  expect files.set_match(guide, false) == Change {}
+  expect shown(files) == "src net main license"
+  expect files.set_match(guide, true) == added(3, 1)
+  expect shown(files) == "src net main docs license"
 }
