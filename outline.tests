@@ -1,6 +1,8 @@
 // Examples of reading and editing, and the tests that need an outline's private fields. The
 // examples of filtering and emptying are in tests/.
-import ./tests/helpers { added, deep_browser, describe, id, range, removed, shown }
+import ./tests/helpers {
+  added, all_ids, browser, deep_browser, describe, id, range, removed, shown,
+}
 
 fn is_same(a: Outline<Text>, b: Outline<Text>) -> Bool {
   row_tree.is_same(a.tree, b.tree)
@@ -54,6 +56,17 @@ test "a value can be changed in place" {
   main = id(outline, "main")
   if edit outline.get(main) is some(name) { name.add(".stet") }
   expect shown(outline) == "src net main.stet docs license"
+}
+
+test "editing a copy leaves the original alone" {
+  original = browser()
+  http = id(original, "http")
+  var other = copy original
+  expect other.remove(id(original, "src")).change == removed(0, 3)
+  expect other.collapse(id(original, "docs")) == removed(1, 2)
+  expect shown(other) == "docs readme" and not other.has(http)
+  expect shown(original) == "src net main docs guide faq readme"
+  expect original.get(http) is some("http")
 }
 
 // The proofs are checked for Int, which is never none and can be copied.
@@ -197,6 +210,13 @@ test "a branch keeps its open states as it moves out of sight and back" {
   expect shown(outline) == "docs license src net main"
 }
 
+test "a move among hidden nodes reports nothing, and shows later" {
+  var outline = browser()
+  expect outline.move(id(outline, "tcp"), :before(id(outline, "http"))) == Change {}
+  expect outline.expand(id(outline, "net")) == added(2, 2)
+  expect shown(outline) == "src net tcp http main docs guide faq readme"
+}
+
 test "a node that only changes its depth is reported, so that it's drawn again" {
   var outline = deep_browser()
   expect outline.move(id(outline, "main"), :after(id(outline, "src")))
@@ -280,6 +300,19 @@ fn expect_refused(edit outline: Outline<Text>, gone: NodeId, live: NodeId) {
   expect is_same(outline, before)
 }
 
+test "every way of reading a row gives the new id of a node in a reused slot" {
+  var outline = browser()
+  first_ids = all_ids(outline)
+  expect outline.remove(id(outline, "docs")).change == removed(3, 3)
+  music = outline.insert(:start, "music", is_expanded: true).node
+  album = outline.insert(:last_child_of(music), "album", is_expanded: true).node
+  song = outline.insert(:last_child_of(album), "song").node
+  expect outline.rows(0, 3).map(row => row.node) == [music, album, song]
+  for row, node in [music, album, song] { expect outline.node_at(row) == node }
+  expect outline.ancestors(2).map(row => row.node) == [music, album]
+  expect Set.of(first_ids + [music, album, song]).size == 12
+}
+
 test "a slot whose generations have run out is never used again" {
   var outline = Outline<Int>.new()
   first = outline.insert(:end, 0).node
@@ -324,6 +357,15 @@ test "a full outline refuses an insert, until a node is removed" {
   expect outline.insert_within(11, :start, "c", false).change == added(0, 1)
   expect outline.insert_within(11, :start, "d", false) fails :full
   expect shown(outline) == "c src net main docs license" and outline.size == 11
+}
+
+fn refusal_text(refusal: Refusal) -> Text { "{refusal}" }
+
+test refusal_text {
+  :no_such_node => "that node isn't in the outline"
+  :into_itself  => "a node can't be moved into itself or one of its descendants"
+  :full         => "the outline already has 2^32 - 2 nodes"
+  :filtered_out => "that node is filtered out"
 }
 
 test "a steady turnover of branches needs no more memory" {

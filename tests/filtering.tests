@@ -1,7 +1,7 @@
 // Examples of filtering.
-import outline { Change, Changes, Filtered, Inserted, Removed }
+import outline { Change, Changes, Filtered, Inserted, Outline, Removed }
 import ./helpers {
-  added, browser, deep_browser, id, range, removed, search, searched_browser, shown,
+  added, browser, deep_browser, describe, id, range, removed, search, searched_browser, shown,
 }
 
 test "a filter keeps the matches and their ancestors" {
@@ -62,6 +62,43 @@ test "so do removing and inserting" {
   expect files.insert(:last_child_of(docs), "a", is_match: false).change == Change {}
   expect files.insert(:last_child_of(id(files, "readme")), "b").change == added(2, 1)
   expect shown(files) == "src net readme" and not files.rows(2, 1)[0].is_expanded
+}
+
+test "removing a branch returns its filtered-out nodes too" {
+  var files = searched_browser()
+  expect files.remove(id(files, "src"))
+    == Removed { values: ["src", "net", "http", "tcp", "main"], change: removed(0, 2) }
+  expect files.size == 4 and shown(files) == "docs faq"
+  expect files.clear_filter() == Changes { added: [range(1, 1), range(3, 1)] }
+}
+
+test "an ancestor is a last child until a later sibling is kept" {
+  var files = searched_browser()
+  expect files.reveal_node(id(files, "http")) == added(2, 1)
+  expect describe(files, files.ancestors(2)) == ["0 src 0", "1 net 1."]
+  expect files.ancestors(2).all(row => not row.is_match)
+  expect files.set_match(id(files, "main"), true) == added(3, 1)
+  expect describe(files, files.ancestors(2)) == ["0 src 0", "1 net 1"]
+}
+
+// A family of over 32 is split into groups, and these are inserted from the last one back.
+test "a filter and a removal both go through a wide, hidden family in top-down order" {
+  var numbers = Outline<Int>.new(), asked = List<Int>()
+  top = numbers.insert(:end, 0).node
+  for n in reverse 0..40 {
+    child = numbers.insert(:first_child_of(top), 2 * n + 1).node
+    _ = numbers.insert(:first_child_of(child), 2 * n + 2)
+  }
+
+  filtered = numbers.filter(value => {
+    asked.push(value)
+    value == 80
+  })
+
+  in_order = List.filled_by(81, n => n)
+  expect asked == in_order and filtered.matches.size == 1 and filtered.changes == Changes {}
+  expect numbers.remove(top) == Removed { values: in_order, change: removed(0, 1) }
+  expect numbers.size == 0
 }
 
 test "a move reports a removal and then an addition, even of the same ancestor" {
