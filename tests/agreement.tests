@@ -43,6 +43,133 @@ fn Pair.place(self, side: Side, number: u16) -> Place {
 
 fn is_picked(value: Int, period: u8, phase: u8) -> Bool { (value + phase) % (Int(period) + 1) == 0 }
 
+// What a step says that it did to the rows. One that's skipped or refused has an empty Change.
+type Report = change(Change) | changes(Changes)
+
+// Takes a step in both, and checks all that it returns but its report.
+fn Pair.apply(edit self, step: Step) -> Report {
+  if @model.items.is_empty() and step is not :insert(_, _, _, _) | :filter(_, _) | :clear_filter {
+    return :change(Change {})
+  }
+
+  match step {
+    :insert(side, number, is_expanded, is_match) => {
+      place = @place(side, number)
+      inserted = @outline.insert(place, @issued.size, is_expanded, is_match)
+      @model.insert(place, inserted.node, @issued.size, is_expanded, is_match)
+      expect not @issued.has(inserted.node)
+      @issued.push(inserted.node)
+      :change(inserted.change)
+    }
+    :move(number, side, target) => {
+      node = pick(@model, number)
+      place = @place(side, target)
+      if @model.is_inside(place, node) {
+        expect @outline.move(node, place) fails :into_itself
+        return :change(Change {})
+      }
+
+      @model.move(node, place)
+      :change(@outline.move(node, place))
+    }
+    :remove(number) => {
+      node = pick(@model, number)
+      removed = @outline.remove(node)
+      expect removed.values == @model.branch(node).map(item => item.value)
+      @model.remove(node)
+      :change(removed.change)
+    }
+    :expand(number) => {
+      node = pick(@model, number)
+      @model.set_expanded(node, true)
+      :change(@outline.expand(node))
+    }
+    :collapse(number) => {
+      node = pick(@model, number)
+      @model.set_expanded(node, false)
+      :change(@outline.collapse(node))
+    }
+    :toggle(number) => {
+      node = pick(@model, number)
+      @model.set_expanded(node, not @model.items[@model.at(node)].is_expanded)
+      :change(@outline.toggle(node))
+    }
+    :reveal_node(number) => {
+      node = pick(@model, number)
+      if not @model.is_kept(node) {
+        expect @outline.reveal_node(node) fails :filtered_out
+        return :change(Change {})
+      }
+
+      for ancestor in @model.ancestors(node) { @model.set_expanded(ancestor.node, true) }
+      :change(@outline.reveal_node(node))
+    }
+    :set_match(number, is_match) => {
+      node = pick(@model, number)
+      @model.set_match(node, is_match)
+      :change(@outline.set_match(node, is_match))
+    }
+    :filter(period, phase) => {
+      var asked = List<Int>()
+      filtered = @outline.filter(value => {
+        asked.push(value)
+        is_picked(value, period, phase)
+      })
+
+      expect asked == @model.items.map(item => item.value)
+      expect filtered.matches == @model.filter(value => is_picked(value, period, phase))
+      :changes(filtered.changes)
+    }
+    :clear_filter => {
+      _ = @model.filter(_ => true)
+      :changes(@outline.clear_filter())
+    }
+    :forget_shortcuts => {
+      outline.forget_shortcuts(edit @outline)
+      :change(Change {})
+    }
+    :make_packing_due => {
+      outline.make_packing_due(edit @outline)
+      :change(Change {})
+    }
+  }
+}
+
+// Takes a step, and expects its report to name exactly the rows that came and went.
+fn Pair.take_step(edit self, step: Step) {
+  before = copy @model
+  match @apply(step) {
+    :change(change) => expect_change(step, change, before, @model)
+    :changes(changes) => expect_changes(changes, before.visible(), @model.visible())
+  }
+}
+
+fn expect_change(step: Step, change: Change, before: Model, after: Model) {
+  // A row's depth is part of it, so a node that only moves to another level has to be reported.
+  var screen = before.rows().map(row => (row.node, row.depth))
+  visible = after.rows().map(row => (row.node, row.depth))
+  if change.removed is some(range) {
+    expect range.count > 0
+    screen.remove_range(range.start, range.start + range.count)
+  }
+
+  if change.added is some(range) {
+    expect range.count > 0
+    for row in range.start..range.start + range.count { screen.insert(row, visible[row]) }
+  }
+
+  expect screen == visible
+  if step is :move(number, _, _) and after != before {
+    // It's what removing the branch would report, and not the rows that the branch passed.
+    var between = copy before
+    between.remove(pick(before, number))
+    expect without(before.visible(), change.removed) == between.visible()
+    expect without(after.visible(), change.added) == between.visible()
+  } else {
+    expect change.removed is none or change.added is none
+  }
+}
+
 // Expects the ranges to name just the rows that went and came, and a list that applies them to
 // agree.
 fn expect_changes(changes: Changes, before: [NodeId], after: [NodeId]) {
@@ -68,132 +195,9 @@ fn expect_missing(ranges: [RowRange], rows: [NodeId], others: [NodeId]) {
     == rows.filter(node => not others.has(node))
 }
 
-// A filter's changes are checked here, since they aren't one Change.
-fn Pair.apply(edit self, step: Step) -> Change {
-  if @model.items.is_empty() and step is not :insert(_, _, _, _) | :filter(_, _) | :clear_filter {
-    return Change {}
-  }
-
-  match step {
-    :insert(side, number, is_expanded, is_match) => {
-      place = @place(side, number)
-      inserted = @outline.insert(place, @issued.size, is_expanded, is_match)
-      @model.insert(place, inserted.node, @issued.size, is_expanded, is_match)
-      expect not @issued.has(inserted.node)
-      @issued.push(inserted.node)
-      inserted.change
-    }
-    :move(number, side, target) => {
-      node = pick(@model, number)
-      place = @place(side, target)
-      if @model.is_inside(place, node) {
-        expect @outline.move(node, place) fails :into_itself
-        return Change {}
-      }
-
-      @model.move(node, place)
-      @outline.move(node, place)
-    }
-    :remove(number) => {
-      node = pick(@model, number)
-      removed = @outline.remove(node)
-      expect removed.values == @model.branch(node).map(item => item.value)
-      @model.remove(node)
-      removed.change
-    }
-    :expand(number) => {
-      node = pick(@model, number)
-      @model.set_expanded(node, true)
-      @outline.expand(node)
-    }
-    :collapse(number) => {
-      node = pick(@model, number)
-      @model.set_expanded(node, false)
-      @outline.collapse(node)
-    }
-    :toggle(number) => {
-      node = pick(@model, number)
-      @model.set_expanded(node, not @model.items[@model.at(node)].is_expanded)
-      @outline.toggle(node)
-    }
-    :reveal_node(number) => {
-      node = pick(@model, number)
-      if not @model.is_kept(node) {
-        expect @outline.reveal_node(node) fails :filtered_out
-        return Change {}
-      }
-
-      for ancestor in @model.ancestors(node) { @model.set_expanded(ancestor.node, true) }
-      @outline.reveal_node(node)
-    }
-    :set_match(number, is_match) => {
-      node = pick(@model, number)
-      @model.set_match(node, is_match)
-      @outline.set_match(node, is_match)
-    }
-    :filter(period, phase) => {
-      var asked = List<Int>()
-      before = @model.visible()
-      filtered = @outline.filter(value => {
-        asked.push(value)
-        is_picked(value, period, phase)
-      })
-
-      expect asked == @model.items.map(item => item.value)
-      expect filtered.matches == @model.filter(value => is_picked(value, period, phase))
-      expect_changes(filtered.changes, before, @model.visible())
-      Change {}
-    }
-    :clear_filter => {
-      before = @model.visible()
-      _ = @model.filter(_ => true)
-      expect_changes(@outline.clear_filter(), before, @model.visible())
-      Change {}
-    }
-    :forget_shortcuts => {
-      outline.forget_shortcuts(edit @outline)
-      Change {}
-    }
-    :make_packing_due => {
-      outline.make_packing_due(edit @outline)
-      Change {}
-    }
-  }
-}
-
 fn without(take nodes: List<NodeId>, rows: RowRange?) -> List<NodeId> {
   if rows is some(range) { nodes.remove_range(range.start, range.start + range.count) }
   nodes
-}
-
-// Takes a step, and expects its change to name exactly the rows that came and went.
-fn Pair.take_step(edit self, step: Step) {
-  // A row's depth is part of it, so a node that only moves to another level has to be reported.
-  var screen = @model.rows().map(row => (row.node, row.depth))
-  before = copy @model
-  change = @apply(step)
-  if step is :filter(_, _) | :clear_filter { return }
-  visible = @model.rows().map(row => (row.node, row.depth))
-  if change.removed is some(range) {
-    expect range.count > 0
-    screen.remove_range(range.start, range.start + range.count)
-  }
-
-  if change.added is some(range) {
-    expect range.count > 0
-    for row in range.start..range.start + range.count { screen.insert(row, visible[row]) }
-  }
-
-  expect screen == visible
-  if step is :move(number, _, _) and @model != before {
-    // It's what removing the branch would report, and not the rows that the branch passed.
-    var between = copy before
-    between.remove(pick(before, number))
-    expect without(before.visible(), change.removed) == between.visible()
-    expect without(@model.visible(), change.added) == between.visible()
-  } else {
-    expect change.removed is none or change.added is none
-  }
 }
 
 // This isn't a Step, since generated steps would then seldom build much of an outline.
