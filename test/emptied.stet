@@ -1,18 +1,13 @@
 // Empties outlines of a million nodes, and watches the program's memory. A call that recursed would
 // overflow the stack, and one that paid for earlier nodes again would keep this from finishing.
-import outline { Change, NodeId, Outline, RowRange }
+import outline { Change, Outline, RowRange }
 import runtime
 import tasks
 import unix { Process }
-
-const node_count = 1_000_000
+import ./helpers { add_chain, check, node_count }
 
 // The allocator counts up to about 2 MB of its own as in use. A million nodes take over 35 MB.
 const max_bytes_left = 4_000_000
-
-fn check(is_right: Bool, what: Str) {
-  if not is_right { panic("wrong: {what}") }
-}
 
 fn all_rows(count: Size) -> Change { Change { removed: RowRange { start: 0, count } } }
 
@@ -63,9 +58,7 @@ fn texts() {
 
 fn deep() {
   var tree = Outline<Int>.new()
-  top = tree.insert(:end, 0).node
-  var bottom: NodeId = top
-  for n in 1..node_count { bottom = tree.insert(:last_child_of(bottom), n).node }
+  (top, bottom) = add_chain(edit tree)
   _ = tree.reveal_node(bottom)
 
   start = Clock.monotonic()

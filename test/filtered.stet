@@ -1,13 +1,8 @@
 // Filters a million nodes that are side by side, and then a million inside one another. A read that
 // walked the filtered-out nodes, or a filter that climbed from each node, would keep this from
 // finishing.
-import outline { Change, Changes, NodeId, Outline, RowRange }
-
-const node_count = 1_000_000
-
-fn check(is_right: Bool, what: Str) {
-  if not is_right { panic("wrong: {what}") }
-}
+import outline { Change, Changes, Outline, RowRange }
+import ./helpers { add_chain, check, node_count }
 
 fn wide() {
   var tree = Outline<Int>.new()
@@ -43,8 +38,7 @@ fn wide() {
 
 fn deep() {
   var tree = Outline<Int>.new()
-  var bottom: NodeId = tree.insert(:end, 0).node
-  for n in 1..node_count { bottom = tree.insert(:last_child_of(bottom), n).node }
+  (_, bottom) = add_chain(edit tree)
   _ = tree.reveal_node(bottom)
 
   all = RowRange { start: 0, count: node_count }

@@ -1,12 +1,7 @@
 // Puts a million nodes side by side, and then a million inside one another. A call that walked the
 // rows would keep this from finishing, and one that recursed would overflow the stack.
-import outline { NodeId, Outline, RowRange }
-
-const node_count = 1_000_000
-
-fn check(is_right: Bool, what: Str) {
-  if not is_right { panic("wrong: {what}") }
-}
+import outline { Outline, RowRange }
+import ./helpers { add_chain, check, node_count }
 
 fn wide() {
   var tree = Outline<Int>.new()
@@ -29,9 +24,7 @@ fn wide() {
 
 fn deep() {
   var tree = Outline<Int>.new()
-  top = tree.insert(:end, 0).node
-  var bottom: NodeId = top
-  for n in 1..node_count { bottom = tree.insert(:last_child_of(bottom), n).node }
+  (top, bottom) = add_chain(edit tree)
 
   last = node_count - 1
   check(tree.nearest_row(bottom) == 0, "a hidden node's nearest row")

@@ -3,15 +3,16 @@
 import random
 import /bench/plans { Plan }
 import /bench/session { Session }
+import ./helpers { check, node_count }
 
-fn check(name: Str, plan: Plan, expected: Int) {
+fn check_load(name: Str, plan: Plan, expected: Int) {
   var session = Session.build(plan, 0)
   session.run_mix(plan, 100_000)
-  if session.checksum != expected { panic("the {name} has the checksum {session.checksum}") }
+  check(session.checksum == expected, "the {name}'s checksum, {session.checksum}")
 }
 
 fn main() {
   var rng = random.new(1)
-  check("file browser", plans.file_browser(1_000_000, edit rng), -3696695359043796067)
-  check("discussion", plans.discussion(1_000_000, 1, edit rng), -3414108491618829605)
+  check_load("file browser", plans.file_browser(node_count, edit rng), -3696695359043796067)
+  check_load("discussion", plans.discussion(node_count, 1, edit rng), -3414108491618829605)
 }
