@@ -16,10 +16,11 @@
 // Nothing here recurses, since an outline can be deeper than the stack.
 //
 // For proofs, a tree also carries the Hierarchy that it stands for. Each lookup is proved to give
-// that hierarchy's answer, and each edit to keep the two in step. row_tree/rules/ has the rules and
-// lemmas. They can't go in a folder named proofs, which importers aren't given, since the tree's
-// claims name them. The calls are `internal`, since a `proved require` on a `pub` one would make
-// every program that imports this package repeat the whole proof in its release.
+// that hierarchy's answer, and each edit to keep the two in step. row_tree/states.stet says what
+// may be broken partway through an edit, and row_tree/rules/ has the rules and lemmas. They can't
+// go in a folder named proofs, which importers aren't given, since the tree's claims name them. The
+// calls are `internal`, since a `proved require` on a `pub` one would make every program that
+// imports this package repeat the whole proof in its release.
 
 part row_tree/rules/balance
 part row_tree/rules/blocks
@@ -42,6 +43,7 @@ part row_tree/placing
 part row_tree/pool
 part row_tree/reading
 part row_tree/removal
+part row_tree/states
 part row_tree/terms
 
 import masks
@@ -560,7 +562,7 @@ inline fn RowTree.group_with(self, fork: RunId, index: Size) -> (RunId, Size) {
 
     proof {
       cell_is_holder(self, fork, at)
-      tidy_cell(self, fork, at)
+      cell_has_count_and_order(self, fork, at)
     }
 
     prove group.id == @id_at(fork, at), @is_settled(group.id)

@@ -6,18 +6,24 @@ part of row_tree
 // Splits a gap's run if it's full, and returns where the gap is then.
 fn RowTree.make_room(edit self, gap: Spot) -> Spot {
   spec before = old self
-  proved require @is_tidy(),
+  proved require @is_sound_but_loose_or_unbalanced(),
     @is_balanced(),
     @is_editable(gap.run),
     @height(gap.run) == 0,
     gap.index <= @count(gap.run)
-  claim @is_tidy(), @is_balanced(), @keeps_loose_nodes(before), @has_room_at(result, before, gap)
+  claim @is_sound_but_loose_or_unbalanced(),
+    @is_balanced(),
+    @keeps_loose_nodes(before),
+    @has_room_at(result, before, gap)
 
   if @runs[gap.run].count < max_cells { return gap }
 
   // A group's split adds a cell to its fork, so any full forks above it go first, from the top.
   while @is_in_full_fork(gap.run) {
-    invariant @is_tidy(), @is_balanced(), @keeps_loose_nodes(before), @keeps_size(before, gap.run)
+    invariant @is_sound_but_loose_or_unbalanced(),
+      @is_balanced(),
+      @keeps_loose_nodes(before),
+      @keeps_size(before, gap.run)
 
     var group = gap.run
     while @is_in_full_fork(@runs[group].up) {
@@ -41,13 +47,13 @@ fn RowTree.is_in_full_fork(self, run: RunId) -> Bool {
 // Splits a full run that isn't in a full fork, and returns where a gap in it is then.
 fn RowTree.split(edit self, gap: Spot) -> Spot {
   spec before = old self
-  proved require @is_tidy(),
+  proved require @is_sound_but_loose_or_unbalanced(),
     @is_balanced(),
     @is_editable(gap.run),
     gap.index <= max_cells,
     @count(gap.run) == max_cells
   proved require not @is_group(gap.run) or @count(@up(gap.run)) < max_cells
-  claim @is_tidy(),
+  claim @is_sound_but_loose_or_unbalanced(),
     @is_balanced(),
     @keeps_loose_nodes(before),
     @keeps_lower_runs(before, before.height(gap.run))
@@ -68,12 +74,17 @@ fn RowTree.split(edit self, gap: Spot) -> Spot {
 
 // Restores the balance after a run has lost a cell.
 fn RowTree.rebalance(edit self, start: RunId) {
-  proved require @is_tidy(), @is_editable(start), @is_nearly_balanced(start)
-  claim @is_tidy(), @is_balanced(), @keeps_loose_nodes(old self)
+  proved require @is_sound_but_loose_or_unbalanced(),
+    @is_editable(start),
+    @is_nearly_balanced(start)
+  claim @is_sound_but_loose_or_unbalanced(), @is_balanced(), @keeps_loose_nodes(old self)
 
   var id = start
   while @runs[id].kind is :group {
-    invariant @is_tidy(), @is_editable(id), @is_nearly_balanced(id), @keeps_loose_nodes(old self)
+    invariant @is_sound_but_loose_or_unbalanced(),
+      @is_editable(id),
+      @is_nearly_balanced(id),
+      @keeps_loose_nodes(old self)
 
     if @runs[id].count >= min_cells { return }
     fork = @runs[id].up
@@ -87,12 +98,15 @@ fn RowTree.rebalance(edit self, start: RunId) {
 // Gives all of a group's cells to its neighbor if they fit, and otherwise takes one from it.
 fn RowTree.merge_or_borrow(edit self, id: RunId) {
   spec fork = (old self).up(id)
-  proved require @is_tidy(),
+  proved require @is_sound_but_loose_or_unbalanced(),
     @is_editable(id),
     @is_nearly_balanced(id),
     @is_group(id),
     @count(id) < min_cells
-  claim @is_tidy(), @is_editable(fork), @is_nearly_balanced(fork), @keeps_loose_nodes(old self)
+  claim @is_sound_but_loose_or_unbalanced(),
+    @is_editable(fork),
+    @is_nearly_balanced(fork),
+    @keeps_loose_nodes(old self)
 
   proof group_has_fork(self, id)
   prove @is_settled(fork)
@@ -112,9 +126,11 @@ fn RowTree.merge_or_borrow(edit self, id: RunId) {
 fn RowTree.share(edit self, left: RunId, right: RunId, left_count: Size) {
   spec before = old self
   spec count = before.count(left) + before.count(right)
-  proved require @is_tidy(), @are_neighbors(left, right), @is_settled_except(left, right)
+  proved require @is_sound_but_loose_or_unbalanced(),
+    @are_neighbors(left, right),
+    @is_settled_except(left, right)
   proved require left_count <= max_cells, 0 <= count - left_count <= max_cells
-  claim @is_tidy(),
+  claim @is_sound_but_loose_or_unbalanced(),
     @only_shares(before, left, right),
     @count(left) == left_count,
     @is_tallied(left),
@@ -122,7 +138,7 @@ fn RowTree.share(edit self, left: RunId, right: RunId, left_count: Size) {
   claim @is_settled_except(left, right), @start(right) == @stop(left)
 
   while @runs[left].count != left_count {
-    invariant @is_tidy(), @only_shares(before, left, right)
+    invariant @is_sound_but_loose_or_unbalanced(), @only_shares(before, left, right)
 
     @transfer(left, right, @runs[left].count > left_count)
   }
@@ -141,11 +157,13 @@ fn RowTree.share(edit self, left: RunId, right: RunId, left_count: Size) {
 fn RowTree.transfer(edit self, left: RunId, right: RunId, is_rightward: Bool) {
   spec before = old self
   spec step = if is_rightward { -1 } else { 1 }
-  proved require @is_tidy(),
+  proved require @is_sound_but_loose_or_unbalanced(),
     @are_neighbors(left, right),
     0 <= @count(left) + step <= max_cells,
     0 <= @count(right) - step <= max_cells
-  claim @is_tidy(), @only_shares(before, left, right), @count(left) == before.count(left) + step
+  claim @is_sound_but_loose_or_unbalanced(),
+    @only_shares(before, left, right),
+    @count(left) == before.count(left) + step
 
   proof {
     group_has_fork(self, left)
@@ -164,7 +182,7 @@ fn RowTree.transfer(edit self, left: RunId, right: RunId, is_rightward: Bool) {
   spec boundary = if is_rightward { before.bound(left, end.index) } else { before.bound(right, 1) }
   @stops = proof_only(@stops.set(left, boundary))
   @starts = proof_only(@starts.set(right, boundary))
-  proof transfer_keeps_tidy(Transfer { before, between, after: self, left, right, from, to })
+  proof transfer_keeps_families(Transfer { before, between, after: self, left, right, from, to })
 }
 
 // Takes a cell out of a group, and its rows out of that group's own cell.
@@ -214,12 +232,12 @@ inline fn RowTree.put_with_rows(edit self, to: Spot, cell: Cell, rows: Int) {
 
 fn RowTree.recount_siblings(edit self, run: RunId) {
   spec before = old self
-  proved require @is_tidy(),
+  proved require @is_sound_but_loose_or_unbalanced(),
     every id: Int {
       if @height(id) < @height(run) { @is_settled(id) }
     }
 
-  claim @is_tidy(),
+  claim @is_sound_but_loose_or_unbalanced(),
     @is_tallied(run),
     every id: Int { id == run or @is_tallied(id) == before.is_tallied(id) }
 
@@ -246,12 +264,12 @@ fn RowTree.gap_after(self, group: RunId) -> Spot {
 // Adds an empty group to a fork that has room for it.
 fn RowTree.add_group_after(edit self, left: RunId) -> RunId {
   spec before = old self
-  proved require @is_tidy(),
+  proved require @is_sound_but_loose_or_unbalanced(),
     @is_editable(left),
     @is_group(left),
     @count(@up(left)) < max_cells,
     @is_nearly_balanced(@up(left))
-  claim @is_tidy(),
+  claim @is_sound_but_loose_or_unbalanced(),
     @are_neighbors(left, result),
     @is_settled_except(result, result),
     @count(result) == 0
@@ -268,7 +286,7 @@ fn RowTree.add_group_after(edit self, left: RunId) -> RunId {
   @put_cell(gap, @group_cell(right))
   prove @item_leads_back(gap.run, gap.index - 1), @item_leads_back(gap.run, gap.index)
   prove @keeps_runs(before, gap.run, right)
-  proof empty_group_keeps_tidy(before, self, gap, right)
+  proof empty_group_keeps_families(before, self, gap, right)
   right
 }
 
@@ -276,12 +294,15 @@ fn RowTree.add_group_after(edit self, left: RunId) -> RunId {
 fn RowTree.remove_group(edit self, group: RunId) {
   spec before = old self
   spec fork = before.up(group)
-  proved require @is_tidy(),
+  proved require @is_sound_but_loose_or_unbalanced(),
     @is_editable(group),
     @is_group(group),
     @count(group) == 0,
     @is_settled_except(group, group)
-  claim @is_tidy(), @is_editable(fork), @is_nearly_balanced(fork), @keeps_loose_nodes(before)
+  claim @is_sound_but_loose_or_unbalanced(),
+    @is_editable(fork),
+    @is_nearly_balanced(fork),
+    @keeps_loose_nodes(before)
 
   proof {
     group_has_fork(self, group)
@@ -297,18 +318,18 @@ fn RowTree.remove_group(edit self, group: RunId) {
   prove @took_over(taken, fork, fork)
   prove @keeps_runs(before, fork, group)
   prove before.keeps_runs(self, fork, group)
-  proof empty_group_keeps_tidy(self, before, spot, group)
+  proof empty_group_keeps_families(self, before, spot, group)
 }
 
 // Moves all of a head's cells to a new group below it, and returns that group.
 fn RowTree.push_down(edit self, head: RunId) -> RunId {
   spec before = old self
-  proved require @is_tidy(),
+  proved require @is_sound_but_loose_or_unbalanced(),
     @is_balanced(),
     @is_editable(head),
     not @is_group(head),
     @count(head) == max_cells
-  claim @is_tidy(),
+  claim @is_sound_but_loose_or_unbalanced(),
     @is_nearly_balanced(head),
     @count(head) == 1,
     @keeps_loose_nodes(before),
@@ -327,7 +348,7 @@ fn RowTree.push_down(edit self, head: RunId) -> RunId {
   prove @keeps_runs(before, head, group), @took_over(before, group, head)
   @add_to_cell(Spot { run: head, index: 0 }, @rows_in(group))
   prove @keeps_runs(before, head, group), @took_over(before, group, head), @item_leads_back(head, 0)
-  proof only_group_keeps_tidy(before, self, head, group)
+  proof only_group_keeps_families(before, self, head, group)
   prove @is_settled_except(head, head)
   @recount_siblings(head)
   group
@@ -336,17 +357,17 @@ fn RowTree.push_down(edit self, head: RunId) -> RunId {
 // Replaces a head's only group with that group's cells.
 fn RowTree.pull_up(edit self, head: RunId) {
   spec before = old self
-  proved require @is_tidy(),
+  proved require @is_sound_but_loose_or_unbalanced(),
     @is_settled_except(head, head),
     @is_editable(head),
     not @is_group(head),
     @count(head) == 1,
     @height(head) > 0
-  claim @is_tidy(), @is_balanced(), @keeps_loose_nodes(before)
+  claim @is_sound_but_loose_or_unbalanced(), @is_balanced(), @keeps_loose_nodes(before)
 
   proof {
     cell_is_holder(self, head, 0)
-    tidy_cell(self, head, 0)
+    cell_has_count_and_order(self, head, 0)
   }
 
   prove @is_settled(@id_at(head, 0)), @run_is_nested(head)
@@ -359,5 +380,5 @@ fn RowTree.pull_up(edit self, head: RunId) {
   prove @took_over(handed, head, head)
   prove @keeps_runs(before, head, group), @took_over(before, head, group)
   prove before.keeps_runs(self, head, group), before.took_over(self, group, head)
-  proof only_group_keeps_tidy(self, before, head, group)
+  proof only_group_keeps_families(self, before, head, group)
 }

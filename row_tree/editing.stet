@@ -12,7 +12,7 @@ pub type Place = first_in(Slot) | last_in(Slot) | before(Slot) | after(Slot)
 // ancestor may come or go.
 simd fn RowTree.add_rows(edit self, start: Spot, rows: Int) -> Size? {
   spec before = old self
-  proved require @is_rooted(),
+  proved require @is_sound_in_links_only(),
     @holds(start.run, start.index),
     @is_counted_above(start.run),
     @keeps_holder(start.run, rows)
@@ -223,7 +223,8 @@ inline fn RowTree.set_state(edit self, slot: Slot, spot: Spot, is_open: Bool) {
     spot.run == @node_run(slot),
     spot.index == @node_index(slot),
     @hierarchy.is_open(slot) != is_open
-  claim @is_arranged(), identical(@hierarchy, before.hierarchy.with_state(slot, is_open))
+  claim @is_sound_but_row_counts(),
+    identical(@hierarchy, before.hierarchy.with_state(slot, is_open))
   claim @keeps_ups(before),
     @keeps_runs(before, nothing, nothing),
     spot.run == @node_run(slot),
@@ -369,7 +370,7 @@ internal fn RowTree.insert(
 inline fn RowTree.add_node(edit self, slot: Slot, is_open: Bool, is_match: Bool) -> Cell {
   spec before = old self
   proved require @is_sound(), not @hierarchy.has(slot), slot <= @hierarchy.size
-  claim @is_sound_but(slot), @has_added_node(before, slot, is_open, is_match)
+  claim @is_sound_but_one_loose(slot), @has_added_node(before, slot, is_open, is_match)
   claim result.id == slot,
     not result.is_group(),
     result.is_open() == is_open,

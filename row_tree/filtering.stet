@@ -58,10 +58,10 @@ inline fn RowTree.flip_match(edit self, slot: Slot, is_match: Bool) -> RowRange?
     @mark(spot, true)
     prove @total(@head(slot)) == 0, @only_owes(spot, 1)
     range = @add_branch_rows(spot, 1)
-    prove @is_counted(), @is_arranged()
+    prove @is_counted(), @is_sound_but_row_counts()
   } else {
     range = @add_branch_rows(spot, -1)
-    prove @total(@head(slot)) == 0, @is_arranged()
+    prove @total(@head(slot)) == 0, @is_sound_but_row_counts()
     @mark(spot, false)
     prove @total(@head(slot)) == 0, @is_counted()
   }
@@ -75,8 +75,8 @@ inline fn RowTree.mark(edit self, spot: Spot, is_match: Bool) {
   spec before = old self
   spec slot = before.cell_at(spot.run, spot.index).id
   spec is_open = before.hierarchy.is_open(slot)
-  proved require @is_arranged(), @holds(spot.run, spot.index), @height(spot.run) == 0
-  claim @is_arranged(),
+  proved require @is_sound_but_row_counts(), @holds(spot.run, spot.index), @height(spot.run) == 0
+  claim @is_sound_but_row_counts(),
     @only_flags_differ(before, slot, is_open, is_match),
     @keeps_runs(before, nothing, nothing)
   claim @hierarchy.only_matches_differ(before.hierarchy)
@@ -184,7 +184,9 @@ internal fn RowTree.match_only(edit self, matches: [Slot]) -> (List<RowRange>, L
 // Makes these nodes match, and no others, and leaves the counts as they are.
 inline fn RowTree.mark_only(edit self, spots: [Spot], matches: [Slot]) {
   spec before = old self
-  proved require @is_arranged(), @has_all_cells(spots), every slot in matches { @has(slot) }
+  proved require @is_sound_but_row_counts(),
+    @has_all_cells(spots),
+    every slot in matches { @has(slot) }
   claim @is_remarked(before), @has_matches(before.hierarchy, matches)
 
   for at, spot in spots {
@@ -215,7 +217,7 @@ inline fn RowTree.mark_only(edit self, spots: [Spot], matches: [Slot]) {
 // Gives every cell the rows that it should take up. Going backward, the run below a cell has its
 // total before the cell needs it.
 inline fn RowTree.recount_all(edit self, spots: [Spot]) {
-  proved require @is_arranged(), @has_all_cells(spots), @goes_down(spots)
+  proved require @is_sound_but_row_counts(), @has_all_cells(spots), @goes_down(spots)
   claim @is_sound()
 
   for at, spot in reverse spots {

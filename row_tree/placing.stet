@@ -6,7 +6,7 @@ part of row_tree
 // slot and its flags.
 fn RowTree.attach(edit self, cell: Cell, place: Place) -> RowRange? {
   spec slot = cell.id
-  proved require @is_sound_but(slot),
+  proved require @is_sound_but_one_loose(slot),
     place.is_in(@hierarchy),
     place.anchor() != slot,
     not @hierarchy.is_within(place.parent(@hierarchy), slot)
@@ -45,8 +45,11 @@ inline fn RowTree.renewed(self, take cell: Cell) -> Cell {
 
 // Returns the gap for a place, in a run that has room for another node.
 inline fn RowTree.room_at(edit self, place: Place) -> Spot {
-  proved require @is_intact(), @can_find(place)
-  claim @is_orderly(), @is_balanced(), @heads_are_filled(result.run), @keeps_loose_nodes(old self)
+  proved require @is_sound_but_any_loose(), @can_find(place)
+  claim @is_sound_but_loose_unbalanced_or_empty(),
+    @is_balanced(),
+    @heads_are_filled(result.run),
+    @keeps_loose_nodes(old self)
   claim @is_gap_at(result, place), @count(result.run) < max_cells
 
   :first_in(anchor) | :last_in(anchor) | :before(anchor) | :after(anchor) = place
@@ -55,7 +58,7 @@ inline fn RowTree.room_at(edit self, place: Place) -> Spot {
 
 // Returns the gap for a place, or none if it's under a node that has no children yet.
 fn RowTree.gap_at(self, place: Place) -> Spot? {
-  proved require @is_intact(), @can_find(place)
+  proved require @is_sound_but_any_loose(), @can_find(place)
   claim if result is some(gap) {
     @is_gap_at(gap, place)
   } else {
@@ -76,7 +79,7 @@ fn RowTree.gap_at(self, place: Place) -> Spot? {
         invariant @is_used(run), @owner(run) == parent, @start(run) == 0
 
         proof {
-          tidy_cell(self, run, 0)
+          cell_has_count_and_order(self, run, 0)
           cell_is_holder(self, run, 0)
         }
 
@@ -110,11 +113,11 @@ fn RowTree.gap_at(self, place: Place) -> Spot? {
 // Gives a node that has no children an empty head, and returns the gap in it.
 fn RowTree.add_head(edit self, slot: Slot) -> Spot {
   spec before = old self
-  proved require @is_intact(),
+  proved require @is_sound_but_any_loose(),
     @hierarchy.has(slot),
     @head(slot) == nothing,
     not @loose_nodes.at(slot)
-  claim @is_orderly(), @is_balanced(), @heads_are_filled(result.run)
+  claim @is_sound_but_loose_unbalanced_or_empty(), @is_balanced(), @heads_are_filled(result.run)
   claim @is_used(result.run),
     @count(result.run) == 0,
     result.index == 0,
@@ -143,13 +146,13 @@ fn RowTree.add_head(edit self, slot: Slot) -> Spot {
 // Frees the head of a node that has lost its last child.
 inline fn RowTree.remove_head(edit self, head: RunId) {
   spec before = old self
-  proved require @is_orderly(),
+  proved require @is_sound_but_loose_unbalanced_or_empty(),
     @is_balanced(),
     @heads_are_filled(head),
     @is_editable(head),
     @count(head) == 0,
     head != top
-  claim @is_intact()
+  claim @is_sound_but_any_loose()
 
   proof run_has_holder(self, head)
   prove @is_settled(head), @run_is_owned(head), @run_is_nested(head), @owns_head(@owner(head))
@@ -166,7 +169,7 @@ inline fn RowTree.remove_head(edit self, head: RunId) {
 inline fn RowTree.put_node(edit self, gap: Spot, cell: Cell) {
   spec before = old self
   spec id = gap.run
-  proved require @is_orderly(),
+  proved require @is_sound_but_loose_unbalanced_or_empty(),
     @is_balanced(),
     @heads_are_filled(id),
     @only_loose_node(cell.id),
@@ -209,7 +212,7 @@ inline fn RowTree.put_node(edit self, gap: Spot, cell: Cell) {
 // and keeps its descendants.
 fn RowTree.detach(edit self, slot: Slot) -> RowRange? {
   proved require @is_sound(), @has(slot)
-  claim @is_sound_but(slot),
+  claim @is_sound_but_one_loose(slot),
     identical(@hierarchy, (old @hierarchy).detached(slot)),
     covers_with_ancestors(result, old @hierarchy, slot)
 
@@ -232,14 +235,14 @@ fn RowTree.detach(edit self, slot: Slot) -> RowRange? {
 inline fn RowTree.take_node(edit self, spot: Spot, _slot: Slot) {
   spec before = old self
   spec id = spot.run
-  proved require @is_arranged(),
+  proved require @is_sound_but_row_counts(),
     @has(_slot),
     id == @node_run(_slot),
     spot.index == @node_index(_slot)
   proved require @only_owes(spot, @owed(id, spot.index)),
     @offset(id, spot.index + 1) == @offset(id, spot.index)
   claim identical(@hierarchy, before.hierarchy.detached(_slot))
-  claim @is_orderly(),
+  claim @is_sound_but_loose_unbalanced_or_empty(),
     @is_nearly_balanced(id),
     @heads_are_filled(id),
     @only_loose_node(_slot),

@@ -24,7 +24,7 @@ internal fn RowTree.remove(edit self, slot: Slot) -> (List<Slot>, RowRange?) {
 
 fn RowTree.free_branch(edit self, slot: Slot) -> List<Slot> {
   spec before = old self
-  proved require @is_sound_but(slot)
+  proved require @is_sound_but_one_loose(slot)
   claim @is_sound(), identical(@hierarchy, before.hierarchy.without(slot))
   claim every other: Slot {
     result.has(other) == (before.has(other) and before.hierarchy.is_within(other, slot))
@@ -65,7 +65,9 @@ inline fn RowTree.free_next(
   edit sweep: ProofOnly<Sweep>,
 ) {
   spec was = (old sweep).tree
-  proved require was.is_sound_but(sweep.slot), @homes == was.homes, identical(@heights, was.heights)
+  proved require was.is_sound_but_one_loose(sweep.slot),
+    @homes == was.homes,
+    identical(@heights, was.heights)
   proved require sweep.has_found(slots), sweep.has_stack(pending), @is_swept(sweep)
   claim identical(sweep.tree, was),
     sweep.slot == (old sweep).slot,

@@ -2,9 +2,6 @@
 
 part of row_tree
 
-// Whether the tree stores its hierarchy correctly. The parts of that are defined in rules/.
-pub spec fn RowTree.is_sound(self) -> Bool { @is_arranged() and @is_counted() }
-
 pub spec fn RowTree.has(self, slot: Int) -> Bool { @hierarchy.has(slot) and slot != root }
 
 // Whether a range has these rows, or is none because they're hidden or there aren't any.

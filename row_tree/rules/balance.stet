@@ -153,7 +153,7 @@ proof fn transfer_moves_cell(transfer: Transfer, id: Int, index: Int) {
     == before.offset(source.0, source.1 + 1) - before.offset(source.0, source.1) + gain
 }
 
-proof fn transfer_keeps_tidy(transfer: Transfer) {
+proof fn transfer_keeps_families(transfer: Transfer) {
   spec boundary = if transfer.from.run == transfer.left {
     transfer.before.bound(transfer.left, transfer.from.index)
   } else {
@@ -161,7 +161,7 @@ proof fn transfer_keeps_tidy(transfer: Transfer) {
   }
 
   require transfer.is_made(),
-    transfer.before.is_tidy(),
+    transfer.before.is_sound_but_loose_or_unbalanced(),
     transfer.after.is_linked(),
     every id: Int { not transfer.after.loose_groups.at(id) }
   require every id: Int {
@@ -175,7 +175,7 @@ proof fn transfer_keeps_tidy(transfer: Transfer) {
 
   require transfer.after.keeps_loose_nodes(transfer.before)
 
-  claim transfer.after.is_tidy(),
+  claim transfer.after.is_sound_but_loose_or_unbalanced(),
     transfer.after.only_shares(transfer.before, transfer.left, transfer.right)
 
   Transfer { before, between, after, left, right, from, .. } = transfer
@@ -254,8 +254,8 @@ proof fn bounds_rise(tree: RowTree, id: Int, from: Int, to: Int) {
   if from < to { bounds_rise(tree, id, from, to - 1) }
 }
 
-// Two trees that differ by an empty group are both tidy if either is.
-proof fn empty_group_keeps_tidy(less: RowTree, more: RowTree, spot: Spot, group: RunId) {
+// An empty group makes no difference to anything but the balance.
+proof fn empty_group_keeps_families(less: RowTree, more: RowTree, spot: Spot, group: RunId) {
   spec fork = spot.run
 
   require less.is_linked(),
@@ -279,7 +279,7 @@ proof fn empty_group_keeps_tidy(less: RowTree, more: RowTree, spot: Spot, group:
       == less.offset(fork, if index <= spot.index { index } else { index - 1 })
   }
 
-  claim less.is_tidy() == more.is_tidy()
+  claim less.is_sound_but_loose_or_unbalanced() == more.is_sound_but_loose_or_unbalanced()
 
   prove more.item_leads_back(fork, spot.index), less.count(group) == 0, less.run_is_owned(fork)
   prove every index in 0..more.count(fork) {
@@ -308,31 +308,31 @@ proof fn empty_group_keeps_tidy(less: RowTree, more: RowTree, spot: Spot, group:
     if less.is_used(id) { more.run_is_nested(id) == less.run_is_nested(id) }
   }
 
-  if less.is_tidy() {
+  if less.is_sound_but_loose_or_unbalanced() {
     bounds_rise(less, fork, 0, spot.index)
     prove every id: Int {
-      every index in 0..more.count(id) { more.cell_is_tidy(id, index) }
+      every index in 0..more.count(id) { more.cell_is_counted_and_ordered(id, index) }
     } by {
       if id != fork or index != spot.index {
         at = if id == fork and index > spot.index { index - 1 } else { index }
-        prove less.cell_is_tidy(id, at), more.keeps_cell(less, id, index, id, at)
+        prove less.cell_is_counted_and_ordered(id, at), more.keeps_cell(less, id, index, id, at)
       }
     }
 
-    cells_make_tidy(more)
+    cells_give_counts_and_order(more)
   }
 
-  if more.is_tidy() {
+  if more.is_sound_but_loose_or_unbalanced() {
     prove every id: Int {
-      every index in 0..less.count(id) { less.cell_is_tidy(id, index) }
+      every index in 0..less.count(id) { less.cell_is_counted_and_ordered(id, index) }
     }
 
-    cells_make_tidy(less)
+    cells_give_counts_and_order(less)
   }
 }
 
 // So are two trees that differ in whether a head's cells are in a group of their own.
-proof fn only_group_keeps_tidy(less: RowTree, more: RowTree, head: RunId, group: RunId) {
+proof fn only_group_keeps_families(less: RowTree, more: RowTree, head: RunId, group: RunId) {
   require less.is_linked(),
     more.is_linked(),
     more.has_extra_group(less, head, group),
@@ -343,7 +343,7 @@ proof fn only_group_keeps_tidy(less: RowTree, more: RowTree, head: RunId, group:
     more.height(head) > 0,
     more.id_at(head, 0) == group,
     more.total(head) == more.total(group)
-  claim less.is_tidy() == more.is_tidy()
+  claim less.is_sound_but_loose_or_unbalanced() == more.is_sound_but_loose_or_unbalanced()
 
   prove more.item_leads_back(head, 0),
     less.count(group) == 0,
@@ -366,7 +366,7 @@ proof fn only_group_keeps_tidy(less: RowTree, more: RowTree, head: RunId, group:
     }
   }
 
-  if less.is_tidy() {
+  if less.is_sound_but_loose_or_unbalanced() {
     prove less.run_is_nested(head)
     prove every id: Int {
       if more.is_used(id) { more.run_is_nested(id) }
@@ -377,18 +377,19 @@ proof fn only_group_keeps_tidy(less: RowTree, more: RowTree, head: RunId, group:
     }
 
     prove every id: Int {
-      every index in 0..more.count(id) { more.cell_is_tidy(id, index) }
+      every index in 0..more.count(id) { more.cell_is_counted_and_ordered(id, index) }
     } by {
       if id != head {
         run = if id == group { head } else { id }
-        prove less.cell_is_tidy(run, index), more.keeps_cell(less, id, index, run, index)
+        prove less.cell_is_counted_and_ordered(run, index),
+          more.keeps_cell(less, id, index, run, index)
       }
     }
 
-    cells_make_tidy(more)
+    cells_give_counts_and_order(more)
   }
 
-  if more.is_tidy() {
+  if more.is_sound_but_loose_or_unbalanced() {
     prove more.run_is_nested(head), more.run_is_nested(group)
     prove every id: Int {
       if less.is_used(id) { less.run_is_nested(id) }
@@ -400,13 +401,14 @@ proof fn only_group_keeps_tidy(less: RowTree, more: RowTree, head: RunId, group:
     }
 
     prove every id: Int {
-      every index in 0..less.count(id) { less.cell_is_tidy(id, index) }
+      every index in 0..less.count(id) { less.cell_is_counted_and_ordered(id, index) }
     } by {
       run = if id == head { group } else { id }
-      prove more.cell_is_tidy(run, index), more.keeps_cell(less, run, index, id, index)
+      prove more.cell_is_counted_and_ordered(run, index),
+        more.keeps_cell(less, run, index, id, index)
     }
 
-    cells_make_tidy(less)
+    cells_give_counts_and_order(less)
   }
 }
 

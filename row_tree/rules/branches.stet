@@ -4,7 +4,7 @@ part of row_tree
 
 // A run's gaps are in order among the rows of its family.
 proof fn rows_rise(tree: RowTree, id: Int, from: Int, to: Int) {
-  require tree.is_arranged(), tree.is_used(id), 0 <= from <= to <= tree.count(id)
+  require tree.is_sound_but_row_counts(), tree.is_used(id), 0 <= from <= to <= tree.count(id)
   claim 0
     <= tree.rows_to(id, from)
     <= tree.rows_to(id, to)
@@ -19,7 +19,7 @@ proof fn rows_rise(tree: RowTree, id: Int, from: Int, to: Int) {
 }
 
 proof fn run_fits_family(tree: RowTree, id: Int) {
-  require tree.is_arranged(), tree.is_used(id)
+  require tree.is_sound_but_row_counts(), tree.is_used(id)
   decreases tree.forks_above(id)
   claim 0 <= tree.start(id), tree.stop(id) <= tree.hierarchy.children(tree.owner(id)).size
 
@@ -50,7 +50,7 @@ proof fn branch_leads_up(tree: RowTree, spot: Spot, node: Int) {
   spec shape = tree.hierarchy
   spec next = if tree.is_group(id) { node } else { tree.owner(id) }
 
-  require tree.is_arranged(), tree.spans_branch(spot, node)
+  require tree.is_sound_but_row_counts(), tree.spans_branch(spot, node)
 
   claim tree.due_total(id) >= shape.span(node)
   claim if id != top
@@ -89,7 +89,7 @@ spec fn RowTree.keeps_ends_from(self, before: RowTree, run: Int) -> Bool {
 }
 
 proof fn deeper_ends_keep_climb(before: RowTree, after: RowTree, run: Int, id: Int, index: Int) {
-  require before.is_rooted(),
+  require before.is_sound_in_links_only(),
     after.keeps_ends_from(before, run),
     before.holds(id, index),
     not before.is_deeper(id, run)
@@ -104,7 +104,7 @@ proof fn deeper_ends_keep_climb(before: RowTree, after: RowTree, run: Int, id: I
 
 // The counts are right either before a node's rows are subtracted, or after they're added.
 spec fn RowTree.can_lift(self, start: Spot, rows: Int) -> Bool {
-  @is_arranged()
+  @is_sound_but_row_counts()
     and @holds(start.run, start.index)
     and @only_owes(start, max(rows, 0))
     and @offset(start.run, start.index + 1) - @offset(start.run, start.index) == max(-rows, 0)
@@ -165,10 +165,10 @@ proof fn lifting_knows_total(
   require before.can_lift(start, rows), tree.is_lifting(before, start, rows, spot, count)
   claim tree.total(spot.run) == before.due_total(spot.run) - if rows < 0 { 0 } else { count }
   claim tree.climbed(spot.run, spot.index) == before.climbed(spot.run, spot.index),
-    tree.is_arranged()
+    tree.is_sound_but_row_counts()
 
   // This comes first, since it's slow to find among the facts below.
-  ends_keep_arranged(before, tree)
+  ends_only_affect_row_counts(before, tree)
   deeper_ends_keep_climb(before, tree, spot.run, spot.run, spot.index)
   if rows < 0 {
     offset_lacks_debt(before, start, 0, spot.run, before.count(spot.run))
@@ -206,7 +206,7 @@ proof fn lifting_climbs(
   claim not cell.is_group() or cell.is_open()
 
   // This comes first, since it's slow to find among the facts below.
-  ends_keep_arranged(before, earlier)
+  ends_only_affect_row_counts(before, earlier)
   run_leads_up(before, spot.run)
   cell_is_holder(before, before.up(spot.run), before.up_index(spot.run))
   step = if rows < 0 { -count } else { count }

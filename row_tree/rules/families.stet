@@ -105,16 +105,6 @@ spec fn RowTree.families_are_whole(self) -> Bool {
     }
 }
 
-// Whether all is right but the balance and the forks' counts of siblings.
-spec fn RowTree.is_tidy(self) -> Bool {
-  @is_linked()
-    and @heads_are_filled(nothing)
-    and @is_nested()
-    and @nodes_are_in_order()
-    and @families_are_whole()
-    and @is_counted()
-}
-
 spec fn RowTree.is_tallied(self, id: Int) -> Bool {
   @height(id) <= 0 or @count(id) == 0 or @tally(id) == @stop(id) - @start(id)
 }
@@ -209,7 +199,7 @@ spec fn RowTree.displacement(self, id: Int, index: Int) -> Int {
   @bound(id, index) - if @height(id) > 0 { @start(item) } else { @hierarchy.index(item) }
 }
 
-spec fn RowTree.cell_is_tidy(self, id: Int, index: Int) -> Bool {
+spec fn RowTree.cell_is_counted_and_ordered(self, id: Int, index: Int) -> Bool {
   @owed(id, index) == 0 and @displacement(id, index) == 0
 }
 
@@ -225,20 +215,20 @@ spec fn RowTree.keeps_cell(
     and @displacement(id, index) == before.displacement(old_id, old_index)
 }
 
-proof fn cells_make_tidy(tree: RowTree) {
+proof fn cells_give_counts_and_order(tree: RowTree) {
   require tree.is_linked(),
     tree.heads_are_filled(nothing),
     tree.runs_are_nested(),
     tree.families_are_whole()
   require every id: Int { not tree.loose_groups.at(id) }
   require every id: Int {
-    every index in 0..tree.count(id) { tree.cell_is_tidy(id, index) }
+    every index in 0..tree.count(id) { tree.cell_is_counted_and_ordered(id, index) }
   }
 
-  claim tree.is_tidy()
+  claim tree.is_sound_but_loose_or_unbalanced()
 }
 
-proof fn tidy_cell(tree: RowTree, id: Int, index: Int) {
-  require tree.is_tidy(), tree.holds(id, index)
-  claim tree.cell_is_tidy(id, index)
+proof fn cell_has_count_and_order(tree: RowTree, id: Int, index: Int) {
+  require tree.is_sound_but_loose_or_unbalanced(), tree.holds(id, index)
+  claim tree.cell_is_counted_and_ordered(id, index)
 }

@@ -81,7 +81,7 @@ proof fn sweep_lists_all_cells(sweep: Sweep, slots: [Slot], spots: [Spot]) {
 
 // Whether nothing has changed but which nodes match, which the counts don't show yet.
 spec fn RowTree.is_remarked(self, before: RowTree) -> Bool {
-  @is_arranged()
+  @is_sound_but_row_counts()
     and @hierarchy.only_matches_differ(before.hierarchy)
     and @keeps_runs(before, nothing, nothing)
 }

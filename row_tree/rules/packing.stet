@@ -346,7 +346,7 @@ proof fn copied_cell_is_sound(tree: RowTree, copying: Copying, id: Int, index: I
     copying.target(from) == id,
     copying.target(nothing) == nothing
   cell_is_holder(was, from, index)
-  tidy_cell(was, from, index)
+  cell_has_count_and_order(was, from, index)
   if was.height(from) > 0 {
     every_run_is_copied(tree, copying, was.id_at(from, index))
   } else {
@@ -380,9 +380,12 @@ proof fn copied_run_is_sound(tree: RowTree, copying: Copying, id: Int) {
 
 // Whether it's sound but for its ends, and each run comes after the one above it.
 spec fn RowTree.is_packed(self) -> Bool {
-  @is_rooted() and @nodes_are_in_order() and @families_are_whole() and every id in 0..@runs.size {
-    @is_used(id) and @count(id) >= max(@fewest_cells(id), 1) and (id == top or @up(id) < id)
-  }
+  @is_sound_in_links_only()
+    and @nodes_are_in_order()
+    and @families_are_whole()
+    and every id in 0..@runs.size {
+      @is_used(id) and @count(id) >= max(@fewest_cells(id), 1) and (id == top or @up(id) < id)
+    }
 }
 
 proof fn whole_copy_is_packed(tree: RowTree, copying: Copying) {

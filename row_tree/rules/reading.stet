@@ -79,7 +79,7 @@ proof fn cell_leads_down(tree: RowTree, id: Int, index: Int) {
   }
 
   cell_is_holder(tree, id, index)
-  tidy_cell(tree, id, index)
+  cell_has_count_and_order(tree, id, index)
   shortcut_shows_children(tree, id, index)
   offset_counts_rows(tree, id, index)
   offset_counts_rows(tree, id, index + 1)
@@ -163,7 +163,7 @@ proof fn holder_has_rows(tree: RowTree, id: Int, index: Int) {
   rows_rise(tree, id, 0, index)
   rows_rise(tree, id, index + 1, tree.count(id))
   offset_counts_rows(tree, id, tree.count(id))
-  tidy_cell(tree, tree.up(id), tree.up_index(id))
+  cell_has_count_and_order(tree, tree.up(id), tree.up_index(id))
 }
 
 proof fn successor_has_next_row(tree: RowTree, id: Int, index: Int) {

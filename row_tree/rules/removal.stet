@@ -76,7 +76,7 @@ proof fn visiting_advances_sweep(
   require if sweep.slot == root {
     sweep.tree.is_sound()
   } else {
-    sweep.tree.is_sound_but(sweep.slot)
+    sweep.tree.is_sound_but_one_loose(sweep.slot)
   },
     sweep.has_found(slots),
     identical(next, sweep.after(spot))
@@ -115,7 +115,7 @@ proof fn visiting_advances_sweep(
 }
 
 proof fn sweep_finishes_run(sweep: Sweep, slots: [Slot], id: Int) {
-  require sweep.tree.is_sound_but(sweep.slot),
+  require sweep.tree.is_sound_but_one_loose(sweep.slot),
     sweep.has_found(slots),
     sweep.has_stack([]),
     sweep.is_doomed(id)
@@ -151,7 +151,7 @@ spec fn RowTree.is_kept_or_freed(self, before: RowTree, id: Int) -> Bool {
 }
 
 proof fn sweep_finds_branch(sweep: Sweep, slots: [Slot]) {
-  require sweep.tree.is_sound_but(sweep.slot), sweep.has_found(slots), sweep.has_stack([])
+  require sweep.tree.is_sound_but_one_loose(sweep.slot), sweep.has_found(slots), sweep.has_stack([])
   claim every id: Int {
     sweep.is_doomed(id) == (sweep.done(id) == sweep.tree.count(id))
   }
@@ -177,7 +177,7 @@ proof fn sweep_finds_branch(sweep: Sweep, slots: [Slot]) {
 }
 
 proof fn dropping_branch_keeps_sound(before: RowTree, after: RowTree, slot: Slot) {
-  require before.is_sound_but(slot),
+  require before.is_sound_but_one_loose(slot),
     after.has_blocks(),
     after.spare_runs_are_sound(),
     after.only_loose_node(root)
@@ -214,14 +214,14 @@ proof fn dropping_branch_keeps_sound(before: RowTree, after: RowTree, slot: Slot
 
   prove every id: Int {
     every index in 0..after.count(id) {
-      after.cell_is_linked(id, index) and after.cell_is_tidy(id, index)
+      after.cell_is_linked(id, index) and after.cell_is_counted_and_ordered(id, index)
     }
   } by {
     prove after.is_kept_or_freed(before, id),
       after.is_used(id),
       after.cell_at(id, index) == before.cell_at(id, index)
     cell_is_holder(before, id, index)
-    tidy_cell(before, id, index)
+    cell_has_count_and_order(before, id, index)
     below = before.below(before.cell_at(id, index))
     prove before.height(id) > 0
       or (before.hierarchy.is_under_parent(before.id_at(id, index))
@@ -242,5 +242,5 @@ proof fn dropping_branch_keeps_sound(before: RowTree, after: RowTree, slot: Slot
 
   prove every id: Int { after.is_flagged(id) }
 
-  cells_make_tidy(after)
+  cells_give_counts_and_order(after)
 }

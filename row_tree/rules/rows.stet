@@ -2,18 +2,6 @@
 
 part of row_tree
 
-// Whether all is right, except that a node may be loose.
-spec fn RowTree.is_intact(self) -> Bool { @is_tidy() and @is_balanced() }
-
-spec fn RowTree.only_loose_node(self, loose: Int) -> Bool {
-  every slot: Int { @loose_nodes.at(slot) == (slot == loose and slot != root) }
-}
-
-// Whether every run has a way up to the top.
-spec fn RowTree.is_rooted(self) -> Bool {
-  @is_linked() and @is_nested() and @only_loose_node(root) and @hierarchy.is_tree()
-}
-
 spec fn RowTree.level(self, id: Int) -> Int { max(@hierarchy.level(@owner(id)), 0) }
 
 // How many forks of its family are above a run.
@@ -31,7 +19,7 @@ proof fn run_leads_up(tree: RowTree, id: Int) {
   spec index = tree.up_index(id)
   spec owner = tree.owner(id)
 
-  require tree.is_rooted(), tree.is_used(id)
+  require tree.is_sound_in_links_only(), tree.is_used(id)
 
   claim id < 1 << 32, tree.run_is_owned(id), tree.run_is_nested(id)
   claim if id == top {
@@ -91,7 +79,10 @@ spec fn RowTree.row_at(self, id: Int, index: Int) -> Int {
 }
 
 proof fn offset_counts_rows(tree: RowTree, id: Int, index: Int) {
-  require tree.is_tidy(), tree.is_rooted(), tree.is_used(id), 0 <= index <= tree.count(id)
+  require tree.is_sound_but_loose_or_unbalanced(),
+    tree.is_sound_in_links_only(),
+    tree.is_used(id),
+    0 <= index <= tree.count(id)
   claim tree.offset(id, index) == tree.rows_to(id, index) - tree.rows_to(id, 0)
 
   offset_lacks_debt(tree, Spot { run: top, index: 0 }, 0, id, index)
@@ -99,7 +90,7 @@ proof fn offset_counts_rows(tree: RowTree, id: Int, index: Int) {
 
 // A cell's debt doesn't affect the cells before it, or the runs that are deeper.
 proof fn offset_lacks_debt(tree: RowTree, spot: Spot, debt: Int, id: Int, index: Int) {
-  require tree.is_rooted(),
+  require tree.is_sound_in_links_only(),
     tree.nodes_are_in_order(),
     tree.families_are_whole(),
     tree.only_owes(spot, debt)
@@ -138,7 +129,7 @@ proof fn run_spans_range(tree: RowTree, id: Int) {
 
 // A run starts at the row of the cell above it, or at the next if that's a node's.
 proof fn run_starts_at_holder(tree: RowTree, id: Int) {
-  require tree.is_tidy(), tree.is_rooted(), tree.is_used(id)
+  require tree.is_sound_but_loose_or_unbalanced(), tree.is_sound_in_links_only(), tree.is_used(id)
   claim tree.row_at(id, 0)
     == if id == top {
       0
@@ -159,7 +150,9 @@ spec fn RowTree.climbed(self, id: Int, index: Int) -> Int {
 }
 
 proof fn climbing_finds_row(tree: RowTree, id: Int, index: Int) {
-  require tree.is_tidy(), tree.is_rooted(), tree.holds(id, index)
+  require tree.is_sound_but_loose_or_unbalanced(),
+    tree.is_sound_in_links_only(),
+    tree.holds(id, index)
   decreases (tree.level(id), tree.forks_above(id))
   claim tree.climbed(id, index) == tree.row_at(id, index)
 
@@ -270,7 +263,9 @@ proof fn adding_shifts_owed(
   id: Int,
   index: Int,
 ) {
-  require before.is_rooted(), before.holds(spot.run, spot.index), before.holds(id, index)
+  require before.is_sound_in_links_only(),
+    before.holds(spot.run, spot.index),
+    before.holds(id, index)
   require after.has_added_rows(before, spot, rows)
   claim after.owed(id, index)
     == before.owed(id, index)
@@ -296,7 +291,7 @@ proof fn adding_moves_debt(
   spec holder = earlier.run(spot.run).holder()
   spec debt = earlier.passed_up(spot.run, rows)
 
-  require earlier.is_rooted(),
+  require earlier.is_sound_in_links_only(),
     earlier.has_moved_debt(before, start, given, spot, rows),
     earlier.holds(spot.run, spot.index)
   require after.has_added_rows(earlier, spot, rows)
@@ -330,7 +325,7 @@ proof fn offsets_rise(tree: RowTree, id: Int, from: Int, to: Int) {
 
 // Then so does every cell above that, and the rows pass up unchanged as far as a collapsed node.
 proof fn holder_passes_rows(tree: RowTree, start: Spot, id: Int, rows: Int) {
-  require tree.is_rooted(),
+  require tree.is_sound_in_links_only(),
     tree.is_counted_above(start.run),
     tree.is_used(id),
     not tree.is_deeper(id, start.run)
@@ -403,7 +398,7 @@ proof fn setting_flags_keeps_links(
   is_open: Bool,
   is_match: Bool,
 ) {
-  require before.is_arranged(), before.hierarchy.has(slot), slot != root
+  require before.is_sound_but_row_counts(), before.hierarchy.has(slot), slot != root
   require after.is_stored(), after.has_set_flags(before, slot, is_open, is_match)
   claim after.is_linked(), after.keeps_runs(before, nothing, nothing)
 
@@ -427,19 +422,10 @@ proof fn setting_flags_keeps_links(
   prove after.nodes_are_held()
 }
 
-// Whether all is right but the counts of rows.
-spec fn RowTree.is_arranged(self) -> Bool {
-  @is_rooted()
-    and @heads_are_filled(nothing)
-    and @nodes_are_in_order()
-    and @families_are_whole()
-    and @is_balanced()
-}
-
-proof fn ends_keep_arranged(before: RowTree, after: RowTree) {
-  require before.is_arranged(), identical(after, RowTree { ..before, ends: after.ends })
+proof fn ends_only_affect_row_counts(before: RowTree, after: RowTree) {
+  require before.is_sound_but_row_counts(), identical(after, RowTree { ..before, ends: after.ends })
   require after.is_linked(), after.keeps_tallies(before, nothing)
-  claim after.is_arranged()
+  claim after.is_sound_but_row_counts()
 }
 
 proof fn setting_flags_leaves_debt(
@@ -450,11 +436,11 @@ proof fn setting_flags_leaves_debt(
   is_open: Bool,
   is_match: Bool,
 ) {
-  require before.is_arranged(), before.hierarchy.has(slot), slot != root
+  require before.is_sound_but_row_counts(), before.hierarchy.has(slot), slot != root
   require spot.run == before.node_run(slot), spot.index == before.node_index(slot)
   require after.only_flags_differ(before, slot, is_open, is_match)
   require after.is_linked(), after.keeps_runs(before, nothing, nothing)
-  claim after.is_arranged()
+  claim after.is_sound_but_row_counts()
   claim after.owes_more(before, spot, after.node_weight(slot) - before.node_weight(slot))
 
   node_has_cell(before, slot)
@@ -480,7 +466,7 @@ proof fn cell_gives_rows(tree: RowTree, slot: Int) {
   claim tree.offset(id, index + 1) - tree.offset(id, index) == tree.hierarchy.span(slot)
 
   node_has_cell(tree, slot)
-  tidy_cell(tree, id, index)
+  cell_has_count_and_order(tree, id, index)
   climbing_finds_row(tree, id, index)
   head = tree.head(slot)
   if head != nothing {
@@ -568,8 +554,8 @@ proof fn revealing_adds_range(before: Hierarchy, after: Hierarchy, slot: Slot, r
 proof fn state_keeps_climb(before: RowTree, after: RowTree, id: Int, index: Int) {
   require after.keeps_runs(before, nothing, nothing),
     after.keeps_ups(before),
-    before.is_rooted(),
-    after.is_rooted(),
+    before.is_sound_in_links_only(),
+    after.is_sound_in_links_only(),
     before.holds(id, index)
   decreases (before.level(id), before.forks_above(id))
   claim after.climbed(id, index) == before.climbed(id, index)

@@ -2,20 +2,6 @@
 
 part of row_tree
 
-// Whether it's tidy, except that a head may be empty.
-spec fn RowTree.is_orderly(self) -> Bool {
-  @is_linked()
-    and @is_nested()
-    and @nodes_are_in_order()
-    and @families_are_whole()
-    and @is_counted()
-}
-
-// Whether it's sound, except that one node is loose.
-spec fn RowTree.is_sound_but(self, slot: Int) -> Bool {
-  @is_intact() and @has(slot) and @only_loose_node(slot) and @hierarchy.is_tree_except(slot)
-}
-
 spec fn RowTree.can_find(self, place: Place) -> Bool {
   place.is_in(@hierarchy)
     and not @loose_nodes.at(place.anchor())
@@ -446,13 +432,15 @@ proof fn empty_head_keeps_links(before: RowTree, after: RowTree, slot: Slot) {
 proof fn empty_head_keeps_order(before: RowTree, after: RowTree, slot: Slot) {
   spec head = max(before.head(slot), after.head(slot))
 
-  require before.is_orderly(),
+  require before.is_sound_but_loose_unbalanced_or_empty(),
     before.is_balanced(),
     before.heads_are_filled(head),
     after.spare_runs_are_sound()
   require after.has_extra_head(before, slot) or before.has_extra_head(after, slot)
 
-  claim after.is_orderly(), after.is_balanced(), after.heads_are_filled(head)
+  claim after.is_sound_but_loose_unbalanced_or_empty(),
+    after.is_balanced(),
+    after.heads_are_filled(head)
 
   empty_head_keeps_links(before, after, slot)
   prove after.keeps_pool(before),
@@ -475,10 +463,10 @@ proof fn empty_head_keeps_order(before: RowTree, after: RowTree, slot: Slot) {
   }
 
   prove every id: Int {
-    every index in 0..after.count(id) { after.cell_is_tidy(id, index) }
+    every index in 0..after.count(id) { after.cell_is_counted_and_ordered(id, index) }
   } by {
     prove before.item_leads_back(id, index), index == 0 or before.item_leads_back(id, index - 1)
-    prove before.run_is_owned(id), before.cell_is_tidy(id, index)
+    prove before.run_is_owned(id), before.cell_is_counted_and_ordered(id, index)
     item = before.id_at(id, index)
     prove after.id_at(id, index) == item, after.total(item) == before.total(item)
     prove after.total(after.head(item)) == before.total(before.head(item))
@@ -525,7 +513,7 @@ proof fn new_node_keeps_sound(
         and after.home_index(node) == before.home_index(node))
   }
 
-  claim after.is_sound_but(slot)
+  claim after.is_sound_but_one_loose(slot)
 
   hierarchy.adding_keeps_tree(before.hierarchy, slot, is_open, is_match)
   prove every node: Int {
@@ -545,7 +533,7 @@ proof fn new_node_keeps_sound(
   prove after.has_owners()
   prove every id: Int {
     every index in 0..after.count(id) {
-      after.cell_is_linked(id, index) and after.cell_is_tidy(id, index)
+      after.cell_is_linked(id, index) and after.cell_is_counted_and_ordered(id, index)
     }
   } by {
     cell_ignores_other_nodes(before, after, id, index)
@@ -559,7 +547,7 @@ proof fn new_node_keeps_sound(
     prove before.run_is_nested(id), before.run_is_owned(id)
   }
 
-  cells_make_tidy(after)
+  cells_give_counts_and_order(after)
 }
 
 proof fn attaching_fills_place(loose: Hierarchy, slot: Slot, place: Place) {
@@ -571,7 +559,7 @@ proof fn attaching_fills_place(loose: Hierarchy, slot: Slot, place: Place) {
 proof fn cell_ignores_other_nodes(before: RowTree, after: RowTree, id: Int, index: Int) {
   spec node = before.id_at(id, index)
 
-  require before.is_tidy(), before.holds(id, index)
+  require before.is_sound_but_loose_or_unbalanced(), before.holds(id, index)
   require identical(after, RowTree {
     ..before,
     homes: after.homes,
@@ -582,10 +570,10 @@ proof fn cell_ignores_other_nodes(before: RowTree, after: RowTree, id: Int, inde
 
   require before.height(id) > 0 or after.keeps_node(before, node)
 
-  claim after.cell_is_linked(id, index), after.cell_is_tidy(id, index)
+  claim after.cell_is_linked(id, index), after.cell_is_counted_and_ordered(id, index)
 
   cell_is_holder(before, id, index)
-  tidy_cell(before, id, index)
+  cell_has_count_and_order(before, id, index)
 }
 
 spec fn RowTree.keeps_node(self, before: RowTree, slot: Int) -> Bool {
