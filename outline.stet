@@ -547,7 +547,7 @@ pub fn Outline.filter(edit self, test: fn(T) -> Bool) -> Filtered {
   claim @keeps_all_but_matches(old self), @are_reported(old self, result.changes)
 
   var matches = List<NodeId>()
-  slots = @tree.all_slots()
+  (slots, spots) = @tree.list_all(@size)
   for at, slot in slots {
     invariant every node: NodeId {
       matches.has(node)
@@ -562,7 +562,7 @@ pub fn Outline.filter(edit self, test: fn(T) -> Bool) -> Filtered {
     matches.has(node) == (@get(node) is some(value) and test(value))
   }
 
-  (removed, added) = @tree.match_only(matches.map(node => node.slot))
+  (removed, added) = @tree.match_only(matches.map(node => node.slot), spots)
   prove every node: NodeId { matches.has(node) == (@match_of(node) == true) }
   Filtered { matches, changes: Changes { removed, added } }
 }
@@ -572,7 +572,8 @@ pub fn Outline.clear_filter(edit self) -> Changes {
   claim every node: NodeId { @match_of(node) != false }
   claim @keeps_all_but_matches(old self), @are_reported(old self, result)
 
-  (removed, added) = @tree.match_only(@tree.all_slots())
+  (slots, spots) = @tree.list_all(@size)
+  (removed, added) = @tree.match_only(slots, spots)
   Changes { removed, added }
 }
 

@@ -34,6 +34,7 @@ part row_tree/rules/removal
 part row_tree/rules/rows
 part row_tree/rules/runs
 part row_tree/rules/siblings
+part row_tree/rules/sweeping
 part row_tree/balance
 part row_tree/editing
 part row_tree/filtering
@@ -44,6 +45,7 @@ part row_tree/pool
 part row_tree/reading
 part row_tree/removal
 part row_tree/states
+part row_tree/sweeping
 part row_tree/terms
 
 import masks
@@ -99,7 +101,7 @@ fn Run.set_first(edit self, first: Size) {
 fn Run.holder(self) -> Spot { Spot { run: @up, index: @index } }
 
 // A cell's place in a run, or the gap before that place.
-type Spot { run: RunId, index: Size }
+internal type Spot { run: RunId, index: Size }
 
 type Cell {
   // A node's slot, or a group's run.

@@ -362,7 +362,7 @@ test "the tree stays sound as branches open, close, move and are replaced" (seed
     slot = slots[rng.below(slots.size)]
     parent = slots[rng.below(5)]
     match rng.below(10) {
-      9 => _ = tree.match_only(slots.filter(_ => rng.chance(0.2)))
+      9 => _ = tree.match_only(slots.filter(_ => rng.chance(0.2)), tree.list_all(slots.size).1)
       7 | 8 => _ = tree.set_match(slot, rng.chance(0.3))
       6 => tree.pack()
       0 => _ = tree.set_open(parent, rng.chance(0.5))

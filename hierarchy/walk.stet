@@ -140,6 +140,14 @@ pub proof fn within_parent(tree: Hierarchy, node: Int, top: Int) {
   if node != top { within_parent(tree, tree.parent(node), top) }
 }
 
+pub proof fn node_is_within_root(tree: Hierarchy, node: Int) {
+  require tree.is_tree(), tree.has(node)
+  decreases max(tree.level(node), 0)
+  claim tree.is_within(node, root)
+
+  if node != root { node_is_within_root(tree, tree.parent(node)) }
+}
+
 pub proof fn row_has_node(tree: Hierarchy, row: Int) {
   spec node = tree.walk()[row]
 

@@ -92,83 +92,45 @@ inline fn RowTree.mark(edit self, spot: Spot, is_match: Bool) {
   proof setting_flags_leaves_debt(before, self, slot, spot, is_open, is_match)
 }
 
-// Returns every node in top-down order, whether or not it has a row.
-internal fn RowTree.all_slots(self) -> List<Slot> {
+// Returns every node, and where every cell is, both in top-down order. A filter asks about the
+// nodes and then gives the spots to `match_only`, so that one sweep does for both.
+internal fn RowTree.list_all(self, node_count: Size) -> (List<Slot>, List<Spot>) {
   proved require @is_sound()
-  claim every slot: Slot { result.has(slot) == @has(slot) }
+  claim every slot: Slot { result.0.has(slot) == @has(slot) }
+  claim @has_all_cells(result.1), @goes_down(result.1)
 
-  spots = @all_spots()
-  var slots = List<Slot>()
-  for at, spot in spots {
-    invariant every done in spots[..at] {
-      @height(done.run) > 0 or slots.has(@cell_at(done.run, done.index).id)
-    }
-
-    proof cell_is_holder(self, spot.run, spot.index)
-    cell = @cell(spot)
-    if not cell.is_group() { slots.push(cell.id) }
-  }
-
-  prove every slot: Slot {
-    if @has(slot) { slots.has(slot) }
-  } by {
-    node_has_cell(self, slot)
-    prove has_spot(spots, @node_run(slot), @node_index(slot))
-  }
-
-  slots
-}
-
-// Returns where every cell is, in top-down order.
-fn RowTree.all_spots(self) -> List<Spot> {
-  proved require @is_sound()
-  claim @has_all_cells(result), @goes_down(result)
-
-  var spots = List<Spot>(), pending = List<Spot>()
-  spec var sweep = Sweep { tree: self, slot: root, progress: Labels<Int>.all(nothing).set(top, 0) }
-  spec var slots: List<Slot> = [root]
-  if @runs[top].count > 0 { pending.push(Spot { run: top, index: 0 }) }
-  while not pending.is_empty() {
-    invariant identical(sweep.tree, self),
-      sweep.slot == root,
-      sweep.has_found(slots),
-      sweep.has_stack(pending)
-
+  var sweep = @start_sweep(root), spots = List<Spot>()
+  sweep.slots.reserve(node_count)  // Growing both lists at once would raise the peak memory.
+  while not sweep.is_done() {
     // The list has the cells visited so far, each before those below it.
-    invariant sweep.has_listed(spots), @goes_down(spots)
+    invariant sweep.is_of(self, root), sweep.progress.has_listed(spots), @goes_down(spots)
 
-    spot = pending.pop() else panic("a cell is pending")
-    proof {
-      cell_is_holder(self, spot.run, spot.index)
-      shortcut_shows_children(self, spot.run, spot.index)
-    }
-
-    cell = @cell(spot)
-    spec more = if cell.is_group() { slots } else { slots + [cell.id] }
-    proof visiting_advances_sweep(sweep, sweep.after(spot), spot, slots, more)
-    proof visiting_lists_cell(sweep, sweep.after(spot), spot, slots, spots)
-    if not cell.is_last() { pending.push(Spot { run: spot.run, index: spot.index + 1 }) }
-    if cell.has_children() { pending.push(Spot { run: @run_below(cell), index: 0 }) }
+    spec earlier = sweep
+    (spot, _) = @sweep_next(edit sweep)
+    proof visiting_lists_cell(earlier.progress, sweep.progress, spot, earlier.slots, spots)
     spots.push(spot)
-    spec sweep = sweep.after(spot)
-    spec slots = more
   }
 
-  proof sweep_lists_all_cells(sweep, slots, spots)
-  spots
+  proof sweep_lists_all(sweep.progress, sweep.slots, spots)
+  (sweep.slots, spots)
 }
 
 // Makes these nodes match, and no others. Returns the rows that disappear, and those that appear.
-internal fn RowTree.match_only(edit self, matches: [Slot]) -> (List<RowRange>, List<RowRange>) {
+// The spots are from `list_all`, with no edit since.
+internal fn RowTree.match_only(
+  edit self,
+  matches: [Slot],
+  spots: [Spot],
+) -> (List<RowRange>, List<RowRange>) {
   spec before = old @hierarchy
   proved require @is_sound(), every slot in matches { @has(slot) }
+  proved require @has_all_cells(spots), @goes_down(spots)
   claim @is_sound(), @has_matches(before, matches)
   claim names_missing_rows(result.0, before, @hierarchy),
     names_missing_rows(result.1, @hierarchy, before)
   claim @hierarchy.kept_among(before.walk()) == before.kept_among(@hierarchy.walk())
 
   shown = @shown_slots()
-  spots = @all_spots()
   @mark_only(spots, matches)
   @recount_all(spots)
 

@@ -24,58 +24,45 @@ spec fn RowTree.goes_down(self, spots: [Spot]) -> Bool {
 }
 
 // Whether a list has just the cells that a sweep has visited.
-spec fn Sweep.has_listed(self, spots: [Spot]) -> Bool {
+spec fn Progress.has_listed(self, spots: [Spot]) -> Bool {
   (every spot in spots { spot.index < @done(spot.run) }) and every id: Int {
     every index in 0..@done(id) { has_spot(spots, id, index) }
   }
 }
 
-proof fn visiting_lists_cell(sweep: Sweep, next: Sweep, spot: Spot, slots: [Slot], spots: [Spot]) {
-  require sweep.tree.is_sound(),
-    sweep.slot == root,
-    sweep.has_found(slots),
-    identical(next, sweep.after(spot))
-  require sweep.tree.holds(spot.run, spot.index), sweep.done(spot.run) == spot.index
-  require sweep.has_listed(spots), sweep.tree.goes_down(spots)
-  claim next.has_listed(spots + [spot]), sweep.tree.goes_down(spots + [spot])
+proof fn visiting_lists_cell(
+  progress: Progress,
+  next: Progress,
+  spot: Spot,
+  slots: [Slot],
+  spots: [Spot],
+) {
+  require progress.tree.is_sound(), progress.slot == root, progress.has_found(slots)
+  require next.is_after(progress, spot), progress.has_listed(spots), progress.tree.goes_down(spots)
+  claim next.has_listed(spots + [spot]), progress.tree.goes_down(spots + [spot])
 
-  cell = sweep.tree.cell_at(spot.run, spot.index)
-  visiting_advances_sweep(
-    sweep,
-    next,
-    spot,
-    slots,
-    if cell.is_group() { slots } else { slots + [cell.id] },
-  )
-  prove sweep.may_reach(spot.run), every other in spots { sweep.may_reach(other.run) }
+  prove progress.may_reach(spot.run), every other in spots { progress.may_reach(other.run) }
   prove has_spot(spots + [spot], spot.run, spot.index)
 }
 
-proof fn sweep_finishes_tree(sweep: Sweep, slots: [Slot], id: Int) {
-  require sweep.tree.is_sound(),
-    sweep.slot == root,
-    sweep.has_found(slots),
-    sweep.has_stack([]),
-    sweep.tree.is_used(id)
-  decreases (sweep.tree.level(id), sweep.tree.forks_above(id))
-  claim sweep.done(id) == sweep.tree.count(id)
+proof fn sweep_lists_all(progress: Progress, slots: [Slot], spots: [Spot]) {
+  spec tree = progress.tree
 
-  run_leads_up(sweep.tree, id)
-  if id != top { sweep_finishes_tree(sweep, slots, sweep.tree.up(id)) }
-}
+  require progress.slot == root, progress.has_ended(slots), progress.has_listed(spots)
 
-proof fn sweep_lists_all_cells(sweep: Sweep, slots: [Slot], spots: [Spot]) {
-  require sweep.tree.is_sound(),
-    sweep.slot == root,
-    sweep.has_found(slots),
-    sweep.has_stack([]),
-    sweep.has_listed(spots)
-  claim sweep.tree.has_all_cells(spots)
+  claim tree.has_all_cells(spots), every slot: Slot { slots.has(slot) == tree.has(slot) }
+
+  sweep_finds_branch(progress, slots)
+  prove every node: Int {
+    if tree.hierarchy.has(node) { tree.hierarchy.is_within(node, root) }
+  } by {
+    hierarchy.node_is_within_root(tree.hierarchy, node)
+  }
 
   prove every id: Int {
-    every index in 0..sweep.tree.count(id) { has_spot(spots, id, index) }
+    every index in 0..tree.count(id) { has_spot(spots, id, index) }
   } by {
-    sweep_finishes_tree(sweep, slots, id)
+    prove tree.run_is_owned(id), progress.is_in_branch(id)
   }
 }
 
