@@ -315,23 +315,11 @@ pub fn Outline.insert(
   is_expanded: Bool = false,
   is_match: Bool = true,
 ) -> Inserted fails Refusal {
-  spec before = old self
-
   // The limit is written out, so that a slip in `max_nodes` can't change the claim too.
-  claim if not before.has_place(place) {
-    fails :no_such_node
-  } else if before.registry.is_full((1 << 32) - 2) {
-    fails :full
+  claim if (old self).refusal_to_insert(place, (1 << 32) - 2) is some(refusal) {
+    fails refusal and identical(self, old self)
   } else {
-    succeeds
-  }
-
-  claim if fails { identical(self, before) }
-  claim if succeeds {
-    @has_inserted(before, result, place)
-      and identical(@get(result.node), some(value))
-      and @state_of(result.node) == is_expanded
-      and @match_of(result.node) == is_match
+    succeeds and @has_inserted(old self, result, place, value, is_expanded, is_match)
   }
 
   @insert_within(max_nodes, place, value, is_expanded, is_match)
@@ -346,24 +334,13 @@ inline fn Outline.insert_within(
   is_expanded: Bool,
   is_match: Bool = true,
 ) -> Inserted fails Refusal {
-  spec before = old self
-  claim if not before.has_place(place) {
-    fails :no_such_node
-  } else if before.registry.is_full(max_slots) {
-    fails :full
+  claim if (old self).refusal_to_insert(place, max_slots) is some(refusal) {
+    fails refusal and identical(self, old self)
   } else {
-    succeeds
+    succeeds and @has_inserted(old self, result, place, value, is_expanded, is_match)
   }
 
-  claim if fails { identical(self, before) }
-  claim if succeeds {
-    @has_inserted(before, result, place)
-      and identical(@get(result.node), some(value))
-      and @state_of(result.node) == is_expanded
-      and @match_of(result.node) == is_match
-  }
-
-  claim identical(@registry.removals, before.registry.removals)
+  claim identical(@registry.removals, old @registry.removals)
 
   target = @resolve(place)
   node = @registry.add(value, max_slots)
@@ -438,9 +415,7 @@ pub fn Outline.move(edit self, node: NodeId, place: Place) -> Change fails Refus
 
   // A node is before and after itself wherever it is, so being at the place afterward isn't enough.
   claim if place.target().has(before.shape(), node.slot) { identical(self, before) }
-  claim @keeps_values(before)
-  claim @keeps_states(before, except: none)
-  claim @keeps_matches(before, except: none)
+  claim @keeps_states(before, except: none), @keeps_matches(before, except: none)
   claim if succeeds {
     place.target().has(@shape(), node.slot) and @shape().keeps_order(before.shape(), node.slot)
   }
@@ -461,13 +436,7 @@ pub fn Outline.move(edit self, node: NodeId, place: Place) -> Change fails Refus
 pub fn Outline.expand(edit self, node: NodeId) -> Change fails Refusal {
   claim fails == not (old self).has(node)
   claim if fails { identical(self, old self) }
-  claim if succeeds { @state_of(node) == true }
-  claim @keeps_values(old self)
-  claim @keeps_states(old self, except: node)
-  claim @shape().has_same_shape((old self).shape())
-  claim if succeeds {
-    @is_reported(old self, result) and @is_toggle_of(old self, node.slot, result)
-  }
+  claim if succeeds { @has_set_state(old self, node, true, result) }
 
   Change { added: @tree.set_open(@slot_of(node), true) }
 }
@@ -476,13 +445,7 @@ pub fn Outline.expand(edit self, node: NodeId) -> Change fails Refusal {
 pub fn Outline.collapse(edit self, node: NodeId) -> Change fails Refusal {
   claim fails == not (old self).has(node)
   claim if fails { identical(self, old self) }
-  claim if succeeds { @state_of(node) == false }
-  claim @keeps_values(old self)
-  claim @keeps_states(old self, except: node)
-  claim @shape().has_same_shape((old self).shape())
-  claim if succeeds {
-    @is_reported(old self, result) and @is_toggle_of(old self, node.slot, result)
-  }
+  claim if succeeds { @has_set_state(old self, node, false, result) }
 
   Change { removed: @tree.set_open(@slot_of(node), false) }
 }
@@ -490,12 +453,8 @@ pub fn Outline.collapse(edit self, node: NodeId) -> Change fails Refusal {
 pub fn Outline.toggle(edit self, node: NodeId) -> Change fails Refusal {
   claim fails == not (old self).has(node)
   claim if fails { identical(self, old self) }
-  claim if succeeds { @state_of(node) == ((old self).state_of(node) == false) }
-  claim @keeps_values(old self)
-  claim @keeps_states(old self, except: node)
-  claim @shape().has_same_shape((old self).shape())
   claim if succeeds {
-    @is_reported(old self, result) and @is_toggle_of(old self, node.slot, result)
+    @has_set_state(old self, node, (old self).state_of(node) == false, result)
   }
 
   if @is_expanded(node) { @collapse(node) } else { @expand(node) }

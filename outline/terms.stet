@@ -111,6 +111,21 @@ spec fn Outline.is_reported(self, before: Outline<T>, change: Change) -> Bool {
   row_tree.differ_by(before.shape(), change.removed, @shape(), change.added)
 }
 
+// Whether a node has been given this state and the change reported, and that's all.
+spec fn Outline.has_set_state(
+  self,
+  before: Outline<T>,
+  node: NodeId,
+  is_expanded: Bool,
+  change: Change,
+) -> Bool {
+  @state_of(node) == is_expanded
+    and @keeps_states(before, except: node)
+    and @shape().has_same_shape(before.shape())
+    and @is_reported(before, change)
+    and @is_toggle_of(before, node.slot, change)
+}
+
 // Whether a change has just the rows of a node's descendants, if that node was opened or closed.
 spec fn Outline.is_toggle_of(self, before: Outline<T>, slot: Int, change: Change) -> Bool {
   match (before.shape().is_open(slot), @shape().is_open(slot)) {
@@ -159,11 +174,29 @@ spec fn Outline.keeps_node(self, before: Outline<T>, node: NodeId) -> Bool {
     and @match_of(node) == before.match_of(node)
 }
 
-// Whether a childless node with a new id has been put at a place and reported, and that's all.
-spec fn Outline.has_inserted(self, before: Outline<T>, inserted: Inserted, place: Place) -> Bool {
+// Why an insert is refused, if it is, in an outline that has room for this many nodes.
+spec fn Outline.refusal_to_insert(self, place: Place, max_slots: Int) -> Refusal? {
+  if not @has_place(place) { return :no_such_node }
+  if @registry.is_full(max_slots) { :full } else { none }
+}
+
+// Whether a childless node with a new id, this value and these flags has been put at a place and
+// reported, and that's all.
+spec fn Outline.has_inserted(
+  self,
+  before: Outline<T>,
+  inserted: Inserted,
+  place: Place,
+  value: T,
+  is_expanded: Bool,
+  is_match: Bool,
+) -> Bool {
   Inserted { node, change } = inserted
   not before.has(node)
     and not before.was_removed(node)
+    and identical(@get(node), some(value))
+    and @state_of(node) == is_expanded
+    and @match_of(node) == is_match
     and @size == before.size + 1
     and place.target().has(@shape(), node.slot)
     and @shape().children(node.slot).is_empty()
