@@ -190,8 +190,10 @@ pub fn Outline.rows(self, start: Int, count: Int) -> List<Row> {
 
   window = existing_rows(start, count, @row_count()) else return []
 
-  // Reading each generation during the walk would stall it at every cache miss. So it only starts
-  // to load the entries, which the caller is about to read too.
+  // This doesn't use `found_id`, which would stall the walk at the cache miss for each reused slot,
+  // and make a window of those up to twice as slow. So the walk gives each row its slot's first id
+  // and starts to load the entry, and a second pass puts the true generation in. That reads every
+  // entry, but the caller is about to read those for the values anyway.
   var rows = @tree.map_lines(window, line => {
     @registry.entries.prefetch(line.slot)
     row_for(line, @registry.first_id(line.slot))
@@ -589,7 +591,9 @@ fn Outline.slot_or_root(self, node: NodeId?) -> Slot fails Refusal {
   @slot_of(node else return row_tree.root)
 }
 
-// The first node in a slot has the generation 0, so its entry needn't be read.
+// The first node in a slot has the generation 0, so its entry needn't be read. `node_at` and
+// `ancestors` use this, since their callers often don't want the values. Reading the entry anyway,
+// as `rows` does, is a cache miss that would make `node_at` twice as slow.
 inline fn Outline.found_id(self, slot: Slot, is_reused: Bool) -> NodeId {
   if is_reused { @registry.id_of(slot) } else { @registry.first_id(slot) }
 }
