@@ -21,6 +21,9 @@
 // go in a folder named proofs, which importers aren't given, since the tree's claims name them. The
 // calls are `internal`, since a `proved require` on a `pub` one would make every program that
 // imports this package repeat the whole proof in its release.
+//
+// A field or a parameter that's only for proofs is always a `ProofOnly`, which costs nothing at run
+// time.
 
 part row_tree/rules/balance
 part row_tree/rules/blocks

@@ -52,7 +52,7 @@ fn RowTree.put_cell(edit self, gap: Spot, cell: Cell) {
   }
 
   prove is_alike(@cell_at(id, gap.index), cell), @is_flagged(id)
-  @mark_loose(cell, false)
+  @mark_loose(proof_only(cell), proof_only(false))
   proof splice_keeps_links(Splice { before, after: self, id, at: gap.index, cell, step: 1 })
 }
 
@@ -98,7 +98,7 @@ fn RowTree.take_cell(edit self, spot: Spot) -> Cell {
   prove @is_flagged(id)
   cell.set_flag(last_flag, false)
   prove is_alike(cell, before.cell_at(id, spot.index))
-  @mark_loose(cell, true)
+  @mark_loose(proof_only(cell), proof_only(true))
   proof splice_keeps_links(Splice {
     before,
     after: self,
@@ -112,14 +112,13 @@ fn RowTree.take_cell(edit self, spot: Spot) -> Cell {
 }
 
 // This only changes what proofs see.
-inline fn RowTree.mark_loose(edit self, _cell: Cell, _is_loose: Bool) {
-  claim @keeps_loose(old self, _cell, _is_loose)
+inline fn RowTree.mark_loose(edit self, cell: ProofOnly<Cell>, is_loose: ProofOnly<Bool>) {
+  claim @keeps_loose(old self, cell, is_loose)
 
-  @loose_groups = proof_only(
-    if _cell.is_group() { @loose_groups.set(_cell.id, _is_loose) } else { @loose_groups }
-  )
+  @loose_groups =
+    proof_only(if cell.is_group() { @loose_groups.set(cell.id, is_loose) } else { @loose_groups })
   @loose_nodes =
-    proof_only(if _cell.is_group() { @loose_nodes } else { @loose_nodes.set(_cell.id, _is_loose) })
+    proof_only(if cell.is_group() { @loose_nodes } else { @loose_nodes.set(cell.id, is_loose) })
 }
 
 // Mends the links to a run whose block was at `old_first`, and to its cells from a spot on.
@@ -249,35 +248,35 @@ fn RowTree.new_group(edit self, role: ProofOnly<Role>) -> RunId {
   claim @is_used(result), @is_group(result), @count(result) == 0, @role(result) == role
 
   group = @new_run(Run { kind: :group })
-  @set_role(group, role)
+  @set_role(proof_only(group), role)
   @loose_groups = proof_only(@loose_groups.set(group, true))
   proof empty_run_keeps_links(before, self, group)
   group
 }
 
 // This only changes what proofs see.
-inline fn RowTree.set_role(edit self, _id: RunId, role: ProofOnly<Role>) {
+inline fn RowTree.set_role(edit self, run: ProofOnly<RunId>, role: ProofOnly<Role>) {
   spec before = old self
   claim every id: Int {
-    @owner(id) == if id == _id { role.owner } else { before.owner(id) }
+    @owner(id) == if id == run { role.owner } else { before.owner(id) }
   }
 
   claim every id: Int {
-    @height(id) == if id == _id { role.height } else { before.height(id) }
+    @height(id) == if id == run { role.height } else { before.height(id) }
   }
 
   claim every id: Int {
-    @start(id) == if id == _id { role.start } else { before.start(id) }
+    @start(id) == if id == run { role.start } else { before.start(id) }
   }
 
   claim every id: Int {
-    @stop(id) == if id == _id { role.stop } else { before.stop(id) }
+    @stop(id) == if id == run { role.stop } else { before.stop(id) }
   }
 
-  @owners = proof_only(@owners.set(_id, role.owner))
-  @heights = proof_only(@heights.set(_id, role.height))
-  @starts = proof_only(@starts.set(_id, role.start))
-  @stops = proof_only(@stops.set(_id, role.stop))
+  @owners = proof_only(@owners.set(run, role.owner))
+  @heights = proof_only(@heights.set(run, role.height))
+  @starts = proof_only(@starts.set(run, role.start))
+  @stops = proof_only(@stops.set(run, role.stop))
 }
 
 // Frees a group that's empty, and whose cell has been taken out.

@@ -126,7 +126,7 @@ inline fn RowTree.next_to_pack(
 
   id = RunId(@runs.size)
   cell = @cells[at]
-  @redirect(holder, at, id)
+  @redirect(proof_only(holder), at, id)
   spec earlier = copying
   copying = proof_only(copying.with_pair(id, holder))
   proof redirecting_keeps_copy(old self, self, earlier, copying, id, holder)
@@ -136,9 +136,9 @@ inline fn RowTree.next_to_pack(
   (Run { up: holder.run, index: u8(holder.index), kind: cell.kind_below() }, cell.shortcut())
 }
 
-inline fn RowTree.redirect(edit self, _holder: Spot, at: Int, id: RunId) {
-  proved require at == @first(_holder.run) + _holder.index, id == @runs.size
-  claim @has_redirected(old self, _holder)
+inline fn RowTree.redirect(edit self, holder: ProofOnly<Spot>, at: Int, id: RunId) {
+  proved require at == @first(holder.run) + holder.index, id == @runs.size
+  claim @has_redirected(old self, holder)
 
   var cell = @cells[at]
   cell.set_shortcut(@cells.size)
@@ -218,17 +218,18 @@ inline fn RowTree.append_run(
   take run: Run,
   before: OldCells,
   old_first: Size,
-  _copying: ProofOnly<Copying>,
+  copying: ProofOnly<Copying>,
 ) -> Size {
-  spec was = _copying.tree
-  spec from = _copying.source((old @runs).size)
+  spec was = copying.tree
+  spec from = copying.source((old @runs).size)
   proved require was.is_linked(),
     before.are_of(was),
     @is_laid_out(),
-    _copying.is_copy_of(run, @runs.size),
+    @runs.size < 1 << 32,
+    copying.is_copy_of(run, @runs.size),
     old_first == was.first(from),
     was.count(from) > 0
-  claim @is_laid_out(), @has_appended(old self, _copying), result == was.count(from)
+  claim @is_laid_out(), @has_appended(old self, copying), result == was.count(from)
 
   first = @cells.size
   var count = 1
@@ -258,7 +259,7 @@ inline fn RowTree.append_run(
   run.set_first(first)
   @classes = proof_only(@classes.set(first, class))
   @users = proof_only(@users.set(first, :run(@runs.size)))
-  @set_role(RunId(@runs.size), proof_only(was.role(from)))
+  @set_role(proof_only(RunId(@runs.size)), proof_only(was.role(from)))
   @runs.push(run)
   prove every id: Int {
     every index in 0..(old self).count(id) { @cell_at(id, index) == (old self).cell_at(id, index) }

@@ -127,7 +127,7 @@ fn RowTree.add_head(edit self, slot: Slot) -> Spot {
   proof node_has_cell(self, slot)
 
   head = @new_run(Run { up: spot.run, index: u8(spot.index), kind: @cell(spot).kind_below() })
-  @set_role(head, proof_only(Role { owner: slot, height: 0, start: 0, stop: 0 }))
+  @set_role(proof_only(head), proof_only(Role { owner: slot, height: 0, start: 0, stop: 0 }))
   @set_home(slot, Spot { run: head, index: at_head })
   prove before.run_is_owned(head) and before.has_block(head)
   prove @head(slot) == head,
@@ -221,7 +221,7 @@ fn RowTree.detach(edit self, slot: Slot) -> RowRange? {
   spot = @spot_of(slot)
   count: Int = @span(spot)
   removed = @add_branch_rows(spot, -count)
-  @take_node(spot, slot)
+  @take_node(spot, proof_only(slot))
   if @runs[spot.run].count == 0 and spot.run != top {
     @remove_head(spot.run)
   } else {
@@ -232,31 +232,31 @@ fn RowTree.detach(edit self, slot: Slot) -> RowRange? {
 }
 
 // Takes out a node's cell, whose rows have been subtracted.
-inline fn RowTree.take_node(edit self, spot: Spot, _slot: Slot) {
+inline fn RowTree.take_node(edit self, spot: Spot, slot: ProofOnly<Slot>) {
   spec before = old self
   spec id = spot.run
   proved require @is_sound_but_row_counts(),
-    @has(_slot),
-    id == @node_run(_slot),
-    spot.index == @node_index(_slot)
+    @has(slot),
+    id == @node_run(slot),
+    spot.index == @node_index(slot)
   proved require @only_owes(spot, @owed(id, spot.index)),
     @offset(id, spot.index + 1) == @offset(id, spot.index)
-  claim identical(@hierarchy, before.hierarchy.detached(_slot))
+  claim identical(@hierarchy, before.hierarchy.detached(slot))
   claim @is_sound_but_loose_unbalanced_or_empty(),
     @is_nearly_balanced(id),
     @heads_are_filled(id),
-    @only_loose_node(_slot),
+    @only_loose_node(slot),
     @is_editable(id)
 
-  prove @node_is_held(_slot), @hierarchy.is_listed(_slot), @hierarchy.is_under_parent(_slot)
+  prove @node_is_held(slot), @hierarchy.is_listed(slot), @hierarchy.is_under_parent(slot)
   proof cell_is_holder(self, id, spot.index)
   prove @is_settled(id),
     @can_shift_ranges(id, -1),
-    @hierarchy.index(_slot) == @start(id) + spot.index
-  @hierarchy = proof_only(@hierarchy.detached(_slot))
+    @hierarchy.index(slot) == @start(id) + spot.index
+  @hierarchy = proof_only(@hierarchy.detached(slot))
   prove @hierarchy.has_spliced(
     before.hierarchy,
-    _slot,
+    slot,
     before.owner(id),
     before.start(id) + spot.index,
     -1,
@@ -264,7 +264,7 @@ inline fn RowTree.take_node(edit self, spot: Spot, _slot: Slot) {
   _ = @take_cell(spot)
   proof leaf_keeps_forks(before, self, id)
   @add_siblings(spot.run, -1)
-  proof splicing_node_keeps_order(before, self, spot, _slot, -1)
+  proof splicing_node_keeps_order(before, self, spot, slot, -1)
 }
 
 // Changes the count of siblings in each fork above a run of nodes, by 1 or -1.

@@ -12,16 +12,15 @@ fn class_of(count: Size, is_fork: Bool) -> Size {
   if is_fork { class_count - 1 } else if count <= 2 { count } else { 2 + (count + 3) / 4 }
 }
 
-// Returns the position of a free block. Class 0 is for a run with no cells. Here and elsewhere, a
-// parameter that starts with _ is only for proofs.
-fn RowTree.new_block(edit self, class: Size, _user: RunId) -> Size {
+// Returns the position of a free block. Class 0 is for a run with no cells.
+fn RowTree.new_block(edit self, class: Size, user: ProofOnly<RunId>) -> Size {
   proved require @pool_is_sound()
   claim @pool_is_sound(), @keeps_blocks(old self, 0)
   claim if class == 0 {
     result == 0
   } else {
     @classes.at(result) == class
-      and @users.at(result) == :run(_user)
+      and @users.at(result) == :run(user)
       and not (old self).is_taken(result)
   }
 
@@ -32,7 +31,7 @@ fn RowTree.new_block(edit self, class: Size, _user: RunId) -> Size {
     @users = proof_only(
       if @spare_blocks[class] == 0 { @users } else { @users.set(@spare_blocks[class], :spare_list) }
     )
-    @users = proof_only(@users.set(spare, :run(_user)))
+    @users = proof_only(@users.set(spare, :run(user)))
     return spare
   }
 
@@ -40,7 +39,7 @@ fn RowTree.new_block(edit self, class: Size, _user: RunId) -> Size {
   @cells.grow_by(block_sizes[class], no_cell)
   @ends.grow_by(block_sizes[class], 0)
   @classes = proof_only(@classes.set(first, class))
-  @users = proof_only(@users.set(first, :run(_user)))
+  @users = proof_only(@users.set(first, :run(user)))
   first
 }
 
@@ -107,7 +106,7 @@ fn RowTree.resize(edit self, run: RunId, count: Size, is_fork: Bool) -> Size {
     return before.first()
   }
 
-  first = @new_block(class, run)
+  first = @new_block(class, proof_only(run))
   @copy_cells(before.first(), first, min(count, before.count))
   if count > 0 { @note_new_block(before, first) }
   @free_block(before.first(), old_class)

@@ -86,9 +86,9 @@ inline fn RowTree.first_hit(self, row: Size) -> Hit {
   @hit_in(proof_only(top), @runs[top].first(), u32(row))
 }
 
-inline fn RowTree.hit_below(self, hit: Hit, _row: Size) -> Hit {
-  proved require @is_sound(), @is_hit(hit, _row), hit.is_above_row()
-  claim @is_hit(result, _row), result.run == @below(hit.cell)
+inline fn RowTree.hit_below(self, hit: Hit, row: ProofOnly<Size>) -> Hit {
+  proved require @is_sound(), @is_hit(hit, row), hit.is_above_row()
+  claim @is_hit(result, row), result.run == @below(hit.cell)
 
   proof cell_leads_down(self, hit.run, hit.at - @first(hit.run))
   @hit_in(
@@ -105,7 +105,7 @@ internal fn RowTree.slot_at(self, row: Size) -> (Slot, Bool) {
   claim @has(result.0), @hierarchy.walk().get(row) == result.0, result.1 == @reused.at(result.0)
 
   var hit = @first_hit(row)
-  while hit.is_above_row() { hit = @hit_below(hit, row) }
+  while hit.is_above_row() { hit = @hit_below(hit, proof_only(row)) }
 
   proof cell_describes_node(self, hit.run, hit.at - @first(hit.run))
   (hit.cell.id, hit.cell.is_reused())
@@ -204,7 +204,7 @@ fn RowTree.walk_to(self, row: Size) -> (Pending, List<Pending>) {
     proof cell_leads_down(self, hit.run, hit.at - @first(hit.run))
     @save_next(edit pending, hit.cell, Pending { at: hit.at, depth, run: hit.run })
     depth += u32(hit.cell.own_rows())
-    hit = @hit_below(hit, row)
+    hit = @hit_below(hit, proof_only(row))
   }
 
   (Pending { at: hit.at, depth, run: hit.run }, pending)
@@ -239,7 +239,7 @@ internal inline fn RowTree.map_lines<R: Owned>(
     // quick path. They have no bits but the lowest three.
     cell = @cells[next.at]
     if cell.bits < group_flag and @ends[next.at + 1] != @ends[next.at] {
-      items.push(make(@pass_plain(cell, edit next, pending, row)))
+      items.push(make(@pass_plain(cell, edit next, proof_only(pending), row)))
       row += 1
     } else if @pass(cell, edit next, edit pending, row) is some(line) {
       items.push(make(line))
@@ -255,15 +255,15 @@ inline fn RowTree.pass_plain(
   self,
   cell: Cell,
   edit next: Pending,
-  _pending: [Pending],
+  pending: ProofOnly<List<Pending>>,
   row: Size,
 ) -> Line {
   proved require @is_sound(),
-    @is_walking(next, _pending, row),
+    @is_walking(next, pending, row),
     cell == @pool_cell(next.at),
     cell.bits < group_flag,
     @pool_end(next.at + 1) != @pool_end(next.at)
-  claim @is_line(result), result.row == row, @is_walking(next, _pending, row + 1)
+  claim @is_line(result), result.row == row, @is_walking(next, pending, row + 1)
 
   spec index = next.at - @first(next.run)
   prove not cell.is_last(),
@@ -382,7 +382,7 @@ internal fn RowTree.map_ancestors<R: Owned>(self, row: Size, make: fn(Line) -> R
       is_last_child = true
     }
 
-    hit = @hit_below(hit, row)
+    hit = @hit_below(hit, proof_only(row))
   }
 
   proof cell_describes_node(self, hit.run, hit.at - @first(hit.run))
