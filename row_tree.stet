@@ -138,7 +138,9 @@ fn Cell.is_last(self) -> Bool { @bits & last_flag != 0 }
 
 fn Cell.shortcut(self) -> Size { Int(@bits >> flag_count) }
 
-fn Cell.has_children(self) -> Bool { @shortcut() != 0 }
+// This is true of a node that has children, and also of a group, unless an edit has left the run
+// below empty for now.
+fn Cell.has_cells_below(self) -> Bool { @shortcut() != 0 }
 
 fn Cell.own_rows(self) -> Size { Int(not @is_group()) }
 
@@ -281,7 +283,7 @@ fn RowTree.cell(self, spot: Spot) -> Cell {
   @cells[@position(spot)]
 }
 
-// Returns the run that a cell with children leads to.
+// Returns the run that a cell leads to, if it's a group's or that of a node with children.
 fn RowTree.run_below(self, cell: Cell) -> RunId {
   if cell.is_group() { cell.id } else { @home(cell.id).run }
 }

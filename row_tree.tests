@@ -38,7 +38,7 @@ fn expect_sound_run(tree: RowTree, id: RunId, edit uses: [Int], edit run_count: 
   for index, cell in tree.cells[run.first()..run.first() + run.count] {
     expect cell.is_group() == is_fork and cell.is_last() == (index + 1 == run.count)
     var below = Totals {}
-    if cell.has_children() {
+    if cell.has_cells_below() {
       below_id = if is_fork { cell.id } else { tree.head_of(cell.id) else panic("it has a head") }
       below_run = tree.runs[below_id]
       kind: Kind = if is_fork { :group } else if cell.is_open() { :open } else { :closed }
@@ -79,7 +79,7 @@ pub fn make_packing_due(edit tree: RowTree) {
 }
 
 // Makes every run seem too far into the pool for a shortcut. A pool that's really so large is never
-// packed, and packing this one would panic. So call this again within 1,000 strays.
+// packed, and packing this one would panic. So call this again within `min_strays` strays.
 pub fn forget_shortcuts(edit tree: RowTree) {
   for id in 1..tree.runs.size {
     run = tree.runs[id]
@@ -256,7 +256,7 @@ test "a run that's too far into the pool for a shortcut is still found" {
   }
 
   for edit other in tree.cells {
-    if other.has_children() { other.set_shortcut(far) }
+    if other.has_cells_below() { other.set_shortcut(far) }
   }
 
   expect_sound(tree)
@@ -369,7 +369,7 @@ test "the tree stays sound as branches open, close, move and are replaced" (seed
       1 => _ = tree.open_ancestors(slot)
       2 => {
         (gone, _) = tree.remove(slot)
-        slots.retain(kept => not gone.has(kept))
+        slots.retain(other => not gone.has(other))
         for vacant in gone {
           expect_sound(tree)
           _ = tree.insert(vacant, :first_in(root), rng.chance(0.5))

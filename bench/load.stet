@@ -1,4 +1,14 @@
-// Times the load in TICKET.md. Build this with optimization.
+// Times the load that the package is tuned for. Build this with optimization.
+//
+// It builds a file browser and a threaded discussion of a million nodes each, one insert at a time,
+// and uses each as a scrolling list. That's 4 million actions, all mixed together:
+// - 300,000 frames that scroll by a few rows, and 300,000 that jump to a random row. A frame reads
+//   60 rows, their values and the top row's ancestors.
+// - A million conversions from a row to its node, and a million from a node to its row.
+// - 500,000 collapses and as many expands, of branches both small and huge.
+// - 100,000 each of reveals, moves, inserts and removals of small branches.
+//
+// plans.stet has the two shapes, and session.stet has the actions.
 //
 // With no argument it runs the mixed load on both outlines. `parts` times each action by itself,
 // `tiny` runs the mix on many outlines of 250 nodes, and `scattered` runs it on a discussion whose

@@ -63,12 +63,12 @@ fn RowTree.split(edit self, gap: Spot) -> Spot {
   right = @add_group_after(left)
 
   // Children are most often added at the end, and then the left group would get no more.
-  kept = if gap.index == max_cells { max_cells - min_cells } else { max_cells / 2 }
-  @share(left, right, kept)
-  if gap.index <= kept {
+  left_count = if gap.index == max_cells { max_cells - min_cells } else { max_cells / 2 }
+  @share(left, right, left_count)
+  if gap.index <= left_count {
     Spot { run: left, index: gap.index }
   } else {
-    Spot { run: right, index: gap.index - kept }
+    Spot { run: right, index: gap.index - left_count }
   }
 }
 
@@ -117,9 +117,9 @@ fn RowTree.merge_or_borrow(edit self, id: RunId) {
   prove @item_leads_back(fork, index), @item_leads_back(fork, index + 1)
   prove (id == left and @count(right) >= min_cells) or (id == right and @count(left) >= min_cells)
   count = Int(@runs[left].count) + @runs[right].count
-  kept = if count <= max_cells { 0 } else { min_cells }
-  @share(left, right, if id == left { kept } else { count - kept })
-  if kept == 0 { @remove_group(id) }
+  new_count = if count <= max_cells { 0 } else { min_cells }
+  @share(left, right, if id == left { new_count } else { count - new_count })
+  if new_count == 0 { @remove_group(id) }
 }
 
 // Moves cells between two neighboring groups, until the left one has this many.

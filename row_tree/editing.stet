@@ -1,5 +1,6 @@
-// The calls that open, close, insert, move and remove nodes. Each finds the rows that it reports in
-// the same climb that changes their counts.
+// The calls that open, close, insert and move nodes, and the climb that changes the counts of rows,
+// which removal.stet and filtering.stet use too. A call finds the rows that it reports in that same
+// climb.
 
 part of row_tree
 
@@ -462,7 +463,7 @@ internal fn RowTree.move(edit self, slot: Slot, place: Place) -> (RowRange?, Row
     cell_is_holder(self, spot.run, spot.index)
   }
 
-  @strays += Int(cell.has_children())
+  @strays += Int(cell.has_cells_below())
   removed = @detach(slot)
   spec loose = @hierarchy
   added = @attach(cell, place)

@@ -132,7 +132,7 @@ internal fn RowTree.match_only(
 
   shown = @shown_slots()
   @mark_only(spots, matches)
-  @recount_all(spots)
+  @correct_row_counts(spots)
 
   // No state has changed, so a node that had a row still has one if it's kept.
   stayed = @kept_slots(shown)
@@ -177,8 +177,9 @@ inline fn RowTree.mark_only(edit self, spots: [Spot], matches: [Slot]) {
 }
 
 // Gives every cell the rows that it should take up. Going backward, the run below a cell has its
-// total before the cell needs it.
-inline fn RowTree.recount_all(edit self, spots: [Spot]) {
+// total before the cell needs it. Packing's `count_packed_runs` won't do here, since it relies on
+// the runs being numbered in top-down order, and a filter never packs.
+inline fn RowTree.correct_row_counts(edit self, spots: [Spot]) {
   proved require @is_sound_but_row_counts(), @has_all_cells(spots), @goes_down(spots)
   claim @is_sound()
 
@@ -189,11 +190,11 @@ inline fn RowTree.recount_all(edit self, spots: [Spot]) {
     spec earlier = self
     proof {
       cell_is_holder(self, spot.run, spot.index)
-      shortcut_shows_children(self, spot.run, spot.index)
+      shortcut_shows_cells_below(self, spot.run, spot.index)
     }
 
     cell = @cell(spot)
-    rows = cell.span_over(if cell.has_children() { @rows_in(@run_below(cell)) } else { 0 })
+    rows = cell.span_over(if cell.has_cells_below() { @rows_in(@run_below(cell)) } else { 0 })
     prove rows == @weight(spot.run, spot.index)
     @add_to_cell(spot, rows - @span(spot))
     prove every later in at..spots.size { @owed(spots[later].run, spots[later].index) == 0 } by {

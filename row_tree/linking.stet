@@ -194,11 +194,12 @@ inline fn RowTree.rehome_cells(edit self, from: Spot) {
     prove cell == before.cell_at(id, index),
       before.is_true(cell),
       cell.is_group() == (@height(id) > 0)
-    prove cell.is_group() or cell.has_children() == (@head(cell.id) != nothing) by {
+    prove cell.is_group() or cell.has_cells_below() == (@head(cell.id) != nothing) by {
       prove before.has_block(before.head(cell.id))
     }
 
-    if cell.is_group() or cell.has_children() {
+    // A group that's just been made or emptied has no cells below it, but its run still leads back.
+    if cell.is_group() or cell.has_cells_below() {
       edit below = @runs[@run_below(cell)]
       below.up = from.run
       below.index = u8(index)

@@ -14,14 +14,22 @@ fn RowTree.note_new_block(edit self, before: Run, first: Size) {
   @strays += Int(was_near and not is_near(first, holder))
 }
 
-// Packing takes time for each run and each node, so it waits for a number of strays that's in
-// proportion, and adds only a constant to the average edit. A small outline stays in the cache
-// anyway. It follows the shortcuts, so it's skipped if the pool has outgrown those.
+// Packing takes time for each run and each slot, so it waits for a number of strays that's in
+// proportion, and adds only a constant to the average edit. Each stray pays for packing this many
+// runs, or this many slots.
+const runs_per_stray = 12
+const slots_per_stray = 96
+
+// It waits for this many more at any size, since a small outline stays in the cache anyway.
+const min_strays = 1024
+
+// Packing follows the shortcuts, so it's skipped if the pool has outgrown those.
 fn RowTree.pack_if_scattered(edit self) {
   proved require @is_sound()
   claim @is_sound()
 
-  if @strays > @runs.size / 12 + @homes.size / 96 + 1024 and @cells.size < far { @pack() }
+  max_strays = @runs.size / runs_per_stray + @homes.size / slots_per_stray + min_strays
+  if @strays > max_strays and @cells.size < far { @pack() }
 }
 
 // A cell that has been packed, and leads to a run that hasn't.
@@ -69,7 +77,7 @@ fn RowTree.pack(edit self) {
   @ends.grow_by(@cells.size + max_cells, 0)
   prove copied.is_whole_copy(copying)
   proof whole_copy_is_packed(self, copying)
-  @count_all()
+  @count_packed_runs()
 }
 
 // Empties the pool and the list of runs, and returns the cells that they had.
@@ -191,15 +199,15 @@ inline fn RowTree.pack_run(
     cell = before.cell(old_first + index)
     proof {
       cell_is_holder(was, from, index)
-      shortcut_shows_children(was, from, index)
+      shortcut_shows_cells_below(was, from, index)
     }
 
-    prove cell == was.cell_at(from, index), cell.has_children() == copying.awaits(id, index)
+    prove cell == was.cell_at(from, index), cell.has_cells_below() == copying.awaits(id, index)
     spot = Spot { run: id, index }
     if not cell.is_group() { @set_home(cell.id, spot) }
     before.ids.prefetch(cell.shortcut())
     before.bits.prefetch(cell.shortcut())
-    push_if(cell.has_children(), edit pending, Unpacked { holder: spot, at: first + index })
+    push_if(cell.has_cells_below(), edit pending, Unpacked { holder: spot, at: first + index })
   }
 
   proof appending_keeps_copy(old self, self, copying)
@@ -270,7 +278,11 @@ inline fn RowTree.append_run(
 
 // Works out every end of a pool that's just been packed, starting from zeros. Going backward, each
 // run comes before the cell above it, and leaves its rows in that cell's end to be added up.
-fn RowTree.count_all(edit self) {
+//
+// Unlike a filter's `correct_row_counts`, this needs no list of the cells, which would add to the
+// peak memory, and it counts the forks' siblings too. But it only works while the runs are numbered
+// in top-down order.
+fn RowTree.count_packed_runs(edit self) {
   proved require @is_packed(), every end in @ends { end == 0 }
   claim @is_sound()
 

@@ -151,13 +151,13 @@ inline fn RowTree.kept_below(self, cell: Cell) -> Size? {
   spec below = @below(cell)
   proved require @is_sound(),
     @is_true(cell),
-    cell.has_children() == (below != nothing),
+    cell.has_cells_below() == (below != nothing),
     below == nothing or @count(below) > 0
   claim @is_next_kept(result, below, 0), (result is none) == (@total(below) == 0)
 
   proof if below != nothing { next_kept_has_next_row(self, below, 0) }
 
-  if cell.has_children() {
+  if cell.has_cells_below() {
     @kept_from(proof_only(@below(cell)), @first_below(cell), 0)
   } else {
     none
@@ -176,7 +176,7 @@ inline fn RowTree.save_next(self, edit pending: List<Pending>, cell: Cell, curre
   spec index = current.at - @first(current.run)
   spec below = @below(cell)
   proved require @is_sound(), @is_walking(current, pending, @row_at(current.run, index))
-  proved require cell == @cell_at(current.run, index), cell.is_open(), cell.has_children()
+  proved require cell == @cell_at(current.run, index), cell.is_open(), cell.has_cells_below()
   claim @is_stack(pending, below)
 
   proof {
@@ -268,13 +268,13 @@ inline fn RowTree.pass_plain(
   spec index = next.at - @first(next.run)
   prove not cell.is_last(),
     not cell.is_group(),
-    not cell.has_children(),
+    not cell.has_cells_below(),
     cell == @cell_at(next.run, index)
   proof {
     cell_leads_down(self, next.run, index)
     cell_describes_node(self, next.run, index)
     only_last_kept_ends_family(self, next.run, index)
-    shortcut_shows_children(self, next.run, index)
+    shortcut_shows_cells_below(self, next.run, index)
     next_kept_has_next_row(self, next.run, index + 1)
   }
 
@@ -306,7 +306,7 @@ inline fn RowTree.pass(
   proof {
     cell_leads_down(self, next.run, index)
     cell_is_holder(self, next.run, index)
-    shortcut_shows_children(self, next.run, index)
+    shortcut_shows_cells_below(self, next.run, index)
     successor_has_next_row(self, next.run, index)
     if not cell.is_group() { cell_describes_node(self, next.run, index) }
   }

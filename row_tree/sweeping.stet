@@ -44,7 +44,7 @@ inline fn RowTree.sweep_next(self, edit sweep: Sweep) -> (Spot, Cell) {
   spot = sweep.pending.pop() else panic("a cell is pending")
   proof {
     cell_is_holder(was, spot.run, spot.index)
-    shortcut_shows_children(was, spot.run, spot.index)
+    shortcut_shows_cells_below(was, spot.run, spot.index)
   }
 
   cell = @cell(spot)
@@ -53,7 +53,7 @@ inline fn RowTree.sweep_next(self, edit sweep: Sweep) -> (Spot, Cell) {
     sweep.pending.push(Spot { run: spot.run, index: spot.index + 1 })
   }
 
-  if cell.has_children() { sweep.pending.push(Spot { run: @run_below(cell), index: 0 }) }
+  if cell.has_cells_below() { sweep.pending.push(Spot { run: @run_below(cell), index: 0 }) }
   if not cell.is_group() { sweep.slots.push(cell.id) }
   sweep.progress = proof_only(sweep.progress.after(spot))
   proof visiting_advances_sweep(before.progress, sweep.progress, spot, before.slots, sweep.slots)

@@ -22,18 +22,18 @@ fn memory_in_use() -> Int {
 }
 
 fn twenty() {
-  var kept = List<Outline<Int>>(), peak_with_one = 0
+  var emptied = List<Outline<Int>>(), peak_with_one = 0
   for round in 0..20 {
     var tree = Outline<Int>.new()
     for n in 0..node_count { _ = tree.insert(:end, n) }
     check(tree.clear() == all_rows(node_count), "the rows that emptying removes")
-    kept.push(tree)
+    emptied.push(tree)
     if round == 0 { peak_with_one = peak_memory() }
   }
 
   check(peak_memory() < 3 * peak_with_one, "the peak memory with twenty outlines")
   check(memory_in_use() < max_bytes_left, "the memory that twenty emptied outlines keep")
-  check(kept.all(tree => tree.size == 0), "their sizes")
+  check(emptied.all(tree => tree.size == 0), "their sizes")
 }
 
 // These values own memory. Most are hidden or filtered out, and half are removed beforehand.

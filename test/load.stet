@@ -1,5 +1,7 @@
-// Runs the ticket's load at its full size. The checksums cover every answer, and were recorded with
-// the package's first version, which kept siblings in binary trees and had its row numbers proved.
+// Builds a file browser and a discussion of a million nodes each, and gives each the 4 million
+// mixed reads and edits that bench/load.stet times. The checksums cover every answer, and were
+// recorded with the package's first version, which had siblings in binary trees and its row numbers
+// proved.
 import random
 import /bench/plans { Plan }
 import /bench/session { Session }

@@ -661,7 +661,7 @@ proof fn writing_ends_keeps_links(before: RowTree, after: RowTree, id: RunId) {
   writing_keeps_other_runs(before, after, id)
 }
 
-proof fn shortcut_shows_children(tree: RowTree, id: Int, index: Int) {
+proof fn shortcut_shows_cells_below(tree: RowTree, id: Int, index: Int) {
   spec below = tree.below(tree.cell_at(id, index))
 
   require tree.is_linked(),
@@ -669,7 +669,7 @@ proof fn shortcut_shows_children(tree: RowTree, id: Int, index: Int) {
     tree.is_balanced(),
     tree.holds(id, index)
 
-  claim tree.cell_at(id, index).has_children() == (below != nothing),
+  claim tree.cell_at(id, index).has_cells_below() == (below != nothing),
     below == nothing or tree.count(below) > 0
 
   cell_is_holder(tree, id, index)

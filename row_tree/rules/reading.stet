@@ -66,7 +66,7 @@ proof fn cell_leads_down(tree: RowTree, id: Int, index: Int) {
     tree.level(id) == tree.hierarchy.level(tree.owner(id))
   claim if cell.is_open() and tree.total(below) > 0 {
     tree.shows_cell(below, 0)
-      and cell.has_children()
+      and cell.has_cells_below()
       and top < below < 1 << 32
       and tree.up(below) == id
       and tree.up_index(below) == index
@@ -80,7 +80,7 @@ proof fn cell_leads_down(tree: RowTree, id: Int, index: Int) {
 
   cell_is_holder(tree, id, index)
   cell_has_count_and_order(tree, id, index)
-  shortcut_shows_children(tree, id, index)
+  shortcut_shows_cells_below(tree, id, index)
   offset_counts_rows(tree, id, index)
   offset_counts_rows(tree, id, index + 1)
   if not cell.is_group() { child_follows_parent(tree.hierarchy, cell.id) }
