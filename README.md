@@ -1,158 +1,140 @@
 # outline
-A Stet package for a collapsible hierarchy that's drawn as a flat, scrolling list, such as a file browser or a threaded discussion. It finds row 90,000 without walking to it, opens or closes a node without visiting its descendants, and filters itself in place for a search.
+This Stet package holds a collapsible hierarchy that's drawn as a flat, scrolling list, such as a file browser or a threaded discussion. It finds row 90,000 without walking to it, opens or closes a node without visiting its descendants, and filters itself in place for a search.
 
-Add it to your project with `stet add PATH/TO/THIS/FOLDER local/outline`, and then:
+## Build an outline, draw it and follow a change
+Add the package to your project with `stet add PATH/TO/THIS/FOLDER local/outline`, and put this in src/main.stet:
 
 ```stet
-import local/outline { Outline, RowRange }
+import local/outline { Change, Outline }
+
+// Draws a window of up to 20 rows.
+fn draw(files: Outline<Text>, top: Int) {
+  for row in files.rows(top, 20) {
+    name = files.get(row.node) else panic("a row's node is in the outline")
+    marker = if not row.has_children { "" } else if row.is_expanded { "- " } else { "+ " }
+    Console.print("{row.number} {"  ".repeat(row.depth)}{marker}{name}")
+  }
+}
+
+// A real list would delete the removed rows first, and then insert the added ones.
+fn follow(change: Change) {
+  if change.removed is some(rows) { Console.print("Delete {rows.count} at row {rows.start}") }
+  if change.added is some(rows) { Console.print("Insert {rows.count} at row {rows.start}") }
+}
 
 fn main() {
   var files = Outline<Text>.new()
   src = files.insert(:end, "src", is_expanded: true).node
   net = files.insert(:last_child_of(src), "net").node  // A node starts collapsed.
   http = files.insert(:last_child_of(net), "http.stet").node
-  _ = files.insert(:after(src), "README.md")
+  readme = files.insert(:after(src), "README.md").node
+  draw(files, 0)
+  Console.print("http.stet is hidden under row {files.nearest_row(http)}")
 
-  Console.print("{files.nearest_row(http)}")  // 1, the row of net, which hides it
-  if files.reveal_node(http).added is some(RowRange { start, count }) {
-    Console.print("{count} new at row {start}")  // 1 new at row 2
-  }
-
-  for row in files.rows(1, 20) {
-    name = files.get(row.node) else panic("a row's node is in the outline")
-    Console.print("{row.number} {"  ".repeat(row.depth)}{name}")
-  }
+  follow(files.reveal_node(http))
+  follow(files.move(readme, :start))
+  draw(files, 0)
 }
 ```
 
-demo/main.stet is a file browser with guide lines, a search and 100,000 files. Build and run it with `stet build demo/main.stet -o tmp/demo && tmp/demo`.
+It prints:
 
-## Calls
-Rows are numbered from 0. A `NodeId` follows its node through every move, so keep a selection or a scroll anchor as an id and not as a row.
-
-Use an id only with the outline that made it, or a later copy. In any other, it can silently find an unrelated node. So if you undo by going back to an earlier copy, drop the ids that were made since.
-
-Replacing an outline with `Outline.new()` has the same risk: the old first node's id finds the new first node. The safe way to start over is to empty the outline with `clear()`, after which no old id finds anything.
-
-| To read | |
-|-|-|
-| `row_count()`, `size` | The number of rows, and of all nodes. |
-| `node_at(row)`, `row_of(node)` | Convert between the two. None means no such row, or a node that's hidden or filtered out. |
-| `nearest_row(node)` | A node's row, or else that of its innermost ancestor that has one. For a kept node that's hidden, that's its outermost collapsed ancestor. |
-| `rows(start, count)` | Whichever rows of that window exist. Each has `node`, `number`, `depth`, `is_last_child`, `has_children`, `is_expanded` and `is_match`. |
-| `ancestors(row)` | The rows that a row is nested under, outermost first, for sticky headers and guide lines. |
-| `get(node)`, `has(node)` | The value, which you can edit in place, and whether the node is still there. |
-| `is_expanded(node)`, `parent(node)`, `index_of(node)`, `child_count(parent)`, `child_at(parent, index)` | The whole hierarchy, even where it's hidden or filtered out. A parent of none is the top level. |
-| `is_match(node)`, `is_kept(node)` | Whether the node matches, and whether it or any descendant does. |
-
-| To edit | |
-|-|-|
-| `insert(place, value, is_expanded: false, is_match: true)` | Returns the new `node` and the `change`. |
-| `remove(node)` | Removes its descendants too. Returns their `values` and the `change`. |
-| `clear()` | Empties the outline, discards the values and gives back the memory. Returns a `Change` that removes all the rows, if there were any. |
-| `move(node, place)` | Moves its descendants too. |
-| `expand(node)`, `collapse(node)`, `toggle(node)` | Change only that node's own state. |
-| `reveal_node(node)` | Opens the node's closed ancestors, and nothing else. |
-| `filter(test)` | Asks `test` about each value, once and in top-down order, and its answers replace all earlier ones. Returns the `matches` in that order, hidden or not, and the `changes`. |
-| `clear_filter()` | Makes every node match. Returns the changes. |
-| `set_match(node, is_match)` | Sets whether one node matches. |
-
-A place is `:start` or `:end` of the top level, `:first_child_of(node)`, `:last_child_of(node)`, `:before(node)` or `:after(node)`.
-
-Each edit of one node gives a `Change`, with an optional `removed` and `added` range of rows. Delete the removed rows from your list first, and then insert the added ones. Only a move has both, and it reports what removing the branch would, and then what adding it would. A range takes in any ancestors that come or go with the node. A row that stays can still get new flags, as when it stops being the last child, so read the window again after an edit.
-
-A removed node's id makes any call but `get` and `has` fail with `:no_such_node`. So does an id from before a `clear`, even once the outline is filled again. A move among the node's own descendants fails with `:into_itself`, and an insert beyond 2^32 - 2 nodes with `:full`. Revealing a filtered-out node fails with `:filtered_out`, and so does `nearest_row` if neither the node nor any ancestor has a row.
-
-## Filtering
-A node is *kept* if it or any descendant matches, hidden or not. The rest are *filtered out*, even if their parent matches. They have no rows, but you can still edit, open and close them, and use them as places. A row's `is_last_child` and `has_children` count only kept nodes, and its `is_match` says whether to dim it.
-
-```stet
-found = files.filter(name => name.contains("http"))
-if found.matches.first() is some(first) { _ = files.reveal_node(first) }
-_ = files.clear_filter()
+```text
+0 - src
+1   + net
+2 README.md
+http.stet is hidden under row 1
+Insert 1 at row 2
+Delete 1 at row 3
+Insert 1 at row 0
+0 README.md
+1 - src
+2   - net
+3     http.stet
 ```
 
-A filter opens nothing, so reveal the matches that you want to show. Its test isn't remembered. Editing a value or moving a node never changes what matches, and a new node matches unless you say otherwise. So during a search, ask the test yourself, and pass its answer to `insert` or `set_match`.
+demo/main.stet is a larger file browser, with guide lines and a search. Run it with `stet build demo/main.stet -o tmp/demo && tmp/demo`.
 
-`filter` and `clear_filter` give `Changes`, with a list of `removed` ranges, numbered as before the call, and a list of `added` ones, numbered as after. Each list ascends, and its ranges aren't empty and don't touch. Delete the removed rows from the last range back, and then insert the added ones from the first range on.
+### Ids
+A `NodeId` follows its node through every move, so keep a selection as an id and not as a row. Once its node is removed or the outline is emptied, an id finds nothing, and any call but `get` and `has` fails with `:no_such_node`.
 
-## Other languages
-To call an outline from Python, Rust, C, JavaScript or another language, hold it in a private field of your own library's type, and export the calls that you need. `RowRange`, `Change` and `Changes` are plain data, so return them as they are. A `NodeId` is opaque, so you need a type of your own for anything that holds one, such as a `Row` or a `Place`. importers/names.stet.in is a small wrapper.
+**Use an id only with the outline that made it, or a later copy.** In any other, it can silently find an unrelated node. So if you undo by going back to an earlier copy, drop the ids that were made since. Replacing an outline with `Outline.new()` has the same risk, since the old first node's id finds the new first node. The safe way to start over is `clear()`.
 
-## Speed
-Each node's children are in a B-tree that counts visible rows. So a call takes O(log siblings) for each level above its node, plus a step for each row or value that it returns. Depth has no limit, but it does cost: a call on a visible node that's 10,000 levels down takes 10,000 steps. So building an open chain takes quadratic time, about 16 s for 50,000 levels. Building it collapsed, and then revealing its last node, takes linear time.
+### Reading
+Rows are numbered from 0. These are the main calls, and outline.stet describes them all.
 
-A filtered-out node counts as no rows, so a read passes over whole groups of them. It compares at most 32 counts at each level of a B-tree. `set_match` costs about as much as an insert. `filter` and `clear_filter` take time in proportion to the number of nodes, at any depth: 55 to 90 ms for a million, with a few dozen bytes of working memory for each.
+- `rows(start, count)` returns whichever rows of that window exist, with their depths and flags. `ancestors(row)` returns the rows that one is nested under, outermost first, for sticky headers and guide lines.
+- `node_at` and `row_of` convert between rows and nodes, and return none for a row that doesn't exist or a node that has no row. `nearest_row` falls back on the innermost ancestor that has a row.
+- `get` returns a node's value, which you can edit in place. `parent`, `index_of`, `child_count` and `child_at` read the whole hierarchy, even where it has no rows.
 
-`remove` keeps its nodes' memory for later inserts. `clear` frees that too, and leaves the outline as small as a new one. At any depth, it takes at most a step for each node that the outline had room for: under 1 ms for a million Ints, and about 10 ms for a million Texts. Stet's runtime uses freed memory again, and can take a few seconds to return it to the system.
+### Editing
+- `insert` and `move` take a place, which is `:start` or `:end` of the top level, `:first_child_of(node)`, `:last_child_of(node)`, `:before(node)` or `:after(node)`. A node's descendants move with it. A move among those descendants fails with `:into_itself`, and an insert beyond 2^32 - 2 nodes fails with `:full`.
+- `remove` takes out a node and its descendants, and returns their values. `clear` empties the outline and discards them.
+- `expand`, `collapse` and `toggle` change one node's state, and `reveal_node` opens its closed ancestors.
 
-Once many edits have scattered a large outline in memory, the next `insert`, `move` or `remove` packs it again in top-down order. On a million nodes that call takes 15 to 40 ms, and comes about once in 70,000 random edits, or once in 15,000 moves of nodes that have children. No other call ever packs.
+Each of these reports a `Change`, with an optional `removed` and `added` range of rows. Only a move has both, and it reports what removing the branch would, and then what adding it would. **A row that stays can get new flags without being reported,** as when it stops being the last child, so read the window again after an edit.
 
-These are from `bench/load.stet parts`, on a million nodes that all match. They include the caller's own cache misses in picking a node, and the packing:
+### Filtering
+`filter(test)` asks about each value once, in top-down order, and its answers replace all earlier ones. It returns the matches in that order. `clear_filter()` makes every node match, and `set_match` sets one node.
 
-| Call | A file browser, 8 levels deep on average | A discussion, 20 levels deep on average |
-|-|-|-|
-| 60 rows, their values and the top row's ancestors, after a scroll | 0.7 µs | 0.8 µs |
-| The same, after a jump | 1.3 µs | 1.5 µs |
-| `node_at`, at random | 0.4 µs | 0.4 µs |
-| `row_of`, `nearest_row` or `reveal_node` | 0.5 µs | 0.6 µs |
-| `collapse`, of a branch of any size | 0.5 µs | 0.8 µs |
-| `insert`, `remove` or `move`, at random | 0.7 to 1.7 µs | 1.1 to 2 µs |
+A node is *kept* if it or any descendant matches, hidden or not. The rest are *filtered out*, even if their parent matches. They have no rows, but you can still edit them and use them as places. Revealing one fails with `:filtered_out`, and so does `nearest_row` if no ancestor has a row. An edit's range takes in any ancestors that come or go with its node.
 
-Building either one takes about a quarter of a second. With an Int for each value, its memory peaks at about 50 MB. bench/main.stet times other shapes, from flat to binary.
+A filter opens nothing, so reveal the matches that you want to show. Its test isn't remembered: editing a value or moving a node never changes what matches, and a new node matches unless you say otherwise. So during a search, pass the test's answer to `insert` or `set_match` yourself.
+
+`filter` and `clear_filter` report `Changes`, which has lists of ranges. Delete the `removed` ones from the last back, and then insert the `added` ones from the first on.
+
+### Time and memory
+A call takes O(log siblings) for each level above its node, plus a step for each row or value that it returns. Reads pass over whole groups of filtered-out nodes. On the benchmark's million nodes, which are 8 to 20 levels deep on average, a call on one node or a window of 60 rows takes 0.4 to 2 µs. Building that many takes about a quarter of a second, and peaks at about 50 MB with Ints as values.
+
+- Depth has no limit, but a call on a visible node that's 10,000 levels down takes 10,000 steps. So **building an open chain takes quadratic time,** about 16 s for 50,000 levels. Building it collapsed and then revealing its last node takes linear time.
+- `filter` and `clear_filter` visit every node, however deep. For a million, they take up to 90 ms, and a few dozen bytes of working memory for each.
+- Now and then an `insert`, a `move` or a `remove` packs the whole outline in memory, which no other call does. On a million nodes that takes 15 to 40 ms, about once in 70,000 random edits, or once in 15,000 moves of nodes that have children.
+- `remove` keeps its nodes' memory for later inserts, and only `clear` frees it. That takes at most a step for each node that there was room for, which is under 1 ms for a million Ints, and about 10 ms for a million Texts. Stet's runtime can take a few seconds to return the memory to the system.
 
 ## What's proved
-These hold after any sequence of edits, at any size, and however the outline has rearranged its memory.
+These hold after any sequence of edits, at any size.
 
-**Reading**
-- `row_count`, `node_at`, `row_of` and `rows` match a top-down walk that skips collapsed branches and filtered-out nodes. Each row has its true depth and flags, and its last-child and has-children flags count only kept nodes.
-- `ancestors` gives exactly the rows that a row is nested under, outermost first.
+- The rows match a top-down walk that skips collapsed branches and filtered-out nodes, in `row_count`, `node_at`, `row_of` and `rows`. Each has its true depth and flags, and `is_last_child` and `has_children` count only kept nodes. `ancestors` gives exactly the rows that one is nested under.
 - `nearest_row` gives a node's own row, or else that of its innermost ancestor that has one. For a kept node that's hidden, that's its outermost collapsed ancestor.
-- `is_kept` is true exactly when the node or one of its descendants matches.
-- `is_expanded`, `is_match`, `parent`, `index_of`, `child_count`, `child_at` and `size` are right for every node, even one that's hidden or filtered out.
-
-**Editing**
-- `expand`, `collapse` and `toggle` set their node's state and no other's, so descendants keep theirs. `reveal_node` gives its node a row, and opens only its closed ancestors. None of the four changes an id, a value, a parent, the order of siblings or what matches.
-- After `filter`, the nodes that match are those that pass its test, and they're the ones that it returns. After `clear_filter` they all match, and `set_match` sets its node and no other. None of the three changes an id, a value, an open state, a parent or the order of siblings.
-- `insert` and `move` put their node at the place that you name. A node that's moved keeps its value, its open state and whether it matches. Moving it to where it already is changes nothing.
-- `remove` takes out just its node and that node's descendants, and returns their values.
-- After an `insert`, a `move` or a `remove`, every other node keeps its value, its open state, its parent, its order among its siblings and whether it matches.
-- `clear` leaves no nodes and no rows, and reports just the rows that there were. It keeps none of the values, and nothing that earlier removals left for reuse.
-- A list that applies each `Change` keeps the same nodes as the outline's rows, in the same order. For an edit of one node, the ranges have just the rows of the branch that came, went, opened or closed, and of the ancestors that came or went with it.
-- A filter's `Changes` name just the rows that went and came, in ranges that ascend, aren't empty and don't touch. The rows that stay keep their order.
+- `size`, `is_expanded`, `is_match`, `is_kept`, `parent`, `index_of`, `child_count` and `child_at` are right, even for nodes that have no row.
+- Opening or closing a node sets its state, so its descendants keep theirs. `reveal_node` gives its node a row, and opens only its closed ancestors. None of these changes anything else.
+- After `filter`, the nodes that match are those that pass its test, and they're the ones that it returns. After `clear_filter` they all match, and `set_match` sets just its node. None of these changes an id, a value, an open state, a parent or the order of siblings.
+- `insert` and `move` put their node at the place that you name, and moving it to where it already is changes nothing. `remove` takes out just its node's branch. Every node that remains keeps its value, its open state and whether it matches, and all but a moved one keep their parents and their order.
+- `clear` leaves no nodes, no rows and none of the values.
+- A list that applies each `Change` or `Changes` keeps the same nodes as the outline's rows, in the same order. An edit of one node reports just the branch that came, went, opened or closed, and the ancestors that came or went with it. A filter reports just the rows that went and came, in ranges that ascend, aren't empty and don't touch.
 - A removed node's id never finds anything again, and nor does an id from before a `clear`. No node is ever its own ancestor.
-- A call is refused exactly when it's given an id that isn't in the outline, would move a node into itself, would reveal a filtered-out node, finds no nearest row, or has no room for a new node. It then changes nothing. There's room for 2^32 - 2 nodes.
+- A call is refused just for the reasons above, and then changes nothing. An outline is full only once it has used all of its 2^32 - 2 slots for nodes, and has none on its list to reuse.
+- The B-trees inside have the right links and counts, stay balanced, and never share memory or hand out what's in use.
 
-**Inside**
-- The B-trees' links and their counts of rows and siblings are right, and they stay balanced. No two parts of them share memory, and nothing that's in use is handed out again.
+The proofs are about one outline's own ids, and not those from another outline or a discarded copy.
 
-### Where the proofs stop
-- They cover calls that return. That no call panics or runs forever is only tested, and indexes and sums are checked at run time.
-- They're checked for outlines of Int. The code never looks inside a value, and other types are tested.
-- They're about one outline's own ids, and not those from another outline or a discarded copy.
+## What's only tested
+- The proofs cover calls that return. That no call panics or runs forever is only tested, and indexes and sums are checked at run time.
+- The proofs are checked for outlines of Int, and for a filter's test that has no side effects. Other values and tests are only tested.
 - Time is only tested, on outlines that are a million nodes wide and a million deep.
-- That a removed node's room and memory get used again is only tested. So is that packing puts the nodes in top-down order.
-- That `clear` gives its memory back is only tested, by measuring a running program. The proofs see what a list holds, and not how much room it has.
+- It's only tested that a removed node's slot and memory get used again, that `clear` gives its memory back, and that packing puts the nodes in top-down order.
 - `remove` is proved to return as many values as it took out, with each of those among them. Their order, and how often equal ones appear, are only tested.
 - The order of a filter's matches is only tested. So is that it asks about each node once, and lists none twice.
-- `filter` is proved for a test that has no side effects. One that has some is tested.
 
-Tests also run generated edits, filters and emptyings on both the package and a plain list, and compare the two. They check that the benchmark's load gets the answers that the first version gave. They reach `:full` through a smaller limit. They also force small outlines to pack, and to use the slower lookups that one of around 80 million nodes or more needs.
+Tests also compare the package with a plain list through generated edits, filters and emptyings. They reach `:full` through a smaller limit. They force small outlines to pack, and to use the slower lookups that one of around 80 million nodes or more needs.
 
-Scripts in test/ try the package from other projects. They release the first example, read a wrapper's changes from Python and Rust, and check that each public type that holds no id can be exported. Those in slow/ take minutes, so run them from this folder before you publish. They publish the package, and release programs that rely on its claims.
+## Building on the package
+To call an outline from another language, hold it in a private field of your own library's type, and export the calls that you need, as importers/names.stet.in does. You can return `RowRange`, `Change` and `Changes` as they are. A `NodeId` is opaque, so you need a type of your own for anything that holds one, such as a `Row` or a `Place`.
 
-### Relying on the claims
-Your own claims can rely on the package's. What that adds to your release depends on how you added it:
+Your own claims can rely on the package's. A program with no such claim proves none of them again. One that adds the package by its folder, or doesn't trust it, proves again those that it relies on, which takes one to two minutes the first time.
 
-| Your program | Its release |
+A program that trusts a published release assumes its claims, but only under the version of Stet that published it. To trust one, put `trusted` at the end of its line in your package.stet. That also gives it all of your program's rights, though it uses none.
+
+## For maintainers and publishers
+outline.stet has the public calls and their claims, whose terms are in outline/terms.stet and row_tree/terms.stet. The claims are about a plain hierarchy (hierarchy.stet), which is never compiled. row_tree.stet explains the B-trees that store it. Read row_tree/states.stet before you change an edit, and row_tree/rules/ for why each one is right. `stet doc FILE --code` prints a file without its proofs. NOTES.md has the rules that must always hold.
+
+| Where | What it's for |
 |-|-|
-| Has no claim that relies on the package's | Proves none of them. The first example releases in a second or two. |
-| Adds a published release, and trusts it | Assumes them, and proves only your own, which takes 10 to 20 s for a few. |
-| Adds the package by its folder, or doesn't trust it | Proves again those that you rely on. The first time, that takes one to two minutes, even for a claim that the size is 0 after `clear`. Stet keeps those proofs for later releases. |
+| outline.tests, row_tree.tests | `stet test` runs these. They can see their modules' private fields. |
+| tests/ | `stet test` runs these too. They use the public calls, and include the plain model and the examples' shared helpers. |
+| test/ | `stet test --scripts` also runs these scripts. They try a million nodes in built programs, and try the package from other projects. |
+| slow/ | These scripts publish the package and release programs that rely on its claims. They take minutes, so run them by hand from this folder. |
+| importers/ | Nothing here runs by itself. It has the programs and helpers that the shell scripts use to try the package from outside. |
+| bench/ | load.stet times the load that the package is tuned for, or with `parts` each call in it. main.stet times other shapes. Build them with `stet build`. |
 
-To trust a release, put `trusted` at the end of its line in your package.stet. That also gives it all of your program's rights, though it uses none. Its claims are only assumed under the version of Stet that published it.
-
-To publish one, run `stet publish DIR outline LABEL`, which takes about four minutes.
-
-### Reading the proofs
-The claims are in outline.stet, and outline/terms.stet and row_tree/terms.stet define their terms. They're about a plain hierarchy (hierarchy.stet), its walk (hierarchy/walk.stet) and its kept nodes (hierarchy/kept.stet), which are never compiled. row_tree/rules/ says what it takes for the B-trees to store that hierarchy, and why each edit keeps to it. To read a file's code alone, run `stet doc FILE --code`.
+A change has to pass .ci/run. To publish, run the scripts in slow/, and then `stet publish DIR outline LABEL`, which takes about four minutes.

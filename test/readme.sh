@@ -1,18 +1,19 @@
 #!/bin/sh
-# Releases README.md's first example in another project. It has no claims, so nothing is proved.
+# Releases README.md's example in another project, and expects the output that README.md gives. The
+# example has no claims, so nothing is proved.
 . importers/helpers.sh
+
+# Prints README.md's first block in this language.
+block() {
+  awk -v start='```'"$1" 'is_inside && /^```$/ { exit } is_inside; $0 == start { is_inside = 1 }' \
+    "$package/README.md"
+}
 
 new_project example
 run_stet add "$package" local/outline
-awk '/^```$/ { exit } is_inside; /^```stet$/ { is_inside = 1 }' "$package/README.md" > src/main.stet
+block stet > src/main.stet
 run_stet release
 if said '^Proved'; then fail "the release repeated the package's proof"; fi
 
 out/main > printed
-diff - printed <<'END'
-1
-1 new at row 2
-1   net
-2     http.stet
-3 README.md
-END
+block text | diff - printed
