@@ -96,11 +96,7 @@ proof fn cutting_filters_walk(
     walk_takes_child(more, parent, count)
     if child == node {
       branch_has_no_survivors(more, node, stays)
-      if gone != node {
-        prove less.children(parent)[fewer - 1] == child
-        walk_takes_child(less, parent, fewer)
-        prove less.branch(node) == if stays { [node] } else { [] }
-      }
+      if gone != node { walk_takes_child(less, parent, fewer) }
     } else {
       prove not more.is_within(child, node),
         less.agrees_at(more, child, gone),

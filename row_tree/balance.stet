@@ -316,7 +316,6 @@ fn RowTree.remove_group(edit self, group: RunId) {
   prove @keeps_runs(before, fork, group)
   @free_group(group)
   prove @took_over(taken, fork, fork)
-  prove @keeps_runs(before, fork, group)
   prove before.keeps_runs(self, fork, group)
   proof empty_group_keeps_families(self, before, spot, group)
 }

@@ -30,7 +30,7 @@ fn RowTree.free_branch(edit self, slot: Slot) -> List<Slot> {
     result.has(other) == (before.has(other) and before.hierarchy.is_within(other, slot))
   }
 
-  prove @has_blocks() and @spare_runs_are_sound() by { unfold @is_linked() }
+  prove @has_blocks() and @spare_runs_are_sound()
   var sweep = @start_sweep(slot)
   while not sweep.is_done() {
     invariant sweep.is_of(before, slot), @has_freed_finished(sweep.progress)

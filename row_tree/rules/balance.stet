@@ -189,7 +189,6 @@ proof fn transfer_keeps_families(transfer: Transfer) {
   neighbors_touch(before, left, right)
   prove before.run_is_nested(left), before.run_is_nested(right)
   bounds_rise(before, from.run, 0, from.index)
-  bounds_rise(before, from.run, from.index, from.index + 1)
   bounds_rise(before, from.run, from.index + 1, before.count(from.run))
   prove before.start(left) <= boundary <= before.stop(right)
   prove after.are_neighbors(left, right),
@@ -370,10 +369,6 @@ proof fn only_group_keeps_families(less: RowTree, more: RowTree, head: RunId, gr
     prove less.run_is_nested(head)
     prove every id: Int {
       if more.is_used(id) { more.run_is_nested(id) }
-    } by {
-      if id != group {
-        prove less.run_is_nested(id), less.run_is_owned(id), less.owns_head(less.owner(id))
-      }
     }
 
     prove every id: Int {
@@ -394,10 +389,7 @@ proof fn only_group_keeps_families(less: RowTree, more: RowTree, head: RunId, gr
     prove every id: Int {
       if less.is_used(id) { less.run_is_nested(id) }
     } by {
-      if less.is_group(id) {
-        group_has_fork(more, id)
-        prove more.run_is_nested(more.up(id))
-      }
+      if less.is_group(id) { group_has_fork(more, id) }
     }
 
     prove every id: Int {

@@ -70,9 +70,7 @@ proof fn branch_leads_up(tree: RowTree, spot: Spot, node: Int) {
   rows_rise(tree, id, spot.index + 1, tree.count(id))
   if id != top {
     cell_is_holder(tree, tree.up(id), tree.up_index(id))
-    if tree.is_group(id) {
-      fork_contains_group(tree, id)
-    } else {
+    if not tree.is_group(id) {
       child_follows_parent(shape, next)
       prove shape.index(next) == tree.start(tree.up(id)) + tree.up_index(id)
     }
@@ -215,8 +213,6 @@ proof fn lifting_climbs(
   adding_moves_debt(before, earlier, after, start, rows, spot, step)
   prove after.keeps_tallies(before, nothing)
   prove after.keeps_ends_from(before, before.up(spot.run))
-  prove after.offset(start.run, start.index + 1) - after.offset(start.run, start.index)
-    == max(rows, 0)
   prove every id: Int {
     if before.is_deeper(id, start.run) { after.total(id) == before.total(id) }
   }

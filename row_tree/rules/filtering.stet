@@ -41,6 +41,7 @@ proof fn visiting_lists_cell(
   require next.is_after(progress, spot), progress.has_listed(spots), progress.tree.goes_down(spots)
   claim next.has_listed(spots + [spot]), progress.tree.goes_down(spots + [spot])
 
+  // The sweep only reaches a run through the cell above it, so that cell can't come later.
   prove progress.may_reach(spot.run), every other in spots { progress.may_reach(other.run) }
   prove has_spot(spots + [spot], spot.run, spot.index)
 }
@@ -57,12 +58,6 @@ proof fn sweep_lists_all(progress: Progress, slots: [Slot], spots: [Spot]) {
     if tree.hierarchy.has(node) { tree.hierarchy.is_within(node, root) }
   } by {
     hierarchy.node_is_within_root(tree.hierarchy, node)
-  }
-
-  prove every id: Int {
-    every index in 0..tree.count(id) { has_spot(spots, id, index) }
-  } by {
-    prove tree.run_is_owned(id), progress.is_in_branch(id)
   }
 }
 

@@ -49,7 +49,6 @@ proof fn dropping_branch_keeps_sound(before: RowTree, after: RowTree, slot: Slot
       after.owns_head(node) and (node == root or after.node_is_held(node))
     }
   } by {
-    prove before.owns_head(node), after.is_unchanged_or_freed(before, before.head(node))
     if node != root { node_has_cell(before, node) }
   }
 
